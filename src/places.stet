@@ -1,0 +1,32 @@
+// What's known about one place.
+import unicode
+import ./geometry { Point }
+
+pub type PlaceId = distinct Int
+
+pub type Name = Text where is_name(it), "a name needs some letters, and has to fit on one line"
+
+fn is_name(text: Str) -> Bool {
+  not unicode.trim(text).is_empty() and not text.char_list().any(char => char.is_unsafe_to_print())
+}
+
+pub table Kind | symbol: Str {
+  village      | "●"
+  town         | "■"
+  estate       | "◆"
+  inn          | "⌂"
+  landmark     | "▲"
+  junction     | "+"
+}
+
+pub data Place { name: Name, kind: Kind = :village, at: Point }
+
+// Two names are the same if they have the same key, so "The Old  Mill" is "old mill".
+pub fn name_key(name: Str) -> Text {
+  key = unicode.name_key(name).replace("’", "'").words().list().join(" ")
+  key.trim_prefix("the ")
+}
+
+expect name_key("The Old  Mill ") == "old mill"
+expect name_key("Duke’s Folly") == name_key("duke's folly")
+expect Name.of(" ") is none and Name.of("a\nb") is none

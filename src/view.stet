@@ -1,0 +1,67 @@
+// What the screen shows, and what each key does.
+import extra/term_ui as ui
+import extra/tui { Key, Style }
+import ./app { App }
+import ./forms
+import ./map_view
+
+// How many squares an arrow moves while Shift is held.
+const long_step = 5
+
+const arrows: [(Key, Int, Int)] = [(:up, 0, 1), (:down, 0, -1), (:left, -1, 0), (:right, 1, 0)]
+
+// This runs again after every key, so it changes the county only inside a handler.
+pub fn show(edit app: App) {
+  // A notice lasts until the next key.
+  ui.intercept_keys(_ => {
+    app.notice.clear()
+    false
+  })
+
+  title_bar(app)
+  ui.with_size((columns, rows) => {
+    app.viewport.follow(app.cursor, columns, rows)
+    ui.canvas((edit frame) => map_view.draw(edit frame, app))
+  })
+
+  status_line(app)
+  browsing_keys(edit app)
+  cursor_keys(edit app)
+  ui.key_help()
+  forms.show(edit app)
+}
+
+fn title_bar(app: App) {
+  ui.row(padding: (1, 0), style: Style { reverse: true }, () => {
+    ui.spacer()
+    ui.label("north ↑ · one step is {app.viewport.scale_text()}")
+  })
+}
+
+fn status_line(app: App) {
+  if app.form is none and not app.notice.is_empty() {
+    return ui.label(app.notice, style: Style { color: :yellow })
+  }
+
+  place = app.county.place(app.place_here() else return ui.label(""))
+  ui.label("{place.name}, {place.kind.name}")
+}
+
+fn is_typed(letter: Char, help: Str = "") -> Bool { ui.is_pressed(:char(letter), help: help) }
+
+fn cursor_keys(edit app: App) {
+  for (key, east, north) in arrows {
+    if ui.is_pressed(key) { app.move_cursor(east, north) }
+    if ui.is_pressed(key, mods: :shift) { app.move_cursor(east * long_step, north * long_step) }
+  }
+
+  if is_typed('n') { app.jump_to_place(1) }
+  if is_typed('N') { app.jump_to_place(-1) }
+  if is_typed('+') or is_typed('=') { app.viewport.zoom_in(app.cursor) }
+  if is_typed('-') { app.viewport.zoom_out(app.cursor) }
+}
+
+fn browsing_keys(edit app: App) {
+  if is_typed('q', "quit") { ui.quit() }
+  if is_typed('p', "place") { app.open_new_place() }
+}

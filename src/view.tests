@@ -1,0 +1,62 @@
+// These tests press keys, in a Session that runs the view with no terminal.
+import ./county { County }
+import ./geometry { Point }
+
+const up = "\x1b[A"
+const down = "\x1b[B"
+const right = "\x1b[C"
+const left = "\x1b[D"
+const far_right = "\x1b[1;2C"
+const escape = "\x1b"
+
+type Desk { app: App, session: ui.Session }
+
+fn Desk.new(take county: County = County.new(), size: (Int, Int) = (80, 24)) -> Desk {
+  var desk = Desk { app: App.new(county), session: ui.Session.new(size) }
+  _ = desk.frame()
+  desk
+}
+
+fn Desk.frame(edit self) -> tui.Frame {
+  @session.render((edit provider) => with ui.View = edit provider { show(edit @app) })
+}
+
+fn Desk.press(edit self, keys: Str) {
+  @session.send_keys(keys, uses_alt: false)
+  _ = @frame()
+}
+
+fn Desk.shows(edit self, text: Str) -> Bool { @frame().text().contains(text) }
+
+fn Desk.position(self, name: Str) -> Point {
+  @app.county.place(@app.county.place_named(name) else panic("there's no {name}")).at
+}
+
+test "p puts a place of the chosen kind at the cursor" {
+  var desk = Desk()
+  desk.press("{right}{right}{up}pAshby\t{right}\r")
+  expect desk.position("Ashby") == Point { x: 8, y: 4 }
+  expect desk.shows("■ Ashby")
+}
+
+test "a form with a mistake stays open, and Esc closes it" {
+  var desk = Desk()
+  desk.press("pAshby\r{down}pashby\r")
+  expect desk.shows("There's already a place called Ashby.")
+  desk.press(escape)
+  expect desk.app.form is none and desk.app.county.places.size == 1
+}
+
+test "the map scrolls with the cursor, and n comes back to a place" {
+  var desk = Desk()
+  desk.press("pAshby\r{far_right.repeat(20)}")
+  expect not desk.shows("Ashby")
+  desk.press("n")
+  expect desk.shows("● Ashby")
+}
+
+test "zooming in makes the steps smaller" {
+  var desk = Desk()
+  desk.press("+++{left}pAshby\r")
+  expect desk.position("Ashby") == Point { x: -1, y: 0 } and desk.shows("¼ mile")
+}

@@ -1,0 +1,71 @@
+// The part of the map that's on the screen. It's divided into squares, each of which is two columns
+// wide and one row tall, so that a mile looks the same in every direction.
+import ./geometry { Point, nearest_point, units_per_mile }
+
+// The side of a square, in the map's units.
+pub type Scale = Int where 1 <= it <= 128
+
+// A square of the map. The one at 0, 0 is centered on the middle of the map.
+pub data Square { east: Int, north: Int }
+
+pub data Viewport {
+  scale: Scale = units_per_mile,
+  // The point in the middle of the screen.
+  center: Point = Point { x: 0, y: 0 },
+}
+
+pub fn Viewport.square_of(self, point: Point) -> Square {
+  Square {
+    east: (point.x + @scale / 2).floor_div(@scale),
+    north: (point.y + @scale / 2).floor_div(@scale),
+  }
+}
+
+// Returns the middle of the square that's this many squares from a point.
+pub fn Viewport.step(self, from: Point, east: Int, north: Int) -> Point {
+  square = @square_of(from)
+  nearest_point((square.east + east) * @scale, (square.north + north) * @scale)
+}
+
+// Returns the left column and the row of a point's square, in a frame of this size.
+pub fn Viewport.cell_of(self, point: Point, columns: Size, rows: Size) -> (Int, Int) {
+  square = @square_of(point)
+  middle = @square_of(@center)
+  (2 * (columns / 4 + square.east - middle.east), rows / 2 - (square.north - middle.north))
+}
+
+// Scrolls just far enough to keep a point away from the edges of a frame of this size.
+pub fn Viewport.follow(edit self, point: Point, columns: Size, rows: Size) {
+  square = @square_of(point)
+  middle = @square_of(@center)
+  across = max(columns / 4 - 3, 0)
+  down = max(rows / 2 - 2, 0)
+  east = middle.east.clamp(square.east - across, square.east + across)
+  north = middle.north.clamp(square.north - down, square.north + down)
+  @center = nearest_point(east * @scale, north * @scale)
+}
+
+pub fn Viewport.zoom_in(edit self, around: Point) {
+  @scale = Scale.of(@scale / 2) else return
+  @center = around
+}
+
+pub fn Viewport.zoom_out(edit self, around: Point) {
+  @scale = Scale.of(@scale * 2) else return
+  @center = around
+}
+
+pub fn Viewport.scale_text(self) -> Text {
+  match @scale {
+    1 => "¼ mile"
+    2 => "½ mile"
+    else => (@scale / units_per_mile).with_noun("mile", "miles")
+  }
+}
+
+test "the point that's followed is on the screen" (start: Viewport, point: Point) {
+  var viewport = copy start
+  viewport.follow(point, 50, 20)
+  (column, row) = viewport.cell_of(point, 50, 20)
+  expect 0 <= column < 50 and 0 <= row < 20
+}
