@@ -17,6 +17,8 @@ pub data App {
   form: Form? = none,
   // What the last action did, or why it was refused.
   notice: Text = "",
+  // Why the latest changes aren't on the disk yet.
+  save_error: Text? = none,
 }
 
 // What's wrong with something that she typed.

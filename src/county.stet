@@ -1,8 +1,11 @@
 // The county as the novelist has entered it, and every way to change it.
+import json { Json }
 import ./geometry { Point }
 import ./places { Kind, Name, Place, PlaceId, name_key }
 
 pub type County { pub readonly places: Map<PlaceId, Place> = Map() }
+
+pub County is Json { is_saved = true }
 
 // Why a change wasn't made.
 pub type Refusal = name_taken(Name) | spot_taken(Name)

@@ -1,46 +1,106 @@
-// county
+// county FOLDER
 //
-// Shows the map of an invented county until the novelist quits.
+// Shows the map of an invented county, and saves each change in FOLDER.
 import cli
 import io
+import json
 import screen_io { ScreenIo }
 import terminal
 import extra/term_ui as ui
 import ./app { App }
 import ./county { County }
+import ./storage
 import ./view
 
-// Maps an invented county.
-data Options is cli.Cli {}
+// Checks a novel's journeys against its map. The county is kept in FOLDER, which is made if need
+// be.
+data Options { folder: cli.File }
+
+Options is cli.Cli { folder as "FOLDER" }
 
 // How long the program has to finish after a signal such as SIGTERM.
 const time_to_stop = 5s
+
+const save_retry_interval = 1s
 
 // Every key is a command, so Esc and a quick letter are two keys. The mouse is left for selecting
 // text.
 const screen_options = ui.Options { uses_alt: false, uses_mouse: false }
 
+type Failure { message: LogLine }
+
+// `saved` is the county that the folder holds.
+type State { app: App, saved: County }
+
+fn save_changes(folder: Path, edit state: State) {
+  if state.app.county == state.saved { return }
+  storage.save(folder, state.app.county)
+  state.saved = state.app.county
+}
+
+// Saves each change at once. After a failure she can go on working, and it's tried again.
+fn autosave(folder: Path, edit state: State) {
+  if state.app.save_error is not none and not ui.every("retry", save_retry_interval) { return }
+
+  state.app.save_error = none
+  save_changes(folder, edit state) catch e { state.app.save_error = "{e}" }
+}
+
 // Takes over the terminal, runs the view until it ends, and then puts the terminal back.
-fn run_on_screen(edit app: App) -> ui.Ending {
+fn run_on_screen(folder: Path, edit state: State) -> ui.Ending {
   (ending, received) = terminal.full_screen(time_to_stop, screen => with ScreenIo = screen.io() {
-    ui.run(edit app, screen_options, (edit draft, edit provider) => with ui.View = edit provider {
-      view.show(edit draft)
+    ui.run(edit state, screen_options, (edit draft, edit provider) => with ui.View = edit provider {
+      view.show(edit draft.app)
+      autosave(folder, edit draft)
     })
-  })
+  }) catch e {
+    fail Failure { message: "can't use the terminal: {e}" }
+  }
 
   // If a signal stopped the program, it exits by that signal once main has returned.
   if received is some(signal) { Signals.exit_with_signal(signal) }
   ending
 }
 
-fn main() -> u8 {
-  _ = cli.read<Options>("county") catch e { return cli.report(e) }
-  var app = App.new(County.new())
-  ending = run_on_screen(edit app) catch e {
-    return io.report(1, "county: can't use the terminal: {e}")
+// Two windows on one county would overwrite each other's changes, so the second is refused.
+fn lock_folder(folder: Path) -> io.Lock {
+  io.make_folders(folder) catch e { fail Failure { message: "can't make the folder: {e}" } }
+  io.lock("{folder}/", 0s) catch e {
+    if e.reason is :busy {
+      fail Failure { message: "that county is open in another window" }
+    }
+
+    fail Failure { message: "can't open the folder: {e}" }
+  }
+}
+
+fn run(folder: Path) -> ui.Ending {
+  _lock = lock_folder(folder)
+  saved = storage.load(folder) catch e {
+    fail Failure {
+      message: match e {
+        io.Error(problem) => "can't read the county: {problem}"
+        json.Error(problem) => "county.json is damaged, and was left as it is: {problem}"
+      },
+    }
   }
 
-  // Save the user's work however it ended, but act on what they chose only after a quit.
+  var state = State { app: App.new(saved), saved }
+  ending = run_on_screen(folder, edit state)
+  as_cleanup(() => save_changes(folder, edit state)) catch e {
+    Console.print(storage.to_json(state.app.county))
+    fail Failure { message: "can't save county.json, so it's printed above: {e}" }
+  }
+
+  ending
+}
+
+fn main() -> u8 {
+  options = cli.read<Options>("county") catch e { return cli.report(e) }
+  ending = run(options.folder.path()) catch failure {
+    return io.report(1, "county: {failure.message}")
+  }
+
   match ending {
     :quit => 0
     :interrupted => 130  // as a shell reports Ctrl-C

@@ -1,38 +1,106 @@
-// These tests run the real main on a fake terminal. Time is simulated, so waiting takes no time.
-import sockets { FakeSignals }
-import system { FakeEnv, FakeLog, FakeStdin, FakeStdout }
-import unix { FakeTerminal }
-
-with Env = FakeEnv.new(),
-  Log = FakeLog.new(),
-  Signals = FakeSignals.new(),
-  Stdin = FakeStdin { input: [], stays_open: true },
-  Stdout, Console = FakeStdout.new(),
-  Terminal = FakeTerminal.new()
-
-test "q quits, and the terminal is put back" {
-  // If the q were lost, the program would rightly keep running.
-  run_as_written()
-  Stdin.after(1s, "pAshby\r")
-  Stdin.after(2s, "q")
-  expect main() == 0 and Terminal.mode is :normal
-  expect Stdout.out.contains("Ashby")
+// These tests run the real main on a simulated machine, with its own disk and terminals.
+import extra/tui
+import server/scenarios {
+  HostProcess, becomes_true, main_host, read_file, run_command, start_command, wait, write_file,
 }
 
-test "Ctrl-C isn't a success" {
-  run_as_written()
-  Stdin.after(1s, "\x03")
-  expect main() == 130
+const file = "shire/county.json"
+
+fn screen(program: HostProcess) -> Text {
+  var pane = tui.Pane.new(80, 24, 0)
+  _ = pane.push(program.terminal_output().bytes)
+  pane.frame(0).text()
 }
 
-test "the terminal is put back after SIGTERM" {
-  run_as_written()  // If the signal were lost, the program would rightly keep running.
-  Signals.after(1s, :term)
-  _ = main()
-  expect Terminal.mode is :normal and Signals.exit_signal == :term
+// Types the keys, and waits for the screen to show the text.
+fn press(program: HostProcess, keys: Str, expected: Str) {
+  program.type_text(keys)
+  expect becomes_true(3s, () => screen(program).contains(expected))
 }
 
-test "it says so if there's no terminal" {
-  Terminal.attached = false
-  expect main() == 1 and Log.lines.any(line => line.contains("can't use the terminal"))
+fn open_county() -> HostProcess {
+  program = start_command("shire", has_terminal: true)
+  expect becomes_true(3s, () => screen(program).contains("quit"))
+  program
+}
+
+fn saved_names() -> List<Text> {
+  json.decode<County>(read_file(file) else "\{}").places.values().map(place => place.name)
+}
+
+test "a change is saved at once, so it outlasts a kill" with scenarios {
+  scenarios.run(main, autostart: false, () => {
+    first = open_county()
+    press(first, "pAshby\r", "● Ashby")
+    first.signal(:kill)
+    _ = first.wait_for_exit(1s)
+
+    second = open_county()
+    expect screen(second).contains("● Ashby")
+    second.type_text("\x03")
+    expect second.wait_for_exit(1s) == 130
+  })
+}
+
+test "whatever fails during a save, the county that was there survives" with scenarios {
+  scenarios.run(main, autostart: false, () => {
+    program = open_county()
+    press(program, "pAshby\r", "● Ashby")
+    simulate(() => {
+      program.type_text("\x1b[ApBray\rq")
+      wait(2s)
+    })
+
+    expect saved_names() == ["Ashby"] or saved_names() == ["Ashby", "Bray"]
+  })
+}
+
+test "a second window on the same county is refused" with scenarios {
+  scenarios.run(main, autostart: false, () => {
+    first = open_county()
+    second = start_command("shire", has_terminal: true)
+    second.type_text("pBray\r")
+    press(first, "pAshby\r", "● Ashby")
+    expect second.wait_for_exit(1s) == 1 and screen(second).contains("open in another window")
+
+    first.type_text("q")
+    expect first.wait_for_exit(1s) == 0 and saved_names() == ["Ashby"]
+  })
+}
+
+test "a damaged file is left alone" with scenarios {
+  scenarios.run(main, autostart: false, () => {
+    damaged = each("shopping list", "", `{"from_a_later_version": 1}`)
+    write_file(file, damaged)
+    result = run_command("shire")
+    expect result.exit_code == 1 and result.stderr.contains("county.json is damaged")
+    expect read_file(file) == damaged
+  })
+}
+
+test "a save that fails is shown, and tried again" with scenarios {
+  scenarios.run(main, autostart: false, () => {
+    program = open_county()
+    main_host().edit_disk(disk => disk.free_bytes = 0)
+    press(program, "pAshby\r", "Not saved")
+    main_host().edit_disk(disk => disk.free_bytes = 1 << 20)
+    expect becomes_true(3s, () => not screen(program).contains("Not saved"))
+    expect saved_names() == ["Ashby"]
+  })
+}
+
+test "a county that still can't be saved at the end is printed" with scenarios {
+  scenarios.run(main, autostart: false, () => {
+    program = open_county()
+    main_host().edit_disk(disk => disk.free_bytes = 0)
+    program.type_text("pAshby\rq")
+    expect program.wait_for_exit(3s) == 1 and program.terminal_output().contains(`"name": "Ashby"`)
+  })
+}
+
+test "it says so if there's no terminal" with scenarios {
+  scenarios.run(main, autostart: false, () => {
+    result = run_command("shire")
+    expect result.exit_code == 1 and result.stderr.contains("can't use the terminal")
+  })
 }

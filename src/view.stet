@@ -39,6 +39,10 @@ fn title_bar(app: App) {
 }
 
 fn status_line(app: App) {
+  if app.save_error is some(reason) {
+    ui.label("Not saved: {reason}", style: Style { color: :red, bold: true })
+  }
+
   if app.form is none and not app.notice.is_empty() {
     return ui.label(app.notice, style: Style { color: :yellow })
   }
