@@ -1,17 +1,21 @@
 // The state of the interface, and what the novelist can do to it. This knows nothing about keys or
 // the screen.
+part drafts
+
 import unicode
 import ./county { County, Refusal }
 import ./geometry { Point, squared_distance }
 import ./places { Kind, Name, PlaceId }
 import ./viewport { Viewport }
 
-pub data PlaceForm { name: Text = "", kind: Kind = :village }
-
-pub type Form = place(PlaceForm)
+// What the keys are doing at the moment.
+pub type Mode = browsing | carrying(PlaceId)
 
 pub data App {
   county: County,
+  past: List<Frozen<County>> = [],
+  undone: List<Frozen<County>> = [],
+  mode: Mode = :browsing,
   cursor: Point = Point { x: 0, y: 0 },
   viewport: Viewport = Viewport {},
   form: Form? = none,
@@ -21,10 +25,50 @@ pub data App {
   save_error: Text? = none,
 }
 
-// What's wrong with something that she typed.
-pub data Mistake { message: Text }
-
 pub fn App.new(take county: County) -> App { App { county } }
+
+// Every change goes through here. It's made whole or not at all, and it can be undone.
+fn App.change<E>(edit self, make: fn(edit County) fails E) {
+  var changed = copy @county
+  make(edit changed)
+  if changed == @county { return }
+
+  @past.push(Frozen.of(replace(edit @county, changed)))
+  @undone.clear()
+}
+
+// Makes a change, and then shows `done`, or else why it was refused.
+fn App.attempt(edit self, done: Str, make: fn(edit County) fails Refusal) -> Bool {
+  @change(make) catch refusal {
+    @notice = refusal.message()
+    return false
+  }
+
+  @notice = done
+  true
+}
+
+pub fn App.undo(edit self) {
+  earlier = @past.pop() else return @notice.add("There's nothing to undo.")
+  @undone.push(Frozen.of(replace(edit @county, earlier.into_owned())))
+  @notice = "Undone. Press U to redo it."
+}
+
+pub fn App.redo(edit self) {
+  later = @undone.pop() else return @notice.add("There's nothing to redo.")
+  @past.push(Frozen.of(replace(edit @county, later.into_owned())))
+  @notice = "Redone."
+}
+
+// Returns the county as it would be if she put down what she's carrying.
+pub fn App.preview(self) -> County {
+  var county = copy @county
+  if @mode is :carrying(id) {
+    county.move_place(id, @cursor) catch _ {}  // Over another place, it's shown where it was.
+  }
+
+  county
+}
 
 // Returns the place in the cursor's square, or the nearest if several share it.
 pub fn App.place_here(self) -> PlaceId? {
@@ -46,33 +90,35 @@ pub fn App.jump_to_place(edit self, offset: Int) {
   @cursor = @county.place(ids[next.floor_mod(ids.size)]).at
 }
 
-pub fn App.open_new_place(edit self) { @form = :place(PlaceForm {}) }
+pub fn App.cancel(edit self) { @mode = :browsing }
 
-// A form that has a mistake stays open, with a notice that says what's wrong.
-pub fn App.submit_form(edit self) {
-  form = @form else return
-  {
-    match form {
-      :place(fields) => @submit_place(fields)
-    }
-  } catch e {
-    @notice = match e {
-      Mistake(mistake) => mistake.message
-      Refusal(refusal) => refusal.message()
-    }
+pub fn App.pick_up(edit self) {
+  id = @place_here() else return @notice.add("There's no place here to pick up.")
+  place = @county.place(id)
+  if place.is_locked { return @notice.add(Refusal.locked(place.name).message()) }
 
-    return
+  @cursor = place.at
+  @mode = :carrying(id)
+}
+
+pub fn App.put_down(edit self, id: PlaceId) {
+  to = @cursor
+  done = "Put {@county.place(id).name} down."
+  if @attempt(done, (edit county) => county.move_place(id, to)) { @mode = :browsing }
+}
+
+pub fn App.toggle_lock(edit self) {
+  id = @place_here() else return @notice.add("There's no place here to lock or unlock.")
+  name = copy @county.place(id).name
+  if @county.place(id).is_locked {
+    _ = @attempt("Unlocked {name}.", (edit county) => county.unlock(id))
+  } else {
+    _ = @attempt("Locked {name}.", (edit county) => county.lock(id))
   }
-
-  @form = none
 }
 
-fn App.submit_place(edit self, fields: PlaceForm) {
-  name = read_name(fields.name)
-  _ = @county.add_place(name, fields.kind, @cursor)
-  @notice = "Added {name}."
-}
-
-fn read_name(typed: Str) -> Name {
-  Name.of(unicode.trim(typed)) else fail Mistake { message: "Type a name." }
+pub fn App.remove_here(edit self) {
+  id = @place_here() else return @notice.add("There's nothing here to remove.")
+  done = "Removed {@county.place(id).name}. Press u to undo that."
+  _ = @attempt(done, (edit county) => county.remove_place(id))
 }

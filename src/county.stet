@@ -4,16 +4,27 @@ import ./geometry { Point }
 import ./places { Kind, Name, Place, PlaceId, name_key }
 
 pub type County { pub readonly places: Map<PlaceId, Place> = Map() }
+  // A locked place stays on the map, on its spot and locked, whatever is done but unlocking it.
+  claim every method except [unlock] { keeps_locked_places(old @places, @places) }
+
+spec fn keeps_locked_places(before: Map<PlaceId, Place>, after: Map<PlaceId, Place>) -> Bool {
+  every id, was in before {
+    if was.is_locked {
+      after.get(id) is some(now) and now.at == was.at and now.is_locked
+    }
+  }
+}
 
 pub County is Json { is_saved = true }
 
 // Why a change wasn't made.
-pub type Refusal = name_taken(Name) | spot_taken(Name)
+pub type Refusal = name_taken(Name) | spot_taken(Name) | locked(Name)
 
 pub fn Refusal.message(self) -> Text {
   match self {
     :name_taken(name) => "There's already a place called {name}."
     :spot_taken(name) => "{name} is already on that spot."
+    :locked(name) => "{name} is locked. Press l to unlock it."
   }
 }
 
@@ -55,4 +66,36 @@ pub fn County.add_place(edit self, name: Name, kind: Kind, at: Point) -> PlaceId
   id = @unused_id()
   @places[id] = Place { name, kind, at }
   id
+}
+
+pub fn County.describe_place(edit self, id: PlaceId, name: Name, kind: Kind) {
+  if @place_named(name) is some(other) and other != id {
+    fail Refusal.name_taken(@place(other).name)
+  }
+
+  @places[id] = Place { ..@place(id), name, kind }
+}
+
+pub fn County.move_place(edit self, id: PlaceId, to: Point) {
+  claim if succeeds { @places.get(id) is some(moved) and moved.at == to }
+
+  if @place(id).is_locked { fail Refusal.locked(@place(id).name) }
+  if @place_at(to) is some(other) and other != id { fail Refusal.spot_taken(@place(other).name) }
+  @places[id] = Place { ..@place(id), at: to }
+}
+
+pub fn County.remove_place(edit self, id: PlaceId) {
+  if @place(id).is_locked { fail Refusal.locked(@place(id).name) }
+  @places.retain((other, _) => other != id)
+}
+
+pub fn County.lock(edit self, id: PlaceId) { @places[id] = Place { ..@place(id), is_locked: true } }
+
+pub fn County.unlock(edit self, id: PlaceId) {
+  claim @places.get(id) == Place { ..(old self).place(id), is_locked: false }
+  claim every other: PlaceId {
+    other == id or @places.get(other) == (old @places).get(other)
+  }
+
+  @places[id] = Place { ..@place(id), is_locked: false }
 }

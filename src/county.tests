@@ -15,3 +15,26 @@ test "two places can't share a name or a spot" {
   expect county.add_place("Ashby", :town, here) fails :spot_taken("The Mill")
   expect county.places.size == 1
 }
+
+test "a locked place can't be moved or removed until it's unlocked" {
+  var county = County.new()
+  mill = county.add_place("The Mill", :landmark, here)
+  county.lock(mill)
+  expect county.move_place(mill, there) fails :locked("The Mill")
+  expect county.remove_place(mill) fails :locked("The Mill")
+
+  county.unlock(mill)
+  county.move_place(mill, there)
+  expect county.place(mill).at == there
+}
+
+test "a place can't be moved onto another, or given its name" {
+  var county = County.new()
+  mill = county.add_place("The Mill", :landmark, here)
+  _ = county.add_place("Ashby", :town, there)
+  expect county.move_place(mill, there) fails :spot_taken("Ashby")
+  expect county.describe_place(mill, "ASHBY", :inn) fails :name_taken("Ashby")
+
+  county.describe_place(mill, "the mill", :inn)
+  expect county.place(mill) == Place { name: "the mill", kind: :inn, at: here }
+}

@@ -19,13 +19,15 @@ pub fn draw(edit frame: Frame, app: App) {
     cells: List.filled(frame.columns * frame.rows, Cell {}),
   }
 
-  for _, place in app.county.places {
-    sheet.mark(place.at, place.kind.symbol, Style { bold: true })
-  }
-
-  for _, place in app.county.places { sheet.label(place) }
+  county = app.preview()
+  for _, place in county.places { sheet.mark(place.at, place.kind.symbol, place_style(place)) }
+  for _, place in county.places { sheet.label(place) }
   sheet.highlight(app.cursor)
   sheet.copy_to(edit frame)
+}
+
+fn place_style(place: Place) -> Style {
+  Style { bold: true, color: if place.is_locked { :magenta } else { :usual } }
 }
 
 fn Sheet.cell_of(self, point: Point) -> (Int, Int) { @viewport.cell_of(point, @columns, @rows) }

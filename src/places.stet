@@ -19,7 +19,7 @@ pub table Kind | symbol: Str {
   junction     | "+"
 }
 
-pub data Place { name: Name, kind: Kind = :village, at: Point }
+pub data Place { name: Name, kind: Kind = :village, at: Point, is_locked: Bool = false }
 
 // Two names are the same if they have the same key, so "The Old  Mill" is "old mill".
 pub fn name_key(name: Str) -> Text {

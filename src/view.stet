@@ -4,6 +4,7 @@ import extra/tui { Key, Style }
 import ./app { App }
 import ./forms
 import ./map_view
+import ./places { PlaceId }
 
 // How many squares an arrow moves while Shift is held.
 const long_step = 5
@@ -25,7 +26,11 @@ pub fn show(edit app: App) {
   })
 
   status_line(app)
-  browsing_keys(edit app)
+  match app.mode {
+    :browsing => browsing_keys(edit app)
+    :carrying(id) => carrying_keys(edit app, id)
+  }
+
   cursor_keys(edit app)
   ui.key_help()
   forms.show(edit app)
@@ -47,8 +52,15 @@ fn status_line(app: App) {
     return ui.label(app.notice, style: Style { color: :yellow })
   }
 
-  place = app.county.place(app.place_here() else return ui.label(""))
-  ui.label("{place.name}, {place.kind.name}")
+  ui.label(match app.mode {
+    :browsing => describe_here(app)
+    :carrying(id) => "Carrying {app.county.place(id).name}"
+  })
+}
+
+fn describe_here(app: App) -> Text {
+  place = app.county.place(app.place_here() else return "")
+  "{place.name}, {place.kind.name}{if place.is_locked { ", locked" } else { "" }}"
 }
 
 fn is_typed(letter: Char, help: Str = "") -> Bool { ui.is_pressed(:char(letter), help: help) }
@@ -68,4 +80,15 @@ fn cursor_keys(edit app: App) {
 fn browsing_keys(edit app: App) {
   if is_typed('q', "quit") { ui.quit() }
   if is_typed('p', "place") { app.open_new_place() }
+  if is_typed(' ', "pick up") or ui.is_pressed(:enter) { app.pick_up() }
+  if is_typed('e') { app.edit_here() }
+  if is_typed('l') { app.toggle_lock() }
+  if is_typed('x') { app.remove_here() }
+  if is_typed('u') { app.undo() }
+  if is_typed('U') { app.redo() }
+}
+
+fn carrying_keys(edit app: App, id: PlaceId) {
+  if is_typed(' ', "put down") or ui.is_pressed(:enter) { app.put_down(id) }
+  if ui.is_pressed(:escape, help: "put back") { app.cancel() }
 }

@@ -60,3 +60,31 @@ test "zooming in makes the steps smaller" {
   desk.press("+++{left}pAshby\r")
   expect desk.position("Ashby") == Point { x: -1, y: 0 } and desk.shows("¼ mile")
 }
+
+test "Space picks a place up and puts it down, and Esc puts it back" {
+  var desk = Desk()
+  desk.press("pAshby\r {up}{up} ")
+  expect desk.position("Ashby") == Point { x: 0, y: 8 }
+  desk.press(" {right}{escape}")
+  expect desk.position("Ashby") == Point { x: 0, y: 8 } and desk.app.mode is :browsing
+}
+
+test "a locked place can't be picked up or removed until it's unlocked" {
+  var desk = Desk()
+  desk.press("pAshby\rl{each(" ", "x")}")
+  expect desk.shows("Ashby is locked") and desk.app.mode is :browsing
+  desk.press("l {up} ")
+  expect desk.position("Ashby") == Point { x: 0, y: 4 }
+}
+
+test "u undoes one change at a time, and U redoes it" {
+  var desk = Desk()
+  desk.press("pAshby\re Magna\rx")
+  expect desk.app.county.places.is_empty()
+  desk.press("u")
+  expect desk.shows("● Ashby Magna")
+  desk.press("uuu")
+  expect desk.app.county.places.is_empty() and desk.shows("nothing to undo")
+  desk.press("U")
+  expect desk.shows("● Ashby") and not desk.shows("Magna")
+}

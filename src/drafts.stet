@@ -1,0 +1,51 @@
+// What she has typed into a form so far, and how that becomes a change to the county.
+part of app
+
+pub type Form = place(PlaceForm)
+
+// `id` is none for a place that's being added.
+pub data PlaceForm { id: PlaceId? = none, name: Text = "", kind: Kind = :village }
+
+// What's wrong with something that she typed.
+data Mistake { message: Text }
+
+pub fn App.open_new_place(edit self) { @form = :place(PlaceForm {}) }
+
+pub fn App.edit_here(edit self) {
+  id = @place_here() else return @notice.add("There's nothing here to edit.")
+  place = @county.place(id)
+  @form = :place(PlaceForm { id, name: place.name, kind: place.kind })
+}
+
+// A form that has a mistake stays open, with a notice that says what's wrong.
+pub fn App.submit_form(edit self) {
+  @apply_form(@form else return) catch e {
+    @notice = match e {
+      Mistake(mistake) => mistake.message
+      Refusal(refusal) => refusal.message()
+    }
+
+    return
+  }
+
+  @form = none
+}
+
+fn App.apply_form(edit self, form: Form) {
+  match form {
+    :place(fields) => @submit_place(fields)
+  }
+}
+
+fn App.submit_place(edit self, fields: PlaceForm) {
+  name = read_name(fields.name)
+  at = @cursor
+  @change((edit county) => match fields.id {
+    some(id) => county.describe_place(id, name, fields.kind)
+    none => _ = county.add_place(name, fields.kind, at)
+  })
+}
+
+fn read_name(typed: Str) -> Name {
+  Name.of(unicode.trim(typed)) else fail Mistake { message: "Type a name." }
+}
