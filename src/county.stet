@@ -1,9 +1,25 @@
 // The county as the novelist has entered it, and every way to change it.
 import json { Json }
-import ./geometry { Point }
+import ./geometry { Point, legs }
 import ./places { Kind, Name, Place, PlaceId, name_key }
 
-pub type County { pub readonly places: Map<PlaceId, Place> = Map() }
+// With this many bends, the longest road's yards still fit in the u32 that routing uses.
+const max_bends = 1000
+
+pub type Bends = List<Point> where it.size <= max_bends
+
+// Roads join only at places. When a place moves, the ends of its roads go with it.
+pub data Road { from: PlaceId, to: PlaceId, bends: Bends = [] }
+
+pub data River { name: Name, line: List<Point> }
+
+pub type County {
+  pub readonly places: Map<PlaceId, Place> = Map(),
+  pub readonly roads: List<Road> = [],
+  pub readonly rivers: List<River> = [],
+}
+  // No road leads to a place that isn't there.
+  claim every road in @roads { @places.has(road.from) and @places.has(road.to) }
   // A locked place stays on the map, on its spot and locked, whatever is done but unlocking it.
   claim every method except [unlock] { keeps_locked_places(old @places, @places) }
 
@@ -84,8 +100,10 @@ pub fn County.move_place(edit self, id: PlaceId, to: Point) {
   @places[id] = Place { ..@place(id), at: to }
 }
 
+// Its roads go too.
 pub fn County.remove_place(edit self, id: PlaceId) {
   if @place(id).is_locked { fail Refusal.locked(@place(id).name) }
+  @roads.retain(road => road.from != id and road.to != id)
   @places.retain((other, _) => other != id)
 }
 
@@ -99,3 +117,37 @@ pub fn County.unlock(edit self, id: PlaceId) {
 
   @places[id] = Place { ..@place(id), is_locked: false }
 }
+
+pub fn Road.ends_at(self, id: PlaceId) -> Bool { @from == id or @to == id }
+
+pub fn County.line_of(self, road: Road) -> List<Point> {
+  [@place(road.from).at] + road.bends + [@place(road.to).at]
+}
+
+pub fn County.add_road(edit self, take road: Road) {
+  require @places.has(road.from), @places.has(road.to)
+
+  @roads.push(road)
+}
+
+pub fn County.remove_road(edit self, index: Size) { _ = @roads.remove(index) }
+
+// Makes a road call at a place on its way, so that it becomes two roads.
+pub fn County.divert_road(edit self, index: Size, id: PlaceId) {
+  road = copy @roads[index]
+  stop = @place(id).at
+  split = legs(@line_of(road)).find_min_by(leg => leg.gap(stop)) else panic("a road has a leg")
+  @roads[index] = Road {
+    from: road.from,
+    to: id,
+    bends: road.bends[..split].filter(at => at != stop),
+  }
+
+  @roads.push(Road { from: id, to: road.to, bends: road.bends[split..].filter(at => at != stop) })
+}
+
+pub fn County.add_river(edit self, take river: River) { @rivers.push(river) }
+
+pub fn County.rename_river(edit self, index: Size, name: Name) { @rivers[index].name = name }
+
+pub fn County.remove_river(edit self, index: Size) { _ = @rivers.remove(index) }

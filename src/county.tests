@@ -38,3 +38,24 @@ test "a place can't be moved onto another, or given its name" {
   county.describe_place(mill, "the mill", :inn)
   expect county.place(mill) == Place { name: "the mill", kind: :inn, at: here }
 }
+
+test "a road that's diverted keeps its bends on either side of the stop" {
+  var county = County.new()
+  mill = county.add_place("The Mill", :landmark, here)
+  ashby = county.add_place("Ashby", :town, there)
+  inn = county.add_place("The Swan", :inn, Point { x: 4, y: 9 })
+  (first, second) = (Point { x: 0, y: 8 }, Point { x: 8, y: 8 })
+  county.add_road(Road { from: mill, to: ashby, bends: [first, second] })
+  county.divert_road(0, inn)
+  expect county.roads == [
+    Road { from: mill, to: inn, bends: [first] },
+    Road { from: inn, to: ashby, bends: [second] },
+  ]
+
+  county.remove_place(mill)
+  expect county.roads == [Road { from: inn, to: ashby, bends: [second] }]
+}
+
+test "a file whose road leads nowhere isn't read" {
+  expect json.decode_saved<County>(`{"roads": [{"from": 1, "to": 2}]}`) fails json.Error { .. }
+}

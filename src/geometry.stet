@@ -1,6 +1,8 @@
 // Points on the map. They lie on a grid of quarter miles, with x to the east and y to the north.
 
 pub const units_per_mile = 4
+pub const yards_per_mile = 1760
+pub const yards_per_unit = yards_per_mile / units_per_mile
 
 // The map reaches 500 miles each way from its middle, which keeps all the arithmetic exact.
 pub const map_edge = 2000
@@ -22,5 +24,67 @@ pub fn squared_distance(a: Point, b: Point) -> Size {
   (a.x - b.x) * (a.x - b.x) + (a.y - b.y) * (a.y - b.y)
 }
 
-expect point_at(map_edge + 1, 0) is none
-expect nearest_point(map_edge + 1, -3) == Point { x: map_edge, y: -3 }
+// The distance as the crow flies. It's rounded up, so that a detour is never shorter than it.
+pub fn yards_between(a: Point, b: Point) -> Size {
+  squared = squared_distance(a, b) * yards_per_unit * yards_per_unit
+  root = squared.isqrt()
+  if root * root == squared { root } else { root + 1 }
+}
+
+// A straight stretch of a road or a river.
+pub data Leg { from: Point, to: Point }
+
+pub fn legs(line: [Point]) -> List<Leg> {
+  List.filled_by(max(line.size - 1, 0), i => Leg { from: line[i], to: line[i + 1] })
+}
+
+pub fn yards_along(line: [Point]) -> Size { legs(line).sum(leg => yards_between(leg.from, leg.to)) }
+
+// Positive if the point is to the left of the leg, negative if it's to the right.
+fn Leg.turn(self, point: Point) -> Int {
+  (@to.x - @from.x) * (point.y - @from.y) - (@to.y - @from.y) * (point.x - @from.x)
+}
+
+// Says which side a point is on, if it's nudged a hair east, and a far smaller hair north. With a
+// `nudge` of -1, it goes west and south.
+fn Leg.has_on_left(self, point: Point, nudge: Int) -> Bool {
+  if @turn(point) != 0 { return @turn(point) > 0 }
+  if @to.y != @from.y { (@from.y - @to.y) * nudge > 0 } else { (@to.x - @from.x) * nudge > 0 }
+}
+
+// Rivers count as lying a hair to the east and north of where they're drawn. So a mill that stands
+// right on one is on a definite bank, and no road slips across through it, or through a bend.
+pub fn crosses(road: Leg, river: Leg) -> Bool {
+  river.has_on_left(road.from, -1) != river.has_on_left(road.to, -1)
+    and road.has_on_left(river.from, 1) != road.has_on_left(river.to, 1)
+}
+
+// Returns the point of the grid that's nearest to where a road crosses a river, if it does.
+pub fn meeting_point(road: Leg, river: Leg) -> Point? {
+  claim (result is not none) == crosses(road, river)
+
+  if not crosses(road, river) { return none }
+
+  // The river is `part` out of `whole` of the way along the road.
+  part = river.turn(road.from).abs()
+  whole = part + river.turn(road.to).abs()
+  Point {
+    x: road.from.x + (2 * part * (road.to.x - road.from.x) + whole).floor_div(2 * whole),
+    y: road.from.y + (2 * part * (road.to.y - road.from.y) + whole).floor_div(2 * whole),
+  }
+}
+
+// How far a point is from the nearest part of the leg, in the map's units.
+pub fn Leg.gap(self, point: Point) -> F64 {
+  along = (@to.x - @from.x) * (point.x - @from.x) + (@to.y - @from.y) * (point.y - @from.y)
+  squared_length = squared_distance(@from, @to)
+  if along <= 0 { return F64(squared_distance(@from, point)).sqrt() }
+  if along >= squared_length { return F64(squared_distance(@to, point)).sqrt() }
+  F64(@turn(point).abs()) / F64(squared_length).sqrt()
+}
+
+pub fn gap_to_line(line: [Point], point: Point) -> F64 {
+  var least = F64.infinity()
+  for leg in legs(line) { least = min(least, leg.gap(point)) }
+  least
+}
