@@ -1,15 +1,22 @@
 // The state of the interface, and what the novelist can do to it. This knows nothing about keys or
 // the screen.
-part drafts
+part drafts, drawing
 
 import unicode
-import ./county { County, Refusal }
-import ./geometry { Point, squared_distance }
+import ./county { Bends, County, Refusal, River, Road }
+import ./geometry { Point, gap_to_line, squared_distance }
 import ./places { Kind, Name, PlaceId }
 import ./viewport { Viewport }
 
 // What the keys are doing at the moment.
-pub type Mode = browsing | carrying(PlaceId)
+pub type Mode =
+  | browsing
+  | carrying(PlaceId)
+  | drawing_road(PlaceId, Bends)
+  | drawing_river(List<Point>)
+
+// Something on the map. A road or a river is known by its position in the county's list.
+pub type Feature = place(PlaceId) | road(Size) | river(Size)
 
 pub data App {
   county: County,
@@ -77,6 +84,23 @@ pub fn App.place_here(self) -> PlaceId? {
   inside.min_by(id => squared_distance(@county.place(id).at, @cursor))
 }
 
+pub fn App.feature_here(self) -> Feature? {
+  if @place_here() is some(id) { return :place(id) }
+  if @roads_near(@cursor).first() is some(index) { return :road(index) }
+  :river(try @rivers_near(@cursor).first())
+}
+
+pub fn App.feature_name(self, feature: Feature) -> Text {
+  match feature {
+    :place(id) => @county.place(id).name
+    :river(index) => @county.rivers[index].name
+    :road(index) => {
+      road = @county.roads[index]
+      "the road from {@county.place(road.from).name} to {@county.place(road.to).name}"
+    }
+  }
+}
+
 pub fn App.move_cursor(edit self, east: Int, north: Int) {
   @cursor = @viewport.step(@cursor, east, north)
 }
@@ -118,7 +142,11 @@ pub fn App.toggle_lock(edit self) {
 }
 
 pub fn App.remove_here(edit self) {
-  id = @place_here() else return @notice.add("There's nothing here to remove.")
-  done = "Removed {@county.place(id).name}. Press u to undo that."
-  _ = @attempt(done, (edit county) => county.remove_place(id))
+  feature = @feature_here() else return @notice.add("There's nothing here to remove.")
+  done = "Removed {@feature_name(feature)}. Press u to undo that."
+  _ = @attempt(done, (edit county) => match feature {
+    :place(id) => county.remove_place(id)
+    :road(index) => county.remove_road(index)
+    :river(index) => county.remove_river(index)
+  })
 }

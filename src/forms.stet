@@ -10,6 +10,7 @@ pub fn show(edit app: App) {
   ui.dialog("form", title(form), width: :at_most(76), () => {
     is_submitted = match edit form {
       :place(fields) => place_fields(edit fields)
+      :river(fields) => field("Name", edit fields.name)
     }
 
     // A text input reports Enter itself, and the other controls leave it for this.
@@ -26,6 +27,7 @@ pub fn show(edit app: App) {
 fn title(form: Form) -> Text {
   match form {
     :place(_) => "Place"
+    :river(_) => "River"
   }
 }
 

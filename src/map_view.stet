@@ -2,11 +2,17 @@
 import unicode
 import extra/tui { Frame, Style }
 import ./app { App }
-import ./geometry { Point }
+import ./geometry { Leg, Point, legs }
 import ./places { Place }
 import ./viewport { Viewport }
 
-data Cell { text: Text = " ", style: Style = Style {}, is_taken: Bool = false }
+data Cell { text: Text = " ", style: Style = Style {}, is_taken: Bool = false, dots: u8 = 0 }
+
+const road_style = Style { color: :yellow }
+const river_style = Style { color: :blue, bold: true }
+
+// The bit of each braille dot, by its row and its column in a cell.
+const dot_bits: [[u8; 2]; 4] = [[0x01, 0x08], [0x02, 0x10], [0x04, 0x20], [0x40, 0x80]]
 
 // The map as it's being drawn. Each layer may keep part of what an earlier one put in a cell.
 type Sheet { viewport: Viewport, columns: Size, rows: Size, cells: List<Cell> }
@@ -20,6 +26,14 @@ pub fn draw(edit frame: Frame, app: App) {
   }
 
   county = app.preview()
+  for road in county.roads { sheet.draw_road(county.line_of(road), road_style) }
+  for river in county.rivers { sheet.draw_river(river.line) }
+  if app.mode is :drawing_road(_, _) {
+    sheet.draw_road(app.unfinished_line(), Style { bold: true })
+  }
+
+  if app.mode is :drawing_river(_) { sheet.draw_river(app.unfinished_line()) }
+
   for _, place in county.places { sheet.mark(place.at, place.kind.symbol, place_style(place)) }
   for _, place in county.places { sheet.label(place) }
   sheet.highlight(app.cursor)
@@ -42,12 +56,51 @@ fn Sheet.write(edit self, column: Int, row: Int, text: Str, style: Style) {
   cell = Cell { text, style: Style { ..style, background: cell.style.background }, is_taken: true }
 }
 
+fn Sheet.draw_road(edit self, line: [Point], style: Style) {
+  for (x, y) in legs(line).flat_map(leg => @dots_along(leg)) {
+    edit cell = @cells[@index(x.floor_div(2), y.floor_div(4)) else continue]
+    cell.dots |= dot_bits[y.floor_mod(4)][x.floor_mod(2)]
+    cell.text = "{Char.of(0x2800 + u32(cell.dots)) else panic("braille has 256 patterns")}"
+    cell.style = Style { ..style, background: cell.style.background }
+  }
+}
+
+fn Sheet.draw_river(edit self, line: [Point]) {
+  for (x, y) in legs(line).flat_map(leg => @dots_along(leg)) {
+    edit cell = @cells[@index(x.floor_div(2), y.floor_div(4)) else continue]
+    cell.text = "≈"
+    cell.style = Style { ..river_style, background: cell.style.background }
+  }
+}
+
+// Steps along the leg's longer side, and only as far as the screen reaches.
+fn Sheet.dots_along(self, leg: Leg) -> List<(Int, Int)> {
+  (x1, y1) = @viewport.dot_of(leg.from, @columns, @rows)
+  (x2, y2) = @viewport.dot_of(leg.to, @columns, @rows)
+  if (x2 - x1).abs() >= (y2 - y1).abs() { return steps((x1, y1), (x2, y2), 2 * @columns) }
+  steps((y1, x1), (y2, x2), 4 * @rows).map(((y, x)) => (x, y))
+}
+
+// Returns the points between two ends whose first number is at least 0 and less than `limit`.
+fn steps(a: (Int, Int), b: (Int, Int), limit: Int) -> List<(Int, Int)> {
+  (start, end) = if a <= b { (a, b) } else { (b, a) }
+  run = max(end.0 - start.0, 1)
+  var points = List<(Int, Int)>()
+  for along in max(start.0, 0)..=min(end.0, limit - 1) {
+    rise = (2 * (along - start.0) * (end.1 - start.1) + run).floor_div(2 * run)
+    points.push((along, start.1 + rise))
+  }
+
+  points
+}
+
 fn Sheet.mark(edit self, point: Point, symbol: Str, style: Style) {
   (column, row) = @cell_of(point)
   @write(column, row, symbol, style)
 }
 
-// Puts the name beside the place, on the first side that has room. If none has, it's left out.
+// Puts the name beside the place, on the side where it hides least. If no side has room, it's left
+// out.
 fn Sheet.label(edit self, place: Place) {
   (column, row) = @cell_of(place.at)
   if @index(column, row) is none { return }
@@ -55,7 +108,8 @@ fn Sheet.label(edit self, place: Place) {
   width = tui.display_width(place.name)
   centered = column - width / 2
   sides = [(column + 2, row), (column - width - 1, row), (centered, row - 1), (centered, row + 1)]
-  (left, line) = sides.first_where(((start, at)) => @has_room(start, at, width)) else return
+  free = sides.filter(((start, at)) => @has_room(start, at, width))
+  (left, line) = free.min_by(((start, at)) => @ink(start, at, width)) else return
 
   var next = left
   for letter in unicode.graphemes(place.name) {
@@ -75,6 +129,12 @@ fn Sheet.has_room(self, left: Int, row: Int, width: Size) -> Bool {
   }
 
   true
+}
+
+// Counts the cells that have a road or a river in them.
+fn Sheet.ink(self, left: Int, row: Int, width: Size) -> Int {
+  start = row * @columns + left
+  @cells[start..start + width].count(cell => cell.text != " ")
 }
 
 fn Sheet.highlight(edit self, point: Point) {

@@ -2,7 +2,9 @@
 import extra/term_ui as ui
 import extra/tui { Key, Style }
 import ./app { App }
+import ./county { Bends }
 import ./forms
+import ./geometry { Point }
 import ./map_view
 import ./places { PlaceId }
 
@@ -29,6 +31,8 @@ pub fn show(edit app: App) {
   match app.mode {
     :browsing => browsing_keys(edit app)
     :carrying(id) => carrying_keys(edit app, id)
+    :drawing_road(from, bends) => road_keys(edit app, from, bends)
+    :drawing_river(line) => river_keys(edit app, line)
   }
 
   cursor_keys(edit app)
@@ -55,11 +59,15 @@ fn status_line(app: App) {
   ui.label(match app.mode {
     :browsing => describe_here(app)
     :carrying(id) => "Carrying {app.county.place(id).name}"
+    :drawing_road(from, _) => "Road from {app.county.place(from).name}: go to a place to end it"
+    :drawing_river(_) => "River: follow its course"
   })
 }
 
 fn describe_here(app: App) -> Text {
-  place = app.county.place(app.place_here() else return "")
+  feature = app.feature_here() else return ""
+  :place(id) = feature else return app.feature_name(feature)
+  place = app.county.place(id)
   "{place.name}, {place.kind.name}{if place.is_locked { ", locked" } else { "" }}"
 }
 
@@ -81,6 +89,9 @@ fn browsing_keys(edit app: App) {
   if is_typed('q', "quit") { ui.quit() }
   if is_typed('p', "place") { app.open_new_place() }
   if is_typed(' ', "pick up") or ui.is_pressed(:enter) { app.pick_up() }
+  if is_typed('r', "road") { app.start_road() }
+  if is_typed('w', "river") { app.start_river() }
+  if is_typed('j') { app.join_road() }
   if is_typed('e') { app.edit_here() }
   if is_typed('l') { app.toggle_lock() }
   if is_typed('x') { app.remove_here() }
@@ -91,4 +102,21 @@ fn browsing_keys(edit app: App) {
 fn carrying_keys(edit app: App, id: PlaceId) {
   if is_typed(' ', "put down") or ui.is_pressed(:enter) { app.put_down(id) }
   if ui.is_pressed(:escape, help: "put back") { app.cancel() }
+}
+
+fn road_keys(edit app: App, from: PlaceId, bends: Bends) {
+  help = if app.place_here() is none { "bend here" } else { "end here" }
+  if is_typed(' ', help) or ui.is_pressed(:enter) { app.continue_road(from, bends) }
+  drawing_keys(edit app)
+}
+
+fn river_keys(edit app: App, line: [Point]) {
+  if is_typed(' ', "bend here") { app.add_bend() }
+  if ui.is_pressed(:enter, help: "end here") { app.end_river(line) }
+  drawing_keys(edit app)
+}
+
+fn drawing_keys(edit app: App) {
+  if ui.is_pressed(:backspace, help: "take back a bend") { app.remove_bend() }
+  if ui.is_pressed(:escape, help: "cancel") { app.cancel() }
 }

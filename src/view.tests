@@ -1,6 +1,5 @@
 // These tests press keys, in a Session that runs the view with no terminal.
 import ./county { County }
-import ./geometry { Point }
 
 const up = "\x1b[A"
 const down = "\x1b[B"
@@ -87,4 +86,43 @@ test "u undoes one change at a time, and U redoes it" {
   expect desk.app.county.places.is_empty() and desk.shows("nothing to undo")
   desk.press("U")
   expect desk.shows("● Ashby") and not desk.shows("Magna")
+}
+
+// Ashby is in the middle of the map, and Bray is ten miles to its east. The cursor is on Ashby.
+fn two_villages() -> Desk {
+  var desk = Desk()
+  desk.press("pAshby\r{far_right}{far_right}pBray\rn")
+  desk
+}
+
+test "a road runs from place to place by its bends" {
+  var desk = two_villages()
+  desk.press("r{up}  {up} \x7f{far_right} n ")
+  expect desk.shows("has to end at another place")
+  desk.press("n ")
+  expect desk.app.county.roads.map(road => road.bends)
+    == [[Point { x: 0, y: 4 }, Point { x: 20, y: 8 }]]
+
+  desk.press("{up}{up}{left.repeat(5)}")
+  expect desk.shows("the road from Ashby to Bray")
+  desk.press("x")
+  expect desk.app.county.roads.is_empty()
+}
+
+test "j makes a road call at a place that it passes" {
+  var desk = two_villages()
+  desk.press("rn {left}{left}pThe Swan\rj")
+  expect desk.app.county.roads.size == 2 and desk.shows("The road now calls at The Swan.")
+  desk.press("j")
+  expect desk.app.county.roads.size == 2
+}
+
+test "a river is drawn, named and renamed" {
+  var desk = Desk()
+  desk.press("w\r")
+  expect desk.app.form is none
+  desk.press("{right}{right} {up}\rWend\r")
+  expect desk.shows("≈≈≈≈≈") and desk.app.county.rivers[0].line.size == 3
+  desk.press("ele\r")
+  expect desk.app.county.rivers[0].name == "Wendle"
 }

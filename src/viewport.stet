@@ -21,6 +21,9 @@ pub fn Viewport.square_of(self, point: Point) -> Square {
   }
 }
 
+// From the middle of a square to just past its corner, in the map's units.
+pub fn Viewport.square_radius(self) -> F64 { F64(@scale) * 0.75 }
+
 // Returns the middle of the square that's this many squares from a point.
 pub fn Viewport.step(self, from: Point, east: Int, north: Int) -> Point {
   square = @square_of(from)
@@ -32,6 +35,14 @@ pub fn Viewport.cell_of(self, point: Point, columns: Size, rows: Size) -> (Int, 
   square = @square_of(point)
   middle = @square_of(@center)
   (2 * (columns / 4 + square.east - middle.east), rows / 2 - (square.north - middle.north))
+}
+
+// Like `cell_of`, but in braille dots, of which a square has four each way.
+pub fn Viewport.dot_of(self, point: Point, columns: Size, rows: Size) -> (Int, Int) {
+  middle = @square_of(@center)
+  east = (4 * point.x + @scale / 2).floor_div(@scale) - 4 * middle.east
+  north = (4 * point.y + @scale / 2).floor_div(@scale) - 4 * middle.north
+  (4 * (columns / 4) + east + 1, 4 * (rows / 2) - north + 1)
 }
 
 // Scrolls just far enough to keep a point away from the edges of a frame of this size.
