@@ -5,7 +5,7 @@ part drafts, drawing
 import unicode
 import ./county { Bends, County, Refusal, River, Road }
 import ./geometry { Point, gap_to_line, squared_distance }
-import ./places { Kind, Name, PlaceId }
+import ./places { Details, Kind, Name, PlaceId }
 import ./viewport { Viewport }
 
 // What the keys are doing at the moment.
@@ -92,11 +92,11 @@ pub fn App.feature_here(self) -> Feature? {
 
 pub fn App.feature_name(self, feature: Feature) -> Text {
   match feature {
-    :place(id) => @county.place(id).name
+    :place(id) => @county.place(id).name()
     :river(index) => @county.rivers[index].name
     :road(index) => {
       road = @county.roads[index]
-      "the road from {@county.place(road.from).name} to {@county.place(road.to).name}"
+      "the road from {@county.place(road.from).name()} to {@county.place(road.to).name()}"
     }
   }
 }
@@ -107,7 +107,7 @@ pub fn App.move_cursor(edit self, east: Int, north: Int) {
 
 // Goes to the next place in alphabetical order, or the one before if `offset` is -1.
 pub fn App.jump_to_place(edit self, offset: Int) {
-  ids = @county.places.keys().sorted_by(id => places.name_key(@county.place(id).name))
+  ids = @county.places.keys().sorted_by(id => places.name_key(@county.place(id).name()))
   if ids.is_empty() { return }
 
   next = if @place_here() is some(id) and ids.find(id) is some(at) { at + offset } else { 0 }
@@ -119,7 +119,7 @@ pub fn App.cancel(edit self) { @mode = :browsing }
 pub fn App.pick_up(edit self) {
   id = @place_here() else return @notice.add("There's no place here to pick up.")
   place = @county.place(id)
-  if place.is_locked { return @notice.add(Refusal.locked(place.name).message()) }
+  if place.is_locked { return @notice.add(Refusal.locked(place.name()).message()) }
 
   @cursor = place.at
   @mode = :carrying(id)
@@ -127,13 +127,13 @@ pub fn App.pick_up(edit self) {
 
 pub fn App.put_down(edit self, id: PlaceId) {
   to = @cursor
-  done = "Put {@county.place(id).name} down."
+  done = "Put {@county.place(id).name()} down."
   if @attempt(done, (edit county) => county.move_place(id, to)) { @mode = :browsing }
 }
 
 pub fn App.toggle_lock(edit self) {
   id = @place_here() else return @notice.add("There's no place here to lock or unlock.")
-  name = copy @county.place(id).name
+  name = copy @county.place(id).name()
   if @county.place(id).is_locked {
     _ = @attempt("Unlocked {name}.", (edit county) => county.unlock(id))
   } else {

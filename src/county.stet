@@ -1,7 +1,8 @@
 // The county as the novelist has entered it, and every way to change it.
 import json { Json }
 import ./geometry { Point, legs }
-import ./places { Kind, Name, Place, PlaceId, name_key }
+import ./places { Details, Name, Place, PlaceId, name_key }
+import ./series { Book, BookNumber }
 
 // With this many bends, the longest road's yards still fit in the u32 that routing uses.
 const max_bends = 1000
@@ -13,7 +14,10 @@ pub data Road { from: PlaceId, to: PlaceId, bends: Bends = [] }
 
 pub data River { name: Name, line: List<Point> }
 
+pub type Books = List<Book> where it.size >= 1
+
 pub type County {
+  pub readonly books: Books = [Book {}],
   pub readonly places: Map<PlaceId, Place> = Map(),
   pub readonly roads: List<Road> = [],
   pub readonly rivers: List<River> = [],
@@ -34,7 +38,7 @@ spec fn keeps_locked_places(before: Map<PlaceId, Place>, after: Map<PlaceId, Pla
 pub County is Json { is_saved = true }
 
 // Why a change wasn't made.
-pub type Refusal = name_taken(Name) | spot_taken(Name) | locked(Name)
+pub type Refusal = name_taken(Text) | spot_taken(Text) | locked(Text)
 
 pub fn Refusal.message(self) -> Text {
   match self {
@@ -53,7 +57,7 @@ pub fn County.place(self, id: PlaceId) -> read Place {
 pub fn County.place_named(self, name: Str) -> PlaceId? {
   key = name_key(name)
   for id, place in @places {
-    if name_key(place.name) == key { return id }
+    if name_key(place.name()) == key { return id }
   }
 
   none
@@ -75,34 +79,34 @@ fn County.unused_id(self) -> PlaceId {
   PlaceId(number)
 }
 
-pub fn County.add_place(edit self, name: Name, kind: Kind, at: Point) -> PlaceId {
-  if @place_named(name) is some(other) { fail Refusal.name_taken(@place(other).name) }
-  if @place_at(at) is some(other) { fail Refusal.spot_taken(@place(other).name) }
+pub fn County.add_place(edit self, details: Details, at: Point) -> PlaceId {
+  if @place_named(details.name) is some(other) { fail Refusal.name_taken(@place(other).name()) }
+  if @place_at(at) is some(other) { fail Refusal.spot_taken(@place(other).name()) }
 
   id = @unused_id()
-  @places[id] = Place { name, kind, at }
+  @places[id] = Place { details, at }
   id
 }
 
-pub fn County.describe_place(edit self, id: PlaceId, name: Name, kind: Kind) {
-  if @place_named(name) is some(other) and other != id {
-    fail Refusal.name_taken(@place(other).name)
+pub fn County.describe_place(edit self, id: PlaceId, details: Details) {
+  if @place_named(details.name) is some(other) and other != id {
+    fail Refusal.name_taken(@place(other).name())
   }
 
-  @places[id] = Place { ..@place(id), name, kind }
+  @places[id] = Place { ..@place(id), details }
 }
 
 pub fn County.move_place(edit self, id: PlaceId, to: Point) {
   claim if succeeds { @places.get(id) is some(moved) and moved.at == to }
 
-  if @place(id).is_locked { fail Refusal.locked(@place(id).name) }
-  if @place_at(to) is some(other) and other != id { fail Refusal.spot_taken(@place(other).name) }
+  if @place(id).is_locked { fail Refusal.locked(@place(id).name()) }
+  if @place_at(to) is some(other) and other != id { fail Refusal.spot_taken(@place(other).name()) }
   @places[id] = Place { ..@place(id), at: to }
 }
 
 // Its roads go too.
 pub fn County.remove_place(edit self, id: PlaceId) {
-  if @place(id).is_locked { fail Refusal.locked(@place(id).name) }
+  if @place(id).is_locked { fail Refusal.locked(@place(id).name()) }
   @roads.retain(road => road.from != id and road.to != id)
   @places.retain((other, _) => other != id)
 }
@@ -151,3 +155,8 @@ pub fn County.add_river(edit self, take river: River) { @rivers.push(river) }
 pub fn County.rename_river(edit self, index: Size, name: Name) { @rivers[index].name = name }
 
 pub fn County.remove_river(edit self, index: Size) { _ = @rivers.remove(index) }
+
+pub fn County.add_book(edit self, take book: Book) -> BookNumber {
+  @books.push(book)
+  @books.size
+}

@@ -3,22 +3,24 @@ const there = Point { x: 8, y: 4 }
 
 test "a place is found by its name, however it's typed" {
   var county = County.new()
-  mill = county.add_place("The Mill", :landmark, here)
+  mill = county.add_place(Details { name: "The Mill", kind: :landmark }, here)
   expect county.place_named("mill") == mill and county.place_named("the MILL") == mill
   expect county.place_named("mil") is none
 }
 
 test "two places can't share a name or a spot" {
   var county = County.new()
-  _ = county.add_place("The Mill", :landmark, here)
-  expect county.add_place("mill", :inn, there) fails :name_taken("The Mill")
-  expect county.add_place("Ashby", :town, here) fails :spot_taken("The Mill")
+  _ = county.add_place(Details { name: "The Mill", kind: :landmark }, here)
+  expect county.add_place(Details { name: "mill", kind: :inn }, there) fails :name_taken("The Mill")
+  expect county.add_place(Details { name: "Ashby", kind: :town }, here) fails :spot_taken(
+    "The Mill"
+  )
   expect county.places.size == 1
 }
 
 test "a locked place can't be moved or removed until it's unlocked" {
   var county = County.new()
-  mill = county.add_place("The Mill", :landmark, here)
+  mill = county.add_place(Details { name: "The Mill", kind: :landmark }, here)
   county.lock(mill)
   expect county.move_place(mill, there) fails :locked("The Mill")
   expect county.remove_place(mill) fails :locked("The Mill")
@@ -30,20 +32,22 @@ test "a locked place can't be moved or removed until it's unlocked" {
 
 test "a place can't be moved onto another, or given its name" {
   var county = County.new()
-  mill = county.add_place("The Mill", :landmark, here)
-  _ = county.add_place("Ashby", :town, there)
+  mill = county.add_place(Details { name: "The Mill", kind: :landmark }, here)
+  _ = county.add_place(Details { name: "Ashby", kind: :town }, there)
   expect county.move_place(mill, there) fails :spot_taken("Ashby")
-  expect county.describe_place(mill, "ASHBY", :inn) fails :name_taken("Ashby")
+  expect county.describe_place(mill, Details { name: "ASHBY", kind: :inn }) fails :name_taken(
+    "Ashby"
+  )
 
-  county.describe_place(mill, "the mill", :inn)
-  expect county.place(mill) == Place { name: "the mill", kind: :inn, at: here }
+  county.describe_place(mill, Details { name: "the mill", kind: :inn })
+  expect county.place(mill) == Place { details: Details { name: "the mill", kind: :inn }, at: here }
 }
 
 test "a road that's diverted keeps its bends on either side of the stop" {
   var county = County.new()
-  mill = county.add_place("The Mill", :landmark, here)
-  ashby = county.add_place("Ashby", :town, there)
-  inn = county.add_place("The Swan", :inn, Point { x: 4, y: 9 })
+  mill = county.add_place(Details { name: "The Mill", kind: :landmark }, here)
+  ashby = county.add_place(Details { name: "Ashby", kind: :town }, there)
+  inn = county.add_place(Details { name: "The Swan", kind: :inn }, Point { x: 4, y: 9 })
   (first, second) = (Point { x: 0, y: 8 }, Point { x: 8, y: 8 })
   county.add_road(Road { from: mill, to: ashby, bends: [first, second] })
   county.divert_road(0, inn)

@@ -22,8 +22,8 @@ pub fn App.edit_here(edit self) {
 }
 
 fn App.edit_place(edit self, id: PlaceId) {
-  place = @county.place(id)
-  @form = :place(PlaceForm { id, name: place.name, kind: place.kind })
+  details = @county.place(id).details
+  @form = :place(PlaceForm { id, name: details.name, kind: details.kind })
 }
 
 // A form that has a mistake stays open, with a notice that says what's wrong.
@@ -48,11 +48,11 @@ fn App.apply_form(edit self, form: Form) {
 }
 
 fn App.submit_place(edit self, fields: PlaceForm) {
-  name = read_name(fields.name)
+  details = Details { name: read_name(fields.name), kind: fields.kind }
   at = @cursor
   @change((edit county) => match fields.id {
-    some(id) => county.describe_place(id, name, fields.kind)
-    none => _ = county.add_place(name, fields.kind, at)
+    some(id) => county.describe_place(id, details)
+    none => _ = county.add_place(details, at)
   })
 }
 

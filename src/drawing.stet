@@ -47,7 +47,7 @@ pub fn App.continue_road(edit self, from: PlaceId, bends: Bends) {
   to = @place_here() else return @add_bend()
   if to == from { return @notice.add("A road has to end at another place.") }
 
-  done = "Added a road from {@county.place(from).name} to {@county.place(to).name}."
+  done = "Added a road from {@county.place(from).name()} to {@county.place(to).name()}."
   _ = @attempt(done, (edit county) => county.add_road(Road { from, to, bends }))
   @mode = :browsing
 }
@@ -63,9 +63,9 @@ pub fn App.join_road(edit self) {
   id = @place_here() else return @notice.add("Go to the place that a road should call at.")
   place = copy @county.place(id)
   passing = @roads_near(place.at).first_where(index => not @county.roads[index].ends_at(id))
-  index = passing else return @notice.add("No other road passes {place.name}.")
+  index = passing else return @notice.add("No other road passes {place.name()}.")
   _ = @attempt(
-    "The road now calls at {place.name}.",
+    "The road now calls at {place.name()}.",
     (edit county) => county.divert_road(index, id),
   )
 }

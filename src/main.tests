@@ -25,7 +25,7 @@ fn open_county() -> HostProcess {
 }
 
 fn saved_names() -> List<Text> {
-  json.decode<County>(read_file(file) else "\{}").places.values().map(place => place.name)
+  json.decode<County>(read_file(file) else "\{}").places.values().map(place => place.details.name)
 }
 
 test "a change is saved at once, so it outlasts a kill" with scenarios {

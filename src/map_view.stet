@@ -34,7 +34,10 @@ pub fn draw(edit frame: Frame, app: App) {
 
   if app.mode is :drawing_river(_) { sheet.draw_river(app.unfinished_line()) }
 
-  for _, place in county.places { sheet.mark(place.at, place.kind.symbol, place_style(place)) }
+  for _, place in county.places {
+    sheet.mark(place.at, place.details.kind.symbol, place_style(place))
+  }
+
   for _, place in county.places { sheet.label(place) }
   sheet.highlight(app.cursor)
   sheet.copy_to(edit frame)
@@ -105,14 +108,14 @@ fn Sheet.label(edit self, place: Place) {
   (column, row) = @cell_of(place.at)
   if @index(column, row) is none { return }
 
-  width = tui.display_width(place.name)
+  width = tui.display_width(place.name())
   centered = column - width / 2
   sides = [(column + 2, row), (column - width - 1, row), (centered, row - 1), (centered, row + 1)]
   free = sides.filter(((start, at)) => @has_room(start, at, width))
   (left, line) = free.min_by(((start, at)) => @ink(start, at, width)) else return
 
   var next = left
-  for letter in unicode.graphemes(place.name) {
+  for letter in unicode.graphemes(place.name()) {
     // A wide letter is drawn from its first cell, and covers the second.
     letter_width = tui.display_width(letter)
     for offset in 0..letter_width {

@@ -1,6 +1,7 @@
 // What's known about one place.
 import unicode
 import ./geometry { Point }
+import ./series { BookNumber, BookSet, includes }
 
 pub type PlaceId = distinct Int
 
@@ -17,9 +18,23 @@ pub table Kind | symbol: Str {
   inn          | "⌂"
   landmark     | "▲"
   junction     | "+"
+  crossing     | "○"
 }
 
-pub data Place { name: Name, kind: Kind = :village, at: Point, is_locked: Bool = false }
+// All that she says about a place, apart from where it is. Any place may have a bridge or a ferry,
+// and it may have each in different books.
+pub data Details { name: Name, kind: Kind = :village, bridge: BookSet = [], ferry: BookSet = [] }
+
+pub data Place { details: Details, at: Point, is_locked: Bool = false }
+
+pub type Crossing = bridge | ferry
+
+pub fn Place.name(self) -> Str { @details.name }
+
+pub fn Place.crossing_in(self, book: BookNumber) -> Crossing? {
+  if includes(@details.bridge, book) { return :bridge }
+  if includes(@details.ferry, book) { :ferry } else { none }
+}
 
 // Two names are the same if they have the same key, so "The Old  Mill" is "old mill".
 pub fn name_key(name: Str) -> Text {

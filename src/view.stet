@@ -58,8 +58,8 @@ fn status_line(app: App) {
 
   ui.label(match app.mode {
     :browsing => describe_here(app)
-    :carrying(id) => "Carrying {app.county.place(id).name}"
-    :drawing_road(from, _) => "Road from {app.county.place(from).name}: go to a place to end it"
+    :carrying(id) => "Carrying {app.county.place(id).name()}"
+    :drawing_road(from, _) => "Road from {app.county.place(from).name()}: go to a place to end it"
     :drawing_river(_) => "River: follow its course"
   })
 }
@@ -68,7 +68,7 @@ fn describe_here(app: App) -> Text {
   feature = app.feature_here() else return ""
   :place(id) = feature else return app.feature_name(feature)
   place = app.county.place(id)
-  "{place.name}, {place.kind.name}{if place.is_locked { ", locked" } else { "" }}"
+  "{place.name()}, {place.details.kind.name}{if place.is_locked { ", locked" } else { "" }}"
 }
 
 fn is_typed(letter: Char, help: Str = "") -> Bool { ui.is_pressed(:char(letter), help: help) }

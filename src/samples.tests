@@ -1,0 +1,77 @@
+// Small counties for the other tests.
+import ./county { County, River, Road }
+import ./geometry { Point, units_per_mile }
+import ./places { Details, PlaceId }
+import ./series { read_books }
+
+pub fn miles(east: Int, north: Int) -> Point {
+  Point { x: east * units_per_mile, y: north * units_per_mile }
+}
+
+pub fn id_of(county: County, name: Str) -> PlaceId {
+  county.place_named(name) else panic("there's no {name}")
+}
+
+pub fn put(edit county: County, name: Str, at: Point, bridge: Str = "", ferry: Str = "") {
+  details = Details {
+    name,
+    bridge: read_books(bridge) else panic("bad books"),
+    ferry: read_books(ferry) else panic("bad books"),
+  }
+
+  _ = county.add_place(details, at)
+}
+
+pub fn join(edit county: County, names: [Str]) {
+  for i in 1..names.size {
+    county.add_road(Road { from: id_of(county, names[i - 1]), to: id_of(county, names[i]) })
+  }
+}
+
+// Three books. The river runs north between Ashby and the Hall, which are 8 miles apart by the
+// ferry and 10 by the bridge. The ferry runs in book 1 alone, and the bridge stands from book 3.
+pub fn valley() -> County {
+  var county = County.new()
+  for _ in 0..2 { _ = county.add_book(series.Book {}) }
+  county.add_river(River { name: "Wend", line: [miles(0, -50), miles(0, 50)] })
+  put(edit county, "Ashby", miles(-4, 0))
+  put(edit county, "Hall", miles(4, 0))
+  put(edit county, "Ferry", miles(0, 0), ferry: "1")
+  put(edit county, "Bridge", miles(0, 3), bridge: "3-")
+  put(edit county, "Mill", miles(-4, -6))
+  join(edit county, ["Mill", "Ashby", "Ferry", "Hall", "Bridge", "Ashby"])
+  county
+}
+
+pub type Near = Int where -12 <= it <= 12
+pub type Pick = Int where 0 <= it < 6
+
+pub data SketchedPlace { x: Near, y: Near, has_bridge: Bool, has_ferry: Bool }
+
+// Plain values from which a crowded county of two books is made. One river divides it from north
+// to south. A bridge is in book 1, and a ferry is in book 2.
+pub data Sketch {
+  places: [SketchedPlace; 6],
+  roads: [(Pick, Pick, (Near, Near)?); 8],
+  river_bends: [(Near, Near); 2],
+}
+
+pub fn Sketch.county(self) -> County {
+  var county = County.new()
+  _ = county.add_book(series.Book {})
+  bends = @river_bends.map(((x, y)) => Point { x, y })
+  county.add_river(River { name: "Wend", line: [miles(0, -50)] + bends + [miles(0, 50)] })
+  for number, place in @places {
+    var at = Point { x: place.x, y: place.y }
+    while county.place_at(at) is not none { at.x += 1 }
+    bridge = if place.has_bridge { "1" } else { "" }
+    put(edit county, "P{number}", at, bridge, if place.has_ferry { "2" } else { "" })
+  }
+
+  for (from, to, bend) in @roads {
+    via: List<Point> = if bend is some((x, y)) { [Point { x, y }] } else { [] }
+    county.add_road(Road { from: id_of(county, "P{from}"), to: id_of(county, "P{to}"), bends: via })
+  }
+
+  county
+}
