@@ -4,8 +4,10 @@ part drafts, drawing
 
 import unicode
 import ./county { Bends, County, Refusal, River, Road }
+import ./crossings
 import ./geometry { Point, gap_to_line, squared_distance }
 import ./places { Details, Kind, Name, PlaceId }
+import ./series { Book, BookNumber, BookSet, books_text, read_books }
 import ./viewport { Viewport }
 
 // What the keys are doing at the moment.
@@ -22,6 +24,8 @@ pub data App {
   county: County,
   past: List<Frozen<County>> = [],
   undone: List<Frozen<County>> = [],
+  // The book whose bridges and ferries the map shows.
+  book: BookNumber = 1,
   mode: Mode = :browsing,
   cursor: Point = Point { x: 0, y: 0 },
   viewport: Viewport = Viewport {},
@@ -58,6 +62,7 @@ fn App.attempt(edit self, done: Str, make: fn(edit County) fails Refusal) -> Boo
 pub fn App.undo(edit self) {
   earlier = @past.pop() else return @notice.add("There's nothing to undo.")
   @undone.push(Frozen.of(replace(edit @county, earlier.into_owned())))
+  @book = min(@book, @county.books.size)
   @notice = "Undone. Press U to redo it."
 }
 
@@ -112,6 +117,14 @@ pub fn App.jump_to_place(edit self, offset: Int) {
 
   next = if @place_here() is some(id) and ids.find(id) is some(at) { at + offset } else { 0 }
   @cursor = @county.place(ids[next.floor_mod(ids.size)]).at
+}
+
+pub fn App.turn_book(edit self, offset: Int) {
+  if @book + offset > @county.books.size {
+    return @notice.add("That's the last book. Press A to add one.")
+  }
+
+  @book = BookNumber.of(@book + offset) else return
 }
 
 pub fn App.cancel(edit self) { @mode = :browsing }

@@ -160,3 +160,7 @@ pub fn County.add_book(edit self, take book: Book) -> BookNumber {
   @books.push(book)
   @books.size
 }
+
+pub fn County.book(self, number: BookNumber) -> read Book { @books[number - 1] }
+
+pub fn County.set_book(edit self, number: BookNumber, take book: Book) { @books[number - 1] = book }

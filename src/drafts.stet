@@ -1,10 +1,20 @@
 // What she has typed into a form so far, and how that becomes a change to the county.
 part of app
 
-pub type Form = place(PlaceForm) | river(RiverForm)
+pub type Form = place(PlaceForm) | river(RiverForm) | book(BookForm)
 
-// `id` is none for a place that's being added.
-pub data PlaceForm { id: PlaceId? = none, name: Text = "", kind: Kind = :village }
+pub data PlaceForm {
+  subject: PlaceSubject,
+  name: Text = "",
+  kind: Kind = :village,
+  bridge: Text = "",
+  ferry: Text = "",
+}
+
+pub type PlaceSubject = added_at(Point) | existing(PlaceId)
+
+// `number` is none for a book that's being added.
+pub data BookForm { number: BookNumber?, book: Book }
 
 pub data RiverForm { subject: RiverSubject, name: Text = "" }
 pub type RiverSubject = drawn(List<Point>) | existing(Size)
@@ -12,18 +22,48 @@ pub type RiverSubject = drawn(List<Point>) | existing(Size)
 // What's wrong with something that she typed.
 data Mistake { message: Text }
 
-pub fn App.open_new_place(edit self) { @form = :place(PlaceForm {}) }
+pub fn App.open_new_place(edit self) { @form = :place(PlaceForm { subject: :added_at(@cursor) }) }
 
 pub fn App.edit_here(edit self) {
-  if @place_here() is some(id) { return @edit_place(id) }
+  if @place_here() is some(id) {
+    @form = :place(@place_form(id))
+    return
+  }
+
   index =
     @rivers_near(@cursor).first() else return @notice.add("Go to a place or a river to edit it.")
   @form = :river(RiverForm { subject: :existing(index), name: @county.rivers[index].name })
 }
 
-fn App.edit_place(edit self, id: PlaceId) {
+fn App.place_form(self, id: PlaceId) -> PlaceForm {
   details = @county.place(id).details
-  @form = :place(PlaceForm { id, name: details.name, kind: details.kind })
+  PlaceForm {
+    subject: :existing(id),
+    name: details.name,
+    kind: details.kind,
+    bridge: books_text(details.bridge),
+    ferry: books_text(details.ferry),
+  }
+}
+
+pub fn App.open_crossing(edit self) {
+  site = crossings.site_near(@county, @cursor, 2.0 * @viewport.square_radius())
+    else return @notice.add("A bridge or a ferry goes on a river. Go to one first.")
+
+  var fields = match crossings.place_beside(@county, site) {
+    some(id) => @place_form(id)
+    none => PlaceForm { subject: :added_at(site), kind: :crossing }
+  }
+
+  if fields.bridge.is_empty() and fields.ferry.is_empty() { fields.bridge = "all" }
+  @cursor = site
+  @form = :place(fields)
+}
+
+pub fn App.open_new_book(edit self) { @form = :book(BookForm { number: none, book: Book {} }) }
+
+pub fn App.edit_book(edit self) {
+  @form = :book(BookForm { number: @book, book: @county.book(@book) })
 }
 
 // A form that has a mistake stays open, with a notice that says what's wrong.
@@ -44,16 +84,38 @@ fn App.apply_form(edit self, form: Form) {
   match form {
     :place(fields) => @submit_place(fields)
     :river(fields) => @submit_river(fields)
+    :book(fields) => @submit_book(fields)
   }
 }
 
 fn App.submit_place(edit self, fields: PlaceForm) {
-  details = Details { name: read_name(fields.name), kind: fields.kind }
-  at = @cursor
-  @change((edit county) => match fields.id {
-    some(id) => county.describe_place(id, details)
-    none => _ = county.add_place(details, at)
+  details = Details {
+    name: read_name(fields.name),
+    kind: fields.kind,
+    bridge: read_book_set(fields.bridge),
+    ferry: read_book_set(fields.ferry),
+  }
+
+  @change((edit county) => {
+    id = match fields.subject {
+      :added_at(at) => county.add_place(details, at)
+      :existing(known) => {
+        county.describe_place(known, details)
+        known
+      }
+    }
+
+    if details.has_crossing() { crossings.gather_roads(edit county, id) }
   })
+}
+
+fn App.submit_book(edit self, fields: BookForm) {
+  @change((edit county) => match fields.number {
+    some(number) => county.set_book(number, fields.book)
+    none => _ = county.add_book(fields.book)
+  })
+
+  @book = fields.number else @county.books.size
 }
 
 fn App.submit_river(edit self, fields: RiverForm) {
@@ -68,4 +130,9 @@ fn App.submit_river(edit self, fields: RiverForm) {
 
 fn read_name(typed: Str) -> Name {
   Name.of(unicode.trim(typed)) else fail Mistake { message: "Type a name." }
+}
+
+fn read_book_set(typed: Str) -> BookSet {
+  read_books(typed)
+    else fail Mistake { message: "Give books as all, 2, 1-3 or 4-, with commas between." }
 }

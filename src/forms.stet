@@ -7,14 +7,19 @@ import ./places { Kind }
 pub fn show(edit app: App) {
   var form = app.form else return
   var is_submitted = false, is_canceled = false
-  ui.dialog("form", title(form), width: :at_most(76), () => {
-    is_submitted = match edit form {
+  ui.dialog("form", title(form), width: :fixed(80), () => {
+    // Enter saves the form from any field.
+    ui.intercept_keys(event => {
+      if event is :key(:enter, _) { is_submitted = true }
+      event is :key(:enter, _)
+    })
+
+    match edit form {
       :place(fields) => place_fields(edit fields)
       :river(fields) => field("Name", edit fields.name)
+      :book(fields) => field("Title", edit fields.book.title)
     }
 
-    // A text input reports Enter itself, and the other controls leave it for this.
-    if ui.is_pressed(:enter) { is_submitted = true }
     if ui.is_pressed(:escape) { is_canceled = true }
     ui.text(app.notice, style: Style { color: :red })
     hint("Enter saves · Esc cancels · Tab goes to the next field")
@@ -28,22 +33,23 @@ fn title(form: Form) -> Text {
   match form {
     :place(_) => "Place"
     :river(_) => "River"
+    :book(fields) => if fields.number is some(number) { "Book {number}" } else { "New book" }
   }
 }
 
-// Each of these returns true if Enter was pressed in one of its inputs.
-fn place_fields(edit fields: PlaceForm) -> Bool {
-  is_submitted = field("Name", edit fields.name)
+fn place_fields(edit fields: PlaceForm) {
+  field("Name", edit fields.name)
   var chosen = Size(Int(fields.kind))
   labeled("Kind", () => ui.tabs("Kind", Kind.all.map(kind => kind.name), edit chosen))
   fields.kind = Kind.all[chosen]
-  is_submitted
+
+  example = "none, or such as: all   1-2   3-"
+  field("Bridge in books", edit fields.bridge, example)
+  field("Ferry in books", edit fields.ferry, example)
 }
 
-fn field(name: Str, edit value: Text, placeholder: Str = "") -> Bool {
-  var is_submitted = false
-  labeled(name, () => is_submitted = ui.text_input(name, edit value, placeholder: placeholder))
-  is_submitted
+fn field(name: Str, edit value: Text, placeholder: Str = "") {
+  labeled(name, () => _ = ui.text_input(name, edit value, placeholder: placeholder))
 }
 
 fn labeled(name: Str, control: fn()) {

@@ -65,22 +65,42 @@ pub fn meeting_point(road: Leg, river: Leg) -> Point? {
 
   if not crosses(road, river) { return none }
 
-  // The river is `part` out of `whole` of the way along the road.
-  part = river.turn(road.from).abs()
-  whole = part + river.turn(road.to).abs()
-  Point {
-    x: road.from.x + (2 * part * (road.to.x - road.from.x) + whole).floor_div(2 * whole),
-    y: road.from.y + (2 * part * (road.to.y - road.from.y) + whole).floor_div(2 * whole),
-  }
+  // A turn is in proportion to how far that end of the road is from the river.
+  before = river.turn(road.from).abs()
+  road.part_way(before, before + river.turn(road.to).abs())
 }
 
 // How far a point is from the nearest part of the leg, in the map's units.
 pub fn Leg.gap(self, point: Point) -> F64 {
-  along = (@to.x - @from.x) * (point.x - @from.x) + (@to.y - @from.y) * (point.y - @from.y)
+  along = @along(point)
   squared_length = squared_distance(@from, @to)
   if along <= 0 { return F64(squared_distance(@from, point)).sqrt() }
   if along >= squared_length { return F64(squared_distance(@to, point)).sqrt() }
   F64(@turn(point).abs()) / F64(squared_length).sqrt()
+}
+
+// Returns the point of the grid that's nearest to where the leg passes a point.
+pub fn Leg.nearest(self, point: Point) -> Point {
+  squared_length = squared_distance(@from, @to)
+  along = @along(point)
+  if along <= 0 {
+    @from
+  } else if along >= squared_length {
+    @to
+  } else {
+    @part_way(along, squared_length)
+  }
+}
+
+fn Leg.along(self, point: Point) -> Int {
+  (@to.x - @from.x) * (point.x - @from.x) + (@to.y - @from.y) * (point.y - @from.y)
+}
+
+fn Leg.part_way(self, part: Int, whole: Int) -> Point {
+  Point {
+    x: @from.x + (2 * part * (@to.x - @from.x) + whole).floor_div(2 * whole),
+    y: @from.y + (2 * part * (@to.y - @from.y) + whole).floor_div(2 * whole),
+  }
 }
 
 pub fn gap_to_line(line: [Point], point: Point) -> F64 {

@@ -4,11 +4,14 @@ import extra/tui { Frame, Style }
 import ./app { App }
 import ./geometry { Leg, Point, legs }
 import ./places { Place }
+import ./routes { waters, way_of }
+import ./series { BookNumber }
 import ./viewport { Viewport }
 
 data Cell { text: Text = " ", style: Style = Style {}, is_taken: Bool = false, dots: u8 = 0 }
 
 const road_style = Style { color: :yellow }
+const cut_road_style = Style { color: :red, dim: true }
 const river_style = Style { color: :blue, bold: true }
 
 // The bit of each braille dot, by its row and its column in a cell.
@@ -26,7 +29,17 @@ pub fn draw(edit frame: Frame, app: App) {
   }
 
   county = app.preview()
-  for road in county.roads { sheet.draw_road(county.line_of(road), road_style) }
+  water = waters(county)
+  var fords = List<Point>()
+  for road in county.roads {
+    way = way_of(county, road)
+    fords.extend(way.fords(water, app.book))
+    sheet.draw_road(
+      way.line,
+      if way.is_open(water, app.book) { road_style } else { cut_road_style },
+    )
+  }
+
   for river in county.rivers { sheet.draw_river(river.line) }
   if app.mode is :drawing_road(_, _) {
     sheet.draw_road(app.unfinished_line(), Style { bold: true })
@@ -34,13 +47,23 @@ pub fn draw(edit frame: Frame, app: App) {
 
   if app.mode is :drawing_river(_) { sheet.draw_river(app.unfinished_line()) }
 
+  for at in fords { sheet.mark(at, "✕", Style { color: :red, bold: true }) }
   for _, place in county.places {
-    sheet.mark(place.at, place.details.kind.symbol, place_style(place))
+    sheet.mark(place.at, symbol(place, app.book), place_style(place))
   }
 
   for _, place in county.places { sheet.label(place) }
   sheet.highlight(app.cursor)
   sheet.copy_to(edit frame)
+}
+
+fn symbol(place: Place, book: BookNumber) -> Str {
+  if place.details.kind is not :crossing { return place.details.kind.symbol }
+  match place.crossing_in(book) {
+    some(:bridge) => "Π"
+    some(:ferry) => "↔"
+    none => place.details.kind.symbol
+  }
 }
 
 fn place_style(place: Place) -> Style {

@@ -29,6 +29,8 @@ pub data Place { details: Details, at: Point, is_locked: Bool = false }
 
 pub type Crossing = bridge | ferry
 
+pub fn Details.has_crossing(self) -> Bool { not (@bridge.is_empty() and @ferry.is_empty()) }
+
 pub fn Place.name(self) -> Str { @details.name }
 
 pub fn Place.crossing_in(self, book: BookNumber) -> Crossing? {

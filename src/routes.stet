@@ -26,8 +26,18 @@ pub fn Way.meetings(self, water: [Leg]) -> List<Point> {
   legs(@line).flat_map(leg => water.filter_map(river => meeting_point(leg, river)))
 }
 
-pub fn Way.is_carried_over(self, at: Point, book: BookNumber) -> Bool {
+// Returns the meetings that have no bridge or ferry in this book.
+pub fn Way.fords(self, water: [Leg], book: BookNumber) -> List<Point> {
+  @meetings(water).filter(at => not @is_carried_over(at, book))
+}
+
+fn Way.is_carried_over(self, at: Point, book: BookNumber) -> Bool {
   carries(@from, at, book) or carries(@to, at, book)
+}
+
+pub fn Way.is_ever_carried_over(self, at: Point) -> Bool {
+  @from.details.has_crossing() and is_within_reach(@from.at, at)
+    or @to.details.has_crossing() and is_within_reach(@to.at, at)
 }
 
 fn carries(place: Place, at: Point, book: BookNumber) -> Bool {

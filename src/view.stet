@@ -7,6 +7,7 @@ import ./forms
 import ./geometry { Point }
 import ./map_view
 import ./places { PlaceId }
+import ./series { books_text }
 
 // How many squares an arrow moves while Shift is held.
 const long_step = 5
@@ -42,9 +43,16 @@ pub fn show(edit app: App) {
 
 fn title_bar(app: App) {
   ui.row(padding: (1, 0), style: Style { reverse: true }, () => {
-    ui.spacer()
+    ui.label(book_heading(app), style: Style { bold: true }, width: :fill)
     ui.label("north ↑ · one step is {app.viewport.scale_text()}")
   })
+}
+
+fn book_heading(app: App) -> Text {
+  book = app.county.book(app.book)
+  var heading = "Book {app.book} of {app.county.books.size}"
+  if not book.title.is_blank() { heading.add(": {book.title}") }
+  heading
 }
 
 fn status_line(app: App) {
@@ -68,7 +76,12 @@ fn describe_here(app: App) -> Text {
   feature = app.feature_here() else return ""
   :place(id) = feature else return app.feature_name(feature)
   place = app.county.place(id)
-  "{place.name()}, {place.details.kind.name}{if place.is_locked { ", locked" } else { "" }}"
+  details = place.details
+  var facts: List<Text> = ["{details.name}, {details.kind.name}"]
+  if not details.bridge.is_empty() { facts.push("bridge in books: {books_text(details.bridge)}") }
+  if not details.ferry.is_empty() { facts.push("ferry in books: {books_text(details.ferry)}") }
+  if place.is_locked { facts.push("locked") }
+  facts.join(" · ")
 }
 
 fn is_typed(letter: Char, help: Str = "") -> Bool { ui.is_pressed(:char(letter), help: help) }
@@ -79,6 +92,8 @@ fn cursor_keys(edit app: App) {
     if ui.is_pressed(key, mods: :shift) { app.move_cursor(east * long_step, north * long_step) }
   }
 
+  if is_typed(']') { app.turn_book(1) }
+  if is_typed('[') { app.turn_book(-1) }
   if is_typed('n') { app.jump_to_place(1) }
   if is_typed('N') { app.jump_to_place(-1) }
   if is_typed('+') or is_typed('=') { app.viewport.zoom_in(app.cursor) }
@@ -91,6 +106,9 @@ fn browsing_keys(edit app: App) {
   if is_typed(' ', "pick up") or ui.is_pressed(:enter) { app.pick_up() }
   if is_typed('r', "road") { app.start_road() }
   if is_typed('w', "river") { app.start_river() }
+  if is_typed('b', "bridge") { app.open_crossing() }
+  if is_typed('A') { app.open_new_book() }
+  if is_typed('B') { app.edit_book() }
   if is_typed('j') { app.join_road() }
   if is_typed('e') { app.edit_here() }
   if is_typed('l') { app.toggle_lock() }

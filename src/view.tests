@@ -1,5 +1,6 @@
 // These tests press keys, in a Session that runs the view with no terminal.
-import ./county { County }
+import ./county { County, Road }
+import ./routes
 
 const up = "\x1b[A"
 const down = "\x1b[B"
@@ -125,4 +126,37 @@ test "a river is drawn, named and renamed" {
   expect desk.shows("≈≈≈≈≈") and desk.app.county.rivers[0].line.size == 3
   desk.press("ele\r")
   expect desk.app.county.rivers[0].name == "Wendle"
+}
+
+test "a river cuts a road, except in the books that have a bridge or a ferry there" {
+  var desk = two_villages()
+  desk.press("rn n{far_right}{up}{up}w{down.repeat(4)}\rWend\rA\rAThe Last Duke\r")
+  expect desk.shows("✕") and desk.shows("Book 3 of 3: The Last Duke")
+
+  desk.press("{up}bKingsford\t\t\x153-\t1\r")
+  expect desk.position("Kingsford") == Point { x: 20, y: 0 } and desk.app.county.roads.size == 2
+  expect desk.shows("Π") and desk.shows("bridge in books: 3- · ferry in books: 1")
+  desk.press("[")
+  expect desk.shows("○")
+  desk.press("[[")
+  expect desk.shows("↔") and desk.app.book == 1
+}
+
+test "b leads a later road to the bridge that's already there" {
+  var desk = two_villages()
+  desk.press("{far_right}{up}{up}w{down.repeat(4)}\rWend\r{up}{up}bKingsford\rnrn ")
+  expect not desk.app.county.roads.all(road => is_open(desk.app.county, road))
+  desk.press("nb\r")
+  expect desk.app.county.places.size == 3
+  expect desk.app.county.roads.all(road => is_open(desk.app.county, road))
+}
+
+fn is_open(county: County, road: Road) -> Bool {
+  routes.is_open(county, road, routes.waters(county), 1)
+}
+
+test "undoing a new book goes back to one that exists" {
+  var desk = Desk()
+  desk.press("A\ru")
+  expect desk.shows("Book 1 of 1")
 }
