@@ -1,8 +1,10 @@
 // The county as the novelist has entered it, and every way to change it.
 import json { Json }
+import ./claims { Claim }
 import ./geometry { Point, legs }
 import ./places { Details, Name, Place, PlaceId, name_key }
 import ./series { Book, BookNumber }
+import ./travel { Speeds }
 
 // With this many bends, the longest road's yards still fit in the u32 that routing uses.
 const max_bends = 1000
@@ -21,9 +23,15 @@ pub type County {
   pub readonly places: Map<PlaceId, Place> = Map(),
   pub readonly roads: List<Road> = [],
   pub readonly rivers: List<River> = [],
+  pub readonly claims: List<Claim> = [],
+  pub readonly speeds: Speeds = Speeds {},
 }
   // No road leads to a place that isn't there.
   claim every road in @roads { @places.has(road.from) and @places.has(road.to) }
+  // Nor is a claim about one, or from a book that isn't there.
+  claim every said in @claims {
+    @places.has(said.subject) and @places.has(said.other) and said.book <= @books.size
+  }
   // A locked place stays on the map, on its spot and locked, whatever is done but unlocking it.
   claim every method except [unlock] { keeps_locked_places(old @places, @places) }
 
@@ -38,13 +46,14 @@ spec fn keeps_locked_places(before: Map<PlaceId, Place>, after: Map<PlaceId, Pla
 pub County is Json { is_saved = true }
 
 // Why a change wasn't made.
-pub type Refusal = name_taken(Text) | spot_taken(Text) | locked(Text)
+pub type Refusal = name_taken(Text) | spot_taken(Text) | locked(Text) | claimed(Text)
 
 pub fn Refusal.message(self) -> Text {
   match self {
     :name_taken(name) => "There's already a place called {name}."
     :spot_taken(name) => "{name} is already on that spot."
     :locked(name) => "{name} is locked. Press l to unlock it."
+    :claimed(name) => "Some claims are about {name}. Remove those first."
   }
 }
 
@@ -107,6 +116,7 @@ pub fn County.move_place(edit self, id: PlaceId, to: Point) {
 // Its roads go too.
 pub fn County.remove_place(edit self, id: PlaceId) {
   if @place(id).is_locked { fail Refusal.locked(@place(id).name()) }
+  if @claims.any(said => said.names(id)) { fail Refusal.claimed(@place(id).name()) }
   @roads.retain(road => road.from != id and road.to != id)
   @places.retain((other, _) => other != id)
 }
@@ -164,3 +174,23 @@ pub fn County.add_book(edit self, take book: Book) -> BookNumber {
 pub fn County.book(self, number: BookNumber) -> read Book { @books[number - 1] }
 
 pub fn County.set_book(edit self, number: BookNumber, take book: Book) { @books[number - 1] = book }
+
+pub fn County.can_hold(self, said: Claim) -> Bool {
+  @places.has(said.subject) and @places.has(said.other) and said.book <= @books.size
+}
+
+pub fn County.add_claim(edit self, take said: Claim) {
+  require @can_hold(said)
+
+  @claims.push(said)
+}
+
+pub fn County.replace_claim(edit self, index: Size, take said: Claim) {
+  require @can_hold(said)
+
+  @claims[index] = said
+}
+
+pub fn County.remove_claim(edit self, index: Size) { _ = @claims.remove(index) }
+
+pub fn County.set_speeds(edit self, speeds: Speeds) { @speeds = speeds }

@@ -49,3 +49,22 @@ pub fn books_text(books: [BookRun]) -> Text {
 
   runs.join(", ")
 }
+
+pub type ChapterNumber = Int where 1 <= it
+pub type Chapter = prologue | number(ChapterNumber) | epilogue
+
+pub fn Chapter.order(self) -> (Int, Int) {
+  match self {
+    :prologue => (0, 0)
+    :number(number) => (1, number)
+    :epilogue => (2, 0)
+  }
+}
+
+pub fn Chapter.text(self) -> Text {
+  match self {
+    :prologue => "prologue"
+    :number(number) => "{number}"
+    :epilogue => "epilogue"
+  }
+}

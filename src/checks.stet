@@ -1,0 +1,66 @@
+// Checks every claim against the map.
+import ./claims { Claim }
+import ./county { County }
+import ./relations { Facts }
+import ./routes { Atlas, Route, is_open, waters }
+
+// `index` is the claim's position in the county's list. Only a journey has a route.
+pub data Finding { index: Size, said: Claim, facts: Facts, route: Route?, holds: Bool }
+
+// The finding is about where the places really are, and its verdict follows from that.
+spec fn is_true_to(finding: Finding, county: County) -> Bool {
+  county.places.get(finding.said.subject) is some(subject)
+    and county.places.get(finding.said.other) is some(other)
+    and finding.facts.subject == subject.at
+    and finding.facts.other == other.at
+    and finding.facts.road_yards == finding.route?.yards
+}
+
+// Returns a finding for each claim, in the same order.
+pub fn findings(county: County) -> List<Finding> {
+  claim result.size == county.claims.size
+  claim every index, finding in result {
+    finding.index == index
+      and finding.said == county.claims[index]
+      and is_true_to(finding, county)
+      and finding.holds == finding.said.relation.holds(finding.facts, county.speeds)
+  }
+
+  // A journey only takes roads that are open in its own book.
+  claim every finding in result {
+    if finding.route is some(route) {
+      every road in route.roads {
+        road < county.roads.size
+          and is_open(county, county.roads[road], waters(county), finding.said.book)
+      }
+    }
+  }
+
+  atlases = List.filled_by(county.books.size, at => Atlas(county, at + 1))
+  List.filled_by(county.claims.size, index => {
+    check(county, index, atlases[county.claims[index].book - 1])
+  })
+}
+
+fn check(county: County, index: Size, atlas: Atlas) -> Finding {
+  said = county.claims[index]
+  route = if said.relation.uses_roads() { atlas.route(said.other, said.subject) } else { none }
+  facts = Facts {
+    subject: county.place(said.subject).at,
+    other: county.place(said.other).at,
+    road_yards: route?.yards,
+  }
+
+  Finding { index, said, facts, route, holds: said.relation.holds(facts, county.speeds) }
+}
+
+// Returns the list that she reads: the broken claims, and then the rest, each in the story's order.
+pub fn listed(county: County) -> List<Finding> {
+  claim is_permutation(result, findings(county))
+  claim every at in 1..result.size {
+    if result[at - 1].holds { result[at].holds }
+  }
+
+  findings(county)
+    .sorted_by(finding => (finding.holds, finding.said.book, finding.said.chapter.order()))
+}

@@ -1,0 +1,35 @@
+import ./relations { Distance, Relation }
+import ./samples { id_of, valley }
+import ./series { Chapter }
+import ./travel
+
+const hours_ride = Relation {
+  distance: Distance { bound: :at_most, amount: 60, measure: :travel(:horseback) },
+}
+
+fn add(edit county: County, book: Int, chapter: Chapter, relation: Relation) {
+  (subject, other) = (id_of(county, "Hall"), id_of(county, "Ashby"))
+  county.add_claim(Claim { book, chapter, subject, relation, other })
+}
+
+test "the same journey holds, has no road, or takes too long, by its book" {
+  var county = valley()
+  for book in 1..=3 { add(edit county, book, :number(1), hours_ride) }
+  expect findings(county).map(finding => (finding.holds, finding.facts.road_yards))
+    == [(true, 8 * 1760), (false, none), (false, 10 * 1760)]
+
+  county.set_speeds(travel.Speeds { horseback: 100 })
+  expect findings(county)[2].holds
+}
+
+test "broken claims come first, in the story's order" {
+  var county = valley()
+  add(edit county, 1, :prologue, Relation { direction: :east })
+  add(edit county, 2, :epilogue, hours_ride)
+  add(edit county, 2, :number(10), Relation { direction: :west })
+  add(edit county, 2, :number(9), hours_ride)
+  add(edit county, 3, :prologue, hours_ride)
+  expect listed(county).map(finding => finding.said.source()) == [
+    "Book 2, ch. 9", "Book 2, ch. 10", "Book 2, epilogue", "Book 3, prologue", "Book 1, prologue",
+  ]
+}

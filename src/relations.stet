@@ -1,0 +1,103 @@
+// What a chapter can say about two places, and what it takes for that to be true.
+import ./geometry { Point, yards_between, yards_per_mile }
+import ./travel { Speeds, Travel }
+
+pub table Direction | words: Str   | x: Int | y: Int {
+  north             | "north"      | 0      | 1
+  north_east        | "north-east" | 1      | 1
+  east              | "east"       | 1      | 0
+  south_east        | "south-east" | 1      | -1
+  south             | "south"      | 0      | -1
+  south_west        | "south-west" | -1     | -1
+  west              | "west"       | -1     | 0
+  north_west        | "north-west" | -1     | 1
+}
+
+// Whether `subject` lies less than 45 degrees to either side of this direction from `other`.
+pub fn Direction.holds(self, subject: Point, other: Point) -> Bool {
+  claim result == lies(self, subject.x - other.x, subject.y - other.y)
+
+  (east, north) = (subject.x - other.x, subject.y - other.y)
+  east * @x + north * @y > (east * @y - north * @x).abs()
+}
+
+spec fn lies(direction: Direction, east: Int, north: Int) -> Bool {
+  match direction {
+    :north => north > east.abs()
+    :south => -north > east.abs()
+    :east => east > north.abs()
+    :west => -east > north.abs()
+    :north_east => north > 0 and east > 0
+    :north_west => north > 0 and east < 0
+    :south_east => north < 0 and east > 0
+    :south_west => north < 0 and east < 0
+  }
+}
+
+// Travel is measured in minutes, and the others in hundredths of a mile.
+pub type Measure = straight | road | travel(Travel)
+pub type Amount = Int where 1 <= it <= 1_000_000
+
+pub fn Measure.uses_roads(self) -> Bool { self is not :straight }
+
+// How many yards make 600 of this measure's units.
+fn Measure.yards_per_600(self, speeds: Speeds) -> Int {
+  yards_per_mile * if self is :travel(travel) { speeds.of(travel) } else { 6 }
+}
+
+// Rounds to the nearest unit. Claims are judged by this number, which is also the one that's shown.
+pub fn Measure.reading(self, yards: Size, speeds: Speeds) -> Int {
+  scale = @yards_per_600(speeds)
+  (1200 * yards + scale) / (2 * scale)
+}
+
+pub type Bound = about | at_most | at_least
+
+pub data Distance { bound: Bound = :about, amount: Amount, measure: Measure }
+
+// "About" allows a quarter either way.
+pub fn Distance.allows(self, reading: Int) -> Bool {
+  match @bound {
+    :about => 3 * @amount <= 4 * reading <= 5 * @amount
+    :at_most => reading <= @amount
+    :at_least => reading >= @amount
+  }
+}
+
+pub data Relation { direction: Direction? = none, distance: Distance? = none }
+  where direction is not none or distance is not none
+
+// What the map says about two places in one book. `road_yards` is none if no open roads join them.
+pub data Facts { subject: Point, other: Point, road_yards: Size? }
+
+pub fn Facts.yards(self, measure: Measure) -> Size? {
+  if measure.uses_roads() { @road_yards } else { yards_between(@subject, @other) }
+}
+
+pub fn Distance.holds(self, facts: Facts, speeds: Speeds) -> Bool {
+  // No journey holds without a road.
+  claim if result and @measure is not :straight { facts.road_yards is not none }
+
+  // A journey that's said to fit in some time never takes half a minute more. That's miles, over
+  // miles an hour, times 60.
+  claim if result
+      and @bound is :at_most
+      and @measure is :travel(travel)
+      and facts.road_yards is some(yards) {
+    2 * yards * 60 * 10 < (2 * @amount + 1) * 1760 * speeds.of(travel)
+  }
+
+  facts.yards(@measure) is some(yards) and @allows(@measure.reading(yards, speeds))
+}
+
+pub fn Relation.holds(self, facts: Facts, speeds: Speeds) -> Bool {
+  if @direction is some(direction) and not direction.holds(facts.subject, facts.other) {
+    return false
+  }
+
+  if @distance is some(distance) { distance.holds(facts, speeds) } else { true }
+}
+
+pub fn Relation.uses_roads(self) -> Bool {
+  @distance is some(distance) and distance.measure.uses_roads()
+}
