@@ -1,0 +1,207 @@
+// Reads the middle of a claim, such as "an hour and a half's ride north".
+import ./relations { Amount, Bound, Direction, Distance, Measure, Relation }
+
+// What's wrong with something that she typed.
+pub data Mistake { message: Text }
+
+// `size` is in the units of an Amount. A day's travel is eight hours on the road.
+table Unit | size: Int {
+  mile     | 100
+  minute   | 1
+  hour     | 60
+  day      | 480
+}
+
+// A number is in hundredths.
+type Term =
+  | number(Int)
+  | hundred
+  | and_a_half
+  | unit(Unit)
+  | bound(Bound)
+  | measure(Measure)
+  | direction(Direction)
+  | filler
+
+const longest_phrase = 4
+
+const small_numbers: [Str] = [
+  "one", "two", "three", "four", "five", "six", "seven", "eight", "nine", "ten", "eleven", "twelve",
+  "thirteen", "fourteen", "fifteen", "sixteen", "seventeen", "eighteen", "nineteen",
+]
+
+const tens: [Str] = ["twenty", "thirty", "forty", "fifty", "sixty", "seventy", "eighty", "ninety"]
+
+fn term_for(phrase: Str) -> Term? {
+  match phrase {
+    "a" | "an" => :number(100)
+    "half" | "half a" | "half an" | "a half" => :number(50)
+    "a quarter" | "a quarter of a" | "a quarter of an" => :number(25)
+    "three quarters of a" | "three quarters of an" => :number(75)
+    "hundred" => :hundred
+    "and a half" => :and_a_half
+    "mile" | "miles" => :unit(:mile)
+    "minute" | "minutes" | "min" => :unit(:minute)
+    "hour" | "hours" | "h" => :unit(:hour)
+    "day" | "days" => :unit(:day)
+    "about" | "around" | "some" => :bound(:about)
+    "within" | "at most" | "under" | "less than" | "no more than" => :bound(:at_most)
+    "at least" | "over" | "more than" | "no less than" => :bound(:at_least)
+    "as the crow flies" => :measure(:straight)
+    "by road" => :measure(:road)
+    "walk" | "on foot" => :measure(:travel(:foot))
+    "by cart" | "by wagon" => :measure(:travel(:cart))
+    "drive" | "by carriage" | "carriage ride" => :measure(:travel(:carriage))
+    "ride" | "on horseback" | "by horse" => :measure(:travel(:horseback))
+    "by coach" | "by mail coach" => :measure(:travel(:coach))
+    "gallop" | "at a gallop" | "hard ride" => :measure(:travel(:gallop))
+    "and" | "to the" | "away" => :filler
+    else => direction_term(phrase) else number_term(phrase)
+  }
+}
+
+fn direction_term(phrase: Str) -> Term? {
+  spelled = phrase.replace(" ", "")
+  :direction(
+    try Direction.all.first_where(direction => direction.words.replace("-", "") == spelled)
+  )
+}
+
+type Hundredths = Decimal(2)
+
+fn number_term(word: Str) -> Term? {
+  if small_numbers.find(word) is some(at) { return :number(100 * (at + 1)) }
+  if tens.find(word) is some(at) { return :number(1000 * (at + 2)) }
+  :number((try Hundredths.read(word)).units)
+}
+
+// Takes the longest phrase that it knows at each point.
+fn terms(typed: [Text]) -> List<Term> {
+  var words = List<Str>()
+  for word in typed {
+    for part in word.trim_suffix("'s").trim_suffix("'").split('-') { words.push(part) }
+  }
+
+  var found = List<Term>(), at = 0, follows_article = false
+  while at < words.size {
+    (term, length) = longest_term(words[at..])
+      else fail Mistake { message: "I don't understand \"{words[at]}\" there." }
+
+    // In "a twenty-minute walk", the "a" isn't a number.
+    if follows_article and term is :number(_) { _ = found.pop() }
+    follows_article = length == 1 and words[at] is "a" | "an"
+    found.push(term)
+    at += length
+  }
+
+  found
+}
+
+fn longest_term(words: [Str]) -> (Term, Size)? {
+  for length in reverse 1..min(longest_phrase, words.size) + 1 {
+    if term_for(words[..length].join(" ")) is some(term) { return (term, length) }
+  }
+
+  none
+}
+
+// What the terms have said so far. `total` is in hundredths of an Amount's units, and `number` is
+// still waiting for its unit.
+type Reading {
+  number: Int? = none,
+  unit: Unit? = none,
+  total: Int = 0,
+  bound: Bound? = none,
+  measure: Measure? = none,
+  direction: Direction? = none,
+}
+
+// No Amount is larger, in hundredths of any unit.
+const largest_number = 100_000_000
+
+fn Reading.add(edit self, term: Term) {
+  match term {
+    :number(number) => @add_number(number)
+    :hundred => @number = checked(100 * (@number else fail unclear_amount()))
+    :and_a_half => if @number is some(whole) {
+      @number = whole + 50
+    } else {
+      @total += 50 * (@unit else fail unclear_amount()).size
+    }
+    :unit(unit) => {
+      if @unit is some(earlier) and (earlier is :mile or unit is :mile) { fail unclear_amount() }
+      @total += (@number.take() else fail unclear_amount()) * unit.size
+      @unit = unit
+    }
+    :bound(bound) => set_once(edit @bound, bound)
+    :measure(measure) => set_once(edit @measure, measure)
+    :direction(direction) => set_once(edit @direction, direction)
+    :filler => {}
+  }
+}
+
+// One number may follow another only as in "twenty five" or "a hundred and ten".
+fn Reading.add_number(edit self, number: Int) {
+  so_far = @number else 0
+  step = if checked(number) < 1000 { 1000 } else { 10_000 }
+  if so_far != 0 and (so_far % step != 0 or number >= step) { fail unclear_amount() }
+  @number = so_far + number
+}
+
+fn checked(number: Int) -> Int {
+  if not 0 <= number <= largest_number { fail out_of_range() }
+  number
+}
+
+fn set_once<T: Owned>(edit slot: T?, take value: T) {
+  if slot is not none {
+    fail Mistake { message: "That says two things at once. Make it two claims." }
+  }
+
+  slot = value
+}
+
+fn unclear_amount() -> Mistake {
+  Mistake { message: "Give one distance or time, such as 5 miles or an hour and a half." }
+}
+
+fn out_of_range() -> Mistake {
+  Mistake { message: "That's too small or too large for the map." }
+}
+
+fn Reading.measure_of(self, unit: Unit) -> Measure {
+  if unit is not :mile {
+    some(:travel(travel)) = @measure else fail Mistake {
+      message: "Say how they go: walk, ride, gallop, by carriage, by coach or by cart.",
+    }
+
+    return :travel(travel)
+  }
+
+  // "Three miles north" says where a place is, and plain "three miles" says how far it is to go.
+  is_straight = @measure == :straight or @measure is none and @direction is not none
+  if is_straight { :straight } else { :road }
+}
+
+// The words are in lower case.
+pub fn read_relation(words: [Text]) -> Relation {
+  var reading = Reading {}
+  for term in terms(words) { reading.add(term) }
+  if reading.number is not none { fail unclear_amount() }
+
+  unit = reading.unit else {
+    if reading.bound is not none or reading.measure is not none { fail unclear_amount() }
+    direction = reading.direction
+      else fail Mistake { message: "Give a direction, a distance or a time." }
+    return Relation { direction }
+  }
+
+  amount = Amount.of((reading.total + 50) / 100) else fail out_of_range()
+  distance = Distance {
+    bound: reading.bound else :about,
+    amount,
+    measure: reading.measure_of(unit),
+  }
+
+  Relation { direction: reading.direction, distance }
+}
