@@ -72,7 +72,14 @@ type Hundredths = Decimal(2)
 fn number_term(word: Str) -> Term? {
   if small_numbers.find(word) is some(at) { return :number(100 * (at + 1)) }
   if tens.find(word) is some(at) { return :number(1000 * (at + 2)) }
-  :number((try Hundredths.read(word)).units)
+
+  // A comma may only separate thousands, so that 1,5 isn't read as 15.
+  number = try Hundredths.read(word.replace(",", ""))
+  if word.contains(",") and number.text().with_commas().without_trailing_zeros() != word {
+    return none
+  }
+
+  :number(number.units)
 }
 
 // Takes the longest phrase that it knows at each point.

@@ -17,6 +17,7 @@ expect amount("two and a half hours by carriage") == 150
 expect amount("three quarters of an hour's drive") == 45
 expect amount("half a day's ride") == 240
 expect amount("a twenty-five-minute walk") == 25
+expect amount("1,000 hours on foot") == 60_000
 expect amount("a quarter of a mile") == 25
 expect amount("a hundred and twenty-one miles") == 12_100
 
@@ -34,6 +35,7 @@ test "what's unclear is refused, and not guessed at" {
     "2-3 hours' ride",
     "-5 miles",
     "0 miles",
+    "1,5 miles",
     "north south",
     "within north",
     "a ride north",

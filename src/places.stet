@@ -8,7 +8,7 @@ pub type PlaceId = distinct Int
 pub type Name = Text where is_name(it), "a name needs some letters, and has to fit on one line"
 
 fn is_name(text: Str) -> Bool {
-  not unicode.trim(text).is_empty() and not text.char_list().any(char => char.is_unsafe_to_print())
+  not plain_words(text).is_empty() and not text.char_list().any(char => char.is_unsafe_to_print())
 }
 
 pub table Kind | symbol: Str {
@@ -38,11 +38,21 @@ pub fn Place.crossing_in(self, book: BookNumber) -> Crossing? {
   if includes(@details.ferry, book) { :ferry } else { none }
 }
 
-// Two names are the same if they have the same key, so "The Old  Mill" is "old mill".
-pub fn name_key(name: Str) -> Text {
-  key = unicode.name_key(name).replace("’", "'").words().list().join(" ")
-  key.trim_prefix("the ")
+// Splits text into words, leaving out capitals and the commas and full stops around them.
+pub fn plain_words(text: Str) -> List<Text> {
+  words = unicode.name_key(text).replace("’", "'").words().map(word => "{word.trim_chars(stops)}")
+  words.filter(word => not word.is_empty())
 }
+
+const stops = ascii_set(".,")
+
+// Two names are the same if they have the same key, so "The Old  Mill" is "old mill".
+pub fn key_words(name: Str) -> List<Text> {
+  words = plain_words(name)
+  if words.size > 1 and words[0] == "the" { copy words[1..] } else { words }
+}
+
+pub fn name_key(name: Str) -> Text { key_words(name).join(" ") }
 
 expect name_key("The Old  Mill ") == "old mill"
 expect name_key("Duke’s Folly") == name_key("duke's folly")

@@ -1,7 +1,9 @@
 // Small counties for the other tests.
+import ./claims { Claim }
 import ./county { County, River, Road }
 import ./geometry { Point, units_per_mile }
 import ./places { Details, PlaceId }
+import ./sentences { read_statement }
 import ./series { read_books }
 
 pub fn miles(east: Int, north: Int) -> Point {
@@ -26,6 +28,18 @@ pub fn join(edit county: County, names: [Str]) {
   for i in 1..names.size {
     county.add_road(Road { from: id_of(county, names[i - 1]), to: id_of(county, names[i]) })
   }
+}
+
+// Adds a claim in a chapter of its own, so that the first is in chapter 1.
+pub fn say(edit county: County, book: Int, typed: Str) {
+  statement = read_statement(county, typed)
+  county.add_claim(Claim {
+    book,
+    chapter: :number(county.claims.size + 1),
+    subject: statement.subject,
+    relation: statement.relation,
+    other: statement.other,
+  })
 }
 
 // Three books. The river runs north between Ashby and the Hall, which are 8 miles apart by the

@@ -1,0 +1,142 @@
+// Claims as sentences, such as "The Hall is an hour's ride from Ashby", both read and written.
+import ./checks { Finding }
+import ./claims { Claim }
+import ./county { County }
+import ./geometry { Point }
+import ./phrases { Mistake, read_relation }
+import ./places { PlaceId, key_words, plain_words }
+import ./relations { Direction, Distance, Measure, Relation }
+
+pub data Statement { subject: PlaceId, relation: Relation, other: PlaceId }
+
+// A place that a sentence names. `end` is the position of the word after its name.
+data Mention { id: PlaceId, end: Size }
+
+pub fn read_statement(county: County, typed: Str) -> Statement {
+  words = plain_words(typed)
+  subjects = mentions(county, words, 0).filter(mention => words.get(mention.end) == "is")
+  subject = subjects.max_by(mention => mention.end) else fail Mistake {
+    message: "Begin with a place on the map, as in: Ashby is north of the Mill.",
+  }
+
+  rest = words[subject.end + 1..]
+  var others = List<(Size, Mention)>()
+  for at, word in rest {
+    if word is "of" | "from" {
+      others.extend(mentions(county, rest, at + 1).map(mention => (at, mention)))
+    }
+  }
+
+  // The longest name wins, so the Isle of Dogs isn't taken for a place called Dogs.
+  (link, other) = others.max_by(((at, mention)) => mention.end - at)
+    else fail Mistake { message: "Name another place on the map, after \"of\" or \"from\"." }
+  if other.id == subject.id {
+    fail Mistake { message: "A claim needs two different places." }
+  }
+
+  Statement {
+    subject: subject.id,
+    relation: read_relation(rest[..link] + rest[other.end..]),
+    other: other.id,
+  }
+}
+
+// Returns each place whose name begins at this word, with or without "the".
+fn mentions(county: County, words: [Text], at: Size) -> List<Mention> {
+  start = if words.get(at) == "the" and at + 1 < words.size { at + 1 } else { at }
+  county.places.filter_map((id, place) => {
+    name = key_words(place.name())
+    if words[start..].first_items(name.size) == name {
+      Mention { id, end: start + name.size }
+    } else {
+      none
+    }
+  })
+}
+
+// Spells out all that the claim was taken to mean.
+pub fn sentence(county: County, statement: Statement) -> Text {
+  relation = statement.relation
+  var parts: List<Text> = [county.place(statement.subject).name(), "is"]
+  if relation.distance is some(distance) {
+    parts.push("{bound_text(distance.bound)} {amount_text(distance.measure, distance.amount)}")
+  }
+
+  parts.push(match relation.direction {
+    some(direction) => "{direction.words} of"
+    none => if relation.distance?.bound == :at_most { "of" } else { "from" }
+  })
+
+  parts.push(county.place(statement.other).name())
+  if relation.distance is some(distance) { parts.push(measure_text(distance.measure)) }
+  parts.join(" ")
+}
+
+pub fn claim_text(county: County, said: Claim) -> Text {
+  sentence(county, Statement { subject: said.subject, relation: said.relation, other: said.other })
+}
+
+table bound_text(bound: relations.Bound) -> Str {
+  :about    => "about"
+  :at_most  => "within"
+  :at_least => "at least"
+}
+
+fn measure_text(measure: Measure) -> Text {
+  match measure {
+    :straight => "as the crow flies"
+    :road => "by road"
+    :travel(travel) => travel.phrase
+  }
+}
+
+fn amount_text(measure: Measure, amount: Int) -> Text {
+  if measure is not :travel(_) {
+    return "{miles_text(amount)} {if amount == 100 { "mile" } else { "miles" }}"
+  }
+
+  hours = (amount / 60).with_noun("hour", "hours")
+  minutes = (amount % 60).with_noun("minute", "minutes")
+  if amount < 60 { minutes } else if amount % 60 == 0 { hours } else { "{hours} {minutes}" }
+}
+
+type Miles = Decimal(2)
+
+pub fn miles_text(hundredths: Int) -> Text {
+  Miles.units(hundredths).text().without_trailing_zeros()
+}
+
+// Says what the map makes of a claim, to set beside what the chapter says.
+pub fn on_the_map(county: County, finding: Finding) -> Text {
+  facts = finding.facts
+  var parts = List<Text>()
+  if finding.said.relation.distance is some(distance) {
+    yards = facts.yards(distance.measure) else return "No road between them is open in that book."
+    parts.push(amount_text(distance.measure, distance.measure.reading(yards, county.speeds)))
+  }
+
+  if finding.said.relation.direction is not none {
+    parts.push(bearing(facts.subject, facts.other).words)
+  }
+
+  if finding.route is some(route) and route.stops.size > 2 {
+    parts.push("by way of {names(county, route.stops[1..route.stops.size - 1])}")
+  }
+
+  "On the map it's {parts.join(", ")}."
+}
+
+pub fn names(county: County, ids: [PlaceId]) -> Text {
+  ids.map(id => county.place(id).details.name).join(", ")
+}
+
+// Returns the nearest of the eight directions.
+fn bearing(subject: Point, other: Point) -> Direction {
+  (east, north) = (subject.x - other.x, subject.y - other.y)
+  nearest = Direction.all.max_by(direction => {
+    F64(east * direction.x + north * direction.y)
+      / F64(direction.x.abs() + direction.y.abs()).sqrt()
+  })
+
+  nearest else panic("there are eight directions")
+}
