@@ -1,18 +1,23 @@
 // The state of the interface, and what the novelist can do to it. This knows nothing about keys or
 // the screen.
-part drafts, drawing
+part drafts, drawing, reviewing
 
 import unicode
+import ./checks { Finding, Survey }
+import ./claims { Claim }
 import ./county { Bends, County, Refusal, River, Road }
 import ./crossings
 import ./geometry { Point, gap_to_line, squared_distance }
+import ./phrases { Mistake }
 import ./places { Details, Kind, Name, PlaceId }
+import ./sentences { claim_text, on_the_map, read_statement }
 import ./series { Book, BookNumber, BookSet, books_text, read_books }
 import ./viewport { Viewport }
 
 // What the keys are doing at the moment.
 pub type Mode =
   | browsing
+  | reviewing
   | carrying(PlaceId)
   | drawing_road(PlaceId, Bends)
   | drawing_river(List<Point>)
@@ -22,6 +27,10 @@ pub type Feature = place(PlaceId) | road(Size) | river(Size)
 
 pub data App {
   county: County,
+  // What the map and the list of claims show, which `refresh` keeps up to date.
+  survey: Frozen<Survey>,
+  // A position in that list.
+  selected: Size = 0,
   past: List<Frozen<County>> = [],
   undone: List<Frozen<County>> = [],
   // The book whose bridges and ferries the map shows.
@@ -36,7 +45,7 @@ pub data App {
   save_error: Text? = none,
 }
 
-pub fn App.new(take county: County) -> App { App { county } }
+pub fn App.new(take county: County) -> App { App { survey: Frozen.of(Survey(county)), county } }
 
 // Every change goes through here. It's made whole or not at all, and it can be undone.
 fn App.change<E>(edit self, make: fn(edit County) fails E) {
@@ -72,8 +81,13 @@ pub fn App.redo(edit self) {
   @notice = "Redone."
 }
 
+pub fn App.refresh(edit self) {
+  shown = @preview()
+  if shown != @survey.county { @survey = Frozen.of(Survey(shown)) }
+}
+
 // Returns the county as it would be if she put down what she's carrying.
-pub fn App.preview(self) -> County {
+fn App.preview(self) -> County {
   var county = copy @county
   if @mode is :carrying(id) {
     county.move_place(id, @cursor) catch _ {}  // Over another place, it's shown where it was.

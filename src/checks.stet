@@ -64,3 +64,11 @@ pub fn listed(county: County) -> List<Finding> {
   findings(county)
     .sorted_by(finding => (finding.holds, finding.said.book, finding.said.chapter.order()))
 }
+
+// A county and its list, so that the list is only worked out again after a change.
+pub type Survey { pub readonly county: County, pub readonly findings: List<Finding> }
+  claim @findings == listed(@county)
+
+pub fn Survey.new(take county: County) -> Survey { Survey { findings: listed(county), county } }
+
+pub fn Survey.broken_count(self) -> Size { @findings.count(finding => not finding.holds) }

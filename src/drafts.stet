@@ -1,7 +1,7 @@
 // What she has typed into a form so far, and how that becomes a change to the county.
 part of app
 
-pub type Form = place(PlaceForm) | river(RiverForm) | book(BookForm)
+pub type Form = place(PlaceForm) | river(RiverForm) | book(BookForm) | claim(ClaimForm)
 
 pub data PlaceForm {
   subject: PlaceSubject,
@@ -18,9 +18,6 @@ pub data BookForm { number: BookNumber?, book: Book }
 
 pub data RiverForm { subject: RiverSubject, name: Text = "" }
 pub type RiverSubject = drawn(List<Point>) | existing(Size)
-
-// What's wrong with something that she typed.
-data Mistake { message: Text }
 
 pub fn App.open_new_place(edit self) { @form = :place(PlaceForm { subject: :added_at(@cursor) }) }
 
@@ -85,6 +82,7 @@ fn App.apply_form(edit self, form: Form) {
     :place(fields) => @submit_place(fields)
     :river(fields) => @submit_river(fields)
     :book(fields) => @submit_book(fields)
+    :claim(fields) => @submit_claim(fields)
   }
 }
 

@@ -1,8 +1,10 @@
 // The dialogs in which the novelist types.
 import extra/term_ui as ui
 import extra/tui { Style }
-import ./app { App, Form, PlaceForm }
+import ./app { App, ClaimForm, Form, PlaceForm }
+import ./county { County }
 import ./places { Kind }
+import ./sentences { read_statement, sentence }
 
 pub fn show(edit app: App) {
   var form = app.form else return
@@ -18,6 +20,7 @@ pub fn show(edit app: App) {
       :place(fields) => place_fields(edit fields)
       :river(fields) => field("Name", edit fields.name)
       :book(fields) => field("Title", edit fields.book.title)
+      :claim(fields) => claim_fields(edit fields, app.county)
     }
 
     if ui.is_pressed(:escape) { is_canceled = true }
@@ -33,6 +36,7 @@ fn title(form: Form) -> Text {
   match form {
     :place(_) => "Place"
     :river(_) => "River"
+    :claim(_) => "Claim"
     :book(fields) => if fields.number is some(number) { "Book {number}" } else { "New book" }
   }
 }
@@ -48,13 +52,29 @@ fn place_fields(edit fields: PlaceForm) {
   field("Ferry in books", edit fields.ferry, example)
 }
 
+fn claim_fields(edit fields: ClaimForm, county: County) {
+  field("The chapter says", edit fields.sentence, "The Hall is an hour's ride from Ashby")
+  field("Chapter", edit fields.chapter, "a number, prologue or epilogue")
+  field("Book", edit fields.book)
+  field("Note", edit fields.note, "a quotation or a page, if you like")
+  ui.separator()
+
+  understood = sentence(county, read_statement(county, fields.sentence)) catch _ {
+    hint("… is north-east of the Mill         … is 3 miles south of Ashby")
+    hint("… is an hour's ride from Ashby      … is within 20 minutes' walk of the Inn")
+    return hint("… is at least 5 miles from Bray     … is half a day from Bray by carriage")
+  }
+
+  ui.text("Read as: {understood}", style: Style { color: :green })
+}
+
 fn field(name: Str, edit value: Text, placeholder: Str = "") {
   labeled(name, () => _ = ui.text_input(name, edit value, placeholder: placeholder))
 }
 
 fn labeled(name: Str, control: fn()) {
   ui.row(() => {
-    ui.label(name, style: Style { bold: ui.has_focus(name) }, width: :fixed(16))
+    ui.label(name, style: Style { bold: ui.has_focus(name) }, width: :fixed(18))
     control()
   })
 }

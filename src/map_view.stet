@@ -12,6 +12,7 @@ data Cell { text: Text = " ", style: Style = Style {}, is_taken: Bool = false, d
 
 const road_style = Style { color: :yellow }
 const cut_road_style = Style { color: :red, dim: true }
+const route_style = Style { color: :cyan, bold: true }
 const river_style = Style { color: :blue, bold: true }
 
 // The bit of each braille dot, by its row and its column in a cell.
@@ -28,7 +29,7 @@ pub fn draw(edit frame: Frame, app: App) {
     cells: List.filled(frame.columns * frame.rows, Cell {}),
   }
 
-  county = app.preview()
+  county = app.survey.county
   water = waters(county)
   var fords = List<Point>()
   for road in county.roads {
@@ -38,6 +39,12 @@ pub fn draw(edit frame: Frame, app: App) {
       way.line,
       if way.is_open(water, app.book) { road_style } else { cut_road_style },
     )
+  }
+
+  if app.selected_finding()?.route is some(route) {
+    for index in route.roads {
+      sheet.draw_road(county.line_of(county.roads[index]), route_style)
+    }
   }
 
   for river in county.rivers { sheet.draw_river(river.line) }
@@ -54,6 +61,7 @@ pub fn draw(edit frame: Frame, app: App) {
 
   for _, place in county.places { sheet.label(place) }
   sheet.highlight(app.cursor)
+  if app.selected_finding() is some(finding) { sheet.highlight(finding.facts.other) }
   sheet.copy_to(edit frame)
 }
 

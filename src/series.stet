@@ -68,3 +68,11 @@ pub fn Chapter.text(self) -> Text {
     :epilogue => "epilogue"
   }
 }
+
+pub fn read_chapter(typed: Str) -> Chapter? {
+  match typed.trim().lower_ascii() {
+    "prologue" => :prologue
+    "epilogue" => :epilogue
+    else => :number(try ChapterNumber.of(try typed.trim().to_int()))
+  }
+}

@@ -15,3 +15,9 @@ test "books read back as they're shown" (books: BookSet) {
   if books.any(run => run.first > (run.last else run.first)) { return }
   expect read_books(books_text(books)) == books
 }
+
+test "a chapter reads back as it's shown" (chapter: Chapter) {
+  expect read_chapter(chapter.text()) == chapter
+}
+
+expect read_chapter(each("", "0", "the end")) is none

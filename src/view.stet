@@ -2,6 +2,7 @@
 import extra/term_ui as ui
 import extra/tui { Key, Style }
 import ./app { App }
+import ./claims_view
 import ./county { Bends }
 import ./forms
 import ./geometry { Point }
@@ -22,21 +23,27 @@ pub fn show(edit app: App) {
     false
   })
 
+  app.refresh()
   title_bar(app)
-  ui.with_size((columns, rows) => {
-    app.viewport.follow(app.cursor, columns, rows)
-    ui.canvas((edit frame) => map_view.draw(edit frame, app))
+  ui.row(() => {
+    ui.with_size((columns, rows) => {
+      app.viewport.follow(app.cursor, columns, rows)
+      ui.canvas((edit frame) => map_view.draw(edit frame, app))
+    })
+
+    claims_view.show(edit app)
   })
 
   status_line(app)
   match app.mode {
     :browsing => browsing_keys(edit app)
+    :reviewing => reviewing_keys(edit app)
     :carrying(id) => carrying_keys(edit app, id)
     :drawing_road(from, bends) => road_keys(edit app, from, bends)
     :drawing_river(line) => river_keys(edit app, line)
   }
 
-  cursor_keys(edit app)
+  if app.mode is not :reviewing { cursor_keys(edit app) }
   ui.key_help()
   forms.show(edit app)
 }
@@ -66,6 +73,7 @@ fn status_line(app: App) {
 
   ui.label(match app.mode {
     :browsing => describe_here(app)
+    :reviewing => "Claim {app.selected + 1} of {app.survey.findings.size}"
     :carrying(id) => "Carrying {app.county.place(id).name()}"
     :drawing_road(from, _) => "Road from {app.county.place(from).name()}: go to a place to end it"
     :drawing_river(_) => "River: follow its course"
@@ -107,6 +115,8 @@ fn browsing_keys(edit app: App) {
   if is_typed('r', "road") { app.start_road() }
   if is_typed('w', "river") { app.start_river() }
   if is_typed('b', "bridge") { app.open_crossing() }
+  if is_typed('c', "claim") { app.open_new_claim() }
+  if ui.is_pressed(:tab, help: "list") { app.start_reviewing() }
   if is_typed('A') { app.open_new_book() }
   if is_typed('B') { app.edit_book() }
   if is_typed('j') { app.join_road() }
@@ -115,6 +125,18 @@ fn browsing_keys(edit app: App) {
   if is_typed('x') { app.remove_here() }
   if is_typed('u') { app.undo() }
   if is_typed('U') { app.redo() }
+}
+
+fn reviewing_keys(edit app: App) {
+  if is_typed('q', "quit") { ui.quit() }
+  if ui.is_pressed(:tab, help: "back to the map") or ui.is_pressed(:escape) { app.cancel() }
+  if is_typed('e', "edit") or ui.is_pressed(:enter) { app.edit_selected() }
+  if is_typed('x', "remove") { app.remove_selected() }
+  if is_typed('c', "new claim") { app.open_new_claim() }
+  if is_typed('u') {
+    app.cancel()
+    app.undo()
+  }
 }
 
 fn carrying_keys(edit app: App, id: PlaceId) {

@@ -1,6 +1,7 @@
 // These tests press keys, in a Session that runs the view with no terminal.
 import ./county { County, Road }
 import ./routes
+import ./samples { say, valley }
 
 const up = "\x1b[A"
 const down = "\x1b[B"
@@ -159,4 +160,48 @@ test "undoing a new book goes back to one that exists" {
   var desk = Desk()
   desk.press("A\ru")
   expect desk.shows("Book 1 of 1")
+}
+
+test "a claim is checked as it's entered, and again as its place is carried" {
+  var desk = two_villages()
+  desk.press("rn can hour's ride from Ashby")
+  expect desk.shows("Read as: Bray is about 1 hour from Ashby on horseback")
+  desk.press("\r")
+  expect desk.shows("Give the chapter's number")
+  desk.press("\t12\r")
+  expect desk.shows("That holds. On the map it's 1 hour 15 minutes.")
+    and desk.shows("✓ Book 1, ch. 12")
+
+  desk.press(" {right}")
+  expect desk.shows("1 of 1 claim broken") and desk.shows("✗ Book 1, ch. 12")
+  desk.press("{escape}{left}x")
+  expect desk.shows("none broken") and desk.shows("Some claims are about Bray.")
+}
+
+test "every broken claim can be reached in the list, with its chapter" {
+  var county = valley()
+  for _ in 0..40 { say(edit county, 2, "Hall is an hour's ride from Ashby") }
+
+  var desk = Desk(county)
+  desk.press("\t")
+  for chapter in 1..=40 {
+    expect ui.highlighted_text(desk.frame()).contains("✗ Book 2, ch. {chapter}\n")
+    desk.press(down)
+  }
+
+  expect desk.app.book == 2
+}
+
+test "a claim in the list is edited or removed" {
+  var county = valley()
+  say(edit county, 1, "Hall is east of Ashby")
+  say(edit county, 1, "Mill is north of Ashby")
+
+  var desk = Desk(county)
+  desk.press("\te\x15Mill is south of Ashby\r")
+  expect desk.shows("2 claims, none broken")
+  desk.press("x")
+  expect desk.app.county.claims.map(said => said.source()) == ["Book 1, ch. 1"]
+  desk.press("x")
+  expect desk.app.county.claims.is_empty() and desk.app.mode is :browsing
 }

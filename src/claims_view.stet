@@ -1,0 +1,55 @@
+// The list of claims beside the map.
+import extra/term_ui as ui
+import extra/tui { Style }
+import ./app { App }
+import ./checks { Finding, Survey }
+import ./sentences { claim_text, on_the_map }
+
+pub fn show(edit app: App) {
+  ui.panel(title(app.survey), width: :percent(38), height: :fill, () => match app.mode {
+    :reviewing => whole_list(edit app)
+    :carrying(id) =>
+      first_few(app.survey, app.survey.findings.filter(finding => finding.said.names(id)))
+    else => first_few(app.survey, app.survey.findings)
+  })
+}
+
+fn title(survey: Survey) -> Text {
+  broken = survey.broken_count()
+  claims = survey.findings.size.with_noun("claim", "claims")
+  if broken > 0 { "{broken} of {claims} broken" } else { "{claims}, none broken" }
+}
+
+fn whole_list(edit app: App) {
+  findings = app.survey.findings
+  selected = ui.list("claims", findings.size, app.selected, takes_focus: false, at => {
+    entry(app.survey, findings[at], is_detailed: true)
+  })
+
+  if selected != app.selected { app.select(selected) }
+}
+
+// The arrows are busy on the map, so this shows as many as there's room for.
+fn first_few(survey: Survey, findings: [Finding]) {
+  if survey.findings.is_empty() {
+    return ui.text(
+      "Press p to add places, r to join them by road, and c to enter what a chapter says."
+    )
+  }
+
+  ui.with_size(
+    (_, rows) => for finding in findings.first_items(rows) {
+      entry(survey, finding, is_detailed: not finding.holds)
+    }
+  )
+}
+
+fn entry(survey: Survey, finding: Finding, is_detailed: Bool) {
+  (mark, color): (Str, tui.Color) = if finding.holds { ("✓", :green) } else { ("✗", :red) }
+  ui.label("{mark} {finding.said.source()}", style: Style { color, bold: true })
+  ui.text(claim_text(survey.county, finding.said))
+  if not is_detailed { return }
+
+  if not finding.said.note.is_blank() { ui.text(finding.said.note, style: Style { italic: true }) }
+  ui.text(on_the_map(survey.county, finding), style: Style { color })
+}
