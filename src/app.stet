@@ -145,10 +145,9 @@ pub fn App.cancel(edit self) { @mode = :browsing }
 
 pub fn App.pick_up(edit self) {
   id = @place_here() else return @notice.add("There's no place here to pick up.")
-  place = @county.place(id)
-  if place.is_locked { return @notice.add(Refusal.locked(place.name()).message()) }
+  if @county.lock_on(id) is some(refusal) { return @notice.add(refusal.message()) }
 
-  @cursor = place.at
+  @cursor = @county.place(id).at
   @mode = :carrying(id)
 }
 

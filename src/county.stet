@@ -46,13 +46,20 @@ spec fn keeps_locked_places(before: Map<PlaceId, Place>, after: Map<PlaceId, Pla
 pub County is Json { is_saved = true }
 
 // Why a change wasn't made.
-pub type Refusal = name_taken(Text) | spot_taken(Text) | locked(Text) | claimed(Text)
+pub type Refusal =
+  | name_taken(Text)
+  | spot_taken(Text)
+  | locked(Text)
+  | fixed(Text, BookNumber)
+  | claimed(Text)
 
 pub fn Refusal.message(self) -> Text {
   match self {
     :name_taken(name) => "There's already a place called {name}."
     :spot_taken(name) => "{name} is already on that spot."
     :locked(name) => "{name} is locked. Press l to unlock it."
+    :fixed(name, book) =>
+      "{name} is fixed by book {book}, which is published. Press l to unlock it."
     :claimed(name) => "Some claims are about {name}. Remove those first."
   }
 }
@@ -105,17 +112,24 @@ pub fn County.describe_place(edit self, id: PlaceId, details: Details) {
   @places[id] = Place { ..@place(id), details }
 }
 
+// Returns why a place can't be moved or removed, if it can't.
+pub fn County.lock_on(self, id: PlaceId) -> Refusal? {
+  place = @place(id)
+  if not place.is_locked { return none }
+  if @fixed_by(id) is some(book) { :fixed(place.name(), book) } else { :locked(place.name()) }
+}
+
 pub fn County.move_place(edit self, id: PlaceId, to: Point) {
   claim if succeeds { @places.get(id) is some(moved) and moved.at == to }
 
-  if @place(id).is_locked { fail Refusal.locked(@place(id).name()) }
+  if @lock_on(id) is some(refusal) { fail refusal }
   if @place_at(to) is some(other) and other != id { fail Refusal.spot_taken(@place(other).name()) }
   @places[id] = Place { ..@place(id), at: to }
 }
 
 // Its roads go too.
 pub fn County.remove_place(edit self, id: PlaceId) {
-  if @place(id).is_locked { fail Refusal.locked(@place(id).name()) }
+  if @lock_on(id) is some(refusal) { fail refusal }
   if @claims.any(said => said.names(id)) { fail Refusal.claimed(@place(id).name()) }
   @roads.retain(road => road.from != id and road.to != id)
   @places.retain((other, _) => other != id)
@@ -173,7 +187,44 @@ pub fn County.add_book(edit self, take book: Book) -> BookNumber {
 
 pub fn County.book(self, number: BookNumber) -> read Book { @books[number - 1] }
 
-pub fn County.set_book(edit self, number: BookNumber, take book: Book) { @books[number - 1] = book }
+// Publishing a book locks every place that its claims name.
+pub fn County.set_book(edit self, number: BookNumber, take book: Book) {
+  claim if (old book).is_published and not (old self).book(number).is_published {
+    every said in @claims {
+      if said.book == number {
+        is_locked(@places, said.subject) and is_locked(@places, said.other)
+      }
+    }
+  }
+
+  is_new = book.is_published and not @book(number).is_published
+  @books[number - 1] = book
+  if is_new {
+    for id, edit place in @places {
+      if @claims.any(said => said.book == number and said.names(id)) { place.is_locked = true }
+    }
+  }
+}
+
+spec fn is_locked(known: Map<PlaceId, Place>, id: PlaceId) -> Bool {
+  known.get(id) is some(place) and place.is_locked
+}
+
+// Returns the first published book that names the place.
+pub fn County.fixed_by(self, id: PlaceId) -> BookNumber? {
+  @claims
+    .filter(said => said.names(id) and @book(said.book).is_published)
+    .map(said => said.book)
+    .min()
+}
+
+// A claim from a book that's already out fixes its places too. But one that she has unlocked since
+// an earlier such claim stays unlocked.
+fn County.fix_places_of(edit self, said: Claim) {
+  if not @book(said.book).is_published { return }
+  if @fixed_by(said.subject) is none { @lock(said.subject) }
+  if @fixed_by(said.other) is none { @lock(said.other) }
+}
 
 pub fn County.can_hold(self, said: Claim) -> Bool {
   @places.has(said.subject) and @places.has(said.other) and said.book <= @books.size
@@ -182,12 +233,14 @@ pub fn County.can_hold(self, said: Claim) -> Bool {
 pub fn County.add_claim(edit self, take said: Claim) {
   require @can_hold(said)
 
+  @fix_places_of(said)
   @claims.push(said)
 }
 
 pub fn County.replace_claim(edit self, index: Size, take said: Claim) {
   require @can_hold(said)
 
+  @fix_places_of(said)
   @claims[index] = said
 }
 

@@ -1,3 +1,5 @@
+import ./samples { id_of, say, valley }
+
 const here = Point { x: 0, y: 0 }
 const there = Point { x: 8, y: 4 }
 
@@ -62,4 +64,39 @@ test "a road that's diverted keeps its bends on either side of the stop" {
 
 test "a file whose road leads nowhere isn't read" {
   expect json.decode_saved<County>(`{"roads": [{"from": 1, "to": 2}]}`) fails json.Error { .. }
+}
+
+fn locked_names(county: County) -> List<Text> {
+  county.places.values().filter(place => place.is_locked).map(place => place.details.name)
+}
+
+test "publishing a book fixes the places that it names, and no others" {
+  var county = valley()
+  say(edit county, 1, "Hall is east of Ashby")
+  say(edit county, 2, "Mill is south of Ashby")
+  county.set_book(1, Book { is_published: true })
+  expect locked_names(county) == ["Ashby", "Hall"]
+  expect county.move_place(id_of(county, "Hall"), there) fails :fixed("Hall", 1)
+
+  county.remove_claim(0)
+  county.set_book(1, Book { is_published: false })
+  expect locked_names(county) == ["Ashby", "Hall"]
+}
+
+test "a later claim from a published book fixes new places, but not one that she unlocked" {
+  var county = valley()
+  county.set_book(1, Book { is_published: true })
+  say(edit county, 1, "Hall is east of Ashby")
+  county.unlock(id_of(county, "Ashby"))
+  say(edit county, 1, "Mill is south of Ashby")
+  county.set_book(1, Book { title: "A Better Title", is_published: true })
+  expect locked_names(county) == ["Hall", "Mill"]
+}
+
+test "moving a claim into a published book fixes its places" {
+  var county = valley()
+  county.set_book(1, Book { is_published: true })
+  say(edit county, 2, "Hall is east of Ashby")
+  county.replace_claim(0, Claim { ..county.claims[0], book: 1 })
+  expect locked_names(county) == ["Ashby", "Hall"]
 }

@@ -5,6 +5,7 @@ import ./app { App, ClaimForm, Form, PlaceForm }
 import ./county { County }
 import ./places { Kind }
 import ./sentences { read_statement, sentence }
+import ./series { Book }
 
 pub fn show(edit app: App) {
   var form = app.form else return
@@ -19,7 +20,7 @@ pub fn show(edit app: App) {
     match edit form {
       :place(fields) => place_fields(edit fields)
       :river(fields) => field("Name", edit fields.name)
-      :book(fields) => field("Title", edit fields.book.title)
+      :book(fields) => book_fields(edit fields.book)
       :claim(fields) => claim_fields(edit fields, app.county)
     }
 
@@ -50,6 +51,12 @@ fn place_fields(edit fields: PlaceForm) {
   example = "none, or such as: all   1-2   3-"
   field("Bridge in books", edit fields.bridge, example)
   field("Ferry in books", edit fields.ferry, example)
+}
+
+fn book_fields(edit book: Book) {
+  field("Title", edit book.title)
+  labeled("", () => ui.checkbox("Published", "Published (Space ticks it)", edit book.is_published))
+  hint("Publishing a book locks every place that its claims name.")
 }
 
 fn claim_fields(edit fields: ClaimForm, county: County) {

@@ -59,6 +59,7 @@ fn book_heading(app: App) -> Text {
   book = app.county.book(app.book)
   var heading = "Book {app.book} of {app.county.books.size}"
   if not book.title.is_blank() { heading.add(": {book.title}") }
+  if book.is_published { heading.add(" (published)") }
   heading
 }
 
@@ -88,7 +89,14 @@ fn describe_here(app: App) -> Text {
   var facts: List<Text> = ["{details.name}, {details.kind.name}"]
   if not details.bridge.is_empty() { facts.push("bridge in books: {books_text(details.bridge)}") }
   if not details.ferry.is_empty() { facts.push("ferry in books: {books_text(details.ferry)}") }
-  if place.is_locked { facts.push("locked") }
+  if app.county.fixed_by(id) is some(book) {
+    facts.push(
+      if place.is_locked { "fixed by book {book}" } else { "in book {book}, but unlocked" }
+    )
+  } else if place.is_locked {
+    facts.push("locked")
+  }
+
   facts.join(" · ")
 }
 

@@ -205,3 +205,11 @@ test "a claim in the list is edited or removed" {
   desk.press("x")
   expect desk.app.county.claims.is_empty() and desk.app.mode is :browsing
 }
+
+test "a published book's place can't be picked up until she unlocks it" {
+  var desk = two_villages()
+  desk.press("cwest of Bray\t1\rB\t \r ")
+  expect desk.shows("(published)") and desk.shows("Ashby is fixed by book 1")
+  desk.press("l {up} {up}{down}")
+  expect desk.position("Ashby") == Point { x: 0, y: 4 } and desk.shows("in book 1, but unlocked")
+}
