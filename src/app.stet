@@ -120,6 +120,22 @@ pub fn App.feature_name(self, feature: Feature) -> Text {
   }
 }
 
+// Gives the map its room on the screen. The first time, it shows the whole county.
+pub fn App.lay_out(edit self, columns: Size, rows: Size) {
+  is_first = @viewport.columns == 0
+  @viewport = Viewport { ..@viewport, columns, rows }
+  if is_first { @show_all() }
+  @viewport.follow(@cursor)
+}
+
+pub fn App.show_all(edit self) {
+  @viewport.show_all(@county.places.values().map(place => place.at))
+
+  // A new county needs room to grow.
+  if @county.places.size < 2 { @viewport.scale = Viewport {}.scale }
+  if @mode is :browsing { @cursor = @viewport.center }
+}
+
 pub fn App.move_cursor(edit self, east: Int, north: Int) {
   @cursor = @viewport.step(@cursor, east, north)
 }

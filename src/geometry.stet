@@ -24,6 +24,22 @@ pub fn squared_distance(a: Point, b: Point) -> Size {
   (a.x - b.x) * (a.x - b.x) + (a.y - b.y) * (a.y - b.y)
 }
 
+pub data Bounds { south_west: Point, north_east: Point }
+
+// Returns none if there are no points.
+pub fn bounds(points: [Point]) -> Bounds? {
+  xs = points.map(point => point.x)
+  ys = points.map(point => point.y)
+  Bounds {
+    south_west: Point { x: try xs.min(), y: try ys.min() },
+    north_east: Point { x: try xs.max(), y: try ys.max() },
+  }
+}
+
+pub fn Bounds.middle(self) -> Point {
+  Point { x: (@south_west.x + @north_east.x) / 2, y: (@south_west.y + @north_east.y) / 2 }
+}
+
 // The distance as the crow flies. It's rounded up, so that a detour is never shorter than it.
 pub fn yards_between(a: Point, b: Point) -> Size {
   squared = squared_distance(a, b) * yards_per_unit * yards_per_unit

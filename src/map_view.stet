@@ -78,8 +78,6 @@ fn place_style(place: Place) -> Style {
   Style { bold: true, color: if place.is_locked { :magenta } else { :usual } }
 }
 
-fn Sheet.cell_of(self, point: Point) -> (Int, Int) { @viewport.cell_of(point, @columns, @rows) }
-
 // Returns none for a cell that's off the screen.
 fn Sheet.index(self, column: Int, row: Int) -> Size? {
   if 0 <= column < @columns and 0 <= row < @rows { row * @columns + column } else { none }
@@ -109,8 +107,8 @@ fn Sheet.draw_river(edit self, line: [Point]) {
 
 // Steps along the leg's longer side, and only as far as the screen reaches.
 fn Sheet.dots_along(self, leg: Leg) -> List<(Int, Int)> {
-  (x1, y1) = @viewport.dot_of(leg.from, @columns, @rows)
-  (x2, y2) = @viewport.dot_of(leg.to, @columns, @rows)
+  (x1, y1) = @viewport.dot_of(leg.from)
+  (x2, y2) = @viewport.dot_of(leg.to)
   if (x2 - x1).abs() >= (y2 - y1).abs() { return steps((x1, y1), (x2, y2), 2 * @columns) }
   steps((y1, x1), (y2, x2), 4 * @rows).map(((y, x)) => (x, y))
 }
@@ -129,14 +127,14 @@ fn steps(a: (Int, Int), b: (Int, Int), limit: Int) -> List<(Int, Int)> {
 }
 
 fn Sheet.mark(edit self, point: Point, symbol: Str, style: Style) {
-  (column, row) = @cell_of(point)
+  (column, row) = @viewport.cell_of(point)
   @write(column, row, symbol, style)
 }
 
 // Puts the name beside the place, on the side where it hides least. If no side has room, it's left
 // out.
 fn Sheet.label(edit self, place: Place) {
-  (column, row) = @cell_of(place.at)
+  (column, row) = @viewport.cell_of(place.at)
   if @index(column, row) is none { return }
 
   width = tui.display_width(place.name())
@@ -172,7 +170,7 @@ fn Sheet.ink(self, left: Int, row: Int, width: Size) -> Int {
 }
 
 fn Sheet.highlight(edit self, point: Point) {
-  (left, row) = @cell_of(point)
+  (left, row) = @viewport.cell_of(point)
   for column in left..left + 2 {
     if @index(column, row) is some(at) { @cells[at].style.reverse = true }
   }

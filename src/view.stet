@@ -27,7 +27,7 @@ pub fn show(edit app: App) {
   title_bar(app)
   ui.row(() => {
     ui.with_size((columns, rows) => {
-      app.viewport.follow(app.cursor, columns, rows)
+      app.lay_out(columns, rows)
       ui.canvas((edit frame) => map_view.draw(edit frame, app))
     })
 
@@ -113,6 +113,7 @@ fn cursor_keys(edit app: App) {
   if is_typed('n') { app.jump_to_place(1) }
   if is_typed('N') { app.jump_to_place(-1) }
   if is_typed('+') or is_typed('=') { app.viewport.zoom_in(app.cursor) }
+  if is_typed('z') { app.show_all() }
   if is_typed('-') { app.viewport.zoom_out(app.cursor) }
 }
 

@@ -213,3 +213,16 @@ test "a published book's place can't be picked up until she unlocks it" {
   desk.press("l {up} {up}{down}")
   expect desk.position("Ashby") == Point { x: 0, y: 4 } and desk.shows("in book 1, but unlocked")
 }
+
+test "a county opens with every place in view, and z comes back to that" {
+  var county = valley()
+  samples.put(edit county, "Gretna", samples.miles(-60, 90))
+  samples.put(edit county, "Dover", samples.miles(60, -90))
+
+  var desk = Desk(county)
+  expect desk.shows("Gretna") and desk.shows("Dover")
+  desk.press("+++")
+  expect not desk.shows("Gretna")
+  desk.press("z")
+  expect desk.shows("Gretna") and desk.shows("Dover")
+}

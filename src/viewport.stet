@@ -3,7 +3,7 @@
 import ./geometry { Point, nearest_point, units_per_mile }
 
 // The side of a square, in the map's units.
-pub type Scale = Int where 1 <= it <= 128
+pub type Scale = Int where 1 <= it <= 256
 
 // A square of the map. The one at 0, 0 is centered on the middle of the map.
 pub data Square { east: Int, north: Int }
@@ -12,6 +12,8 @@ pub data Viewport {
   scale: Scale = units_per_mile,
   // The point in the middle of the screen.
   center: Point = Point { x: 0, y: 0 },
+  columns: Size = 0,
+  rows: Size = 0,
 }
 
 pub fn Viewport.square_of(self, point: Point) -> Square {
@@ -30,30 +32,48 @@ pub fn Viewport.step(self, from: Point, east: Int, north: Int) -> Point {
   nearest_point((square.east + east) * @scale, (square.north + north) * @scale)
 }
 
-// Returns the left column and the row of a point's square, in a frame of this size.
-pub fn Viewport.cell_of(self, point: Point, columns: Size, rows: Size) -> (Int, Int) {
+// Returns the left column and the row of a point's square.
+pub fn Viewport.cell_of(self, point: Point) -> (Int, Int) {
   square = @square_of(point)
   middle = @square_of(@center)
-  (2 * (columns / 4 + square.east - middle.east), rows / 2 - (square.north - middle.north))
+  (2 * (@columns / 4 + square.east - middle.east), @rows / 2 - (square.north - middle.north))
 }
 
 // Like `cell_of`, but in braille dots, of which a square has four each way.
-pub fn Viewport.dot_of(self, point: Point, columns: Size, rows: Size) -> (Int, Int) {
+pub fn Viewport.dot_of(self, point: Point) -> (Int, Int) {
   middle = @square_of(@center)
   east = (4 * point.x + @scale / 2).floor_div(@scale) - 4 * middle.east
   north = (4 * point.y + @scale / 2).floor_div(@scale) - 4 * middle.north
-  (4 * (columns / 4) + east + 1, 4 * (rows / 2) - north + 1)
+  (4 * (@columns / 4) + east + 1, 4 * (@rows / 2) - north + 1)
 }
 
-// Scrolls just far enough to keep a point away from the edges of a frame of this size.
-pub fn Viewport.follow(edit self, point: Point, columns: Size, rows: Size) {
+// Scrolls just far enough to keep a point away from the edges.
+pub fn Viewport.follow(edit self, point: Point) {
   square = @square_of(point)
   middle = @square_of(@center)
-  across = max(columns / 4 - 3, 0)
-  down = max(rows / 2 - 2, 0)
+  across = max(@columns / 4 - 3, 0)
+  down = max(@rows / 2 - 2, 0)
   east = middle.east.clamp(square.east - across, square.east + across)
   north = middle.north.clamp(square.north - down, square.north + down)
   @center = nearest_point(east * @scale, north * @scale)
+}
+
+pub fn Viewport.shows(self, point: Point) -> Bool {
+  (column, row) = @cell_of(point)
+  0 <= column < @columns - 1 and 0 <= row < @rows
+}
+
+// Centers the points, and zooms in as far as will leave them all clear of the edges.
+pub fn Viewport.show_all(edit self, points: [Point]) {
+  @center = (geometry.bounds(points) else return).middle()
+  @scale = 1
+  while points.any(point => @would_scroll_for(point)) { @scale = Scale.of(@scale * 2) else return }
+}
+
+fn Viewport.would_scroll_for(self, point: Point) -> Bool {
+  var scrolled = copy self
+  scrolled.follow(point)
+  @square_of(scrolled.center) != @square_of(@center)
 }
 
 pub fn Viewport.zoom_in(edit self, around: Point) {
@@ -74,9 +94,14 @@ pub fn Viewport.scale_text(self) -> Text {
   }
 }
 
-test "the point that's followed is on the screen" (start: Viewport, point: Point) {
-  var viewport = copy start
-  viewport.follow(point, 50, 20)
-  (column, row) = viewport.cell_of(point, 50, 20)
-  expect 0 <= column < 50 and 0 <= row < 20
+test "the point that's followed is on the screen" (scale: Scale, center: Point, point: Point) {
+  var viewport = Viewport { scale, center, columns: 50, rows: 20 }
+  viewport.follow(point)
+  expect viewport.shows(point)
+}
+
+test "the whole map fits on a small screen" (points: List<Point>) {
+  var viewport = Viewport { columns: 50, rows: 20 }
+  viewport.show_all(points)
+  expect points.all(point => viewport.shows(point))
 }
