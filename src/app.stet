@@ -12,6 +12,7 @@ import ./phrases { Mistake }
 import ./places { Details, Kind, Name, PlaceId }
 import ./sentences { claim_text, on_the_map, read_statement }
 import ./series { Book, BookNumber, BookSet, books_text, read_books }
+import ./shading { Shading }
 import ./viewport { Viewport }
 
 // What the keys are doing at the moment.
@@ -31,6 +32,7 @@ pub data App {
   survey: Frozen<Survey>,
   // A position in that list.
   selected: Size = 0,
+  shading: Frozen<Shading>? = none,
   past: List<Frozen<County>> = [],
   undone: List<Frozen<County>> = [],
   // The book whose bridges and ferries the map shows.
@@ -126,6 +128,17 @@ pub fn App.lay_out(edit self, columns: Size, rows: Size) {
   @viewport = Viewport { ..@viewport, columns, rows }
   if is_first { @show_all() }
   @viewport.follow(@cursor)
+  @refresh_shading()
+}
+
+// The county can't change while a place is carried, so only scrolling makes the shading stale.
+fn App.refresh_shading(edit self) {
+  :carrying(id) = @mode else {
+    @shading = none
+    return
+  }
+
+  if @shading?.viewport != @viewport { @shading = Frozen.of(Shading(@county, id, @viewport)) }
 }
 
 pub fn App.show_all(edit self) {
@@ -165,6 +178,7 @@ pub fn App.pick_up(edit self) {
 
   @cursor = @county.place(id).at
   @mode = :carrying(id)
+  @shading = none
 }
 
 pub fn App.put_down(edit self, id: PlaceId) {

@@ -12,7 +12,7 @@ pub data Claim {
   relation: Relation,
   other: PlaceId,
   note: Text = "",
-}
+} where subject != other, "a claim needs two different places"
 
 pub fn Claim.names(self, id: PlaceId) -> Bool { @subject == id or @other == id }
 

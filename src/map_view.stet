@@ -6,6 +6,7 @@ import ./geometry { Leg, Point, legs }
 import ./places { Place }
 import ./routes { waters, way_of }
 import ./series { BookNumber }
+import ./trials { Fit }
 import ./viewport { Viewport }
 
 data Cell { text: Text = " ", style: Style = Style {}, is_taken: Bool = false, dots: u8 = 0 }
@@ -13,6 +14,7 @@ data Cell { text: Text = " ", style: Style = Style {}, is_taken: Bool = false, d
 const road_style = Style { color: :yellow }
 const cut_road_style = Style { color: :red, dim: true }
 const route_style = Style { color: :cyan, bold: true }
+const shade_color: tui.Color = :numbered(65)
 const river_style = Style { color: :blue, bold: true }
 
 // The bit of each braille dot, by its row and its column in a cell.
@@ -60,6 +62,15 @@ pub fn draw(edit frame: Frame, app: App) {
   }
 
   for _, place in county.places { sheet.label(place) }
+  if app.shading is some(shading) {
+    for (spot, fit) in shading.spots {
+      // The list of claims speaks for the cursor, which needn't be in the middle of its square.
+      if app.viewport.square_of(spot) != app.viewport.square_of(app.cursor) {
+        sheet.shade(spot, fit)
+      }
+    }
+  }
+
   sheet.highlight(app.cursor)
   if app.selected_finding() is some(finding) { sheet.highlight(finding.facts.other) }
   sheet.copy_to(edit frame)
@@ -167,6 +178,21 @@ fn Sheet.has_room(self, left: Int, row: Int, width: Size) -> Bool {
 fn Sheet.ink(self, left: Int, row: Int, width: Size) -> Int {
   start = row * @columns + left
   @cells[start..start + width].count(cell => cell.text != " ")
+}
+
+// Empty cells get a pattern too, for terminals that have no colors.
+fn Sheet.shade(edit self, spot: Point, fit: Fit) {
+  if fit is :breaks { return }
+
+  (left, row) = @viewport.cell_of(spot)
+  for column in left..left + 2 {
+    edit cell = @cells[@index(column, row) else continue]
+    if cell.text == " " and not cell.is_taken {
+      cell = Cell { text: if fit is :fits { "░" } else { "·" }, style: Style { color: :green } }
+    }
+
+    if fit is :fits { cell.style.background = shade_color }
+  }
 }
 
 fn Sheet.highlight(edit self, point: Point) {

@@ -31,7 +31,7 @@ pub fn Way.fords(self, water: [Leg], book: BookNumber) -> List<Point> {
   @meetings(water).filter(at => not @is_carried_over(at, book))
 }
 
-fn Way.is_carried_over(self, at: Point, book: BookNumber) -> Bool {
+pub fn Way.is_carried_over(self, at: Point, book: BookNumber) -> Bool {
   carries(@from, at, book) or carries(@to, at, book)
 }
 
@@ -115,6 +115,19 @@ fn Atlas.of_roads(county: County, take roads: List<Size>) -> Atlas {
   yards = roads.map(index => u32(yards_along(county.line_of(county.roads[index]))))
   network = graph.Network.undirected(stops.size, edges) else panic("each road joins two places")
   Atlas { stops, roads, nodes, yards, network }
+}
+
+// Returns the same atlas without the roads to one place.
+pub fn Atlas.avoiding(self, county: County, id: PlaceId) -> Atlas {
+  Atlas.of_roads(county, @roads.filter(index => not county.roads[index].ends_at(id)))
+}
+
+// Returns the length of the shortest route to each place that can be reached.
+pub fn Atlas.yards_from(self, from: PlaceId) -> Map<PlaceId, Size> {
+  paths = @network.shortest_paths([@nodes[from]], @yards)
+  var yards = Map<PlaceId, Size>()
+  for node, id in @stops { yards[id] = Size(paths.cost(node) else continue) }
+  yards
 }
 
 // Returns the shortest route, or none if the open roads don't join the two places.

@@ -3,6 +3,7 @@ import ./claims { Claim }
 import ./county { County, River, Road }
 import ./geometry { Point, units_per_mile }
 import ./places { Details, PlaceId }
+import ./relations { Bound, Direction, Distance, Measure, Relation }
 import ./sentences { read_statement }
 import ./series { read_books }
 
@@ -88,4 +89,32 @@ pub fn Sketch.county(self) -> County {
   }
 
   county
+}
+
+pub type Step = Int where 1 <= it <= 5
+pub type Short = Int where 1 <= it <= 40
+
+// A claim about two of a sketch's places, of about the size of its distances.
+pub data SketchedClaim {
+  subject: Pick,
+  to_other: Step,
+  is_in_sequel: Bool,
+  direction: Direction?,
+  bound: Bound,
+  size: Short,
+  measure: Measure,
+  is_direction_alone: Bool,
+}
+
+pub fn SketchedClaim.add_to(self, edit county: County) {
+  amount = @size * if @measure is :travel(_) { 3 } else { 25 }
+  distance = Distance { bound: @bound, amount, measure: @measure }
+  is_alone = @is_direction_alone and @direction is not none
+  county.add_claim(Claim {
+    book: if @is_in_sequel { 2 } else { 1 },
+    chapter: :prologue,
+    subject: id_of(county, "P{@subject}"),
+    relation: Relation { direction: @direction, distance: if is_alone { none } else { distance } },
+    other: id_of(county, "P{(@subject + @to_other) % 6}"),
+  })
 }

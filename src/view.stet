@@ -75,10 +75,23 @@ fn status_line(app: App) {
   ui.label(match app.mode {
     :browsing => describe_here(app)
     :reviewing => "Claim {app.selected + 1} of {app.survey.findings.size}"
-    :carrying(id) => "Carrying {app.county.place(id).name()}"
+    :carrying(id) => "{app.county.place(id).name()}: {shading_key(app, id)}"
     :drawing_road(from, _) => "Road from {app.county.place(from).name()}: go to a place to end it"
     :drawing_river(_) => "River: follow its course"
   })
+}
+
+fn shading_key(app: App, id: PlaceId) -> Text {
+  if not app.county.claims.any(said => said.names(id)) { return "no claims, so it can go anywhere" }
+
+  shading = app.shading else return ""
+  fits = if shading.has(:fits) {
+    "░░ fits its claims"
+  } else {
+    "no square in view fits (try + or -)"
+  }
+
+  if shading.has(:needs_road) { "{fits}   ·· would fit with a straight, open road" } else { fits }
 }
 
 fn describe_here(app: App) -> Text {

@@ -1,4 +1,5 @@
 // These tests press keys, in a Session that runs the view with no terminal.
+import ./checks
 import ./county { County, Road }
 import ./routes
 import ./samples { say, valley }
@@ -225,4 +226,32 @@ test "a county opens with every place in view, and z comes back to that" {
   expect not desk.shows("Gretna")
   desk.press("z")
   expect desk.shows("Gretna") and desk.shows("Dover")
+}
+
+test "a place's claims hold on the shaded squares, and on no others" {
+  var county = valley()
+  say(edit county, 1, "Mill is an hour's ride south of Ashby")
+
+  var desk = Desk(county)
+  desk.app.cursor = desk.position("Mill")
+  desk.press(" ")
+  expect desk.shows("░░ fits its claims")
+
+  start = desk.app.viewport
+  lines = desk.frame().text().lines().map(line => line.char_list())
+  var shaded_count = 0
+  for spot in start.spots() {
+    (column, row) = start.cell_of(spot)
+    drawn = lines[row + 1].get(column) else continue
+    if drawn is not '░' | '·' | ' ' or county.place_at(spot) is not none { continue }
+
+    var moved = copy county
+    moved.move_place(samples.id_of(county, "Mill"), spot)
+    expect checks.findings(moved)[0].holds == (drawn == '░')
+    if drawn == '░' { shaded_count += 1 }
+  }
+
+  expect shaded_count > 5
+  desk.press(escape)
+  expect not desk.shows("░")
 }

@@ -63,6 +63,20 @@ pub fn Viewport.shows(self, point: Point) -> Bool {
   0 <= column < @columns - 1 and 0 <= row < @rows
 }
 
+// Returns the middle of each square that's both on the screen and on the map.
+pub fn Viewport.spots(self) -> List<Point> {
+  middle = @square_of(@center)
+  var spots = List<Point>()
+  for row in 0..@rows {
+    for across in 0..@columns.ceil_div(2) {
+      (east, north) = (middle.east + across - @columns / 4, middle.north + @rows / 2 - row)
+      spots.push(geometry.point_at(east * @scale, north * @scale) else continue)
+    }
+  }
+
+  spots
+}
+
 // Centers the points, and zooms in as far as will leave them all clear of the edges.
 pub fn Viewport.show_all(edit self, points: [Point]) {
   @center = (geometry.bounds(points) else return).middle()
