@@ -51,6 +51,11 @@ pub fn Measure.reading(self, yards: Size, speeds: Speeds) -> Int {
   (1200 * yards + scale) / (2 * scale)
 }
 
+// Returns the fewest yards that round to this reading or more.
+fn Measure.fewest_yards(self, reading: Int, speeds: Speeds) -> Int {
+  ((2 * reading - 1) * @yards_per_600(speeds)).ceil_div(1200)
+}
+
 pub type Bound = about | at_most | at_least
 
 pub data Distance { bound: Bound = :about, amount: Amount, measure: Measure }
@@ -61,6 +66,23 @@ pub fn Distance.allows(self, reading: Int) -> Bool {
     :about => 3 * @amount <= 4 * reading <= 5 * @amount
     :at_most => reading <= @amount
     :at_least => reading >= @amount
+  }
+}
+
+// Returns the fewest yards that this allows, and the most if there's a limit.
+pub fn Distance.yard_range(self, speeds: Speeds) -> (Int, Int?) {
+  // Far beyond this, which is 600 million miles, a reading would overflow.
+  claim every yards in 0..(1 << 40) {
+    @allows(@measure.reading(yards, speeds)) == (result.0 <= yards <= (result.1 else yards))
+  }
+
+  match @bound {
+    :about => (
+      @measure.fewest_yards((3 * @amount).ceil_div(4), speeds),
+      @measure.fewest_yards(5 * @amount / 4 + 1, speeds) - 1,
+    )
+    :at_most => (0, @measure.fewest_yards(@amount + 1, speeds) - 1)
+    :at_least => (@measure.fewest_yards(@amount, speeds), none)
   }
 }
 

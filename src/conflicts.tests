@@ -1,0 +1,86 @@
+import ./checks
+import ./relations { Amount, Bound, Distance, Facts, Measure }
+import ./routes { Atlas }
+import ./samples { Sketch, id_of, say, valley }
+
+// Returns the positions of the claims that conflict, and the names of the locked places involved.
+fn conflict_in(said: [(Int, Str)], locked: [Str] = []) -> (List<Size>, List<Text>)? {
+  var county = valley()
+  for (book, sentence) in said { say(edit county, book, sentence) }
+  for name in locked { county.lock(id_of(county, name)) }
+  conflict = try find_conflict(county)
+  (conflict.claims, conflict.locked.map(id => county.place(id).details.name).sorted())
+}
+
+test "directions can't go round in a ring, even in different books" {
+  expect conflict_in([
+    (1, "Hall is north of Mill"),
+    (1, "Ferry is west of Mill"),
+    (2, "Mill is north-east of Ashby"),
+    (3, "Hall is south of Ashby"),
+  ]) == ([0, 2, 3], [])
+}
+
+test "a journey can't take longer than a way round in the same book" {
+  said = [(1, "Hall is 30 minutes' ride from Mill"), (1, "Mill is an hour's walk from Ashby")]
+  expect conflict_in(said + [(1, "Hall is 3 hours' ride from Ashby")]) == ([0, 1, 2], [])
+  expect conflict_in(said + [(2, "Hall is 3 hours' ride from Ashby")]) is none
+  expect conflict_in(said + [(2, "Hall is 20 miles from Ashby as the crow flies")])
+    == ([0, 1, 2], [])
+}
+
+test "a place can't be near one that it's far to the north of" {
+  expect conflict_in([
+    (1, "Mill is 20 miles north of Ashby"),
+    (1, "Hall is north of Mill"),
+    (1, "Hall is within 8 miles of Ashby"),
+  ]) == ([0, 1, 2], [])
+}
+
+test "a conflict that unlocking would mend names the locked places" {
+  said = [(2, "Mill is 20 minutes' ride from Ashby"), (2, "Mill is 20 minutes' ride from Hall")]
+  expect conflict_in(said, ["Ashby", "Hall", "Ferry"]) == ([0, 1], ["Ashby", "Hall"])
+  expect conflict_in(said, ["Ashby", "Ferry"]) is none
+  expect conflict_in([(1, "Ashby is east of Hall")], ["Ashby", "Hall"]) == ([0], ["Ashby", "Hall"])
+}
+
+// Returns the tightest claims that are true of these facts.
+fn true_relations(facts: Facts, county: County) -> List<Relation> {
+  var distances: List<Distance?> = [none]
+  for measure in [Measure.straight, :road, :travel(:foot), :travel(:gallop)] {
+    reading = measure.reading(facts.yards(measure) else continue, county.speeds)
+    amount = Amount.of(reading) else continue
+    for bound in Bound.all { distances.push(Distance { bound, amount, measure }) }
+  }
+
+  directions = Direction.all.filter(direction => direction.holds(facts.subject, facts.other))
+  directions.flat_map(direction => distances.map(distance => Relation { direction, distance }))
+}
+
+test "claims that are true of some map are never called a conflict" (
+  sketch: Sketch,
+  locks: [Bool; 6],
+) {
+  set_time_limit(120s)
+  var county = sketch.county()
+  ids = county.places.keys()
+  for at, subject in ids {
+    if locks[at] { county.lock(subject) }
+    for other in ids[..at] {
+      for book in 1..=2 {
+        facts = Facts {
+          subject: county.place(subject).at,
+          other: county.place(other).at,
+          road_yards: Atlas(county, book).route(subject, other)?.yards,
+        }
+
+        for relation in true_relations(facts, county) {
+          county.add_claim(Claim { book, chapter: :prologue, subject, relation, other })
+        }
+      }
+    }
+  }
+
+  expect checks.findings(county).all(finding => finding.holds)
+  expect find_conflict(county) is none
+}
