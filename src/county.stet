@@ -35,7 +35,7 @@ pub type County {
   // A locked place stays on the map, on its spot and locked, whatever is done but unlocking it.
   claim every method except [unlock] { keeps_locked_places(old @places, @places) }
 
-spec fn keeps_locked_places(before: Map<PlaceId, Place>, after: Map<PlaceId, Place>) -> Bool {
+pub spec fn keeps_locked_places(before: Map<PlaceId, Place>, after: Map<PlaceId, Place>) -> Bool {
   every id, was in before {
     if was.is_locked {
       after.get(id) is some(now) and now.at == was.at and now.is_locked

@@ -17,8 +17,13 @@ pub table Direction | words: Str   | x: Int | y: Int {
 pub fn Direction.holds(self, subject: Point, other: Point) -> Bool {
   claim result == lies(self, subject.x - other.x, subject.y - other.y)
 
+  @margin(subject, other) > 0
+}
+
+// How much further it lies in this direction than to the side.
+pub fn Direction.margin(self, subject: Point, other: Point) -> Int {
   (east, north) = (subject.x - other.x, subject.y - other.y)
-  east * @x + north * @y > (east * @y - north * @x).abs()
+  east * @x + north * @y - (east * @y - north * @x).abs()
 }
 
 spec fn lies(direction: Direction, east: Int, north: Int) -> Bool {

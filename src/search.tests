@@ -1,0 +1,71 @@
+import ./samples { Sketch, SketchedClaim, id_of, miles, put, say, valley }
+
+fn searched(county: County) -> County {
+  var search = Search(county)
+  while not search.is_finished() { search.run_round() }
+  search.proposal()
+}
+
+fn moved_names(before: County, after: County) -> List<Text> {
+  before.places.filter_map((id, place) => if after.place(id).at != place.at {
+    place.details.name
+  } else {
+    none
+  })
+}
+
+test "it moves only what it has to, and never what's locked" {
+  var county = valley()
+  county.lock(id_of(county, "Ashby"))
+  say(edit county, 1, "Mill is 2 hours' ride west of Ashby")
+  say(edit county, 1, "Hall is an hour's ride from Ashby")
+
+  proposal = searched(county)
+  expect broken_count(findings(proposal)) == 0
+  expect moved_names(county, proposal) == ["Mill"] and proposal.roads == county.roads
+}
+
+test "it lays out places that were put down anyhow, and joins them by road" {
+  var county = County.new()
+  for at, name in ["A", "B", "C", "D", "E"] { put(edit county, name, miles(at, 0)) }
+  for sentence in [
+    "B is an hour's ride north of A",
+    "C is an hour's ride from B",
+    "C is an hour's ride east of A",
+    "D is 3 hours south-west of A by carriage",
+    "E is 2 miles west of D",
+    "E is at least 20 miles from C as the crow flies",
+    "B is within 4 hours' ride of E",
+  ] {
+    say(edit county, 1, sentence)
+  }
+
+  expect broken_count(findings(searched(county))) == 0
+}
+
+test "between locked places, it finds a road by way of the bridge" {
+  var county = valley()
+  put(edit county, "Farm", miles(6, 8))
+  say(edit county, 3, "Farm is within 2 hours' ride of Ashby")
+  for id in county.places.keys() { county.lock(id) }
+
+  proposal = searched(county)
+  expect proposal.roads
+    == county.roads + [Road { from: id_of(county, "Farm"), to: id_of(county, "Bridge") }]
+}
+
+test "it doesn't invent a bridge" {
+  var county = valley()
+  say(edit county, 2, "Hall is an hour's ride from Ashby")
+  for name in ["Hall", "Ashby"] { county.lock(id_of(county, name)) }
+  expect searched(county) == county
+}
+
+test "a proposal never has more broken claims" (sketch: Sketch, claims: [SketchedClaim; 4]) {
+  var county = sketch.county()
+  for said in claims { said.add_to(edit county) }
+
+  var search = Search(county)
+  for _ in 0..10 { search.run_round() }
+  expect broken_count(findings(search.proposal())) <= broken_count(findings(county))
+}
