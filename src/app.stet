@@ -1,15 +1,17 @@
 // The state of the interface, and what the novelist can do to it. This knows nothing about keys or
 // the screen.
-part drafts, drawing, reviewing
+part drafts, drawing, fitting, reviewing
 
 import unicode
 import ./checks { Finding, Survey }
 import ./claims { Claim }
+import ./conflicts { Conflict, find_conflict }
 import ./county { Bends, County, Refusal, River, Road }
 import ./crossings
 import ./geometry { Point, gap_to_line, squared_distance }
 import ./phrases { Mistake }
 import ./places { Details, Kind, Name, PlaceId }
+import ./search { Search }
 import ./sentences { claim_text, on_the_map, read_statement }
 import ./series { Book, BookNumber, BookSet, books_text, read_books }
 import ./shading { Shading }
@@ -22,6 +24,9 @@ pub type Mode =
   | carrying(PlaceId)
   | drawing_road(PlaceId, Bends)
   | drawing_river(List<Point>)
+  | conflict(Conflict)
+  | searching(Search)
+  | proposing(County)
 
 // Something on the map. A road or a river is known by its position in the county's list.
 pub type Feature = place(PlaceId) | road(Size) | river(Size)
@@ -88,8 +93,11 @@ pub fn App.refresh(edit self) {
   if shown != @survey.county { @survey = Frozen.of(Survey(shown)) }
 }
 
-// Returns the county as it would be if she put down what she's carrying.
+// Returns the county as it would be if she put down what she's carrying, or took what's proposed.
 fn App.preview(self) -> County {
+  if @mode is :proposing(proposal) { return proposal }
+  if @mode is :searching(search) { return search.best }
+
   var county = copy @county
   if @mode is :carrying(id) {
     county.move_place(id, @cursor) catch _ {}  // Over another place, it's shown where it was.

@@ -1,15 +1,21 @@
 // The list of claims beside the map.
+part fitting_view
+
 import extra/term_ui as ui
 import extra/tui { Style }
 import ./app { App }
 import ./checks { Finding, Survey }
-import ./sentences { claim_text, on_the_map }
+import ./conflicts { Conflict }
+import ./county { County }
+import ./sentences { claim_text, describe_move, names, on_the_map }
 
 pub fn show(edit app: App) {
   ui.panel(title(app.survey), width: :percent(38), height: :fill, () => match app.mode {
     :reviewing => whole_list(edit app)
     :carrying(id) =>
       first_few(app.survey, app.survey.findings.filter(finding => finding.said.names(id)))
+    :conflict(conflict) => show_conflict(app.survey, conflict)
+    :proposing(_) => show_proposal(app.survey, app.county)
     else => first_few(app.survey, app.survey.findings)
   })
 }

@@ -2,10 +2,11 @@
 import ./checks { Finding }
 import ./claims { Claim }
 import ./county { County }
-import ./geometry { Point }
+import ./geometry { Point, yards_between }
 import ./phrases { Mistake, read_relation }
 import ./places { PlaceId, key_words, plain_words }
 import ./relations { Direction, Distance, Measure, Relation }
+import ./travel { Speeds }
 
 pub data Statement { subject: PlaceId, relation: Relation, other: PlaceId }
 
@@ -126,8 +127,13 @@ pub fn on_the_map(county: County, finding: Finding) -> Text {
   "On the map it's {parts.join(", ")}."
 }
 
-pub fn names(county: County, ids: [PlaceId]) -> Text {
-  ids.map(id => county.place(id).details.name).join(", ")
+pub fn names(county: County, ids: [PlaceId], separator: Str = ", ") -> Text {
+  ids.map(id => county.place(id).details.name).join(separator)
+}
+
+pub fn describe_move(from: Point, to: Point) -> Text {
+  hundredths = Measure.straight.reading(yards_between(from, to), Speeds {})
+  "{amount_text(:straight, hundredths)} {bearing(to, from).words}"
 }
 
 // Returns the nearest of the eight directions.

@@ -3,7 +3,7 @@ import extra/term_ui as ui
 import extra/tui { Key, Style }
 import ./app { App }
 import ./claims_view
-import ./county { Bends }
+import ./county { Bends, County }
 import ./forms
 import ./geometry { Point }
 import ./map_view
@@ -12,6 +12,9 @@ import ./series { books_text }
 
 // How many squares an arrow moves while Shift is held.
 const long_step = 5
+
+// The pause between bursts of searching.
+const search_pause = 5ms
 
 const arrows: [(Key, Int, Int)] = [(:up, 0, 1), (:down, 0, -1), (:left, -1, 0), (:right, 1, 0)]
 
@@ -41,6 +44,9 @@ pub fn show(edit app: App) {
     :carrying(id) => carrying_keys(edit app, id)
     :drawing_road(from, bends) => road_keys(edit app, from, bends)
     :drawing_river(line) => river_keys(edit app, line)
+    :conflict(_) => conflict_keys(edit app)
+    :searching(_) => searching_keys(edit app)
+    :proposing(proposal) => proposal_keys(edit app, proposal)
   }
 
   if app.mode is not :reviewing { cursor_keys(edit app) }
@@ -78,6 +84,9 @@ fn status_line(app: App) {
     :carrying(id) => "{app.county.place(id).name()}: {shading_key(app, id)}"
     :drawing_road(from, _) => "Road from {app.county.place(from).name()}: go to a place to end it"
     :drawing_river(_) => "River: follow its course"
+    :conflict(_) => "Page Up and Page Down scroll the list"
+    :searching(_) => "Looking for a map that fits…"
+    :proposing(_) => "Nothing has changed yet. Page Up and Page Down scroll the list"
   })
 }
 
@@ -139,6 +148,7 @@ fn browsing_keys(edit app: App) {
   if is_typed('b', "bridge") { app.open_crossing() }
   if is_typed('c', "claim") { app.open_new_claim() }
   if ui.is_pressed(:tab, help: "list") { app.start_reviewing() }
+  if is_typed('f', "fit") { app.start_fitting() }
   if is_typed('A') { app.open_new_book() }
   if is_typed('B') { app.edit_book() }
   if is_typed('j') { app.join_road() }
@@ -181,4 +191,19 @@ fn river_keys(edit app: App, line: [Point]) {
 fn drawing_keys(edit app: App) {
   if ui.is_pressed(:backspace, help: "take back a bend") { app.remove_bend() }
   if ui.is_pressed(:escape, help: "cancel") { app.cancel() }
+}
+
+fn conflict_keys(edit app: App) {
+  if ui.is_pressed(:escape, help: "back to the map") { app.cancel() }
+  if is_typed('f', "find the closest map anyway") { app.start_search() }
+}
+
+fn searching_keys(edit app: App) {
+  if ui.is_pressed(:escape, help: "stop, and see the best so far") { return app.stop_search() }
+  if ui.every("search", search_pause) { app.continue_search() }
+}
+
+fn proposal_keys(edit app: App, proposal: County) {
+  if ui.is_pressed(:enter, help: "take this map") { app.accept(proposal) }
+  if ui.is_pressed(:escape, help: "keep mine") { app.cancel() }
 }

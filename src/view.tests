@@ -255,3 +255,47 @@ test "a place's claims hold on the shaded squares, and on no others" {
   desk.press(escape)
   expect not desk.shows("░")
 }
+
+fn Desk.wait_for_search(edit self) {
+  while @app.mode is :searching(_) {
+    @session.advance(search_pause)
+    _ = @frame()
+  }
+}
+
+test "f proposes a map that fits, which she can take, leave or undo" {
+  var county = valley()
+  say(edit county, 1, "Mill is 2 hours' ride from Ashby")
+  county.lock(samples.id_of(county, "Ashby"))
+
+  var desk = Desk(county)
+  desk.press("f")
+  desk.wait_for_search()
+  expect desk.shows("This map fits every claim.") and desk.shows("Move Mill")
+  desk.press(escape)
+  expect desk.app.county == county and desk.shows("1 of 1 claim broken")
+
+  desk.press("f")
+  desk.wait_for_search()
+  desk.press("\rf")
+  expect desk.shows("already fits") and checks.findings(desk.app.county)[0].holds
+  desk.press("u")
+  expect desk.app.county == county
+}
+
+test "f shows the chapters that no map can fit" {
+  var county = valley()
+  say(edit county, 1, "Hall is east of Ashby")
+  say(edit county, 1, "Mill is south of Ashby")
+  say(edit county, 3, "Hall is west of Ashby")
+
+  var desk = Desk(county)
+  desk.press("f")
+  expect desk.shows("No map can fit.")
+    and desk.shows("Book 1, ch. 1")
+    and desk.shows("Book 3, ch. 3")
+  expect not desk.shows("ch. 2")
+
+  desk.press("f{escape}")
+  expect desk.shows("No fit was found.")
+}
