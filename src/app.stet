@@ -15,11 +15,13 @@ import ./search { Search }
 import ./sentences { claim_text, on_the_map, read_statement }
 import ./series { Book, BookNumber, BookSet, books_text, read_books }
 import ./shading { Shading }
+import ./travel { Travel, read_speed, speed_text }
 import ./viewport { Viewport }
 
 // What the keys are doing at the moment.
 pub type Mode =
   | browsing
+  | reading_help
   | reviewing
   | carrying(PlaceId)
   | drawing_road(PlaceId, Bends)
@@ -177,6 +179,8 @@ pub fn App.turn_book(edit self, offset: Int) {
 
   @book = BookNumber.of(@book + offset) else return
 }
+
+pub fn App.open_help(edit self) { @mode = :reading_help }
 
 pub fn App.cancel(edit self) { @mode = :browsing }
 

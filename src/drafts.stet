@@ -1,7 +1,12 @@
 // What she has typed into a form so far, and how that becomes a change to the county.
 part of app
 
-pub type Form = place(PlaceForm) | river(RiverForm) | book(BookForm) | claim(ClaimForm)
+pub type Form =
+  | place(PlaceForm)
+  | river(RiverForm)
+  | book(BookForm)
+  | claim(ClaimForm)
+  | speeds(SpeedsForm)
 
 pub data PlaceForm {
   subject: PlaceSubject,
@@ -15,6 +20,8 @@ pub type PlaceSubject = added_at(Point) | existing(PlaceId)
 
 // `number` is none for a book that's being added.
 pub data BookForm { number: BookNumber?, book: Book }
+
+pub type SpeedsForm = List<(Travel, Text)>
 
 pub data RiverForm { subject: RiverSubject, name: Text = "" }
 pub type RiverSubject = drawn(List<Point>) | existing(Size)
@@ -63,6 +70,10 @@ pub fn App.edit_book(edit self) {
   @form = :book(BookForm { number: @book, book: @county.book(@book) })
 }
 
+pub fn App.edit_speeds(edit self) {
+  @form = :speeds(Travel.all.map(travel => (travel, speed_text(@county.speeds.of(travel)))))
+}
+
 // A form that has a mistake stays open, with a notice that says what's wrong.
 pub fn App.submit_form(edit self) {
   @apply_form(@form else return) catch e {
@@ -83,6 +94,7 @@ fn App.apply_form(edit self, form: Form) {
     :river(fields) => @submit_river(fields)
     :book(fields) => @submit_book(fields)
     :claim(fields) => @submit_claim(fields)
+    :speeds(fields) => @submit_speeds(fields)
   }
 }
 
@@ -124,6 +136,16 @@ fn App.submit_river(edit self, fields: RiverForm) {
   })
 
   @mode = :browsing
+}
+
+fn App.submit_speeds(edit self, fields: SpeedsForm) {
+  var speeds = copy @county.speeds
+  for (travel, typed) in fields {
+    speeds.of(travel) = read_speed(typed)
+      else fail Mistake { message: "Give a speed {travel.phrase} from 0.1 to 999.9, such as 7.5." }
+  }
+
+  @change((edit county) => county.set_speeds(speeds))
 }
 
 fn read_name(typed: Str) -> Name {

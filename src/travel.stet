@@ -31,3 +31,16 @@ pub fn Speeds.of(self, travel: Travel) -> edit Speed {
     :gallop => @gallop
   }
 }
+
+type MilesAnHour = Decimal(1)
+
+pub fn read_speed(typed: Str) -> Speed? { Speed.of((try MilesAnHour.read(typed.trim())).units) }
+
+pub fn speed_text(speed: Speed) -> Text { MilesAnHour.units(speed).text().without_trailing_zeros() }
+
+expect read_speed(" 7.5") == 75 and speed_text(80) == "8"
+expect read_speed(each("0", "-3", "1000", "fast", "7.55")) is none
+
+test "a speed reads back as it's shown" (speed: Speed) {
+  expect read_speed(speed_text(speed)) == speed
+}

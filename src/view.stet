@@ -6,6 +6,7 @@ import ./claims_view
 import ./county { Bends, County }
 import ./forms
 import ./geometry { Point }
+import ./help
 import ./map_view
 import ./places { PlaceId }
 import ./series { books_text }
@@ -40,6 +41,7 @@ pub fn show(edit app: App) {
   status_line(app)
   match app.mode {
     :browsing => browsing_keys(edit app)
+    :reading_help => if help.show() { app.cancel() }
     :reviewing => reviewing_keys(edit app)
     :carrying(id) => carrying_keys(edit app, id)
     :drawing_road(from, bends) => road_keys(edit app, from, bends)
@@ -79,7 +81,7 @@ fn status_line(app: App) {
   }
 
   ui.label(match app.mode {
-    :browsing => describe_here(app)
+    :browsing | :reading_help => describe_here(app)
     :reviewing => "Claim {app.selected + 1} of {app.survey.findings.size}"
     :carrying(id) => "{app.county.place(id).name()}: {shading_key(app, id)}"
     :drawing_road(from, _) => "Road from {app.county.place(from).name()}: go to a place to end it"
@@ -140,6 +142,7 @@ fn cursor_keys(edit app: App) {
 }
 
 fn browsing_keys(edit app: App) {
+  if is_typed('?', "keys") { app.open_help() }
   if is_typed('q', "quit") { ui.quit() }
   if is_typed('p', "place") { app.open_new_place() }
   if is_typed(' ', "pick up") or ui.is_pressed(:enter) { app.pick_up() }
@@ -149,6 +152,7 @@ fn browsing_keys(edit app: App) {
   if is_typed('c', "claim") { app.open_new_claim() }
   if ui.is_pressed(:tab, help: "list") { app.start_reviewing() }
   if is_typed('f', "fit") { app.start_fitting() }
+  if is_typed('s') { app.edit_speeds() }
   if is_typed('A') { app.open_new_book() }
   if is_typed('B') { app.edit_book() }
   if is_typed('j') { app.join_road() }

@@ -299,3 +299,22 @@ test "f shows the chapters that no map can fit" {
   desk.press("f{escape}")
   expect desk.shows("No fit was found.")
 }
+
+test "a new speed changes which journeys hold" {
+  var county = valley()
+  say(edit county, 3, "Hall is within an hour's ride of Ashby")
+
+  var desk = Desk(county)
+  desk.press("s\t\t\t\x15fast\r")
+  expect desk.shows("Give a speed on horseback") and desk.app.county == county
+  desk.press("\x1510\r")
+  expect desk.app.county.speeds.horseback == 100 and desk.shows("none broken")
+}
+
+test "? lists the keys" {
+  var desk = Desk()
+  desk.press("?")
+  expect desk.shows("join it to a passing road") and desk.shows("Esc closes this")
+  desk.press("p{escape}")
+  expect desk.app.mode is :browsing and desk.app.form is none
+}
