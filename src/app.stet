@@ -50,6 +50,8 @@ pub data App {
   form: Form? = none,
   // What the last action did, or why it was refused.
   notice: Text = "",
+  // Set by her key, and cleared by main, which has the files.
+  wants_export: Bool = false,
   // Why the latest changes aren't on the disk yet.
   save_error: Text? = none,
 }

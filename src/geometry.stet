@@ -112,7 +112,7 @@ fn Leg.along(self, point: Point) -> Int {
   (@to.x - @from.x) * (point.x - @from.x) + (@to.y - @from.y) * (point.y - @from.y)
 }
 
-fn Leg.part_way(self, part: Int, whole: Int) -> Point {
+pub fn Leg.part_way(self, part: Int, whole: Int) -> Point {
   Point {
     x: @from.x + (2 * part * (@to.x - @from.x) + whole).floor_div(2 * whole),
     y: @from.y + (2 * part * (@to.y - @from.y) + whole).floor_div(2 * whole),

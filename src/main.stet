@@ -46,12 +46,18 @@ fn autosave(folder: Path, edit state: State) {
   save_changes(folder, edit state) catch e { state.app.save_error = "{e}" }
 }
 
+fn export_if_wanted(folder: Path, edit app: App) {
+  if not replace(edit app.wants_export, false) { return }
+  app.notice = storage.export(folder, app.county, app.book) catch e { "Not exported: {e}" }
+}
+
 // Takes over the terminal, runs the view until it ends, and then puts the terminal back.
 fn run_on_screen(folder: Path, edit state: State) -> ui.Ending {
   (ending, received) = terminal.full_screen(time_to_stop, screen => with ScreenIo = screen.io() {
     ui.run(edit state, screen_options, (edit draft, edit provider) => with ui.View = edit provider {
       view.show(edit draft.app)
       autosave(folder, edit draft)
+      export_if_wanted(folder, edit draft.app)
     })
   }) catch e {
     fail Failure { message: "can't use the terminal: {e}" }

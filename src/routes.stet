@@ -122,6 +122,14 @@ pub fn Atlas.avoiding(self, county: County, id: PlaceId) -> Atlas {
   Atlas.of_roads(county, @roads.filter(index => not county.roads[index].ends_at(id)))
 }
 
+// Returns the shortest route to each place that can be reached.
+pub fn Atlas.routes_from(self, from: PlaceId) -> Map<PlaceId, Route> {
+  paths = @network.shortest_paths([@nodes[from]], @yards)
+  var routes = Map<PlaceId, Route>()
+  for node, id in @stops { routes[id] = @route_along(paths.path(node) else continue) }
+  routes
+}
+
 // Returns the length of the shortest route to each place that can be reached.
 pub fn Atlas.yards_from(self, from: PlaceId) -> Map<PlaceId, Size> {
   paths = @network.shortest_paths([@nodes[from]], @yards)

@@ -153,6 +153,7 @@ fn browsing_keys(edit app: App) {
   if ui.is_pressed(:tab, help: "list") { app.start_reviewing() }
   if is_typed('f', "fit") { app.start_fitting() }
   if is_typed('s') { app.edit_speeds() }
+  if is_typed('E') { app.wants_export = true }
   if is_typed('A') { app.open_new_book() }
   if is_typed('B') { app.edit_book() }
   if is_typed('j') { app.join_road() }
