@@ -13,10 +13,10 @@ pub fn show(edit app: App) {
   ui.panel(title(app.survey), width: :percent(38), height: :fill, () => match app.mode {
     :reviewing => whole_list(edit app)
     :carrying(id) =>
-      first_few(app.survey, app.survey.findings.filter(finding => finding.said.names(id)))
+      side_list(app.survey, app.survey.findings.filter(finding => finding.said.names(id)))
     :conflict(conflict) => show_conflict(app.survey, conflict)
     :proposing(_) => show_proposal(app.survey, app.county)
-    else => first_few(app.survey, app.survey.findings)
+    else => side_list(app.survey, app.survey.findings)
   })
 }
 
@@ -35,19 +35,18 @@ fn whole_list(edit app: App) {
   if selected != app.selected { app.select(selected) }
 }
 
-// The arrows are busy on the map, so this shows as many as there's room for.
-fn first_few(survey: Survey, findings: [Finding]) {
+// The arrows are busy on the map, so only Page Up and Page Down scroll this.
+fn side_list(survey: Survey, findings: [Finding]) {
   if survey.findings.is_empty() {
     return ui.text(
-      "Press p to add places, r to join them by road, and c to enter what a chapter says."
+      "Press p to add a place, r to draw a road, w for a river and b for a bridge. Then c enters a claim."
     )
   }
 
-  ui.with_size(
-    (_, rows) => for finding in findings.first_items(rows) {
-      entry(survey, finding, is_detailed: not finding.holds)
-    }
-  )
+  // The list is named for its title, so that it goes back to the top when a claim breaks.
+  ui.scroll_list("{title(survey)}, {findings.size}", findings.size, takes_focus: false, at => {
+    entry(survey, findings[at], is_detailed: not findings[at].holds)
+  })
 }
 
 fn entry(survey: Survey, finding: Finding, is_detailed: Bool) {

@@ -50,9 +50,9 @@ fn place_fields(edit fields: PlaceForm) {
   labeled("Kind", () => ui.tabs("Kind", Kind.all.map(kind => kind.name), edit chosen))
   fields.kind = Kind.all[chosen]
 
-  example = "none, or such as: all   1-2   3-"
-  field("Bridge in books", edit fields.bridge, example)
-  field("Ferry in books", edit fields.ferry, example)
+  example = "no books, or such as:  all   2   1-3   4-"
+  field("Bridge in", edit fields.bridge, example)
+  field("Ferry in", edit fields.ferry, example)
 }
 
 fn book_fields(edit book: Book) {
@@ -62,7 +62,7 @@ fn book_fields(edit book: Book) {
 }
 
 fn claim_fields(edit fields: ClaimForm, county: County) {
-  field("The chapter says", edit fields.sentence, "The Hall is an hour's ride from Ashby")
+  field("It says", edit fields.sentence, "The Hall is an hour's ride from Ashby")
   field("Chapter", edit fields.chapter, "a number, prologue or epilogue")
   field("Book", edit fields.book)
   field("Note", edit fields.note, "a quotation or a page, if you like")
@@ -83,7 +83,7 @@ fn field(name: Str, edit value: Text, placeholder: Str = "") {
 
 fn labeled(name: Str, control: fn()) {
   ui.row(() => {
-    ui.label(name, style: Style { bold: ui.has_focus(name) }, width: :fixed(18))
+    ui.label(name, style: Style { bold: ui.has_focus(name) }, width: :fixed(14))
     control()
   })
 }

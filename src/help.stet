@@ -24,7 +24,7 @@ const writing_and_checking: [(Str, Str)] = [
   ("[ ]", "previous or next book"),
   ("A", "add a book"),
   ("B", "name or publish this book"),
-  ("E", "export its map and table"),
+  ("o", "export its map and table"),
   ("u U", "undo or redo"),
   ("q", "quit (all is saved)"),
 ]

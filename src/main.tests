@@ -105,15 +105,15 @@ test "it says so if there's no terminal" with scenarios {
   })
 }
 
-test "E exports the book that's shown, or says why it couldn't" with scenarios {
+test "o exports the book that's shown, or says why it couldn't" with scenarios {
   scenarios.run(main, autostart: false, () => {
     program = open_county()
-    press(program, "pAshby\r\x1b[ApBray\rA\rE", "Wrote book-2-map.svg and book-2-travel.csv")
+    press(program, "pAshby\r\x1b[ApBray\rA\ro", "Wrote book-2-map.svg and book-2-travel.csv")
     expect read_file("shire/book-2-map.svg") is some(map) and map.contains(">Bray<")
     expect read_file("shire/book-2-travel.csv") is some(rows)
       and rows.contains("Ashby,Bray,1,no road")
 
     main_host().edit_disk(disk => disk.free_bytes = 0)
-    press(program, "[E", "Not exported")
+    press(program, "[o", "Not exported")
   })
 }

@@ -208,6 +208,7 @@ fn surround(county: County, book: BookNumber, page: Page) -> Html {
   (width, height) = (page.width, page.height)
   """
     <rect width="{width}" height="{height}" fill="none" stroke="{paper}" stroke-width="44"/>
+    <rect x="40" y="40" width="{15 * heading.char_count()}" height="46" fill="{paper}"/>
     <rect x="22" y="22" width="{width - 44}" height="{height - 44}" fill="none" stroke="{ink}" stroke-width="3"/>
     <text x="50" y="72" font-size="28">{heading}</text>
     <path transform="translate({width - 70},105)" d="M0,-28 L10,22 L0,12 L-10,22 z"/>

@@ -155,6 +155,7 @@ fn best_spot(
   here = county.place(id).at
   anchors =
     own.map(said => county.place(if said.subject == id { said.other } else { said.subject }).at)
+  neighbors = county.places.values().map(place => place.at).filter(at => at != here)
   wanted = if must_move { near(here, edit rng) } else { home }
   var best = here, least = F64.infinity()
   for attempt in 0..spots_per_round {
@@ -166,9 +167,9 @@ fn best_spot(
 
     if trial.is_taken(spot) { continue }
 
-    var cost = 0.01 * miles_between(spot, wanted), at = 0
+    var cost = 0.01 * miles_between(spot, wanted) + crowding(spot, neighbors), at = 0
     trial.each_claim(spot, (said, facts) => {
-      cost += own_weights[at] * misfit(said.relation, facts, county.speeds) + crowding(facts)
+      cost += own_weights[at] * misfit(said.relation, facts, county.speeds)
       at += 1
     })
 
@@ -188,9 +189,10 @@ fn miles_between(a: Point, b: Point) -> F64 {
   F64(squared_distance(a, b)).sqrt() / F64(units_per_mile)
 }
 
-// A little something to keep two places a mile apart, if their claims allow it.
-fn crowding(facts: Facts) -> F64 {
-  0.05 * max(1.0 - miles_between(facts.subject, facts.other), 0.0)
+// A little something to keep places a mile apart, if their claims allow it.
+fn crowding(spot: Point, neighbors: [Point]) -> F64 {
+  nearest = neighbors.min_by(at => squared_distance(spot, at)) else return 0.0
+  0.05 * max(1.0 - miles_between(spot, nearest), 0.0)
 }
 
 fn total_misfit(found: [Finding], weights: [F64], speeds: Speeds) -> F64 {

@@ -52,7 +52,9 @@ pub fn show(edit app: App) {
   }
 
   if app.mode is not :reviewing { cursor_keys(edit app) }
-  ui.key_help()
+
+  // This is always one row, so that the map doesn't change its size.
+  ui.column(height: :fixed(1), () => ui.key_help())
   forms.show(edit app)
 }
 
@@ -144,16 +146,16 @@ fn cursor_keys(edit app: App) {
 fn browsing_keys(edit app: App) {
   if is_typed('?', "keys") { app.open_help() }
   if is_typed('q', "quit") { ui.quit() }
-  if is_typed('p', "place") { app.open_new_place() }
-  if is_typed(' ', "pick up") or ui.is_pressed(:enter) { app.pick_up() }
+  if is_typed('p', "add") { app.open_new_place() }
+  if is_typed(' ', "move") or ui.is_pressed(:enter) { app.pick_up() }
   if is_typed('r', "road") { app.start_road() }
-  if is_typed('w', "river") { app.start_river() }
-  if is_typed('b', "bridge") { app.open_crossing() }
+  if is_typed('w') { app.start_river() }
+  if is_typed('b') { app.open_crossing() }
   if is_typed('c', "claim") { app.open_new_claim() }
   if ui.is_pressed(:tab, help: "list") { app.start_reviewing() }
   if is_typed('f', "fit") { app.start_fitting() }
+  if is_typed('o', "export") { app.wants_export = true }
   if is_typed('s') { app.edit_speeds() }
-  if is_typed('E') { app.wants_export = true }
   if is_typed('A') { app.open_new_book() }
   if is_typed('B') { app.edit_book() }
   if is_typed('j') { app.join_road() }

@@ -318,3 +318,21 @@ test "? lists the keys" {
   desk.press("p{escape}")
   expect desk.app.mode is :browsing and desk.app.form is none
 }
+
+test "the list beside the map shows a broken claim in full, however many follow it" {
+  var county = valley()
+  for _ in 0..20 { say(edit county, 1, "Hall is an hour's ride east of Ashby") }
+  say(edit county, 3, "Hall is within an hour's ride of Mill")
+
+  var desk = Desk(county)
+  expect desk.shows("✗ Book 3, ch. 21")
+    and desk.shows("Mill on horseback")
+    and desk.shows("Ashby, Bridge.")
+}
+
+test "the keys and the kinds of place fit in 80 columns" {
+  var desk = Desk()
+  expect desk.shows("o export")
+  desk.press("p")
+  expect desk.shows("crossing")
+}
