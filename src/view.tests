@@ -1,8 +1,10 @@
 // These tests press keys, in a Session that runs the view with no terminal.
+import json
 import ./checks
 import ./county { County, Road }
 import ./routes
 import ./samples { say, valley }
+import ./series
 
 const up = "\x1b[A"
 const down = "\x1b[B"
@@ -335,4 +337,50 @@ test "the keys and the kinds of place fit in 80 columns" {
   expect desk.shows("o export")
   desk.press("p")
   expect desk.shows("crossing")
+}
+
+// A county with something of everything: a published book, and claims that hold and that don't.
+fn busy_valley() -> County {
+  var county = valley()
+  say(edit county, 1, "Hall is an hour's ride east of Ashby")
+  say(edit county, 2, "Mill is 2 miles north of Ashby")
+  say(edit county, 3, "Mill is within 3 hours' walk of Hall")
+  county.set_book(1, series.Book { is_published: true })
+  county
+}
+
+test "whatever is pressed, locked places stay put and the list is up to date" (choices: [u8; 60]) {
+  set_time_limit(120s)
+  var desk = Desk(busy_valley())
+  for choice in choices {
+    before = copy desk.app.county
+    events = desk.session.active_events().filter(event => event is not :key(:char('q'), _))
+    desk.session.send_event(events[choice % events.size])
+    desk.session.advance(search_pause)
+    _ = desk.frame()
+
+    county = desk.app.county
+    for id, was in before.places {
+      if was.is_locked { expect county.places.get(id)?.at == was.at }
+    }
+
+    if desk.app.mode is :browsing | :reviewing {
+      expect desk.app.survey.findings == checks.listed(county)
+    }
+  }
+
+  expect json.decode_saved<County>(json.encode(desk.app.county)) == desk.app.county
+}
+
+test "a screen of any size can be drawn" (columns: u8, rows: u8) {
+  set_time_limit(120s)
+  var desk = Desk(busy_valley(), (Int(columns), Int(rows) / 4))
+  for keys in ["nN ", "{up}{escape}\t", "\tc", "{escape}?", "?f", "{escape}z"] { desk.press(keys) }
+}
+
+test "the edge of the map stops the cursor, at any zoom" {
+  var desk = Desk(busy_valley())
+  desk.app.cursor = desk.position("Mill")
+  desk.press(" {"-".repeat(9)}{far_right.repeat(9)}{up.repeat(20)}{"+".repeat(each(0, 9))} z")
+  expect desk.position("Mill") == Point { x: 2000, y: 2000 }
 }
