@@ -124,7 +124,7 @@ pub fn Atlas.avoiding(self, county: County, id: PlaceId) -> Atlas {
 
 // Returns the shortest route to each place that can be reached.
 pub fn Atlas.routes_from(self, from: PlaceId) -> Map<PlaceId, Route> {
-  paths = @network.shortest_paths([@nodes[from]], @yards)
+  paths = @paths_from(from)
   var routes = Map<PlaceId, Route>()
   for node, id in @stops { routes[id] = @route_along(paths.path(node) else continue) }
   routes
@@ -132,7 +132,7 @@ pub fn Atlas.routes_from(self, from: PlaceId) -> Map<PlaceId, Route> {
 
 // Returns the length of the shortest route to each place that can be reached.
 pub fn Atlas.yards_from(self, from: PlaceId) -> Map<PlaceId, Size> {
-  paths = @network.shortest_paths([@nodes[from]], @yards)
+  paths = @paths_from(from)
   var yards = Map<PlaceId, Size>()
   for node, id in @stops { yards[id] = Size(paths.cost(node) else continue) }
   yards
@@ -145,6 +145,11 @@ pub fn Atlas.route(self, from: PlaceId, to: PlaceId) -> Route? {
   }
 
   @route_along(try @network.shortest_path(@nodes[from], @nodes[to], @yards))
+}
+
+fn Atlas.paths_from(self, from: PlaceId) -> graph.ShortestPaths {
+  // allow(slow-guard): it checks just the one starting node.
+  @network.shortest_paths([@nodes[from]], @yards)
 }
 
 fn Atlas.route_along(self, path: graph.ShortestPath) -> Route {

@@ -1,0 +1,117 @@
+#!/usr/bin/env python3
+"""Runs the built program on a county far larger than a series needs: 225 places, 420 roads, eight
+books and 900 claims, all true until a dozen places are knocked out of line."""
+import csv
+import fcntl
+import json
+import math
+import os
+import pty
+import random
+import select
+import struct
+import subprocess
+import termios
+import time
+from xml.etree import ElementTree
+
+SIDE, SPACING, BOOKS, CLAIMS, KNOCKED = 15, 16, 8, 900, 12
+rng = random.Random(1)
+cells = [(column, row) for column in range(SIDE) for row in range(SIDE)]
+
+
+def place_id(cell):
+    return cell[0] * SIDE + cell[1] + 1
+
+
+def point(x, y):
+    return {"x": x, "y": y}
+
+
+def make_place(cell):
+    # The river runs up the middle column, where each place has a bridge.
+    bridge = [{"first": 1}] if cell[0] == SIDE // 2 else []
+    details = {"name": "Place %03d" % place_id(cell), "bridge": bridge}
+    return {"details": details, "at": point(cell[0] * SPACING, cell[1] * SPACING)}
+
+
+def make_claim(number):
+    subject, other = rng.sample(cells, 2)
+    east, north = subject[0] - other[0], subject[1] - other[1]
+    if number % 3 == 0:
+        relation = {"distance": {"amount": round(400 * math.hypot(east, north)), "measure": "straight"}}
+    elif number % 3 == 1 and abs(north) > abs(east):
+        relation = {"direction": "north" if north > 0 else "south"}
+    else:
+        minutes = 30 * (abs(east) + abs(north))
+        relation = {"distance": {"amount": minutes, "measure": {"travel": "horseback"}}}
+    return {
+        "book": number % BOOKS + 1,
+        "chapter": {"number": number % 30 + 1},
+        "subject": place_id(subject),
+        "relation": relation,
+        "other": place_id(other),
+    }
+
+
+places = {place_id(cell): make_place(cell) for cell in cells}
+for cell in rng.sample([cell for cell in cells if cell[0] < SIDE // 2], KNOCKED):
+    places[place_id(cell)]["at"] = point(rng.randrange(-90, -10), rng.randrange(240))
+for cell in cells:
+    places[place_id(cell)]["is_locked"] = cell[0] == SIDE - 1
+
+os.mkdir("large")
+with open("large/county.json", "w") as file:
+    json.dump({
+        "books": [{}] * BOOKS,
+        "places": list(places.items()),
+        "roads": [
+            {"from": place_id((column, row)), "to": place_id(neighbor)}
+            for column, row in cells
+            for neighbor in [(column + 1, row), (column, row + 1)]
+            if max(neighbor) < SIDE
+        ],
+        "rivers": [{"name": "Long", "line": [point(SIDE // 2 * SPACING, y) for y in range(-99, 400, 5)]}],
+        "claims": [make_claim(number) for number in range(CLAIMS)],
+    }, file)
+
+keyboard, terminal = pty.openpty()
+fcntl.ioctl(terminal, termios.TIOCSWINSZ, struct.pack("4H", 60, 200, 0, 0))
+program = subprocess.Popen([os.environ["PROGRAM"], "large"], stdin=terminal, stdout=terminal)
+os.close(terminal)
+
+
+def press(keys, expected):
+    started, output = time.monotonic(), b""
+    os.write(keyboard, keys.encode())
+    while expected.encode() not in output:
+        assert time.monotonic() < started + 240, "it didn't show " + expected
+        if select.select([keyboard], [], [], 1)[0]:
+            output += os.read(keyboard, 65536)
+    print("%5.2f s to show %s" % (time.monotonic() - started, expected))
+
+
+try:
+    press("", "900 claims broken")
+    press("n ", "put down")
+    press("\x1b[A" * 10 + "\x1bo", "Wrote")
+    press("f", "This map fits every claim.")
+    press("\ro", "Wrote")
+    os.write(keyboard, b"q")
+    try:
+        while os.read(keyboard, 65536):
+            pass
+    except OSError:
+        pass  # This is how a read says that the program has closed the terminal.
+    assert program.wait() == 0
+finally:
+    program.kill()
+
+with open("large/county.json") as file:
+    saved = dict(json.load(file)["places"])
+assert saved != places
+assert all(saved[key]["at"] == place["at"] for key, place in places.items() if place["is_locked"])
+
+with open("large/book-1-travel.csv", newline="") as file:
+    assert len(list(csv.reader(file))) == 1 + len(cells) * (len(cells) - 1) // 2
+assert len(ElementTree.parse("large/book-1-map.svg").findall("{*}text")) > len(cells)
