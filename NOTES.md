@@ -14,3 +14,18 @@
 5. If I'm told that a map fits, it does, and if I'm told that no map can, none can.
 6. The travel table that I export agrees with the checks.
 7. I never lose my work, and a file that can't be read is never overwritten.
+
+## Other rules
+- Places stand on a grid of quarter miles, up to 500 miles each way from the middle. No two share a spot or a name. Names are compared without case, full stops or a leading "the".
+- A direction holds within 45 degrees to either side, so due north isn't north-east, and exactly north-east isn't north.
+- Claims are judged by the figure that's shown, to the nearest minute or hundredth of a mile. A claim can give up to 10,000 miles or a million minutes.
+- A journey that has no open road is broken, even if it says "at least".
+- Roads, rivers and places are the same in every book. Only bridges and ferries come and go. A road has at most 1,000 bends.
+- A bridge or a ferry carries only the roads that end at its place, over any river within half a mile. Adding one leads in the roads that meet the river there.
+- A place that stands right on a river is on its west bank, or its south bank if the river runs due east.
+- A claim that's entered for a book that's already published locks its places, unless a published book named them before. Unticking "Published" unlocks nothing, but undo takes back a lock as it does any change.
+- A locked place can be renamed, but not removed. Nor can a place that a claim names. Removing a place removes its roads. A book can only be removed by undo, which lasts until she quits.
+- The shading is for the place's own claims, in the middle of each square. A place that has no claims gets none. Journeys that only pass through it show in the count of broken claims.
+- The search moves only unlocked places that have no bridge or ferry, and adds only straight roads. It gives the same answer each time.
+- The travel table leaves out junctions and crossings, unless a claim names them. An export replaces the last one for that book.
+- A second window on the same folder is refused. A save that fails is shown and tried every second, and if it still fails at the end, the county is printed.
