@@ -41,7 +41,7 @@ A plain amount may be off by a quarter either way, while "within" and "at least"
 
 ## What's proved
 - A road is open in a book just when each point where it was found to meet a river has one of that book's bridges or ferries, and a claim's route takes only roads that are open in its own book. Finding where roads meet rivers, and that a route is unbroken and the shortest, is only tested.
-- The list has every claim once, with its book and chapter, and the broken ones come first. Each is judged by where its places are and by its route's length. A direction means what NOTES.md says, no journey holds without a road, and one that's "within" a time never takes half a minute more. The other limits on distances, and drawing the list, are only tested.
+- The list has every claim once, with its book and chapter, and the broken ones come first. Each is judged by where its places are and by its route's length. A direction means what NOTES.md says, no journey holds without a road, and one that's "within" a time holds if its route can be done in that time, and is broken if it takes half a minute more. The other limits on distances, and drawing the list, are only tested.
 - Publishing a book locks every place that its claims name. No edit moves, removes or unlocks a locked place, apart from unlocking it, and no map that `f` proposes does so or changes a claim. Locking the places of a claim that's entered after publication is only tested, as is undo.
 - No road or claim refers to a place that isn't there. A file is checked for that as it's read.
 

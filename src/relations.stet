@@ -114,10 +114,23 @@ pub fn Distance.holds(self, facts: Facts, speeds: Speeds) -> Bool {
     2 * yards * 60 * 10 < (2 * @amount + 1) * 1760 * speeds.of(travel)
   }
 
+  // And one that can be done in that time is never called broken.
+  claim if @bound is :at_most and @measure is :travel(travel) and facts.road_yards is some(yards) {
+    result or yards * 60 * 10 > @amount * 1760 * speeds.of(travel)
+  }
+
   facts.yards(@measure) is some(yards) and @allows(@measure.reading(yards, speeds))
 }
 
 pub fn Relation.holds(self, facts: Facts, speeds: Speeds) -> Bool {
+  // It holds just when all that it says does.
+  claim result
+    == ((if @direction is some(said) {
+      lies(said, facts.subject.x - facts.other.x, facts.subject.y - facts.other.y)
+    } else {
+      true
+    }) and (if @distance is some(said) { said.holds(facts, speeds) } else { true }))
+
   if @direction is some(direction) and not direction.holds(facts.subject, facts.other) {
     return false
   }
