@@ -117,3 +117,15 @@ test "o exports the book that's shown, or says why it couldn't" with scenarios {
     press(program, "[o", "Not exported")
   })
 }
+
+test "after SIGTERM, the terminal is put back and the county is saved" with scenarios {
+  scenarios.run(main, autostart: false, () => {
+    program = open_county()
+    press(program, "pAshby\r", "● Ashby")
+    program.signal(:term)
+    _ = program.wait_for_exit(time_to_stop)
+
+    // This is how a program leaves the full screen.
+    expect program.terminal_output().contains("\x1b[?1049l") and saved_names() == ["Ashby"]
+  })
+}
