@@ -12,11 +12,14 @@ table Unit | size: Int {
   day      | 480
 }
 
-// A number is in hundredths.
+// A number is in hundredths. Only one that's `spelled` can be the second part of another.
 type Term =
   | number(Int)
+  | spelled(Int)
+  | fraction(Int)
   | hundred
   | and_a_half
+  | plus
   | unit(Unit)
   | bound(Bound)
   | measure(Measure)
@@ -35,9 +38,9 @@ const tens: [Str] = ["twenty", "thirty", "forty", "fifty", "sixty", "seventy", "
 fn term_for(phrase: Str) -> Term? {
   match phrase {
     "a" | "an" => :number(100)
-    "half" | "half a" | "half an" | "a half" => :number(50)
-    "a quarter" | "a quarter of a" | "a quarter of an" => :number(25)
-    "three quarters of a" | "three quarters of an" => :number(75)
+    "half" | "half a" | "half an" | "a half" => :fraction(50)
+    "a quarter" | "a quarter of a" | "a quarter of an" => :fraction(25)
+    "three quarters of a" | "three quarters of an" => :fraction(75)
     "hundred" => :hundred
     "and a half" => :and_a_half
     "mile" | "miles" => :unit(:mile)
@@ -55,7 +58,8 @@ fn term_for(phrase: Str) -> Term? {
     "ride" | "on horseback" | "by horse" => :measure(:travel(:horseback))
     "by coach" | "by mail coach" => :measure(:travel(:coach))
     "gallop" | "at a gallop" | "hard ride" => :measure(:travel(:gallop))
-    "and" | "to the" | "away" => :filler
+    "and" => :plus
+    "to the" | "away" => :filler
     else => direction_term(phrase) else number_term(phrase)
   }
 }
@@ -70,11 +74,12 @@ fn direction_term(phrase: Str) -> Term? {
 type Hundredths = Decimal(2)
 
 fn number_term(word: Str) -> Term? {
-  if small_numbers.find(word) is some(at) { return :number(100 * (at + 1)) }
-  if tens.find(word) is some(at) { return :number(1000 * (at + 2)) }
+  if small_numbers.find(word) is some(at) { return :spelled(100 * (at + 1)) }
+  if tens.find(word) is some(at) { return :spelled(1000 * (at + 2)) }
 
   // A comma may only separate thousands, so that 1,5 isn't read as 15.
-  number = try Hundredths.read(word.replace(",", ""))
+  figure = if word.starts_with(".") { "0{word}" } else { "{word}" }
+  number = try Hundredths.read(figure.replace(",", ""))
   if word.contains(",") and number.text().with_commas().without_trailing_zeros() != word {
     return none
   }
@@ -95,7 +100,7 @@ fn terms(typed: [Text]) -> List<Term> {
       else fail Mistake { message: "I don't understand \"{words[at]}\" there." }
 
     // In "a twenty-minute walk", the "a" isn't a number.
-    if follows_article and term is :number(_) { _ = found.pop() }
+    if follows_article and term is :number(_) | :spelled(_) | :fraction(_) { _ = found.pop() }
     follows_article = length == 1 and words[at] is "a" | "an"
     found.push(term)
     at += length
@@ -115,6 +120,7 @@ fn longest_term(words: [Str]) -> (Term, Size)? {
 // What the terms have said so far. `total` is in hundredths of an Amount's units, and `number` is
 // still waiting for its unit.
 type Reading {
+  latest: Term = :filler,
   number: Int? = none,
   unit: Unit? = none,
   total: Int = 0,
@@ -128,31 +134,53 @@ const largest_number = 100_000_000
 
 fn Reading.add(edit self, term: Term) {
   match term {
-    :number(number) => @add_number(number)
-    :hundred => @number = checked(100 * (@number else fail unclear_amount()))
+    :number(number) | :spelled(number) | :fraction(number) => {
+      if @number is not none and not @is_continued_by(term) { fail unclear_amount() }
+      @number = (@number else 0) + checked(number)
+    }
+    :hundred => {
+      count = @number else fail unclear_amount()
+      if count >= 10_000 { fail unclear_amount() }  // as in "one hundred-two hundred"
+      @number = 100 * count
+    }
     :and_a_half => if @number is some(whole) {
       @number = whole + 50
     } else {
       @total += 50 * (@unit else fail unclear_amount()).size
     }
     :unit(unit) => {
-      if @unit is some(earlier) and (earlier is :mile or unit is :mile) { fail unclear_amount() }
-      @total += (@number.take() else fail unclear_amount()) * unit.size
+      part = (@number.take() else fail unclear_amount()) * unit.size
+      if @unit is some(earlier) and not is_remainder(part, unit, earlier) { fail unclear_amount() }
+      @total += part
       @unit = unit
     }
     :bound(bound) => set_once(edit @bound, bound)
     :measure(measure) => set_once(edit @measure, measure)
     :direction(direction) => set_once(edit @direction, direction)
-    :filler => {}
+    :plus | :filler => {}
+  }
+
+  @latest = term
+}
+
+// One number may follow another only as in "twenty-five", "a hundred and ten" or "ten and a
+// quarter". Anything else may be a range, such as "10-5".
+fn Reading.is_continued_by(self, term: Term) -> Bool {
+  so_far = @number else 0
+  match (@latest, term) {
+    (:spelled(ten), :spelled(next)) => ten >= 2000 and next < 1000
+    (:hundred | :plus, :spelled(_)) => so_far > 0 and so_far % 10_000 == 0
+    (:plus, :fraction(_)) => so_far % 100 == 0
+    else => false
   }
 }
 
-// One number may follow another only as in "twenty five" or "a hundred and ten".
-fn Reading.add_number(edit self, number: Int) {
-  so_far = @number else 0
-  step = if checked(number) < 1000 { 1000 } else { 10_000 }
-  if so_far != 0 and (so_far % step != 0 or number >= step) { fail unclear_amount() }
-  @number = so_far + number
+// One time may follow another only as in "1 hour 30 minutes". "1 hour-90 minutes" is a range.
+fn is_remainder(part: Int, unit: Unit, earlier: Unit) -> Bool {
+  unit is not :mile
+    and earlier is not :mile
+    and unit.size < earlier.size
+    and part < 100 * earlier.size
 }
 
 fn checked(number: Int) -> Int {

@@ -19,6 +19,7 @@ expect amount("half a day's ride") == 240
 expect amount("a twenty-five-minute walk") == 25
 expect amount("1,000 hours on foot") == 60_000
 expect amount("a quarter of a mile") == 25
+expect amount(each("two and a quarter miles", "2 and a quarter miles")) == 225
 expect amount("a hundred and twenty-one miles") == 12_100
 
 expect measure(each("5 miles", "5 miles' ride", "5 miles north by road")) == :road

@@ -46,6 +46,14 @@ pub fn plain_words(text: Str) -> List<Text> {
 
 const stops = ascii_set(".,")
 
+// The same words, but a figure keeps any stops that come before it, since .5 isn't 5.
+pub fn exact_words(text: Str) -> List<Text> {
+  unicode.name_key(text).words().filter_map(word => {
+    plain = try plain_words(word).first()
+    if plain[0].is_digit() { word[..word.skip(0, stops)] + plain } else { plain }
+  })
+}
+
 // Two names are the same if they have the same key, so "The Old  Mill" is "old mill".
 pub fn key_words(name: Str) -> List<Text> {
   words = plain_words(name)
@@ -56,4 +64,5 @@ pub fn name_key(name: Str) -> Text { key_words(name).join(" ") }
 
 expect name_key("The Old  Mill ") == "old mill"
 expect name_key("Duke’s Folly") == name_key("duke's folly")
+expect exact_words("Hall, .5 miles ... ,north.") == ["hall", ".5", "miles", "north"]
 expect Name.of(" ") is none and Name.of("a\nb") is none

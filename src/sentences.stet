@@ -4,7 +4,7 @@ import ./claims { Claim }
 import ./county { County }
 import ./geometry { Point, yards_between }
 import ./phrases { Mistake, read_relation }
-import ./places { PlaceId, key_words, plain_words }
+import ./places { PlaceId, exact_words, key_words, plain_words }
 import ./relations { Direction, Distance, Measure, Relation }
 import ./travel { Speeds }
 
@@ -35,9 +35,10 @@ pub fn read_statement(county: County, typed: Str) -> Statement {
     fail Mistake { message: "A claim needs two different places." }
   }
 
+  exact = copy exact_words(typed)[subject.end + 1..]
   Statement {
     subject: subject.id,
-    relation: read_relation(rest[..link] + rest[other.end..]),
+    relation: read_relation(exact[..link] + exact[other.end..]),
     other: other.id,
   }
 }
