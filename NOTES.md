@@ -22,7 +22,7 @@
 - A range, such as "10-5 miles" or "1 hour-90 minutes", is refused. A time is kept to the nearest minute.
 - A journey that has no open road is broken, even if it says "at least".
 - Roads, rivers and places are the same in every book. Only bridges and ferries come and go. A road has at most 1,000 bends.
-- A bridge or a ferry carries only the roads that end at its place, over any river within half a mile. Adding one leads in the roads that meet the river there.
+- A bridge or a ferry carries only the roads that end at its place, over any river within half a mile. Adding one leads in the roads that meet the river there, with a bend or two if they need it, which add less than a mile at each end. It never closes a road in another book. If a road there is still cut, as when it runs between waters too close to steer in, she's told.
 - A place that stands right on a river is on its west bank, or its south bank if the river runs due east.
 - A claim that's entered for a book that's already published locks its places, unless a published book named them before. Unticking "Published" unlocks nothing, but undo takes back a lock as it does any change.
 - A locked place can be renamed, but not removed. Nor can a place that a claim names. Removing a place removes its roads. A book can only be removed by undo, which lasts until she quits.

@@ -7,7 +7,7 @@ import ./series { Book, BookNumber }
 import ./travel { Speeds }
 
 // With this many bends, the longest road's yards still fit in the u32 that routing uses.
-const max_bends = 1000
+pub const max_bends = 1000
 
 pub type Bends = List<Point> where it.size <= max_bends
 
@@ -148,6 +148,8 @@ pub fn County.unlock(edit self, id: PlaceId) {
 
 pub fn Road.ends_at(self, id: PlaceId) -> Bool { @from == id or @to == id }
 
+pub fn Road.reversed(self) -> Road { Road { from: @to, to: @from, bends: @bends.reversed() } }
+
 pub fn County.line_of(self, road: Road) -> List<Point> {
   [@place(road.from).at] + road.bends + [@place(road.to).at]
 }
@@ -156,6 +158,12 @@ pub fn County.add_road(edit self, take road: Road) {
   require @places.has(road.from), @places.has(road.to)
 
   @roads.push(road)
+}
+
+pub fn County.replace_road(edit self, index: Size, take road: Road) {
+  require @places.has(road.from), @places.has(road.to)
+
+  @roads[index] = road
 }
 
 pub fn County.remove_road(edit self, index: Size) { _ = @roads.remove(index) }

@@ -1,8 +1,18 @@
 // Choosing where a bridge or a ferry goes, and leading the roads to it.
-import ./county { County }
-import ./geometry { Point, squared_distance }
+import ./county { County, Road, max_bends }
+import ./geometry {
+  Leg, Point, crosses, gap_to_line, legs, meeting_point, point_at, squared_distance, yards_along,
+  yards_per_mile,
+}
 import ./places { PlaceId }
-import ./routes { is_within_reach, waters, way_of }
+import ./routes { Way, is_open, is_within_reach, waters, way_of }
+import ./series { BookNumber }
+
+// Returns the points that are marked ✕ in a book.
+pub fn fords_in(county: County, book: BookNumber) -> List<Point> {
+  water = waters(county)
+  county.roads.flat_map(road => way_of(county, road).fords(water, book))
+}
 
 // Returns the nearest point, no further than `radius`, where a road meets a river. If there's none,
 // any point on a river will do.
@@ -24,16 +34,169 @@ pub fn place_beside(county: County, site: Point) -> PlaceId? {
   near.min_by(id => squared_distance(county.place(id).at, site))
 }
 
-// Makes each road that fords a river beside this place call at it.
+// Makes each road that fords a river beside this place call at it, unless that would close the road
+// in a book where it's open now.
 pub fn gather_roads(edit county: County, id: PlaceId) {
   water = waters(county)
-  site = county.place(id).at
   for index in 0..county.roads.size {
-    road = county.roads[index]
-    way = way_of(county, road)
-    fords = way.meetings(water).filter(at => not way.is_ever_carried_over(at))
-    if not road.ends_at(id) and fords.any(at => is_within_reach(site, at)) {
-      county.divert_road(index, id)
+    road = copy county.roads[index]
+    if road.ends_at(id) or not needs_crossing(county, road, id, water) { continue }
+
+    pieces = led_in(county, road, id, water)
+    closes = books(county).any(book => {
+      is_open(county, road, water, book)
+        and pieces.any(piece => not is_open(county, piece, water, book))
+    })
+
+    if closes { continue }
+    county.replace_road(index, pieces[0])
+    for piece in pieces[1..] { county.add_road(piece) }
+  }
+}
+
+// Whether a road that ends at this place, or fords the river beside it, is cut in a book that has
+// its bridge or ferry.
+pub fn has_cut_road(county: County, id: PlaceId) -> Bool {
+  (water, place) = (waters(county), county.place(id))
+  served = books(county).filter(book => place.crossing_in(book) is not none)
+  county.roads.any(road => {
+    fords = served.flat_map(book => way_of(county, road).fords(water, book))
+    fords.any(at => road.ends_at(id) or is_within_reach(place.at, at))
+  })
+}
+
+fn books(county: County) -> List<BookNumber> { List.filled_by(county.books.size, at => at + 1) }
+
+fn needs_crossing(county: County, road: Road, id: PlaceId, water: [Leg]) -> Bool {
+  (way, place) = (way_of(county, road), county.place(id))
+  served = books(county).filter(book => place.crossing_in(book) is not none)
+  way.meetings(water).filter(at => is_within_reach(place.at, at)).any(at => {
+    not way.is_ever_carried_over(at) or served.any(book => not way.is_carried_over(at, book))
+  })
+}
+
+// Cuts a road into pieces that end at the crossings it uses. That shifts it a little, since places
+// stand on the grid, so it may now meet the river out of reach, or clip a bend. If so, it's
+// steered.
+fn led_in(county: County, road: Road, id: PlaceId, water: [Leg]) -> List<Road> {
+  (way, site) = (way_of(county, road), county.place(id).at)
+  var pieces = split(county, road, calls(county, road, id, water))
+  lines = pieces.map(piece => county.line_of(piece))
+  for index, edit piece in pieces {
+    // A ✕ that the new crossing can't reach stays, on the piece that passes nearest. One at another
+    // book's crossing may be on any piece.
+    kept = way.meetings(water).filter(at => not is_within_reach(site, at)).filter(at => {
+      way.is_ever_carried_over(at) or lines.find_min_by(line => gap_to_line(line, at)) == index
+    })
+
+    allowed = books(county).map(book => count_cuts(way, kept, book))
+
+    // Each end has its turn, which leaves the piece the right way round.
+    banks = Banks { water, site, allowed }
+    for _ in 0..2 {
+      added = banks.approach(way_of(county, piece))
+      if piece.bends.size + added.size <= max_bends { piece.bends.extend(added) }
+      piece = piece.reversed()
     }
   }
+
+  pieces
+}
+
+// A place that a road has to call at, after this many of its bends.
+data Call { id: PlaceId, after: Size }
+
+// Besides the new crossing, a road may double back to use the one at either of its ends.
+fn calls(county: County, road: Road, id: PlaceId, water: [Leg]) -> List<Call> {
+  crossings = [id, road.from, road.to].filter(stop => county.place(stop).details.has_crossing())
+  var found: List<Call> = [Call { id: road.from, after: 0 }]
+  for after, leg in legs(county.line_of(road)) {
+    meetings = water.filter_map(river => meeting_point(leg, river))
+    for at in meetings.sorted_by(at => squared_distance(leg.from, at)) {
+      stop = crossings.first_where(stop => is_within_reach(county.place(stop).at, at)) else continue
+      found.push(Call { id: stop, after })
+    }
+  }
+
+  found.dedup_by(call => call.id)
+  if found.last()?.id == road.to { _ = found.pop() }
+  found + [Call { id: road.to, after: road.bends.size }]
+}
+
+fn split(county: County, road: Road, stops: [Call]) -> List<Road> {
+  List.filled_by(stops.size - 1, at => {
+    (from, to) = (stops[at], stops[at + 1])
+    ends = [county.place(from.id).at, county.place(to.id).at]
+    bends = road.bends[from.after..to.after].filter(bend => not ends.has(bend))
+    Road { from: from.id, to: to.id, bends }
+  })
+}
+
+// The rivers, the site of the new crossing, and how many ✕ marks a piece may keep in each book.
+data Banks { water: [Leg], site: Point, allowed: List<Int> }
+
+// Counts a way's ✕ marks. Those at another book's crossing count as one, since they go together.
+fn count_cuts(way: Way, meetings: [Point], book: BookNumber) -> Int {
+  cuts = meetings.filter(at => not way.is_carried_over(at, book))
+  unbridged = cuts.count(at => not way.is_ever_carried_over(at))
+  if unbridged < cuts.size { unbridged + 1 } else { unbridged }
+}
+
+// The same, as if the new crossing were in every book.
+fn Banks.cuts(self, way: Way, meetings: [Point], book: BookNumber) -> Int {
+  ends_at_site = way.from.at == @site or way.to.at == @site
+  count_cuts(way, meetings.filter(at => not (ends_at_site and is_within_reach(@site, at))), book)
+}
+
+// `room` has the most cuts for each book.
+fn Banks.has_room(self, way: Way, meetings: [Point], room: [Int]) -> Bool {
+  every at, most in room { @cuts(way, meetings, at + 1) <= most }
+}
+
+// How far from its line a road may be steered, in the map's units.
+const leeway = 4
+
+// In yards. Any more would be a different road, such as one that goes round the river's end.
+const longest_detour = yards_per_mile
+
+// Returns the shortest bends that rid a way's last leg of its new cuts, if it has any and there
+// are such bends. The first is near some water that it meets, and the second is near its end. It
+// doesn't try to be rid of an old cut, since going round that would change the road that she drew.
+fn Banks.approach(self, way: Way) -> List<Point> {
+  (start, end) = (way.line[way.line.size - 2], way.to.at)
+  last_leg = Leg { from: start, to: end }
+  met = @water.filter_map(river => meeting_point(last_leg, river))
+  room = List.filled_by(@allowed.size, at => {
+    on_other_legs = @cuts(way, way.meetings(@water), at + 1) - @cuts(way, met, at + 1)
+    max(@allowed[at] - on_other_legs, 0)
+  })
+
+  if @has_room(way, met, room) { return [] }
+
+  river_bends = @water
+    .filter(river => crosses(last_leg, river))
+    .flat_map(river => [river.from, river.to].filter(bend => last_leg.gap(bend) <= F64(leeway / 2)))
+  var best = List<Point>(), least = yards_along([start, end]) + longest_detour
+  for first in Set.of([start] + (met + river_bends).flat_map(at => around(at, leeway / 2))) {
+    for second in around(end, leeway) {
+      line: List<Point> = [start, first, second, end]
+      yards = yards_along(line)
+      if yards < least and @has_room(way, Way { ..way, line }.meetings(@water), room) {
+        (best, least) = ([first, second], yards)
+      }
+    }
+  }
+
+  best.dedup()
+  best.filter(at => at != start and at != end)
+}
+
+// Returns the points of the map in a square around one.
+fn around(middle: Point, reach: Int) -> List<Point> {
+  var points = List<Point>()
+  for x in middle.x - reach..=middle.x + reach {
+    for y in middle.y - reach..=middle.y + reach { points.push(point_at(x, y) else continue) }
+  }
+
+  points
 }

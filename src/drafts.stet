@@ -51,7 +51,11 @@ fn App.place_form(self, id: PlaceId) -> PlaceForm {
 }
 
 pub fn App.open_crossing(edit self) {
-  site = crossings.site_near(@county, @cursor, 2.0 * @viewport.square_radius())
+  // A ✕ under the cursor comes first, even if a bridge is nearer to the middle of its square.
+  square = @viewport.square_of(@cursor)
+  marked = crossings.fords_in(@county, @book).filter(at => @viewport.square_of(at) == square)
+  site = marked.min_by(at => squared_distance(at, @cursor))
+    else crossings.site_near(@county, @cursor, 2.0 * @viewport.square_radius())
     else return @notice.add("A bridge or a ferry goes on a river. Go to one first.")
 
   var fields = match crossings.place_beside(@county, site) {
@@ -117,6 +121,10 @@ fn App.submit_place(edit self, fields: PlaceForm) {
 
     if details.has_crossing() { crossings.gather_roads(edit county, id) }
   })
+
+  if @county.place_named(details.name) is some(id) and crossings.has_cut_road(@county, id) {
+    @notice = "A road at {details.name} is still cut. Bridge its ✕ too, or redraw it."
+  }
 }
 
 fn App.submit_book(edit self, fields: BookForm) {
