@@ -32,6 +32,18 @@ pub type County {
   claim every said in @claims {
     @places.has(said.subject) and @places.has(said.other) and said.book <= @books.size
   }
+  // No two places share a spot.
+  // allow(slow-guard): it's tested just once, as the file is read, and she places each by hand.
+  claim every id, place in @places {
+    every other_id, other in @places { id == other_id or place.at != other.at }
+  }
+  // Nor a name.
+  // allow(slow-guard): the same.
+  claim every id, place in @places {
+    every other_id, other in @places {
+      id >= other_id or name_key(place.name()) != name_key(other.name())
+    }
+  }
   // A locked place stays on the map, on its spot and locked, whatever is done but unlocking it.
   claim every method except [unlock] { keeps_locked_places(old @places, @places) }
 
@@ -71,6 +83,8 @@ pub fn County.place(self, id: PlaceId) -> read Place {
 }
 
 pub fn County.place_named(self, name: Str) -> PlaceId? {
+  claim every id, place in @places { (result == id) == (name_key(place.name()) == name_key(name)) }
+
   key = name_key(name)
   for id, place in @places {
     if name_key(place.name()) == key { return id }
@@ -80,6 +94,8 @@ pub fn County.place_named(self, name: Str) -> PlaceId? {
 }
 
 pub fn County.place_at(self, at: Point) -> PlaceId? {
+  claim every id, place in @places { (result == id) == (place.at == at) }
+
   for id, place in @places {
     if place.at == at { return id }
   }

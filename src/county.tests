@@ -66,6 +66,21 @@ test "a file whose road leads nowhere isn't read" {
   expect json.decode_saved<County>(`{"roads": [{"from": 1, "to": 2}]}`) fails json.Error { .. }
 }
 
+// The first place is in the middle of the map, and the second is `x` to its east.
+fn file_with(first: Str, second: Str, x: Int) -> Text {
+  place = `[ID, {"details": {"name": "NAME"}, "at": {"x": X, "y": 0}}]`
+  one = place.replace("ID", "1").replace("NAME", first).replace("X", "0")
+  two = place.replace("ID", "2").replace("NAME", second).replace("X", "{x}")
+  `{"places": [` + one + ", " + two + "]}"
+}
+
+test "nor is one in which two places share a name or a spot" {
+  expect json.decode_saved<County>(file_with("Mill", "Ashby", 1)).places.size == 2
+
+  file = each(file_with("Mill", "the mill.", 1), file_with("Mill", "Ashby", 0))
+  expect json.decode_saved<County>(file) fails json.Error { .. }
+}
+
 fn locked_names(county: County) -> List<Text> {
   county.places.values().filter(place => place.is_locked).map(place => place.details.name)
 }

@@ -70,7 +70,9 @@ test "a second window on the same county is refused" with scenarios {
 
 test "a damaged file is left alone" with scenarios {
   scenarios.run(main, autostart: false, () => {
-    damaged = each("shopping list", "", `{"from_a_later_version": 1}`)
+    mill = `{"details": {"name": "Mill"}, "at": {"x": 0, "y": 0}}`
+    two_mills = "\{\"places\": [[1, {mill}], [2, {mill}]]}"
+    damaged = each("shopping list", "", `{"from_a_later_version": 1}`, two_mills)
     write_file(file, damaged)
     result = run_command("shire")
     expect result.exit_code == 1 and result.stderr.contains("county.json is damaged")
