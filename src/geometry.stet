@@ -42,6 +42,10 @@ pub fn Bounds.middle(self) -> Point {
 
 // The distance as the crow flies. It's rounded up, so that a detour is never shorter than it.
 pub fn yards_between(a: Point, b: Point) -> Size {
+  // A quarter mile is 440 yards.
+  spec exact = 440 * 440 * ((a.x - b.x) * (a.x - b.x) + (a.y - b.y) * (a.y - b.y))
+  claim exact <= result * result and (result == 0 or (result - 1) * (result - 1) < exact)
+
   squared = squared_distance(a, b) * yards_per_unit * yards_per_unit
   root = squared.isqrt()
   if root * root == squared { root } else { root + 1 }

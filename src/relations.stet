@@ -52,8 +52,30 @@ fn Measure.yards_per_600(self, speeds: Speeds) -> Int {
 
 // Rounds to the nearest unit. Claims are judged by this number, which is also the one that's shown.
 pub fn Measure.reading(self, yards: Size, speeds: Speeds) -> Int {
+  claim result == figure_for(self, yards, speeds)
+
   scale = @yards_per_600(speeds)
   (1200 * yards + scale) / (2 * scale)
+}
+
+// The hundredths of a mile in some yards, or the minutes that they take, to the nearest. A speed is
+// in tenths of a mile an hour.
+pub spec fn figure_for(measure: Measure, yards: Int, speeds: Speeds) -> Int {
+  :travel(travel) = measure else return nearest(100 * yards, 1760)
+  tenths = match travel {
+    :foot => speeds.foot
+    :cart => speeds.cart
+    :carriage => speeds.carriage
+    :horseback => speeds.horseback
+    :coach => speeds.coach
+    :gallop => speeds.gallop
+  }
+
+  nearest(60 * 10 * yards, 1760 * tenths)
+}
+
+spec fn nearest(top: Int, bottom: Int) -> Int {
+  if bottom <= 0 { 0 } else { (2 * top + bottom) / (2 * bottom) }
 }
 
 // Returns the fewest yards that round to this reading or more.
@@ -101,7 +123,26 @@ pub fn Facts.yards(self, measure: Measure) -> Size? {
   if measure.uses_roads() { @road_yards } else { yards_between(@subject, @other) }
 }
 
+// A plain amount may be off by a quarter either way, and the others are exact.
+spec fn is_met_by(said: Distance, figure: Int) -> Bool {
+  match said.bound {
+    :about => 4 * (figure - said.amount).abs() <= said.amount
+    :at_most => figure <= said.amount
+    :at_least => said.amount <= figure
+  }
+}
+
 pub fn Distance.holds(self, facts: Facts, speeds: Speeds) -> Bool {
+  // It holds just when the figure for the crow's flight, or else for the road, is within its
+  // limits.
+  claim if @measure is :straight {
+    result
+      == is_met_by(self, figure_for(@measure, yards_between(facts.subject, facts.other), speeds))
+  } else {
+    result
+      == (facts.road_yards is some(yards) and is_met_by(self, figure_for(@measure, yards, speeds)))
+  }
+
   // No journey holds without a road.
   claim if result and @measure is not :straight { facts.road_yards is not none }
 
@@ -117,6 +158,26 @@ pub fn Distance.holds(self, facts: Facts, speeds: Speeds) -> Bool {
   // And one that can be done in that time is never called broken.
   claim if @bound is :at_most and @measure is :travel(travel) and facts.road_yards is some(yards) {
     result or yards * 60 * 10 > @amount * 1760 * speeds.of(travel)
+  }
+
+  // A plain time, such as an hour's ride, is never off by a quarter and more than half a minute,
+  // and is never called broken if it's off by half a minute less than that. `minute` is 600 times
+  // the yards that they cover in one.
+  claim if @bound is :about and @measure is :travel(travel) and facts.road_yards is some(yards) {
+    minute = 1760 * speeds.of(travel)
+    error = (600 * yards - @amount * minute).abs()
+    if result { 4 * error <= (@amount + 2) * minute } else { 4 * error > (@amount - 2) * minute }
+  }
+
+  // One that's said to take at least some time never takes half a minute less, and is never called
+  // broken if it does take that long.
+  claim if @bound is :at_least and @measure is :travel(travel) and facts.road_yards is some(yards) {
+    minute = 1760 * speeds.of(travel)
+    if result {
+      2 * 600 * yards >= (2 * @amount - 1) * minute
+    } else {
+      600 * yards < @amount * minute
+    }
   }
 
   facts.yards(@measure) is some(yards) and @allows(@measure.reading(yards, speeds))

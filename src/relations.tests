@@ -25,6 +25,15 @@ test "within and at least are exact to the minute" {
   expect not ride_holds(each(Bound.all), none)
 }
 
+test "a plain five miles is from 3.75 to 6.25, to the hundredth" {
+  five_miles = Distance { amount: 500, measure: :road }
+  held = [6591, 6592, 11_008, 11_009].map(yards => {
+    five_miles.holds(Facts { subject: origin, other: origin, road_yards: yards }, Speeds {})
+  })
+
+  expect held == [false, true, true, false]
+}
+
 test "the crow needs no road" {
   facts = Facts { subject: Point { x: 12, y: 16 }, other: origin, road_yards: none }
   distance = Distance { bound: each(Bound.all), amount: 500, measure: :straight }
