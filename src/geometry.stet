@@ -1,4 +1,5 @@
 // Points on the map. They lie on a grid of quarter miles, with x to the east and y to the north.
+part proofs/geometry
 
 pub const units_per_mile = 4
 pub const yards_per_mile = 1760
@@ -55,6 +56,9 @@ pub fn yards_between(a: Point, b: Point) -> Size {
 pub data Leg { from: Point, to: Point }
 
 pub fn legs(line: [Point]) -> List<Leg> {
+  claim result.size == max(line.size - 1, 0)
+  claim every at, leg in result { leg.from == line[at] and leg.to == line[at + 1] }
+
   List.filled_by(max(line.size - 1, 0), i => Leg { from: line[i], to: line[i + 1] })
 }
 
@@ -72,9 +76,42 @@ fn Leg.has_on_left(self, point: Point, nudge: Int) -> Bool {
   if @to.y != @from.y { (@from.y - @to.y) * nudge > 0 } else { (@to.x - @from.x) * nudge > 0 }
 }
 
+// A point that's `on_road / whole` of the way along a road, and `on_river / whole` along a river.
+spec data Meeting { on_road: Int, on_river: Int, whole: Int }
+
+// On a map that's this many times finer, a river is shifted `hair` to the east and 1 to the north.
+const fineness = 100_000_000
+const hair = 10_000
+
+// Whether those are the same point. With a `shift` of 0, the river is just where it was drawn.
+spec fn meets(road: Leg, river: Leg, meeting: Meeting, shift: Int) -> Bool {
+  Meeting { on_road, on_river, whole } = meeting
+  whole > 0
+    and 0 <= on_road <= whole
+    and 0 <= on_river <= whole
+    and fineness * between(road.from.x, road.to.x, on_road, whole)
+      == fineness * between(river.from.x, river.to.x, on_river, whole) + shift * hair * whole
+    and fineness * between(road.from.y, road.to.y, on_road, whole)
+      == fineness * between(river.from.y, river.to.y, on_river, whole) + shift * whole
+}
+
+// `whole` times the coordinate that's `part / whole` of the way from one to another.
+spec fn between(from: Int, to: Int, part: Int, whole: Int) -> Int {
+  from * whole + (to - from) * part
+}
+
 // Rivers count as lying a hair to the east and north of where they're drawn. So a mill that stands
 // right on one is on a definite bank, and no road slips across through it, or through a bend.
 pub fn crosses(road: Leg, river: Leg) -> Bool {
+  // It's true just when the two have a point in common.
+  claim result == any meeting: Meeting { meets(road, river, meeting, 1) }
+  claim result == straddle(road, river)
+
+  proof side_is_exact(river, road.from, 1)
+  proof side_is_exact(river, road.to, 1)
+  proof side_is_exact(road, river.from, -1)
+  proof side_is_exact(road, river.to, -1)
+  proof sides_decide(road, river)
   river.has_on_left(road.from, -1) != river.has_on_left(road.to, -1)
     and road.has_on_left(river.from, 1) != road.has_on_left(river.to, 1)
 }
@@ -82,12 +119,28 @@ pub fn crosses(road: Leg, river: Leg) -> Bool {
 // Returns the point of the grid that's nearest to where a road crosses a river, if it does.
 pub fn meeting_point(road: Leg, river: Leg) -> Point? {
   claim (result is not none) == crosses(road, river)
+  claim if result is some(at) {
+    any meeting: Meeting {
+      meets(road, river, meeting, 0) and is_nearest(at, road, meeting.on_road, meeting.whole)
+    }
+  }
 
   if not crosses(road, river) { return none }
 
   // A turn is in proportion to how far that end of the road is from the river.
   before = river.turn(road.from).abs()
-  road.part_way(before, before + river.turn(road.to).abs())
+  whole = before + river.turn(road.to).abs()
+  at = road.part_way(before, whole)
+  proof drawn_legs_meet(road, river)
+  proof nearest_on_fine_map(at, road, before, whole, meeting_of(road, river, 0))
+  at
+}
+
+// The point is within half a step of the one that's `part / whole` of the way along the leg, both
+// east to west and north to south.
+spec fn is_nearest(at: Point, leg: Leg, part: Int, whole: Int) -> Bool {
+  2 * (at.x * whole - between(leg.from.x, leg.to.x, part, whole)).abs() <= whole
+    and 2 * (at.y * whole - between(leg.from.y, leg.to.y, part, whole)).abs() <= whole
 }
 
 // How far a point is from the nearest part of the leg, in the map's units.
@@ -117,6 +170,8 @@ fn Leg.along(self, point: Point) -> Int {
 }
 
 pub fn Leg.part_way(self, part: Int, whole: Int) -> Point {
+  claim if whole > 0 { is_nearest(result, self, part, whole) }
+
   Point {
     x: @from.x + (2 * part * (@to.x - @from.x) + whole).floor_div(2 * whole),
     y: @from.y + (2 * part * (@to.y - @from.y) + whole).floor_div(2 * whole),
