@@ -2,7 +2,7 @@
 import ./claims { Claim }
 import ./county { County }
 import ./relations { Facts }
-import ./routes { Atlas, Route, is_open, waters }
+import ./routes { Atlas, Guide, Route, is_open, is_shortest, open_links, waters }
 
 // `index` is the claim's position in the county's list. Only a journey has a route.
 pub data Finding { index: Size, said: Claim, facts: Facts, route: Route?, holds: Bool }
@@ -36,15 +36,35 @@ pub fn findings(county: County) -> List<Finding> {
     }
   }
 
+  // Its route is the shortest that there is in that book, and it has none only if there isn't one.
+  claim every finding in result {
+    said = finding.said
+    if said.relation.distance is some(distance) and distance.measure is not :straight {
+      is_shortest(open_links(county, said.book), finding.route, said.other, said.subject)
+    }
+  }
+
+  // Books that have the same roads open share the first one's guide.
   atlases = List.filled_by(county.books.size, at => Atlas(county, at + 1))
+  firsts = atlases.map(atlas => {
+    atlases.find_where(other => other.links == atlas.links) else panic("it's like itself")
+  })
+
+  journeys = county.claims.filter(said => said.relation.uses_roads())
+  guides = List.filled_by(atlases.size, at => {
+    goals =
+      journeys.filter_map(said => if firsts[said.book - 1] == at { said.subject } else { none })
+    Guide(atlases[at], goals)
+  })
+
   List.filled_by(county.claims.size, index => {
-    check(county, index, atlases[county.claims[index].book - 1])
+    check(county, index, guides[firsts[county.claims[index].book - 1]])
   })
 }
 
-fn check(county: County, index: Size, atlas: Atlas) -> Finding {
+fn check(county: County, index: Size, guide: Guide) -> Finding {
   said = county.claims[index]
-  route = if said.relation.uses_roads() { atlas.route(said.other, said.subject) } else { none }
+  route = if said.relation.uses_roads() { guide.route(said.other, said.subject) } else { none }
   facts = Facts {
     subject: county.place(said.subject).at,
     other: county.place(said.other).at,

@@ -1,7 +1,6 @@
 import ./checks
 import ./relations { Amount, Bound, Distance, Facts, Measure }
-import ./routes { Atlas }
-import ./samples { Sketch, id_of, say, valley }
+import ./samples { Sketch, id_of, route_in, say, valley }
 
 // Returns the positions of the claims that conflict, and the names of the locked places involved.
 fn conflict_in(said: [(Int, Str)], locked: [Str] = []) -> (List<Size>, List<Text>)? {
@@ -71,7 +70,7 @@ test "claims that are true of some map are never called a conflict" (
         facts = Facts {
           subject: county.place(subject).at,
           other: county.place(other).at,
-          road_yards: Atlas(county, book).route(subject, other)?.yards,
+          road_yards: route_in(county, book, subject, other)?.yards,
         }
 
         for relation in true_relations(facts, county) {

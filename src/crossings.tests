@@ -2,7 +2,7 @@ import random
 import ./app { App }
 import ./county { River }
 import ./routes { Atlas }
-import ./samples { Sketch, id_of, join, miles, put, valley }
+import ./samples { Sketch, id_of, join, miles, put, route_in, valley }
 
 fn at(x: Int, y: Int) -> Point { Point { x, y } }
 
@@ -28,7 +28,7 @@ fn App.build_bridge(edit self, near: Point, books: Str = "all") {
 }
 
 fn journey(county: County, book: Int) -> Size? {
-  Atlas(county, book).route(id_of(county, "A"), id_of(county, "B"))?.yards
+  route_in(county, book, id_of(county, "A"), id_of(county, "B"))?.yards
 }
 
 test "a bridge opens a road that meets the river at a shallow angle" {
@@ -124,8 +124,8 @@ test "a new bridge opens the roads at its ✕, and closes no journey in any book
           way_of(county, road).fords(waters(county), book).all(other => other == ford)
         })
 
-        atlas = Atlas(app.county, book)
-        is_opened = cut_only_there.all(road => atlas.route(road.from, road.to) is not none)
+        is_opened =
+          cut_only_there.all(road => route_in(app.county, book, road.from, road.to) is not none)
         is_told = app.notice.contains("is still cut")
         if books == "all" {
           expect is_opened or shares_a_meeting(county) and is_told

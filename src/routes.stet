@@ -1,4 +1,6 @@
 // Which roads are open in a book, and the shortest way along them.
+part proofs/routes
+
 import graph
 import ./county { County, Road }
 import ./geometry { Leg, Point, legs, meeting_point, squared_distance, yards_along }
@@ -16,10 +18,24 @@ pub fn is_within_reach(place: Point, water: Point) -> Bool {
 pub data Way { from: read Place, to: read Place, line: List<Point> }
 
 pub fn way_of(county: County, road: Road) -> Way {
+  claim county.places.get(road.from) == result.from and county.places.get(road.to) == result.to
+  claim result.line == [result.from.at] + road.bends + [result.to.at]
+
   Way { from: county.place(road.from), to: county.place(road.to), line: county.line_of(road) }
 }
 
-pub fn waters(county: County) -> List<Leg> { county.rivers.flat_map(river => legs(river.line)) }
+pub fn waters(county: County) -> List<Leg> {
+  // It has every leg of every river, and nothing else.
+  claim every river in county.rivers {
+    every leg in legs(river.line) { result.has(leg) }
+  }
+
+  claim every leg in result {
+    any river in county.rivers { legs(river.line).has(leg) }
+  }
+
+  county.rivers.flat_map(river => legs(river.line))
+}
 
 // Returns each point at which the road crosses a river.
 pub fn Way.meetings(self, water: [Leg]) -> List<Point> {
@@ -72,90 +88,195 @@ pub fn Way.is_open(self, water: [Leg], book: BookNumber) -> Bool {
   }))
 }
 
-// `roads` are positions in the county's list, and `stops` includes both ends.
-pub data Route { yards: Size, roads: List<Size>, stops: List<PlaceId> }
-
-// The roads that are open in one book.
-pub type Atlas {
-  // The place at each node of the network, and the road on each edge.
-  stops: List<PlaceId>,
-  pub readonly roads: List<Size>,
-  nodes: Map<PlaceId, Size>,
-  yards: List<u32>,
-  network: graph.Network,
-}
-
 pub fn is_open(county: County, road: Road, water: [Leg], book: BookNumber) -> Bool {
   way_of(county, road).is_open(water, book)
 }
 
-pub fn Atlas.new(county: County, book: BookNumber) -> Atlas {
-  claim every index in result.roads {
-    index < county.roads.size and is_open(county, county.roads[index], waters(county), book)
+// An open road, as a traveler sees it.
+pub data Link { from: PlaceId, to: PlaceId, yards: Size }
+
+// Returns a link for each of the county's roads, or none for one that's closed in this book.
+pub fn open_links(county: County, book: BookNumber) -> List<Link?> {
+  claim result.size == county.roads.size
+  claim every index, road in county.roads {
+    (result[index] is not none) == is_open(county, road, waters(county), book)
+  }
+
+  claim every index, road in county.roads {
+    if result[index] is some(link) {
+      link.from == road.from
+        and link.to == road.to
+        and link.yards == yards_along(county.line_of(road))
+    }
   }
 
   water = waters(county)
-  var open = List<Size>()
-  for index, road in county.roads {
-    if is_open(county, road, water, book) { open.push(index) }
-  }
-
-  Atlas.of_roads(county, open)
+  county.roads.map(road => if is_open(county, road, water, book) {
+    Link { from: road.from, to: road.to, yards: yards_along(county.line_of(road)) }
+  } else {
+    none
+  })
 }
 
-fn Atlas.of_roads(county: County, take roads: List<Size>) -> Atlas {
-  claim result.roads == roads
+// `roads` are positions in the county's list, and `stops` includes both ends.
+pub data Route { yards: Size, roads: List<Size>, stops: List<PlaceId> }
 
-  stops = county.places.keys()
+// The route goes from one place to the other by open roads, each of which begins where the last one
+// ended, and its length is theirs.
+pub spec fn is_journey(links: [Link?], route: Route, from: PlaceId, to: PlaceId) -> Bool {
+  route.stops.size == route.roads.size + 1
+    and route.stops[0] == from
+    and route.stops[route.roads.size] == to
+    and (every at, road in route.roads { joins(links, road, route.stops[at], route.stops[at + 1]) })
+    and route.yards == route.roads.sum(road => length_of(links, road))
+}
+
+spec fn joins(links: [Link?], road: Int, a: PlaceId, b: PlaceId) -> Bool {
+  0 <= road < links.size
+    and links[road] is some(link)
+    and (link.from == a and link.to == b or link.from == b and link.to == a)
+}
+
+spec fn length_of(links: [Link?], road: Int) -> Int {
+  if 0 <= road < links.size and links[road] is some(link) { link.yards } else { 0 }
+}
+
+// What was found is a journey, and no other is shorter. If nothing was found, there's no journey.
+pub spec fn is_shortest(links: [Link?], found: Route?, from: PlaceId, to: PlaceId) -> Bool {
+  (if found is some(route) { is_journey(links, route, from, to) } else { true })
+    and every other: Route {
+      if is_journey(links, other, from, to) { found is some(route) and route.yards <= other.yards }
+    }
+}
+
+// The roads that are open in one book.
+pub type Atlas {
+  pub readonly links: List<Link?>,
+  // The place at each node of the network.
+  stops: List<PlaceId>,
+  nodes: Map<PlaceId, Size>,
+  // The road on each edge, its two nodes and its length.
+  roads: List<Size>,
+  edges: List<(Int, Int)>,
+  yards: List<u32>,
+  network: graph.Network,
+}
+  claim are_numbered(@stops, @nodes)
+  claim are_edges_of(@links, @stops, @roads, @edges, @yards)
+  claim is_network_of(@network, @stops.size, @edges)
+
+pub fn Atlas.new(county: County, book: BookNumber) -> Atlas {
+  claim result.links == open_links(county, book)
+
+  Atlas.of_links(county.places.keys(), open_links(county, book))
+}
+
+fn Atlas.of_links(take stops: List<PlaceId>, take links: List<Link?>) -> Atlas {
+  proved require stops.all_distinct(id => id)
+  claim result.links == links
+
   var nodes = Map<PlaceId, Size>()
-  for node, id in stops { nodes[id] = node }
+  for node, id in stops {
+    invariant are_numbered(stops[..node], nodes)
 
-  edges =
-    roads.map(index => (Int(nodes[county.roads[index].from]), Int(nodes[county.roads[index].to])))
-  yards = roads.map(index => u32(yards_along(county.line_of(county.roads[index]))))
+    nodes[id] = node
+  }
+
+  var roads = List<Size>(), edges = List<(Int, Int)>(), yards = List<u32>()
+  for road, found in links {
+    invariant are_edges_of(links[..road], stops, roads, edges, yards)
+
+    link = found else continue
+    roads.push(road)
+    edges.push((nodes[link.from], nodes[link.to]))
+    yards.push(u32(link.yards))
+  }
+
   network = graph.Network.undirected(stops.size, edges) else panic("each road joins two places")
-  Atlas { stops, roads, nodes, yards, network }
+  Atlas { links, stops, nodes, roads, edges, yards, network }
 }
 
 // Returns the same atlas without the roads to one place.
-pub fn Atlas.avoiding(self, county: County, id: PlaceId) -> Atlas {
-  Atlas.of_roads(county, @roads.filter(index => not county.roads[index].ends_at(id)))
+pub fn Atlas.avoiding(self, id: PlaceId) -> Atlas {
+  Atlas.of_links(@stops, @links.map(link => if link?.from == id or link?.to == id {
+    none
+  } else {
+    link
+  }))
 }
 
-// Returns the shortest route to each place that can be reached.
-pub fn Atlas.routes_from(self, from: PlaceId) -> Map<PlaceId, Route> {
-  paths = @paths_from(from)
+// Returns the shortest route from each place that can reach this one.
+pub fn Atlas.routes_to(self, to: PlaceId) -> Map<PlaceId, Route> {
+  claim every from, route in result { is_shortest(@links, route, from, to) }
+
+  paths = @paths_to(to)
   var routes = Map<PlaceId, Route>()
-  for node, id in @stops { routes[id] = @route_along(paths.path(node) else continue) }
+  for from in @stops { routes[from] = @route_along(paths, from, to) else continue }
   routes
 }
 
 // Returns the length of the shortest route to each place that can be reached.
 pub fn Atlas.yards_from(self, from: PlaceId) -> Map<PlaceId, Size> {
-  paths = @paths_from(from)
+  paths = @paths_to(from)
   var yards = Map<PlaceId, Size>()
   for node, id in @stops { yards[id] = Size(paths.cost(node) else continue) }
   yards
 }
 
-// Returns the shortest route, or none if the open roads don't join the two places.
-pub fn Atlas.route(self, from: PlaceId, to: PlaceId) -> Route? {
-  claim if result is some(route) {
-    every index in route.roads { @roads.has(index) }
-  }
+// Every road goes both ways, so the last step from `to` is the first step toward it.
+fn Atlas.paths_to(self, to: PlaceId) -> graph.ShortestPaths {
+  claim lead_to(self, result, to)
 
-  @route_along(try @network.shortest_path(@nodes[from], @nodes[to], @yards))
-}
-
-fn Atlas.paths_from(self, from: PlaceId) -> graph.ShortestPaths {
   // allow(slow-guard): it checks just the one starting node.
-  @network.shortest_paths([@nodes[from]], @yards)
+  @network.shortest_paths([@nodes[to]], @yards)
 }
 
-fn Atlas.route_along(self, path: graph.ShortestPath) -> Route {
-  Route {
-    yards: Size(path.cost),
-    roads: path.edges.map(edge => @roads[edge]),
-    stops: path.nodes.map(node => @stops[node]),
+fn Atlas.route_along(self, paths: graph.ShortestPaths, from: PlaceId, to: PlaceId) -> Route? {
+  proved require lead_to(self, paths, to)
+  claim is_shortest(@links, result, from, to)
+
+  proof none_is_shorter(self, paths, from, to)
+  var node = @nodes[from]
+  yards = Size(try paths.cost(node))
+  var roads = List<Size>(), stops: List<PlaceId> = [from]
+  while @stops[node] != to {
+    invariant node < @stops.size and paths.has_path(node)
+    invariant stops.size == roads.size + 1
+      and stops[0] == from
+      and stops[roads.size] == @stops[node]
+    invariant every at, road in roads { joins(@links, road, stops[at], stops[at + 1]) }
+    invariant yards == roads.sum(road => length_of(@links, road)) + paths.cost_spec(node)
+
+    (next, edge) = paths.last_step(node) else panic("a place that was reached has a way back")
+    proof step_is_road(self, paths, to, node)
+    roads.push(@roads[edge])
+    stops.push(@stops[next])
+    node = Size(next)
   }
+
+  Route { yards, roads, stops }
+}
+
+// An atlas that has already been searched from some places, so that journeys to one share the work.
+pub type Guide { pub readonly atlas: Atlas, paths: Map<PlaceId, graph.ShortestPaths> }
+  claim every to, found in @paths { lead_to(@atlas, found, to) }
+
+pub fn Guide.new(take atlas: Atlas, goals: [PlaceId]) -> Guide {
+  claim result.atlas.links == (old atlas).links
+
+  var paths = Map<PlaceId, graph.ShortestPaths>()
+  for to in goals {
+    invariant every goal, found in paths { lead_to(atlas, found, goal) }
+
+    if not paths.has(to) { paths[to] = atlas.paths_to(to) }
+  }
+
+  Guide { atlas, paths }
+}
+
+// Returns the shortest route to one of its goals, or none if the open roads don't join the places.
+pub fn Guide.route(self, from: PlaceId, to: PlaceId) -> Route? {
+  claim is_shortest(@atlas.links, result, from, to)
+
+  @atlas.route_along(@paths[to], from, to)
 }

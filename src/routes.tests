@@ -1,7 +1,7 @@
-import ./samples { Sketch, id_of, join, miles, put, valley }
+import ./samples { Sketch, id_of, join, miles, put, route_in, valley }
 
 fn journey(county: County, book: Int, from: Str, to: Str) -> (Int, List<Text>)? {
-  route = try Atlas(county, book).route(id_of(county, from), id_of(county, to))
+  route = try route_in(county, book, id_of(county, from), id_of(county, to))
   (route.yards, route.stops.map(id => county.place(id).details.name))
 }
 
@@ -37,10 +37,9 @@ test "nobody changes banks without calling at that book's bridge or ferry" (sket
   county = sketch.county()
   river = county.rivers[0].line
   for book in 1..=2 {
-    atlas = Atlas(county, book)
     for from, start in county.places {
       for to, end in county.places {
-        route = atlas.route(from, to) else continue
+        route = route_in(county, book, from, to) else continue
         if is_east_of(river, start.at) == is_east_of(river, end.at) { continue }
         expect route.stops.any(id => {
           details = county.place(id).details
@@ -65,6 +64,6 @@ test "a route is the shortest along the open roads" (sketch: Sketch) {
   }
 
   for id, _ in county.places {
-    expect Atlas(county, 1).route(start, id).map(route => Int(route.yards)) == shortest.get(id)
+    expect route_in(county, 1, start, id).map(route => Int(route.yards)) == shortest.get(id)
   }
 }

@@ -4,6 +4,7 @@ import ./county { County, River, Road }
 import ./geometry { Point, units_per_mile }
 import ./places { Details, PlaceId }
 import ./relations { Bound, Direction, Distance, Measure, Relation }
+import ./routes { Atlas, Guide, Route }
 import ./sentences { read_statement }
 import ./series { read_books }
 
@@ -29,6 +30,10 @@ pub fn join(edit county: County, names: [Str]) {
   for i in 1..names.size {
     county.add_road(Road { from: id_of(county, names[i - 1]), to: id_of(county, names[i]) })
   }
+}
+
+pub fn route_in(county: County, book: Int, from: PlaceId, to: PlaceId) -> Route? {
+  Guide(Atlas(county, book), [to]).route(from, to)
 }
 
 // Adds a claim in a chapter of its own, so that the first is in chapter 1.

@@ -21,7 +21,7 @@ pub fn to_csv(county: County, book: BookNumber) -> Text {
   ids = county.places.keys().filter(id => is_destination(county, id))
   sorted = ids.sorted_by(id => name_key(county.place(id).name()))
   for at, from in sorted {
-    routes = atlas.routes_from(from)
+    routes = atlas.routes_to(from)
     for to in sorted[at + 1..] { writer.write_row(row(county, from, to, routes.get(to))) }
   }
 
@@ -34,6 +34,7 @@ fn is_destination(county: County, id: PlaceId) -> Bool {
     or county.claims.any(said => said.names(id))
 }
 
+// The route is the way back, from `to`.
 fn row(county: County, from: PlaceId, to: PlaceId, found: Route?) -> List<Text> {
   (start, end) = (county.place(from), county.place(to))
   straight = Measure.straight.reading(yards_between(start.at, end.at), county.speeds)
@@ -43,7 +44,7 @@ fn row(county: County, from: PlaceId, to: PlaceId, found: Route?) -> List<Text> 
   miles = miles_text(Measure.road.reading(route.yards, county.speeds))
   times =
     Travel.all.map(travel => time_text(Measure.travel(travel).reading(route.yards, county.speeds)))
-  pair + [miles] + times + [names(county, route.stops[1..route.stops.size - 1])]
+  pair + [miles] + times + [names(county, route.stops[1..route.stops.size - 1].reversed())]
 }
 
 fn time_text(minutes: Int) -> Text { "{minutes / 60}h {(minutes % 60).zero_pad(2)}m" }

@@ -43,8 +43,7 @@ pub fn Trial.new(county: County, id: PlaceId) -> Trial {
     far_id = if said.subject == id { said.other } else { said.subject }
     var onward = List<Size?>()
     if said.relation.uses_roads() {
-      atlas =
-        atlases.get_or_insert_by(said.book, () => Atlas(county, said.book).avoiding(county, id))
+      atlas = atlases.get_or_insert_by(said.book, () => Atlas(county, said.book).avoiding(id))
       yards = atlas.yards_from(far_id)
       onward = links.map(link => yards.get(link.neighbor_id))
     }
