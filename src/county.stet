@@ -236,6 +236,8 @@ spec fn is_locked(known: Map<PlaceId, Place>, id: PlaceId) -> Bool {
 
 // Returns the first published book that names the place.
 pub fn County.fixed_by(self, id: PlaceId) -> BookNumber? {
+  claim (result is not none) == any said in @claims { is_published_about(@books, said, id) }
+
   @claims
     .filter(said => said.names(id) and @book(said.book).is_published)
     .map(said => said.book)
@@ -245,6 +247,8 @@ pub fn County.fixed_by(self, id: PlaceId) -> BookNumber? {
 // A claim from a book that's already out fixes its places too. But one that she has unlocked since
 // an earlier such claim stays unlocked.
 fn County.fix_places_of(edit self, said: Claim) {
+  claim locks_follow(old self, said, @places)
+
   if not @book(said.book).is_published { return }
   if @fixed_by(said.subject) is none { @lock(said.subject) }
   if @fixed_by(said.other) is none { @lock(said.other) }
@@ -254,8 +258,25 @@ pub fn County.can_hold(self, said: Claim) -> Bool {
   @places.has(said.subject) and @places.has(said.other) and said.book <= @books.size
 }
 
+// After a claim is entered, a place is locked just if it was before, or this is the first claim
+// from a published book that names it.
+spec fn locks_follow(before: County, said: Claim, after: Map<PlaceId, Place>) -> Bool {
+  every id, was in before.places {
+    is_first = is_published_about(before.books, said, id)
+      and not any earlier in before.claims { is_published_about(before.books, earlier, id) }
+    is_locked(after, id) == (was.is_locked or is_first)
+  }
+}
+
+spec fn is_published_about(books: [Book], said: Claim, id: PlaceId) -> Bool {
+  said.book <= books.size
+    and books[said.book - 1].is_published
+    and (said.subject == id or said.other == id)
+}
+
 pub fn County.add_claim(edit self, take said: Claim) {
   require @can_hold(said)
+  claim locks_follow(old self, old said, @places) and @claims == old @claims + [old said]
 
   @fix_places_of(said)
   @claims.push(said)
@@ -263,6 +284,8 @@ pub fn County.add_claim(edit self, take said: Claim) {
 
 pub fn County.replace_claim(edit self, index: Size, take said: Claim) {
   require @can_hold(said)
+  claim locks_follow(old self, old said, @places)
+  claim @claims == (old @claims).with_item_at(index, old said)
 
   @fix_places_of(said)
   @claims[index] = said
