@@ -6,11 +6,11 @@ import unicode
 import ./checks { Finding, Survey }
 import ./claims { Claim }
 import ./conflicts { Conflict, find_conflict }
-import ./county { Bends, County, Refusal, River, Road }
+import ./county { Bends, County, Refusal, River, Road, keeps_locked_places }
 import ./crossings
 import ./geometry { Point, gap_to_line, squared_distance }
 import ./phrases { Mistake }
-import ./places { Details, Kind, Name, PlaceId }
+import ./places { Details, Kind, Name, Place, PlaceId }
 import ./search { Search }
 import ./sentences { claim_text, on_the_map, read_statement }
 import ./series { Book, BookNumber, BookSet, books_text, read_books }
@@ -33,36 +33,87 @@ pub type Mode =
 // Something on the map. A road or a river is known by its position in the county's list.
 pub type Feature = place(PlaceId) | road(Size) | river(Size)
 
-pub data App {
-  county: County,
+pub type App {
+  pub readonly county: County,
   // What the map and the list of claims show, which `refresh` keeps up to date.
-  survey: Frozen<Survey>,
+  pub survey: Frozen<Survey>,
   // A position in that list.
-  selected: Size = 0,
-  shading: Frozen<Shading>? = none,
+  pub selected: Size = 0,
+  pub shading: Frozen<Shading>? = none,
   past: List<Frozen<County>> = [],
   undone: List<Frozen<County>> = [],
   // The book whose bridges and ferries the map shows.
-  book: BookNumber = 1,
-  mode: Mode = :browsing,
-  cursor: Point = Point { x: 0, y: 0 },
-  viewport: Viewport = Viewport {},
-  form: Form? = none,
+  pub book: BookNumber = 1,
+  pub mode: Mode = :browsing,
+  pub cursor: Point = Point { x: 0, y: 0 },
+  pub viewport: Viewport = Viewport {},
+  pub form: Form? = none,
   // What the last action did, or why it was refused.
-  notice: Text = "",
+  pub notice: Text = "",
   // Set by her key, and cleared by main, which has the files.
-  wants_export: Bool = false,
+  pub wants_export: Bool = false,
   // Why the latest changes aren't on the disk yet.
-  save_error: Text? = none,
+  pub save_error: Text? = none,
+}
+  // A step of undo or redo may take back a lock, but that step doesn't also move the place.
+  claim leads_to(@past, @county) and leads_to(@undone, @county)
+  // So nothing that she does moves or removes a place that's locked at the time.
+  claim every method { stay_put(old @county.places, @county.places) }
+  // And it stays locked, unless she unlocks it or goes back or forward to when it wasn't.
+  claim every method except [toggle_lock, undo, redo, record] {
+    keeps_locked_places(old @county.places, @county.places)
+  }
+
+// Each place that's locked in `before` is on the same spot in `after`.
+spec fn stay_put(before: Map<PlaceId, Place>, after: Map<PlaceId, Place>) -> Bool {
+  every id, was in before {
+    not was.is_locked or after.get(id) is some(now) and now.at == was.at
+  }
+}
+
+spec fn is_one_step(a: County, b: County) -> Bool {
+  stay_put(a.places, b.places) and stay_put(b.places, a.places)
+}
+
+spec fn leads_to(steps: [Frozen<County>], county: County) -> Bool {
+  (every at in 1..steps.size { is_one_step(steps[at - 1], steps[at]) })
+    and (steps.size == 0 or is_one_step(steps[steps.size - 1], county))
 }
 
 pub fn App.new(take county: County) -> App { App { survey: Frozen.of(Survey(county)), county } }
 
-// Every change goes through here. It's made whole or not at all, and it can be undone.
-fn App.change<E>(edit self, make: fn(edit County) fails E) {
+// Every change but unlocking goes through here. It's made whole or not at all, and it can be
+// undone. The county's own methods respect its locks, but `make` might replace it with another.
+fn App.change(edit self, make: fn(edit County) fails Refusal) {
   var changed = copy @county
   make(edit changed)
-  if changed == @county { return }
+  if disturbed_lock(@county, changed) is some(place) { fail Refusal.locked(place.name()) }
+  if changed != @county { @record(changed) }
+}
+
+// Returns a place that a change would move, remove or unlock while it's locked. A change may not
+// move a place as it locks it either, since undoing that would move it back.
+fn disturbed_lock(before: County, after: County) -> Place? {
+  claim (result is none)
+    == (keeps_locked_places(before.places, after.places) and is_one_step(before, after))
+
+  for id, was in before.places {
+    if was.is_locked
+        and not (after.places.get(id) is some(now) and now.at == was.at and now.is_locked) {
+      return was
+    }
+  }
+
+  for id, now in after.places {
+    if now.is_locked and before.places.get(id)?.at != now.at { return now }
+  }
+
+  none
+}
+
+fn App.record(edit self, take changed: County) {
+  proved require is_one_step(@county, changed)
+  claim identical(@county, old changed)
 
   @past.push(Frozen.of(replace(edit @county, changed)))
   @undone.clear()
@@ -205,7 +256,10 @@ pub fn App.toggle_lock(edit self) {
   id = @place_here() else return @notice.add("There's no place here to lock or unlock.")
   name = copy @county.place(id).name()
   if @county.place(id).is_locked {
-    _ = @attempt("Unlocked {name}.", (edit county) => county.unlock(id))
+    var unlocked = copy @county
+    unlocked.unlock(id)
+    @record(unlocked)
+    @notice = "Unlocked {name}."
   } else {
     _ = @attempt("Locked {name}.", (edit county) => county.lock(id))
   }

@@ -32,7 +32,9 @@ pub fn App.stop_search(edit self) {
 }
 
 pub fn App.accept(edit self, proposal: County) {
-  if proposal != @county { @notice = "That's your map now. Press u to undo it." }
-  @change((edit county) => county = proposal)
+  if proposal != @county {
+    _ = @attempt("That's your map now. Press u to undo it.", (edit county) => county = proposal)
+  }
+
   @mode = :browsing
 }
