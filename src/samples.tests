@@ -1,7 +1,7 @@
 // Small counties for the other tests.
 import ./claims { Claim }
 import ./county { County, River, Road }
-import ./geometry { Point, units_per_mile }
+import ./geometry { Point, map_edge, nearest_point, units_per_mile }
 import ./places { Details, PlaceId }
 import ./relations { Bound, Direction, Distance, Measure, Relation }
 import ./routes { Atlas, Guide, Route }
@@ -76,20 +76,32 @@ pub data Sketch {
   river_bends: [(Near, Near); 2],
 }
 
-pub fn Sketch.county(self) -> County {
+// With a `spread`, everything is that many times further from the middle, as far as the map's edge.
+pub fn Sketch.county(self, spread: Int = 1) -> County {
   var county = County.new()
   _ = county.add_book(series.Book {})
-  bends = @river_bends.map(((x, y)) => Point { x, y })
-  county.add_river(River { name: "Wend", line: [miles(0, -50)] + bends + [miles(0, 50)] })
+  course: List<(Int, Int)> =
+    [(0, -200)] + @river_bends.map(((x, y)) => (Int(x), Int(y))) + [(0, 200)]
+  county.add_river(River {
+    name: "Wend",
+    line: course.map(((x, y)) => nearest_point(x * spread, y * spread)),
+  })
+
   for number, place in @places {
-    var at = Point { x: place.x, y: place.y }
-    while county.place_at(at) is not none { at.x += 1 }
+    var at = nearest_point(place.x * spread, place.y * spread)
+    step = if at.x > map_edge / 2 { -1 } else { 1 }
+    while county.place_at(at) is not none { at.x += step }
     bridge = if place.has_bridge { "1" } else { "" }
     put(edit county, "P{number}", at, bridge, if place.has_ferry { "2" } else { "" })
   }
 
   for (from, to, bend) in @roads {
-    via: List<Point> = if bend is some((x, y)) { [Point { x, y }] } else { [] }
+    via: List<Point> = if bend is some((x, y)) {
+      [nearest_point(x * spread, y * spread)]
+    } else {
+      []
+    }
+
     county.add_road(Road { from: id_of(county, "P{from}"), to: id_of(county, "P{to}"), bends: via })
   }
 
@@ -111,8 +123,8 @@ pub data SketchedClaim {
   is_direction_alone: Bool,
 }
 
-pub fn SketchedClaim.add_to(self, edit county: County) {
-  amount = @size * if @measure is :travel(_) { 3 } else { 25 }
+pub fn SketchedClaim.add_to(self, edit county: County, spread: Int = 1) {
+  amount = spread * @size * if @measure is :travel(_) { 3 } else { 25 }
   distance = Distance { bound: @bound, amount, measure: @measure }
   is_alone = @is_direction_alone and @direction is not none
   county.add_claim(Claim {

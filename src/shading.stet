@@ -5,7 +5,7 @@ import ./places { PlaceId }
 import ./trials { Fit, Trial }
 import ./viewport { Viewport }
 
-// Each spot is the middle of a square, which is where the cursor stops.
+// Each spot is where the cursor stops in a square.
 pub data Shading { viewport: Viewport, spots: List<(Point, Fit)> }
 
 // A place that has no claims could go anywhere, so nothing is shaded for it.

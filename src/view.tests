@@ -3,7 +3,7 @@ import json
 import ./checks
 import ./county { County, Road }
 import ./routes
-import ./samples { say, valley }
+import ./samples { Near, Sketch, SketchedClaim, say, valley }
 import ./series
 
 const up = "\x1b[A"
@@ -256,6 +256,96 @@ test "a place's claims hold on the shaded squares, and on no others" {
   expect shaded_count > 5
   desk.press(escape)
   expect not desk.shows("░")
+}
+
+// The style of each cell of the map, by its column and row.
+fn Desk.map_styles(edit self) -> Map<(Int, Int), Style> {
+  var styles = Map<(Int, Int), Style>()
+  for row, runs in @frame().runs()[1..1 + @app.viewport.rows] {
+    cells = runs.flat_map(run => List.filled(tui.display_width(run.text), run.style))
+    for column in 0..@app.viewport.columns {
+      styles[(column, row)] = cells.get(column) else Style {}
+    }
+  }
+
+  styles
+}
+
+// Whether the place could be put down there, with all its claims holding.
+fn fits_at(county: County, id: PlaceId, spot: Point) -> Bool {
+  var moved = copy county
+  moved.move_place(id, spot) catch _ { return false }
+  checks.findings(moved).all(finding => finding.holds or not finding.said.names(id))
+}
+
+// Goes by the cells' colors, so that it sees squares that have a road, a river or a name in them.
+// Each is known by how far it is from the cursor, and its spot is where the arrows would stop.
+fn Desk.expect_true_shading(edit self, id: PlaceId) -> Int {
+  styles = @map_styles()
+  (cursor_column, cursor_row) = styles.keys().first_where(cell => styles[cell].reverse)
+    else panic("the cursor is on the screen")
+  here = @app.viewport.square_of(@app.cursor)
+  var shaded_count = 0
+  for (column, row), style in styles {
+    (east, north) = ((column - cursor_column).floor_div(2), cursor_row - row)
+    if (east, north) == (0, 0) { continue }
+
+    spot = @app.viewport.step(@app.cursor, east, north)
+    square = @app.viewport.square_of(spot)
+    is_on_the_map = (square.east, square.north) == (here.east + east, here.north + north)
+    is_shaded = style.background is not :usual
+    expect (spot, is_shaded) == (spot, is_on_the_map and fits_at(@app.county, id, spot))
+    if is_shaded { shaded_count += 1 }
+  }
+
+  // The list speaks for the cursor's own square.
+  if @app.county.place_at(@app.cursor) is none {
+    own = @app.survey.findings.filter(finding => finding.said.names(id))
+    expect own.all(finding => finding.holds) == fits_at(@app.county, id, @app.cursor)
+  }
+
+  shaded_count
+}
+
+type Zoom = Int where 0 <= it <= 8
+
+test "every square is shaded just if the place fits there, in any county and at any zoom" (
+  sketch: Sketch,
+  claims: [SketchedClaim; 2],
+  zoom: Zoom,
+  across: Near,
+  is_wider: Bool,
+) {
+  set_time_limit(120s)
+  var county = sketch.county(1 << zoom)
+  for said in claims { said.add_to(edit county, 1 << zoom) }
+  id = county.claims[0].subject
+
+  var desk = Desk(county, (if is_wider { 62 } else { 60 }, 16))
+  desk.app.viewport.scale = 1 << zoom
+  desk.app.cursor = county.place(id).at
+  desk.press(" ")
+  expect desk.app.mode is :carrying(carried) and carried == id
+
+  // The shading has to follow the map as it scrolls and zooms.
+  arrow = if across < 0 { left } else { right }
+  for keys in ["", "{arrow.repeat(across.abs())}{up}", "+", "--"] {
+    desk.press(keys)
+    _ = desk.expect_true_shading(id)
+  }
+}
+
+test "the squares that the edge of the map cuts through are shaded too" {
+  var county = valley()
+  say(edit county, 1, "Mill is north-east of Ashby")
+  mill = samples.id_of(county, "Mill")
+
+  var desk = Desk(county)
+  desk.app.cursor = desk.position("Mill")
+  desk.press(" {"-".repeat(9)}{far_right.repeat(2)}{up.repeat(9)}{"+".repeat(each(0..9))}{left}")
+  expect desk.expect_true_shading(mill) > 20
+  desk.press(" ")
+  expect desk.shows("none broken") and desk.app.mode is :browsing
 }
 
 fn Desk.wait_for_search(edit self) {

@@ -26,10 +26,16 @@ pub fn Viewport.square_of(self, point: Point) -> Square {
 // From the middle of a square to just past its corner, in the map's units.
 pub fn Viewport.square_radius(self) -> F64 { F64(@scale) * 0.75 }
 
-// Returns the middle of the square that's this many squares from a point.
+// Where the cursor stops in a square. That's its middle, unless the map ends first.
+fn Viewport.spot_in(self, square: Square) -> Point {
+  nearest_point(square.east * @scale, square.north * @scale)
+}
+
+// Returns the spot in the square that's this many squares from a point, or else in the last one on
+// the map.
 pub fn Viewport.step(self, from: Point, east: Int, north: Int) -> Point {
   square = @square_of(from)
-  nearest_point((square.east + east) * @scale, (square.north + north) * @scale)
+  @spot_in(@square_of(@spot_in(Square { east: square.east + east, north: square.north + north })))
 }
 
 // Returns the left column and the row of a point's square.
@@ -63,14 +69,18 @@ pub fn Viewport.shows(self, point: Point) -> Bool {
   0 <= column < @columns - 1 and 0 <= row < @rows
 }
 
-// Returns the middle of each square that's both on the screen and on the map.
+// Returns the spot in each square that's on the screen, and at least partly on the map.
 pub fn Viewport.spots(self) -> List<Point> {
   middle = @square_of(@center)
   var spots = List<Point>()
   for row in 0..@rows {
     for across in 0..@columns.ceil_div(2) {
-      (east, north) = (middle.east + across - @columns / 4, middle.north + @rows / 2 - row)
-      spots.push(geometry.point_at(east * @scale, north * @scale) else continue)
+      square = Square {
+        east: middle.east + across - @columns / 4,
+        north: middle.north + @rows / 2 - row,
+      }
+
+      if @square_of(@spot_in(square)) == square { spots.push(@spot_in(square)) }
     }
   }
 
@@ -118,4 +128,11 @@ test "the whole map fits on a small screen" (points: List<Point>) {
   var viewport = Viewport { columns: 50, rows: 20 }
   viewport.show_all(points)
   expect points.all(point => viewport.shows(point))
+}
+
+test "the cursor only stops where the shading was tried" (from: Point, east: i8, north: i8) {
+  var viewport = Viewport { scale: 1 << each(0..=8), columns: 20, rows: 10 }
+  spot = viewport.step(from, east, north)
+  viewport.follow(spot)
+  expect viewport.spots().has(spot)
 }
