@@ -1,6 +1,6 @@
 import ./checks
 import ./relations { Amount, Bound, Distance, Facts, Measure }
-import ./samples { Sketch, id_of, route_in, say, valley }
+import ./samples { Sketch, SketchedClaim, id_of, route_in, say, valley }
 
 // Returns the positions of the claims that conflict, and the names of the locked places involved.
 fn conflict_in(said: [(Int, Str)], locked: [Str] = []) -> (List<Size>, List<Text>)? {
@@ -82,4 +82,68 @@ test "claims that are true of some map are never called a conflict" (
 
   expect checks.findings(county).all(finding => finding.holds)
   expect find_conflict(county) is none
+}
+
+type Spread = Int where 0 <= it <= 7
+
+// Each of these claims is at the very edge of its tolerance, where a slip in rounding would show.
+test "nor are plain amounts that only just hold, on a map of any size" (
+  sketch: Sketch,
+  spread: Spread,
+  locks: [Bool; 6],
+  is_too_long: [Bool; 6],
+) {
+  var county = sketch.county(1 << spread)
+  ids = county.places.keys()
+  for at, subject in ids {
+    if locks[at] { county.lock(subject) }
+    for other_at, other in ids[..at] {
+      facts = Facts {
+        subject: county.place(subject).at,
+        other: county.place(other).at,
+        road_yards: route_in(county, 1, subject, other)?.yards,
+      }
+
+      direction = Direction.all.first_where(way => way.holds(facts.subject, facts.other))
+      for measure in [Measure.straight, :road, :travel(:coach)] {
+        reading = measure.reading(facts.yards(measure) else continue, county.speeds)
+        said = if is_too_long[at] == is_too_long[other_at] {
+          4 * reading / 3
+        } else {
+          (4 * reading).ceil_div(5)
+        }
+
+        distance = Distance { amount: Amount.of(said) else continue, measure }
+        county.add_claim(Claim {
+          book: 1,
+          chapter: :prologue,
+          subject,
+          relation: Relation { direction, distance },
+          other,
+        })
+      }
+    }
+  }
+
+  expect checks.findings(county).all(finding => finding.holds)
+  expect find_conflict(county) is none
+}
+
+test "the chapters and the locks that are named conflict without the rest" (
+  sketch: Sketch,
+  claims: [SketchedClaim; 6],
+  locks: [Bool; 6],
+) {
+  var county = sketch.county()
+  for said in claims { said.add_to(edit county) }
+  for at, id in county.places.keys() {
+    if locks[at] { county.lock(id) }
+  }
+
+  conflict = find_conflict(county) else return
+  var alone = sketch.county()
+  for index in conflict.claims { alone.add_claim(county.claims[index]) }
+  for id in conflict.locked { alone.lock(id) }
+  expect find_conflict(alone) is not none
+  expect not checks.findings(alone).all(finding => finding.holds)
 }

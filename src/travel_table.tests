@@ -54,3 +54,46 @@ test "a time from the table holds as a claim, to the minute" (sketch: Sketch) {
     expect checks.findings(county).map(finding => finding.holds) == expected
   }
 }
+
+// The columns that have a figure, and how a claim words each.
+const wordings: [(Size, Str)] = [
+  (2, "as the crow flies"),
+  (3, "by road"),
+  (4, "on foot"),
+  (5, "by cart"),
+  (6, "by carriage"),
+  (7, "on horseback"),
+  (8, "by mail coach"),
+  (9, "at a gallop"),
+]
+
+type Slow = Int where 5 <= it <= 150
+
+test "so does every other figure in it, at any speeds" (sketch: Sketch, speeds: [Slow; 6]) {
+  set_time_limit(120s)
+  var original = sketch.county(4)
+  [foot, cart, carriage, horseback, coach, gallop] = speeds
+  original.set_speeds(travel.Speeds { foot, cart, carriage, horseback, coach, gallop })
+  for book in 1..=2 {
+    var county = copy original
+    lines = rows(county, book)
+    expect lines.size == 1 + 15
+      and wordings.all(((column, wording)) => lines[0][column].contains(wording))
+    for cells in lines[1..] {
+      for (column, wording) in wordings {
+        if cells[3] == "no road" and column >= 3 { continue }
+        amount = if column <= 3 {
+          "{cells[column]} miles"
+        } else {
+          cells[column].replace("h", " hours").replace("m", " minutes")
+        }
+
+        for bound in ["within", "at least"] {
+          say(edit county, book, "{cells[0]} is {bound} {amount} from {cells[1]} {wording}")
+        }
+      }
+    }
+
+    expect checks.findings(county).all(finding => finding.holds)
+  }
+}
