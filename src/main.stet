@@ -27,6 +27,10 @@ const save_retry_interval = 1s
 // text.
 const screen_options = ui.Options { uses_alt: false, uses_mouse: false }
 
+// The county is only saved once its file has been read, or found to be missing.
+claim before storage.save(_, _) { storage.load returned _ }
+claim never uses files except [files.read, lock_folder, storage.save, storage.export]
+
 type Failure { message: LogLine }
 
 // `saved` is the county that the folder holds.

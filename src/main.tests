@@ -80,6 +80,19 @@ test "a damaged file is left alone" with scenarios {
   })
 }
 
+test "whatever fails as it starts, the county that was there survives" with scenarios {
+  scenarios.run(main, autostart: false, () => {
+    write_file(file, `{"places": [[1, {"details": {"name": "Ashby"}, "at": {"x": 0, "y": 0}}]]}`)
+    simulate(() => {
+      program = start_command("shire", has_terminal: true)
+      program.type_text("\x1b[ApBray\rq")
+      wait(2s)
+    })
+
+    expect saved_names() == ["Ashby"] or saved_names() == ["Ashby", "Bray"]
+  })
+}
+
 test "a save that fails is shown, and tried again" with scenarios {
   scenarios.run(main, autostart: false, () => {
     program = open_county()

@@ -9,6 +9,11 @@ import ./travel_table
 // A folder that has no county yet gives an empty one. Any other trouble is a failure, since saving
 // an empty county would erase hers.
 pub fn load(folder: Path) -> County {
+  claim if succeeds { json.decode_saved never failed }
+  claim if succeeds {
+    json.decode_saved returned _ or io.read failed io.Error { reason: :missing, .. }
+  }
+
   saved = io.read("{folder}/county.json") catch io.Error { reason: :missing, .. } {
     return County.new()
   }
