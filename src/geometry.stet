@@ -107,6 +107,7 @@ pub fn crosses(road: Leg, river: Leg) -> Bool {
   claim result == any meeting: Meeting { meets(road, river, meeting, 1) }
   claim result == straddle(road, river)
 
+  // Each of the four tests says just which side of a shifted line an end is on.
   proof side_is_exact(river, road.from, 1)
   proof side_is_exact(river, road.to, 1)
   proof side_is_exact(road, river.from, -1)

@@ -240,7 +240,6 @@ fn Atlas.route_along(self, paths: graph.ShortestPaths, from: PlaceId, to: PlaceI
   yards = Size(try paths.cost(node))
   var roads = List<Size>(), stops: List<PlaceId> = [from]
   while @stops[node] != to {
-    invariant node < @stops.size and paths.has_path(node)
     invariant stops.size == roads.size + 1
       and stops[0] == from
       and stops[roads.size] == @stops[node]
@@ -266,8 +265,6 @@ pub fn Guide.new(take atlas: Atlas, goals: [PlaceId]) -> Guide {
 
   var paths = Map<PlaceId, graph.ShortestPaths>()
   for to in goals {
-    invariant every goal, found in paths { lead_to(atlas, found, goal) }
-
     if not paths.has(to) { paths[to] = atlas.paths_to(to) }
   }
 

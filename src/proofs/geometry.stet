@@ -51,6 +51,8 @@ proof fn meeting_is_found(road: Leg, river: Leg, meeting: Meeting) {
     meeting.on_road,
     meeting.whole,
   )
+
+  // And the same for the river's ends.
   opposite_sides(
     leftness(road, river.from, -1),
     leftness(road, river.to, -1),
@@ -87,16 +89,10 @@ proof fn lines_meet(road: Leg, river: Leg, shift: Int) {
   spec whole = a - leftness(river, road.to, shift)
   prove whole == leftness(road, river.to, -shift) - c
   prove fineness * between(road.from.x, road.to.x, a, whole)
-      == fineness * between(river.from.x, river.to.x, -c, whole) + shift * hair * whole by {
-    cases shift == 0
-  }
+    == fineness * between(river.from.x, river.to.x, -c, whole) + shift * hair * whole
 
   prove fineness * between(road.from.y, road.to.y, a, whole)
-      == fineness * between(river.from.y, river.to.y, -c, whole) + shift * whole by {
-    cases shift == 0
-  }
-
-  prove meets(road, river, meeting_of(road, river, shift), shift) by { cases whole > 0 }
+    == fineness * between(river.from.y, river.to.y, -c, whole) + shift * whole
 }
 
 proof fn sides_decide(road: Leg, river: Leg) {

@@ -83,19 +83,6 @@ proof fn road_is_no_shortcut(
   require lead_to(atlas, paths, to), joins(atlas.links, road, far, near)
   require costs_at_most(atlas, paths, near, yards), yards <= 1 << 56
   claim costs_at_most(atlas, paths, far, yards + length_of(atlas.links, road))
-
-  prove atlas.roads.has(road)
-
-  if atlas.roads.find(road) is some(edge)
-      and atlas.nodes.get(near) is some(a)
-      and atlas.nodes.get(far) is some(b) {
-    prove atlas.edges[edge].0 == a and atlas.edges[edge].1 == b
-      or atlas.edges[edge].0 == b and atlas.edges[edge].1 == a
-    prove atlas.network.has_numbered_edge(a, b, edge)
-    prove paths.has_path(a)
-    prove atlas.network.out_edges_are_relaxed(paths, a, atlas.yards)
-    prove paths.cost_spec(b) <= paths.cost_spec(a) + atlas.yards[edge]
-  }
 }
 
 // So neither is the rest of a journey, from any of its stops.
@@ -120,8 +107,6 @@ proof fn rest_is_no_shortcut(
   if at < route.roads.size {
     spec rest = route.roads[at + 1..].sum(road => length_of(atlas.links, road))
     rest_is_no_shortcut(atlas, paths, route, from, to, at + 1)
-    prove route.roads[..at + 1].sum(road => length_of(atlas.links, road)) >= 0
-    prove rest <= route.yards
     road_is_no_shortcut(
       atlas,
       paths,
