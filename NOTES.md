@@ -16,7 +16,7 @@
 7. I never lose my work, and a file that can't be read is never overwritten.
 
 ## Other rules
-- Places stand on a grid of quarter miles, up to 500 miles each way from the middle. No two share a spot or a name. Names are compared without case, full stops or a leading "the".
+- Places stand on a grid of quarter miles, up to 500 miles each way from the middle. No two share a spot or a name, and a file in which they do is refused as damaged. Names are compared without case, full stops or a leading "the".
 - A direction holds within 45 degrees to either side, so due north isn't north-east, and exactly north-east isn't north.
 - Claims are judged by the figure that's shown, to the nearest minute or hundredth of a mile. A claim can give up to 10,000 miles or a million minutes.
 - A range, such as "10-5 miles" or "1 hour-90 minutes", is refused. A time is kept to the nearest minute.
@@ -24,7 +24,7 @@
 - Roads, rivers and places are the same in every book. Only bridges and ferries come and go. A road has at most 1,000 bends.
 - A bridge or a ferry carries only the roads that end at its place, over any river within half a mile. Adding one leads in the roads that meet the river there, with a bend or two if they need it, which add less than a mile at each end. It never closes a road in another book. If a road there is still cut, as when it runs between waters too close to steer in, she's told.
 - A place that stands right on a river is on its west bank, or its south bank if the river runs due east.
-- A claim that's entered for a book that's already published locks its places, unless a published book named them before. Unticking "Published" unlocks nothing, but undo takes back a lock as it does any change.
+- A claim that's entered for a book that's already published locks its places, unless a published book named them before. Unticking "Published" unlocks nothing, but undo takes back a lock as it does any change, and never moves the place in the same step.
 - A locked place can be renamed, but not removed. Nor can a place that a claim names. Removing a place removes its roads. A book can only be removed by undo, which lasts until she quits.
 - The shading is for the place's own claims, where the cursor stops in each square. That's its middle, unless the map ends first. The cursor's own square isn't shaded, and the list of claims speaks for it. A place that has no claims gets none. Journeys that only pass through it show in the count of broken claims.
 - The search moves only unlocked places that have no bridge or ferry, and adds only straight roads. It gives the same answer each time.

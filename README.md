@@ -40,15 +40,20 @@ A plain amount may be off by a quarter either way, while "within" and "at least"
 `f` has three answers. "This map fits" shows one, which you can take or leave. "No map can fit" names the chapters that contradict each other, and any locked places that are to blame. "No fit was found" settles nothing: it shows the closest map, and a better one may exist.
 
 ## What's proved
-- A road is open in a book just when each point where it was found to meet a river has one of that book's bridges or ferries, and a claim's route takes only roads that are open in its own book. Finding where roads meet rivers, and that a route is unbroken and the shortest, is only tested.
-- The list has every claim once, with its book and chapter, and the broken ones come first. Each is judged by where its places are and by its route's length. A direction means what NOTES.md says, no journey holds without a road, and one that's "within" a time holds if its route can be done in that time, and is broken if it takes half a minute more. The other limits on distances, and drawing the list, are only tested.
-- Publishing a book locks every place that its claims name. No edit moves, removes or unlocks a locked place, apart from unlocking it, and no map that `f` proposes does so or changes a claim. Locking the places of a claim that's entered after publication is only tested, as is undo.
-- No road or claim refers to a place that isn't there. A file is checked for that as it's read.
+Each proof is about calls that return, so none rules out a panic.
+- **Rivers.** A road is found to meet a river just when the two have a point in common, with the river taken to lie a hair east and north of where it's drawn. The meeting is put at the nearest quarter mile. A road is open in a book just when each meeting is within half a mile of one of the road's ends that has a bridge or a ferry in that book.
+- **Journeys.** A claim's route is unbroken from one place to the other, takes only roads that are open in its own book, and is as long as those roads are. No other such route is shorter, and a claim has no route only if there is none. This rests on the graph library's own proof of its search.
+- **Verdicts.** The list has every claim once, with its book and chapter, and the broken ones come first. A claim holds just when its direction and its distance do, by where its places are and by its route. A direction means what NOTES.md says. A distance is judged to the nearest minute or hundredth of a mile: a plain amount holds just when that figure is within a quarter of it, and "within" and "at least" are exact. No journey holds without a road. Reading the sentence, and drawing the list, are only tested.
+- **Locks.** Publishing a book locks every place that its claims name, and a later claim from that book locks those that no published book named before. No step moves or removes a place that's locked at the time, even undo, redo or taking a proposed map, and only unlocking, undo and redo take a lock away. The county's own edits and the maps that `f` proposes are proved to respect locks, and each change is also checked as it's made, and refused if it doesn't. No proposed map changes a claim. Which key does what is only tested.
+- **The saved county.** No road or claim refers to a place that isn't there, and no two places share a spot or a name. A file is checked for all that as it's read. Nothing is saved until the file has been read or found to be missing. What counts as the same name, and that each change does get saved, are only tested.
 
 ## What's only tested
-- The shading agrees with the checks, on generated counties, and so does the travel table.
-- "No map can fit" is never said of claims that are true of some map. "This map fits" comes from running the ordinary checks on the proposed map.
-- Reading claims, the keys, the picture and saving, which is tried with simulated crashes and disk failures.
+- The shading agrees with the checks, in every square on the screen, on generated counties at every zoom.
+- The travel table's routes are proved to be the shortest. That its figures agree with the checks is tested, for every column, on generated counties.
+- "No map can fit" is never said of claims that are true of some map, and the chapters that it names conflict by themselves. "This map fits" comes from running the ordinary checks on the proposed map.
+- A bridge added at a ✕ opens that road, and closes no journey, on generated maps. It can fail if the road runs between waters that are too close to steer in, or relies on crossings at both its ends at once. The program then says that the road is still cut.
+- Amounts are read as they're written: every number below a thousand in words and figures, and every short run of digits and punctuation. Ranges are refused.
+- The keys, the picture, and opening and saving, which are tried with simulated crashes and disk failures.
 - test/large.py runs the built program on 225 places and 900 claims.
 
 ## The code
@@ -60,4 +65,5 @@ A plain amount may be off by a quarter either way, while "within" and "at least"
 | trials, shading, conflicts, search | Where a place could go, and whether any map fits |
 | app and its parts, viewport | The state of the interface |
 | view, map_view, claims_view, forms, help | The screen and the keys |
+| proofs/ | The lemmas for geometry and routes |
 | main, storage, picture, travel_table | Starting, saving and exporting |

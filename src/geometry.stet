@@ -62,7 +62,11 @@ pub fn legs(line: [Point]) -> List<Leg> {
   List.filled_by(max(line.size - 1, 0), i => Leg { from: line[i], to: line[i + 1] })
 }
 
-pub fn yards_along(line: [Point]) -> Size { legs(line).sum(leg => yards_between(leg.from, leg.to)) }
+pub fn yards_along(line: [Point]) -> Size {
+  claim result == legs(line).sum(leg => yards_between(leg.from, leg.to))
+
+  legs(line).sum(leg => yards_between(leg.from, leg.to))
+}
 
 // Positive if the point is to the left of the leg, negative if it's to the right.
 fn Leg.turn(self, point: Point) -> Int {

@@ -89,6 +89,9 @@ pub fn Way.is_open(self, water: [Leg], book: BookNumber) -> Bool {
 }
 
 pub fn is_open(county: County, road: Road, water: [Leg], book: BookNumber) -> Bool {
+  // That's this road, between its own two places, in this book.
+  claim result == way_of(county, road).is_open(water, book)
+
   way_of(county, road).is_open(water, book)
 }
 
