@@ -63,7 +63,8 @@ pub fn legs(line: [Point]) -> List<Leg> {
 }
 
 pub fn yards_along(line: [Point]) -> Size {
-  claim result == legs(line).sum(leg => yards_between(leg.from, leg.to))
+  claim result
+    == range_list(0, max(line.size - 1, 0)).sum(at => yards_between(line[at], line[at + 1]))
 
   legs(line).sum(leg => yards_between(leg.from, leg.to))
 }

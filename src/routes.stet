@@ -89,8 +89,15 @@ pub fn Way.is_open(self, water: [Leg], book: BookNumber) -> Bool {
 }
 
 pub fn is_open(county: County, road: Road, water: [Leg], book: BookNumber) -> Bool {
-  // That's this road, between its own two places, in this book.
-  claim result == way_of(county, road).is_open(water, book)
+  // The bridge or the ferry is at one of this road's own two places.
+  claim result == every leg in legs(county.line_of(road)) {
+    every river in water {
+      if meeting_point(leg, river) is some(at) {
+        has_crossing_for(county.place(road.from), at, book)
+          or has_crossing_for(county.place(road.to), at, book)
+      }
+    }
+  }
 
   way_of(county, road).is_open(water, book)
 }
