@@ -79,6 +79,8 @@ test "two amounts aren't added up" {
     "1 hour-90 minutes' ride",
     "30 minutes-1 hour's ride",
     "2 hours-half an hour's ride",
+    "half an hour-45 minutes' ride",
+    "half a day-6 hours' ride",
   )
   expect amount_in(valley(), typed) is none
 }
