@@ -168,3 +168,41 @@ test "no range is read as one amount" {
     }
   }
 }
+
+// Ways to write a time, and the minutes in each.
+fn written_times() -> List<(Text, Int)> {
+  var times = List<(Text, Int)>()
+  for (unit, size) in [("minute", 1), ("hour", 60), ("day", 480)] {
+    for count in [1, 2, 6, 20, 45, 90] {
+      times.push(("{count} {unit}s", count * size))
+      times.push(("{spelled(count, "-", "")} and a half {unit}s", count * size + size / 2))
+    }
+
+    times.push(("a quarter of a {unit}", size / 4))
+    times.push(("half a {unit}", size / 2))
+    times.push(("0.75 {unit}s", 3 * size / 4))
+    times.push(("a {unit} and a half", size + size / 2))
+  }
+
+  times
+}
+
+test "a time and then a longer one is a range, whatever their units" {
+  county = valley()
+  times = written_times()
+  for (shorter, least) in times {
+    for (longer, most) in times {
+      if most < least { continue }
+      typed = "{shorter}-{longer} on foot"
+      expect (typed, amount_in(county, typed)) == (typed, none)
+    }
+  }
+}
+
+test "whole days and hours can have a remainder" {
+  county = valley()
+  for minutes in 1..1000 {
+    typed = "{minutes / 480} days, {minutes % 480 / 60} hours and {minutes % 60} minutes' walk"
+    expect amount_in(county, typed) == minutes
+  }
+}
