@@ -19,7 +19,7 @@
 - Places stand on a grid of quarter miles, up to 500 miles each way from the middle. No two share a spot or a name, and a file in which they do is refused as damaged. Names are compared without case, full stops or a leading "the".
 - A direction holds within 45 degrees to either side, so due north isn't north-east, and exactly north-east isn't north.
 - Claims are judged by the figure that's shown, to the nearest minute or hundredth of a mile. A claim can give up to 10,000 miles or a million minutes.
-- A range, such as "10-5 miles" or "1 hour-90 minutes", is refused. A time is kept to the nearest minute.
+- A range, such as "10-5 miles" or "half an hour-45 minutes", is refused. Only whole days or hours can have a remainder, so "1 hour-45 minutes" is one time. A time is kept to the nearest minute.
 - A journey that has no open road is broken, even if it says "at least".
 - Roads, rivers and places are the same in every book. Only bridges and ferries come and go. A road has at most 1,000 bends.
 - A bridge or a ferry carries only the roads that end at its place, over any river within half a mile. Adding one leads in the roads that meet the river there, with a bend or two if they need it, which add less than a mile at each end. It never closes a road in another book. If a road there is still cut, as when it runs between waters too close to steer in, she's told.

@@ -150,7 +150,7 @@ fn Reading.add(edit self, term: Term) {
     }
     :unit(unit) => {
       part = (@number.take() else fail unclear_amount()) * unit.size
-      if @unit is some(earlier) and not is_remainder(part, unit, earlier) { fail unclear_amount() }
+      if @unit is some(earlier) and not @is_remainder(part, unit, earlier) { fail unclear_amount() }
       @total += part
       @unit = unit
     }
@@ -175,11 +175,13 @@ fn Reading.is_continued_by(self, term: Term) -> Bool {
   }
 }
 
-// One time may follow another only as in "1 hour 30 minutes". "1 hour-90 minutes" is a range.
-fn is_remainder(part: Int, unit: Unit, earlier: Unit) -> Bool {
+// One time may follow another only as in "1 hour 30 minutes". "1 hour-90 minutes" is a range, and
+// so is "half an hour-45 minutes".
+fn Reading.is_remainder(self, part: Int, unit: Unit, earlier: Unit) -> Bool {
   unit is not :mile
     and earlier is not :mile
     and unit.size < earlier.size
+    and @total % (100 * earlier.size) == 0
     and part < 100 * earlier.size
 }
 
