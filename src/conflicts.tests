@@ -43,6 +43,15 @@ test "a conflict that unlocking would mend names the locked places" {
   expect conflict_in([(1, "Ashby is east of Hall")], ["Ashby", "Hall"]) == ([0], ["Ashby", "Hall"])
 }
 
+test "places may be closer than the grid's quarter mile without contradicting each other" {
+  expect conflict_in([(1, "Mill is 2 minutes' walk north of Hall")]) is none
+  expect conflict_in([
+    (1, "Mill is north of Hall"),
+    (1, "Ashby is north of Mill"),
+    (1, "Ashby is 5 minutes' walk from Hall"),
+  ]) is none
+}
+
 // Returns the tightest claims that are true of these facts.
 fn true_relations(facts: Facts, county: County) -> List<Relation> {
   var distances: List<Distance?> = [none]
