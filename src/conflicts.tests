@@ -1,6 +1,7 @@
 import ./checks
+import ./geometry { Point, squared_distance }
 import ./relations { Amount, Bound, Distance, Facts, Measure }
-import ./samples { Sketch, SketchedClaim, id_of, route_in, say, valley }
+import ./samples { Near, Sketch, SketchedClaim, id_of, route_in, say, valley }
 
 // Returns the positions of the claims that conflict, and the names of the locked places involved.
 fn conflict_in(said: [(Int, Str)], locked: [Str] = []) -> (List<Size>, List<Text>)? {
@@ -135,6 +136,36 @@ test "nor are plain amounts that only just hold, on a map of any size" (
   }
 
   expect checks.findings(county).all(finding => finding.holds)
+  expect find_conflict(county) is none
+}
+
+// Here a point's coordinates are yards, and straight roads join all the places.
+test "nor are claims that are true of a map drawn to the yard" (
+  spots: [(Near, Near); 5],
+  spread: Spread,
+) {
+  var county = valley()
+  ids = county.places.keys()
+  points = spots.map(((x, y)) => Point { x: x * (1 << spread), y: y * (1 << spread) })
+  for at, subject in points {
+    for other_at, other in points[..at] {
+      yards = F64(squared_distance(subject, other)).sqrt().ceil().to_int() else panic("it's small")
+      direction = Direction.all.first_where(way => way.holds(subject, other))
+      for measure in [Measure.straight, :travel(:foot)] {
+        amount = Amount.of(measure.reading(yards, county.speeds)) else continue
+        for bound in Bound.all {
+          county.add_claim(Claim {
+            book: 1,
+            chapter: :prologue,
+            subject: ids[at],
+            relation: Relation { direction, distance: Distance { bound, amount, measure } },
+            other: ids[other_at],
+          })
+        }
+      }
+    }
+  }
+
   expect find_conflict(county) is none
 }
 
