@@ -1,6 +1,7 @@
 // Looks for claims that can't all be true on any map, however its places and roads are laid out.
 //
-// Whatever it finds is certain. It doesn't find every such case.
+// Whatever it finds is certain, even of a map that's drawn to the yard, so the grid is never to
+// blame. It doesn't find every such case.
 import graph
 import ./claims { Claim }
 import ./county { County }
@@ -14,7 +15,7 @@ pub data Conflict { claims: List<Size>, locked: List<PlaceId> }
 
 type Reason = claim(Size) | lock(PlaceId)
 
-// Something that's known about two places, which are given by their nodes.
+// Something that's known about two places, which are given by their nodes. `amount` is in yards.
 data Limit { from: Size, to: Size, amount: Int, reasons: List<Reason> }
 
 // The node of each place that some claim names.
@@ -153,7 +154,7 @@ fn axis_limits(county: County, nodes: Nodes, locked: [PlaceId], axis: Direction)
 
   for id in locked {
     at = county.place(id).at
-    position = at.x * axis.x + at.y * axis.y
+    position = (at.x * axis.x + at.y * axis.y) * yards_per_unit
     limits.push(Limit { from: nodes.size, to: nodes[id], amount: position, reasons: [:lock(id)] })
     limits.push(Limit { from: nodes[id], to: nodes.size, amount: -position, reasons: [:lock(id)] })
   }
@@ -168,12 +169,12 @@ fn least_lead(relation: Relation, county: County, axis: Direction) -> Int {
 
   // The true distance may be up to a yard less than the rounded one.
   yards = max(distance.yard_range(county.speeds).0 - 1, 0)
-  max((yards * yards * squared_length(axis) / 2).isqrt() / yards_per_unit, 1)
+  max((yards * yards * squared_length(axis) / 2).isqrt(), 1)
 }
 
 // Two places that are close are close along any axis.
 fn along_axis(most: Limit, axis: Direction) -> List<Limit> {
-  amount = (most.amount * most.amount * squared_length(axis)).isqrt() / yards_per_unit
+  amount = (most.amount * most.amount * squared_length(axis)).isqrt()
   [Limit { ..most, amount }, Limit { ..most, from: most.to, to: most.from, amount }]
 }
 
