@@ -181,6 +181,19 @@ test "a claim is checked as it's entered, and again as its place is carried" {
   expect desk.shows("none broken") and desk.shows("Some claims are about Bray.")
 }
 
+test "a no-break space between two words doesn't stop a claim" {
+  var desk = two_villages()
+  desk.press("c\u{a0} west of Bray\t1\r")
+  expect desk.shows("That holds.")
+}
+
+test "a name that was pasted from the manuscript can be typed in a claim" {
+  var desk = two_villages()
+  pasted = each("St.\u{a0}Margaret", "St. Mar\u{ad}garet", "St.\tMargaret")
+  desk.press("{up}p\x1b[200~{pasted}\x1b[201~\rc\x15Bray is east of St. Margaret\t1\r")
+  expect desk.shows("That holds.")
+}
+
 test "every broken claim can be reached in the list, with its chapter" {
   var county = valley()
   for _ in 0..40 { say(edit county, 2, "Hall is an hour's ride from Ashby") }
