@@ -43,3 +43,48 @@ test "undo takes back a publication before it takes back an earlier move" {
   app.undo()
   expect app.county == county
 }
+
+// What may stand between two words and look like a space, or inside one and not be seen.
+const gaps: [Str] = [
+  " ",
+  "\u{a0}",
+  "\t",
+  " \u{a0} ",
+  "\u{202f}",
+  "\u{3000} ",
+  " \u{200b}",
+  "\u{2028}",
+]
+
+const hidden: [Str] = ["", "\u{ad}", "\u{200b}", "\u{2060}", "\u{feff}"]
+
+// Returns text that looks the same.
+fn disguised(text: Str, picks: [u8; 8]) -> Text {
+  var pasted = ""
+  for at, char in text.char_list() {
+    pick = picks[at % picks.size]
+    pasted.add(
+      if char == ' ' { gaps[pick % gaps.size] } else { "{char}{hidden[pick % hidden.size]}" }
+    )
+  }
+
+  pasted
+}
+
+fn App.enter_place(edit self, name: Str) {
+  @cursor = miles(9, @county.places.size)
+  @submit_place(PlaceForm { subject: :added_at(@cursor), name })
+}
+
+test "names and claims are read by how they look" (in_name: [u8; 8], in_claim: [u8; 8]) {
+  name = each("St. Mary at the Mill", "The Isle of Dogs", "The")
+  var app = App.new(valley())
+  app.enter_place(disguised(name, in_name))
+  expect app.enter_place(name) fails :name_taken(_)
+
+  for typed in ["{name} is 2.5 miles north of Hall", "Hall is a day from {name} on foot"] {
+    read = read_statement(app.county, disguised(typed, in_claim))
+    expect read == read_statement(app.county, typed)
+    expect [read.subject, read.other].has(app.place_here() else panic("it was added"))
+  }
+}

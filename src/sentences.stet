@@ -1,4 +1,6 @@
 // Claims as sentences, such as "The Hall is an hour's ride from Ashby", both read and written.
+must only panic explicitly
+
 import ./checks { Finding }
 import ./claims { Claim }
 import ./county { County }
