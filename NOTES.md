@@ -17,7 +17,8 @@
 7. I never lose my work, and a file that can't be read is never overwritten.
 
 ## Other rules
-- Places stand on a grid of quarter miles, up to 500 miles each way from the middle. No two share a spot or a name, and a file in which they do is refused as damaged. Names are compared without case, full stops or a leading "the".
+- Places stand on a grid of quarter miles, up to 500 miles each way from the middle. No two share a spot or a name, and a file in which they do is refused as damaged. Names are compared without case, a leading "the", or the full stops and commas around their words.
+- Names and claims are read as they look: a tab or a no-break space is a space, and a soft hyphen or a zero-width space is dropped. If two saved names look alike, a claim that names either is refused until she renames one.
 - A direction holds within 45 degrees to either side, so due north isn't north-east, and exactly north-east isn't north.
 - Claims are judged by the figure that's shown, to the nearest minute or hundredth of a mile. A claim can give up to 10,000 miles or a million minutes.
 - A range, such as "10-5 miles" or "half an hour-45 minutes", is refused. Only whole days or hours can have a remainder, so "1 hour-45 minutes" is one time. A time is kept to the nearest minute.

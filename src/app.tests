@@ -72,8 +72,7 @@ fn disguised(text: Str, picks: [u8; 8]) -> Text {
 }
 
 fn App.enter_place(edit self, name: Str) {
-  @cursor = miles(9, @county.places.size)
-  @submit_place(PlaceForm { subject: :added_at(@cursor), name })
+  @submit_place(PlaceForm { subject: :added_at(miles(9, @county.places.size)), name })
 }
 
 test "names and claims are read by how they look" (in_name: [u8; 8], in_claim: [u8; 8]) {
@@ -85,6 +84,6 @@ test "names and claims are read by how they look" (in_name: [u8; 8], in_claim: [
   for typed in ["{name} is 2.5 miles north of Hall", "Hall is a day from {name} on foot"] {
     read = read_statement(app.county, disguised(typed, in_claim))
     expect read == read_statement(app.county, typed)
-    expect [read.subject, read.other].has(app.place_here() else panic("it was added"))
+    expect [read.subject, read.other].has(id_of(app.county, name))
   }
 }

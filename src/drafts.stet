@@ -157,7 +157,7 @@ fn App.submit_speeds(edit self, fields: SpeedsForm) {
 }
 
 fn read_name(typed: Str) -> Name {
-  Name.of(unicode.trim(typed)) else fail Mistake { message: "Type a name." }
+  Name.of(places.as_typed(typed)) else fail Mistake { message: "Type a name." }
 }
 
 fn read_book_set(typed: Str) -> BookSet {

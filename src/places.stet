@@ -38,6 +38,17 @@ pub fn Place.crossing_in(self, book: BookNumber) -> Crossing? {
   if includes(@details.ferry, book) { :ferry } else { none }
 }
 
+// Returns text as she'd type it. What's pasted from a manuscript may have tabs, no-break spaces,
+// and marks that only say where a line can break.
+pub fn as_typed(pasted: Str) -> Text {
+  var seen = ""
+  for char in pasted.chars {
+    if char is not '\u{ad}' | '\u{200b}' | '\u{2060}' | '\u{feff}' { seen.push_char(char) }
+  }
+
+  unicode.words(seen).join(" ")
+}
+
 // Splits text into words, leaving out capitals and the commas and full stops around them.
 pub fn plain_words(text: Str) -> List<Text> {
   words = unicode.name_key(text).replace("’", "'").words().map(word => "{word.trim_chars(stops)}")
@@ -53,6 +64,9 @@ pub fn exact_words(text: Str) -> List<Text> {
     if plain[0].is_digit() { word[..word.skip(0, stops)] + plain } else { plain }
   })
 }
+
+// Takes those stops off again.
+pub fn plain_word(exact: Str) -> Text { exact.trim_chars(stops) }
 
 // Two names are the same if they have the same key, so "The Old  Mill" is "old mill".
 pub fn key_words(name: Str) -> List<Text> {

@@ -6,7 +6,7 @@ import ./claims { Claim }
 import ./county { County }
 import ./geometry { Point, yards_between }
 import ./phrases { Mistake, read_relation }
-import ./places { PlaceId, exact_words, key_words, plain_words }
+import ./places { PlaceId, as_typed, exact_words, key_words, plain_word }
 import ./relations { Direction, Distance, Measure, Relation }
 import ./travel { Speeds }
 
@@ -16,17 +16,22 @@ pub data Statement { subject: PlaceId, relation: Relation, other: PlaceId }
 data Mention { id: PlaceId, end: Size }
 
 pub fn read_statement(county: County, typed: Str) -> Statement {
-  words = plain_words(typed)
+  exact = exact_words(as_typed(typed))
+  words = exact.map(word => plain_word(word))
   subjects = mentions(county, words, 0).filter(mention => words.get(mention.end) == "is")
   subject = subjects.max_by(mention => mention.end) else fail Mistake {
     message: "Begin with a place on the map, as in: Ashby is north of the Mill.",
   }
 
-  rest = words[subject.end + 1..]
+  start = subject.end + 1
   var others = List<(Size, Mention)>()
-  for at, word in rest {
-    if word is "of" | "from" {
-      others.extend(mentions(county, rest, at + 1).map(mention => (at, mention)))
+  for at in start..words.size {
+    invariant every (link, mention) in others {
+      start <= link < words.size and mention.end <= words.size
+    }
+
+    if words[at] is "of" | "from" {
+      others.extend(mentions(county, words, at + 1).map(mention => (at, mention)))
     }
   }
 
@@ -37,25 +42,35 @@ pub fn read_statement(county: County, typed: Str) -> Statement {
     fail Mistake { message: "A claim needs two different places." }
   }
 
-  exact = copy exact_words(typed)[subject.end + 1..]
   Statement {
     subject: subject.id,
-    relation: read_relation(exact[..link] + exact[other.end..]),
+    relation: read_relation(exact[start..link] + exact[other.end..]),
     other: other.id,
   }
 }
 
 // Returns each place whose name begins at this word, with or without "the".
 fn mentions(county: County, words: [Text], at: Size) -> List<Mention> {
-  start = if words.get(at) == "the" and at + 1 < words.size { at + 1 } else { at }
-  county.places.filter_map((id, place) => {
-    name = key_words(place.name())
-    if words[start..].first_items(name.size) == name {
-      Mention { id, end: start + name.size }
-    } else {
-      none
-    }
+  proved require at <= words.size
+  claim if succeeds {
+    every mention in result { mention.end <= words.size }
+  }
+
+  found = county.places.filter_map((id, place) => {
+    name = key_words(as_typed(place.name()))
+    end = try [at + name.size + 1, at + name.size].first_where(end => {
+      end <= words.size and key_words(words[at..end].join(" ")) == name
+    })
+
+    Mention { id, end }
   })
+
+  // A file may have names that differ only in what can't be seen.
+  if Set.of(found.map(mention => mention.end)).size < found.size {
+    fail Mistake { message: "Two places have that name. Rename one of them." }
+  }
+
+  found
 }
 
 // Spells out all that the claim was taken to mean.

@@ -34,9 +34,36 @@ test "a claim needs two places that are on the map" {
   expect understood(typed) fails Mistake { .. }
 }
 
+test "a saved name that has a no-break space is found, unless another looks just like it" {
+  var county = valley()
+  put(edit county, "Old\u{a0}Mill", miles(9, 9))
+  expect read_statement(county, "Old Mill is north of Hall").subject
+    == id_of(county, "Old\u{a0}Mill")
+
+  put(edit county, "Old Mill", miles(8, 8))
+  typed = each("Old Mill is north of Hall", "Hall is north of Old\u{a0}Mill")
+  expect read_statement(county, typed) fails Mistake {
+    message: "Two places have that name. Rename one of them.",
+  }
+}
+
 test "a claim reads back as it's shown, so editing one doesn't change it" (relation: Relation) {
   county = valley()
   statement = Statement { subject: id_of(county, "Hall"), relation, other: id_of(county, "Mill") }
+  expect read_statement(county, sentence(county, statement)) == statement
+}
+
+test "and so does one about a place of any name" (name: places.Name) {
+  var county = County.new()
+  put(edit county, "Larkrise", miles(0, 0))
+  put(edit county, name, miles(1, 0)) catch _ { return }  // It's Larkrise again.
+  (subject, other) = each((name, "Larkrise"), ("Larkrise", name))
+  statement = Statement {
+    subject: id_of(county, subject),
+    relation: Relation { direction: :north },
+    other: id_of(county, other),
+  }
+
   expect read_statement(county, sentence(county, statement)) == statement
 }
 
