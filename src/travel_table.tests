@@ -34,6 +34,13 @@ test "a spreadsheet doesn't take a name for a formula" {
   expect not to_csv(county, 1).contains("\n=")
 }
 
+test "the table begins with the mark that tells a spreadsheet how to read its letters" {
+  var county = valley()
+  put(edit county, "Belle’s Château", miles(9, 9))
+  expect to_csv(county, 1).starts_with("\u{feff}From,")
+  expect row_for(county, 1, "Ashby", "Belle’s Château")[3] == "no road"
+}
+
 test "a time from the table holds as a claim, to the minute" (sketch: Sketch) {
   for book in 1..=2 {
     var county = sketch.county(), expected = List<Bool>()
