@@ -25,7 +25,8 @@ pub fn to_csv(county: County, book: BookNumber) -> Text {
     for to in sorted[at + 1..] { writer.write_row(row(county, from, to, routes.get(to))) }
   }
 
-  writer.take_text()
+  // Without this mark, Excel garbles every letter that isn't ASCII.
+  "\u{feff}{writer.take_text()}"
 }
 
 // Nobody sets out for a junction or a bridge, unless a chapter speaks of it.
