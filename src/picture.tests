@@ -17,6 +17,15 @@ test "a book's map has only that book's crossings, and dots the roads that are c
   expect first.count("1 7") == 1 and to_svg(with_crossings(), 2).count("1 7") == 2
 }
 
+test "a bridge at a junction is on the map" {
+  var county = valley()
+  bridge = samples.id_of(county, "Bridge")
+  details = places.Details { ..county.place(bridge).details, name: "Gibbet", kind: :junction }
+  county.describe_place(bridge, details)
+  expect to_svg(county, 3).contains(">Gibbet (bridge)<")
+    and not to_svg(county, 2).contains("Gibbet")
+}
+
 test "north is up, and east is to the right" {
   page = Page(Bounds { south_west: miles(0, 0), north_east: miles(10, 10) })
   expect page.position(miles(10, 10)) == (margin + drawing_size, margin)
