@@ -26,6 +26,19 @@ test "a bridge at a junction is on the map" {
     and not to_svg(county, 2).contains("Gibbet")
 }
 
+test "the map tells a bridge, a ferry and neither apart, at a place of any kind and name" {
+  (kind, name) = (each(places.Kind.all), each("Gibbet", "Stourbridge", "Ferry Bridge"))
+  maps = [("all", ""), ("", "all"), ("2", "2")].map(((bridge, ferry)) => {
+    var county = County.new()
+    put(edit county, name, miles(0, 0), bridge, ferry)
+    id = samples.id_of(county, name)
+    county.describe_place(id, places.Details { ..county.place(id).details, kind })
+    to_svg(county, 1)
+  })
+
+  expect Set.of(maps).size == 3 and maps[0].contains(name) and maps[1].contains(name)
+}
+
 test "north is up, and east is to the right" {
   page = Page(Bounds { south_west: miles(0, 0), north_east: miles(10, 10) })
   expect page.position(miles(10, 10)) == (margin + drawing_size, margin)
