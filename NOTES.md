@@ -30,5 +30,6 @@
 - A locked place can be renamed, but not removed. Nor can a place that a claim names. Removing a place removes its roads. A book can only be removed by undo, which lasts until she quits.
 - The shading is for the place's own claims, where the cursor stops in each square. That's its middle, unless the map ends first. The cursor's own square isn't shaded, and the list of claims speaks for it. A place that has no claims gets none. Journeys that only pass through it show in the count of broken claims.
 - The search moves only unlocked places that have no bridge or ferry, and adds only straight roads. It gives the same answer each time.
+- An exported map marks each of that book's bridges and ferries, and names no other junction. A place of the kind "crossing" is left off it in a book where it has neither.
 - The travel table leaves out junctions and crossings, unless a claim names them. It's UTF-8 with a byte-order mark, for Excel. An export replaces the last one for that book.
 - A second window on the same folder is refused. A save that fails is shown and tried every second, and if it still fails at the end, the county is printed.

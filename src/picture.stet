@@ -113,7 +113,10 @@ fn labels(county: County, shown: [Place], book: BookNumber, page: Page) -> List<
     Patch { left: x - 9, top: y - 9, width: 18 }
   })
 
-  var names = shown.filter(place => place.details.kind is not :junction).map(place => {
+  named = shown.filter(
+    place => place.details.kind is not :junction or place.crossing_in(book) is not none
+  )
+  var names = named.map(place => {
     (
       place.at,
       label_text(place, book),
@@ -147,10 +150,11 @@ fn labels(county: County, shown: [Place], book: BookNumber, page: Page) -> List<
   written
 }
 
+// Only a place that's nothing but a crossing has a symbol that shows which it is.
 fn label_text(place: Place, book: BookNumber) -> Text {
   crossing = place.crossing_in(book) else return place.name()
-  is_named_for_it = place.name().lower_ascii().contains(crossing.name)
-  if is_named_for_it { place.name() } else { "{place.name()} ({crossing.name})" }
+  is_plain = place.details.kind is :crossing and place.name().lower_ascii().contains(crossing.name)
+  if is_plain { place.name() } else { "{place.name()} ({crossing.name})" }
 }
 
 fn sides_of(position: (Int, Int), width: Int) -> List<Patch> {
