@@ -163,7 +163,7 @@ pub spec fn is_shortest(links: [Link?], found: Route?, from: PlaceId, to: PlaceI
 pub type Atlas {
   pub readonly links: List<Link?>,
   // The place at each node of the network.
-  stops: List<PlaceId>,
+  pub readonly stops: List<PlaceId>,
   nodes: Map<PlaceId, Size>,
   // The road on each edge, its two nodes and its length.
   roads: List<Size>,
@@ -176,14 +176,14 @@ pub type Atlas {
   claim is_network_of(@network, @stops.size, @edges)
 
 pub fn Atlas.new(county: County, book: BookNumber) -> Atlas {
-  claim result.links == open_links(county, book)
+  claim result.links == open_links(county, book) and result.stops == county.places.keys()
 
   Atlas.of_links(county.places.keys(), open_links(county, book))
 }
 
 fn Atlas.of_links(take stops: List<PlaceId>, take links: List<Link?>) -> Atlas {
   proved require stops.all_distinct(id => id)
-  claim result.links == links
+  claim result.links == links and result.stops == stops
 
   var nodes = Map<PlaceId, Size>()
   for node, id in stops {
@@ -218,6 +218,9 @@ pub fn Atlas.avoiding(self, id: PlaceId) -> Atlas {
 // Returns the shortest route from each place that can reach this one.
 pub fn Atlas.routes_to(self, to: PlaceId) -> Map<PlaceId, Route> {
   claim every from, route in result { is_shortest(@links, route, from, to) }
+
+  // A place is left out only if it has no route.
+  claim every from in @stops { is_shortest(@links, result.get(from), from, to) }
 
   paths = @paths_to(to)
   var routes = Map<PlaceId, Route>()
