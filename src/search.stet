@@ -35,6 +35,20 @@ pub type Search {
   // It never proposes moving a locked place, or changing a claim.
   claim keeps_locked_places(@start.places, @best.places) and @best.claims == @start.claims
   claim keeps_locked_places(@start.places, @current.places) and @current.claims == @start.claims
+  // Nor does it make the claims fit by a change that she wouldn't be shown.
+  claim is_rearranged(@start, @best) and is_rearranged(@start, @current)
+
+// It's the same county, but that places may have moved, and there may be more roads.
+spec fn is_rearranged(start: County, county: County) -> Bool {
+  county.books == start.books
+    and county.rivers == start.rivers
+    and county.speeds == start.speeds
+    and (every id: PlaceId {
+      county.places.get(id)?.details == start.places.get(id)?.details
+    })
+    and county.roads.size >= start.roads.size
+    and every at, road in start.roads { county.roads[at] == road }
+}
 
 pub fn Search.new(county: County) -> Search {
   found = findings(county)
@@ -87,6 +101,7 @@ pub fn Search.run_round(edit self) {
 // Returns the best map, less any move or road that it turns out not to need.
 pub fn Search.proposal(self) -> County {
   claim keeps_locked_places(@start.places, result.places) and result.claims == @start.claims
+  claim is_rearranged(@start, result)
 
   var county = copy @best
   for index in reverse @start.roads.size..county.roads.size {
