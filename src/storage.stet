@@ -11,7 +11,7 @@ import ./travel_table
 pub fn load(folder: Path) -> County {
   claim if succeeds { json.decode_saved never failed }
   claim if succeeds {
-    json.decode_saved returned _ or io.read failed io.Error { reason: :missing, .. }
+    json.decode_saved<County> returned result or io.read failed io.Error { reason: :missing, .. }
   }
 
   saved = io.read("{folder}/county.json") catch io.Error { reason: :missing, .. } {
