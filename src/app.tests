@@ -1,4 +1,4 @@
-import ./samples { id_of, miles, say, valley }
+import ./samples { Near, id_of, miles, say, valley }
 
 fn App.go_to(edit self, name: Str) { @cursor = @county.place(id_of(@county, name)).at }
 
@@ -85,5 +85,65 @@ test "names and claims are read by how they look" (in_name: [u8; 8], in_claim: [
     read = read_statement(app.county, disguised(typed, in_claim))
     expect read == read_statement(app.county, typed)
     expect [read.subject, read.other].has(id_of(app.county, name))
+  }
+}
+
+type EarlyBook = Int where 1 <= it <= 2
+
+type Step =
+  | move(Bool, Near)
+  | claim(EarlyBook, Bool)
+  | edit_claim(EarlyBook, Bool)
+  | remove_claim
+  | publish(EarlyBook, Bool)
+  | fit
+  | undo
+  | redo
+
+fn place_for(is_mill: Bool) -> Str {
+  if is_mill { "Mill" } else { "Hall" }
+}
+
+fn App.take_step(edit self, step: Step) {
+  match step {
+    :move(is_mill, north) => {
+      @cursor = miles(-9, north)
+      @put_down(id_of(@county, place_for(is_mill)))
+    }
+    :claim(book, is_mill) | :edit_claim(book, is_mill) => @submit_claim(ClaimForm {
+      index: if step is :claim(_, _) or @county.claims.is_empty() { none } else { 0 },
+      sentence: "{place_for(is_mill)} is north of Ashby",
+      book: "{book}",
+      chapter: "1",
+    })
+    :remove_claim => {
+      @refresh()
+      @start_reviewing()
+      @remove_selected()
+    }
+    :publish(number, is_published) => @submit_book(BookForm { number, book: Book { is_published } })
+    :fit => {
+      var search = Search(@county)
+      search.run_round()
+      @accept(search.proposal())
+    }
+    :undo => @undo()
+    :redo => @redo()
+  }
+}
+
+fn published_places(county: County) -> List<PlaceId> {
+  published = county.claims.filter(said => county.books[said.book - 1].is_published)
+  published.flat_map(said => [said.subject, said.other])
+}
+
+test "if she never unlocks, no step moves a place that a published book names" (steps: [Step; 24]) {
+  var app = App.new(valley())
+  for step in steps {
+    before = copy app.county
+    app.take_step(step)
+    for id in published_places(before) + published_places(app.county) {
+      expect app.county.place(id).at == before.place(id).at
+    }
   }
 }

@@ -46,6 +46,17 @@ pub type County {
   }
   // A locked place stays on the map, on its spot and locked, whatever is done but unlocking it.
   claim every method except [unlock] { keeps_locked_places(old @places, @places) }
+  // And nothing but unlocking leaves a place free to move while a published book names it.
+  claim every method except [unlock] {
+    every id: PlaceId {
+      if is_loose(self, id) { is_loose(old self, id) }
+    }
+  }
+
+spec fn is_loose(county: County, id: PlaceId) -> Bool {
+  not is_locked(county.places, id)
+    and any said in county.claims { is_published_about(county.books, said, id) }
+}
 
 pub spec fn keeps_locked_places(before: Map<PlaceId, Place>, after: Map<PlaceId, Place>) -> Bool {
   every id, was in before {
@@ -213,6 +224,7 @@ pub fn County.book(self, number: BookNumber) -> read Book { @books[number - 1] }
 
 // Publishing a book locks every place that its claims name.
 pub fn County.set_book(edit self, number: BookNumber, take book: Book) {
+  claim @books == (old @books).with_item_at(number - 1, old book) and @claims == old @claims
   claim if (old book).is_published and not (old self).book(number).is_published {
     every said in @claims {
       if said.book == number {
