@@ -45,7 +45,7 @@ Each proof is about calls that return, so none rules out a panic.
 - **Journeys.** A claim's route is unbroken from one place to the other, takes only roads that are open in its own book, and is as long as those roads are. No other such route is shorter, and a claim has no route only if there is none. This rests on the graph library's own proof of its search.
 - **Verdicts.** The list has every claim once, with its book and chapter, and the broken ones come first. A claim holds just when its direction and its distance do, by where its places are and by its route. A direction means what NOTES.md says. A distance is judged to the nearest minute or hundredth of a mile: a plain amount holds just when that figure is within a quarter of it, and "within" and "at least" are exact. No journey holds without a road. Reading the sentence, and drawing the list, are only tested.
 - **Locks.** Publishing a book locks every place that its claims name, and a later claim from that book locks those that no published book named before. No step moves or removes a place that's locked at the time, even undo, redo or taking a proposed map, and only unlocking, undo and redo take a lock away. No edit but unlocking leaves a place unlocked while a published book names it. That undo and redo can't move such a place, if you've never unlocked it, is only tested. The county's own edits and the maps that `f` proposes are proved to respect locks, and each change is also checked as it's made, and refused if it doesn't. Which key does what is only tested.
-- **Proposed maps.** A map that `f` proposes differs from yours only in where its places are, in the roads that it adds, and perhaps in which places are locked. It changes no claim, book, speed, river, bridge or ferry, and removes no road or lock. That the changes are listed for you is only tested.
+- **Proposed maps.** A map that `f` proposes differs from yours only in where its places are and in the roads that it adds. It changes no claim, book, speed, lock, river, bridge or ferry, and removes no road. That the changes are listed for you is only tested.
 - **The saved county.** No road or claim refers to a place that isn't there, and no two places share a spot or a name. A file is checked for all that as it's read. Nothing is saved until the file has been read or found to be missing, and reading it gives the county that's in it. What counts as the same name, and that each change does get saved, are only tested.
 
 ## What's only tested

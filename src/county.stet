@@ -146,8 +146,16 @@ pub fn County.lock_on(self, id: PlaceId) -> Refusal? {
   if @fixed_by(id) is some(book) { :fixed(place.name(), book) } else { :locked(place.name()) }
 }
 
+pub spec fn differ_only_in_spots(before: Map<PlaceId, Place>, after: Map<PlaceId, Place>) -> Bool {
+  every id: PlaceId {
+    after.get(id)?.details == before.get(id)?.details
+      and after.get(id)?.is_locked == before.get(id)?.is_locked
+  }
+}
+
 pub fn County.move_place(edit self, id: PlaceId, to: Point) {
   claim if succeeds { @places.get(id) is some(moved) and moved.at == to }
+  claim differ_only_in_spots(old @places, @places)
 
   if @lock_on(id) is some(refusal) { fail refusal }
   if @place_at(to) is some(other) and other != id { fail Refusal.spot_taken(@place(other).name()) }

@@ -4,7 +4,7 @@
 // worse. A claim that stays broken gains weight, until it's worth breaking others for.
 import random
 import ./checks { Finding, findings }
-import ./county { County, Road, keeps_locked_places }
+import ./county { County, Road, differ_only_in_spots, keeps_locked_places }
 import ./geometry {
   Point, nearest_point, squared_distance, units_per_mile, yards_between, yards_per_mile,
 }
@@ -43,9 +43,7 @@ spec fn is_rearranged(start: County, county: County) -> Bool {
   county.books == start.books
     and county.rivers == start.rivers
     and county.speeds == start.speeds
-    and (every id: PlaceId {
-      county.places.get(id)?.details == start.places.get(id)?.details
-    })
+    and differ_only_in_spots(start.places, county.places)
     and county.roads.size >= start.roads.size
     and every at, road in start.roads { county.roads[at] == road }
 }
@@ -139,6 +137,8 @@ fn needs_road(target: Finding, weight: F64, speeds: Speeds) -> Bool {
 
 // Joins the two places, either directly or by way of one of that book's bridges and ferries.
 fn add_roads(edit county: County, target: Finding, edit rng: random.Rng) {
+  claim is_rearranged(old county, county)
+
   said = target.said
   crossings = county.places.keys().filter(id => county.place(id).crossing_in(said.book) is not none)
   stop = if rng.chance(0.5) { rng.choice(crossings) else said.other } else { said.other }
