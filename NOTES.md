@@ -5,6 +5,7 @@
 - **Does a ferry take longer than a bridge?** Here it doesn't. Only the distance by road and the speed count.
 - **Which places does a published book fix?** Here, those that its claims name. She can lock any other place by hand.
 - **What does "any one map" ask for?** Here it's more than checking the map that she has drawn: the program also looks for claims that contradict each other, and for a layout that fits them all.
+- **Should undo take back a publication?** Here it does, along with its locks, and says only "Undone". A second undo can then take back an earlier move of one of those places. The alternative is for undo to stop there until she unlocks them.
 - **Is a quarter mile fine enough?** No two places can be closer, so "2 minutes' walk" is always listed as broken. It isn't called a contradiction, since "no map can fit" is only said of claims that a map drawn to the yard couldn't fit either. A finer grid would mend it, and would change the saved file.
 
 ## Rules that must always hold

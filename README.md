@@ -53,7 +53,8 @@ Each proof is about calls that return, so none rules out a panic.
 - The search behind the travel table is proved to find the shortest route wherever there is one. That the table's figures agree with the checks is tested, for every column, on generated counties.
 - "No map can fit" is never said of claims that are true of some map, even one that's drawn to the yard, and the chapters that it names conflict by themselves. "This map fits" comes from running the ordinary checks on the proposed map.
 - A bridge added at a ✕ opens that road, and closes no journey, on generated maps. It can fail if the road runs between waters that are too close to steer in, or relies on crossings at both its ends at once. The program then says that the road is still cut.
-- Amounts are read as they're written: every number below a thousand in words and figures, and every short run of digits and punctuation. Ranges are refused.
+- Amounts are read as they're written: every number below a thousand in words and figures, and every short run of digits and punctuation. Ranges are refused, in any two units of time.
+- Names and claims that are pasted with odd spaces or soft hyphens are read as they look.
 - The keys, the picture, and opening and saving, which are tried with simulated crashes and disk failures.
 - test/large.py runs the built program on 225 places and 900 claims.
 
