@@ -6,7 +6,7 @@
 - **Which places does a published book fix?** Here, those that its claims name. She can lock any other place by hand.
 - **What does "any one map" ask for?** Here it's more than checking the map that she has drawn: the program also looks for claims that contradict each other, and for a layout that fits them all.
 - **Should undo take back a publication?** Here it does, along with its locks, and says only "Undone". A second undo can then take back an earlier move of one of those places. The alternative is for undo to stop there until she unlocks them.
-- **Is a quarter mile fine enough?** No two places can be closer, so "2 minutes' walk" is always listed as broken. It isn't called a contradiction, since "no map can fit" is only said of claims that a map drawn to the yard couldn't fit either. A finer grid would mend it, and would change the saved file.
+- **Is a quarter mile fine enough?** No two places can be closer, so at the usual speed "2 minutes' walk" is listed as broken wherever she puts them. It isn't called a contradiction, since "no map can fit" is only said of claims that a map drawn to the yard couldn't fit either. A finer grid would mend it, and would change the saved file.
 
 ## Rules that must always hold
 1. Nobody crosses a river except by a bridge or a ferry that exists in that book.

@@ -44,7 +44,7 @@ Each proof is about calls that return, so none rules out a panic.
 - **Rivers.** A road is found to meet a river just when the two have a point in common, with the river taken to lie a hair east and north of where it's drawn. The meeting is put at the nearest quarter mile. A road is open in a book just when each meeting is within half a mile of one of the road's ends that has a bridge or a ferry in that book.
 - **Journeys.** A claim's route is unbroken from one place to the other, takes only roads that are open in its own book, and is as long as those roads are. No other such route is shorter, and a claim has no route only if there is none. This rests on the graph library's own proof of its search.
 - **Verdicts.** The list has every claim once, with its book and chapter, and the broken ones come first. A claim holds just when its direction and its distance do, by where its places are and by its route. A direction means what NOTES.md says. A distance is judged to the nearest minute or hundredth of a mile: a plain amount holds just when that figure is within a quarter of it, and "within" and "at least" are exact. No journey holds without a road. Reading the sentence, and drawing the list, are only tested.
-- **Locks.** Publishing a book locks every place that its claims name, and a later claim from that book locks those that no published book named before. No step moves or removes a place that's locked at the time, even undo, redo or taking a proposed map, and only unlocking, undo and redo take a lock away. No edit but unlocking leaves a place unlocked while a published book names it. That undo and redo can't move such a place, if you've never unlocked it, is only tested. The county's own edits and the maps that `f` proposes are proved to respect locks, and each change is also checked as it's made, and refused if it doesn't. Which key does what is only tested.
+- **Locks.** Publishing a book locks every place that its claims name, and a later claim from that book locks those that no published book named before. No step moves or removes a place that's locked at the time, even undo, redo or taking a proposed map, and only unlocking, undo and redo take a lock away. Of the county's own edits, only unlocking can turn a place into one that a published book names but that isn't locked. That undo and redo can't move such a place, if you've never unlocked it, is only tested. The county's own edits and the maps that `f` proposes are proved to respect locks, and each change is also checked as it's made, and refused if it doesn't. Which key does what is only tested.
 - **Proposed maps.** A map that `f` proposes differs from yours only in where its places are and in the roads that it adds. It changes no claim, book, speed, lock, river, bridge or ferry, and removes no road. That the changes are listed for you is only tested.
 - **The saved county.** No road or claim refers to a place that isn't there, and no two places share a spot or a name. A file is checked for all that as it's read. Nothing is saved until the file has been read or found to be missing, and reading it gives the county that's in it. What counts as the same name, and that each change does get saved, are only tested.
 
@@ -53,7 +53,7 @@ Each proof is about calls that return, so none rules out a panic.
 - The search behind the travel table is proved to find the shortest route wherever there is one. That the table's figures agree with the checks is tested, for every column, on generated counties.
 - "No map can fit" is never said of claims that are true of some map, even one that's drawn to the yard, and the chapters that it names conflict by themselves. "This map fits" comes from running the ordinary checks on the proposed map.
 - A bridge added at a ✕ opens that road, and closes no journey, on generated maps. It can fail if the road runs between waters that are too close to steer in, or relies on crossings at both its ends at once. The program then says that the road is still cut.
-- Amounts are read as they're written: every number below a thousand in words and figures, and every short run of digits and punctuation. Ranges are refused, in any two units of time.
+- Amounts are read as they're written: every number below a thousand in words and figures, and every short run of digits and punctuation. Ranges are refused, including each rising range of times in any two units.
 - Names and claims that are pasted with odd spaces or soft hyphens are read as they look.
 - The keys, the picture, and opening and saving, which are tried with simulated crashes and disk failures.
 - test/large.py runs the built program on 225 places and 900 claims.

@@ -41,6 +41,8 @@ proof fn meeting_is_found(road: Leg, river: Leg, meeting: Meeting) {
   claim straddle(road, river)
 
   meeting_divides(road, river, meeting)
+
+  // The same holds for each of the four ends.
   side_is_exact(river, road.from, 1)
   side_is_exact(river, road.to, 1)
   side_is_exact(road, river.from, -1)
