@@ -1,10 +1,6 @@
 # Notes
 
 ## Open questions
-- **How exact is "an hour's ride"?** The brief doesn't say. A plain amount may be off by a quarter either way, so that's 45 to 75 minutes. "Within" and "at least" are exact.
-- **Does a ferry take longer than a bridge?** Here it doesn't. Only the distance by road and the speed count.
-- **Which places does a published book fix?** Here, those that its claims name. She can lock any other place by hand.
-- **What does "any one map" ask for?** Here it's more than checking the map that she has drawn: the program also looks for claims that contradict each other, and for a layout that fits them all.
 - **Should undo take back a publication?** Here it does, along with its locks, and says only "Undone". A second undo can then take back an earlier move of one of those places. The alternative is for undo to stop there until she unlocks them.
 - **Is a quarter mile fine enough?** No two places can be closer, so at the usual speed "2 minutes' walk" is listed as broken wherever she puts them. It isn't called a contradiction, since "no map can fit" is only said of claims that a map drawn to the yard couldn't fit either. A finer grid would mend it, and would change the saved file.
 
@@ -21,15 +17,19 @@
 - Places stand on a grid of quarter miles, up to 500 miles each way from the middle. No two share a spot or a name, and a file in which they do is refused as damaged. Names are compared without case, a leading "the", or the full stops and commas around their words.
 - Names and claims are read as they look: a tab or a no-break space is a space, and a soft hyphen or a zero-width space is dropped. If two saved names look alike, a claim that names either is refused until she renames one.
 - A direction holds within 45 degrees to either side, so due north isn't north-east, and exactly north-east isn't north.
+- A plain amount may be off by a quarter either way, so "an hour's ride" is 45 to 75 minutes. "Within" and "at least" are exact.
 - Claims are judged by the figure that's shown, to the nearest minute or hundredth of a mile. A claim can give up to 10,000 miles or a million minutes.
 - A range, such as "10-5 miles" or "half an hour-45 minutes", is refused. Only whole days or hours can have a remainder, so "1 hour-45 minutes" is one time. A time is kept to the nearest minute.
 - A journey that has no open road is broken, even if it says "at least".
 - Roads, rivers and places are the same in every book. Only bridges and ferries come and go. A road has at most 1,000 bends.
-- A bridge or a ferry carries only the roads that end at its place, over any river within half a mile. Adding one leads in the roads that meet the river there, with a bend or two if they need it, which add less than a mile at each end. It never closes a road in another book. If a road there is still cut, as when it runs between waters too close to steer in, she's told.
+- A ferry takes no longer than a bridge. Only the distance by road and the speed count.
+- A bridge or a ferry carries only the roads that end at its place, over any river within half a mile. Adding one leads in the roads that meet the river there, with a bend or two if they need it, which add less than a mile at each end. It never closes a road in another book. It may leave a road there cut, as when that runs between waters too close to steer in, so long as she's told.
 - A place that stands right on a river is on its west bank, or its south bank if the river runs due east.
+- A published book fixes just the places that its claims name. She can lock any other place by hand.
 - A claim that's entered for a book that's already published locks its places, unless a published book named them before. Unticking "Published" unlocks nothing, but undo takes back a lock as it does any change, and never moves the place in the same step.
 - A locked place can be renamed, but not removed. Nor can a place that a claim names. Removing a place removes its roads. A book can only be removed by undo, which lasts until she quits.
 - The shading is for the place's own claims, where the cursor stops in each square. That's its middle, unless the map ends first. The cursor's own square isn't shaded, and the list of claims speaks for it. A place that has no claims gets none. Journeys that only pass through it show in the count of broken claims.
+- `f` has three answers: a map that fits, claims that no map can fit, or that no fit was found.
 - The search moves only unlocked places that have no bridge or ferry, and adds only straight roads. It gives the same answer each time.
 - An exported map marks each of that book's bridges and ferries, and names no other junction. A place of the kind "crossing" is left off it in a book where it has neither.
 - The travel table leaves out junctions and crossings, unless a claim names them. It's UTF-8 with a byte-order mark, for Excel. An export replaces the last one for that book.
