@@ -55,6 +55,19 @@ test "whatever fails during a save, the county that was there survives" with sce
   })
 }
 
+const sample: [u8] = embed "../sample/county.json"
+
+test "leaning on u leaves a published book's place locked in the file" with scenarios {
+  scenarios.run(main, autostart: false, () => {
+    write_file(file, sample)
+    program = open_county()
+    press(program, "nn {"\x1b[C".repeat(3)} ]]]B\t \r", "Home by Dawn (published)")
+    published = read_file(file)
+    program.type_text("[[[{"u".repeat(10)}\x1bq")
+    expect program.wait_for_exit(3s) == 0 and read_file(file) == published
+  })
+}
+
 test "a second window on the same county is refused" with scenarios {
   scenarios.run(main, autostart: false, () => {
     first = open_county()

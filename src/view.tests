@@ -517,3 +517,74 @@ test "the README's claims are understood" {
     ),
   )
 }
+
+fn sample_desk() -> Desk { Desk(json.decode_saved<County>(sample)) }
+
+fn Desk.is_locked(self, name: Str) -> Bool {
+  @app.county.place(samples.id_of(@app.county, name)).is_locked
+}
+
+// Dower House has been moved three miles east, book 4 is published, and the map shows book 1.
+fn after_publishing() -> Desk {
+  var desk = sample_desk()
+  desk.press("nn {right.repeat(3)} ]]]B\t \r[[[")
+  expect desk.position("Dower House") == Point { x: 24, y: -12 } and desk.is_locked("Dower House")
+  desk
+}
+
+test "u asks before it unpublishes a book, and pressing it again doesn't answer" {
+  var desk = after_publishing()
+  published = copy desk.app.county
+  desk.press("u")
+  expect desk.app.county == published
+  expect desk.shows("unpublish book 4 and unlock Little Hexley, Dower House.")
+
+  desk.press("{"u".repeat(9)}{escape}")
+  expect desk.app.county == published and desk.app.mode is :browsing
+}
+
+test "y takes that one step, and the steps around it don't ask" {
+  var desk = after_publishing()
+  published = copy desk.app.county
+  desk.press("uy")
+  expect not desk.app.county.book(4).is_published
+  expect not desk.is_locked("Dower House") and not desk.is_locked("Little Hexley")
+  expect desk.app.county.places.all((id, place) => place.at == published.place(id).at)
+
+  desk.press("u")
+  expect desk.app.county == sample_desk().app.county
+  desk.press("UU")
+  expect desk.app.county == published and desk.app.mode is :browsing
+}
+
+test "u asks before it takes back a published book's claim that locked a place" {
+  var desk = sample_desk()
+  before = copy desk.app.county
+  desk.press("c\x15Little Hexley is north of the Mill\r{each("", "\t")}u")
+  expect desk.is_locked("Little Hexley")
+  expect desk.shows("unlock Little Hexley, which book 1 has fixed.")
+  desk.press("y")
+  expect desk.app.county == before
+}
+
+test "u doesn't ask about a claim that locked nothing, or a lock that no book needs" {
+  var desk = sample_desk()
+  before = copy desk.app.county
+  desk.press("c\x15Ravenscourt is east of the Mill\r")
+  desk.app.cursor = desk.position("Kings Bridge")
+  desk.press("l")
+  expect desk.is_locked("Kings Bridge") and desk.app.county.claims.size == 10
+  desk.press("uu")
+  expect desk.app.county == before
+}
+
+test "U asks before it unlocks a published book's place again" {
+  var desk = sample_desk()
+  desk.app.cursor = desk.position("Ashby")
+  desk.press("lu")
+  expect desk.is_locked("Ashby")
+  desk.press("U")
+  expect desk.is_locked("Ashby") and desk.shows("unlock Ashby, which book 1 has fixed.")
+  desk.press("y")
+  expect not desk.is_locked("Ashby")
+}
