@@ -6,7 +6,10 @@ import unicode
 import ./checks { Finding, Survey }
 import ./claims { Claim }
 import ./conflicts { Conflict, find_conflict }
-import ./county { Bends, County, Refusal, River, Road, keeps_locked_places }
+import ./county {
+  Bends, County, Refusal, River, Road, keeps_books_published, keeps_fixed_places,
+  keeps_locked_places,
+}
 import ./crossings
 import ./geometry { Point, gap_to_line, squared_distance }
 import ./phrases { Mistake }
@@ -63,6 +66,8 @@ pub type App {
   claim every method except [toggle_lock, undo, redo, record] {
     keeps_locked_places(old @county.places, @county.places)
   }
+  // Even going back or forward doesn't unlock a place that a published book names.
+  claim every method except [toggle_lock, record] { keeps_fixed_places(old @county, @county) }
 
 // Each place that's locked in `before` is on the same spot in `after`.
 spec fn stay_put(before: Map<PlaceId, Place>, after: Map<PlaceId, Place>) -> Bool {
@@ -131,6 +136,8 @@ fn App.attempt(edit self, done: Str, make: fn(edit County) fails Refusal) -> Boo
 }
 
 pub fn App.undo(edit self) {
+  claim keeps_books_published(old @county, @county)
+
   earlier = @past.pop() else return @notice.add("There's nothing to undo.")
   @undone.push(Frozen.of(replace(edit @county, earlier.into_owned())))
   @book = min(@book, @county.books.size)
@@ -138,6 +145,8 @@ pub fn App.undo(edit self) {
 }
 
 pub fn App.redo(edit self) {
+  claim keeps_books_published(old @county, @county)
+
   later = @undone.pop() else return @notice.add("There's nothing to redo.")
   @past.push(Frozen.of(replace(edit @county, later.into_owned())))
   @notice = "Redone."

@@ -66,6 +66,24 @@ pub spec fn keeps_locked_places(before: Map<PlaceId, Place>, after: Map<PlaceId,
   }
 }
 
+// Each locked place that a published book names is still locked.
+pub spec fn keeps_fixed_places(before: County, after: County) -> Bool {
+  every id: PlaceId {
+    if is_fixed(before, id) { is_locked(after.places, id) }
+  }
+}
+
+spec fn is_fixed(county: County, id: PlaceId) -> Bool {
+  is_locked(county.places, id)
+    and any said in county.claims { is_published_about(county.books, said, id) }
+}
+
+pub spec fn keeps_books_published(before: County, after: County) -> Bool {
+  every at, book in before.books {
+    if book.is_published { at < after.books.size and after.books[at].is_published }
+  }
+}
+
 pub County is Json { is_saved = true }
 
 // Why a change wasn't made.
