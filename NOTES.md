@@ -1,13 +1,12 @@
 # Notes
 
 ## Open questions
-- **Should undo take back a publication?** Here it does, along with its locks, and says only "Undone". A second undo can then take back an earlier move of one of those places. The alternative is for undo to stop there until she unlocks them.
 - **Is a quarter mile fine enough?** No two places can be closer, so at the usual speed "2 minutes' walk" is listed as broken wherever she puts them. It isn't called a contradiction, since "no map can fit" is only said of claims that a map drawn to the yard couldn't fit either. A finer grid would mend it, and would change the saved file.
 
 ## Rules that must always hold
 1. Nobody crosses a river except by a bridge or a ferry that exists in that book.
 2. Every broken claim is listed with its chapter, and no claim that holds is called broken.
-3. A place that a published book has fixed stays where it is until I unlock it.
+3. A place that a published book has fixed stays locked and unmoved until I unlock it, by `l` or by answering `y`.
 4. If I put a place down on a shaded spot, its claims hold. If a spot isn't shaded, they don't.
 5. If I'm told that a map fits, it does, and if I'm told that no map can, none can.
 6. The travel table that I export agrees with the checks.
@@ -27,6 +26,8 @@
 - A place that stands right on a river is on its west bank, or its south bank if the river runs due east.
 - A published book fixes just the places that its claims name. She can lock any other place by hand.
 - A claim that's entered for a book that's already published locks its places, unless a published book named them before. Unticking "Published" unlocks nothing, but undo takes back a lock as it does any change, and never moves the place in the same step.
+- An undo or a redo asks first if it would unpublish a book, or unlock a place that a published book names just before that step. Every other one happens at once.
+- The question names the book and those places, or gives their number if the names wouldn't fit at 80 by 24. If several published books name the place, it names the one being unpublished, or else the first. `y` takes that one step. Any other key, even `Y`, only drops the question, though Ctrl-C still quits, Ctrl-Z suspends and Ctrl-L redraws.
 - A locked place can be renamed, but not removed. Nor can a place that a claim names. Removing a place removes its roads. A book can only be removed by undo, which lasts until she quits.
 - The shading is for the place's own claims, where the cursor stops in each square. That's its middle, unless the map ends first. The cursor's own square isn't shaded, and the list of claims speaks for it. A place that has no claims gets none. Journeys that only pass through it show in the count of broken claims.
 - `f` has three answers: a map that fits, claims that no map can fit, or that no fit was found.

@@ -1,14 +1,14 @@
 // The state of the interface, and what the novelist can do to it. This knows nothing about keys or
 // the screen.
-part drafts, drawing, fitting, reviewing
+part drafts, drawing, fitting, history, reviewing
 
 import unicode
 import ./checks { Finding, Survey }
 import ./claims { Claim }
 import ./conflicts { Conflict, find_conflict }
 import ./county {
-  Bends, County, Refusal, River, Road, keeps_books_published, keeps_fixed_places,
-  keeps_locked_places,
+  Bends, County, Refusal, River, Road, is_fixed, is_locked, keeps_books_published,
+  keeps_fixed_places, keeps_locked_places,
 }
 import ./crossings
 import ./geometry { Point, gap_to_line, squared_distance }
@@ -32,6 +32,7 @@ pub type Mode =
   | conflict(Conflict)
   | searching(Search)
   | proposing(County)
+  | asking(HistoryStep, Loss)
 
 // Something on the map. A road or a river is known by its position in the county's list.
 pub type Feature = place(PlaceId) | road(Size) | river(Size)
@@ -63,11 +64,13 @@ pub type App {
   // So nothing that she does moves or removes a place that's locked at the time.
   claim every method { stay_put(old @county.places, @county.places) }
   // And it stays locked, unless she unlocks it or goes back or forward to when it wasn't.
-  claim every method except [toggle_lock, undo, redo, record] {
+  claim every method except [toggle_lock, record, request, confirm, take_step] {
     keeps_locked_places(old @county.places, @county.places)
   }
-  // Even going back or forward doesn't unlock a place that a published book names.
-  claim every method except [toggle_lock, record] { keeps_fixed_places(old @county, @county) }
+  // If a published book names it, going back or forward only unlocks it once she has said yes.
+  claim every method except [toggle_lock, record, confirm, take_step] {
+    keeps_fixed_places(old @county, @county)
+  }
 
 // Each place that's locked in `before` is on the same spot in `after`.
 spec fn stay_put(before: Map<PlaceId, Place>, after: Map<PlaceId, Place>) -> Bool {
@@ -133,23 +136,6 @@ fn App.attempt(edit self, done: Str, make: fn(edit County) fails Refusal) -> Boo
 
   @notice = done
   true
-}
-
-pub fn App.undo(edit self) {
-  claim keeps_books_published(old @county, @county)
-
-  earlier = @past.pop() else return @notice.add("There's nothing to undo.")
-  @undone.push(Frozen.of(replace(edit @county, earlier.into_owned())))
-  @book = min(@book, @county.books.size)
-  @notice = "Undone. Press U to redo it."
-}
-
-pub fn App.redo(edit self) {
-  claim keeps_books_published(old @county, @county)
-
-  later = @undone.pop() else return @notice.add("There's nothing to redo.")
-  @past.push(Frozen.of(replace(edit @county, later.into_owned())))
-  @notice = "Redone."
 }
 
 pub fn App.refresh(edit self) {

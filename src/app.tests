@@ -30,17 +30,18 @@ test "undo takes back a publication before it takes back an earlier move" {
   app.cursor = miles(-4, -9)
   app.put_down(mill)
   app.submit_book(BookForm { number: 1, book: Book { is_published: true } })
-  app.undo()
+  app.request(:undo)
+  app.confirm()
   expect app.county.place(mill).at == miles(-4, -9) and not app.county.place(mill).is_locked
 
   // Locking it again leaves nothing to redo, and one more step to undo before it can move.
   app.go_to("Mill")
   app.toggle_lock()
-  app.redo()
+  app.request(:redo)
   expect not app.county.book(1).is_published
-  app.undo()
+  app.request(:undo)
   expect app.county.place(mill).at == miles(-4, -9)
-  app.undo()
+  app.request(:undo)
   expect app.county == county
 }
 
@@ -97,14 +98,14 @@ type Step =
   | remove_claim
   | publish(EarlyBook, Bool)
   | fit
-  | undo
-  | redo
+  | undo(says_yes: Bool)
+  | redo(says_yes: Bool)
 
 fn place_for(is_mill: Bool) -> Str {
   if is_mill { "Mill" } else { "Hall" }
 }
 
-fn App.take_step(edit self, step: Step) {
+fn App.perform(edit self, step: Step) {
   match step {
     :move(is_mill, north) => {
       @cursor = miles(-9, north)
@@ -127,8 +128,10 @@ fn App.take_step(edit self, step: Step) {
       search.run_round()
       @accept(search.proposal())
     }
-    :undo => @undo()
-    :redo => @redo()
+    :undo(says_yes) | :redo(says_yes) => {
+      @request(if step is :undo(_) { :undo } else { :redo })
+      if says_yes { @confirm() } else { @cancel() }
+    }
   }
 }
 
@@ -141,9 +144,38 @@ test "if she never unlocks, no step moves a place that a published book names" (
   var app = App.new(valley())
   for step in steps {
     before = copy app.county
-    app.take_step(step)
+    app.perform(step)
     for id in published_places(before) + published_places(app.county) {
       expect app.county.place(id).at == before.place(id).at
+    }
+  }
+}
+
+test "a question names one book that speaks for all that the step takes back" (
+  steps: [(Step, Bool); 12],
+) {
+  var app = App.new(valley())
+  for (step, toggles_lock) in steps {
+    app.perform(step)
+    app.go_to("Ashby")
+    if toggles_lock { app.toggle_lock() }
+  }
+
+  for way in HistoryStep.all {
+    while app.county_after(way) is not none {
+      before = copy app.county
+      app.request(way)
+      :asking(_, loss) = copy app.mode else continue
+      app.confirm()
+      for at, book in before.books {
+        is_unpublished = book.is_published and not app.county.books[at].is_published
+        expect is_unpublished == (loss.is_unpublished and loss.book == at + 1)
+      }
+
+      expect before.book(loss.book).is_published
+      for id in loss.unlocked {
+        expect before.claims.any(said => said.book == loss.book and said.names(id))
+      }
     }
   }
 }

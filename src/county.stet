@@ -73,7 +73,7 @@ pub spec fn keeps_fixed_places(before: County, after: County) -> Bool {
   }
 }
 
-spec fn is_fixed(county: County, id: PlaceId) -> Bool {
+pub spec fn is_fixed(county: County, id: PlaceId) -> Bool {
   is_locked(county.places, id)
     and any said in county.claims { is_published_about(county.books, said, id) }
 }
@@ -268,7 +268,7 @@ pub fn County.set_book(edit self, number: BookNumber, take book: Book) {
   }
 }
 
-spec fn is_locked(known: Map<PlaceId, Place>, id: PlaceId) -> Bool {
+pub spec fn is_locked(known: Map<PlaceId, Place>, id: PlaceId) -> Bool {
   known.get(id) is some(place) and place.is_locked
 }
 

@@ -68,6 +68,16 @@ test "leaning on u leaves a published book's place locked in the file" with scen
   })
 }
 
+test "Ctrl-C still quits while a question is asked" with scenarios {
+  scenarios.run(main, autostart: false, () => {
+    program = open_county()
+    press(program, "B\t \ru", "unpublish book 1")
+    program.type_text("\x03")
+    expect program.wait_for_exit(1s) == 130
+    expect json.decode<County>(read_file(file) else "\{}").book(1).is_published
+  })
+}
+
 test "a second window on the same county is refused" with scenarios {
   scenarios.run(main, autostart: false, () => {
     first = open_county()

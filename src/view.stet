@@ -9,6 +9,7 @@ import ./geometry { Point }
 import ./help
 import ./map_view
 import ./places { PlaceId }
+import ./question
 import ./series { books_text }
 
 // How many squares an arrow moves while Shift is held.
@@ -49,6 +50,7 @@ pub fn show(edit app: App) {
     :conflict(_) => conflict_keys(edit app)
     :searching(_) => searching_keys(edit app)
     :proposing(proposal) => proposal_keys(edit app, proposal)
+    :asking(step, loss) => question.show(edit app, step, loss)
   }
 
   if app.mode is not :reviewing { cursor_keys(edit app) }
@@ -83,7 +85,7 @@ fn status_line(app: App) {
   }
 
   ui.label(match app.mode {
-    :browsing | :reading_help => describe_here(app)
+    :browsing | :reading_help | :asking(_, _) => describe_here(app)
     :reviewing => "Claim {app.selected + 1} of {app.survey.findings.size}"
     :carrying(id) => "{app.county.place(id).name()}: {shading_key(app, id)}"
     :drawing_road(from, _) => "Road from {app.county.place(from).name()}: go to a place to end it"
@@ -162,8 +164,8 @@ fn browsing_keys(edit app: App) {
   if is_typed('e') { app.edit_here() }
   if is_typed('l') { app.toggle_lock() }
   if is_typed('x') { app.remove_here() }
-  if is_typed('u') { app.undo() }
-  if is_typed('U') { app.redo() }
+  if is_typed('u') { app.request(:undo) }
+  if is_typed('U') { app.request(:redo) }
 }
 
 fn reviewing_keys(edit app: App) {
@@ -174,7 +176,7 @@ fn reviewing_keys(edit app: App) {
   if is_typed('c', "new claim") { app.open_new_claim() }
   if is_typed('u') {
     app.cancel()
-    app.undo()
+    app.request(:undo)
   }
 }
 

@@ -1,7 +1,9 @@
 // These tests press keys, in a Session that runs the view with no terminal.
 import json
 import ./checks
+import ./claims
 import ./county { County, Road }
+import ./relations
 import ./routes
 import ./samples { Near, Sketch, SketchedClaim, say, valley }
 import ./series
@@ -491,7 +493,7 @@ test "the edge of the map stops the cursor, at any zoom" {
 const sample: [u8] = embed "../sample/county.json"
 
 test "the sample goes as the README says" {
-  var desk = Desk(json.decode_saved<County>(sample))
+  var desk = sample_desk()
   expect desk.shows("2 of 9 claims broken") and desk.shows("home by")
   desk.press("nn ")
   expect desk.shows("Dower House: ░░ fits its claims")
@@ -560,7 +562,7 @@ test "y takes that one step, and the steps around it don't ask" {
 test "u asks before it takes back a published book's claim that locked a place" {
   var desk = sample_desk()
   before = copy desk.app.county
-  desk.press("c\x15Little Hexley is north of the Mill\r{each("", "\t")}u")
+  desk.press("c\x15Little Hexley is north of the Mill\ru")
   expect desk.is_locked("Little Hexley")
   expect desk.shows("unlock Little Hexley, which book 1 has fixed.")
   desk.press("y")
@@ -587,4 +589,98 @@ test "U asks before it unlocks a published book's place again" {
   expect desk.is_locked("Ashby") and desk.shows("unlock Ashby, which book 1 has fixed.")
   desk.press("y")
   expect not desk.is_locked("Ashby")
+}
+
+test "any other key only drops the question, and loses nothing from undo or redo" {
+  var desk = after_publishing()
+  desk.app.cursor = desk.position("Kings Bridge")
+  desk.press("lu")
+  before = copy desk.app
+  other = each(
+    "u",
+    "U",
+    "Y",
+    "n",
+    "q",
+    "l",
+    "x",
+    "p",
+    "]",
+    " ",
+    "\r",
+    "\t",
+    "\x19",
+    "\x1b[6~",
+    escape,
+    up,
+    "\x1b[200~y\x1b[201~",
+  )
+  desk.press("u{other}y")
+  expect desk.app.mode is :browsing and desk.app.form is none and not desk.session.has_quit()
+  expect (desk.app.county, desk.app.cursor, desk.app.book) == (before.county, before.cursor, 1)
+
+  desk.press("U")
+  expect desk.is_locked("Kings Bridge")
+  desk.press("uuyu")
+  expect desk.app.county == sample_desk().app.county
+}
+
+test "u asks in the list of claims too" {
+  var desk = after_publishing()
+  desk.press("\tu")
+  expect desk.shows("unpublish book 4") and desk.app.county.book(4).is_published
+}
+
+test "a step asks before it unpublishes a book, even if it unlocks nothing" {
+  var desk = Desk()
+  desk.press("A\t \ru")
+  expect desk.shows("Really undo?") and desk.shows("This would unpublish book 2.")
+  desk.press("y")
+  expect desk.shows("Book 1 of 1")
+
+  desk.press("U]B\t \ruU")
+  expect desk.shows("Really redo?") and desk.shows("This would unpublish book 2.")
+}
+
+type NameLength = Int where 0 <= it <= 120
+type PlaceCount = Int where 2 <= it <= 40
+
+// Book 1 names all the places, and has just been published. Then she has pressed u.
+fn asked_about(names: [Text]) -> Desk {
+  var county = County.new()
+  for at, name in names {
+    samples.put(edit county, name, samples.miles(at, 0))
+    if at == 0 { continue }
+    county.add_claim(claims.Claim {
+      book: 1,
+      chapter: :prologue,
+      subject: samples.id_of(county, name),
+      relation: relations.Relation { direction: :east },
+      other: samples.id_of(county, names[0]),
+    })
+  }
+
+  var desk = Desk(county)
+  desk.press("B\t \ru")
+  desk
+}
+
+test "the question can be read whole, with every name or else their number" (
+  count: PlaceCount,
+  length: NameLength,
+) {
+  letters = each("a", "b ", "館")
+  names = List.filled_by(count, at => "P{letters.repeat(length)}{at}")
+  var desk = asked_about(names)
+  expect desk.shows("any other key leaves it as it is")
+
+  seen = desk.frame().text().replace("│", "").words().list().join("")
+  expect seen.contains("unpublishbook1andunlock{names.join(",").replace(" ", "")}.")
+    or desk.shows("unpublish book 1 and unlock {count} places.")
+}
+
+test "the names are given for as long as they fit" {
+  names = List.filled_by(20, at => "{"a".repeat(60)}{at}")
+  expect asked_about(names[..19]).shows("{names[18]}.")
+  expect asked_about(names).shows("unlock 20 places.")
 }
