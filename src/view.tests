@@ -684,3 +684,87 @@ test "the names are given for as long as they fit" {
   expect asked_about(names[..19]).shows("{names[18]}.")
   expect asked_about(names).shows("unlock 20 places.")
 }
+
+const too_short = "too short for this map, where places are at least a quarter mile apart."
+
+// The words in the panel beside the map, as one line.
+fn Desk.panel_text(edit self) -> Text {
+  rows = @frame().text().lines().filter_map(line => line.split_text("│").list().reversed().get(1))
+  rows.join(" ").words().list().join(" ")
+}
+
+// The Vicarage is some quarter miles north of the Church, by a straight road.
+fn parish(quarters: Int) -> County {
+  var county = County.new()
+  samples.put(edit county, "The Church", Point { x: 0, y: 0 })
+  samples.put(edit county, "The Vicarage", Point { x: 0, y: quarters })
+  samples.join(edit county, ["Church", "Vicarage"])
+  county
+}
+
+fn Desk.enter_claim(edit self, sentence: Str, chapter: Int = 1) {
+  @press("c\x15{sentence}\t\x15{chapter}\r")
+}
+
+test "a claim that allows less than a quarter mile is broken, and called too short" {
+  var county = parish(each(1, 4))
+  if each(true, false) { county.remove_road(0) }
+
+  var desk = Desk(county)
+  amount = each("two minutes' walk", "within four minutes' walk", "0.19 miles")
+  desk.enter_claim("The Vicarage is {amount} from the Church")
+  expect desk.shows("1 of 1 claim broken") and desk.shows(too_short)
+  expect desk.panel_text().contains(too_short)
+  desk.press("\t")
+  expect desk.panel_text().contains(too_short)
+}
+
+test "one that allows a quarter mile, once that's rounded, holds" {
+  var desk = Desk(parish(1))
+  amount = each("4 minutes' walk", "0.2 miles", "at least two minutes' walk", "two minutes' ride")
+  desk.enter_claim("The Vicarage is {amount} from the Church")
+  expect desk.shows("That holds.") and not desk.panel_text().contains("too short")
+}
+
+test "f fits the rest and says what's too short, which depends on the speeds" {
+  var desk = Desk(parish(4))
+  desk.enter_claim("The Vicarage is two minutes' walk from the Church", 1)
+  desk.enter_claim("The Vicarage is 4 minutes' walk from the Church", 2)
+  expect desk.shows("2 of 2 claims broken") and desk.shows("That's broken.")
+  listed = desk.panel_text()
+  (first, some(second)) = listed.cut_text("ch. 2") else panic("chapter 2 is listed")
+  expect first.contains(too_short) and not second.contains("too short")
+
+  desk.press("\tx\t")
+  desk.enter_claim("The Vicarage is south of the Church", 3)
+  desk.press("f")
+  desk.wait_for_search()
+  expect desk.shows("1 of 2 claims broken") and desk.shows("✗ Book 1, ch. 1")
+  expect desk.panel_text().contains(too_short) and not desk.panel_text().contains("other roads")
+
+  desk.press("{escape}s\x157.5\r")
+  expect desk.panel_text().contains("✗ Book 1, ch. 1")
+  expect desk.panel_text().contains("On the map it's 8 minutes.")
+  expect not desk.panel_text().contains("too short")
+}
+
+test "f doesn't tell her to unlock a place for a claim that's too short" {
+  var county = parish(each(1, 4))
+  say(edit county, 1, "The Vicarage is two minutes' walk from the Church")
+  county.set_book(1, series.Book { is_published: true })
+
+  var desk = Desk(county)
+  desk.press("f")
+  desk.wait_for_search()
+  expect desk.shows("No fit was found.") and desk.panel_text().contains(too_short)
+}
+
+test "a claim that's too short can still contradict another" {
+  var county = parish(4)
+  say(edit county, 1, "The Vicarage is two minutes' walk from the Church")
+  say(edit county, 1, "The Vicarage is an hour's walk from the Church")
+
+  var desk = Desk(county)
+  desk.press("f")
+  expect desk.shows("No map can fit.") and desk.panel_text().contains(too_short)
+}
