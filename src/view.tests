@@ -6,6 +6,7 @@ import ./county { County, Road }
 import ./relations
 import ./routes
 import ./samples { Near, Sketch, SketchedClaim, say, valley }
+import ./sentences
 import ./series
 
 const up = "\x1b[A"
@@ -767,4 +768,53 @@ test "a claim that's too short can still contradict another" {
   var desk = Desk(county)
   desk.press("f")
   expect desk.shows("No map can fit.") and desk.panel_text().contains(too_short)
+}
+
+type Few = Int where 1 <= it <= 30
+type Pace = Int where 5 <= it <= 160
+
+test "a claim is called too short just if a quarter mile is more than it allows" (
+  distance_of: (relations.Bound, Few, relations.Measure),
+  direction: relations.Direction?,
+  pace: Pace,
+  quarters: Few,
+  has_road: Bool,
+  is_published: Bool,
+) {
+  set_time_limit(120s)
+  (bound, amount, measure) = distance_of
+  var county = parish(quarters), speeds = copy county.speeds
+  if measure is :travel(travel) { speeds.of(travel) = pace }
+  county.set_speeds(speeds)
+  if not has_road { county.remove_road(0) }
+  county.set_book(1, series.Book { is_published })
+  statement = sentences.Statement {
+    subject: samples.id_of(county, "Vicarage"),
+    relation: relations.Relation {
+      direction,
+      distance: relations.Distance { bound, amount, measure },
+    },
+    other: samples.id_of(county, "Church"),
+  }
+
+  // A quarter mile is 25 hundredths, or a quarter of an hour at one mile an hour.
+  figure = if measure is :travel(_) { (15.0 / (F64(pace) / 10.0)).round() } else { 25.0 }
+  is_too_short = match bound {
+    :about => figure > 1.25 * F64(amount)
+    :at_most => figure > F64(amount)
+    :at_least => false
+  }
+
+  var desk = Desk(county)
+  desk.enter_claim(sentences.sentence(county, statement))
+  expect desk.app.county.claims.size == 1 and desk.shows(too_short) == is_too_short
+  expect desk.panel_text().contains(too_short) == is_too_short
+  if not is_too_short { return }
+
+  // f doesn't send her after roads, and only a direction can be a reason to unlock anything.
+  desk.press("f")
+  desk.wait_for_search()
+  expect desk.panel_text().contains(too_short) and not desk.panel_text().contains("other roads")
+  is_misplaced = is_published and direction is not none and direction != :north
+  expect desk.shows("No map can fit.") == is_misplaced
 }
