@@ -1,7 +1,7 @@
 # Notes
 
 ## Open questions
-- **Is a quarter mile fine enough?** No two places can be closer, so at the usual speed "2 minutes' walk" is listed as broken wherever she puts them. It isn't called a contradiction, since "no map can fit" is only said of claims that a map drawn to the yard couldn't fit either. A finer grid would mend it, and would change the saved file.
+- **Should `f` blame a lock for a claim that's too short?** Here it doesn't, wherever the locked places stand, since unlocking them couldn't mend that claim. It still says "No map can fit" if the claim contradicts another, or if its direction is wrong for places that are locked.
 
 ## Rules that must always hold
 1. Nobody crosses a river except by a bridge or a ferry that exists in that book.
@@ -11,6 +11,7 @@
 5. If I'm told that a map fits, it does, and if I'm told that no map can, none can.
 6. The travel table that I export agrees with the checks.
 7. I never lose my work, and a file that can't be read is never overwritten.
+8. A claim that's called too short can't hold anywhere on the grid at those speeds.
 
 ## Other rules
 - Places stand on a grid of quarter miles, up to 500 miles each way from the middle. No two share a spot or a name, and a file in which they do is refused as damaged. Names are compared without case, a leading "the", or the full stops and commas around their words.
@@ -18,6 +19,7 @@
 - A direction holds within 45 degrees to either side, so due north isn't north-east, and exactly north-east isn't north.
 - A plain amount may be off by a quarter either way, so "an hour's ride" is 45 to 75 minutes. "Within" and "at least" are exact.
 - Claims are judged by the figure that's shown, to the nearest minute or hundredth of a mile. A claim can give up to 10,000 miles or a million minutes.
+- A claim is too short if a quarter mile is already more than it allows, by that same figure at the county's present speeds. It's accepted and listed as broken, and she's told why, wherever its places stand.
 - A range, such as "10-5 miles" or "half an hour-45 minutes", is refused. Only whole days or hours can have a remainder, so "1 hour-45 minutes" is one time. A time is kept to the nearest minute.
 - A journey that has no open road is broken, even if it says "at least".
 - Roads, rivers and places are the same in every book. Only bridges and ferries come and go. A road has at most 1,000 bends.
@@ -31,6 +33,7 @@
 - A locked place can be renamed, but not removed. Nor can a place that a claim names. Removing a place removes its roads. A book can only be removed by undo, which lasts until she quits.
 - The shading is for the place's own claims, where the cursor stops in each square. That's its middle, unless the map ends first. The cursor's own square isn't shaded, and the list of claims speaks for it. A place that has no claims gets none. Journeys that only pass through it show in the count of broken claims.
 - `f` has three answers: a map that fits, claims that no map can fit, or that no fit was found.
+- Being too short is no ground for "No map can fit". The search leaves such a claim out and fits the rest. It then gives that reason, and doesn't suggest other roads or bridges.
 - The search moves only unlocked places that have no bridge or ferry, and adds only straight roads. It gives the same answer each time.
 - An exported map marks each of that book's bridges and ferries, and names no other junction. A place of the kind "crossing" is left off it in a book where it has neither.
 - The travel table leaves out junctions and crossings, unless a claim names them. It's UTF-8 with a byte-order mark, for Excel. An export replaces the last one for that book.

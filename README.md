@@ -39,7 +39,9 @@ Undo and redo ask first if they would unpublish a book, or unlock a place that a
 
 A plain amount may be off by a quarter either way, while "within" and "at least" are exact. Miles are by road, unless they have a direction or are as the crow flies. People can walk, ride, gallop, or go by cart, carriage or coach, and a day's travel is eight hours.
 
-`f` has three answers. "This map fits" shows one, which you can take or leave. "No map can fit" names the chapters that contradict each other, and any locked places that are to blame. "No fit was found" settles nothing: it shows the closest map, and a better one may exist.
+Places stand on a grid, at least a quarter mile apart. A claim that allows less than that, such as "two minutes' walk" at the usual speed, is accepted but stays broken, and you're told that it's too short for this map. Some other claims of a few minutes can also fall between the grid's spots, and aren't called too short. For example, "4 minutes' walk north-east" can't hold, since the nearest spot that way takes 7.
+
+`f` has three answers. "This map fits" shows one, which you can take or leave. "No map can fit" names the chapters that contradict each other, and any locked places that are to blame. "No fit was found" settles nothing: it shows the closest map, and a better one may exist. If a claim is too short, `f` fits what it can of the rest, and gives that as the reason.
 
 ## What's proved
 Each proof is about calls that return, so none rules out a panic.
@@ -54,6 +56,7 @@ Each proof is about calls that return, so none rules out a panic.
 - The shading agrees with the checks, in every square on the screen, on generated counties at every zoom.
 - The search behind the travel table is proved to find the shortest route wherever there is one. That the table's figures agree with the checks is tested, for every column, on generated counties.
 - "No map can fit" is never said of claims that are true of some map, even one that's drawn to the yard, and the chapters that it names conflict by themselves. "This map fits" comes from running the ordinary checks on the proposed map.
+- The entry, the list and `f` give the reason for just those claims that are too short, on generated amounts, speeds and spots.
 - A bridge added at a ✕ opens that road, and closes no journey, on generated maps. It can fail if the road runs between waters that are too close to steer in, or relies on crossings at both its ends at once. The program then says that the road is still cut.
 - Amounts are read as they're written: every number below a thousand in words and figures, and every short run of digits and punctuation. Ranges are refused, including each rising range of times in any two units.
 - Names and claims that are pasted with odd spaces or soft hyphens are read as they look.

@@ -5,7 +5,14 @@ import ./relations { Facts }
 import ./routes { Atlas, Guide, Route, is_open, is_shortest, open_links, waters }
 
 // `index` is the claim's position in the county's list. Only a journey has a route.
-pub data Finding { index: Size, said: Claim, facts: Facts, route: Route?, holds: Bool }
+pub data Finding {
+  index: Size,
+  said: Claim,
+  facts: Facts,
+  route: Route?,
+  holds: Bool,
+  is_too_short: Bool,
+}
 
 // The finding is about where the places really are, and its verdict follows from that.
 spec fn is_true_to(finding: Finding, county: County) -> Bool {
@@ -24,6 +31,7 @@ pub fn findings(county: County) -> List<Finding> {
       and finding.said == county.claims[index]
       and is_true_to(finding, county)
       and finding.holds == finding.said.relation.holds(finding.facts, county.speeds)
+      and finding.is_too_short == finding.said.relation.is_too_short(county.speeds)
   }
 
   // A journey only takes roads that are open in its own book.
@@ -71,7 +79,14 @@ fn check(county: County, index: Size, guide: Guide) -> Finding {
     road_yards: route?.yards,
   }
 
-  Finding { index, said, facts, route, holds: said.relation.holds(facts, county.speeds) }
+  Finding {
+    index,
+    said,
+    facts,
+    route,
+    holds: said.relation.holds(facts, county.speeds),
+    is_too_short: said.relation.is_too_short(county.speeds),
+  }
 }
 
 // Returns the list that she reads: the broken claims, and then the rest, each in the story's order.

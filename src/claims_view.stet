@@ -7,7 +7,7 @@ import ./app { App }
 import ./checks { Finding, Survey }
 import ./conflicts { Conflict }
 import ./county { County }
-import ./sentences { claim_text, describe_move, names, on_the_map }
+import ./sentences { claim_text, describe_move, names, on_the_map, too_short }
 
 pub fn show(edit app: App) {
   ui.panel(title(app.survey), width: :percent(38), height: :fill, () => match app.mode {
@@ -53,6 +53,7 @@ fn entry(survey: Survey, finding: Finding, is_detailed: Bool) {
   (mark, color): (Str, tui.Color) = if finding.holds { ("✓", :green) } else { ("✗", :red) }
   ui.label("{mark} {finding.said.source()}", style: Style { color, bold: true })
   ui.text(claim_text(survey.county, finding.said))
+  if finding.is_too_short { ui.text("That's {too_short}", style: Style { color }) }
   if not is_detailed { return }
 
   if not finding.said.note.is_blank() { ui.text(finding.said.note, style: Style { italic: true }) }

@@ -54,7 +54,12 @@ fn along_roads(county: County, nodes: Nodes) -> List<Reason>? {
 
 // Places stand on the same spots in every book, and no road is shorter than the crow's flight.
 fn on_the_ground(county: County, nodes: Nodes, locked: [PlaceId]) -> List<Reason>? {
-  (most, _) = distance_limits(county, nodes, _ => true)
+  // Locked places stand on the grid, so they're never to blame for a claim that's too short for it.
+  (most, _) = distance_limits(
+    county,
+    nodes,
+    said => locked.is_empty() or not said.relation.is_too_short(county.speeds),
+  )
   (_, least) = distance_limits(county, nodes, said => not said.relation.uses_roads())
   for axis in [Direction.north, :east, :north_east, :south_east] {
     limits =

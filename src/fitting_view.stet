@@ -28,7 +28,14 @@ fn show_proposal(survey: Survey, before: County) {
     ui.text(
       if changes.is_empty() { "Nothing did better than your map." } else { "This is the closest." }
     )
-    ui.text("There may still be one, with other roads or bridges.")
+    short_count = survey.findings.count(finding => finding.is_too_short)
+    ui.text(
+      if short_count == 0 {
+        "There may still be one, with other roads or bridges."
+      } else {
+        "{short_count.with_noun("claim is", "claims are")} {too_short}"
+      }
+    )
   }
 
   ui.scroll_list("proposal", changes.size + broken_count, takes_focus: false, at => {

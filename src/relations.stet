@@ -1,5 +1,5 @@
 // What a chapter can say about two places, and what it takes for that to be true.
-import ./geometry { Point, yards_between, yards_per_mile }
+import ./geometry { Point, yards_between, yards_per_mile, yards_per_unit }
 import ./travel { Speeds, Travel }
 
 pub table Direction | words: Str   | x: Int | y: Int {
@@ -197,6 +197,21 @@ pub fn Relation.holds(self, facts: Facts, speeds: Speeds) -> Bool {
   }
 
   if @distance is some(distance) { distance.holds(facts, speeds) } else { true }
+}
+
+// Whether a quarter mile, which is as close as two places can stand, is already more than it
+// allows.
+pub fn Relation.is_too_short(self, speeds: Speeds) -> Bool {
+  claim result
+    == (@distance is some(said) and is_exceeded_by(said, figure_for(said.measure, 440, speeds)))
+
+  @distance is some(distance)
+    and distance.yard_range(speeds).1 is some(most)
+    and most < yards_per_unit
+}
+
+spec fn is_exceeded_by(said: Distance, figure: Int) -> Bool {
+  figure > said.amount and not is_met_by(said, figure)
 }
 
 pub fn Relation.uses_roads(self) -> Bool {

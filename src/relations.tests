@@ -40,3 +40,13 @@ test "the crow needs no road" {
   expect Relation { direction: :north, distance }.holds(facts, Speeds {})
   expect not Relation { direction: :west, distance }.holds(facts, Speeds {})
 }
+
+test "a claim can fall between the grid's spots without being too short" {
+  distance = Distance { amount: 4, measure: :travel(:foot) }
+  relation = Relation { direction: :north_east, distance }
+  expect not relation.is_too_short(Speeds {})
+
+  subject = Point { x: each(-3..=3), y: each(-3..=3) }
+  facts = Facts { subject, other: origin, road_yards: yards_between(subject, origin) }
+  expect not relation.holds(facts, Speeds {})
+}

@@ -95,6 +95,9 @@ fn App.submit_claim(edit self, fields: ClaimForm) {
   @select(position)
   @book = said.book
   finding = @survey.findings[position]
-  @notice =
+  @notice = if finding.is_too_short {
+    "Broken: {too_short}"
+  } else {
     "{if finding.holds { "That holds." } else { "That's broken." }} {on_the_map(@county, finding)}"
+  }
 }

@@ -1,7 +1,8 @@
 // Looks for a map that fits every claim, by moving places and adding straight roads.
 //
 // Each round tries to mend one broken claim, and keeps the change if the map as a whole gets no
-// worse. A claim that stays broken gains weight, until it's worth breaking others for.
+// worse. A claim that stays broken gains weight, until it's worth breaking others for. One
+// that's too short for the grid can't be mended, so it has no weight and isn't counted.
 import random
 import ./checks { Finding, findings }
 import ./county { County, Road, differ_only_in_spots, keeps_locked_places }
@@ -55,19 +56,21 @@ pub fn Search.new(county: County) -> Search {
     best: county,
     fewest_broken: broken_count(found),
     current: county,
-    weights: List.filled(found.size, 1.0),
+    weights: found.map(finding => if finding.is_too_short { 0.0 } else { 1.0 }),
     found,
   }
 }
 
-fn broken_count(found: [Finding]) -> Size { found.count(finding => not finding.holds) }
+fn needs_mending(finding: Finding) -> Bool { not finding.holds and not finding.is_too_short }
+
+fn broken_count(found: [Finding]) -> Size { found.count(needs_mending) }
 
 pub fn Search.is_finished(self) -> Bool { @fewest_broken == 0 or @idle_rounds >= patience }
 
 pub fn Search.run_round(edit self) {
   if @is_finished() { return }
 
-  broken = @found.filter(finding => not finding.holds)
+  broken = @found.filter(needs_mending)
   target = broken[@rng.below(broken.size)]
   var county = copy @current
   if needs_road(target, @weights[target.index], county.speeds) and @rng.chance(0.5) {

@@ -69,3 +69,15 @@ test "a proposal never has more broken claims" (sketch: Sketch, claims: [Sketche
   for _ in 0..10 { search.run_round() }
   expect broken_count(findings(search.proposal())) <= broken_count(findings(county))
 }
+
+test "it mends the rest and then stops, however many claims are too short" {
+  var county = valley()
+  county.lock(id_of(county, "Ashby"))
+  for _ in 0..20 { say(edit county, 1, "Mill is 2 minutes' walk from Hall") }
+  expect Search(county).is_finished() and searched(county) == county
+
+  say(edit county, 1, "Mill is 2 hours' ride west of Ashby")
+  proposal = searched(county)
+  expect findings(proposal).count(finding => not finding.holds) == 20
+  expect moved_names(county, proposal) == ["Mill"] and proposal.roads == county.roads
+}

@@ -125,6 +125,9 @@ pub fn miles_text(hundredths: Int) -> Text {
   Miles.units(hundredths).text().without_trailing_zeros()
 }
 
+// With a word or two before it, this still fits on a row of 80 columns.
+pub const too_short: Str = "too short for this map, where places are at least a quarter mile apart."
+
 // Says what the map makes of a claim, to set beside what the chapter says.
 pub fn on_the_map(county: County, finding: Finding) -> Text {
   facts = finding.facts
