@@ -48,6 +48,7 @@ Each proof is about calls that return, so none rules out a panic.
 - **Rivers.** A road is found to meet a river just when the two have a point in common, with the river taken to lie a hair east and north of where it's drawn. The meeting is put at the nearest quarter mile. A road is open in a book just when each meeting is within half a mile of one of the road's ends that has a bridge or a ferry in that book.
 - **Journeys.** A claim's route is unbroken from one place to the other, takes only roads that are open in its own book, and is as long as those roads are. No other such route is shorter, and a claim has no route only if there is none. This rests on the graph library's own proof of its search.
 - **Verdicts.** The list has every claim once, with its book and chapter, and the broken ones come first. A claim holds just when its direction and its distance do, by where its places are and by its route. A direction means what NOTES.md says. A distance is judged to the nearest minute or hundredth of a mile: a plain amount holds just when that figure is within a quarter of it, and "within" and "at least" are exact. No journey holds without a road. Reading the sentence, and drawing the list, are only tested.
+- **Too short.** A claim is found to be too short just when the figure for a quarter mile is more than it allows. Such a claim doesn't hold in any county that has those speeds, wherever its places stand and its roads run.
 - **Locks.** Publishing a book locks every place that its claims name, and a later claim from that book locks those that no published book named before. No step moves or removes a place that's locked at the time, even undo, redo or taking a proposed map, and only unlocking, undo and redo take a lock away. Of the county's own edits, only unlocking can turn a place into one that a published book names but that isn't locked. An undo or a redo asks just when it would unpublish a book or unlock a place that a published book names. Asking changes nothing, and a yes takes just that step. So such a place is only unlocked by unlocking it or by a yes. The places that the question is about are just those that would be unlocked, but its book and its wording are only tested. The county's own edits and the maps that `f` proposes are proved to respect locks, and each change is also checked as it's made, and refused if it doesn't. Which key does what is only tested.
 - **Proposed maps.** A map that `f` proposes differs from yours only in where its places are and in the roads that it adds. It changes no claim, book, speed, lock, river, bridge or ferry, and removes no road. That the changes are listed for you is only tested.
 - **The saved county.** No road or claim refers to a place that isn't there, and no two places share a spot or a name. A file is checked for all that as it's read. Nothing is saved until the file has been read or found to be missing, and reading it gives the county that's in it. What counts as the same name, and that each change does get saved, are only tested.

@@ -1,8 +1,10 @@
 // Checks every claim against the map.
 import ./claims { Claim }
 import ./county { County }
-import ./relations { Facts }
-import ./routes { Atlas, Guide, Route, is_open, is_shortest, open_links, waters }
+import ./relations { Facts, too_short_never_holds }
+import ./routes {
+  Atlas, Guide, Route, is_open, is_shortest, open_links, route_is_a_quarter_mile, waters,
+}
 
 // `index` is the claim's position in the county's list. Only a journey has a route.
 pub data Finding {
@@ -32,6 +34,17 @@ pub fn findings(county: County) -> List<Finding> {
       and is_true_to(finding, county)
       and finding.holds == finding.said.relation.holds(finding.facts, county.speeds)
       and finding.is_too_short == finding.said.relation.is_too_short(county.speeds)
+  }
+
+  // One that's called too short doesn't hold, wherever the places stand and the roads run.
+  claim every finding in result { not (finding.is_too_short and finding.holds) } by {
+    route_is_a_quarter_mile(
+      open_links(county, finding.said.book),
+      finding.route,
+      finding.said.other,
+      finding.said.subject,
+    )
+    too_short_never_holds(finding.said.relation, finding.facts, county.speeds)
   }
 
   // A journey only takes roads that are open in its own book.

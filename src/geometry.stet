@@ -65,6 +65,9 @@ pub fn legs(line: [Point]) -> List<Leg> {
 pub fn yards_along(line: [Point]) -> Size {
   claim result
     == range_list(0, max(line.size - 1, 0)).sum(at => yards_between(line[at], line[at + 1]))
+  claim if line.size > 0 and line[0] != line[line.size - 1] { result >= 440 } by {
+    line_is_a_quarter_mile(line, line.size - 1)
+  }
 
   legs(line).sum(leg => yards_between(leg.from, leg.to))
 }

@@ -210,6 +210,12 @@ pub fn Relation.is_too_short(self, speeds: Speeds) -> Bool {
     and most < yards_per_unit
 }
 
+// It's broken for any two spots, and for any road between them.
+pub proof fn too_short_never_holds(relation: Relation, facts: Facts, speeds: Speeds) {
+  require facts.subject != facts.other, (facts.road_yards else 440) >= 440
+  claim not (relation.is_too_short(speeds) and relation.holds(facts, speeds))
+}
+
 spec fn is_exceeded_by(said: Distance, figure: Int) -> Bool {
   figure > said.amount and not is_met_by(said, figure)
 }

@@ -120,6 +120,8 @@ pub fn open_links(county: County, book: BookNumber) -> List<Link?> {
     }
   }
 
+  claim are_a_quarter_mile(result)
+
   water = waters(county)
   county.roads.map(road => if is_open(county, road, water, book) {
     Link { from: road.from, to: road.to, yards: yards_along(county.line_of(road)) }

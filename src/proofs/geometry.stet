@@ -135,3 +135,13 @@ proof fn nearest_on_fine_map(at: Point, road: Leg, part: Int, whole: Int, meetin
   require meeting.on_road == fineness * part, meeting.whole == fineness * whole
   claim is_nearest(at, road, meeting.on_road, meeting.whole)
 }
+
+// A line that ends somewhere else has a leg that does.
+proof fn line_is_a_quarter_mile(line: [Point], last: Int) {
+  require 0 <= last < line.size
+  decreases last
+  claim range_list(0, last).sum(at => yards_between(line[at], line[at + 1]))
+    >= if line[0] == line[last] { 0 } else { 440 }
+
+  if last > 0 { line_is_a_quarter_mile(line, last - 1) }
+}
