@@ -103,6 +103,41 @@ test "a damaged file is left alone" with scenarios {
   })
 }
 
+// Expects the file to be refused for that reason, and left as it is.
+fn expect_refusal(damaged: Str, reason: Str) {
+  write_file(file, damaged)
+  result = run_command("shire")
+  expect result.stderr == "county: county.json is damaged, and was left as it is: {reason}\n"
+  expect result.exit_code == 1 and read_file(file) == damaged
+}
+
+// Returns the sample's file on one line, with one part replaced.
+fn sample_with(part: Str, replacement: Str) -> Text {
+  json.encode(json.decode_saved<County>(sample)).replace(part, replacement)
+}
+
+test "a damaged file's message says what to mend" with scenarios {
+  scenarios.run(main, autostart: false, () => {
+    expect_refusal(
+      sample_with(`"x":12,"y":-12`, `"x":28,"y":-24`),
+      "Saltmarsh and Dower House are on one spot",
+    )
+    expect_refusal(sample_with("Dower House", "Swan"), "The Swan and Swan have the same name")
+    expect_refusal(
+      sample_with(`"book":2,"chapter":{"number":14}`, `"book":9,"chapter":{"number":14}`),
+      "a claim is from a book that isn't there (Book 9, ch. 14)",
+    )
+    expect_refusal(
+      sample_with(`"from":7,"to":8`, `"from":7,"to":88`),
+      "a road leads to a place that isn't there (place 88)",
+    )
+    expect_refusal(
+      sample_with(`"subject":8`, `"subject":88`),
+      "a claim names a place that isn't there (place 88, in Book 4, ch. 9)",
+    )
+  })
+}
+
 test "whatever fails as it starts, the county that was there survives" with scenarios {
   scenarios.run(main, autostart: false, () => {
     write_file(file, `{"places": [[1, {"details": {"name": "Ashby"}, "at": {"x": 0, "y": 0}}]]}`)
