@@ -1,4 +1,5 @@
 // These tests run the real main on a simulated machine, with its own disk and terminals.
+import arrays
 import extra/tui
 import server/scenarios {
   HostProcess, becomes_true, main_host, read_file, run_command, start_command, wait, write_file,
@@ -103,11 +104,15 @@ test "a damaged file is left alone" with scenarios {
   })
 }
 
+fn refusal(reason: Str) -> Text {
+  "county: county.json is damaged, and was left as it is: {reason}\n"
+}
+
 // Expects the file to be refused for that reason, and left as it is.
 fn expect_refusal(damaged: Str, reason: Str) {
   write_file(file, damaged)
   result = run_command("shire")
-  expect result.stderr == "county: county.json is damaged, and was left as it is: {reason}\n"
+  expect result.stderr == refusal(reason)
   expect result.exit_code == 1 and read_file(file) == damaged
 }
 
@@ -135,6 +140,64 @@ test "a damaged file's message says what to mend" with scenarios {
       sample_with(`"subject":8`, `"subject":88`),
       "a claim names a place that isn't there (place 88, in Book 4, ch. 9)",
     )
+  })
+}
+
+type Pick = Int where 0 <= it < 8
+
+// The last two are the same name as the first two.
+const spellings: [Str] = [
+  "Mill", "Élan Vale", "Ashby", "Bray", "Cray", "Dean", "the mill.", "ÉLAN  vale",
+]
+
+// The file has places 0 to 2 and books 1 and 2, so an end or a book that's picked as 7 is missing.
+test "any file that breaks the county's rules is refused for a fault that it has" (
+  places: [(Pick, Pick); 3],
+  ends: [Pick; 4],
+  book_pick: Pick,
+) with scenarios {
+  [from, to, subject, other] = arrays.map(ends, end => if end == 7 { 7 } else { end % 3 })
+  book = if book_pick == 7 { 3 } else { book_pick % 2 + 1 }
+  var listed = List<Text>(), faults = List<Text>()
+  for id, (name, x) in places {
+    place = `[ID, {"details": {"name": "NAME"}, "at": {"x": X, "y": 0}}]`
+    listed.push(place.replace("ID", "{id}").replace("X", "{x}").replace("NAME", spellings[name]))
+    for (earlier, earlier_x) in places[..id] {
+      both = "{spellings[earlier]} and {spellings[name]}"
+      if earlier_x == x { faults.push("{both} are on one spot") }
+      if earlier % 6 == name % 6 { faults.push("{both} have the same name") }
+    }
+  }
+
+  source = "Book {book}, prologue"
+  if from == 7 or to == 7 {
+    faults.push("a road leads to a place that isn't there (place 7)")
+  }
+
+  if subject == 7 or other == 7 {
+    faults.push("a claim names a place that isn't there (place 7, in {source})")
+  }
+
+  if book == 3 {
+    faults.push("a claim is from a book that isn't there ({source})")
+  }
+
+  // A claim about a place and itself has a message of its own, so it's left out here.
+  other_id = if other == subject { (other + 1) % 3 } else { other }
+  text = """
+    \{"books": [\{}, \{}], "places": [{listed.join(", ")}], "roads": [\{"from": {from}, "to": {to}}],
+    "claims": [\{"book": {book}, "chapter": "prologue", "subject": {subject},
+    "relation": \{"direction": "north"}, "other": {other_id}}]}
+    """
+  scenarios.run(main, autostart: false, () => {
+    write_file(file, text)
+    result = run_command("shire")
+    expect result.exit_code == 1 and read_file(file) == text
+    if faults.is_empty() {
+      expect result.stderr.contains("can't use the terminal")
+    } else {
+      expect faults.map(fault => refusal(fault)).has(result.stderr)
+    }
   })
 }
 
