@@ -14,7 +14,7 @@
 8. A claim that's called too short can't hold anywhere on the grid at those speeds.
 
 ## Other rules
-- Places stand on a grid of quarter miles, up to 500 miles each way from the middle. No two share a spot or a name, and a file in which they do is refused as damaged. Names are compared without case, a leading "the", or the full stops and commas around their words.
+- Places stand on a grid of quarter miles, up to 500 miles each way from the middle. No two share a spot or a name. Names are compared without case, a leading "the", or the full stops and commas around their words.
 - Names and claims are read as they look: a tab or a no-break space is a space, and a soft hyphen or a zero-width space is dropped. If two saved names look alike, a claim that names either is refused until she renames one.
 - A direction holds within 45 degrees to either side, so due north isn't north-east, and exactly north-east isn't north.
 - A plain amount may be off by a quarter either way, so "an hour's ride" is 45 to 75 minutes. "Within" and "at least" are exact.
@@ -37,4 +37,5 @@
 - The search moves only unlocked places that have no bridge or ferry, and adds only straight roads. It gives the same answer each time.
 - An exported map marks each of that book's bridges and ferries, and names no other junction. A place of the kind "crossing" is left off it in a book where it has neither.
 - The travel table leaves out junctions and crossings, unless a claim names them. It's UTF-8 with a byte-order mark, for Excel. An export replaces the last one for that book.
+- A file is refused if two places share a spot or a name, if a road or a claim names a missing place, or if a claim is from a missing book. The message says which in plain words, names both places that clash, and gives just one fault if there are several.
 - A second window on the same folder is refused. A save that fails is shown and tried every second, and if it still fails at the end, the county is printed.

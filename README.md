@@ -6,7 +6,7 @@ A full-screen terminal program for mapping a novel's invented county. You place 
     cp -r sample wexshire
     tmp/main wexshire
 
-The county is kept in the folder that you name, and each change is saved at once. Name a new folder to start your own. It needs a terminal with Unicode, of 80 by 24 or more.
+The county is kept in the folder that you name, and each change is saved at once. Name a new folder to start your own. It needs a terminal with Unicode, of 80 by 24 or more. A damaged file is refused and left as it is, with a message that says what to mend.
 
 The sample has four books and two broken claims. Press `n` twice to go to Dower House, and Space to pick it up. The shaded squares fit its claims, so move three to the right and press Space again. Then press `f` to see how the duke could have been home by dawn.
 
@@ -61,6 +61,7 @@ Each proof is about calls that return, so none rules out a panic.
 - A bridge added at a ✕ opens that road, and closes no journey, on generated maps. It can fail if the road runs between waters that are too close to steer in, or relies on crossings at both its ends at once. The program then says that the road is still cut.
 - Amounts are read as they're written: every number below a thousand in words and figures, and every short run of digits and punctuation. Ranges are refused, including each rising range of times in any two units.
 - Names and claims that are pasted with odd spaces or soft hyphens are read as they look.
+- A file that breaks a rule of the saved county is refused with a fault that it really has, on generated files.
 - The keys, the picture, and opening and saving, which are tried with simulated crashes and disk failures.
 - test/large.py runs the built program on 225 places and 900 claims.
 
@@ -74,4 +75,4 @@ Each proof is about calls that return, so none rules out a panic.
 | app and its parts, viewport | The state of the interface |
 | view, map_view, claims_view, forms, question, help | The screen and the keys |
 | proofs/ | The lemmas for geometry and routes |
-| main, storage, picture, travel_table | Starting, saving and exporting |
+| main, storage, damage, picture, travel_table | Starting, saving and exporting |

@@ -5,10 +5,12 @@ import cli
 import io
 import json
 import screen_io { ScreenIo }
+import system
 import terminal
 import extra/term_ui as ui
 import ./app { App }
 import ./county { County }
+import ./damage { Damage }
 import ./storage
 import ./view
 
@@ -91,6 +93,8 @@ fn run(folder: Path) -> ui.Ending {
       message: match e {
         io.Error(problem) => "can't read the county: {problem}"
         json.Error(problem) => "county.json is damaged, and was left as it is: {problem}"
+        Damage(damage) =>
+          "county.json is damaged, and was left as it is: {system.unquoted_line(damage.message)}"
       },
     }
   }

@@ -2,6 +2,7 @@
 import io
 import json
 import ./county { County }
+import ./damage { find_damage }
 import ./picture
 import ./series { BookNumber }
 import ./travel_table
@@ -18,7 +19,10 @@ pub fn load(folder: Path) -> County {
     return County.new()
   }
 
-  json.decode_saved<County>(saved)
+  json.decode_saved<County>(saved) catch problem {
+    if find_damage(saved) is some(damage) { fail damage }
+    fail problem
+  }
 }
 
 pub fn save(folder: Path, county: County) { io.save("{folder}/county.json", to_json(county)) }
