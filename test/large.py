@@ -97,6 +97,12 @@ try:
     press("\x1b[A" * 10 + "\x1bo", "Wrote")
     press("f", "This map fits every claim.")
     press("\ro", "Wrote")
+    press("B\t \r", "(published)")
+    press("u", "unpublish")
+    press("y", "Undone")
+    press("c\x15Place 001 is two minutes' walk from Place 225\r", "Broken:")
+    press("f", "1 claim is too short")
+    press("\x1bo", "Wrote")
     os.write(keyboard, b"q")
     try:
         while os.read(keyboard, 65536):
@@ -115,3 +121,13 @@ assert all(saved[key]["at"] == place["at"] for key, place in places.items() if p
 with open("large/book-1-travel.csv", newline="") as file:
     assert len(list(csv.reader(file))) == 1 + len(cells) * (len(cells) - 1) // 2
 assert len(ElementTree.parse("large/book-1-map.svg").findall("{*}text")) > len(cells)
+
+with open("large/county.json") as file:
+    damaged = file.read().replace("Place 225", "the place 001")
+with open("large/county.json", "w") as file:
+    file.write(damaged)
+refused = subprocess.run([os.environ["PROGRAM"], "large"], capture_output=True, text=True)
+assert refused.returncode == 1
+assert "Place 001 and the place 001 have the same name" in refused.stderr
+with open("large/county.json") as file:
+    assert file.read() == damaged
