@@ -1,5 +1,4 @@
 // These tests run the real main on a simulated machine, with its own disk and terminals.
-import arrays
 import extra/tui
 import server/scenarios {
   HostProcess, becomes_true, main_host, read_file, run_command, start_command, wait, write_file,
@@ -156,7 +155,8 @@ test "any file that breaks the county's rules is refused for a fault that it has
   ends: [Pick; 4],
   book_pick: Pick,
 ) with scenarios {
-  [from, to, subject, other] = arrays.map(ends, end => if end == 7 { 7 } else { end % 3 })
+  ids = ends.map(end => if end == 7 { 7 } else { end % 3 })
+  (from, to, subject, other) = (ids[0], ids[1], ids[2], ids[3])
   book = if book_pick == 7 { 3 } else { book_pick % 2 + 1 }
   var listed = List<Text>(), faults = List<Text>()
   for id, (name, x) in places {
