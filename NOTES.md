@@ -1,7 +1,9 @@
 # Notes
 
 ## Open questions
-- **Should `f` blame a lock for a claim that's too short?** Here it doesn't, wherever the locked places stand, since unlocking them couldn't mend that claim. It still says "No map can fit" if the claim contradicts another, or if its direction is wrong for places that are locked.
+- **Is "6:30", with no am or pm, on the 24-hour clock?** Here it is, like "16:30", so it's 6:30 am. The form shows how it was read. A bare "6" is refused.
+- **Can a journey begin or end with a halt?** Here it can't, since "any halts between those" is taken to mean between the stages. Several halts can follow one another.
+- **Should a crossing that only a journey names be in the travel table?** Here it is, as for any claim that names one, though the ticket lists only locks, removal and shading.
 
 ## Rules that must always hold
 1. Nobody crosses a river except by a bridge or a ferry that exists in that book.
@@ -12,6 +14,9 @@
 6. The travel table that I export agrees with the checks.
 7. I never lose my work, and a file that can't be read is never overwritten.
 8. A claim that's called too short can't hold anywhere on the grid at those speeds.
+9. Every timetable can really be travelled: no river is crossed without that book's bridge or ferry, and no ferry is taken outside its hours.
+10. A journey is called broken only if no way through its stops is on time.
+11. My counties open as before, with the same verdicts and exports.
 
 ## Other rules
 - Places stand on a grid of quarter miles, up to 500 miles each way from the middle. No two share a spot or a name. Names are compared without case, a leading "the", or the full stops and commas around their words.
@@ -21,9 +26,18 @@
 - Claims are judged by the figure that's shown, to the nearest minute or hundredth of a mile. A claim can give up to 10,000 miles or a million minutes.
 - A claim is too short if a quarter mile is already more than it allows, by that same figure at the county's present speeds. It's accepted and listed as broken, and she's told why, wherever its places stand.
 - A range, such as "10-5 miles" or "half an hour-45 minutes", is refused. Only whole days or hours can have a remainder, so "1 hour-45 minutes" is one time. A time is kept to the nearest minute.
-- A journey that has no open road is broken, even if it says "at least".
+- A claim by road that has no open road is broken, even if it says "at least".
+- A journey has one to twelve stages. It may revisit a place, but not go where he already is. It names its start and each stage's end, and not the places that it only passes.
+- Each clock time in a journey is the first such time after the clock time before it, so the same time twice is a day apart. "Dawn" and "dusk" are refused, and she's asked for a clock time.
+- A halt is in minutes or hours, and never days, or else until a time. Nobody rests unless she says so. A journey whose halts alone make it late is refused.
+- Each stage takes the way that arrives soonest in that book, waits included. Its arrival is rounded to the nearest minute, and the next step starts then.
+- A journey is broken if a stage has no open road, or if he's late for "arrive by" or any "wait until". If he's late for a halt he goes straight on. She's told the first place that he's late for, and the first stage that has no road, where the timetable ends.
+- A timetable starts on day 1, and day 2 begins at the next midnight.
+- A journey is too short if it would be late even with quarter-mile stages and no wait for a ferry.
 - Roads, rivers and places are the same in every book. Only bridges and ferries come and go. A road has at most 1,000 bends.
-- A ferry takes no longer than a bridge. Only the distance by road and the speed count.
+- A ferry takes no longer than a bridge, apart from a journey's wait for its hours. Other claims and the travel table have no clock, and ignore the hours.
+- A ferry's hours are for all its books. They may span midnight, but can't begin and end at one time. Without hours it always runs. A place keeps its hours while it has no ferry, and they then do nothing.
+- He crosses when he's at the ferry's place, and outside its hours he waits there until it next opens. Its closing minute counts to the nearest minute, but he never crosses before the very moment that it opens. He doesn't wait if he isn't crossing, or if the place has a bridge in that book. If the places at both ends of a road can carry him over, he takes whichever is sooner.
 - A bridge or a ferry carries only the roads that end at its place, over any river within half a mile. Adding one leads in the roads that meet the river there, with a bend or two if they need it, which add less than a mile at each end. It never closes a road in another book. It may leave a road there cut, as when that runs between waters too close to steer in, so long as she's told.
 - A place that stands right on a river is on its west bank, or its south bank if the river runs due east.
 - A published book fixes just the places that its claims name. She can lock any other place by hand.
@@ -31,10 +45,11 @@
 - An undo or a redo asks first if it would unpublish a book, or unlock a place that a published book names just before that step. Every other one happens at once.
 - The question names the book and those places, or gives their number if the names wouldn't fit at 80 by 24. If several published books name the place, it names the one being unpublished, or else the first. `y` takes that one step. Any other key, even `Y`, only drops the question, though Ctrl-C still quits, Ctrl-Z suspends and Ctrl-L redraws.
 - A locked place can be renamed, but not removed. Nor can a place that a claim names. Removing a place removes its roads. A book can only be removed by undo, which lasts until she quits.
-- The shading is for the place's own claims, where the cursor stops in each square. That's its middle, unless the map ends first. The cursor's own square isn't shaded, and the list of claims speaks for it. A place that has no claims gets none. Journeys that only pass through it show in the count of broken claims.
+- The shading is for the place's own claims, where the cursor stops in each square. That's its middle, unless the map ends first. The cursor's own square isn't shaded, and the list of claims speaks for it. A place that has no claims gets none. Claims whose routes only pass through it show in the count of broken claims.
 - `f` has three answers: a map that fits, claims that no map can fit, or that no fit was found.
-- Being too short is no ground for "No map can fit". The search leaves such a claim out and fits the rest. It then gives that reason, and doesn't suggest other roads or bridges.
-- The search moves only unlocked places that have no bridge or ferry, and adds only straight roads. It gives the same answer each time.
+- Being too short is no ground for "No map can fit", and `f` never blames a lock for it. It still says so if such a claim contradicts another, or if its direction is wrong for places that are locked. The search leaves such a claim out and fits the rest. It then gives that reason, and doesn't suggest other roads or bridges.
+- `f` says "No map can fit" of any other journey that would be late with straight lines between its locked places, even if its other stages took no time. It names just the locks that it takes to make it late.
+- The search moves only unlocked places that have no bridge or ferry, adds only straight roads, and never changes a ferry's hours. It gives the same answer each time.
 - An exported map marks each of that book's bridges and ferries, and names no other junction. A place of the kind "crossing" is left off it in a book where it has neither.
 - The travel table leaves out junctions and crossings, unless a claim names them. It's UTF-8 with a byte-order mark, for Excel. An export replaces the last one for that book.
 - A file is refused if two places share a spot or a name, if a road or a claim names a missing place, or if a claim is from a missing book. The message says which in plain words, names both places that clash, and gives just one fault if there are several.
