@@ -5,6 +5,7 @@ part drafts, drawing, fitting, history, reviewing
 import unicode
 import ./checks { Finding, Survey }
 import ./claims { Claim }
+import ./clock { read_hours }
 import ./conflicts { Conflict, find_conflict }
 import ./county {
   Bends, County, Refusal, River, Road, is_fixed, is_locked, keeps_books_published,

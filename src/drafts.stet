@@ -14,6 +14,7 @@ pub data PlaceForm {
   kind: Kind = :village,
   bridge: Text = "",
   ferry: Text = "",
+  ferry_hours: Text = "",
 }
 
 pub type PlaceSubject = added_at(Point) | existing(PlaceId)
@@ -47,6 +48,7 @@ fn App.place_form(self, id: PlaceId) -> PlaceForm {
     kind: details.kind,
     bridge: books_text(details.bridge),
     ferry: books_text(details.ferry),
+    ferry_hours: if details.ferry_hours is some(hours) { hours.text() } else { "" },
   }
 }
 
@@ -108,6 +110,7 @@ fn App.submit_place(edit self, fields: PlaceForm) {
     kind: fields.kind,
     bridge: read_book_set(fields.bridge),
     ferry: read_book_set(fields.ferry),
+    ferry_hours: read_hours(fields.ferry_hours),
   }
 
   @change((edit county) => {

@@ -53,6 +53,7 @@ fn place_fields(edit fields: PlaceForm) {
   example = "no books, or such as:  all   2   1-3   4-"
   field("Bridge in", edit fields.bridge, example)
   field("Ferry in", edit fields.ferry, example)
+  field("Ferry hours", edit fields.ferry_hours, "none if it always runs, or such as:  6 am-8 pm")
 }
 
 fn book_fields(edit book: Book) {

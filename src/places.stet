@@ -1,5 +1,6 @@
 // What's known about one place.
 import unicode
+import ./clock { Hours }
 import ./geometry { Point }
 import ./series { BookNumber, BookSet, includes }
 
@@ -22,8 +23,14 @@ pub table Kind | symbol: Str {
 }
 
 // All that she says about a place, apart from where it is. Any place may have a bridge or a ferry,
-// and it may have each in different books.
-pub data Details { name: Name, kind: Kind = :village, bridge: BookSet = [], ferry: BookSet = [] }
+// and it may have each in different books. A ferry that has no hours always runs.
+pub data Details {
+  name: Name,
+  kind: Kind = :village,
+  bridge: BookSet = [],
+  ferry: BookSet = [],
+  ferry_hours: Hours? = none,
+}
 
 pub data Place { details: Details, at: Point, is_locked: Bool = false }
 

@@ -116,7 +116,11 @@ fn describe_here(app: App) -> Text {
   details = place.details
   var facts: List<Text> = ["{details.name}, {details.kind.name}"]
   if not details.bridge.is_empty() { facts.push("bridge in books: {books_text(details.bridge)}") }
-  if not details.ferry.is_empty() { facts.push("ferry in books: {books_text(details.ferry)}") }
+  if not details.ferry.is_empty() {
+    facts.push("ferry in books: {books_text(details.ferry)}")
+    if details.ferry_hours is some(hours) { facts.push(hours.text()) }
+  }
+
   if app.county.fixed_by(id) is some(book) {
     facts.push(
       if place.is_locked { "fixed by book {book}" } else { "in book {book}, but unlocked" }

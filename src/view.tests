@@ -818,3 +818,26 @@ test "a claim is called too short just if a quarter mile is more than it allows"
   is_misplaced = is_published and direction is not none and direction != :north
   expect desk.shows("No map can fit.") == is_misplaced
 }
+
+// Opens Wend Ferry's form, and types over its hours.
+fn Desk.set_hours(edit self, hours: Str) {
+  @app.cursor = @position("Wend Ferry")
+  @press("e\t\t\t\t\x15{hours}\r")
+}
+
+test "a ferry's hours are entered, shown, kept through an edit, and cleared" {
+  var desk = sample_desk()
+  desk.set_hours("22:00-6am")
+  expect desk.shows("ferry in books: 1-2 · 10 pm-6 am")
+  desk.press("e\t\t\t\x15all\r")
+  expect desk.shows("ferry in books: all · 10 pm-6 am")
+  desk.set_hours("")
+  expect not desk.shows("10 pm")
+}
+
+test "hours that begin and end at one time are refused, and stay in the form" {
+  var desk = sample_desk()
+  desk.set_hours("6 am-6 am")
+  expect desk.shows("can't begin and end at one time") and desk.shows("6 am-6 am")
+  expect desk.app.county == sample_desk().app.county
+}
