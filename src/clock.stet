@@ -11,6 +11,13 @@ pub type ClockTime = Int where 0 <= it < minutes_per_day
 pub data Hours { opens: ClockTime, closes: ClockTime }
   where opens != closes, "a ferry's hours can't begin and end at one time"
 
+// Returns the first minute after this one at which the clock shows that time.
+pub fn next_after(minute: Size, time: ClockTime) -> Size {
+  claim minute < result <= minute + 1440 and result % 1440 == time
+
+  minute + 1 + (time - minute - 1).floor_mod(minutes_per_day)
+}
+
 // Reads a time such as "6 am", "4:30pm", "16:30" or "noon". It's in lower case.
 pub fn read_clock_time(typed: Str) -> ClockTime {
   if typed is "dawn" | "dusk" {

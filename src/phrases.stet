@@ -242,3 +242,20 @@ pub fn read_relation(words: [Text]) -> Relation {
 
   Relation { direction: reading.direction, distance }
 }
+
+// Reads the length of a halt, in minutes. It can't be in days, since a day's travel is eight hours.
+pub fn read_halt(words: [Text]) -> Amount {
+  unclear = Mistake {
+    message: "Give a halt in minutes or hours, as in: wait 10 minutes. Or say: wait until 7 am.",
+  }
+
+  var reading = Reading {}
+  for term in terms(words) {
+    if term is :unit(:mile | :day) | :bound(_) | :measure(_) | :direction(_) { fail unclear }
+    reading.add(term) catch _ { fail unclear }
+  }
+
+  if reading.number is not none or reading.unit is none { fail unclear }
+  Amount.of((reading.total + 50) / 100)
+    else fail Mistake { message: "A halt can last from one minute to a million." }
+}

@@ -2,11 +2,14 @@
 import ./claims { Claim }
 import ./county { County, River, Road }
 import ./geometry { Point, map_edge, nearest_point, units_per_mile }
+import ./journeys
 import ./places { Details, PlaceId }
 import ./relations { Bound, Direction, Distance, Measure, Relation }
 import ./routes { Atlas, Guide, Route }
 import ./sentences { read_statement }
 import ./series { read_books }
+import ./travel
+import ./clock
 
 pub fn miles(east: Int, north: Int) -> Point {
   Point { x: east * units_per_mile, y: north * units_per_mile }
@@ -134,4 +137,32 @@ pub fn SketchedClaim.add_to(self, edit county: County, spread: Int = 1) {
     relation: Relation { direction: @direction, distance: if is_alone { none } else { distance } },
     other: id_of(county, "P{(@subject + @to_other) % 6}"),
   })
+}
+
+pub type Pause = Int where 1 <= it <= 600
+
+// A stage to one of a sketch's other places, and what he does before it.
+pub data SketchedStage { to_next: Step, travel: travel.Travel, halt: SketchedHalt }
+pub type SketchedHalt = no_halt | rest(Pause) | until(clock.ClockTime)
+
+pub data SketchedJourney {
+  from: Pick,
+  leaves: clock.ClockTime,
+  stages: [SketchedStage; 3],
+  stage_count: Pick,
+  arrives_by: clock.ClockTime,
+}
+
+// It goes between the county's first six places.
+pub fn SketchedJourney.journey(self, county: County) -> journeys.Journey {
+  ids = county.places.keys()
+  var steps = List<journeys.Step>(), here: Int = @from
+  for at, stage in @stages[..@stage_count % 3 + 1] {
+    if at > 0 and stage.halt is :rest(minutes) { steps.push(:wait(minutes)) }
+    if at > 0 and stage.halt is :until(time) { steps.push(:wait_until(time)) }
+    here = (here + stage.to_next) % 6
+    steps.push(:go(stage.travel, ids[here]))
+  }
+
+  journeys.Journey { from: ids[@from], leaves: @leaves, steps, arrives_by: @arrives_by }
 }

@@ -1,14 +1,18 @@
 // Claims as sentences, such as "The Hall is an hour's ride from Ashby", both read and written.
 must only panic explicitly
 
+part itineraries
+
 import ./checks { Finding }
 import ./claims { Claim }
+import ./clock { ClockTime, clock_text, read_clock_time }
 import ./county { County }
 import ./geometry { Point, yards_between }
-import ./phrases { Mistake, read_relation }
+import ./journeys { Flaw, Journey, Step, flaw_in }
+import ./phrases { Mistake, read_halt, read_relation }
 import ./places { PlaceId, as_typed, exact_words, key_words, plain_word }
 import ./relations { Direction, Distance, Measure, Relation }
-import ./travel { Speeds }
+import ./travel { Speeds, Travel }
 
 pub data Statement { subject: PlaceId, relation: Relation, other: PlaceId }
 
@@ -114,6 +118,10 @@ fn amount_text(measure: Measure, amount: Int) -> Text {
     return "{miles_text(amount)} {if amount == 100 { "mile" } else { "miles" }}"
   }
 
+  minutes_text(amount)
+}
+
+fn minutes_text(amount: Int) -> Text {
   hours = (amount / 60).with_noun("hour", "hours")
   minutes = (amount % 60).with_noun("minute", "minutes")
   if amount < 60 { minutes } else if amount % 60 == 0 { hours } else { "{hours} {minutes}" }

@@ -233,3 +233,102 @@ test "whole days and hours can have a remainder" {
     expect amount_in(county, typed) == minutes
   }
 }
+
+fn journey_in(typed: Str) -> Text { journey_text(valley(), read_journey(valley(), typed)) }
+
+test "a journey is read with every kind of stage and halt" {
+  expect journey_in("""
+    leave the mill at 16:30, WALK to Ashby, wait for half an hour, ride to Hall, wait until
+    midnight, wait an hour and a half, gallop to Ashby drive to Mill, go to Hall by cart, go to
+    Mill by carriage, go to Ashby by coach, arrive by 6 a.m.
+    """)
+    == """
+      Leave Mill at 4:30 pm, walk to Ashby, wait 30 minutes, ride to Hall, wait until
+      midnight, wait 1 hour 30 minutes, gallop to Ashby, drive to Mill, go to Hall by cart, drive to
+      Mill, go to Ashby by coach, arrive by 6 am
+      """.replace("\n", " ")
+}
+
+test "each time in a journey is the first such time after the one before" {
+  journey = read_journey(valley(), """
+    Leave Mill at 9 pm, walk to Ashby, wait 2 hours, wait until 7 am, wait until 7 am,
+    walk to Hall, arrive by 6:59 am
+    """)
+  expect journey.tasks().filter_map(task => if task is :appointment(_, due) { due } else { none })
+    == [31 * 60, 55 * 60, 79 * 60 - 1]
+}
+
+fn refusal_of(middle: Str, end: Str = "arrive by 6 am") -> Text {
+  county = valley()
+  _ = read_journey(county, "Leave Mill at 4 am, {middle}, {end}") catch e { return e.message }
+  "accepted"
+}
+
+test "a journey that's refused is told what's wrong" {
+  for (middle, reason) in [
+    ("", "needs a stage"),
+    ("wait 5 minutes, ride to Hall", "between two stages"),
+    ("ride to Hall, wait until 5 am", "between two stages"),
+    ("ride to Hall, wait 5 minutes, walk to the Hall", "already at Hall"),
+    ("ride to Long Acre", "no place called Long Acre on"),
+    ("ride to", "A place is missing"),
+    ("trot to Hall", "understand \"trot\""),
+    ("ride to Hall Farm", "understand \"Farm\""),
+    ("go to Hall", "Say how they go"),
+    ("ride to Hall, wait 0 minutes, ride to Mill", "from one minute"),
+    ("ride to Hall, wait until dusk, ride to Mill", "When is dusk?"),
+  ] {
+    expect refusal_of(middle).contains(reason)
+  }
+
+  for halt in ["", "10", "half a day", "2 miles", "10-20 minutes", "at least an hour"] {
+    expect refusal_of("ride to Hall, wait {halt}, ride to Mill").contains("in minutes or hours")
+  }
+
+  expect refusal_of("ride to Hall", "arrive by 6 am on Monday").contains("understand \"on\"")
+  expect refusal_of("ride to Hall", "arrive by").contains("A time is missing")
+  expect journey_in("Leave Mill, ride to Hall, arrive by noon") fails Mistake {
+    message: "Say when it starts, as in: Leave Ashby at 4:30 am.",
+  }
+}
+
+test "twelve stages are allowed, and halts that leave no time at all" {
+  expect refusal_of("ride to Hall, ride to Mill, ".repeat(6)) == "accepted"
+  for (halts, is_late) in [
+    ("wait 2 hours", false),
+    ("wait 1 hour, wait 61 minutes", true),
+    ("wait 1 hour, wait until 5 am, wait 1 hour", false),
+    ("wait 61 minutes, wait until 5 am", true),
+    ("wait until 5 am, wait 61 minutes", true),
+  ] {
+    refusal = refusal_of("ride to Hall, {halts}, ride to Mill")
+    expect if is_late { refusal.contains("halts alone") } else { refusal == "accepted" }
+  }
+}
+
+test "a journey reads back as it's shown, whatever words are in its places' names" (
+  sketched: samples.SketchedJourney,
+) {
+  var county = County.new()
+  for at, name in each(
+    ["Ash", "Ash Ride", "Ash Wait", "Ash at Noon", "Ash by Cart", "Ash, Walk Mill"],
+    ["The", "Ride", "Leave", "Arrive By", "St. Mary at the Mill", "6 am"],
+  ) {
+    samples.put(edit county, name, samples.miles(at, 0))
+  }
+
+  journey = sketched.journey(county)
+  if not journey.is_late_by_halts_alone() {
+    expect read_journey(county, journey_text(county, journey)) == journey
+  }
+}
+
+const journey_words: [Str] = [
+  "leave", "mill", "hall", "at", "6", "am", "noon", "ride to", "go to", "by", "cart", "wait",
+  "until", "hours", "arrive", "the", ",", "¨",
+]
+
+test "any run of a journey's words is read or refused" (picks: List<u8>, has_start: Bool) {
+  words = picks.map(pick => journey_words[pick % journey_words.size]).join(" ")
+  _ = journey_in("{if has_start { "Leave Mill at noon" } else { "" }} {words}") catch _ { return }
+}

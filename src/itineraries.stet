@@ -1,0 +1,162 @@
+// Journeys as sentences, such as "Leave Ashby at noon, ride to the Hall, arrive by 2 pm".
+part of sentences
+
+// What's left of a sentence. The three lists have the same words: as she typed them, as figures
+// are read, and as names are compared.
+data Words { typed: List<Text> = [], exact: List<Text> = [], plain: List<Text> = [] }
+
+fn Words.new(text: Str) -> Words {
+  var words = Words {}
+  for typed in as_typed(text).words() {
+    for exact in exact_words(typed) {
+      words.typed.push(plain_word(typed))
+      words.plain.push(plain_word(exact))
+      words.exact.push(exact)
+    }
+  }
+
+  words
+}
+
+fn Words.skip(edit self, count: Size) {
+  for _ in 0..count {
+    if @typed.is_empty() or @exact.is_empty() or @plain.is_empty() { panic("the words were seen") }
+    _ = (@typed.remove(0), @exact.remove(0), @plain.remove(0))
+  }
+}
+
+// Skips a phrase if it comes next.
+fn Words.accept(edit self, phrase: Str) -> Bool {
+  wanted = phrase.words().list()
+  is_next = @plain.first_items(wanted.size).join(" ") == phrase
+  if is_next { @skip(wanted.size) }
+  is_next
+}
+
+fn begins_clause(word: Str) -> Bool {
+  word is "walk" | "ride" | "gallop" | "drive" | "go" | "wait" | "arrive"
+}
+
+// A name may have any words in it. So of the places that could be meant, this takes the longest
+// that's followed by a word that makes sense.
+fn Words.read_place(edit self, county: County, can_follow: fn(Str) -> Bool) -> PlaceId {
+  mention = mentions(county, @plain, 0).max_by(found => {
+    (@plain.get(found.end) is some(word) and can_follow(word), found.end)
+  })
+
+  Mention { id, end } = mention else {
+    name = @typed.first_items(@plain.find_where(word => can_follow(word)) else @plain.size)
+    fail Mistake {
+      message: if name.is_empty() {
+        "A place is missing. Name one that's on the map."
+      } else {
+        "There's no place called {name.join(" ")} on the map."
+      },
+    }
+  }
+
+  @skip(end)
+  id
+}
+
+fn Words.read_time(edit self) -> ClockTime {
+  length = if @plain.get(1) is some("am" | "pm" | "a.m" | "p.m") { 2 } else { min(@plain.size, 1) }
+  time = read_clock_time(@exact.first_items(length).join(" "))
+  @skip(length)
+  time
+}
+
+table verb_for(travel: Travel) -> (Str, Str?) {
+  :foot      => ("walk to", none)
+  :horseback => ("ride to", none)
+  :gallop    => ("gallop to", none)
+  :carriage  => ("drive to", none)
+  :cart      => ("go to", "by cart")
+  :coach     => ("go to", "by coach")
+}
+
+const vehicles: [(Str, Travel)] = [
+  ("by cart", :cart),
+  ("by carriage", :carriage),
+  ("by coach", :coach),
+  ("by mail coach", :coach),
+]
+
+fn Words.read_step(edit self, county: County) -> Step {
+  if @accept("wait until") { return :wait_until(@read_time()) }
+  if @accept("wait for") or @accept("wait") {
+    length = @plain.find_where(word => begins_clause(word)) else @plain.size
+    minutes = read_halt(@exact.first_items(length))
+    @skip(length)
+    return :wait(minutes)
+  }
+
+  if @accept("go to") {
+    to = @read_place(county, word => word == "by")
+    for (phrase, travel) in vehicles {
+      if @accept(phrase) { return :go(travel, to) }
+    }
+
+    fail Mistake { message: "Say how they go there: by cart, by carriage or by coach." }
+  }
+
+  for travel in Travel.all {
+    if @accept(verb_for(travel).0) { return :go(travel, @read_place(county, begins_clause)) }
+  }
+
+  word = @typed.first()
+    else fail Mistake { message: "Say when it has to end, as in: arrive by 6 am." }
+  fail Mistake {
+    message: "I don't understand \"{word}\" there. Go on with walk to, ride to, gallop to, drive to, go to, wait or arrive by.",
+  }
+}
+
+pub fn read_journey(county: County, typed: Str) -> Journey {
+  var words = Words(typed)
+  if not words.accept("leave") { fail Mistake { message: "Begin a journey with \"Leave\"." } }
+
+  from = words.read_place(county, word => word == "at")
+  if not words.accept("at") {
+    fail Mistake { message: "Say when it starts, as in: Leave Ashby at 4:30 am." }
+  }
+
+  leaves = words.read_time()
+  var steps = List<Step>()
+  while not words.accept("arrive by") { steps.push(words.read_step(county)) }
+  arrives_by = words.read_time()
+  if words.typed.first() is some(word) {
+    fail Mistake { message: "I don't understand \"{word}\" there. End with the time to arrive by." }
+  }
+
+  if flaw_in(from, steps) is some(flaw) { fail Mistake { message: flaw_text(county, flaw) } }
+  journey = Journey { from, leaves, steps, arrives_by }
+  if journey.is_late_by_halts_alone() {
+    fail Mistake { message: "Its halts alone would make it late. Shorten one, or change a time." }
+  }
+
+  journey
+}
+
+fn flaw_text(county: County, flaw: Flaw) -> Text {
+  match flaw {
+    :no_stage => "A journey needs a stage, such as: ride to Ashby."
+    :too_many_stages => "A journey can have no more than twelve stages."
+    :halt_at_an_end => "A halt has to come between two stages."
+    :goes_nowhere(id) =>
+      "They're already at {county.place(id).name()}. A stage has to go somewhere else."
+  }
+}
+
+pub fn journey_text(county: County, journey: Journey) -> Text {
+  steps = journey.steps.map(step => match step {
+    :go(travel, to) => {
+      (verb, vehicle) = verb_for(travel)
+      "{verb} {county.place(to).name()}{if vehicle is some(phrase) { " {phrase}" } else { "" }}"
+    }
+    :wait(minutes) => "wait {minutes_text(minutes)}"
+    :wait_until(time) => "wait until {clock_text(time)}"
+  })
+
+  start = "Leave {county.place(journey.from).name()} at {clock_text(journey.leaves)}"
+  "{start}, {steps.join(", ")}, arrive by {clock_text(journey.arrives_by)}"
+}

@@ -1,0 +1,90 @@
+// A journey as a chapter tells it: when he leaves, where he goes and halts, and when he's due.
+import ./clock { ClockTime, next_after }
+import ./geometry { yards_per_unit }
+import ./places { PlaceId }
+import ./relations { Amount, Measure }
+import ./travel { Speeds, Travel }
+
+pub const max_stages = 12
+
+// A wait is in minutes.
+pub type Step = go(Travel, PlaceId) | wait(Amount) | wait_until(ClockTime)
+
+pub data Journey { from: PlaceId, leaves: ClockTime, steps: List<Step>, arrives_by: ClockTime }
+  where flaw_in(from, steps) is none,
+    "a journey needs 1 to 12 stages that each go somewhere else, with any halts between them"
+
+pub type Flaw = no_stage | too_many_stages | halt_at_an_end | goes_nowhere(PlaceId)
+
+pub fn flaw_in(from: PlaceId, steps: [Step]) -> Flaw? {
+  ends = steps.filter_map(step => step.destination())
+  if ends.is_empty() { return :no_stage }
+  if ends.size > max_stages { return :too_many_stages }
+
+  var here = from
+  for to in ends {
+    if to == here { return :goes_nowhere(to) }
+    here = to
+  }
+
+  has_stages_at_ends = steps.first() is some(:go(_, _)) and steps.last() is some(:go(_, _))
+  if has_stages_at_ends { none } else { :halt_at_an_end }
+}
+
+fn Step.destination(self) -> PlaceId? {
+  if self is :go(_, to) { to } else { none }
+}
+
+// Returns its start and each stage's end.
+pub fn Journey.places(self) -> List<PlaceId> {
+  [@from] + @steps.filter_map(step => step.destination())
+}
+
+pub data Stage { from: PlaceId, to: PlaceId, travel: Travel } where from != to
+
+// A step, with the place that it begins at. An appointment is a "wait until", or the "arrive by".
+// Its time, like all those in a timetable, is in minutes from the midnight that begins day 1.
+pub type Task = stage(Stage) | rest(PlaceId, minutes: Amount) | appointment(PlaceId, due: Size)
+
+pub fn Journey.tasks(self) -> List<Task> {
+  var tasks = List<Task>(), here = @from, due: Size = @leaves
+  for step in @steps + [:wait_until(@arrives_by)] {
+    match step {
+      :go(travel, to) => {
+        tasks.push(:stage(Stage { from: here, to, travel }))
+        here = to
+      }
+      :wait(minutes) => tasks.push(:rest(here, minutes))
+      :wait_until(time) => {
+        due = next_after(due, time)
+        tasks.push(:appointment(here, due))
+      }
+    }
+  }
+
+  tasks
+}
+
+// Whether it would be late if its stages had these lengths, and he never waited for a ferry.
+pub fn Journey.would_be_late(self, speeds: Speeds, yards_of: fn(Stage) -> Size) -> Bool {
+  var now: Int = @leaves
+  for task in @tasks() {
+    match task {
+      :stage(stage) => now += Measure.travel(stage.travel).reading(yards_of(stage), speeds)
+      :rest(_, minutes) => now += minutes
+      :appointment(_, due) => {
+        if now > due { return true }
+        now = due
+      }
+    }
+  }
+
+  false
+}
+
+pub fn Journey.is_late_by_halts_alone(self) -> Bool { @would_be_late(Speeds {}, _ => 0) }
+
+// No two places are closer than a quarter mile.
+pub fn Journey.is_too_short(self, speeds: Speeds) -> Bool {
+  @would_be_late(speeds, _ => yards_per_unit)
+}
