@@ -11,6 +11,14 @@ pub type ClockTime = Int where 0 <= it < minutes_per_day
 pub data Hours { opens: ClockTime, closes: ClockTime }
   where opens != closes, "a ferry's hours can't begin and end at one time"
 
+// Returns how long it is until the ferry runs, from a time that's also in half minutes. It runs on
+// through the half minute after it closes, which is still that time to the nearest minute.
+pub fn Hours.half_minutes_to_wait(self, now: Int) -> Size {
+  day = 2 * minutes_per_day
+  since_opening = (now - 2 * @opens).floor_mod(day)
+  if since_opening <= (2 * (@closes - @opens)).floor_mod(day) { 0 } else { day - since_opening }
+}
+
 // Returns the first minute after this one at which the clock shows that time.
 pub fn next_after(minute: Size, time: ClockTime) -> Size {
   claim minute < result <= minute + 1440 and result % 1440 == time

@@ -45,6 +45,11 @@ pub fn Place.crossing_in(self, book: BookNumber) -> Crossing? {
   if includes(@details.ferry, book) { :ferry } else { none }
 }
 
+// Returns the hours that he has to keep to cross here. A bridge has none.
+pub fn Place.hours_in(self, book: BookNumber) -> Hours? {
+  if @crossing_in(book) == :ferry { @details.ferry_hours } else { none }
+}
+
 // Returns text as she'd type it. What's pasted from a manuscript may have tabs, no-break spaces,
 // and marks that only say where a line can break.
 pub fn as_typed(pasted: Str) -> Text {

@@ -56,7 +56,7 @@ pub fn Way.is_ever_carried_over(self, at: Point) -> Bool {
     or @to.details.has_crossing() and is_within_reach(@to.at, at)
 }
 
-fn carries(place: Place, at: Point, book: BookNumber) -> Bool {
+pub fn carries(place: Place, at: Point, book: BookNumber) -> Bool {
   place.crossing_in(book) is not none and is_within_reach(place.at, at)
 }
 

@@ -35,6 +35,12 @@ pub fn join(edit county: County, names: [Str]) {
   }
 }
 
+pub fn give_hours(edit county: County, name: Str, hours: Str) {
+  id = id_of(county, name)
+  ferry_hours = clock.read_hours(hours)
+  county.describe_place(id, Details { ..county.place(id).details, ferry_hours })
+}
+
 pub fn route_in(county: County, book: Int, from: PlaceId, to: PlaceId) -> Route? {
   Guide(Atlas(county, book), [to]).route(from, to)
 }
@@ -165,4 +171,31 @@ pub fn SketchedJourney.journey(self, county: County) -> journeys.Journey {
   }
 
   journeys.Journey { from: ids[@from], leaves: @leaves, steps, arrives_by: @arrives_by }
+}
+
+pub type Offset = Int where -40 <= it <= 40
+
+// A sketch that's squeezed toward its river, so that many roads are carried over it. In book 2,
+// most of its places have a ferry, which opens and closes within 40 minutes of some time.
+pub data Waterside { sketch: Sketch, ferries: [(Offset, Offset, Pick); 6] }
+
+pub fn Waterside.county(self, time: clock.ClockTime) -> County {
+  var sketch = copy @sketch
+  for edit place in sketch.places { place.x /= 3 }
+  for edit bend in sketch.river_bends { bend.0 /= 4 }
+
+  var county = sketch.county()
+  for at, id in county.places.keys() {
+    (early, late, pick) = @ferries[at]
+    (opens, closes) = ((time + early).floor_mod(1440), (time + late).floor_mod(1440))
+    var details = copy county.place(id).details
+    if pick < 4 { details.ferry = [series.BookRun { first: 2 }] }
+    if pick == 3 { details.bridge = details.ferry }
+    if opens != closes { details.ferry_hours = clock.Hours { opens, closes } }
+    county.describe_place(id, details)
+  }
+
+  // A ring of roads leaves few stages with no way at all.
+  join(edit county, ["P0", "P1", "P2", "P3", "P4", "P5", "P0"])
+  county
 }
