@@ -16,7 +16,7 @@ import ./geometry { Point, gap_to_line, squared_distance }
 import ./phrases { Mistake }
 import ./places { Details, Kind, Name, Place, PlaceId }
 import ./search { Search }
-import ./sentences { claim_text, on_the_map, read_statement, too_short }
+import ./sentences { claim_text, on_the_map, read_saying, too_short }
 import ./series { Book, BookNumber, BookSet, books_text, read_books }
 import ./shading { Shading }
 import ./travel { Travel, read_speed, speed_text }

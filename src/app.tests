@@ -1,4 +1,5 @@
 import ./samples { Near, id_of, miles, say, valley }
+import ./sentences { read_statement }
 
 fn App.go_to(edit self, name: Str) { @cursor = @county.place(id_of(@county, name)).at }
 
@@ -137,7 +138,7 @@ fn App.perform(edit self, step: Step) {
 
 fn published_places(county: County) -> List<PlaceId> {
   published = county.claims.filter(said => county.books[said.book - 1].is_published)
-  published.flat_map(said => [said.subject, said.other])
+  published.flat_map(said => said.places())
 }
 
 test "if she never unlocks, no step moves a place that a published book names" (steps: [Step; 24]) {

@@ -1,16 +1,30 @@
 // Checks every claim against the map.
-import ./claims { Claim }
+import ./claims { Claim, Statement }
 import ./county { County }
-import ./relations { Facts, too_short_never_holds }
+import ./passages { Network }
+import ./relations { Facts, Relation, too_short_never_holds }
 import ./routes {
   Atlas, Guide, Route, is_open, is_shortest, open_links, route_is_a_quarter_mile, waters,
 }
+import ./timetables { Timetable }
+import ./travel { Speeds }
 
-// `index` is the claim's position in the county's list. Only a journey has a route.
+// All that a claim's verdict rests on.
+pub type Evidence = measured(Relation, Facts) | timed(Timetable)
+
+pub fn Evidence.holds(self, speeds: Speeds) -> Bool {
+  match self {
+    :measured(relation, facts) => relation.holds(facts, speeds)
+    :timed(timetable) => timetable.holds()
+  }
+}
+
+// `index` is the claim's position in the county's list. Only a statement that goes by road has a
+// `route`, since a journey's is in its timetable.
 pub data Finding {
   index: Size,
   said: Claim,
-  facts: Facts,
+  evidence: Evidence,
   route: Route?,
   holds: Bool,
   is_too_short: Bool,
@@ -18,11 +32,16 @@ pub data Finding {
 
 // The finding is about where the places really are, and its verdict follows from that.
 spec fn is_true_to(finding: Finding, county: County) -> Bool {
-  county.places.get(finding.said.subject) is some(subject)
-    and county.places.get(finding.said.other) is some(other)
-    and finding.facts.subject == subject.at
-    and finding.facts.other == other.at
-    and finding.facts.road_yards == finding.route?.yards
+  match (finding.said.says, finding.evidence) {
+    (:statement(statement), :measured(relation, facts)) => relation == statement.relation
+      and county.places.get(statement.subject) is some(subject)
+      and county.places.get(statement.other) is some(other)
+      and facts.subject == subject.at
+      and facts.other == other.at
+      and facts.road_yards == finding.route?.yards
+    (:journey(_), :timed(_)) => finding.route is none
+    else => false
+  }
 }
 
 // Returns a finding for each claim, in the same order.
@@ -32,22 +51,24 @@ pub fn findings(county: County) -> List<Finding> {
     finding.index == index
       and finding.said == county.claims[index]
       and is_true_to(finding, county)
-      and finding.holds == finding.said.relation.holds(finding.facts, county.speeds)
-      and finding.is_too_short == finding.said.relation.is_too_short(county.speeds)
+      and finding.holds == finding.evidence.holds(county.speeds)
+      and finding.is_too_short == finding.said.is_too_short(county.speeds)
   }
 
   // One that's called too short doesn't hold, wherever the places stand and the roads run.
   claim every finding in result { not (finding.is_too_short and finding.holds) } by {
-    route_is_a_quarter_mile(
-      open_links(county, finding.said.book),
-      finding.route,
-      finding.said.other,
-      finding.said.subject,
-    )
-    too_short_never_holds(finding.said.relation, finding.facts, county.speeds)
+    if finding.said.says is :statement(statement) and finding.evidence is :measured(_, facts) {
+      route_is_a_quarter_mile(
+        open_links(county, finding.said.book),
+        finding.route,
+        statement.other,
+        statement.subject,
+      )
+      too_short_never_holds(statement.relation, facts, county.speeds)
+    }
   }
 
-  // A journey only takes roads that are open in its own book.
+  // A route only takes roads that are open in its own book.
   claim every finding in result {
     if finding.route is some(route) {
       every road in route.roads {
@@ -57,11 +78,12 @@ pub fn findings(county: County) -> List<Finding> {
     }
   }
 
-  // Its route is the shortest that there is in that book, and it has none only if there isn't one.
+  // It's the shortest that there is in that book, and a statement has none only if there isn't one.
   claim every finding in result {
-    said = finding.said
-    if said.relation.distance is some(distance) and distance.measure is not :straight {
-      is_shortest(open_links(county, said.book), finding.route, said.other, said.subject)
+    if finding.said.says is :statement(said)
+        and said.relation.distance is some(distance)
+        and distance.measure is not :straight {
+      is_shortest(open_links(county, finding.said.book), finding.route, said.other, said.subject)
     }
   }
 
@@ -71,34 +93,53 @@ pub fn findings(county: County) -> List<Finding> {
     atlases.find_where(other => other.links == atlas.links) else panic("it's like itself")
   })
 
-  journeys = county.claims.filter(said => said.relation.uses_roads())
   guides = List.filled_by(atlases.size, at => {
-    goals =
-      journeys.filter_map(said => if firsts[said.book - 1] == at { said.subject } else { none })
+    goals = county.claims.filter_map(said => {
+      statement = try said.statement()
+      is_goal = firsts[said.book - 1] == at and statement.relation.uses_roads()
+      if is_goal { statement.subject } else { none }
+    })
+
     Guide(atlases[at], goals)
   })
 
+  networks = List.filled_by(county.books.size, at => {
+    has_journey = county.claims.any(said => said.book == at + 1 and said.says is :journey(_))
+    if has_journey { some(Network(county, at + 1)) } else { none }
+  })
+
   List.filled_by(county.claims.size, index => {
-    check(county, index, guides[firsts[county.claims[index].book - 1]])
+    book = county.claims[index].book
+    check(county, index, guides[firsts[book - 1]], networks[book - 1])
   })
 }
 
-fn check(county: County, index: Size, guide: Guide) -> Finding {
+fn check(county: County, index: Size, guide: Guide, network: Network?) -> Finding {
   said = county.claims[index]
-  route = if said.relation.uses_roads() { guide.route(said.other, said.subject) } else { none }
-  facts = Facts {
-    subject: county.place(said.subject).at,
-    other: county.place(said.other).at,
-    road_yards: route?.yards,
+  (evidence, route): (Evidence, Route?) = match said.says {
+    :statement(Statement { subject, relation, other }) => {
+      route = if relation.uses_roads() { guide.route(other, subject) } else { none }
+      facts = Facts {
+        subject: county.place(subject).at,
+        other: county.place(other).at,
+        road_yards: route?.yards,
+      }
+
+      (:measured(relation, facts), route)
+    }
+    :journey(journey) => {
+      roads = network else panic("a book that has a journey has a network")
+      (:timed(Timetable(journey, roads, county.speeds)), none)
+    }
   }
 
   Finding {
     index,
     said,
-    facts,
+    evidence,
     route,
-    holds: said.relation.holds(facts, county.speeds),
-    is_too_short: said.relation.is_too_short(county.speeds),
+    holds: evidence.holds(county.speeds),
+    is_too_short: said.is_too_short(county.speeds),
   }
 }
 

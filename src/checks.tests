@@ -1,5 +1,5 @@
-import ./relations { Distance, Relation }
-import ./samples { id_of, valley }
+import ./relations { Distance }
+import ./samples { id_of, stated, valley }
 import ./series { Chapter }
 import ./travel
 
@@ -9,13 +9,13 @@ const hours_ride = Relation {
 
 fn add(edit county: County, book: Int, chapter: Chapter, relation: Relation) {
   (subject, other) = (id_of(county, "Hall"), id_of(county, "Ashby"))
-  county.add_claim(Claim { book, chapter, subject, relation, other })
+  county.add_claim(Claim { ..stated(book, subject, relation, other), chapter })
 }
 
 test "the same journey holds, has no road, or takes too long, by its book" {
   var county = valley()
   for book in 1..=3 { add(edit county, book, :number(1), hours_ride) }
-  expect findings(county).map(finding => (finding.holds, finding.facts.road_yards))
+  expect findings(county).map(finding => (finding.holds, finding.route?.yards))
     == [(true, 8 * 1760), (false, none), (false, 10 * 1760)]
 
   county.set_speeds(travel.Speeds { horseback: 100 })

@@ -1,20 +1,82 @@
-// A claim is something that a chapter says about two places.
+// A claim is something that a chapter says about two places, or a journey that it tells of.
+import ./journeys { Journey }
 import ./places { PlaceId }
 import ./relations { Relation }
 import ./series { BookNumber, Chapter }
+import ./travel { Speeds }
 
-// It reads as "`subject` is an hour's ride north of `other`". The note is hers, perhaps a
-// quotation.
-pub data Claim {
+// It reads as "`subject` is an hour's ride north of `other`".
+pub data Statement { subject: PlaceId, relation: Relation, other: PlaceId } where subject != other
+
+pub type Saying = statement(Statement) | journey(Journey)
+
+// The note is hers, perhaps a quotation.
+pub data Claim { book: BookNumber, chapter: Chapter, says: Saying, note: Text = "" }
+
+// A claim as it's saved. A statement's fields stand where they did before there were journeys.
+pub data SavedClaim {
   book: BookNumber,
   chapter: Chapter,
-  subject: PlaceId,
-  relation: Relation,
-  other: PlaceId,
+  subject: PlaceId? = none,
+  relation: Relation? = none,
+  other: PlaceId? = none,
+  journey: Journey? = none,
   note: Text = "",
-} where subject != other, "a claim needs two different places"
+} where subject is none or subject != other, "a claim needs two different places"
 
-pub fn Claim.names(self, id: PlaceId) -> Bool { @subject == id or @other == id }
+pub Claim is StandIn {
+  rejection = "needs either a subject, a relation and another place, or a journey"
+
+  fn stand_in(self) -> SavedClaim {
+    bare = SavedClaim { book: @book, chapter: @chapter, note: @note }
+    match @says {
+      :statement(Statement { subject, relation, other }) => SavedClaim {
+        ..bare,
+        subject,
+        relation,
+        other,
+      }
+      :journey(journey) => SavedClaim { ..bare, journey }
+    }
+  }
+
+  fn from_stand_in(take saved: SavedClaim) -> Claim? {
+    says: Saying = match (saved.subject, saved.relation, saved.other, saved.journey) {
+      (some(subject), some(relation), some(other), none) =>
+        :statement(Statement { subject, relation, other })
+      (none, none, none, some(journey)) => :journey(journey)
+      else => return none
+    }
+
+    Claim { book: saved.book, chapter: saved.chapter, says, note: saved.note }
+  }
+}
+
+// Returns the places that it names, which begin with its subject or its start.
+pub fn Claim.places(self) -> List<PlaceId> {
+  match @says {
+    :statement(statement) => [statement.subject, statement.other]
+    :journey(journey) => journey.places()
+  }
+}
+
+pub fn Claim.names(self, id: PlaceId) -> Bool {
+  match @says {
+    :statement(statement) => statement.subject == id or statement.other == id
+    :journey(journey) => journey.places().has(id)
+  }
+}
+
+pub fn Claim.statement(self) -> Statement? {
+  if @says is :statement(statement) { statement } else { none }
+}
+
+pub fn Claim.is_too_short(self, speeds: Speeds) -> Bool {
+  match @says {
+    :statement(statement) => statement.relation.is_too_short(speeds)
+    :journey(journey) => journey.is_too_short(speeds)
+  }
+}
 
 pub fn Claim.source(self) -> Text {
   match @chapter {

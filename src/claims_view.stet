@@ -52,10 +52,14 @@ fn side_list(survey: Survey, findings: [Finding]) {
 fn entry(survey: Survey, finding: Finding, is_detailed: Bool) {
   (mark, color): (Str, tui.Color) = if finding.holds { ("✓", :green) } else { ("✗", :red) }
   ui.label("{mark} {finding.said.source()}", style: Style { color, bold: true })
-  ui.text(claim_text(survey.county, finding.said))
+  ui.text(claim_text(survey.county, finding.said.says))
   if finding.is_too_short { ui.text("That's {too_short}", style: Style { color }) }
-  if not is_detailed { return }
+  if is_detailed and not finding.said.note.is_blank() {
+    ui.text(finding.said.note, style: Style { italic: true })
+  }
 
-  if not finding.said.note.is_blank() { ui.text(finding.said.note, style: Style { italic: true }) }
-  ui.text(on_the_map(survey.county, finding), style: Style { color })
+  // A journey always gives its time to spare, so that she can watch it as she carries a place.
+  if is_detailed or finding.evidence is :timed(_) {
+    ui.text(on_the_map(survey.county, finding), style: Style { color })
+  }
 }

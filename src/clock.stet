@@ -77,6 +77,13 @@ pub fn clock_text(time: ClockTime) -> Text {
   if time == 0 { "midnight" } else if time == 12 * 60 { "noon" } else { figures_text(time) }
 }
 
+// `minute` is counted from the midnight that begins day 1. "Midnight on day 2" could be either end
+// of that day, so later days have only figures.
+pub fn moment_text(minute: Size) -> Text {
+  (days, time) = (minute / minutes_per_day, minute % minutes_per_day)
+  if days == 0 { clock_text(time) } else { "{figures_text(time)} on day {days + 1}" }
+}
+
 fn figures_text(time: ClockTime) -> Text {
   (hour, minute) = (time / 60, time % 60)
   minutes = if minute == 0 { "" } else { ":{minute.zero_pad(2)}" }

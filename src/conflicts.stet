@@ -3,11 +3,11 @@
 // Whatever it finds is certain, even of a map that's drawn to the yard, so the grid is never to
 // blame. It doesn't find every such case.
 import graph
-import ./claims { Claim }
 import ./county { County }
 import ./geometry { map_edge, yards_between, yards_per_unit }
 import ./places { PlaceId }
 import ./relations { Direction, Relation }
+import ./series { BookNumber }
 
 // `claims` are positions in the county's list. If `locked` isn't empty, they only conflict while
 // those places stay where they are.
@@ -18,13 +18,13 @@ type Reason = claim(Size) | lock(PlaceId)
 // Something that's known about two places, which are given by their nodes. `amount` is in yards.
 data Limit { from: Size, to: Size, amount: Int, reasons: List<Reason> }
 
-// The node of each place that some claim names.
+// The node of each place that some statement names.
 type Nodes = Map<PlaceId, Size>
 
 // A conflict that no unlocking would mend comes first.
 pub fn find_conflict(county: County) -> Conflict? {
   var nodes = Nodes()
-  for said in county.claims {
+  for said in county.claims.filter_map(said => said.statement()) {
     for id in [said.subject, said.other] { _ = nodes.get_or_insert(id, nodes.size) }
   }
 
@@ -45,7 +45,7 @@ pub fn find_conflict(county: County) -> Conflict? {
 fn along_roads(county: County, nodes: Nodes) -> List<Reason>? {
   for book in 1..=county.books.size {
     (most, least) =
-      distance_limits(county, nodes, said => said.book == book and said.relation.uses_roads())
+      distance_limits(county, nodes, (relation, from) => from == book and relation.uses_roads())
     if shortcut(nodes.size, most, least) is some(reasons) { return reasons }
   }
 
@@ -58,9 +58,9 @@ fn on_the_ground(county: County, nodes: Nodes, locked: [PlaceId]) -> List<Reason
   (most, _) = distance_limits(
     county,
     nodes,
-    said => locked.is_empty() or not said.relation.is_too_short(county.speeds),
+    (relation, _) => locked.is_empty() or not relation.is_too_short(county.speeds),
   )
-  (_, least) = distance_limits(county, nodes, said => not said.relation.uses_roads())
+  (_, least) = distance_limits(county, nodes, (relation, _) => not relation.uses_roads())
   for axis in [Direction.north, :east, :north_east, :south_east] {
     limits =
       axis_limits(county, nodes, locked, axis) + most.flat_map(limit => along_axis(limit, axis))
@@ -83,16 +83,18 @@ fn on_the_ground(county: County, nodes: Nodes, locked: [PlaceId]) -> List<Reason
   shortcut(nodes.size, most + fixed, least + fixed)
 }
 
-// Returns the most and the least yards that the chosen claims allow.
+// Returns the most and the least yards that the chosen statements allow. Each is chosen by its
+// relation and its book.
 fn distance_limits(
   county: County,
   nodes: Nodes,
-  is_chosen: fn(Claim) -> Bool,
+  is_chosen: fn(Relation, BookNumber) -> Bool,
 ) -> (List<Limit>, List<Limit>) {
   var most = List<Limit>(), least = List<Limit>()
-  for index, said in county.claims {
+  for index, entered in county.claims {
+    said = entered.statement() else continue
     distance = said.relation.distance else continue
-    if not is_chosen(said) { continue }
+    if not is_chosen(said.relation, entered.book) { continue }
 
     (fewest, longest) = distance.yard_range(county.speeds)
     limit = Limit {
@@ -136,7 +138,8 @@ fn shortcut(node_count: Size, most: [Limit], least: [Limit]) -> List<Reason>? {
 // `to` may be than `from`. The last node is the middle of the map, to which locked places are tied.
 fn axis_limits(county: County, nodes: Nodes, locked: [PlaceId], axis: Direction) -> List<Limit> {
   var limits = List<Limit>()
-  for index, said in county.claims {
+  for index, entered in county.claims {
+    said = entered.statement() else continue
     direction = said.relation.direction else continue
     agreement = direction.x * axis.x + direction.y * axis.y
     if agreement == 0 { continue }

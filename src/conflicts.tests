@@ -1,7 +1,7 @@
 import ./checks
 import ./geometry { Point, squared_distance }
 import ./relations { Amount, Bound, Distance, Facts, Measure }
-import ./samples { Near, Sketch, SketchedClaim, id_of, route_in, say, valley }
+import ./samples { Near, Sketch, SketchedClaim, id_of, route_in, say, stated, valley }
 
 // Returns the positions of the claims that conflict, and the names of the locked places involved.
 fn conflict_in(said: [(Int, Str)], locked: [Str] = []) -> (List<Size>, List<Text>)? {
@@ -84,7 +84,7 @@ test "claims that are true of some map are never called a conflict" (
         }
 
         for relation in true_relations(facts, county) {
-          county.add_claim(Claim { book, chapter: :prologue, subject, relation, other })
+          county.add_claim(stated(book, subject, relation, other))
         }
       }
     }
@@ -124,13 +124,7 @@ test "nor are plain amounts that only just hold, on a map of any size" (
         }
 
         distance = Distance { amount: Amount.of(said) else continue, measure }
-        county.add_claim(Claim {
-          book: 1,
-          chapter: :prologue,
-          subject,
-          relation: Relation { direction, distance },
-          other,
-        })
+        county.add_claim(stated(1, subject, Relation { direction, distance }, other))
       }
     }
   }
@@ -154,13 +148,8 @@ test "nor are claims that are true of a map drawn to the yard" (
       for measure in [Measure.straight, :travel(:foot)] {
         amount = Amount.of(measure.reading(yards, county.speeds)) else continue
         for bound in Bound.all {
-          county.add_claim(Claim {
-            book: 1,
-            chapter: :prologue,
-            subject: ids[at],
-            relation: Relation { direction, distance: Distance { bound, amount, measure } },
-            other: ids[other_at],
-          })
+          relation = Relation { direction, distance: Distance { bound, amount, measure } }
+          county.add_claim(stated(1, ids[at], relation, ids[other_at]))
         }
       }
     }

@@ -30,7 +30,7 @@ pub type County {
   claim every road in @roads { @places.has(road.from) and @places.has(road.to) }
   // Nor is a claim about one, or from a book that isn't there.
   claim every said in @claims {
-    @places.has(said.subject) and @places.has(said.other) and said.book <= @books.size
+    said.book <= @books.size and every id in said.places() { @places.has(id) }
   }
   // No two places share a spot.
   // allow(slow-guard): it's tested just once, as the file is read, and she places each by hand.
@@ -254,7 +254,7 @@ pub fn County.set_book(edit self, number: BookNumber, take book: Book) {
   claim if (old book).is_published and not (old self).book(number).is_published {
     every said in @claims {
       if said.book == number {
-        is_locked(@places, said.subject) and is_locked(@places, said.other)
+        every id in said.places() { is_locked(@places, id) }
       }
     }
   }
@@ -288,12 +288,13 @@ fn County.fix_places_of(edit self, said: Claim) {
   claim locks_follow(old self, said, @places)
 
   if not @book(said.book).is_published { return }
-  if @fixed_by(said.subject) is none { @lock(said.subject) }
-  if @fixed_by(said.other) is none { @lock(said.other) }
+  for id in said.places() {
+    if @fixed_by(id) is none { @lock(id) }
+  }
 }
 
 pub fn County.can_hold(self, said: Claim) -> Bool {
-  @places.has(said.subject) and @places.has(said.other) and said.book <= @books.size
+  said.places().all(id => @places.has(id)) and said.book <= @books.size
 }
 
 // After a claim is entered, a place is locked just if it was before, or this is the first claim
@@ -307,9 +308,7 @@ spec fn locks_follow(before: County, said: Claim, after: Map<PlaceId, Place>) ->
 }
 
 spec fn is_published_about(books: [Book], said: Claim, id: PlaceId) -> Bool {
-  said.book <= books.size
-    and books[said.book - 1].is_published
-    and (said.subject == id or said.other == id)
+  said.book <= books.size and books[said.book - 1].is_published and said.names(id)
 }
 
 pub fn County.add_claim(edit self, take said: Claim) {

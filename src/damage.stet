@@ -44,13 +44,13 @@ fn Unchecked.clash(self) -> Text? {
 
 fn Unchecked.missing_part(self) -> Text? {
   for road in @roads {
-    if @missing_place(road.from, road.to) is some(id) {
+    if @missing_place([road.from, road.to]) is some(id) {
       return "a road leads to a place that isn't there (place {id})"
     }
   }
 
   for said in @claims {
-    if @missing_place(said.subject, said.other) is some(id) {
+    if @missing_place(said.places()) is some(id) {
       return "a claim names a place that isn't there (place {id}, in {said.source()})"
     }
 
@@ -62,6 +62,6 @@ fn Unchecked.missing_part(self) -> Text? {
   none
 }
 
-fn Unchecked.missing_place(self, one: PlaceId, other: PlaceId) -> PlaceId? {
-  if not @places.has(one) { one } else if not @places.has(other) { other } else { none }
+fn Unchecked.missing_place(self, ids: [PlaceId]) -> PlaceId? {
+  ids.first_where(id => not @places.has(id))
 }

@@ -4,7 +4,7 @@ import extra/tui { Style }
 import ./app { App, ClaimForm, Form, PlaceForm }
 import ./county { County }
 import ./places { Kind }
-import ./sentences { read_statement, sentence }
+import ./sentences { claim_text, read_saying }
 import ./series { Book }
 
 pub fn show(edit app: App) {
@@ -69,10 +69,12 @@ fn claim_fields(edit fields: ClaimForm, county: County) {
   field("Note", edit fields.note, "a quotation or a page, if you like")
   ui.separator()
 
-  understood = sentence(county, read_statement(county, fields.sentence)) catch _ {
+  understood = claim_text(county, read_saying(county, fields.sentence)) catch _ {
     hint("… is north-east of the Mill         … is 3 miles south of Ashby")
     hint("… is an hour's ride from Ashby      … is within 20 minutes' walk of the Inn")
-    return hint("… is at least 5 miles from Bray     … is half a day from Bray by carriage")
+    hint("… is at least 5 miles from Bray     … is half a day from Bray by carriage")
+    hint("Or clear the line with Ctrl-U, and tell a journey:")
+    return hint("Leave Bray at 4 am, ride to Ashby, wait 1 hour, walk to Elm, arrive by 9 am")
   }
 
   ui.text("Read as: {understood}", style: Style { color: :green })

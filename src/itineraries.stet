@@ -160,3 +160,21 @@ pub fn journey_text(county: County, journey: Journey) -> Text {
   start = "Leave {county.place(journey.from).name()} at {clock_text(journey.leaves)}"
   "{start}, {steps.join(", ")}, arrive by {clock_text(journey.arrives_by)}"
 }
+
+// Gives the time to spare at the end, or else what goes wrong.
+fn outcome(county: County, timetable: Timetable) -> Text {
+  late = timetable.travelled().first_where(entry => entry.minutes_late() > 0).map(entry => {
+    "{minutes_text(entry.minutes_late())} late at {county.place(entry.task.place()).name()}"
+  })
+
+  if timetable.entries.filter_map(entry => entry.cut_stage()).first() is some(stage) {
+    cut = "No road is open from {names(county, [stage.from, stage.to], " to ")}."
+    return if late is some(words) { "{cut} Before that, it's {words}." } else { cut }
+  }
+
+  if late is some(words) { return "It's {words}." }
+
+  last = timetable.entries.last() else panic("a journey ends with its time to arrive by")
+  spare = if last.ends == last.begins { "nothing" } else { minutes_text(last.ends - last.begins) }
+  "It arrives at {moment_text(last.begins)}, with {spare} to spare."
+}

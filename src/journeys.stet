@@ -46,6 +46,14 @@ pub data Stage { from: PlaceId, to: PlaceId, travel: Travel } where from != to
 // Its time, like all those in a timetable, is in minutes from the midnight that begins day 1.
 pub type Task = stage(Stage) | rest(PlaceId, minutes: Amount) | appointment(PlaceId, due: Size)
 
+// Returns where he is once it's done.
+pub fn Task.place(self) -> PlaceId {
+  match self {
+    :stage(stage) => stage.to
+    :rest(id, _) | :appointment(id, _) => id
+  }
+}
+
 pub fn Journey.tasks(self) -> List<Task> {
   var tasks = List<Task>(), here = @from, due: Size = @leaves
   for step in @steps + [:wait_until(@arrives_by)] {

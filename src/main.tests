@@ -68,6 +68,50 @@ test "leaning on u leaves a published book's place locked in the file" with scen
   })
 }
 
+test "a journey and a ferry's hours are the same after she quits and starts again" with scenarios {
+  scenarios.run(main, autostart: false, () => {
+    write_file(file, sample)
+    first = open_county()
+    ride = "Leave Little Hexley at 4:24 am, gallop to Ravenscourt, arrive by 6 am"
+    press(first, "nNe\t\t\t\t6 am-8 pm\r", "1-2 · 6 am-8 pm")
+    press(first, "]]]c\x15{ride}\r", "That holds. It arrives at 6 am, with nothing to spare.")
+    first.type_text("q")
+    expect first.wait_for_exit(3s) == 0
+
+    second = open_county()
+    expect screen(second).contains("2 of 10 claims broken")
+    press(second, "nN", "1-2 · 6 am-8 pm")
+    press(second, "\t\x1b[F", "nothing to spare")
+    press(second, "e", "Read as: {ride[..30]}")
+  })
+}
+
+test "a county that has no journey or hours is saved just as it was before there were any" {
+  expect storage.to_json(json.decode_saved<County>(sample)).bytes == sample
+}
+
+test "a journey in a file has to keep the rules" with scenarios {
+  scenarios.run(main, autostart: false, () => {
+    statement = `"subject":1,"relation":{"direction":"north"},"other":2`
+    journey = `"journey":{"from":1,"leaves":0,"steps":[{"go":["foot",88]}],"arrives_by":0}`
+    expect_refusal(
+      sample_with(statement, journey),
+      "a claim names a place that isn't there (place 88, in Book 1, ch. 5)",
+    )
+
+    for (replacement, reason) in [
+      (journey.replace("88", "1"), "stages that each go somewhere else"),
+      ("{statement},{journey.replace("88", "2")}", "or a journey"),
+      (`"subject":1`, "or a journey"),
+      (statement.replace("2", "1"), "a claim needs two different places"),
+    ] {
+      write_file(file, sample_with(statement, replacement))
+      result = run_command("shire")
+      expect result.exit_code == 1 and result.stderr.contains(reason)
+    }
+  })
+}
+
 test "Ctrl-C still quits while a question is asked" with scenarios {
   scenarios.run(main, autostart: false, () => {
     program = open_county()

@@ -72,7 +72,10 @@ pub fn draw(edit frame: Frame, app: App) {
   }
 
   sheet.highlight(app.cursor)
-  if app.selected_finding() is some(finding) { sheet.highlight(finding.facts.other) }
+  if app.selected_finding() is some(finding) {
+    for id in finding.said.places() { sheet.highlight(county.place(id).at) }
+  }
+
   sheet.copy_to(edit frame)
 }
 

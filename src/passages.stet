@@ -102,6 +102,24 @@ fn Network.add(edit self, passages: [Passage]) {
   for passage in passages { @exits.get_or_insert(passage.from, []).push(passage) }
 }
 
+// Returns the same network without the roads to one place.
+pub fn Network.avoiding(self, id: PlaceId) -> Network {
+  var network = copy self
+  for _, edit exits in network.exits {
+    exits.retain(passage => passage.from != id and passage.to != id)
+  }
+
+  network
+}
+
+// Returns the network with such a place on another spot, and with the passages that it has there.
+pub fn Network.with_place(self, id: PlaceId, spot: Point, passages: [Passage]) -> Network {
+  var network = copy self
+  network.spots[id] = spot
+  network.add(passages)
+  network
+}
+
 // Returns the moves that reach another place soonest, or none if no open roads lead there.
 //
 // It's Dijkstra's search, which is right because setting out later never gets him anywhere sooner.

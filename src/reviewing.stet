@@ -24,7 +24,7 @@ pub fn App.select(edit self, position: Size) {
   @selected = position
   said = @selected_finding()?.said else return
   @book = said.book
-  @cursor = @county.place(said.subject).at
+  @cursor = @county.place(said.places()[0]).at
 }
 
 pub fn App.selected_finding(self) -> Finding? {
@@ -54,7 +54,7 @@ pub fn App.edit_selected(edit self) {
   finding = @selected_finding() else return
   @form = :claim(ClaimForm {
     index: finding.index,
-    sentence: claim_text(@county, finding.said),
+    sentence: claim_text(@county, finding.said.says),
     book: "{finding.said.book}",
     chapter: finding.said.chapter.text(),
     note: finding.said.note,
@@ -62,7 +62,7 @@ pub fn App.edit_selected(edit self) {
 }
 
 fn ClaimForm.read(self, county: County) -> Claim {
-  statement = read_statement(county, @sentence)
+  says = read_saying(county, @sentence)
   book = series.read_book(@book) else fail Mistake { message: "Give the book's number." }
   if book > county.books.size {
     fail Mistake { message: "There's no book {book} yet. Press A on the map to add one." }
@@ -71,14 +71,7 @@ fn ClaimForm.read(self, county: County) -> Claim {
   chapter = series.read_chapter(@chapter)
     else fail Mistake { message: "Give the chapter's number, or prologue or epilogue." }
 
-  Claim {
-    book,
-    chapter,
-    subject: statement.subject,
-    relation: statement.relation,
-    other: statement.other,
-    note: unicode.trim(@note),
-  }
+  Claim { book, chapter, says, note: unicode.trim(@note) }
 }
 
 fn App.submit_claim(edit self, fields: ClaimForm) {

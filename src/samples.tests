@@ -1,12 +1,12 @@
 // Small counties for the other tests.
-import ./claims { Claim }
+import ./claims { Claim, Statement }
 import ./county { County, River, Road }
 import ./geometry { Point, map_edge, nearest_point, units_per_mile }
 import ./journeys
 import ./places { Details, PlaceId }
 import ./relations { Bound, Direction, Distance, Measure, Relation }
 import ./routes { Atlas, Guide, Route }
-import ./sentences { read_statement }
+import ./sentences { read_saying }
 import ./series { read_books }
 import ./travel
 import ./clock
@@ -47,14 +47,12 @@ pub fn route_in(county: County, book: Int, from: PlaceId, to: PlaceId) -> Route?
 
 // Adds a claim in a chapter of its own, so that the first is in chapter 1.
 pub fn say(edit county: County, book: Int, typed: Str) {
-  statement = read_statement(county, typed)
-  county.add_claim(Claim {
-    book,
-    chapter: :number(county.claims.size + 1),
-    subject: statement.subject,
-    relation: statement.relation,
-    other: statement.other,
-  })
+  says = read_saying(county, typed)
+  county.add_claim(Claim { book, chapter: :number(county.claims.size + 1), says })
+}
+
+pub fn stated(book: Int, subject: PlaceId, relation: Relation, other: PlaceId) -> Claim {
+  Claim { book, chapter: :prologue, says: :statement(Statement { subject, relation, other }) }
 }
 
 // Three books. The river runs north between Ashby and the Hall, which are 8 miles apart by the
@@ -136,13 +134,14 @@ pub fn SketchedClaim.add_to(self, edit county: County, spread: Int = 1) {
   amount = spread * @size * if @measure is :travel(_) { 3 } else { 25 }
   distance = Distance { bound: @bound, amount, measure: @measure }
   is_alone = @is_direction_alone and @direction is not none
-  county.add_claim(Claim {
-    book: if @is_in_sequel { 2 } else { 1 },
-    chapter: :prologue,
-    subject: id_of(county, "P{@subject}"),
-    relation: Relation { direction: @direction, distance: if is_alone { none } else { distance } },
-    other: id_of(county, "P{(@subject + @to_other) % 6}"),
-  })
+  county.add_claim(
+    stated(
+      if @is_in_sequel { 2 } else { 1 },
+      id_of(county, "P{@subject}"),
+      Relation { direction: @direction, distance: if is_alone { none } else { distance } },
+      id_of(county, "P{(@subject + @to_other) % 6}"),
+    )
+  )
 }
 
 pub type Pause = Int where 1 <= it <= 600
@@ -171,6 +170,10 @@ pub fn SketchedJourney.journey(self, county: County) -> journeys.Journey {
   }
 
   journeys.Journey { from: ids[@from], leaves: @leaves, steps, arrives_by: @arrives_by }
+}
+
+pub fn SketchedJourney.add_to(self, edit county: County, book: Int) {
+  county.add_claim(Claim { book, chapter: :prologue, says: :journey(@journey(county)) })
 }
 
 pub type Offset = Int where -40 <= it <= 40

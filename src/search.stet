@@ -4,7 +4,7 @@
 // worse. A claim that stays broken gains weight, until it's worth breaking others for. One
 // that's too short for the grid can't be mended, so it has no weight and isn't counted.
 import random
-import ./checks { Finding, findings }
+import ./checks { Evidence, Finding, findings }
 import ./county { County, Road, differ_only_in_spots, keeps_locked_places }
 import ./geometry {
   Point, nearest_point, squared_distance, units_per_mile, yards_between, yards_per_mile,
@@ -123,7 +123,7 @@ pub fn Search.proposal(self) -> County {
 
 // Bridges and ferries stay on their rivers.
 fn movable_places(county: County, target: Finding) -> List<PlaceId> {
-  ends: List<PlaceId> = [target.said.subject, target.said.other]
+  ends = target.said.places()
   involved = if target.route is some(route) { ends + route.stops } else { ends }
   involved.filter(
     id => not county.place(id).is_locked and not county.place(id).details.has_crossing()
@@ -131,10 +131,11 @@ fn movable_places(county: County, target: Finding) -> List<PlaceId> {
 }
 
 fn needs_road(target: Finding, weight: F64, speeds: Speeds) -> Bool {
-  distance = target.said.relation.distance else return false
+  :measured(relation, facts) = target.evidence else return false
+  distance = relation.distance else return false
   if not distance.measure.uses_roads() { return false }
 
-  yards = target.facts.road_yards else return true
+  yards = facts.road_yards else return true
   weight > moves_before_a_road and yards > (distance.yard_range(speeds).1 else yards)
 }
 
@@ -142,8 +143,8 @@ fn needs_road(target: Finding, weight: F64, speeds: Speeds) -> Bool {
 fn add_roads(edit county: County, target: Finding, edit rng: random.Rng) {
   claim is_rearranged(old county, county)
 
-  said = target.said
-  crossings = county.places.keys().filter(id => county.place(id).crossing_in(said.book) is not none)
+  (book, said) = (target.said.book, target.said.statement() else return)
+  crossings = county.places.keys().filter(id => county.place(id).crossing_in(book) is not none)
   stop = if rng.chance(0.5) { rng.choice(crossings) else said.other } else { said.other }
   for (from, to) in [(said.subject, stop), (stop, said.other)] {
     is_drawn =
@@ -171,8 +172,9 @@ fn best_spot(
   }
 
   here = county.place(id).at
-  anchors =
-    own.map(said => county.place(if said.subject == id { said.other } else { said.subject }).at)
+  anchors = own
+    .flat_map(said => said.places().filter(other => other != id))
+    .map(other => county.place(other).at)
   neighbors = county.places.values().map(place => place.at).filter(at => at != here)
   wanted = if must_move { near(here, edit rng) } else { home }
   var best = here, least = F64.infinity()
@@ -186,8 +188,8 @@ fn best_spot(
     if trial.is_taken(spot) { continue }
 
     var cost = 0.01 * miles_between(spot, wanted) + crowding(spot, neighbors), at = 0
-    trial.each_claim(spot, (said, facts) => {
-      cost += own_weights[at] * misfit(said.relation, facts, county.speeds)
+    trial.each_claim(spot, evidence => {
+      cost += own_weights[at] * misfit(evidence, county.speeds)
       at += 1
     })
 
@@ -214,15 +216,19 @@ fn crowding(spot: Point, neighbors: [Point]) -> F64 {
 }
 
 fn total_misfit(found: [Finding], weights: [F64], speeds: Speeds) -> F64 {
-  found.sum(
-    finding => weights[finding.index] * misfit(finding.said.relation, finding.facts, speeds)
-  )
+  found.sum(finding => weights[finding.index] * misfit(finding.evidence, speeds))
 }
 
 // Roughly how many miles a claim is from holding. It's 0 only if it holds.
-fn misfit(relation: Relation, facts: Facts, speeds: Speeds) -> F64 {
-  if relation.holds(facts, speeds) { return 0.0 }
+fn misfit(evidence: Evidence, speeds: Speeds) -> F64 {
+  if evidence.holds(speeds) { return 0.0 }
+  match evidence {
+    :measured(relation, facts) => relation_misfit(relation, facts, speeds)
+    :timed(_) => 0.5
+  }
+}
 
+fn relation_misfit(relation: Relation, facts: Facts, speeds: Speeds) -> F64 {
   var miles = 0.5
   if relation.direction is some(direction) {
     miles += F64(max(-direction.margin(facts.subject, facts.other), 0)) / F64(units_per_mile)

@@ -4,26 +4,40 @@ must only panic explicitly
 part itineraries
 
 import ./checks { Finding }
-import ./claims { Claim }
-import ./clock { ClockTime, clock_text, read_clock_time }
+import ./claims { Saying, Statement }
+import ./clock { ClockTime, clock_text, moment_text, read_clock_time }
 import ./county { County }
 import ./geometry { Point, yards_between }
 import ./journeys { Flaw, Journey, Step, flaw_in }
 import ./phrases { Mistake, read_halt, read_relation }
-import ./places { PlaceId, as_typed, exact_words, key_words, plain_word }
-import ./relations { Direction, Distance, Measure, Relation }
+import ./places { PlaceId, as_typed, exact_words, key_words, plain_word, plain_words }
+import ./relations { Direction, Distance, Facts, Measure, Relation }
+import ./routes { Route }
+import ./timetables { Entry, Timetable }
 import ./travel { Speeds, Travel }
-
-pub data Statement { subject: PlaceId, relation: Relation, other: PlaceId }
 
 // A place that a sentence names. `end` is the position of the word after its name.
 data Mention { id: PlaceId, end: Size }
 
+// A sentence that begins with "Leave" is a journey, unless it's about a place such as Leave Hall.
+pub fn read_saying(county: County, typed: Str) -> Saying {
+  words = plain_words(as_typed(typed))
+  if words.first() == "leave" and subject_of(county, words) is none {
+    :journey(read_journey(county, typed))
+  } else {
+    :statement(read_statement(county, typed))
+  }
+}
+
+fn subject_of(county: County, words: [Text]) -> Mention? {
+  subjects = mentions(county, words, 0).filter(mention => words.get(mention.end) == "is")
+  subjects.max_by(mention => mention.end)
+}
+
 pub fn read_statement(county: County, typed: Str) -> Statement {
   exact = exact_words(as_typed(typed))
   words = exact.map(word => plain_word(word))
-  subjects = mentions(county, words, 0).filter(mention => words.get(mention.end) == "is")
-  subject = subjects.max_by(mention => mention.end) else fail Mistake {
+  subject = subject_of(county, words) else fail Mistake {
     message: "Begin with a place on the map, as in: Ashby is north of the Mill.",
   }
 
@@ -95,8 +109,11 @@ pub fn sentence(county: County, statement: Statement) -> Text {
   parts.join(" ")
 }
 
-pub fn claim_text(county: County, said: Claim) -> Text {
-  sentence(county, Statement { subject: said.subject, relation: said.relation, other: said.other })
+pub fn claim_text(county: County, says: Saying) -> Text {
+  match says {
+    :statement(statement) => sentence(county, statement)
+    :journey(journey) => journey_text(county, journey)
+  }
 }
 
 table bound_text(bound: relations.Bound) -> Str {
@@ -138,18 +155,22 @@ pub const too_short: Str = "too short for this map, where places are at least a 
 
 // Says what the map makes of a claim, to set beside what the chapter says.
 pub fn on_the_map(county: County, finding: Finding) -> Text {
-  facts = finding.facts
+  match finding.evidence {
+    :measured(relation, facts) => measurements(county, relation, facts, finding.route)
+    :timed(timetable) => outcome(county, timetable)
+  }
+}
+
+fn measurements(county: County, relation: Relation, facts: Facts, found: Route?) -> Text {
   var parts = List<Text>()
-  if finding.said.relation.distance is some(distance) {
+  if relation.distance is some(distance) {
     yards = facts.yards(distance.measure) else return "No road between them is open in that book."
     parts.push(amount_text(distance.measure, distance.measure.reading(yards, county.speeds)))
   }
 
-  if finding.said.relation.direction is not none {
-    parts.push(bearing(facts.subject, facts.other).words)
-  }
+  if relation.direction is not none { parts.push(bearing(facts.subject, facts.other).words) }
 
-  if finding.route is some(route) and route.stops.size > 2 {
+  if found is some(route) and route.stops.size > 2 {
     parts.push("by way of {names(county, route.stops[1..route.stops.size - 1])}")
   }
 

@@ -2,53 +2,73 @@
 //
 // The shortest route from a place leaves by one of its own roads and never comes back. So the
 // distances onward from its neighbors are found once, and only its own roads are measured again.
-import ./claims { Claim }
+// A journey's later stages depend on the clock, so its timetable is worked out afresh for each
+// spot.
+import ./checks { Evidence }
+import ./claims { Statement }
 import ./county { County }
 import ./geometry { Leg, Point, yards_along, yards_between }
+import ./journeys { Journey }
+import ./passages { Network, Passage, passages_along }
 import ./places { Place, PlaceId }
 import ./relations { Facts }
 import ./routes { Atlas, Way, waters }
+import ./series { BookNumber }
+import ./timetables { Timetable }
 import ./travel { Speeds }
 
-// One of the place's roads, with its bends in order from that place.
-data Link { neighbor_id: PlaceId, neighbor: Place, bends: List<Point> }
+// One of the place's roads, with its position in the county's list, and its bends in order from
+// that place.
+data Link { road: Size, neighbor_id: PlaceId, neighbor: Place, bends: List<Point> }
 
-// One of the place's claims. `far_end` is where its other place is, and `onward` has the yards by
-// road from each link's neighbor to there.
-data Question { said: Claim, far_end: Point, onward: List<Size?> }
+// One of the place's claims. For a statement, `far_end` is where its other place is, and `onward`
+// has the yards by road from each link's neighbor to there.
+type Question =
+  | statement(Statement, BookNumber, far_end: Point, onward: List<Size?>)
+  | journey(Journey, BookNumber)
 
 pub type Trial {
   id: PlaceId,
   place: Place,
   links: List<Link>,
   questions: List<Question>,
+  // The other places' roads, in each book that has one of its journeys.
+  networks: Map<BookNumber, Network>,
   water: List<Leg>,
   speeds: Speeds,
   taken: Set<Point>,
 }
 
 pub fn Trial.new(county: County, id: PlaceId) -> Trial {
-  links = county.roads.filter(road => road.ends_at(id) and road.from != road.to).map(road => {
-    (neighbor_id, bends) = if road.from == id {
-      (road.to, copy road.bends)
-    } else {
-      (road.from, road.bends.reversed())
-    }
+  var links = List<Link>()
+  for index, road in county.roads {
+    if not road.ends_at(id) or road.from == road.to { continue }
+    outward = if road.from == id { copy road } else { road.reversed() }
+    neighbor = county.place(outward.to)
+    links.push(Link { road: index, neighbor_id: outward.to, neighbor, bends: outward.bends })
+  }
 
-    Link { neighbor_id, neighbor: county.place(neighbor_id), bends }
-  })
-
-  var atlases = Map<Int, Atlas>(), questions = List<Question>()
+  var atlases = Map<Int, Atlas>(), networks = Map<BookNumber, Network>()
+  var questions = List<Question>()
   for said in county.claims.filter(said => said.names(id)) {
-    far_id = if said.subject == id { said.other } else { said.subject }
-    var onward = List<Size?>()
-    if said.relation.uses_roads() {
-      atlas = atlases.get_or_insert_by(said.book, () => Atlas(county, said.book).avoiding(id))
-      yards = atlas.yards_from(far_id)
-      onward = links.map(link => yards.get(link.neighbor_id))
-    }
+    book = said.book
+    match said.says {
+      :statement(statement) => {
+        far_id = if statement.subject == id { statement.other } else { statement.subject }
+        var onward = List<Size?>()
+        if statement.relation.uses_roads() {
+          atlas = atlases.get_or_insert_by(book, () => Atlas(county, book).avoiding(id))
+          yards = atlas.yards_from(far_id)
+          onward = links.map(link => yards.get(link.neighbor_id))
+        }
 
-    questions.push(Question { said, far_end: county.place(far_id).at, onward })
+        questions.push(:statement(statement, book, county.place(far_id).at, onward))
+      }
+      :journey(journey) => {
+        if not networks.has(book) { networks[book] = Network(county, book).avoiding(id) }
+        questions.push(:journey(journey, book))
+      }
+    }
   }
 
   others = county.places.filter_map((other, place) => if other == id { none } else { place.at })
@@ -57,6 +77,7 @@ pub fn Trial.new(county: County, id: PlaceId) -> Trial {
     place: county.place(id),
     links,
     questions,
+    networks,
     water: waters(county),
     speeds: county.speeds,
     taken: Set.of(others),
@@ -65,8 +86,8 @@ pub fn Trial.new(county: County, id: PlaceId) -> Trial {
 
 pub fn Trial.is_taken(self, spot: Point) -> Bool { @taken.has(spot) }
 
-// Calls `visit` with each of the place's claims, and what the map would say if it stood on `spot`.
-pub fn Trial.each_claim(self, spot: Point, visit: fn(Claim, Facts)) {
+// Calls `visit` with what the map would say of each of the place's claims, if it stood on `spot`.
+pub fn Trial.each_claim(self, spot: Point, visit: fn(Evidence)) {
   moved = Place { ..@place, at: spot }
   ways = @links.map(link => Way {
     from: moved,
@@ -78,37 +99,51 @@ pub fn Trial.each_claim(self, spot: Point, visit: fn(Claim, Facts)) {
   meetings = ways.map(way => way.meetings(@water))
 
   for question in @questions {
-    var road_yards: Size? = none
-    for at, onward in question.onward {
-      total = lengths[at] + (onward else continue)
-      is_open = meetings[at].all(meeting => ways[at].is_carried_over(meeting, question.said.book))
-      if is_open { road_yards = min(total, road_yards else total) }
-    }
+    match question {
+      :statement(statement, book, far_end, onward) => {
+        var road_yards: Size? = none
+        for at, rest in onward {
+          total = lengths[at] + (rest else continue)
+          is_open = meetings[at].all(meeting => ways[at].is_carried_over(meeting, book))
+          if is_open { road_yards = min(total, road_yards else total) }
+        }
 
-    (subject, other) = if question.said.subject == @id {
-      (spot, question.far_end)
-    } else {
-      (question.far_end, spot)
-    }
+        (subject, other) = if statement.subject == @id { (spot, far_end) } else { (far_end, spot) }
+        visit(:measured(statement.relation, Facts { subject, other, road_yards }))
+      }
+      :journey(journey, book) => {
+        var own = List<Passage>()
+        for at, link in @links {
+          own.append(
+            passages_along(ways[at], meetings[at], book, link.road, (@id, link.neighbor_id))
+          )
+        }
 
-    visit(question.said, Facts { subject, other, road_yards })
+        visit(:timed(Timetable(journey, @networks[book].with_place(@id, spot, own), @speeds)))
+      }
+    }
   }
 }
 
-// `needs_road` is for a spot where a journey has no open road, but a straight one would do.
+// `needs_road` is for a spot where a claim has no open road, but a straight one would do.
 pub type Fit = fits | needs_road | breaks
 
 pub fn Trial.fit(self, spot: Point) -> Fit {
   var fit = if @is_taken(spot) { Fit.breaks } else { Fit.fits }
-  @each_claim(spot, (said, facts) => {
-    if fit is :breaks or said.relation.holds(facts, @speeds) { return }
-    with_road = Facts {
-      ..facts,
-      road_yards: facts.road_yards else yards_between(facts.subject, facts.other),
-    }
-
-    fit = if said.relation.holds(with_road, @speeds) { :needs_road } else { :breaks }
+  @each_claim(spot, evidence => {
+    if fit is :breaks or evidence.holds(@speeds) { return }
+    fit = if holds_with_straight_roads(evidence, @speeds) { :needs_road } else { :breaks }
   })
 
   fit
+}
+
+fn holds_with_straight_roads(evidence: Evidence, speeds: Speeds) -> Bool {
+  match evidence {
+    :measured(relation, facts) => {
+      road_yards = facts.road_yards else yards_between(facts.subject, facts.other)
+      relation.holds(Facts { ..facts, road_yards }, speeds)
+    }
+    :timed(timetable) => timetable.is_on_time()
+  }
 }

@@ -1,5 +1,7 @@
 import ./checks
-import ./samples { Near, Sketch, SketchedClaim, id_of, miles, put, say, valley }
+import ./samples {
+  Near, Sketch, SketchedClaim, SketchedJourney, Waterside, id_of, miles, put, say, valley,
+}
 
 test "a spot fits if every claim about the place holds there, whichever place it names first" {
   var county = valley()
@@ -41,9 +43,46 @@ test "a trial says just what the checks say once the place is put down" (
     }
 
     own = checks.findings(county).filter(finding => finding.said.names(id))
-    var tried = List<Facts>()
-    trial.each_claim(spot, (_, facts) => tried.push(facts))
-    expect tried == own.map(finding => finding.facts)
+    var tried = List<Evidence>()
+    trial.each_claim(spot, evidence => tried.push(evidence))
+    expect tried == own.map(finding => finding.evidence)
     expect (trial.fit(spot) is :fits) == own.all(finding => finding.holds)
+  }
+}
+
+test "a journey needs a road where a stage has none, and a straight one would be on time" {
+  var county = valley()
+  put(edit county, "Farm", miles(20, 20))
+  say(edit county, 1, "Leave Farm at noon, ride to Hall, ride to Ashby, arrive by 2 pm")
+
+  trial = Trial(county, id_of(county, "Farm"))
+  expect trial.fit(miles(12, 0)) is :needs_road and trial.fit(miles(13, 0)) is :breaks
+}
+
+// Two ways may be as quick, so this leaves out which was taken.
+fn times_in(evidence: Evidence) -> List<(Size, Bool)> {
+  :timed(timetable) = evidence else panic("it's a journey")
+  timetable.entries.map(entry => (entry.ends, entry.moves.is_empty()))
+}
+
+test "and a journey's times are the same too, even if it's a ferry that's carried" (
+  waterside: Waterside,
+  sketched: SketchedJourney,
+  x: Near,
+  y: Near,
+) {
+  var original = waterside.county(sketched.leaves)
+  for book in 1..=2 { sketched.add_to(edit original, book) }
+
+  spot = Point { x: x / 3, y }
+  for id in original.claims[0].places() {
+    var county = copy original, tried = List<Evidence>()
+    county.move_place(id, spot) catch _ { continue }
+    trial = Trial(original, id)
+    trial.each_claim(spot, evidence => tried.push(evidence))
+
+    found = checks.findings(county)
+    expect tried.map(times_in) == found.map(finding => times_in(finding.evidence))
+    expect (trial.fit(spot) is :fits) == found.all(finding => finding.holds)
   }
 }

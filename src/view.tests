@@ -335,7 +335,7 @@ test "every square is shaded just if the place fits there, in any county and at 
   set_time_limit(120s)
   var county = sketch.county(1 << zoom)
   for said in claims { said.add_to(edit county, 1 << zoom) }
-  id = county.claims[0].subject
+  id = county.claims[0].places()[0]
 
   var desk = Desk(county, (if is_wider { 62 } else { 60 }, 16))
   desk.app.viewport.scale = 1 << zoom
@@ -652,13 +652,8 @@ fn asked_about(names: [Text]) -> Desk {
   for at, name in names {
     samples.put(edit county, name, samples.miles(at, 0))
     if at == 0 { continue }
-    county.add_claim(claims.Claim {
-      book: 1,
-      chapter: :prologue,
-      subject: samples.id_of(county, name),
-      relation: relations.Relation { direction: :east },
-      other: samples.id_of(county, names[0]),
-    })
+    (subject, other) = (samples.id_of(county, name), samples.id_of(county, names[0]))
+    county.add_claim(samples.stated(1, subject, relations.Relation { direction: :east }, other))
   }
 
   var desk = Desk(county)
@@ -788,7 +783,7 @@ test "a claim is called too short just if a quarter mile is more than it allows"
   county.set_speeds(speeds)
   if not has_road { county.remove_road(0) }
   county.set_book(1, series.Book { is_published })
-  statement = sentences.Statement {
+  statement = claims.Statement {
     subject: samples.id_of(county, "Vicarage"),
     relation: relations.Relation {
       direction,
@@ -840,4 +835,135 @@ test "hours that begin and end at one time are refused, and stay in the form" {
   desk.set_hours("6 am-6 am")
   expect desk.shows("can't begin and end at one time") and desk.shows("6 am-6 am")
   expect desk.app.county == sample_desk().app.county
+}
+
+const dukes_ride = "Leave Little Hexley at 4:30 am, gallop to Ravenscourt, arrive by 6 am"
+
+// Enters it as chapter 30, which the sample has in no book.
+fn Desk.enter_journey(edit self, book: Int, sentence: Str) {
+  @press("c\x15{sentence}\t\x1530\t\x15{book}\r")
+}
+
+// Replaces some words in the claim that's selected, and goes back to the map.
+fn Desk.reword(edit self, words: Str, replacement: Str) {
+  @press("\te")
+  some(:claim(form)) = @app.form else panic("the claim's form is open")
+  @press("\x15{form.sentence.replace(words, replacement)}\r\t")
+}
+
+// The selected claim's entry in the list, as one line.
+fn Desk.selected_text(edit self) -> Text {
+  @press("\t")
+  rows = @frame().runs().map(row => {
+    first = row.find_where(run => run.text.contains("│")) else row.size
+    row[first..].filter(run => run.style.reverse).map(run => run.text).join("")
+  })
+
+  @press("\t")
+  rows.join(" ").words().list().join(" ")
+}
+
+test "a journey is entered, listed, edited, removed and undone like any claim" {
+  var desk = sample_desk()
+  desk.enter_journey(4, dukes_ride)
+  expect desk.shows("That's broken. It's 6 minutes late at Ravenscourt.")
+  expect desk.shows("3 of 10 claims broken")
+  expect desk.selected_text().starts_with("✗ Book 4, ch. 30 {dukes_ride} It's 6 minutes late")
+
+  desk.reword("4:30", "4:24")
+  expect desk.shows("2 of 10 claims broken")
+  expect desk.selected_text().contains("It arrives at 6 am, with nothing to spare.")
+
+  desk.press("\tx\t")
+  expect desk.app.county == sample_desk().app.county
+  desk.press("uu")
+  expect desk.shows("3 of 10 claims broken")
+}
+
+test "a journey locks its stops, which then can't be removed, and u asks first" {
+  var desk = sample_desk()
+  desk.enter_journey(1, by_the_ferry)
+  expect desk.shows("That holds. It arrives at 1:30 pm, with 30 minutes to spare.")
+  expect desk.is_locked("Wend Ferry")
+
+  desk.app.cursor = desk.position("Wend Ferry")
+  desk.press("x")
+  expect desk.shows("Wend Ferry is fixed by book 1")
+  desk.press("u")
+  expect desk.shows("unlock Wend Ferry, which book 1 has fixed.")
+  desk.press("{escape}lx")
+  expect desk.shows("Some claims are about Wend Ferry.")
+}
+
+const by_the_ferry = "Leave Ashby at noon, ride to Wend Ferry, ride to Ravenscourt, arrive by 2 pm"
+
+test "publishing locks a journey's start and stops, but not the places that it passes" {
+  var desk = sample_desk()
+  desk.enter_journey(4, "Leave Wend Ferry at noon, ride to Dower House, arrive by 9 pm")
+  desk.press("B\t \r")
+  expect desk.is_locked("Wend Ferry") and not desk.is_locked("Kings Bridge")
+}
+
+test "she's told which stage has no road, and where he was late before it" {
+  var desk = sample_desk()
+  desk.enter_journey(3, by_the_ferry)
+  desk.app.cursor = desk.position("Kings Bridge")
+  desk.press("e\t\t\x15\r")
+  desk.enter_journey(3, by_the_ferry)
+  expect desk.shows("That's broken. No road is open from Wend Ferry to Ravenscourt.")
+
+  desk.reword("Wend Ferry,", "Wend Ferry, wait until 12:30 pm,")
+  expect desk.selected_text()
+    .contains("to Ravenscourt. Before that, it's 15 minutes late at Wend Ferry.")
+}
+
+const there_and_back = "Leave Little Hexley at 4:45 am, gallop to Ashby, wait 30 minutes, ride to Little Hexley, arrive by 6 am"
+
+test "a place is shaded where its journey would be on time" {
+  for (east, south, is_shaded, told) in [
+    (2, 2, true, "with 7 minutes to spare"),
+    (1, 1, false, "8 minutes late at Little Hexley"),
+  ] {
+    var desk = sample_desk()
+    desk.enter_journey(4, there_and_back)
+    expect desk.shows("24 minutes late at Little Hexley")
+    desk.app.cursor = desk.position("Little Hexley")
+    desk.press(" ")
+    expect desk.app.mode is :carrying(id) and desk.expect_true_shading(id) > 0
+
+    spot = samples.miles(east - 8, 6 - south)
+    expect (desk.map_styles()[desk.app.viewport.cell_of(spot)].background is not :usual)
+      == is_shaded
+    desk.press("{right.repeat(east)}{down.repeat(south)}")
+    expect desk.app.cursor == spot and desk.panel_text().contains(told)
+    expect desk.shows("✓ Book 4, ch. 3 ") and desk.shows("✓ Book 4, ch. 21")
+  }
+}
+
+test "each refusal of a journey has its own reason, keeps what she typed, and saves nothing" {
+  long_halt =
+    "Leave Ashby at 4 am, ride to the Swan, wait 3 hours, ride to Ravenscourt, arrive by 6 am"
+  stages = "ride to the Mill, ride to Ashby, ".repeat(6)
+  for (typed, reason) in [
+    (dukes_ride.replace("by 6 am", "by dawn"), "When is dawn? Give a clock time"),
+    (dukes_ride.replace("by 6 am", "by 6"), "Is that 6 am or 6 pm?"),
+    (dukes_ride.replace("4:30 am", "13:30 pm"), "There's no such time as 13:30 pm."),
+    (dukes_ride.replace("Ravenscourt", "Little Hexley"), "already at Little Hexley"),
+    (dukes_ride.replace("Ravenscourt", "Netherfield"), "no place called Netherfield"),
+    (dukes_ride.replace(", arrive by 6 am", ""), "Say when it has to end"),
+    (long_halt, "Its halts alone would make it late."),
+    (long_halt.replace("3 hours", "a day"), "Give a halt in minutes or hours"),
+    ("Leave Ashby at 4 am, {stages}ride to the Mill, arrive by 3 am", "no more than twelve stages"),
+  ] {
+    var desk = sample_desk()
+    desk.enter_journey(4, typed)
+    expect desk.shows(reason) and desk.app.county == sample_desk().app.county
+    expect desk.app.form is some(:claim(form)) and form.sentence == typed
+  }
+}
+
+test "a claim about a place whose name begins with Leave isn't taken for a journey" {
+  var desk = two_villages()
+  desk.press("{up}pLeave Ashby\rcnorth of Ashby\t1\r")
+  expect desk.shows("That holds.")
 }
