@@ -30,6 +30,15 @@ pub data Finding {
   is_too_short: Bool,
 }
 
+// Returns the positions of the roads that its route takes.
+pub fn Finding.roads(self) -> List<Size> {
+  match @evidence {
+    :measured(_, _) => @route?.roads else []
+    :timed(timetable) =>
+      timetable.travelled().flat_map(entry => entry.moves.map(move => move.passage.road))
+  }
+}
+
 // The finding is about where the places really are, and its verdict follows from that.
 spec fn is_true_to(finding: Finding, county: County) -> Bool {
   match (finding.said.says, finding.evidence) {

@@ -7,7 +7,7 @@ import ./app { App }
 import ./checks { Finding, Survey }
 import ./conflicts { Conflict }
 import ./county { County }
-import ./sentences { claim_text, describe_move, names, on_the_map, too_short }
+import ./sentences { claim_text, describe_move, names, on_the_map, timetable_lines, too_short }
 
 pub fn show(edit app: App) {
   ui.panel(title(app.survey), width: :percent(38), height: :fill, () => match app.mode {
@@ -27,12 +27,28 @@ fn title(survey: Survey) -> Text {
 }
 
 fn whole_list(edit app: App) {
-  findings = app.survey.findings
-  selected = ui.list("claims", findings.size, app.selected, takes_focus: false, at => {
-    entry(app.survey, findings[at], is_detailed: true)
-  })
+  survey = copy app.survey
+  ui.with_size((_, rows) => {
+    // A journey can be taller than the panel, so these keys scroll it in place of the list.
+    if app.is_reviewing_journey() {
+      if ui.is_pressed(:page_down) { ui.scroll_by("timetable", max(rows - 1, 1)) }
+      if ui.is_pressed(:page_up) { ui.scroll_by("timetable", -max(rows - 1, 1)) }
+    }
 
-  if selected != app.selected { app.select(selected) }
+    selected = ui.list("claims", survey.findings.size, app.selected, takes_focus: false, at => {
+      finding = survey.findings[at]
+      if at == app.selected and finding.evidence is :timed(timetable) {
+        ui.scroll("timetable", takes_focus: false, height: :at_most(rows), () => {
+          entry(survey, finding, is_detailed: true)
+          for line in timetable_lines(survey.county, timetable) { ui.text("• {line}") }
+        })
+      } else {
+        entry(survey, finding, is_detailed: true)
+      }
+    })
+
+    if selected != app.selected { app.select(selected) }
+  })
 }
 
 // The arrows are busy on the map, so only Page Up and Page Down scroll this.

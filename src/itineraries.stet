@@ -178,3 +178,39 @@ fn outcome(county: County, timetable: Timetable) -> Text {
   spare = if last.ends == last.begins { "nothing" } else { minutes_text(last.ends - last.begins) }
   "It arrives at {moment_text(last.begins)}, with {spare} to spare."
 }
+
+// Returns a line for each thing that happens, as far as there's a road.
+pub fn timetable_lines(county: County, timetable: Timetable) -> List<Text> {
+  var lines = List<Text>()
+  for at, entry in timetable.travelled() {
+    (now, here) = (moment_text(entry.begins), county.place(entry.task.place()).name())
+    match entry.task {
+      :stage(stage) => {
+        lines.push("{now}: leave {county.place(stage.from).name()}")
+        for call in entry.calls(county.speeds) { lines.push(call_text(county, call)) }
+        lines.push("{moment_text(entry.ends)}: arrive at {here}")
+      }
+      :rest(_, minutes) => lines.push("{now}: wait {minutes_text(minutes)}")
+      :appointment(_, due) => if entry.minutes_late() > 0 {
+        lines.push("{minutes_text(entry.minutes_late())} late for {moment_text(due)}")
+      } else if at < timetable.entries.size - 1 {
+        lines.push("{now}: wait until {moment_text(due)}")
+      }
+    }
+  }
+
+  lines
+}
+
+fn call_text(county: County, call: Call) -> Text {
+  name = county.place(call.place).name()
+  action = if call.until > call.from {
+    "wait at {name} for the ferry until {moment_text(call.until)}"
+  } else if call.keeps_hours {
+    "take the ferry at {name}"
+  } else {
+    "pass {name}"
+  }
+
+  "{moment_text(call.from)}: {action}"
+}

@@ -43,8 +43,8 @@ pub fn draw(edit frame: Frame, app: App) {
     )
   }
 
-  if app.selected_finding()?.route is some(route) {
-    for index in route.roads {
+  if app.selected_finding() is some(finding) {
+    for index in finding.roads() {
       sheet.draw_road(county.line_of(county.roads[index]), route_style)
     }
   }

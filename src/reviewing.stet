@@ -31,6 +31,10 @@ pub fn App.selected_finding(self) -> Finding? {
   if @mode is :reviewing { @survey.findings.get(@selected) } else { none }
 }
 
+pub fn App.is_reviewing_journey(self) -> Bool {
+  @selected_finding()?.said.says is some(:journey(_))
+}
+
 pub fn App.remove_selected(edit self) {
   index = @selected_finding()?.index else return
   _ = @attempt(

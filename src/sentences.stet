@@ -13,7 +13,7 @@ import ./phrases { Mistake, read_halt, read_relation }
 import ./places { PlaceId, as_typed, exact_words, key_words, plain_word, plain_words }
 import ./relations { Direction, Distance, Facts, Measure, Relation }
 import ./routes { Route }
-import ./timetables { Entry, Timetable }
+import ./timetables { Call, Timetable }
 import ./travel { Speeds, Travel }
 
 // A place that a sentence names. `end` is the position of the word after its name.

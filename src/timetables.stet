@@ -2,6 +2,7 @@
 import ./geometry { yards_between }
 import ./journeys { Journey, Stage, Task }
 import ./passages { Move, Network, nearest_minute, tick_at }
+import ./places { PlaceId }
 import ./relations { Measure }
 import ./travel { Speeds }
 
@@ -47,6 +48,31 @@ pub fn Entry.minutes_late(self) -> Size {
 // Returns its stage, if that has no open road.
 pub fn Entry.cut_stage(self) -> Stage? {
   if @task is :stage(stage) and @moves.is_empty() { stage } else { none }
+}
+
+// The minutes for which he's at a place during a stage, and whether he takes a ferry there that
+// has hours.
+pub data Call { place: PlaceId, from: Size, until: Size, keeps_hours: Bool }
+
+// Returns each place that a stage passes, and either of its ends at which he takes such a ferry.
+pub fn Entry.calls(self, speeds: Speeds) -> List<Call> {
+  :stage(stage) = @task else return []
+  speed = speeds.of(stage.travel)
+  var calls = List<Call>()
+  for at in 0..=@moves.size {
+    (came, goes) = (@moves.get(at - 1), @moves.get(at))
+    keeps_hours = came?.passage.after is not none or goes?.passage.before is not none
+    if not keeps_hours and (came is none or goes is none) { continue }
+
+    calls.push(Call {
+      place: came?.passage.to else stage.from,
+      from: if came is some(move) { nearest_minute(move.reaches(), speed) } else { @begins },
+      until: if goes is some(move) { nearest_minute(move.sets_out, speed) } else { @ends },
+      keeps_hours,
+    })
+  }
+
+  calls
 }
 
 pub fn Timetable.is_on_time(self) -> Bool { @entries.all(entry => entry.minutes_late() == 0) }

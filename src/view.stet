@@ -86,7 +86,15 @@ fn status_line(app: App) {
 
   ui.label(match app.mode {
     :browsing | :reading_help | :asking(_, _) => describe_here(app)
-    :reviewing => "Claim {app.selected + 1} of {app.survey.findings.size}"
+    :reviewing => {
+      hint = if app.is_reviewing_journey() {
+        " · Page Up and Page Down scroll its timetable"
+      } else {
+        ""
+      }
+
+      "Claim {app.selected + 1} of {app.survey.findings.size}{hint}"
+    }
     :carrying(id) => "{app.county.place(id).name()}: {shading_key(app, id)}"
     :drawing_road(from, _) => "Road from {app.county.place(from).name()}: go to a place to end it"
     :drawing_river(_) => "River: follow its course"
