@@ -5,6 +5,7 @@
 import graph
 import ./county { County }
 import ./geometry { map_edge, yards_between, yards_per_unit }
+import ./journeys { Journey }
 import ./places { PlaceId }
 import ./relations { Direction, Relation }
 import ./series { BookNumber }
@@ -23,6 +24,42 @@ type Nodes = Map<PlaceId, Size>
 
 // A conflict that no unlocking would mend comes first.
 pub fn find_conflict(county: County) -> Conflict? {
+  among_statements(county) else late_journey(county)
+}
+
+// One that's too short would be late wherever its places stood, so no lock is to blame for that.
+fn late_journey(county: County) -> Conflict? {
+  for index, said in county.claims {
+    :journey(journey) = said.says else continue
+    var locked = Set.of(journey.places()).keys().filter(id => county.place(id).is_locked)
+    if journey.is_too_short(county.speeds) or not is_late_with(county, journey, locked) { continue }
+
+    // Leave out each lock that it would be late without.
+    for id in locked.reversed() {
+      others = locked.filter(other => other != id)
+      if is_late_with(county, journey, others) { locked = others }
+    }
+
+    return Conflict { claims: [index], locked }
+  }
+
+  none
+}
+
+// No road between two locked places is shorter than a straight line. Any other stage could be as
+// short as she likes.
+fn is_late_with(county: County, journey: Journey, locked: [PlaceId]) -> Bool {
+  journey.would_be_late(county.speeds, stage => {
+    is_fixed = locked.has(stage.from) and locked.has(stage.to)
+    if is_fixed {
+      yards_between(county.place(stage.from).at, county.place(stage.to).at)
+    } else {
+      0
+    }
+  })
+}
+
+fn among_statements(county: County) -> Conflict? {
   var nodes = Nodes()
   for said in county.claims.filter_map(said => said.statement()) {
     for id in [said.subject, said.other] { _ = nodes.get_or_insert(id, nodes.size) }

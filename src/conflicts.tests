@@ -1,7 +1,10 @@
 import ./checks
+import ./county { Road }
 import ./geometry { Point, squared_distance }
 import ./relations { Amount, Bound, Distance, Facts, Measure }
-import ./samples { Near, Sketch, SketchedClaim, id_of, route_in, say, stated, valley }
+import ./samples {
+  Near, Sketch, SketchedClaim, SketchedJourney, Waterside, id_of, route_in, say, stated, valley,
+}
 
 // Returns the positions of the claims that conflict, and the names of the locked places involved.
 fn conflict_in(said: [(Int, Str)], locked: [Str] = []) -> (List<Size>, List<Text>)? {
@@ -175,4 +178,49 @@ test "the chapters and the locks that are named conflict without the rest" (
   for id in conflict.locked { alone.lock(id) }
   expect find_conflict(alone) is not none
   expect not checks.findings(alone).all(finding => finding.holds)
+}
+
+test "a journey that's late by straight lines names just the locks that make it so" {
+  said = [
+    (1, "Mill is south of Ashby"),
+    (2, "Leave Mill at noon, ride to Ashby, wait until 1 pm, ride to Hall, arrive by 1:59 pm"),
+  ]
+
+  expect conflict_in(said, ["Mill", "Ashby", "Hall", "Ferry"]) == ([1], ["Ashby", "Hall"])
+  expect conflict_in(said, ["Mill", "Ashby"]) is none
+  just_in_time = [(2, "Leave Ashby at 1 pm, ride to Hall, arrive by 2 pm")]
+  expect conflict_in(just_in_time, ["Ashby", "Hall"]) is none
+}
+
+type Slack = Int where -3 <= it <= 1
+
+test "a journey between locked places is a conflict just if it's late on straight, dry roads" (
+  waterside: Waterside,
+  sketched: SketchedJourney,
+  slack: Slack,
+  is_unlocked: samples.Pick?,
+) {
+  var county = waterside.county(sketched.leaves)
+  county.remove_river(0)
+  ids = county.places.keys()
+  for at, from in ids {
+    if is_unlocked != at { county.lock(from) }
+    for to in ids[..at] { county.add_road(Road { from, to }) }
+  }
+
+  // It's due within a few minutes of when it would arrive.
+  var timed = copy county
+  sketched.add_to(edit timed, 2)
+  :timed(timetable) = checks.findings(timed)[0].evidence else panic("it's a journey")
+  arrives_by = (timetable.entries[timetable.entries.size - 1].begins + slack).floor_mod(1440)
+  SketchedJourney { ..sketched, arrives_by }.add_to(edit county, 2)
+
+  finding = checks.findings(county)[0]
+  can_be_blamed = not finding.holds and not finding.is_too_short
+  if find_conflict(county) is some(conflict) {
+    expect can_be_blamed and conflict.locked.size >= 2
+    expect conflict.locked.all(id => finding.said.names(id) and county.place(id).is_locked)
+  } else {
+    expect not (can_be_blamed and finding.said.places().all(id => county.place(id).is_locked))
+  }
 }

@@ -16,7 +16,10 @@ pub fn App.start_search(edit self) { @mode = :searching(Search(@county)) }
 // Runs few enough rounds that the keys still answer, whatever the county's size.
 pub fn App.continue_search(edit self) {
   :searching(search) = edit @mode else return
-  for _ in 0..2000.ceil_div(@county.claims.size + @county.roads.size + 20) { search.run_round() }
+
+  // A journey is as much work as a statement for each of its stages.
+  size = @county.claims.sum(said => said.places().size - 1) + @county.roads.size
+  for _ in 0..2000.ceil_div(size + 20) { search.run_round() }
   if search.is_finished() { @stop_search() }
 }
 

@@ -167,7 +167,7 @@ fn outcome(county: County, timetable: Timetable) -> Text {
     "{minutes_text(entry.minutes_late())} late at {county.place(entry.task.place()).name()}"
   })
 
-  if timetable.entries.filter_map(entry => entry.cut_stage()).first() is some(stage) {
+  if timetable.cut_stages().first() is some(stage) {
     cut = "No road is open from {names(county, [stage.from, stage.to], " to ")}."
     return if late is some(words) { "{cut} Before that, it's {words}." } else { cut }
   }

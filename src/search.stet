@@ -11,6 +11,7 @@ import ./geometry {
 }
 import ./places { PlaceId }
 import ./relations { Facts, Relation }
+import ./timetables { Timetable }
 import ./travel { Speeds }
 import ./trials { Trial }
 
@@ -123,30 +124,50 @@ pub fn Search.proposal(self) -> County {
 
 // Bridges and ferries stay on their rivers.
 fn movable_places(county: County, target: Finding) -> List<PlaceId> {
-  ends = target.said.places()
-  involved = if target.route is some(route) { ends + route.stops } else { ends }
+  on_the_way = match target.evidence {
+    :measured(_, _) => target.route?.stops else []
+    :timed(timetable) => timetable.moves().map(move => move.passage.to)
+  }
+
+  involved = target.said.places() + on_the_way
   involved.filter(
     id => not county.place(id).is_locked and not county.place(id).details.has_crossing()
   )
 }
 
 fn needs_road(target: Finding, weight: F64, speeds: Speeds) -> Bool {
-  :measured(relation, facts) = target.evidence else return false
-  distance = relation.distance else return false
-  if not distance.measure.uses_roads() { return false }
+  match target.evidence {
+    :measured(relation, facts) => {
+      distance = relation.distance else return false
+      if not distance.measure.uses_roads() { return false }
 
-  yards = facts.road_yards else return true
-  weight > moves_before_a_road and yards > (distance.yard_range(speeds).1 else yards)
+      yards = facts.road_yards else return true
+      weight > moves_before_a_road and yards > (distance.yard_range(speeds).1 else yards)
+    }
+    :timed(timetable) => weight > moves_before_a_road or not timetable.cut_stages().is_empty()
+  }
 }
 
-// Joins the two places, either directly or by way of one of that book's bridges and ferries.
+// Returns the two places that a new road is to join. For a journey those are the ends of a stage,
+// and one that has no road comes first.
+fn ends_to_join(target: Finding, edit rng: random.Rng) -> (PlaceId, PlaceId) {
+  stops = target.said.places()
+  :timed(timetable) = target.evidence else return (stops[0], stops[1])
+  if rng.choice(timetable.cut_stages()) is some(stage) { return (stage.from, stage.to) }
+
+  at = rng.below(stops.size - 1)
+  (stops[at], stops[at + 1])
+}
+
+// Joins two places, either directly or by way of one of that book's bridges and ferries.
 fn add_roads(edit county: County, target: Finding, edit rng: random.Rng) {
   claim is_rearranged(old county, county)
 
-  (book, said) = (target.said.book, target.said.statement() else return)
+  (start, end) = ends_to_join(target, edit rng)
+  book = target.said.book
   crossings = county.places.keys().filter(id => county.place(id).crossing_in(book) is not none)
-  stop = if rng.chance(0.5) { rng.choice(crossings) else said.other } else { said.other }
-  for (from, to) in [(said.subject, stop), (stop, said.other)] {
+  stop = if rng.chance(0.5) { rng.choice(crossings) else end } else { end }
+  for (from, to) in [(start, stop), (stop, end)] {
     is_drawn =
       county.roads.any(road => road.ends_at(from) and road.ends_at(to) and road.bends.is_empty())
     if from != to and not is_drawn { county.add_road(Road { from, to }) }
@@ -224,8 +245,17 @@ fn misfit(evidence: Evidence, speeds: Speeds) -> F64 {
   if evidence.holds(speeds) { return 0.0 }
   match evidence {
     :measured(relation, facts) => relation_misfit(relation, facts, speeds)
-    :timed(_) => 0.5
+    :timed(timetable) => journey_misfit(timetable)
   }
+}
+
+// Lateness counts for less as it grows, so that even a night's wait for a ferry is better than
+// having no road. While he waits, a shorter way gains him no time, so the miles count too.
+fn journey_misfit(timetable: Timetable) -> F64 {
+  minutes = timetable.entries.sum(entry => entry.minutes_late())
+  yards = timetable.moves().sum(move => move.passage.yards)
+  miles = F64(yards) / F64(yards_per_mile)
+  0.5 + F64(1 + minutes).ln() + 0.1 * miles + 20.0 * F64(timetable.cut_stages().size)
 }
 
 fn relation_misfit(relation: Relation, facts: Facts, speeds: Speeds) -> F64 {

@@ -1,4 +1,4 @@
-import ./samples { Sketch, SketchedClaim, id_of, miles, put, say, valley }
+import ./samples { Sketch, SketchedClaim, give_hours, id_of, miles, put, say, valley }
 
 fn searched(county: County) -> County {
   var search = Search(county)
@@ -80,4 +80,41 @@ test "it mends the rest and then stops, however many claims are too short" {
   proposal = searched(county)
   expect findings(proposal).count(finding => not finding.holds) == 20
   expect moved_names(county, proposal) == ["Mill"] and proposal.roads == county.roads
+}
+
+test "it moves a journey's start so that he catches the last ferry" {
+  var county = valley()
+  give_hours(edit county, "Ferry", "6 am-8 pm")
+  for name in ["Ashby", "Hall"] { county.lock(id_of(county, name)) }
+  say(edit county, 1, "Leave Mill at 6 pm, walk to Hall, arrive by 11 pm")
+  say(edit county, 1, "Mill is west of Ashby")
+
+  proposal = searched(county)
+  expect broken_count(findings(proposal)) == 0 and moved_names(county, proposal) == ["Mill"]
+}
+
+test "it joins a journey's locked stops by road, and by way of the bridge" {
+  var county = valley()
+  put(edit county, "Farm", miles(6, 8))
+  put(edit county, "Inn", miles(-6, 8))
+  say(
+    edit county,
+    3,
+    "Leave Mill at noon, ride to Inn, ride to Farm, ride to Hall, ride to Mill, arrive by 7 pm",
+  )
+  for id in county.places.keys() { county.lock(id) }
+  expect broken_count(findings(searched(county))) == 0
+}
+
+test "it lays out twelve stages between places that have no roads" {
+  var county = County.new(), stages = ""
+  for at in 0..=12 {
+    put(edit county, "P{at}", miles(at * 7 % 13 * 5, at * at % 13 * 5))
+    if at == 0 { continue }
+    stages.add("walk to P{at}, ")
+    say(edit county, 1, "P{at} is at least 1 mile from P{at - 1} as the crow flies")
+  }
+
+  say(edit county, 1, "Leave P0 at noon, {stages}arrive by 8 pm")
+  expect broken_count(findings(searched(county))) == 0
 }

@@ -75,6 +75,10 @@ pub fn Entry.calls(self, speeds: Speeds) -> List<Call> {
   calls
 }
 
+pub fn Timetable.cut_stages(self) -> List<Stage> { @entries.filter_map(entry => entry.cut_stage()) }
+
+pub fn Timetable.moves(self) -> List<Move> { @entries.flat_map(entry => entry.moves) }
+
 pub fn Timetable.is_on_time(self) -> Bool { @entries.all(entry => entry.minutes_late() == 0) }
 
 pub fn Timetable.holds(self) -> Bool {

@@ -1131,3 +1131,36 @@ test "the longest journey can be read whole at 80 by 24, and Down still goes to 
   desk.press("{page_down}{down}")
   expect ui.highlighted_text(desk.frame()).contains("Book 4, ch. 9")
 }
+
+test "f fits a journey with the rest, and leaves the ferry's hours alone" {
+  var desk = sample_with_hours()
+  desk.enter_journey(4, there_and_back)
+  ferry = copy desk.app.county.place(samples.id_of(desk.app.county, "Wend Ferry"))
+  desk.press("f")
+  desk.wait_for_search()
+  expect desk.shows("This map fits every claim.")
+  desk.press("\r")
+  expect desk.shows("10 claims, none broken") and desk.app.county.places.values().has(ferry)
+}
+
+test "f blames the locks if even a straight line is late, but not for a journey that's too short" {
+  var desk = sample_desk()
+  desk.enter_journey(4, "Leave Ashby at 5:30 am, gallop to Ravenscourt, arrive by 6 am")
+  desk.press("f")
+  expect desk.panel_text().starts_with(
+    "No map can fit. It can't be done unless you unlock Ashby or Ravenscourt, or change one of these: ✗ Book 4, ch. 30"
+  )
+
+  desk.press("{escape}\tx\t")
+  desk.enter_journey(4, "Leave Ashby at 9 am, walk to the Mill, arrive by 9:04 am")
+  expect desk.shows("Broken: {too_short}") and desk.selected_text().contains(too_short)
+  desk.press("f")
+  desk.wait_for_search()
+  expect desk.shows("1 of 10 claims broken")
+    and desk.panel_text().contains("1 claim is {too_short}")
+  expect not desk.panel_text().contains("unlock")
+
+  desk.press(escape)
+  desk.reword("9:04", "9:05")
+  expect desk.shows("3 of 10 claims broken") and not desk.selected_text().contains("too short")
+}
