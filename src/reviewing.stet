@@ -81,7 +81,9 @@ fn ClaimForm.read(self, county: County) -> Claim {
 fn App.submit_claim(edit self, fields: ClaimForm) {
   said = fields.read(@county)
   @change((edit county) => match fields.index {
+    // allow(slow-guard): it looks up just the places that one claim names.
     some(index) => county.replace_claim(index, said)
+    // allow(slow-guard): the same.
     none => county.add_claim(said)
   })
 

@@ -88,6 +88,14 @@ pub fn Trial.is_taken(self, spot: Point) -> Bool { @taken.has(spot) }
 
 // Calls `visit` with what the map would say of each of the place's claims, if it stood on `spot`.
 pub fn Trial.each_claim(self, spot: Point, visit: fn(Evidence)) {
+  @each_claim_while(spot, evidence => {
+    visit(evidence)
+    true
+  })
+}
+
+// The same, but it stops when `visit` returns false.
+fn Trial.each_claim_while(self, spot: Point, visit: fn(Evidence) -> Bool) {
   moved = Place { ..@place, at: spot }
   ways = @links.map(link => Way {
     from: moved,
@@ -99,7 +107,7 @@ pub fn Trial.each_claim(self, spot: Point, visit: fn(Evidence)) {
   meetings = ways.map(way => way.meetings(@water))
 
   for question in @questions {
-    match question {
+    evidence: Evidence = match question {
       :statement(statement, book, far_end, onward) => {
         var road_yards: Size? = none
         for at, rest in onward {
@@ -109,7 +117,7 @@ pub fn Trial.each_claim(self, spot: Point, visit: fn(Evidence)) {
         }
 
         (subject, other) = if statement.subject == @id { (spot, far_end) } else { (far_end, spot) }
-        visit(:measured(statement.relation, Facts { subject, other, road_yards }))
+        :measured(statement.relation, Facts { subject, other, road_yards })
       }
       :journey(journey, book) => {
         var own = List<Passage>()
@@ -119,9 +127,11 @@ pub fn Trial.each_claim(self, spot: Point, visit: fn(Evidence)) {
           )
         }
 
-        visit(:timed(Timetable(journey, @networks[book].with_place(@id, spot, own), @speeds)))
+        :timed(Timetable(journey, @networks[book].with_place(@id, spot, own), @speeds))
       }
     }
+
+    if not visit(evidence) { return }
   }
 }
 
@@ -129,10 +139,15 @@ pub fn Trial.each_claim(self, spot: Point, visit: fn(Evidence)) {
 pub type Fit = fits | needs_road | breaks
 
 pub fn Trial.fit(self, spot: Point) -> Fit {
-  var fit = if @is_taken(spot) { Fit.breaks } else { Fit.fits }
-  @each_claim(spot, evidence => {
-    if fit is :breaks or evidence.holds(@speeds) { return }
-    fit = if holds_with_straight_roads(evidence, @speeds) { :needs_road } else { :breaks }
+  if @is_taken(spot) { return :breaks }
+
+  var fit = Fit.fits
+  @each_claim_while(spot, evidence => {
+    if not evidence.holds(@speeds) {
+      fit = if holds_with_straight_roads(evidence, @speeds) { :needs_road } else { :breaks }
+    }
+
+    fit is not :breaks
   })
 
   fit

@@ -1,6 +1,7 @@
 #!/usr/bin/env python3
 """Runs the built program on a county far larger than a series needs: 225 places, 420 roads, eight
-books and 900 claims, all true until a dozen places are knocked out of line."""
+books and 900 claims, all true until a dozen places are knocked out of line. Then the bridges become
+ferries with hours, and it gets 80 journeys of twelve stages."""
 import csv
 import fcntl
 import json
@@ -15,7 +16,7 @@ import termios
 import time
 from xml.etree import ElementTree
 
-SIDE, SPACING, BOOKS, CLAIMS, KNOCKED = 15, 16, 8, 900, 12
+SIDE, SPACING, BOOKS, CLAIMS, KNOCKED, JOURNEYS = 15, 16, 8, 900, 12, 80
 rng = random.Random(1)
 cells = [(column, row) for column in range(SIDE) for row in range(SIDE)]
 
@@ -54,6 +55,15 @@ def make_claim(number):
     }
 
 
+def make_journey(number):
+    # It has a day for each stage. Ten of them start at the first place, which is picked up below.
+    stops = rng.sample(range(2, len(cells) + 1), 13)
+    start = 1 if number < 10 else stops[0]
+    steps = [step for stop in stops[1:] for step in [{"go": ["gallop", stop]}, {"wait_until": 900}]]
+    journey = {"from": start, "leaves": 900, "steps": steps[:-1], "arrives_by": 900}
+    return {"book": number % BOOKS + 1, "chapter": "epilogue", "journey": journey}
+
+
 places = {place_id(cell): make_place(cell) for cell in cells}
 for cell in rng.sample([cell for cell in cells if cell[0] < SIDE // 2], KNOCKED):
     places[place_id(cell)]["at"] = point(rng.randrange(-90, -10), rng.randrange(240))
@@ -75,10 +85,13 @@ with open("large/county.json", "w") as file:
         "claims": [make_claim(number) for number in range(CLAIMS)],
     }, file)
 
-keyboard, terminal = pty.openpty()
-fcntl.ioctl(terminal, termios.TIOCSWINSZ, struct.pack("4H", 60, 200, 0, 0))
-program = subprocess.Popen([os.environ["PROGRAM"], "large"], stdin=terminal, stdout=terminal)
-os.close(terminal)
+
+def start():
+    keyboard, terminal = pty.openpty()
+    fcntl.ioctl(terminal, termios.TIOCSWINSZ, struct.pack("4H", 60, 200, 0, 0))
+    program = subprocess.Popen([os.environ["PROGRAM"], "large"], stdin=terminal, stdout=terminal)
+    os.close(terminal)
+    return keyboard, program
 
 
 def press(keys, expected):
@@ -91,6 +104,17 @@ def press(keys, expected):
     print("%5.2f s to show %s" % (time.monotonic() - started, expected))
 
 
+def quit_program():
+    os.write(keyboard, b"q")
+    try:
+        while os.read(keyboard, 65536):
+            pass
+    except OSError:
+        pass  # This is how a read says that the program has closed the terminal.
+    assert program.wait() == 0
+
+
+keyboard, program = start()
 try:
     press("", "900 claims broken")
     press("n ", "put down")
@@ -103,13 +127,7 @@ try:
     press("c\x15Place 001 is two minutes' walk from Place 225\r", "Broken:")
     press("f", "1 claim is too short")
     press("\x1bo", "Wrote")
-    os.write(keyboard, b"q")
-    try:
-        while os.read(keyboard, 65536):
-            pass
-    except OSError:
-        pass  # This is how a read says that the program has closed the terminal.
-    assert program.wait() == 0
+    quit_program()
 finally:
     program.kill()
 
@@ -121,6 +139,31 @@ assert all(saved[key]["at"] == place["at"] for key, place in places.items() if p
 with open("large/book-1-travel.csv", newline="") as file:
     assert len(list(csv.reader(file))) == 1 + len(cells) * (len(cells) - 1) // 2
 assert len(ElementTree.parse("large/book-1-map.svg").findall("{*}text")) > len(cells)
+
+with open("large/county.json") as file:
+    county = json.load(file)
+for key, place in county["places"]:
+    details = place["details"]
+    if details["bridge"]:
+        details.update(bridge=[], ferry=[{"first": 1}], ferry_hours={"opens": 300 + key, "closes": 1000 - key})
+county["claims"][CLAIMS:] = [make_journey(number) for number in range(JOURNEYS)]
+with open("large/county.json", "w") as file:
+    json.dump(county, file)
+
+keyboard, program = start()
+try:
+    press("", "980 claims, none broken")
+    press("n ", "put down")
+    press("\x1b[A" * 3 + "\x1bo", "Wrote")
+    stages = ", ".join("gallop to Place %03d" % (key + 14 * SIDE * (key % 2)) for key in range(2, 14))
+    press("c\x15Leave Place 001 at noon, %s, arrive by 11 am\r" % stages, "late at Place 223")
+    press("\t" + "\x1b[6~" * 9, "late for 11 am on day 2")
+    press("x\tc\x15Leave Place 001 at noon, gallop to Place 003, arrive by 12:30 pm\r", "late at Place 003")
+    press("f", "This map fits every claim.")
+    press("\ro", "Wrote")
+    quit_program()
+finally:
+    program.kill()
 
 with open("large/county.json") as file:
     damaged = file.read().replace("Place 225", "the place 001")
