@@ -13,6 +13,9 @@ import ./travel { Speeds }
 pub type Evidence = measured(Relation, Facts) | timed(Timetable)
 
 pub fn Evidence.holds(self, speeds: Speeds) -> Bool {
+  claim if self is :measured(relation, facts) { result == relation.holds(facts, speeds) }
+  claim if self is :timed(timetable) { result == timetable.holds() }
+
   match self {
     :measured(relation, facts) => relation.holds(facts, speeds)
     :timed(timetable) => timetable.holds()
@@ -62,6 +65,14 @@ pub fn findings(county: County) -> List<Finding> {
       and is_true_to(finding, county)
       and finding.holds == finding.evidence.holds(county.speeds)
       and finding.is_too_short == finding.said.is_too_short(county.speeds)
+  }
+
+  // A journey has the timetable for the roads and ferries of its own book.
+  claim every finding in result {
+    if finding.said.says is :journey(journey) {
+      finding.evidence
+        == :timed(Timetable(journey, Network(county, finding.said.book), county.speeds))
+    }
   }
 
   // One that's called too short doesn't hold, wherever the places stand and the roads run.

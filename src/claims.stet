@@ -54,6 +54,8 @@ pub Claim is StandIn {
 
 // Returns the places that it names, which begin with its subject or its start.
 pub fn Claim.places(self) -> List<PlaceId> {
+  claim every id: PlaceId { result.has(id) == @names(id) }
+
   match @says {
     :statement(statement) => [statement.subject, statement.other]
     :journey(journey) => journey.places()
@@ -61,6 +63,12 @@ pub fn Claim.places(self) -> List<PlaceId> {
 }
 
 pub fn Claim.names(self, id: PlaceId) -> Bool {
+  claim result == match @says {
+    :statement(statement) => id == statement.subject or id == statement.other
+    :journey(journey) => id == journey.from
+      or any step in journey.steps { step is :go(_, to) and to == id }
+  }
+
   match @says {
     :statement(statement) => statement.subject == id or statement.other == id
     :journey(journey) => journey.places().has(id)
@@ -72,6 +80,9 @@ pub fn Claim.statement(self) -> Statement? {
 }
 
 pub fn Claim.is_too_short(self, speeds: Speeds) -> Bool {
+  claim if @says is :statement(statement) { result == statement.relation.is_too_short(speeds) }
+  claim if @says is :journey(journey) { result == journey.is_too_short(speeds) }
+
   match @says {
     :statement(statement) => statement.relation.is_too_short(speeds)
     :journey(journey) => journey.is_too_short(speeds)

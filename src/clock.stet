@@ -11,9 +11,24 @@ pub type ClockTime = Int where 0 <= it < minutes_per_day
 pub data Hours { opens: ClockTime, closes: ClockTime }
   where opens != closes, "a ferry's hours can't begin and end at one time"
 
-// Returns how long it is until the ferry runs, from a time that's also in half minutes. It runs on
-// through the half minute after it closes, which is still that time to the nearest minute.
+// A ferry runs from the moment that it opens, and on through the half minute after it closes, which
+// is still that time to the nearest minute. Half minutes are counted from some midnight.
+pub spec fn runs_in(hours: Hours, half_minute: Int) -> Bool {
+  on_the_clock = half_minute.floor_mod(2880)
+  has_opened = 2 * hours.opens <= on_the_clock
+  has_closed = 2 * hours.closes < on_the_clock
+  if hours.opens < hours.closes {
+    has_opened and not has_closed
+  } else {
+    has_opened or not has_closed
+  }
+}
+
+// Returns how long it is until the ferry runs, from a time that's also in half minutes.
 pub fn Hours.half_minutes_to_wait(self, now: Int) -> Size {
+  claim runs_in(self, now + result)
+  claim every half_minute in now..now + result { not runs_in(self, half_minute) }
+
   day = 2 * minutes_per_day
   since_opening = (now - 2 * @opens).floor_mod(day)
   if since_opening <= (2 * (@closes - @opens)).floor_mod(day) { 0 } else { day - since_opening }

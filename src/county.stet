@@ -288,7 +288,16 @@ fn County.fix_places_of(edit self, said: Claim) {
   claim locks_follow(old self, said, @places)
 
   if not @book(said.book).is_published { return }
-  for id in said.places() {
+  named = said.places()
+  for at, id in named {
+    invariant @claims == old @claims and @books == old @books
+    invariant every other, _ in old @places {
+      is_locked(@places, other)
+        == (is_locked(old @places, other)
+          or named[..at].has(other)
+            and not any earlier in @claims { is_published_about(@books, earlier, other) })
+    }
+
     if @fixed_by(id) is none { @lock(id) }
   }
 }

@@ -2,7 +2,7 @@
 import ./clock { ClockTime, next_after }
 import ./geometry { yards_per_unit }
 import ./places { PlaceId }
-import ./relations { Amount, Measure }
+import ./relations { Amount, Measure, figure_for }
 import ./travel { Speeds, Travel }
 
 pub const max_stages = 12
@@ -75,10 +75,45 @@ pub fn Journey.tasks(self) -> List<Task> {
 
 // Whether it would be late if its stages had these lengths, and he never waited for a ferry.
 pub fn Journey.would_be_late(self, speeds: Speeds, yards_of: fn(Stage) -> Size) -> Bool {
-  var now: Int = @leaves
-  for task in @tasks() {
+  tasks = @tasks()
+  lengths = tasks.map(task => if task is :stage(stage) { yards_of(stage) } else { Size(0) })
+  is_late(@leaves, tasks, lengths, speeds)
+}
+
+// When he has done this many tasks, if each stage has the yards that `lengths` has for its task.
+pub spec fn time_after(
+  count: Int,
+  leaves: Int,
+  tasks: [Task],
+  lengths: [Size],
+  speeds: Speeds,
+) -> Int {
+  if count <= 0 or count > tasks.size or count > lengths.size { return leaves }
+
+  before = time_after(count - 1, leaves, tasks, lengths, speeds)
+  match tasks[count - 1] {
+    :stage(stage) => before + figure_for(:travel(stage.travel), lengths[count - 1], speeds)
+    :rest(_, minutes) => before + minutes
+    :appointment(_, due) => max(before, due)
+  }
+}
+
+pub spec fn misses_one(leaves: Int, tasks: [Task], lengths: [Size], speeds: Speeds) -> Bool {
+  any at, task in tasks {
+    task is :appointment(_, due) and time_after(at, leaves, tasks, lengths, speeds) > due
+  }
+}
+
+fn is_late(leaves: ClockTime, tasks: [Task], lengths: [Size], speeds: Speeds) -> Bool {
+  require lengths.size == tasks.size
+  claim result == misses_one(leaves, tasks, lengths, speeds)
+
+  var now: Int = leaves
+  for at, task in tasks {
+    invariant now == time_after(at, leaves, tasks, lengths, speeds)
+
     match task {
-      :stage(stage) => now += Measure.travel(stage.travel).reading(yards_of(stage), speeds)
+      :stage(stage) => now += Measure.travel(stage.travel).reading(lengths[at], speeds)
       :rest(_, minutes) => now += minutes
       :appointment(_, due) => {
         if now > due { return true }
@@ -94,5 +129,10 @@ pub fn Journey.is_late_by_halts_alone(self) -> Bool { @would_be_late(Speeds {}, 
 
 // No two places are closer than a quarter mile.
 pub fn Journey.is_too_short(self, speeds: Speeds) -> Bool {
-  @would_be_late(speeds, _ => yards_per_unit)
+  claim result == misses_one(@leaves, @tasks(), quarter_miles(@tasks()), speeds)
+
+  tasks = @tasks()
+  is_late(@leaves, tasks, tasks.map(_ => Size(yards_per_unit)), speeds)
 }
+
+pub spec fn quarter_miles(tasks: [Task]) -> [Size] { tasks.map(_ => Size(440)) }

@@ -39,7 +39,31 @@ pub fn waters(county: County) -> List<Leg> {
 
 // Returns each point at which the road crosses a river.
 pub fn Way.meetings(self, water: [Leg]) -> List<Point> {
-  legs(@line).flat_map(leg => water.filter_map(river => meeting_point(leg, river)))
+  claim every leg in legs(@line) {
+    every river in water {
+      if meeting_point(leg, river) is some(at) { result.has(at) }
+    }
+  }
+
+  claim every at in result {
+    any leg in legs(@line) {
+      any river in water { meeting_point(leg, river) == at }
+    }
+  }
+
+  legs(@line).flat_map(leg => meetings_along(leg, water))
+}
+
+fn meetings_along(leg: Leg, water: [Leg]) -> List<Point> {
+  claim every river in water {
+    if meeting_point(leg, river) is some(at) { result.has(at) }
+  }
+
+  claim every at in result {
+    any river in water { meeting_point(leg, river) == at }
+  }
+
+  water.filter_map(river => meeting_point(leg, river))
 }
 
 // Returns the meetings that have no bridge or ferry in this book.
@@ -61,12 +85,12 @@ pub fn carries(place: Place, at: Point, book: BookNumber) -> Bool {
 }
 
 // There's a bridge or a ferry in this book, and it's no more than half a mile from the water.
-spec fn has_crossing_for(place: Place, at: Point, book: Int) -> Bool {
+pub spec fn has_crossing_for(place: Place, at: Point, book: Int) -> Bool {
   (place.at.x - at.x) * (place.at.x - at.x) + (place.at.y - at.y) * (place.at.y - at.y) <= 4
     and (spans(place.details.bridge, book) or spans(place.details.ferry, book))
 }
 
-spec fn spans(books: [series.BookRun], book: Int) -> Bool {
+pub spec fn spans(books: [series.BookRun], book: Int) -> Bool {
   any run in books {
     run.first <= book and (run.last is none or run.last is some(last) and book <= last)
   }

@@ -1,9 +1,13 @@
 // When a journey gets where, on the map.
+part proofs/timetables
+
 import ./geometry { yards_between }
-import ./journeys { Journey, Stage, Task }
-import ./passages { Move, Network, nearest_minute, tick_at }
+import ./journeys { Journey, Stage, Task, quarter_miles, time_after }
+import ./passages {
+  Move, Network, are_quarter_miles, is_way, nearest_minute, tick_at, way_is_a_quarter_mile,
+}
 import ./places { PlaceId }
-import ./relations { Measure }
+import ./relations { Measure, figure_for }
 import ./travel { Speeds }
 
 // A task, the minutes at which it begins and ends, and its moves if it's a stage. A stage that has
@@ -13,9 +17,97 @@ pub data Entry { task: Task, begins: Size, ends: Size, moves: List<Move> = [] }
 
 pub data Timetable { entries: List<Entry> }
 
+// It could be done just so. A stage ends at the minute that's nearest to his arrival.
+spec fn can_be_done(network: Network, entry: Entry, speeds: Speeds) -> Bool {
+  match entry.task {
+    :rest(_, minutes) => entry.ends == entry.begins + minutes
+    :appointment(_, due) => entry.ends == max(entry.begins, due)
+    :stage(stage) => {
+      speed = speeds.of(stage.travel)
+      minute = 1760 * speed
+      is_way(network, entry.moves, stage.from, stage.to, entry.begins * minute, speed)
+        and entry.ends == (2 * entry.moves[entry.moves.size - 1].arrives + minute) / (2 * minute)
+    }
+  }
+}
+
+// It can be done, unless it's a stage that can't be at all, and no other way of doing it ends
+// sooner.
+spec fn is_soonest(network: Network, entry: Entry, speeds: Speeds) -> Bool {
+  (can_be_done(network, entry, speeds) or is_cut(entry)) and every other: Entry {
+    if other.task == entry.task
+        and entry.begins <= other.begins
+        and can_be_done(network, other, speeds) {
+      not is_cut(entry) and entry.ends <= other.ends
+    }
+  }
+}
+
+spec fn is_cut(entry: Entry) -> Bool { entry.task is :stage(_) and entry.moves.size == 0 }
+
+// There's an entry for each task, which begins as the one before it ends.
+spec fn follows(entries: [Entry], leaves: Int, tasks: [Task]) -> Bool {
+  entries.size == tasks.size and every at, entry in entries {
+    entry.task == tasks[at] and entry.begins == if at == 0 { leaves } else { entries[at - 1].ends }
+  }
+}
+
+// A way through all the stops that can be travelled, and is late for nothing.
+pub spec fn is_way_through(
+  network: Network,
+  entries: [Entry],
+  leaves: Int,
+  tasks: [Task],
+  speeds: Speeds,
+) -> Bool {
+  follows(entries, leaves, tasks) and every entry in entries {
+    can_be_done(network, entry, speeds)
+      and not (entry.task is :appointment(_, due) and entry.begins > due)
+  }
+}
+
 pub fn Timetable.new(journey: Journey, network: Network, speeds: Speeds) -> Timetable {
+  claim follows(result.entries, journey.leaves, journey.tasks())
+  claim every entry in result.entries { is_soonest(network, entry, speeds) }
+
+  // If it holds it's on time, and it's broken only if no way through its stops would be.
+  claim result.holds()
+    == is_way_through(network, result.entries, journey.leaves, journey.tasks(), speeds)
+  claim every other: List<Entry> {
+    if is_way_through(network, other, journey.leaves, journey.tasks(), speeds) { result.holds() }
+  } by {
+    is_never_behind(
+      network,
+      result.entries,
+      other,
+      journey.leaves,
+      journey.tasks(),
+      speeds,
+      other.size,
+    )
+  }
+
+  // One that's too short is late.
+  claim if are_quarter_miles(network) and journey.is_too_short(speeds) { not result.holds() } by {
+    if result.holds() {
+      takes_quarter_miles(
+        network,
+        result.entries,
+        journey.leaves,
+        journey.tasks(),
+        speeds,
+        result.entries.size,
+      )
+    }
+  }
+
   var entries = List<Entry>(), now: Size = journey.leaves
-  for task in journey.tasks() {
+  tasks = journey.tasks()
+  for at, task in tasks {
+    invariant follows(entries, journey.leaves, tasks[..at])
+    invariant now == if at == 0 { journey.leaves } else { entries[at - 1].ends }
+    invariant every entry in entries { is_soonest(network, entry, speeds) }
+
     entry = perform(task, now, network, speeds)
     now = entry.ends
     entries.push(entry)
@@ -25,6 +117,8 @@ pub fn Timetable.new(journey: Journey, network: Network, speeds: Speeds) -> Time
 }
 
 fn perform(task: Task, begins: Size, network: Network, speeds: Speeds) -> Entry {
+  claim result.task == task and result.begins == begins and is_soonest(network, result, speeds)
+
   match task {
     :rest(_, minutes) => Entry { task, begins, ends: begins + minutes }
     :appointment(_, due) => Entry { task, begins, ends: max(begins, due) }
@@ -82,10 +176,17 @@ pub fn Timetable.moves(self) -> List<Move> { @entries.flat_map(entry => entry.mo
 pub fn Timetable.is_on_time(self) -> Bool { @entries.all(entry => entry.minutes_late() == 0) }
 
 pub fn Timetable.holds(self) -> Bool {
+  claim result == every entry in @entries {
+    not is_cut(entry) and not (entry.task is :appointment(_, due) and entry.begins > due)
+  }
+
   @is_on_time() and @entries.all(entry => entry.cut_stage() is none)
 }
 
 // Returns the entries that can be travelled, which end before any stage that has no open road.
 pub fn Timetable.travelled(self) -> [Entry] {
+  claim result.is_prefix_of(@entries) and every entry in result { not is_cut(entry) }
+  claim result.size == @entries.size or is_cut(@entries[result.size])
+
   @entries[..@entries.find_where(entry => entry.cut_stage() is not none) else @entries.size]
 }

@@ -1,0 +1,69 @@
+// Why taking each stage as soon as he can is the best that he can do with the whole journey.
+part of timetables
+
+// He ends each task no later than on any other way through.
+proof fn is_never_behind(
+  network: Network,
+  entries: [Entry],
+  other: [Entry],
+  leaves: Int,
+  tasks: [Task],
+  speeds: Speeds,
+  count: Int,
+) {
+  require follows(entries, leaves, tasks), is_way_through(network, other, leaves, tasks, speeds)
+  require 0 <= count <= tasks.size, every entry in entries { is_soonest(network, entry, speeds) }
+  decreases count
+  claim every at in 0..count {
+    not is_cut(entries[at])
+      and entries[at].begins <= other[at].begins
+      and entries[at].ends <= other[at].ends
+  }
+
+  if count > 0 {
+    is_never_behind(network, entries, other, leaves, tasks, speeds, count - 1)
+  }
+}
+
+// And on any way through, he ends each no sooner than if its stages were a quarter mile long.
+proof fn takes_quarter_miles(
+  network: Network,
+  entries: [Entry],
+  leaves: Int,
+  tasks: [Task],
+  speeds: Speeds,
+  count: Int,
+) {
+  require are_quarter_miles(network), is_way_through(network, entries, leaves, tasks, speeds)
+  require 0 <= count <= tasks.size
+  decreases count
+  claim every at in 0..count {
+    time_after(at, leaves, tasks, quarter_miles(tasks), speeds) <= entries[at].begins
+      and time_after(at + 1, leaves, tasks, quarter_miles(tasks), speeds) <= entries[at].ends
+  }
+
+  if count > 0 {
+    takes_quarter_miles(network, entries, leaves, tasks, speeds, count - 1)
+    stage_is_a_quarter_mile(network, entries[count - 1], speeds)
+  }
+}
+
+proof fn stage_is_a_quarter_mile(network: Network, entry: Entry, speeds: Speeds) {
+  require are_quarter_miles(network), can_be_done(network, entry, speeds)
+  claim if entry.task is :stage(stage) {
+    entry.begins + figure_for(:travel(stage.travel), 440, speeds) <= entry.ends
+  }
+
+  if entry.task is :stage(stage) {
+    speed = speeds.of(stage.travel)
+    way_is_a_quarter_mile(
+      network,
+      entry.moves,
+      stage.from,
+      stage.to,
+      entry.begins * (1760 * speed),
+      speed,
+      entry.moves.size - 1,
+    )
+  }
+}
