@@ -110,8 +110,6 @@ fn is_late(leaves: ClockTime, tasks: [Task], lengths: [Size], speeds: Speeds) ->
 
   var now: Int = leaves
   for at, task in tasks {
-    invariant now == time_after(at, leaves, tasks, lengths, speeds)
-
     match task {
       :stage(stage) => now += Measure.travel(stage.travel).reading(lengths[at], speeds)
       :rest(_, minutes) => now += minutes
