@@ -71,6 +71,21 @@ test "of two ferries that face each other, he takes the one that's running" {
   }
 }
 
+test "the longest road is timed at the slowest speed, and then at the fastest" {
+  var county = County.new()
+  (south_west, north_east) = (miles(-500, -500), miles(500, 500))
+  put(edit county, "A", south_west)
+  put(edit county, "B", north_east)
+  bends = List.filled_by(1000, at => if at % 2 == 0 { north_east } else { south_west })
+  county.add_road(Road { from: id_of(county, "A"), to: id_of(county, "B"), bends })
+  stages = "{"walk to B, walk to A, ".repeat(5)}walk to B, gallop to A"
+  journey = read_journey(county, "Leave A at midnight, {stages}, arrive by noon")
+
+  // Each of its 1,001 legs is 2,489,016 yards.
+  timetable = Timetable(journey, Network(county, 1), Speeds { foot: 1, gallop: 9999 })
+  expect timetable.entries[11].ends == 11 * 849_376_710 + 84_946
+}
+
 // What follows is a slow model, written from the ticket's words. It tries every route, and waits a
 // minute at a time. Its times are in parts of a minute, of which a yard takes 600.
 data Model { county: read County, book: Int, parts_per_minute: Int }

@@ -447,8 +447,14 @@ test "the keys and the kinds of place fit in 80 columns" {
 }
 
 // A county with something of everything: a published book, and claims that hold and that don't.
-fn busy_valley() -> County {
+fn busy_valley(has_journey: Bool = false) -> County {
   var county = valley()
+  if has_journey {
+    samples.give_hours(edit county, "Ferry", "noon-8 pm")
+    say(edit county, 1, "Leave Ashby at 5 am, ride to Hall, walk to Bridge, arrive by 10 am")
+    say(edit county, 3, "Leave Mill at 11 pm, ride to Hall, ride to Mill, arrive by 2 am")
+  }
+
   say(edit county, 1, "Hall is an hour's ride east of Ashby")
   say(edit county, 2, "Mill is 2 miles north of Ashby")
   say(edit county, 3, "Mill is within 3 hours' walk of Hall")
@@ -458,7 +464,7 @@ fn busy_valley() -> County {
 
 test "whatever is pressed, locked places stay put and the list is up to date" (choices: [u8; 60]) {
   set_time_limit(120s)
-  var desk = Desk(busy_valley())
+  var desk = Desk(busy_valley(has_journey: each(false, true)))
   for choice in choices {
     before = copy desk.app.county
     events = desk.session.active_events().filter(event => event is not :key(:char('q'), _))
@@ -481,7 +487,7 @@ test "whatever is pressed, locked places stay put and the list is up to date" (c
 
 test "a screen of any size can be drawn" (columns: u8, rows: u8) {
   set_time_limit(120s)
-  var desk = Desk(busy_valley(), (Int(columns), Int(rows) / 4))
+  var desk = Desk(busy_valley(has_journey: each(false, true)), (Int(columns), Int(rows) / 4))
   for keys in ["nN ", "{up}{escape}\t", "\tc", "{escape}?", "?f", "{escape}z"] { desk.press(keys) }
 }
 
@@ -1130,6 +1136,13 @@ test "the longest journey can be read whole at 80 by 24, and Down still goes to 
   expect desk.shows("Book 1, ch. 30") and desk.shows("Page Down scroll its timetable")
   desk.press("{page_down}{down}")
   expect ui.highlighted_text(desk.frame()).contains("Book 4, ch. 9")
+
+  // Another long one starts at its own top, however far the first was scrolled.
+  desk.enter_journey(2, typed)
+  desk.press("{page_down}{page_down}{up}")
+  expect desk.shows("Book 1, ch. 30")
+  desk.press("{page_down}{down}")
+  expect desk.shows("Book 2, ch. 30")
 }
 
 test "f fits a journey with the rest, and leaves the ferry's hours alone" {
@@ -1163,4 +1176,23 @@ test "f blames the locks if even a straight line is late, but not for a journey 
   desk.press(escape)
   desk.reword("9:04", "9:05")
   expect desk.shows("3 of 10 claims broken") and not desk.selected_text().contains("too short")
+}
+
+test "every square is shaded just if a journey would be on time, with its waits for ferries" (
+  waterside: samples.Waterside,
+  sketched: samples.SketchedJourney,
+  allowed: samples.Pause,
+) {
+  set_time_limit(120s)
+  var county = waterside.county(sketched.leaves)
+  arrives_by = (sketched.leaves + allowed / 3) % 1440
+  samples.SketchedJourney { ..sketched, arrives_by }.add_to(edit county, 2)
+  id = county.claims[0].places()[1]
+
+  var desk = Desk(county, (40, 14))
+  desk.app.viewport.scale = 1
+  desk.app.cursor = county.place(id).at
+  desk.press(" ")
+  expect desk.app.mode is :carrying(carried) and carried == id
+  _ = desk.expect_true_shading(id)
 }
