@@ -32,7 +32,7 @@
 - A halt is in minutes or hours, and never days, or else until a time. Nobody rests unless she says so. A journey whose halts alone make it late is refused.
 - Each stage takes the way that arrives soonest in that book, waits included. Its arrival is rounded to the nearest minute, and the next step starts then.
 - A journey is broken if a stage has no open road, or if he's late for "arrive by" or any "wait until". If he's late for a halt he goes straight on. She's told the first place that he's late for, and the first stage that has no road, where the timetable ends.
-- A timetable starts on day 1, and day 2 begins at the next midnight.
+- A timetable starts on day 1, and day 2 begins at the next midnight, which is shown as "12 am on day 2". While a journey is selected in the list, Page Up and Page Down scroll it and not the list.
 - A journey is too short if it would be late even with quarter-mile stages and no wait for a ferry.
 - Roads, rivers and places are the same in every book. Only bridges and ferries come and go. A road has at most 1,000 bends.
 - A ferry takes no longer than a bridge, apart from a journey's wait for its hours. Other claims and the travel table have no clock, and ignore the hours.
