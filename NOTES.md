@@ -1,9 +1,8 @@
 # Notes
 
 ## Open questions
-- **Is "6:30", with no am or pm, on the 24-hour clock?** Here it is, like "16:30", so it's 6:30 am. The form shows how it was read. A bare "6" is refused.
-- **Can a journey begin or end with a halt?** Here it can't, since "any halts between those" is taken to mean between the stages. Several halts can follow one another.
-- **Should a crossing that only a journey names be in the travel table?** Here it is, as for any claim that names one, though the ticket lists only locks, removal and shading.
+- **May a stage across country cross a river?** The ticket says that it goes straight and needs no road, but rule 1 says that nobody crosses without a bridge or a ferry. Rule 1 is kept. So the journey is broken if the line meets a river, unless the stage begins or ends at a bridge or a ferry there. He doesn't ford it, or turn aside to look for one.
+- **Should he take a bridge or a ferry that the line only passes?** Here he doesn't, as on a road that only passes one. So in the sample's book 1, Ashby to Ravenscourt across country is broken, though the line runs through Wend Ferry. As two stages, by way of the ferry, it holds.
 
 ## Rules that must always hold
 1. Nobody crosses a river except by a bridge or a ferry that exists in that book.
@@ -17,6 +16,8 @@
 9. Every timetable can really be travelled: no river is crossed without that book's bridge or ferry, and no ferry is taken outside its hours.
 10. A journey is called broken only if no way through its stops is on time.
 11. My counties open as before, with the same verdicts and exports.
+12. A stage across country is never timed as quicker than the straight line at that speed, to the nearest minute.
+13. Going across country adds no road to my county, and changes no other claim's verdict and no figure in the travel table.
 
 ## Other rules
 - Places stand on a grid of quarter miles, up to 500 miles each way from the middle. No two share a spot or a name. Names are compared without case, a leading "the", or the full stops and commas around their words.
@@ -29,10 +30,13 @@
 - A claim by road that has no open road is broken, even if it says "at least".
 - A journey has one to twelve stages. It may revisit a place, but not go where he already is. It names its start and each stage's end, and not the places that it only passes.
 - Each clock time in a journey is the first such time after the clock time before it, so the same time twice is a day apart. "Dawn" and "dusk" are refused, and she's asked for a clock time.
-- A halt is in minutes or hours, and never days, or else until a time. Nobody rests unless she says so. A journey whose halts alone make it late is refused.
-- Each stage takes the way that arrives soonest in that book, waits included. Its arrival is rounded to the nearest minute, and the next step starts then.
-- A journey is broken if a stage has no open road, or if he's late for "arrive by" or any "wait until". If he's late for a halt he goes straight on. She's told the first place that he's late for, and the first stage that has no road, where the timetable ends.
+- A time from "1:00" to "12:59" that has no am or pm and no leading zero is refused, in a journey or a ferry's hours, and she's asked which she means. So is a bare "6". "03:30", "0:30" and "15:30" are on the 24-hour clock.
+- Halts come only between stages, and several can follow one another. A halt is in minutes or hours, and never days, or else until a time. Nobody rests unless she says so. A journey whose halts alone make it late is refused.
+- A stage keeps to the roads unless it says "across country", which only someone on foot or on a horse can do. It then goes in a straight line at the usual speed, even where a road would be sooner. It crosses rivers just as a straight road between its two places would, with any wait for a ferry.
+- A stage by road takes the way that arrives soonest in that book, waits included. Every stage's arrival is rounded to the nearest minute, and the next step starts then.
+- A journey is broken if a stage by road has no open road, if a river stops one across country, or if he's late for "arrive by" or any "wait until". If he's late for a halt he goes straight on. She's told the first place that he's late for, and the first stage that can't be travelled, where the timetable ends.
 - A timetable starts on day 1, and day 2 begins at the next midnight, which is shown as "12 am on day 2". While a journey is selected in the list, Page Up and Page Down scroll it and not the list.
+- While a journey is selected in the list, each of its stages across country is a straight line on the map. One that a river stops is drawn as a cut road is, with its ✕.
 - A journey is too short if it would be late even with quarter-mile stages and no wait for a ferry.
 - Roads, rivers and places are the same in every book. Only bridges and ferries come and go. A road has at most 1,000 bends.
 - A ferry takes no longer than a bridge, apart from a journey's wait for its hours. Other claims and the travel table have no clock, and ignore the hours.
@@ -49,8 +53,8 @@
 - `f` has three answers: a map that fits, claims that no map can fit, or that no fit was found.
 - Being too short is no ground for "No map can fit", and `f` never blames a lock for it. It still says so if such a claim contradicts another, or if its direction is wrong for places that are locked. The search leaves such a claim out and fits the rest. It then gives that reason, and doesn't suggest other roads or bridges.
 - `f` says "No map can fit" of any other journey that would be late with straight lines between its locked places, even if its other stages took no time. It names just the locks that it takes to make it late.
-- The search moves only unlocked places that have no bridge or ferry, adds only straight roads, and never changes a ferry's hours. It gives the same answer each time.
+- The search moves only unlocked places that have no bridge or ferry, adds only straight roads, and never changes a ferry's hours. It adds no road for a stage across country. It gives the same answer each time.
 - An exported map marks each of that book's bridges and ferries, and names no other junction. A place of the kind "crossing" is left off it in a book where it has neither.
-- The travel table leaves out junctions and crossings, unless a claim names them. It's UTF-8 with a byte-order mark, for Excel. An export replaces the last one for that book.
+- The travel table leaves out junctions and crossings, unless a claim names them, even if that's only a journey. It's UTF-8 with a byte-order mark, for Excel. An export replaces the last one for that book.
 - A file is refused if two places share a spot or a name, if a road or a claim names a missing place, or if a claim is from a missing book. The message says which in plain words, names both places that clash, and gives just one fault if there are several.
 - A second window on the same folder is refused. A save that fails is shown and tried every second, and if it still fails at the end, the county is printed.
