@@ -47,7 +47,7 @@ Places stand on a grid, at least a quarter mile apart. A claim that allows less 
 A journey is a claim too. If `c` has begun the line with a place's name, Ctrl-U clears it.
 - It has one to twelve stages. Each is "walk", "ride", "gallop" or "drive to" a place, or "go to" it "by cart", "by carriage" or "by coach".
 - Between two stages he can "wait" some minutes or hours, or "wait until" a time.
-- Times are like "6 am", "4:30 pm", "16:30", "noon" or "midnight". Each means the first such time after the one before it.
+- Times are like "6 am", "4:30 pm", "16:30", "04:30", "noon" or "midnight". Each means the first such time after the one before it. If one could be am or pm, as "4:30" or "11:30" could, you're asked which.
 
 Each stage takes the way that arrives soonest in that book, and ends at the nearest minute. The journey is broken if a stage has no open road, or if he's late for "arrive by" or any "wait until". It's too short if he'd be late even with quarter-mile stages and no wait for a ferry. In the list, Page Up and Page Down scroll the selected journey's timetable.
 

@@ -41,7 +41,7 @@ pub fn next_after(minute: Size, time: ClockTime) -> Size {
   minute + 1 + (time - minute - 1).floor_mod(minutes_per_day)
 }
 
-// Reads a time such as "6 am", "4:30pm", "16:30" or "noon". It's in lower case.
+// Reads a time such as "6 am", "4:30pm", "16:30", "04:30" or "noon". It's in lower case.
 pub fn read_clock_time(typed: Str) -> ClockTime {
   if typed is "dawn" | "dusk" {
     fail Mistake { message: "When is {typed}? Give a clock time, such as 6 am or 8:30 pm." }
@@ -66,6 +66,10 @@ pub fn read_clock_time(typed: Str) -> ClockTime {
     } else {
       Mistake { message: "There's no such time as {typed}." }
     }
+  }
+
+  if half is none and hour <= 12 and not hour_digits.starts_with("0") {
+    fail Mistake { message: "Is that {figures} am or {figures} pm? Say which." }
   }
 
   hours = if half is some(start) { start + Int(hour) % 12 } else { Int(hour) }

@@ -1196,3 +1196,30 @@ test "every square is shaded just if a journey would be on time, with its waits 
   expect desk.app.mode is :carrying(carried) and carried == id
   _ = desk.expect_true_shading(id)
 }
+
+test "she's asked whether a journey's time is am or pm, unless it's on the 24-hour clock" {
+  ride = "Leave Ashby at 2 pm, ride to Ravenscourt, arrive by"
+  for time in ["3:30", "11:30"] {
+    var desk = sample_desk()
+    desk.enter_journey(4, "{ride} {time}")
+    expect desk.shows("Is that {time} am or {time} pm?")
+    expect desk.app.county == sample_desk().app.county
+  }
+
+  for (time, verdict) in [
+    ("3:30 pm", "It's 34 minutes late at Ravenscourt."),
+    ("15:30", "It's 34 minutes late at Ravenscourt."),
+    ("03:30", "It arrives at 4:04 pm, with 11 hours 26 minutes to spare."),
+  ] {
+    var desk = sample_desk()
+    expect desk.timetable(4, "{ride} {time}")[0] == verdict
+  }
+}
+
+test "and so she is for a ferry's hours" {
+  var desk = sample_desk()
+  desk.set_hours("6:00-8:00")
+  expect desk.shows("Is that 6:00 am or 6:00 pm?") and desk.app.county == sample_desk().app.county
+  desk.press("\x1506:00-20:00\r")
+  expect desk.shows("ferry in books: 1-2 · 6 am-8 pm")
+}
