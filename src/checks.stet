@@ -38,7 +38,7 @@ pub fn Finding.roads(self) -> List<Size> {
   match @evidence {
     :measured(_, _) => @route?.roads else []
     :timed(timetable) =>
-      timetable.travelled().flat_map(entry => entry.moves.map(move => move.passage.road))
+      timetable.travelled().flat_map(entry => entry.moves.filter_map(move => move.passage.road))
   }
 }
 

@@ -1,10 +1,10 @@
 // The ways along each road in one book, and the soonest way between two places when ferries keep
-// hours.
+// hours, by road or across country.
 part proofs/passages
 
 import ./clock { Hours, runs_in }
 import ./county { County }
-import ./geometry { Leg, Point, yards_along }
+import ./geometry { Leg, Point, yards_along, yards_between }
 import ./places { Place, PlaceId }
 import ./routes { Way, carries, has_crossing_for, spans, waters, way_of }
 import ./series { BookNumber }
@@ -41,10 +41,11 @@ fn next_running(hours: Hours?, tick: Tick, speed: Speed) -> Tick {
   if wait == 0 { tick } else { (half_minute + wait) * ticks_per_half_minute(speed) }
 }
 
-// A way to take a road in one direction. `road` is its position in the county's list. He has to
-// keep the hours `before` as he sets out, and `after` as he arrives, since those ferries carry him.
+// A way to take a road in one direction. `road` is its position in the county's list, or none for a
+// straight line across country. He has to keep the hours `before` as he sets out, and `after` as he
+// arrives, since those ferries carry him.
 pub data Passage {
-  road: Size,
+  road: Size?,
   from: PlaceId,
   to: PlaceId,
   yards: Size,
@@ -174,8 +175,14 @@ fn Passage.take_at(self, tick: Tick, speed: Speed) -> Move {
 // When he comes to the end of the road, before any wait there.
 pub fn Move.reaches(self) -> Tick { @sets_out + ticks_per_yard * @passage.yards }
 
-// Where each place stands, and the passages that lead from it in one book.
-pub type Network { pub readonly spots: Map<PlaceId, Point>, exits: Map<PlaceId, List<Passage>> }
+// The places and the rivers, and the passages that lead from each place by road in one book. The
+// shading copies it for every spot, so the copies share what they can.
+pub type Network {
+  pub readonly book: BookNumber,
+  pub readonly places: Map<PlaceId, Frozen<Place>>,
+  pub readonly water: Frozen<List<Leg>>,
+  exits: Map<PlaceId, List<Passage>>,
+}
   claim every from, exits in @exits {
     every passage in exits { passage.from == from }
   }
@@ -218,7 +225,7 @@ fn passages_of(county: County, index: Size, water: [Leg], book: BookNumber) -> L
 pub fn Network.new(county: County, book: BookNumber) -> Network {
   // It has each passage along each of the county's roads, and no other.
   claim every passage: Passage {
-    if has_passage(result, passage) { passage.road < county.roads.size }
+    if has_passage(result, passage) { passage.road is some(road) and road < county.roads.size }
   }
 
   claim every index, road in county.roads {
@@ -234,13 +241,13 @@ pub fn Network.new(county: County, book: BookNumber) -> Network {
 
   claim are_quarter_miles(result)
 
-  var network = Network { spots: Map(), exits: Map() }
-  for id, place in county.places { network.spots[id] = place.at }
-
   water = waters(county)
+  var network = Network { book, places: Map(), water: Frozen.of(water), exits: Map() }
+  for id, place in county.places { network.places[id] = Frozen.of(place) }
+
   for index in 0..county.roads.size {
     invariant every passage: Passage {
-      if has_passage(network, passage) { passage.road < index }
+      if has_passage(network, passage) { passage.road is some(road) and road < index }
     }
 
     invariant every done in 0..index {
@@ -284,11 +291,28 @@ pub fn Network.avoiding(self, id: PlaceId) -> Network {
 }
 
 // Returns the network with such a place on another spot, and with the passages that it has there.
-pub fn Network.with_place(self, id: PlaceId, spot: Point, passages: [Passage]) -> Network {
+pub fn Network.with_place(self, id: PlaceId, moved: Place, passages: [Passage]) -> Network {
   var network = copy self
-  network.spots[id] = spot
+  network.places[id] = Frozen.of(moved)
   network.add(passages)
   network
+}
+
+pub fn Network.straight_way(self, from: PlaceId, to: PlaceId) -> Way {
+  (start, end) = (@places[from], @places[to])
+  Way { from: start.value, to: end.value, line: [start.at, end.at] }
+}
+
+// Returns the soonest move straight across country, or none if a river is in the way. He crosses
+// one only where a straight road between the two places would be carried over it.
+pub fn Network.straight(self, from: PlaceId, to: PlaceId, start: Tick, speed: Speed) -> Move? {
+  way = @straight_way(from, to)
+  yards = yards_between(way.from.at, way.to.at)
+  moves = hours_at_ends(way, way.meetings(@water.value), @book).map(((before, after)) => {
+    Passage { road: none, from, to, yards, before, after }.take_at(start, speed)
+  })
+
+  moves.min_by(move => move.arrives)
 }
 
 // Returns the moves that reach another place soonest, or none if no open roads lead there.

@@ -125,7 +125,7 @@ fn perform(task: Task, begins: Size, network: Network, speeds: Speeds) -> Entry 
     :stage(stage) => {
       speed = speeds.of(stage.travel)
       moves = network.soonest(stage.from, stage.to, tick_at(begins, speed), speed) else {
-        yards = yards_between(network.spots[stage.from], network.spots[stage.to])
+        yards = yards_between(network.places[stage.from].at, network.places[stage.to].at)
         minutes = Measure.travel(stage.travel).reading(yards, speeds)
         return Entry { task, begins, ends: begins + minutes }
       }

@@ -180,7 +180,7 @@ test "a timetable can be travelled, and no stage could end sooner" (
           }
 
           for move in entry.moves {
-            road = county.roads[move.passage.road]
+            road = county.roads[move.passage.road else panic("he keeps to the roads")]
             expect road.ends_at(here) and time <= move.sets_out
             expect model.is_possible(road, here, move.sets_out, move.arrives)
             (here, time) = (if road.from == here { road.to } else { road.from }, move.arrives)

@@ -127,7 +127,7 @@ fn Trial.each_claim_while(self, spot: Point, visit: fn(Evidence) -> Bool) {
           )
         }
 
-        :timed(Timetable(journey, @networks[book].with_place(@id, spot, own), @speeds))
+        :timed(Timetable(journey, @networks[book].with_place(@id, moved, own), @speeds))
       }
     }
 
