@@ -1,5 +1,6 @@
 import ./relations { Distance }
-import ./samples { id_of, stated, valley }
+import ./travel_table
+import ./samples { SketchedClaim, SketchedJourney, Waterside, id_of, stated, valley }
 import ./series { Chapter }
 import ./travel
 
@@ -32,4 +33,20 @@ test "broken claims come first, in the story's order" {
   expect listed(county).map(finding => finding.said.source()) == [
     "Book 2, ch. 9", "Book 2, ch. 10", "Book 2, epilogue", "Book 3, prologue", "Book 1, prologue",
   ]
+}
+
+test "a journey changes no road, no other claim's finding and nothing in the travel table" (
+  waterside: Waterside,
+  claims: [SketchedClaim; 3],
+  earlier: SketchedJourney,
+  sketched: SketchedJourney,
+) {
+  var before = waterside.county(sketched.leaves)
+  for said in claims { said.add_to(edit before) }
+  earlier.add_to(edit before, 2)
+
+  var after = copy before
+  sketched.add_to(edit after, 2)
+  expect after.roads == before.roads and findings(after)[..4] == findings(before)
+  expect travel_table.to_csv(after, 2) == travel_table.to_csv(before, 2)
 }

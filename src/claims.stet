@@ -66,7 +66,7 @@ pub fn Claim.names(self, id: PlaceId) -> Bool {
   claim result == match @says {
     :statement(statement) => id == statement.subject or id == statement.other
     :journey(journey) => id == journey.from
-      or any step in journey.steps { step is :go(_, to) and to == id }
+      or any step in journey.steps { step is :go(_, to) | :go_across_country(_, to) and to == id }
   }
 
   match @says {

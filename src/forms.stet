@@ -74,7 +74,8 @@ fn claim_fields(edit fields: ClaimForm, county: County) {
     hint("… is an hour's ride from Ashby      … is within 20 minutes' walk of the Inn")
     hint("… is at least 5 miles from Bray     … is half a day from Bray by carriage")
     hint("Or clear the line with Ctrl-U, and tell a journey:")
-    return hint("Leave Bray at 4 am, ride to Ashby, wait 1 hour, walk to Elm, arrive by 9 am")
+    hint("Leave Bray at 4 am, ride to Ashby, wait 1 hour, walk to Elm, arrive by 9 am")
+    return hint("A stage can also walk, ride or gallop \"across country to\" a place.")
   }
 
   ui.text("Read as: {understood}", style: Style { color: :green })

@@ -67,12 +67,12 @@ fn Words.read_time(edit self) -> ClockTime {
 }
 
 table verb_for(travel: Travel) -> (Str, Str?) {
-  :foot      => ("walk to", none)
-  :horseback => ("ride to", none)
-  :gallop    => ("gallop to", none)
-  :carriage  => ("drive to", none)
-  :cart      => ("go to", "by cart")
-  :coach     => ("go to", "by coach")
+  :foot      => ("walk", none)
+  :horseback => ("ride", none)
+  :gallop    => ("gallop", none)
+  :carriage  => ("drive", none)
+  :cart      => ("go", "by cart")
+  :coach     => ("go", "by coach")
 }
 
 const vehicles: [(Str, Travel)] = [
@@ -101,7 +101,15 @@ fn Words.read_step(edit self, county: County) -> Step {
   }
 
   for travel in Travel.all {
-    if @accept(verb_for(travel).0) { return :go(travel, @read_place(county, begins_clause)) }
+    verb = verb_for(travel).0
+    if @accept("{verb} to") { return :go(travel, @read_place(county, begins_clause)) }
+    if @accept("{verb} across country to") {
+      off_road = OffRoad.of(travel) else fail Mistake {
+        message: "Only someone on foot or on a horse can go across country. Say walk, ride or gallop, or keep to the roads.",
+      }
+
+      return :go_across_country(off_road, @read_place(county, begins_clause))
+    }
   }
 
   word = @typed.first()
@@ -151,8 +159,10 @@ pub fn journey_text(county: County, journey: Journey) -> Text {
   steps = journey.steps.map(step => match step {
     :go(travel, to) => {
       (verb, vehicle) = verb_for(travel)
-      "{verb} {county.place(to).name()}{if vehicle is some(phrase) { " {phrase}" } else { "" }}"
+      "{verb} to {county.place(to).name()}{if vehicle is some(phrase) { " {phrase}" } else { "" }}"
     }
+    :go_across_country(travel, to) =>
+      "{verb_for(travel).0} across country to {county.place(to).name()}"
     :wait(minutes) => "wait {minutes_text(minutes)}"
     :wait_until(time) => "wait until {clock_text(time)}"
   })
@@ -168,7 +178,7 @@ fn outcome(county: County, timetable: Timetable) -> Text {
   })
 
   if timetable.cut_stages().first() is some(stage) {
-    cut = "No road is open from {names(county, [stage.from, stage.to], " to ")}."
+    cut = cut_text(county, stage)
     return if late is some(words) { "{cut} Before that, it's {words}." } else { cut }
   }
 
@@ -179,14 +189,21 @@ fn outcome(county: County, timetable: Timetable) -> Text {
   "It arrives at {moment_text(last.begins)}, with {spare} to spare."
 }
 
-// Returns a line for each thing that happens, as far as there's a road.
+fn cut_text(county: County, stage: Stage) -> Text {
+  ends = names(county, [stage.from, stage.to], " to ")
+  if not stage.is_across_country { return "No road is open from {ends}." }
+  "A river is in the way from {ends} across country. To cross it, a stage has to begin or end at a bridge or a ferry there."
+}
+
+// Returns a line for each thing that happens, as far as he can go.
 pub fn timetable_lines(county: County, timetable: Timetable) -> List<Text> {
   var lines = List<Text>()
   for at, entry in timetable.travelled() {
     (now, here) = (moment_text(entry.begins), county.place(entry.task.place()).name())
     match entry.task {
       :stage(stage) => {
-        lines.push("{now}: leave {county.place(stage.from).name()}")
+        way = if stage.is_across_country { ", across country" } else { "" }
+        lines.push("{now}: leave {county.place(stage.from).name()}{way}")
         for call in entry.calls(county.speeds) { lines.push(call_text(county, call)) }
         lines.push("{moment_text(entry.ends)}: arrive at {here}")
       }

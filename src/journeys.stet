@@ -3,12 +3,16 @@ import ./clock { ClockTime, next_after }
 import ./geometry { yards_per_unit }
 import ./places { PlaceId }
 import ./relations { Amount, Measure, figure_for }
-import ./travel { Speeds, Travel }
+import ./travel { OffRoad, Speeds, Travel }
 
 pub const max_stages = 12
 
 // A wait is in minutes.
-pub type Step = go(Travel, PlaceId) | wait(Amount) | wait_until(ClockTime)
+pub type Step =
+  | go(Travel, PlaceId)
+  | wait(Amount)
+  | wait_until(ClockTime)
+  | go_across_country(OffRoad, PlaceId)
 
 pub data Journey { from: PlaceId, leaves: ClockTime, steps: List<Step>, arrives_by: ClockTime }
   where flaw_in(from, steps) is none,
@@ -27,12 +31,13 @@ pub fn flaw_in(from: PlaceId, steps: [Step]) -> Flaw? {
     here = to
   }
 
-  has_stages_at_ends = steps.first() is some(:go(_, _)) and steps.last() is some(:go(_, _))
+  has_stages_at_ends =
+    steps[0].destination() is not none and steps[steps.size - 1].destination() is not none
   if has_stages_at_ends { none } else { :halt_at_an_end }
 }
 
 fn Step.destination(self) -> PlaceId? {
-  if self is :go(_, to) { to } else { none }
+  if self is :go(_, to) | :go_across_country(_, to) { to } else { none }
 }
 
 // Returns its start and each stage's end.
@@ -40,7 +45,8 @@ pub fn Journey.places(self) -> List<PlaceId> {
   [@from] + @steps.filter_map(step => step.destination())
 }
 
-pub data Stage { from: PlaceId, to: PlaceId, travel: Travel } where from != to
+pub data Stage { from: PlaceId, to: PlaceId, travel: Travel, is_across_country: Bool }
+  where from != to
 
 // A step, with the place that it begins at. An appointment is a "wait until", or the "arrive by".
 // Its time, like all those in a timetable, is in minutes from the midnight that begins day 1.
@@ -57,17 +63,19 @@ pub fn Task.place(self) -> PlaceId {
 pub fn Journey.tasks(self) -> List<Task> {
   var tasks = List<Task>(), here = @from, due: Size = @leaves
   for step in @steps + [:wait_until(@arrives_by)] {
-    match step {
-      :go(travel, to) => {
-        tasks.push(:stage(Stage { from: here, to, travel }))
-        here = to
-      }
-      :wait(minutes) => tasks.push(:rest(here, minutes))
+    task: Task = match step {
+      :go(travel, to) => :stage(Stage { from: here, to, travel, is_across_country: false })
+      :go_across_country(travel, to) =>
+        :stage(Stage { from: here, to, travel, is_across_country: true })
+      :wait(minutes) => :rest(here, minutes)
       :wait_until(time) => {
         due = next_after(due, time)
-        tasks.push(:appointment(here, due))
+        :appointment(here, due)
       }
     }
+
+    here = task.place()
+    tasks.push(task)
   }
 
   tasks

@@ -1,5 +1,6 @@
 // These tests run the real main on a simulated machine, with its own disk and terminals.
 import extra/tui
+import ./sentences
 import server/scenarios {
   HostProcess, becomes_true, main_host, read_file, run_command, start_command, wait, write_file,
 }
@@ -86,6 +87,41 @@ test "a journey and a ferry's hours are the same after she quits and starts agai
   })
 }
 
+test "a stage across country is the same after she starts again, and so are the exports"
+    with scenarios {
+  scenarios.run(main, autostart: false, () => {
+    write_file(file, sample)
+    first = open_county()
+    press(first, "]]]o", "Wrote book-4")
+    before = exports_of_book_4()
+    ride =
+      "Leave Little Hexley at 4:30 am, gallop across country to Larkrise Park, arrive by 5:15 am"
+    press(first, "c\x15{ride}\r", "That holds. It arrives at 5:09 am, with 6 minutes to spare.")
+    first.type_text("q")
+    expect first.wait_for_exit(3s) == 0
+
+    second = open_county()
+    press(second, "\t\x1b[F", "5:09 am: arrive")
+    press(second, "e", "Read as: {ride[..56]}")
+    press(second, "\r\to", "Wrote book-4")
+    expect exports_of_book_4() == before
+  })
+}
+
+fn exports_of_book_4() -> List<Text> {
+  ["map.svg", "travel.csv"].map(name => read_file("shire/book-4-{name}") else panic("it's written"))
+}
+
+test "a journey that was saved before stages could leave the road is read and saved as it was" {
+  journey = `{"from":1,"leaves":210,"steps":[{"go":["foot",2]},{"wait_until":690},{"go":["cart",1]}],"arrives_by":720}`
+  saved =
+    sample_with(`"subject":1,"relation":{"direction":"north"},"other":2`, `"journey":` + journey)
+  county = json.decode_saved<County>(saved)
+  expect json.encode(county) == saved
+  expect sentences.claim_text(county, county.claims[1].says)
+    == "Leave Ashby at 3:30 am, walk to The Mill, wait until 11:30 am, go to Ashby by cart, arrive by noon"
+}
+
 test "a county that has no journey or hours is saved just as it was before there were any" {
   expect storage.to_json(json.decode_saved<County>(sample)).bytes == sample
 }
@@ -103,6 +139,7 @@ test "a journey in a file has to keep the rules" with scenarios {
       (journey.replace("88", "1"), "stages that each go somewhere else"),
       ("{statement},{journey.replace("88", "2")}", "or a journey"),
       (`"subject":1`, "or a journey"),
+      (journey.replace(`go":["foot",88`, `go_across_country":["cart",2`), "on foot or on a horse"),
       (statement.replace("2", "1"), "a claim needs two different places"),
     ] {
       write_file(file, sample_with(statement, replacement))

@@ -146,8 +146,15 @@ pub fn SketchedClaim.add_to(self, edit county: County, spread: Int = 1) {
 
 pub type Pause = Int where 1 <= it <= 600
 
-// A stage to one of a sketch's other places, and what he does before it.
-pub data SketchedStage { to_next: Step, travel: travel.Travel, halt: SketchedHalt }
+// A stage to one of a sketch's other places, and what he does before it. A vehicle keeps to the
+// roads, whatever `leaves_the_road` says.
+pub data SketchedStage {
+  to_next: Step,
+  travel: travel.Travel,
+  leaves_the_road: Bool,
+  halt: SketchedHalt,
+}
+
 pub type SketchedHalt = no_halt | rest(Pause) | until(clock.ClockTime)
 
 pub data SketchedJourney {
@@ -166,7 +173,11 @@ pub fn SketchedJourney.journey(self, county: County) -> journeys.Journey {
     if at > 0 and stage.halt is :rest(minutes) { steps.push(:wait(minutes)) }
     if at > 0 and stage.halt is :until(time) { steps.push(:wait_until(time)) }
     here = (here + stage.to_next) % 6
-    steps.push(:go(stage.travel, ids[here]))
+    if stage.leaves_the_road and travel.OffRoad.of(stage.travel) is some(off_road) {
+      steps.push(:go_across_country(off_road, ids[here]))
+    } else {
+      steps.push(:go(stage.travel, ids[here]))
+    }
   }
 
   journeys.Journey { from: ids[@from], leaves: @leaves, steps, arrives_by: @arrives_by }

@@ -8,13 +8,13 @@ import ./claims { Saying, Statement }
 import ./clock { ClockTime, clock_text, moment_text, read_clock_time }
 import ./county { County }
 import ./geometry { Point, yards_between }
-import ./journeys { Flaw, Journey, Step, flaw_in }
+import ./journeys { Flaw, Journey, Stage, Step, flaw_in }
 import ./phrases { Mistake, read_halt, read_relation }
 import ./places { PlaceId, as_typed, exact_words, key_words, plain_word, plain_words }
 import ./relations { Direction, Distance, Facts, Measure, Relation }
 import ./routes { Route }
 import ./timetables { Call, Timetable }
-import ./travel { Speeds, Travel }
+import ./travel { OffRoad, Speeds, Travel }
 
 // A place that a sentence names. `end` is the position of the word after its name.
 data Mention { id: PlaceId, end: Size }

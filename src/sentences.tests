@@ -249,6 +249,17 @@ test "a journey is read with every kind of stage and halt" {
       """.replace("\n", " ")
 }
 
+test "each stage is across country only if it says so" {
+  expect journey_in("""
+    leave the mill at noon, Walk Across Country to Ashby, ride to Hall, ride across country to the
+    Mill gallop across country to Ashby, walk to Mill, arrive by 9 pm
+    """)
+    == """
+      Leave Mill at noon, walk across country to Ashby, ride to Hall, ride across country to
+      Mill, gallop across country to Ashby, walk to Mill, arrive by 9 pm
+      """.replace("\n", " ")
+}
+
 test "each time in a journey is the first such time after the one before" {
   journey = read_journey(valley(), """
     Leave Mill at 9 pm, walk to Ashby, wait 2 hours, wait until 7 am, wait until 7 am,
@@ -275,6 +286,11 @@ test "a journey that's refused is told what's wrong" {
     ("trot to Hall", "understand \"trot\""),
     ("ride to Hall Farm", "understand \"Farm\""),
     ("go to Hall", "Say how they go"),
+    ("go across country to Hall by coach", "on foot or on a horse"),
+    ("go across country to Hall by carriage", "on foot or on a horse"),
+    ("ride across country to Mill", "already at Mill"),
+    ("ride across country to Hall, wait 5 minutes", "between two stages"),
+    ("{"ride across country to Hall, ride to Mill, ".repeat(6)}ride to Hall", "twelve stages"),
     ("ride to Hall, wait 0 minutes, ride to Mill", "from one minute"),
     ("ride to Hall, wait until dusk, ride to Mill", "When is dusk?"),
   ] {
@@ -324,8 +340,26 @@ test "a journey reads back as it's shown, whatever words are in its places' name
 }
 
 const journey_words: [Str] = [
-  "leave", "mill", "hall", "at", "6", "am", "noon", "ride to", "go to", "by", "cart", "wait",
-  "until", "hours", "arrive", "the", ",", "¨",
+  "leave",
+  "mill",
+  "hall",
+  "at",
+  "6",
+  "am",
+  "noon",
+  "ride to",
+  "go to",
+  "by",
+  "cart",
+  "wait",
+  "until",
+  "ride across country to",
+  "across",
+  "hours",
+  "arrive",
+  "the",
+  ",",
+  "¨",
 ]
 
 test "any run of a journey's words is read or refused" (picks: List<u8>, has_start: Bool) {

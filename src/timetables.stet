@@ -4,15 +4,16 @@ part proofs/timetables
 import ./geometry { yards_between }
 import ./journeys { Journey, Stage, Task, quarter_miles, time_after }
 import ./passages {
-  Move, Network, are_quarter_miles, is_way, nearest_minute, tick_at, way_is_a_quarter_mile,
+  Move, Network, Tick, are_quarter_miles, is_way, nearest_minute, tick_at, way_is_a_quarter_mile,
 }
 import ./places { PlaceId }
 import ./relations { Measure, figure_for }
-import ./travel { Speeds }
+import ./travel { Speed, Speeds }
 
-// A task, the minutes at which it begins and ends, and its moves if it's a stage. A stage that has
-// no open road has none. It's timed as a straight line, so that the shading and the search can tell
-// what a new road would do.
+// A task, the minutes at which it begins and ends, and its moves if it's a stage. A stage is cut
+// if it has no open road, or if it's across country and a river is in the way. Then it has no
+// moves. It's timed as a straight line, so that the shading and the search can tell what a new road
+// would do.
 pub data Entry { task: Task, begins: Size, ends: Size, moves: List<Move> = [] }
 
 pub data Timetable { entries: List<Entry> }
@@ -124,7 +125,7 @@ fn perform(task: Task, begins: Size, network: Network, speeds: Speeds) -> Entry 
     :appointment(_, due) => Entry { task, begins, ends: max(begins, due) }
     :stage(stage) => {
       speed = speeds.of(stage.travel)
-      moves = network.soonest(stage.from, stage.to, tick_at(begins, speed), speed) else {
+      moves = soonest_moves(stage, tick_at(begins, speed), network, speed) else {
         yards = yards_between(network.places[stage.from].at, network.places[stage.to].at)
         minutes = Measure.travel(stage.travel).reading(yards, speeds)
         return Entry { task, begins, ends: begins + minutes }
@@ -135,11 +136,16 @@ fn perform(task: Task, begins: Size, network: Network, speeds: Speeds) -> Entry 
   }
 }
 
+fn soonest_moves(stage: Stage, start: Tick, network: Network, speed: Speed) -> List<Move>? {
+  if not stage.is_across_country { return network.soonest(stage.from, stage.to, start, speed) }
+  [try network.straight(stage.from, stage.to, start, speed)]
+}
+
 pub fn Entry.minutes_late(self) -> Size {
   if @task is :appointment(_, due) { max(@begins - due, 0) } else { 0 }
 }
 
-// Returns its stage, if that has no open road.
+// Returns its stage, if that's cut.
 pub fn Entry.cut_stage(self) -> Stage? {
   if @task is :stage(stage) and @moves.is_empty() { stage } else { none }
 }
@@ -183,7 +189,7 @@ pub fn Timetable.holds(self) -> Bool {
   @is_on_time() and @entries.all(entry => entry.cut_stage() is none)
 }
 
-// Returns the entries that can be travelled, which end before any stage that has no open road.
+// Returns the entries that can be travelled, which end before any stage that's cut.
 pub fn Timetable.travelled(self) -> [Entry] {
   claim result.is_prefix_of(@entries) and every entry in result { not is_cut(entry) }
   claim result.size == @entries.size or is_cut(@entries[result.size])

@@ -6,6 +6,8 @@ import ./samples { SketchedJourney, Waterside, give_hours, id_of, join, miles, p
 import ./sentences { read_journey }
 import ./clock
 import ./series
+import ./journeys
+import ./travel
 
 // Returns the time of day at which a stage ends, if it has a road.
 fn arrival(county: County, book: Int, leaves: Str, stage: Str) -> Text? {
@@ -130,12 +132,12 @@ fn Model.chances(self, id: PlaceId, now: Int) -> [Int; 2] {
   [now, time]
 }
 
-fn Model.soonest(self, visited: [PlaceId], goal: PlaceId, now: Int) -> Int? {
+fn Model.soonest(self, roads: [Road], visited: [PlaceId], goal: PlaceId, now: Int) -> Int? {
   here = visited[visited.size - 1]
   if here == goal { return now }
 
   var found = List<Int>()
-  for road in @county.roads.filter(road => road.ends_at(here)) {
+  for road in roads.filter(road => road.ends_at(here)) {
     next = if road.from == here { road.to } else { road.from }
     if visited.has(next) { continue }
 
@@ -144,10 +146,18 @@ fn Model.soonest(self, visited: [PlaceId], goal: PlaceId, now: Int) -> Int? {
       @chances(next, sets_out + length).filter(time => @is_possible(road, here, sets_out, time))
     })
 
-    found.push(@soonest(visited + [next], goal, arrivals.min() else continue) else continue)
+    found.push(@soonest(roads, visited + [next], goal, arrivals.min() else continue) else continue)
   }
 
   found.min()
+}
+
+fn travel_in(step: journeys.Step) -> travel.Travel {
+  match step {
+    :go(way, _) => way
+    :go_across_country(way, _) => way
+    else => panic("it's a stage")
+  }
 }
 
 test "a timetable can be travelled, and no stage could end sooner" (
@@ -170,17 +180,26 @@ test "a timetable can be travelled, and no stage could end sooner" (
           holds = holds and now <= due
           now = max(now, due)
         }
-        :go(travel, to) => {
-          model = Model { county, book: 2, parts_per_minute: 1760 * county.speeds.of(travel) }
+        :go(_, to) | :go_across_country(_, to) => {
+          // Across country, it's as if the county's only road were the straight line.
+          is_by_road = step is :go(_, _)
+          roads: List<Road> = if is_by_road { county.roads } else { [Road { from: here, to }] }
+          model = Model {
+            county,
+            book: 2,
+            parts_per_minute: 1760 * county.speeds.of(travel_in(step)),
+          }
+
           var time = now * model.parts_per_minute
-          soonest = model.soonest([here], to, time) else {
+          soonest = model.soonest(roads, [here], to, time) else {
             expect timetable.travelled().size == at
             holds = false
             break
           }
 
           for move in entry.moves {
-            road = county.roads[move.passage.road else panic("he keeps to the roads")]
+            expect (move.passage.road is not none) == is_by_road
+            road = roads[move.passage.road else 0]
             expect road.ends_at(here) and time <= move.sets_out
             expect model.is_possible(road, here, move.sets_out, move.arrives)
             (here, time) = (if road.from == here { road.to } else { road.from }, move.arrives)

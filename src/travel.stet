@@ -9,6 +9,11 @@ pub table Travel | phrase: Str {
   gallop         | "at a gallop"
 }
 
+// The ways that need no road.
+pub type OffRoad = Travel
+  where it is :foot | :horseback | :gallop,
+    "only someone on foot or on a horse can go across country"
+
 // In tenths of a mile an hour.
 pub type Speed = Int where 1 <= it <= 9999
 

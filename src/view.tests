@@ -1223,3 +1223,93 @@ test "and so she is for a ferry's hours" {
   desk.press("\x1506:00-20:00\r")
   expect desk.shows("ferry in books: 1-2 · 6 am-8 pm")
 }
+
+test "a stage goes straight across country, and by the roads again if she drops those words" {
+  var desk = sample_desk()
+  ride = "Leave Little Hexley at 4:30 am, gallop across country to Larkrise Park, arrive by 5:15 am"
+  expect desk.timetable(4, ride) == [
+    "It arrives at 5:09 am, with 6 minutes to spare.",
+    "4:30 am: leave Little Hexley, across country",
+    "5:09 am: arrive at Larkrise Park",
+  ]
+
+  desk.reword("across country ", "")
+  expect desk.selected_text()
+    .ends_with("pass Ashby • 5:22 am: arrive at Larkrise Park • 7 minutes late for 5:15 am")
+}
+
+const night_walk = "Leave Dower House at 9 pm, walk across country to Ravenscourt, wait 10 minutes, ride to The Swan, arrive by midnight"
+
+test "one journey can have both kinds of stage" {
+  var desk = sample_desk()
+  expect desk.timetable(4, night_walk) == [
+    "It arrives at 11:41 pm, with 19 minutes to spare.",
+    "9 pm: leave Dower House, across country",
+    "10:53 pm: arrive at Ravenscourt",
+    "10:53 pm: wait 10 minutes",
+    "11:03 pm: leave Ravenscourt",
+    "11:41 pm: arrive at The Swan",
+  ]
+
+  expect desk.selected_text().contains(night_walk)
+  desk.reword("midnight", "11:30 pm")
+  expect desk.selected_text().starts_with("✗")
+    and desk.selected_text().contains("It's 11 minutes late at The Swan.")
+}
+
+// The Folly is two miles due north of Ravenscourt, and has no road.
+fn sample_with_folly() -> Desk {
+  var desk = sample_desk()
+  desk.app.cursor = samples.miles(7, 3)
+  desk.press("pThe Folly\r")
+  desk
+}
+
+const to_the_folly = "Leave Ravenscourt at noon, walk across country to the Folly, arrive by 1 pm"
+
+test "going across country gives a place no road, but locks it like any stop" {
+  var desk = sample_with_folly()
+  before = copy desk.app.county
+  expect desk.timetable(4, to_the_folly)[0] == "It arrives at 12:40 pm, with 20 minutes to spare."
+  expect desk.app.county.roads == before.roads and not desk.is_locked("The Folly")
+  rows = travel_table.to_csv(desk.app.county, 4)
+  expect rows == travel_table.to_csv(before, 4) and rows.contains("The Folly,Ravenscourt,2,no road")
+
+  desk.enter_journey(4, "The Folly is within an hour's walk of Ravenscourt")
+  expect desk.shows("That's broken. No road between them is open in that book.")
+  desk.enter_journey(1, to_the_folly)
+  expect desk.is_locked("The Folly")
+}
+
+test "a carriage or a cart can't go across country" {
+  stage = each("drive across country to the Mill", "go across country to the Mill by cart")
+  typed = "Leave Ashby at noon, {stage}, arrive by 2 pm"
+  var desk = sample_desk()
+  desk.enter_journey(4, typed)
+  expect desk.shows("Only someone on foot or on a horse can go across country.")
+  expect desk.app.county == sample_desk().app.county
+  expect desk.app.form is some(:claim(form)) and form.sentence == typed
+}
+
+const over_the_river = "Leave Ashby at 4 am, ride across country to Ravenscourt, arrive by 9 am"
+
+test "a river stops him across country, unless a stage ends at that book's bridge or ferry" {
+  var desk = sample_with_hours()
+  desk.enter_journey(each(1, 4), over_the_river)
+  expect desk.shows(
+    "That's broken. A river is in the way from Ashby to Ravenscourt across country."
+  )
+
+  by_ferry = over_the_river.replace("ride", "ride across country to Wend Ferry, ride")
+  expect desk.timetable(1, by_ferry)[2..] == [
+    "4:45 am: arrive at Wend Ferry",
+    "4:45 am: leave Wend Ferry, across country",
+    "4:45 am: wait at Wend Ferry for the ferry until 6 am",
+    "6:45 am: arrive at Ravenscourt",
+  ]
+
+  desk.enter_journey(4, by_ferry)
+  expect desk.shows("That's broken. A river is in the way from Wend Ferry to Ravenscourt")
+  desk.enter_journey(4, by_ferry.replace("Wend Ferry", "Kings Bridge"))
+  expect desk.shows("That holds.")
+}
