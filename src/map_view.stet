@@ -2,6 +2,7 @@
 import unicode
 import extra/tui { Frame, Style }
 import ./app { App }
+import ./county { Road }
 import ./geometry { Leg, Point, legs }
 import ./places { Place }
 import ./routes { waters, way_of }
@@ -46,6 +47,17 @@ pub fn draw(edit frame: Frame, app: App) {
   if app.selected_finding() is some(finding) {
     for index in finding.roads() {
       sheet.draw_road(county.line_of(county.roads[index]), route_style)
+    }
+  }
+
+  if app.selected_finding()?.evidence is some(:timed(timetable)) {
+    for stage in timetable.stages().filter(stage => stage.is_across_country) {
+      way = way_of(county, Road { from: stage.from, to: stage.to })
+      fords.extend(way.fords(water, app.book))
+      sheet.draw_road(
+        way.line,
+        if way.is_open(water, app.book) { route_style } else { cut_road_style },
+      )
     }
   }
 

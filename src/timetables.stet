@@ -175,6 +175,10 @@ pub fn Entry.calls(self, speeds: Speeds) -> List<Call> {
   calls
 }
 
+pub fn Timetable.stages(self) -> List<Stage> {
+  @entries.filter_map(entry => if entry.task is :stage(stage) { stage } else { none })
+}
+
 pub fn Timetable.cut_stages(self) -> List<Stage> { @entries.filter_map(entry => entry.cut_stage()) }
 
 pub fn Timetable.moves(self) -> List<Move> { @entries.flat_map(entry => entry.moves) }

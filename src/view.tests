@@ -1313,3 +1313,34 @@ test "a river stops him across country, unless a stage ends at that book's bridg
   desk.enter_journey(4, by_ferry.replace("Wend Ferry", "Kings Bridge"))
   expect desk.shows("That holds.")
 }
+
+fn Desk.has_color_at(edit self, spot: Point, color: tui.Color) -> Bool {
+  styles = @map_styles()
+  (column, row) = @app.viewport.cell_of(spot)
+  [column, column + 1].any(at => styles[(at, row)].color == color)
+}
+
+test "the list shows a stage across country as a straight line, and only while it's selected" {
+  var desk = sample_desk()
+  (in_the_fields, on_the_road, by_saltmarsh) =
+    (Point { x: 20, y: -4 }, Point { x: 22, y: 12 }, Point { x: 32, y: -8 })
+  desk.enter_journey(4, night_walk)
+  expect not desk.has_color_at(in_the_fields, :cyan)
+  desk.press("\t")
+  expect desk.has_color_at(in_the_fields, :cyan) and desk.has_color_at(on_the_road, :cyan)
+  expect not desk.has_color_at(by_saltmarsh, :cyan)
+
+  desk.press("\t")
+  desk.reword("across country ", "")
+  desk.press("\t")
+  expect desk.has_color_at(by_saltmarsh, :cyan) and not desk.has_color_at(in_the_fields, :cyan)
+}
+
+test "one that a river stops is drawn as a cut road is" {
+  var desk = sample_desk()
+  desk.enter_journey(4, "Leave the Mill at noon, ride across country to Saltmarsh, arrive by 9 pm")
+  crosses = desk.frame().text().count("✕")
+  desk.press("\t")
+  expect desk.frame().text().count("✕") == crosses + 1
+  expect desk.has_color_at(Point { x: 16, y: -23 }, :red)
+}
