@@ -159,6 +159,7 @@ fn holds_with_straight_roads(evidence: Evidence, speeds: Speeds) -> Bool {
       road_yards = facts.road_yards else yards_between(facts.subject, facts.other)
       relation.holds(Facts { ..facts, road_yards }, speeds)
     }
-    :timed(timetable) => timetable.is_on_time()
+    :timed(timetable) =>
+      timetable.is_on_time() and timetable.cut_stages().all(stage => not stage.is_across_country)
   }
 }

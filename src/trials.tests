@@ -59,6 +59,20 @@ test "a journey needs a road where a stage has none, and a straight one would be
   expect trial.fit(miles(12, 0)) is :needs_road and trial.fit(miles(13, 0)) is :breaks
 }
 
+test "a stage across country needs no road, and none would get it over a river" {
+  var county = valley()
+  put(edit county, "Farm", miles(20, 20))
+  say(
+    edit county,
+    1,
+    "Leave Farm at noon, ride across country to Hall, ride to Ashby, arrive by 2 pm",
+  )
+
+  trial = Trial(county, id_of(county, "Farm"))
+  expect trial.fit(miles(12, 0)) is :fits
+  expect trial.fit(each(miles(13, 0), miles(-1, 1))) is :breaks
+}
+
 // Two ways may be as quick, so this leaves out which was taken.
 fn times_in(evidence: Evidence) -> List<(Size, Bool)> {
   :timed(timetable) = evidence else panic("it's a journey")

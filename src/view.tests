@@ -1344,3 +1344,17 @@ test "one that a river stops is drawn as a cut road is" {
   expect desk.frame().text().count("✕") == crosses + 1
   expect desk.has_color_at(Point { x: 16, y: -23 }, :red)
 }
+
+test "a place is shaded where he could get to it across country in time" {
+  var desk = sample_with_folly()
+  desk.enter_journey(4, to_the_folly)
+  desk.app.cursor = desk.position("The Folly")
+  desk.press(" ")
+  expect desk.app.mode is :carrying(id) and desk.expect_true_shading(id) > 0
+
+  styles = desk.map_styles()
+  for (north, is_shaded) in [(3, true), (4, false)] {
+    cell = desk.app.viewport.cell_of(samples.miles(7, 1 + north))
+    expect (styles[cell].background is not :usual) == is_shaded
+  }
+}
