@@ -9,6 +9,7 @@ import ./county { County, Road, differ_only_in_spots, keeps_locked_places }
 import ./geometry {
   Point, nearest_point, squared_distance, units_per_mile, yards_between, yards_per_mile,
 }
+import ./journeys { Stage }
 import ./places { PlaceId }
 import ./relations { Facts, Relation }
 import ./timetables { Timetable }
@@ -144,19 +145,23 @@ fn needs_road(target: Finding, weight: F64, speeds: Speeds) -> Bool {
       yards = facts.road_yards else return true
       weight > moves_before_a_road and yards > (distance.yard_range(speeds).1 else yards)
     }
-    :timed(timetable) => weight > moves_before_a_road or not timetable.cut_stages().is_empty()
+    :timed(timetable) => weight > moves_before_a_road and not by_road(timetable.stages()).is_empty()
+      or not by_road(timetable.cut_stages()).is_empty()
   }
 }
 
-// Returns the two places that a new road is to join. For a journey those are the ends of a stage,
-// and one that has no road comes first.
+fn by_road(stages: [Stage]) -> List<Stage> { stages.filter(stage => not stage.is_across_country) }
+
+// Returns the two places that a new road is to join. For a journey those are the ends of a stage
+// by road, and one that has no road comes first.
 fn ends_to_join(target: Finding, edit rng: random.Rng) -> (PlaceId, PlaceId) {
   stops = target.said.places()
   :timed(timetable) = target.evidence else return (stops[0], stops[1])
-  if rng.choice(timetable.cut_stages()) is some(stage) { return (stage.from, stage.to) }
+  if rng.choice(by_road(timetable.cut_stages())) is some(stage) { return (stage.from, stage.to) }
 
-  at = rng.below(stops.size - 1)
-  (stops[at], stops[at + 1])
+  stages = by_road(timetable.stages())
+  stage = stages[rng.below(stages.size)]
+  (stage.from, stage.to)
 }
 
 // Joins two places, either directly or by way of one of that book's bridges and ferries.

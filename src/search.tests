@@ -1,4 +1,6 @@
-import ./samples { Sketch, SketchedClaim, give_hours, id_of, miles, put, say, valley }
+import ./samples {
+  Sketch, SketchedClaim, SketchedJourney, Waterside, give_hours, id_of, miles, put, say, valley,
+}
 
 fn searched(county: County) -> County {
   var search = Search(county)
@@ -117,4 +119,54 @@ test "it lays out twelve stages between places that have no roads" {
 
   say(edit county, 1, "Leave P0 at noon, {stages}arrive by 8 pm")
   expect broken_count(findings(searched(county))) == 0
+}
+
+test "it brings a place over the river for a stage across country, and adds no road" {
+  var county = valley()
+  put(edit county, "Farm", miles(6, 8))
+  county.lock(id_of(county, "Ashby"))
+  say(edit county, 3, "Leave Ashby at noon, ride across country to Farm, arrive by 9 pm")
+
+  proposal = searched(county)
+  expect broken_count(findings(proposal)) == 0
+  expect moved_names(county, proposal) == ["Farm"] and proposal.roads == county.roads
+
+  county.lock(id_of(county, "Farm"))
+  expect searched(county) == county
+}
+
+test "in a journey of both kinds, it adds a road just for the stage that keeps to them" {
+  var county = valley()
+  put(edit county, "Farm", miles(6, 8))
+  put(edit county, "Inn", miles(9, 8))
+  say(
+    edit county,
+    3,
+    "Leave Hall at noon, ride across country to Farm, ride to Inn, arrive by 2 pm",
+  )
+  for id in county.places.keys() { county.lock(id) }
+  expect searched(county).roads
+    == county.roads + [Road { from: id_of(county, "Farm"), to: id_of(county, "Inn") }]
+}
+
+test "no round adds a road for a journey that's all across country" (
+  waterside: Waterside,
+  sketched: SketchedJourney,
+  allowed: samples.Short,
+  locks: [Bool; 6],
+) {
+  var county = waterside.county(sketched.leaves)
+  for at, id in county.places.keys() {
+    if locks[at] { county.lock(id) }
+  }
+
+  var walked = SketchedJourney { ..sketched, arrives_by: (sketched.leaves + allowed) % 1440 }
+  for edit stage in walked.stages { (stage.travel, stage.leaves_the_road) = (:foot, true) }
+  walked.add_to(edit county, 2)
+
+  var search = Search(county)
+  for _ in 0..12 {
+    search.run_round()
+    expect search.current.roads == county.roads
+  }
 }

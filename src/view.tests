@@ -1358,3 +1358,35 @@ test "a place is shaded where he could get to it across country in time" {
     expect (styles[cell].background is not :usual) == is_shaded
   }
 }
+
+test "f fits a stage across country without a road" {
+  var desk = sample_with_folly()
+  desk.enter_journey(4, to_the_folly)
+  desk.reword("1 pm", "12:30 pm")
+  expect desk.selected_text().contains("It's 10 minutes late at The Folly.")
+  desk.press("f")
+  desk.wait_for_search()
+  expect desk.shows("This map fits every claim.")
+  desk.press("\r")
+  folly = samples.id_of(desk.app.county, "The Folly")
+  expect desk.shows("none broken") and not desk.app.county.roads.any(road => road.ends_at(folly))
+}
+
+test "f blames the locks for a stage across country that's late, and one can be too short" {
+  var desk = sample_desk()
+  desk.enter_journey(
+    4,
+    "Leave Larkrise Park at noon, ride across country to Ashby, arrive by 12:40 pm",
+  )
+  expect desk.shows("It's 2 minutes late at Ashby.")
+  desk.press("f")
+  expect desk.panel_text().starts_with(
+    "No map can fit. It can't be done unless you unlock Larkrise Park or Ashby, or change one of these: ✗ Book 4, ch. 30"
+  )
+
+  desk.press(escape)
+  desk.reword("12:40", "12:42")
+  expect desk.selected_text().contains("It arrives at 12:42 pm, with nothing to spare.")
+  desk.reword("12:42", "12:01")
+  expect desk.selected_text().contains(too_short)
+}
