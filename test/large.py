@@ -1,7 +1,7 @@
 #!/usr/bin/env python3
 """Runs the built program on a county far larger than a series needs: 225 places, 420 roads, eight
 books and 900 claims, all true until a dozen places are knocked out of line. Then the bridges become
-ferries with hours, and it gets 80 journeys of twelve stages."""
+ferries with hours, and it gets 80 journeys of twelve stages, first by road and then across country."""
 import csv
 import fcntl
 import json
@@ -55,11 +55,11 @@ def make_claim(number):
     }
 
 
-def make_journey(number):
+def make_journey(number, kind, last_place):
     # It has a day for each stage. Ten of them start at the first place, which is picked up below.
-    stops = rng.sample(range(2, len(cells) + 1), 13)
+    stops = rng.sample(range(2, last_place + 1), 13)
     start = 1 if number < 10 else stops[0]
-    steps = [step for stop in stops[1:] for step in [{"go": ["gallop", stop]}, {"wait_until": 900}]]
+    steps = [step for stop in stops[1:] for step in [{kind: ["gallop", stop]}, {"wait_until": 900}]]
     journey = {"from": start, "leaves": 900, "steps": steps[:-1], "arrives_by": 900}
     return {"book": number % BOOKS + 1, "chapter": "epilogue", "journey": journey}
 
@@ -146,7 +146,7 @@ for key, place in county["places"]:
     details = place["details"]
     if details["bridge"]:
         details.update(bridge=[], ferry=[{"first": 1}], ferry_hours={"opens": 300 + key, "closes": 1000 - key})
-county["claims"][CLAIMS:] = [make_journey(number) for number in range(JOURNEYS)]
+county["claims"][CLAIMS:] = [make_journey(number, "go", len(cells)) for number in range(JOURNEYS)]
 with open("large/county.json", "w") as file:
     json.dump(county, file)
 
@@ -164,6 +164,34 @@ try:
     quit_program()
 finally:
     program.kill()
+
+# These journeys keep to the places west of the river.
+with open("large/county.json") as file:
+    county = json.load(file)
+with open("large/book-1-travel.csv") as file:
+    table = file.read()
+county["claims"][CLAIMS:] = [make_journey(number, "go_across_country", SIDE // 2 * SIDE) for number in range(JOURNEYS)]
+with open("large/county.json", "w") as file:
+    json.dump(county, file)
+
+keyboard, program = start()
+try:
+    press("", "980 claims, none broken")
+    press("n ", "put down")
+    press("\x1b[A" * 3 + "\x1bo", "Wrote")
+    with open("large/book-1-travel.csv") as file:
+        assert file.read() == table
+    press("c\x15Leave Place 001 at noon, %s, arrive by 11 am\r" % stages.replace(" to ", " across country to "), "A river is in the way")
+    press("\t", "scroll its timetable")
+    press("x\tc\x15Leave Place 031 at noon, gallop across country to Place 033, arrive by 12:30 pm\r", "late at Place 033")
+    press("f", "This map fits every claim.")
+    press("\ro", "Wrote")
+    quit_program()
+finally:
+    program.kill()
+
+with open("large/county.json") as file:
+    assert not any({road["from"], road["to"]} == {31, 33} for road in json.load(file)["roads"])
 
 with open("large/county.json") as file:
     damaged = file.read().replace("Place 225", "the place 001")
