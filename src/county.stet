@@ -323,6 +323,7 @@ spec fn is_published_about(books: [Book], said: Claim, id: PlaceId) -> Bool {
 pub fn County.add_claim(edit self, take said: Claim) {
   require @can_hold(said)
   claim locks_follow(old self, old said, @places) and @claims == old @claims + [old said]
+  claim @roads == old @roads
 
   @fix_places_of(said)
   @claims.push(said)
@@ -332,6 +333,7 @@ pub fn County.replace_claim(edit self, index: Size, take said: Claim) {
   require @can_hold(said)
   claim locks_follow(old self, old said, @places)
   claim @claims == (old @claims).with_item_at(index, old said)
+  claim @roads == old @roads
 
   @fix_places_of(said)
   @claims[index] = said

@@ -239,6 +239,9 @@ pub fn Network.new(county: County, book: BookNumber) -> Network {
     }
   }
 
+  // And it has the county's own places and rivers.
+  claim result.book == book and result.water.value == waters(county)
+  claim every id: PlaceId { result.places.get(id)?.value == county.places.get(id) }
   claim are_quarter_miles(result)
 
   water = waters(county)
@@ -299,13 +302,55 @@ pub fn Network.with_place(self, id: PlaceId, moved: Place, passages: [Passage]) 
 }
 
 pub fn Network.straight_way(self, from: PlaceId, to: PlaceId) -> Way {
+  claim @places.get(from)?.value == result.from and @places.get(to)?.value == result.to
+  claim result.line == [result.from.at, result.to.at]
+
   (start, end) = (@places[from], @places[to])
   Way { from: start.value, to: end.value, line: [start.at, end.at] }
+}
+
+// The move goes straight from one place to the other, and doesn't begin before he's there. Wherever
+// its line meets a river, one of those two places carries him over.
+pub spec fn is_straight(
+  network: Network,
+  move: Move,
+  from: PlaceId,
+  to: PlaceId,
+  start: Int,
+  speed: Speed,
+) -> Bool {
+  way = network.straight_way(from, to)
+  Passage { before, after, .. } = move.passage
+  network.places.has(from)
+    and network.places.has(to)
+    and move.passage == Passage {
+      road: none,
+      from,
+      to,
+      yards: yards_between(way.from.at, way.to.at),
+      before,
+      after,
+    }
+    and is_carried(way.from, way.to, way.meetings(network.water.value), network.book, before, after)
+    and start <= move.sets_out
+    and is_timely(move, speed)
 }
 
 // Returns the soonest move straight across country, or none if a river is in the way. He crosses
 // one only where a straight road between the two places would be carried over it.
 pub fn Network.straight(self, from: PlaceId, to: PlaceId, start: Tick, speed: Speed) -> Move? {
+  claim if result is some(move) { is_straight(self, move, from, to, start, speed) }
+  claim every other: Move {
+    if is_straight(self, other, from, to, start, speed) {
+      result is some(move) and move.arrives <= other.arrives
+    }
+  }
+
+  // If the line meets no river, nothing stops him or holds him up.
+  claim if @straight_way(from, to).meetings(@water.value).size == 0 {
+    result is some(move) and move.arrives == start + 600 * move.passage.yards
+  }
+
   way = @straight_way(from, to)
   yards = yards_between(way.from.at, way.to.at)
   moves = hours_at_ends(way, way.meetings(@water.value), @book).map(((before, after)) => {

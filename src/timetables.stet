@@ -4,11 +4,12 @@ part proofs/timetables
 import ./geometry { yards_between }
 import ./journeys { Journey, Stage, Task, quarter_miles, time_after }
 import ./passages {
-  Move, Network, Tick, are_quarter_miles, is_way, nearest_minute, tick_at, way_is_a_quarter_mile,
+  Move, Network, Tick, are_quarter_miles, is_straight, is_way, nearest_minute, tick_at,
+  way_is_a_quarter_mile,
 }
 import ./places { PlaceId }
 import ./relations { Measure, figure_for }
-import ./travel { Speed, Speeds }
+import ./travel { Speed, Speeds, Travel }
 
 // A task, the minutes at which it begins and ends, and its moves if it's a stage. A stage is cut
 // if it has no open road, or if it's across country and a river is in the way. Then it has no
@@ -26,10 +27,40 @@ spec fn can_be_done(network: Network, entry: Entry, speeds: Speeds) -> Bool {
     :stage(stage) => {
       speed = speeds.of(stage.travel)
       minute = 1760 * speed
-      is_way(network, entry.moves, stage.from, stage.to, entry.begins * minute, speed)
+      is_way_for(stage, network, entry.moves, entry.begins * minute, speed)
         and entry.ends == (2 * entry.moves[entry.moves.size - 1].arrives + minute) / (2 * minute)
     }
   }
+}
+
+spec fn is_way_for(
+  stage: Stage,
+  network: Network,
+  moves: [Move],
+  start: Int,
+  speed: Speed,
+) -> Bool {
+  if stage.is_across_country {
+    moves.size == 1 and is_straight(network, moves[0], stage.from, stage.to, start, speed)
+  } else {
+    is_way(network, moves, stage.from, stage.to, start, speed)
+  }
+}
+
+// A stage across country is never timed as quicker than the straight line. If that meets no river,
+// it can be done, and takes just that long.
+spec fn is_fairly_timed(network: Network, entry: Entry, speeds: Speeds) -> Bool {
+  :stage(stage) = entry.task else return true
+  if not stage.is_across_country { return true }
+
+  way = network.straight_way(stage.from, stage.to)
+  minutes = figure_for(:travel(stage.travel), yards_between(way.from.at, way.to.at), speeds)
+  entry.begins + minutes <= entry.ends
+    and if way.meetings(network.water.value).size == 0 {
+      not is_cut(entry) and entry.ends == entry.begins + minutes
+    } else {
+      true
+    }
 }
 
 // It can be done, unless it's a stage that can't be at all, and no other way of doing it ends
@@ -70,6 +101,7 @@ pub spec fn is_way_through(
 pub fn Timetable.new(journey: Journey, network: Network, speeds: Speeds) -> Timetable {
   claim follows(result.entries, journey.leaves, journey.tasks())
   claim every entry in result.entries { is_soonest(network, entry, speeds) }
+  claim every entry in result.entries { is_fairly_timed(network, entry, speeds) }
 
   // If it holds it's on time, and it's broken only if no way through its stops would be.
   claim result.holds()
@@ -108,6 +140,7 @@ pub fn Timetable.new(journey: Journey, network: Network, speeds: Speeds) -> Time
     invariant follows(entries, journey.leaves, tasks[..at])
     invariant now == if at == 0 { journey.leaves } else { entries[at - 1].ends }
     invariant every entry in entries { is_soonest(network, entry, speeds) }
+    invariant every entry in entries { is_fairly_timed(network, entry, speeds) }
 
     entry = perform(task, now, network, speeds)
     now = entry.ends
@@ -119,6 +152,7 @@ pub fn Timetable.new(journey: Journey, network: Network, speeds: Speeds) -> Time
 
 fn perform(task: Task, begins: Size, network: Network, speeds: Speeds) -> Entry {
   claim result.task == task and result.begins == begins and is_soonest(network, result, speeds)
+  claim is_fairly_timed(network, result, speeds)
 
   match task {
     :rest(_, minutes) => Entry { task, begins, ends: begins + minutes }
@@ -131,7 +165,9 @@ fn perform(task: Task, begins: Size, network: Network, speeds: Speeds) -> Entry 
         return Entry { task, begins, ends: begins + minutes }
       }
 
-      Entry { task, begins, ends: nearest_minute(moves[moves.size - 1].arrives, speed), moves }
+      last = moves[moves.size - 1]
+      proof rounds_as_a_figure(begins, last.passage.yards, last.arrives, stage.travel, speeds)
+      Entry { task, begins, ends: nearest_minute(last.arrives, speed), moves }
     }
   }
 }

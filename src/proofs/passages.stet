@@ -100,11 +100,14 @@ proof fn none_is_sooner(
   }
 }
 
-// No passage between two places is shorter than a quarter mile.
+// No passage between two places is shorter than a quarter mile, and no two share a spot.
 pub spec fn are_quarter_miles(network: Network) -> Bool {
-  every passage: Passage {
+  (every passage: Passage {
     if has_passage(network, passage) { passage.from == passage.to or passage.yards >= 440 }
-  }
+  })
+    and every id, place in network.places {
+      every other_id, other in network.places { id == other_id or place.at != other.at }
+    }
 }
 
 // So any way that has led somewhere else has taken as long as a quarter mile does.

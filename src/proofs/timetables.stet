@@ -55,6 +55,22 @@ proof fn stage_is_a_quarter_mile(network: Network, entry: Entry, speeds: Speeds)
   }
 
   if entry.task is :stage(stage) {
+    rounds_as_a_figure(
+      entry.begins,
+      440,
+      entry.moves[entry.moves.size - 1].arrives,
+      stage.travel,
+      speeds,
+    )
+  }
+
+  if entry.task is :stage(stage) and stage.is_across_country {
+    way = network.straight_way(stage.from, stage.to)
+    prove way.from.at != way.to.at
+    prove yards_between(way.from.at, way.to.at) >= 440
+  }
+
+  if entry.task is :stage(stage) and not stage.is_across_country {
     speed = speeds.of(stage.travel)
     way_is_a_quarter_mile(
       network,
@@ -66,4 +82,19 @@ proof fn stage_is_a_quarter_mile(network: Network, entry: Entry, speeds: Speeds)
       entry.moves.size - 1,
     )
   }
+}
+
+// A stage begins on the minute, so rounding its arrival is the same as rounding the time it takes.
+proof fn rounds_as_a_figure(
+  begins: Size,
+  yards: Size,
+  arrives: Tick,
+  travel: Travel,
+  speeds: Speeds,
+) {
+  spec minute = 1760 * speeds.of(travel)
+  spec ends = (2 * arrives + minute) / (2 * minute)
+  spec direct = begins + figure_for(:travel(travel), yards, speeds)
+  claim if arrives >= begins * minute + 600 * yards { ends >= direct }
+  claim if arrives == begins * minute + 600 * yards { ends == direct }
 }
