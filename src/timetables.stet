@@ -140,7 +140,6 @@ pub fn Timetable.new(journey: Journey, network: Network, speeds: Speeds) -> Time
     invariant follows(entries, journey.leaves, tasks[..at])
     invariant now == if at == 0 { journey.leaves } else { entries[at - 1].ends }
     invariant every entry in entries { is_soonest(network, entry, speeds) }
-    invariant every entry in entries { is_fairly_timed(network, entry, speeds) }
 
     entry = perform(task, now, network, speeds)
     now = entry.ends

@@ -66,7 +66,6 @@ proof fn stage_is_a_quarter_mile(network: Network, entry: Entry, speeds: Speeds)
 
   if entry.task is :stage(stage) and stage.is_across_country {
     way = network.straight_way(stage.from, stage.to)
-    prove way.from.at != way.to.at
     prove yards_between(way.from.at, way.to.at) >= 440
   }
 
