@@ -43,24 +43,29 @@ Places stand on a grid, at least a quarter mile apart. A claim that allows less 
 
 ## Journeys
     Leave Little Hexley at 4:30 am, gallop to Ashby, wait 10 minutes, ride to Ravenscourt, arrive by 6 am
+    Leave Dower House at 9 pm, walk across country to Ravenscourt, ride to the Swan, arrive by midnight
 
 A journey is a claim too. If `c` has begun the line with a place's name, Ctrl-U clears it.
 - It has one to twelve stages. Each is "walk", "ride", "gallop" or "drive to" a place, or "go to" it "by cart", "by carriage" or "by coach".
+- A stage keeps to the roads, unless it's "walk", "ride" or "gallop across country to" a place. A carriage, cart or coach can't do that.
 - Between two stages he can "wait" some minutes or hours, or "wait until" a time.
 - Times are like "6 am", "4:30 pm", "16:30", "04:30", "noon" or "midnight". Each means the first such time after the one before it. If one could be am or pm, as "4:30" or "11:30" could, you're asked which.
 
-Each stage takes the way that arrives soonest in that book, and ends at the nearest minute. The journey is broken if a stage has no open road, or if he's late for "arrive by" or any "wait until". It's too short if he'd be late even with quarter-mile stages and no wait for a ferry. In the list, Page Up and Page Down scroll the selected journey's timetable.
+A stage by road takes the way that arrives soonest in that book. One across country goes in a straight line at the usual speed, and needs no road. Each ends at the nearest minute. The journey is broken if a stage has no open road, if a river is in the way across country, or if he's late for "arrive by" or any "wait until". It's too short if he'd be late even with quarter-mile stages and no wait for a ferry. In the list, Page Up and Page Down scroll the selected journey's timetable.
 
-To give a ferry hours, such as "6 am-8 pm", press `e` on its place. Outside them, a journey that crosses there waits until it opens, or goes round if that's sooner. Other claims and the travel table ignore the hours.
+Nobody fords a river. To get over one across country, end a stage at a bridge or a ferry of that book, and begin the next there. A line that only passes one doesn't use it. The list draws the selected journey's straight lines on the map, with a ✕ where a river stops one. They're never in an export.
+
+To give a ferry hours, such as "6 am-8 pm", press `e` on its place. Outside them, a journey that crosses there waits until it opens, or a stage by road goes round if that's sooner. Other claims and the travel table ignore the hours.
 
 ## Fitting
-`f` has three answers. "This map fits" shows one, which you can take or leave. "No map can fit" names the chapters that contradict each other, and any locked places that are to blame. "No fit was found" settles nothing: it shows the closest map, and a better one may exist. If a claim is too short, `f` fits what it can of the rest, and gives that as the reason.
+`f` has three answers. "This map fits" shows one, which you can take or leave. "No map can fit" names the chapters that contradict each other, and any locked places that are to blame. "No fit was found" settles nothing: it shows the closest map, and a better one may exist. If a claim is too short, `f` fits what it can of the rest, and gives that as the reason. It adds no road for a stage across country.
 
 ## What's proved
 Each proof is about calls that return, so none rules out a panic.
 - **Rivers.** A road is found to meet a river just when the two have a point in common, with the river taken to lie a hair east and north of where it's drawn. The meeting is put at the nearest quarter mile. A road is open in a book just when each meeting is within half a mile of one of the road's ends that has a bridge or a ferry in that book.
 - **Routes.** Unless it's a journey, a claim's route is unbroken from one place to the other, takes only roads that are open in its own book, and is as long as those roads are. No other such route is shorter, and a claim has no route only if there is none. This rests on the graph library's own proof of its search.
-- **Journeys.** Up to any stage that has no road, a timetable can be travelled. Each stage goes along that book's roads, no faster than its speed, and crosses each river by that book's bridge, or by a ferry that's running while he's at its place. It ends at the nearest minute, no other way would end sooner, and it has no road only if there is none. Each halt and stage begins as the one before it ends. A journey holds just when some way through its stops is on time. Turning its sentence into stages and halts, with the day that each time falls on, is only tested, and so is the wording of its timetable and its verdict.
+- **Journeys.** Up to any stage that has no way, a timetable can be travelled. Each stage goes along that book's roads, or in one straight line if it's across country. It goes no faster than its speed, and crosses each river by that book's bridge, or by a ferry that's running while he's at its place. It ends at the nearest minute, no other way would end sooner, and it has no way only if there is none. Across country, the only way is that line, and the only bridges and ferries are those at its ends. Each halt and stage begins as the one before it ends. A journey holds just when some way through its stops is on time. Turning its sentence into stages and halts, with the day that each time falls on and which stages are across country, is only tested, and so is the wording of its timetable and its verdict.
+- **Across country.** Such a stage is never timed as quicker than the straight line at that speed, to the nearest minute. If the line meets no river, he can always go, and it takes just that long. Entering or editing a claim changes no road.
 - **Verdicts.** The list has every claim once, with its book and chapter, and the broken ones come first. A claim other than a journey holds just when its direction and its distance do, by where its places are and by its route. A direction means what NOTES.md says. A distance is judged to the nearest minute or hundredth of a mile: a plain amount holds just when that figure is within a quarter of it, and "within" and "at least" are exact. None that goes by road holds without one. Reading the sentence, and drawing the list, are only tested.
 - **Too short.** A claim is found to be too short just when the figure for a quarter mile is more than it allows, and a journey just when it would be late with quarter-mile stages and no wait for a ferry. Such a claim doesn't hold in any county that has those speeds, wherever its places stand and its roads run.
 - **Locks.** A journey names its start and each stage's end. Publishing a book locks every place that its claims name, and a later claim from that book locks those that no published book named before. No step moves or removes a place that's locked at the time, even undo, redo or taking a proposed map, and only unlocking, undo and redo take a lock away. Of the county's own edits, only unlocking can turn a place into one that a published book names but that isn't locked. An undo or a redo asks just when it would unpublish a book or unlock a place that a published book names. Asking changes nothing, and a yes takes just that step. So such a place is only unlocked by unlocking it or by a yes. The places that the question is about are just those that would be unlocked, but its book and its wording are only tested. The county's own edits and the maps that `f` proposes are proved to respect locks, and each change is also checked as it's made, and refused if it doesn't. Which key does what is only tested.
@@ -70,6 +75,7 @@ Each proof is about calls that return, so none rules out a panic.
 ## What's only tested
 - The shading agrees with the checks, in every square on the screen, on generated counties at every zoom, and on generated journeys and ferry hours.
 - Timetables agree with a slow model that tries every route, on generated journeys. A journey's sentence reads back as it's shown, and the longest can be read whole at 80 by 24.
+- Entering a journey changes no other claim's verdict and no figure in the travel table, and `f` adds no road for one that's all across country, on generated journeys.
 - "No map can fit" is said of a journey between locked places just when it's late by straight roads and isn't too short, on generated journeys.
 - The sample, which has no journeys, is saved byte for byte as it was before there were any.
 - The search behind the travel table is proved to find the shortest route wherever there is one. That the table's figures agree with the checks is tested, for every column, on generated counties.
@@ -80,14 +86,14 @@ Each proof is about calls that return, so none rules out a panic.
 - Names and claims that are pasted with odd spaces or soft hyphens are read as they look.
 - A file that breaks a rule of the saved county is refused with a fault that it really has, on generated files.
 - The keys, the picture, and opening and saving, which are tried with simulated crashes and disk failures.
-- test/large.py runs the built program on 225 places, 900 claims and 80 journeys of twelve stages.
+- test/large.py runs the built program on 225 places, 900 claims and 80 journeys of twelve stages, by road and across country.
 
 ## The code
 | In src/ | What it has |
 |-|-|
 | county, places, claims, journeys, clock, series, travel | What's saved, and every way to change it |
 | geometry, routes, crossings | Lengths, river crossings and shortest routes |
-| passages, timetables | The soonest way when ferries keep hours, and a journey's times |
+| passages, timetables | The soonest way by road or across country when ferries keep hours, and a journey's times |
 | relations, checks, phrases, sentences, itineraries | What a claim means, whether it holds, and its wording |
 | trials, shading, conflicts, search | Where a place could go, and whether any map fits |
 | app and its parts, viewport | The state of the interface |
