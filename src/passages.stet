@@ -217,8 +217,14 @@ pub spec fn is_way(
 
 // Returns the passages along one of the county's roads.
 fn passages_of(county: County, index: Size, water: [Leg], book: BookNumber) -> List<Passage> {
+  claim every passage in result { passage.from == passage.to or passage.yards >= 440 }
+
   road = county.roads[index]
   way = way_of(county, road)
+
+  // No two places share a spot, so the line has two different ends.
+  prove road.from == road.to or way.from.at != way.to.at
+  prove way.line[0] == way.from.at and way.line[way.line.size - 1] == way.to.at
   passages_along(way, way.meetings(water), book, index, (road.from, road.to))
 }
 
