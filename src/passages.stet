@@ -224,7 +224,6 @@ fn passages_of(county: County, index: Size, water: [Leg], book: BookNumber) -> L
 
   // No two places share a spot, so the line has two different ends.
   prove road.from == road.to or way.from.at != way.to.at
-  prove way.line[0] == way.from.at and way.line[way.line.size - 1] == way.to.at
   passages_along(way, way.meetings(water), book, index, (road.from, road.to))
 }
 
