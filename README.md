@@ -61,16 +61,23 @@ To give a ferry hours, such as "6 am-8 pm", press `e` on its place. Outside them
 `f` has three answers. "This map fits" shows one, which you can take or leave. "No map can fit" names the chapters that contradict each other, and any locked places that are to blame. "No fit was found" settles nothing: it shows the closest map, and a better one may exist. If a claim is too short, `f` fits what it can of the rest, and gives that as the reason. It adds no road for a stage across country.
 
 ## What's proved
-Each proof is about calls that return, so none rules out a panic.
-- **Rivers.** A road is found to meet a river just when the two have a point in common, with the river taken to lie a hair east and north of where it's drawn. The meeting is put at the nearest quarter mile. A road is open in a book just when each meeting is within half a mile of one of the road's ends that has a bridge or a ferry in that book.
-- **Routes.** Unless it's a journey, a claim's route is unbroken from one place to the other, takes only roads that are open in its own book, and is as long as those roads are. No other such route is shorter, and a claim has no route only if there is none. This rests on the graph library's own proof of its search.
-- **Journeys.** Up to any stage that has no way, a timetable can be travelled. Each stage goes along that book's roads, or in one straight line if it's across country. It goes no faster than its speed, and crosses each river by that book's bridge, or by a ferry that's running while he's at its place. It ends at the nearest minute, no other way would end sooner, and it has no way only if there is none. Across country, the only way is that line, and the only bridges and ferries are those at its ends. Each halt and stage begins as the one before it ends. A journey holds just when some way through its stops is on time. Turning its sentence into stages and halts, with the day that each time falls on and which stages are across country, is only tested, and so is the wording of its timetable and its verdict.
-- **Across country.** Such a stage is never timed as quicker than the straight line at that speed, to the nearest minute. If the line meets no river, he can always go, and it takes just that long. Entering or editing a claim changes no road.
-- **Verdicts.** The list has every claim once, with its book and chapter, and the broken ones come first. A claim other than a journey holds just when its direction and its distance do, by where its places are and by its route. A direction means what NOTES.md says. A distance is judged to the nearest minute or hundredth of a mile: a plain amount holds just when that figure is within a quarter of it, and "within" and "at least" are exact. None that goes by road holds without one. Reading the sentence, and drawing the list, are only tested.
-- **Too short.** A claim is found to be too short just when the figure for a quarter mile is more than it allows, and a journey just when it would be late with quarter-mile stages and no wait for a ferry. Such a claim doesn't hold in any county that has those speeds, wherever its places stand and its roads run.
-- **Locks.** A journey names its start and each stage's end. Publishing a book locks every place that its claims name, and a later claim from that book locks those that no published book named before. No step moves or removes a place that's locked at the time, even undo, redo or taking a proposed map, and only unlocking, undo and redo take a lock away. Of the county's own edits, only unlocking can turn a place into one that a published book names but that isn't locked. An undo or a redo asks just when it would unpublish a book or unlock a place that a published book names. Asking changes nothing, and a yes takes just that step. So such a place is only unlocked by unlocking it or by a yes. The places that the question is about are just those that would be unlocked, but its book and its wording are only tested. The county's own edits and the maps that `f` proposes are proved to respect locks, and each change is also checked as it's made, and refused if it doesn't. Which key does what is only tested.
-- **Proposed maps.** A map that `f` proposes differs from yours only in where its places are and in the roads that it adds. It changes no claim, book, speed, lock, river, bridge, ferry or ferry's hours, and removes no road. That the changes are listed for you is only tested.
-- **The saved county.** No road or claim refers to a place that isn't there, and no two places share a spot or a name. A file is checked for all that as it's read. Nothing is saved until the file has been read or found to be missing, and reading it gives the county that's in it. What counts as the same name, and that each change does get saved, are only tested.
+The proofs are about the checks, the county's own edits, undo and redo, and the search. What joins those to you is only tested: the keys and forms, reading a sentence, keeping the list up to date, and the words and figures that are shown. No proof rules out a panic.
+- **Rivers.** A road is found to meet a river just when the two have a point in common, with the river taken to lie a hair east and north of where it's drawn. A road is open in a book just when each meeting is within half a mile of a bridge or a ferry of that book, at one of the road's own ends. The meeting is first rounded to the quarter-mile grid, so one that's a little under half a mile away can count as too far, and one a little over as near enough. The same goes for a stage across country.
+- **Routes.** When a claim other than a journey goes by road, its route is unbroken from one place to the other, takes only roads that are open in its book, and is as long as those roads are. No other such route is shorter, and it has no route only if there is none. This rests on the graph library's own proof of its search.
+- **Journeys.** A journey holds just when some way through its stops is on time.
+  - Its timetable can be travelled, up to any stage that has no way. Each halt and stage begins as the one before it ends.
+  - Each stage goes along that book's roads, or in one straight line if it's across country, and no faster than its speed. It crosses each river by that book's bridge, or by a ferry that's running while he's at its place.
+  - Each stage ends at the nearest minute. No other way would end sooner, and it has no way only if there is none. Across country, the only way is the straight line, and the only bridges and ferries are those at its ends.
+  - Turning a journey into stages and halts, with the day that each time falls on, is only tested. So are the minutes late or to spare, and the times shown within a stage for passing a place or waiting for a ferry.
+- **Across country.** Such a stage is never timed as quicker than the straight line at that speed, to the nearest minute. If the line meets no river, he can always go, and it takes just that long. Storing a new or edited claim changes no road.
+- **Verdicts.** The list has every claim once, with its book and chapter, and the broken ones come first. A claim other than a journey holds just when its direction and its distance do. A direction holds if it's less than 45 degrees off. A distance is judged to the nearest minute or hundredth of a mile: a plain amount may be off by a quarter either way, and "within" and "at least" are exact. A claim that goes by road never holds without one.
+- **Too short.** A claim is found to be too short just when a quarter mile is already more than it allows. A journey is too short just when it would be late with quarter-mile stages and no wait for a ferry. At those speeds neither can hold, wherever the places stand and the roads run.
+- **Locks.** Nothing moves or removes a place while it's locked, not even undo, redo or taking a proposed map. The county's own edits and the search are proved to respect locks, and each change is also checked as it's made, and refused if it doesn't.
+  - Publishing a book locks every place that its claims name. A journey names its start and each stage's end. A later claim from that book locks those that no published book named before.
+  - Only unlocking, undo and redo take a lock away. Of the county's own edits, only unlocking can leave a place free when a published book names it.
+  - An undo or a redo asks just when it would unpublish a book, or unlock a place that a published book names. Asking changes nothing, and a yes takes just that step. The question is about just the places that would be unlocked. Which book it names is only tested.
+- **Proposed maps.** A map that `f` proposes differs from the one that its search began with only in where the places are, and in the roads that it adds. It changes no claim, book, speed, lock, river, bridge, ferry or ferry's hours, and removes no road.
+- **The saved county.** No road or claim refers to a place that isn't there, and no two places share a spot or a name. A file is checked for all that as it's read. Nothing is saved until the file has been read or found to be missing, and a file that can't be read is never taken for an empty county. It's read only at the start, so this doesn't protect a file that something else changes while the program is open. What counts as the same name, that each change gets saved, and that a saved county reads back the same, are only tested.
 
 ## What's only tested
 - The shading agrees with the checks, in every square on the screen, on generated counties at every zoom, and on generated journeys and ferry hours.
