@@ -1,8 +1,10 @@
 // These tests run the real main on a simulated machine, with its own disk and terminals.
 import extra/tui
+import ./samples
 import ./sentences
 import server/scenarios {
-  HostProcess, becomes_true, main_host, read_file, run_command, start_command, wait, write_file,
+  HostProcess, becomes_true, main_host, read_file, read_file_bytes, remove_file, run_command,
+  start_command, wait, write_file,
 }
 
 const file = "shire/county.json"
@@ -344,5 +346,66 @@ test "after SIGTERM, the terminal is put back and the county is saved" with scen
 
     // This is how a program leaves the full screen.
     expect program.terminal_output().contains("\x1b[?1049l") and saved_names() == ["Ashby"]
+  })
+}
+
+// Returns what each file in the folder holds, apart from county.json.
+fn other_files() -> Map<Text, List<u8>> {
+  paths = main_host().edit_disk(disk => disk.files.keys())
+  Map.of_pairs(paths.filter_map(path => {
+    name = try path.cut_text("shire/").1
+    if name == "county.json" { none } else { (Text(name), try read_file_bytes(path)) }
+  }))
+}
+
+fn sample_with_folly() -> Text {
+  var county = json.decode_saved<County>(sample)
+  samples.put(edit county, "The Folly", samples.miles(-3, -5))
+  storage.to_json(county)
+}
+
+test "a file that replaces the open county is kept, even if it's damaged, and she's told where"
+    with scenarios {
+  scenarios.run(main, autostart: false, () => {
+    write_file(file, sample)
+    program = open_county()
+    write_file(file, sample_with_folly())
+    press(program, "pToll House\r", "Toll House, village")
+    expect saved_names().has("Toll House") and not saved_names().has("The Folly")
+    first = other_files()
+    expect first.values() == [sample_with_folly().into_bytes()]
+    expect screen(program).contains(first.keys()[0])
+
+    press(program, "\x1b[ApBray\r", "Bray, village")
+    expect other_files() == first and not screen(program).contains(first.keys()[0])
+
+    cut = (read_file(file) else "").first_bytes(1000)
+    write_file(file, cut)
+    press(program, "\x1b[ApCray\r", "Cray, village")
+    second = other_files().filter((name, _) => not first.has(name))
+    expect second.values() == [copy cut.bytes] and screen(program).contains(second.keys()[0])
+    expect other_files().get(first.keys()[0]) == first.values()[0] and saved_names().has("Cray")
+  })
+}
+
+test "a file that replaces the open county is left as it is if she changes nothing" with scenarios {
+  scenarios.run(main, autostart: false, () => {
+    write_file(file, sample)
+    program = open_county()
+    write_file(file, sample_with_folly())
+    program.type_text("nq")
+    expect program.wait_for_exit(3s) == 0
+    expect read_file(file) == sample_with_folly() and other_files().is_empty()
+  })
+}
+
+test "nothing is kept of a file that has gone, or was written again as it was" with scenarios {
+  scenarios.run(main, autostart: false, () => {
+    original = sample_with("Dower House", "Dower Lodge")
+    write_file(file, original)
+    program = open_county()
+    if each(true, false) { remove_file(file) } else { write_file(file, original) }
+    press(program, "pToll House\r", "Toll House, village")
+    expect saved_names().size == 11 and other_files().is_empty()
   })
 }
