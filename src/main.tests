@@ -1,4 +1,5 @@
 // These tests run the real main on a simulated machine, with its own disk and terminals.
+import sim
 import extra/tui
 import ./samples
 import ./sentences
@@ -409,3 +410,86 @@ test "nothing is kept of a file that has gone, or was written again as it was" w
     expect saved_names().size == 11 and other_files().is_empty()
   })
 }
+
+// What another program may do to county.json, and what she may do in the window.
+type Event = writes(List<u8>) | writes_back | removes | she_edits | she_edits_on_a_full_disk
+
+test "a save keeps just the files that others wrote, each once, whatever they do and when" (
+  events: [Event; 8],
+) with scenarios {
+  scenarios.run(main, autostart: false, () => {
+    write_file(file, "\{}")
+    program = open_county()
+    var hers = copy "\{}".bytes, kept = Map<Text, List<u8>>()
+    for at, event in events {
+      match event {
+        :writes(bytes) => write_file(file, bytes)
+        :writes_back => write_file(file, hers)
+        :removes => if read_file_bytes(file) is not none { remove_file(file) }
+        :she_edits | :she_edits_on_a_full_disk => {
+          found = read_file_bytes(file)
+          is_full = event is :she_edits_on_a_full_disk
+          if is_full { main_host().edit_disk(disk => disk.free_bytes = 0) }
+          press(program, "\x1b[ApP{at}\r", "P{at}, village")
+          if is_full {
+            wait(3s)
+            expect screen(program).contains("Not saved") and read_file_bytes(file) == found
+            main_host().edit_disk(disk => disk.free_bytes = 1 << 20)
+            wait(2s)
+          }
+
+          added = other_files().filter((name, _) => not kept.has(name))
+          expect added.values() == if found is some(bytes) and bytes != hers { [bytes] } else { [] }
+          for name, bytes in added {
+            expect screen(program).contains(name)
+            kept[name] = bytes
+          }
+
+          expect other_files() == kept and saved_names().has("P{at}")
+          hers = read_file_bytes(file) else panic("it was saved")
+        }
+      }
+    }
+  })
+}
+
+test "whatever fails during a save, a file that another program wrote survives" with scenarios {
+  scenarios.run(main, autostart: false, () => {
+    program = open_county()
+    press(program, "pAshby\r", "● Ashby")
+    write_file(file, "theirs")
+    simulate(() => {
+      program.type_text("\x1b[ApBray\rq")
+      wait(2s)
+    })
+
+    expect read_file(file) == "theirs"
+      or saved_names() == ["Ashby", "Bray"] and other_files().values().has(copy "theirs".bytes)
+  })
+}
+
+test "a file that arrives during a save survives too, unless that's in its last instant"
+    with scenarios {
+  var lost = 0
+  for operation in 1..=most_operations {
+    scenarios.run(main, autostart: false, () => {
+      program = open_county()
+      write_file(file, "first")
+      (_, arrival) = sim.pause_at_file_operation(
+        operation,
+        1m,
+        () => press(program, "pAshby\r", "● Ashby"),
+        _ => write_file(file, "second"),
+      )
+
+      wait(3s)
+      if operation == most_operations { expect arrival is none }  // So none was left out.
+      is_kept = other_files().values().has(copy "second".bytes) or read_file(file) == "second"
+      if arrival is not none and not is_kept { lost += 1 }
+    })
+  }
+
+  expect lost <= 1
+}
+
+const most_operations = 100
