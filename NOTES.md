@@ -11,7 +11,7 @@
 4. If I put a place down on a shaded spot, its claims hold. If a spot isn't shaded, they don't.
 5. If I'm told that a map fits, it does, and if I'm told that no map can, none can.
 6. The travel table that I export agrees with the checks.
-7. I never lose my work, and a file that can't be read is never overwritten.
+7. I never lose my work. No county file is ever lost to a save, whoever wrote it and whether or not it can be read.
 8. A claim that's called too short can't hold anywhere on the grid at those speeds.
 9. Every timetable can really be travelled: no river is crossed without that book's bridge or ferry, and no ferry is taken outside its hours.
 10. A journey is called broken only if no way through its stops is on time.
@@ -57,4 +57,5 @@
 - An exported map marks each of that book's bridges and ferries, and names no other junction. A place of the kind "crossing" is left off it in a book where it has neither.
 - The travel table leaves out junctions and crossings, unless a claim names them, even if that's only a journey. It's UTF-8 with a byte-order mark, for Excel. An export replaces the last one for that book.
 - A file is refused if two places share a spot or a name, if a road or a claim names a missing place, or if a claim is from a missing book. The message says which in plain words, names both places that clash, and gives just one fault if there are several.
+- A county.json counts as changed elsewhere if its bytes aren't what this window last read or saved, or is about to save. Only a save looks. The copy takes the first free number, and keeps the file's time and permissions. Its name is shown until her next key, and printed again when she quits.
 - A second window on the same folder is refused. A save that fails is shown and tried every second, and if it still fails at the end, the county is printed.

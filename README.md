@@ -8,6 +8,8 @@ A full-screen terminal program for mapping a novel's invented county. You place 
 
 The county is kept in the folder that you name, and each change is saved at once. Name a new folder to start your own. It needs a terminal with Unicode, of 80 by 24 or more. A damaged file is refused and left as it is, with a message that says what to mend.
 
+If something else, such as syncing, changes county.json while it's open, your next save first keeps that file as county-kept-1.json, or the next free number, and tells you the name. The two aren't merged. If it can't be kept, as when the disk is full or you aren't allowed to read it, it's left alone, and the save fails and is tried again. There are two limits. A file that arrives in the instant between a save's last look and its finish can still be lost. And only on Linux does a save wait for a file that another program is still writing.
+
 The sample has four books and two broken claims. Press `n` twice to go to Dower House, and Space to pick it up. The shaded squares fit its claims, so move three to the right and press Space again. Then press `f` to see how the duke could have been home by dawn.
 
 ## Keys
@@ -77,7 +79,7 @@ The proofs are about the checks, the county's own edits, undo and redo, and the 
   - Only unlocking, undo and redo take a lock away. Of the county's own edits, only unlocking can leave a place free when a published book names it.
   - An undo or a redo asks just when it would unpublish a book, or unlock a place that a published book names. Asking changes nothing, and a yes takes just that step. The question is about just the places that would be unlocked. Which book it names is only tested.
 - **Proposed maps.** A map that `f` proposes differs from the one that its search began with only in where the places are, and in the roads that it adds. It changes no claim, book, speed, lock, river, bridge, ferry or ferry's hours, and removes no road.
-- **The saved county.** No road or claim refers to a place that isn't there, and no two places share a spot or a name. A file is checked for all that as it's read. Nothing is saved until the file has been read or found to be missing, and a file that can't be read is never taken for an empty county. It's read only at the start, so this doesn't protect a file that something else changes while the program is open. What counts as the same name, that each change gets saved, and that a saved county reads back the same, are only tested.
+- **The saved county.** No road or claim refers to a place that isn't there, and no two places share a spot or a name. A file is checked for all that as it's read. Nothing is saved until the file has been read or found to be missing, and a file that can't be read is never taken for an empty county. A save replaces the file that it found only if that has the bytes that the window remembers or is saving, or it has first been copied. That the window remembers the right bytes, what counts as the same name, that each change gets saved, and that a saved county reads back the same, are only tested.
 
 ## What's only tested
 - The shading agrees with the checks, in every square on the screen, on generated counties at every zoom, and on generated journeys and ferry hours.

@@ -59,6 +59,10 @@ pub type App {
   pub wants_export: Bool = false,
   // Why the latest changes aren't on the disk yet.
   pub save_error: Text? = none,
+  // The copies that saves have made of files that others wrote, and how many of them came before
+  // her last key.
+  pub kept_files: List<Text> = [],
+  pub kept_files_seen: Size = 0,
 }
   // A step of undo or redo may take back a lock, but that step doesn't also move the place.
   claim leads_to(@past, @county) and leads_to(@undone, @county)

@@ -9,9 +9,8 @@ import system
 import terminal
 import extra/term_ui as ui
 import ./app { App }
-import ./county { County }
 import ./damage { Damage }
-import ./storage
+import ./storage { Saved }
 import ./view
 
 // Checks a novel's journeys against its map. The county is kept in FOLDER, which is made if need
@@ -30,18 +29,16 @@ const save_retry_interval = 1s
 const screen_options = ui.Options { uses_alt: false, uses_mouse: false }
 
 // The county is only saved once its file has been read, or found to be missing.
-claim before storage.save(_, _) { storage.load returned _ }
+claim before storage.save(_, _, _, _) { storage.load returned _ }
 claim never uses files except [files.read, lock_folder, storage.save, storage.export]
 
 type Failure { message: LogLine }
 
-// `saved` is the county that the folder holds.
-type State { app: App, saved: County }
+type State { app: App, saved: Saved }
 
 fn save_changes(folder: Path, edit state: State) {
-  if state.app.county == state.saved { return }
-  storage.save(folder, state.app.county)
-  state.saved = state.app.county
+  if state.app.county == state.saved.county { return }
+  storage.save(folder, state.app.county, edit state.saved, edit state.app.kept_files)
 }
 
 // Saves each change at once. After a failure she can go on working, and it's tried again.
@@ -99,14 +96,21 @@ fn run(folder: Path) -> ui.Ending {
     }
   }
 
-  var state = State { app: App.new(saved), saved }
+  var state = State { app: App.new(saved.county), saved }
   ending = run_on_screen(folder, edit state)
   as_cleanup(() => save_changes(folder, edit state)) catch e {
+    list_kept_files(state.app)
     Console.print(storage.to_json(state.app.county))
     fail Failure { message: "can't save county.json, so it's printed above: {e}" }
   }
 
+  list_kept_files(state.app)
   ending
+}
+
+// She may have typed on before she saw a name, or the last save may have kept a file.
+fn list_kept_files(app: App) {
+  for name in app.kept_files { io.print_error(view.kept_file_notice(name)) }
 }
 
 fn main() -> u8 {

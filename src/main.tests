@@ -1,6 +1,7 @@
 // These tests run the real main on a simulated machine, with its own disk and terminals.
 import sim
 import extra/tui
+import ./county { County }
 import ./samples
 import ./sentences
 import server/scenarios {
@@ -468,6 +469,8 @@ test "whatever fails during a save, a file that another program wrote survives" 
   })
 }
 
+const most_operations = 100
+
 test "a file that arrives during a save survives too, unless that's in its last instant"
     with scenarios {
   var lost = 0
@@ -489,7 +492,52 @@ test "a file that arrives during a save survives too, unless that's in its last 
     })
   }
 
-  expect lost <= 1
+  // A save looks at the file again once its own is on the disk. From there to its rename, the
+  // library takes five operations, none of which waits for the disk.
+  expect lost <= 5
 }
 
-const most_operations = 100
+test "a file that can't be copied is left alone, and her county is printed at the end"
+    with scenarios {
+  scenarios.run(main, autostart: false, () => {
+    program = open_county()
+    write_file(file, "theirs")
+    denied: Text = each(file, "shire/county-kept-1.json")
+    main_host().edit_disk(disk => disk.denied = [denied])
+    press(program, "pAshby\r", "Not saved")
+    program.type_text("q")
+    expect program.wait_for_exit(3s) == 1 and program.terminal_output().contains(`"name": "Ashby"`)
+    main_host().edit_disk(disk => disk.denied = [])
+    expect read_file(file) == "theirs" and other_files().is_empty()
+  })
+}
+
+test "a file is kept just once while the save is tried again, and an older copy stays"
+    with scenarios {
+  scenarios.run(main, autostart: false, () => {
+    write_file("shire/county-kept-1.json", "older")
+    program = open_county()
+    write_file(file, "theirs")
+    main_host().edit_disk(disk => disk.free_bytes = 100)  // There's room for just the copy.
+    press(program, "pAshby\r", "Not saved")
+    wait(3s)
+    expect screen(program).contains("kept as county-kept-2.json.") and read_file(file) == "theirs"
+
+    main_host().edit_disk(disk => disk.free_bytes = 1 << 20)
+    wait(2s)
+    expect saved_names() == ["Ashby"] and other_files().size == 2
+    expect read_file("shire/county-kept-1.json") == "older"
+    expect read_file("shire/county-kept-2.json") == "theirs"
+  })
+}
+
+test "she's told the name as she quits, in case she typed past it" with scenarios {
+  scenarios.run(main, autostart: false, () => {
+    program = open_county()
+    write_file(file, "theirs")
+    program.type_text("pAshby\rq")
+    expect program.wait_for_exit(3s) == 0
+    (_, after_screen) = program.terminal_output().cut_text("\x1b[?1049l")
+    expect (after_screen else "").contains("kept as county-kept-1.json.")
+  })
+}

@@ -25,6 +25,7 @@ pub fn show(edit app: App) {
   // A notice lasts until the next key.
   ui.intercept_keys(_ => {
     app.notice.clear()
+    app.kept_files_seen = app.kept_files.size
     false
   })
 
@@ -75,7 +76,15 @@ fn book_heading(app: App) -> Text {
   heading
 }
 
+pub fn kept_file_notice(name: Str) -> Text {
+  "county.json was changed elsewhere. That one is kept as {name}."
+}
+
 fn status_line(app: App) {
+  for name in app.kept_files[app.kept_files_seen..] {
+    ui.label(kept_file_notice(name), style: Style { color: :yellow, bold: true })
+  }
+
   if app.save_error is some(reason) {
     ui.label("Not saved: {reason}", style: Style { color: :red, bold: true })
   }
