@@ -1,3 +1,4 @@
+import ./county { River }
 import ./samples { Sketch, id_of, join, miles, put, route_in, valley }
 
 fn journey(county: County, book: Int, from: Str, to: Str) -> (Int, List<Text>)? {
@@ -66,4 +67,13 @@ test "a route is the shortest along the open roads" (sketch: Sketch) {
   for id, _ in county.places {
     expect route_in(county, 1, start, id).map(route => Int(route.yards)) == shortest.get(id)
   }
+}
+
+test "a road that meets the river just over half a mile from its bridge stays open" {
+  var county = County.new()
+  county.add_river(River { name: "Wend", line: [miles(0, -50), miles(0, 50)] })
+  put(edit county, "Bridge", Point { x: -2, y: 0 }, bridge: "all")
+  put(edit county, "Hall", Point { x: 38, y: 4 })
+  join(edit county, ["Bridge", "Hall"])
+  expect journey(county, 1, "Bridge", "Hall") is not none
 }

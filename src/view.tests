@@ -1390,3 +1390,47 @@ test "f blames the locks for a stage across country that's late, and one can be 
   desk.reword("12:42", "12:01")
   expect desk.selected_text().contains(too_short)
 }
+
+const to_the_swan = "Leave the Mill at noon, ride across country to Kings Bridge, ride across country to the Swan, arrive by 6 pm"
+
+test "a ride to a bridge holds if it meets the river 0.42 miles away, once the bridge is built" {
+  back = "Leave the Swan at noon, ride across country to Kings Bridge, ride across country to the Mill, arrive by 6 pm"
+  var desk = sample_desk()
+  expect desk.timetable(4, to_the_swan) == [
+    "It arrives at 1:55 pm, with 4 hours 5 minutes to spare.",
+    "noon: leave The Mill, across country",
+    "1:19 pm: arrive at Kings Bridge",
+    "1:19 pm: leave Kings Bridge, across country",
+    "1:55 pm: arrive at The Swan",
+  ]
+
+  returning = desk.timetable(4, back)
+  expect returning.has("12:36 pm: arrive at Kings Bridge")
+    and returning.last() == "1:55 pm: arrive at The Mill"
+
+  desk.enter_journey(2, each(to_the_swan, back))
+  expect desk.shows("That's broken. A river is in the way")
+}
+
+test "and a straight road there is open, in the checks and in the travel table" {
+  var county = json.decode_saved<County>(sample)
+  samples.join(edit county, ["Mill", "Kings Bridge"])
+  var desk = Desk(county)
+  desk.enter_journey(4, "The Mill is within 80 minutes' ride of Kings Bridge")
+  expect desk.shows("That holds. On the map it's 1 hour 19 minutes.")
+  row = travel_table.to_csv(desk.app.county, 4)
+    .lines()
+    .first_where(line => line.contains("The Mill") and line.starts_with("Kings Bridge,"))
+  expect row is some(found) and found.contains(",1h 19m,")
+}
+
+test "but a line that meets the river a mile from the bridge is still stopped" {
+  var desk = sample_desk()
+  desk.app.cursor = samples.miles(-3, -5)
+  desk.press("pThe Folly\r")
+  desk.enter_journey(
+    4,
+    "Leave the Folly at noon, ride across country to Kings Bridge, arrive by 6 pm",
+  )
+  expect desk.shows("That's broken. A river is in the way from The Folly to Kings Bridge")
+}
