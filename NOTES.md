@@ -18,6 +18,7 @@
 11. My counties open as before, with the same verdicts and exports.
 12. A stage across country is never timed as quicker than the straight line at that speed, to the nearest minute.
 13. Going across country adds no road to my county, and changes no other claim's verdict and no figure in the travel table.
+14. A bridge or a ferry carries me over any river within half a mile of it, the half mile included, and no road or stage that was open before is closed.
 
 ## Other rules
 - Places stand on a grid of quarter miles, up to 500 miles each way from the middle. No two share a spot or a name. Names are compared without case, a leading "the", or the full stops and commas around their words.
@@ -42,7 +43,7 @@
 - A ferry takes no longer than a bridge, apart from a journey's wait for its hours. Other claims and the travel table have no clock, and ignore the hours.
 - A ferry's hours are for all its books. They may span midnight, but can't begin and end at one time. Without hours it always runs. A place keeps its hours while it has no ferry, and they then do nothing.
 - He crosses when he's at the ferry's place, and outside its hours he waits there until it next opens. Its closing minute counts to the nearest minute, but he never crosses before the very moment that it opens. He doesn't wait if he isn't crossing, or if the place has a bridge in that book. If the places at both ends of a road can carry him over, he takes whichever is sooner.
-- A bridge or a ferry carries only the roads that end at its place, over any river within half a mile. Adding one leads in the roads that meet the river there, with a bend or two if they need it, which add less than a mile at each end. It never closes a road in another book. It may leave a road there cut, as when that runs between waters too close to steer in, so long as she's told.
+- A bridge or a ferry carries only the roads that end at its place, over any river within its reach. Adding one leads in the roads that meet the river within that reach, with a bend or two if they need it, which add less than a mile at each end. It never closes a road in another book. It may leave a road there cut, as when that runs between waters too close to steer in, so long as she's told.
 - A place that stands right on a river is on its west bank, or its south bank if the river runs due east.
 - A published book fixes just the places that its claims name. She can lock any other place by hand.
 - A claim that's entered for a book that's already published locks its places, unless a published book named them before. Unticking "Published" unlocks nothing, but undo takes back a lock as it does any change, and never moves the place in the same step.

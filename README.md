@@ -55,7 +55,9 @@ A journey is a claim too. If `c` has begun the line with a place's name, Ctrl-U 
 
 A stage by road takes the way that arrives soonest in that book. One across country goes in a straight line at the usual speed, and needs no road. Each ends at the nearest minute. The journey is broken if a stage has no open road, if a river is in the way across country, or if he's late for "arrive by" or any "wait until". It's too short if he'd be late even with quarter-mile stages and no wait for a ferry. In the list, Page Up and Page Down scroll the selected journey's timetable.
 
-Nobody fords a river. To get over one across country, end a stage at a bridge or a ferry of that book, and begin the next there. A line that only passes one doesn't use it. The list draws the selected journey's straight lines on the map, with a ✕ where a river stops one. They're never in an export.
+Nobody fords a river. A bridge or a ferry carries you over any river within half a mile of it. It may reach as far as 0.64 miles, since it's also enough that the nearest spot on the grid is within half a mile.
+
+To get over a river across country, end a stage at a bridge or a ferry of that book, and begin the next there. A line that only passes one doesn't use it. The list draws the selected journey's straight lines on the map, with a ✕ where a river stops one. They're never in an export.
 
 To give a ferry hours, such as "6 am-8 pm", press `e` on its place. Outside them, a journey that crosses there waits until it opens, or a stage by road goes round if that's sooner. Other claims and the travel table ignore the hours.
 
@@ -64,7 +66,7 @@ To give a ferry hours, such as "6 am-8 pm", press `e` on its place. Outside them
 
 ## What's proved
 The proofs are about the checks, the county's own edits, undo and redo, and the search. What joins those to you is only tested: the keys and forms, reading a sentence, keeping the list up to date, and the words and figures that are shown. No proof rules out a panic.
-- **Rivers.** A road is found to meet a river just when the two have a point in common, with the river taken to lie a hair east and north of where it's drawn. A road is open in a book just when each meeting is within half a mile of a bridge or a ferry of that book, at one of the road's own ends. The meeting is first rounded to the quarter-mile grid, so one that's a little under half a mile away can count as too far, and one a little over as near enough. The same goes for a stage across country.
+- **Rivers.** A road is found to meet a river just when the two have a point in common, with the river taken to lie a hair east and north of where it's drawn. A road is open in a book just when each meeting is within reach of a bridge or a ferry of that book, at one of the road's own ends. Every meeting that's truly within half a mile is in reach, and none that's more than 0.64 miles away. In between, it's in reach just if its nearest spot on the grid is within half a mile. The same goes for a stage across country.
 - **Routes.** When a claim other than a journey goes by road, its route is unbroken from one place to the other, takes only roads that are open in its book, and is as long as those roads are. No other such route is shorter, and it has no route only if there is none. This rests on the graph library's own proof of its search.
 - **Journeys.** A journey holds just when some way through its stops is on time.
   - Its timetable can be travelled, up to any stage that has no way. Each halt and stage begins as the one before it ends.

@@ -1,17 +1,17 @@
 // Choosing where a bridge or a ferry goes, and leading the roads to it.
 import ./county { County, Road, max_bends }
 import ./geometry {
-  Leg, Point, crosses, gap_to_line, legs, meeting_point, point_at, squared_distance, yards_along,
-  yards_per_mile,
+  ExactPoint, Leg, Point, crosses, gap_to_line, legs, meeting_point, point_at, squared_distance,
+  yards_along, yards_per_mile,
 }
 import ./places { PlaceId }
-import ./routes { Way, is_open, is_within_reach, waters, way_of }
+import ./routes { Way, is_beside, is_open, is_within_reach, waters, way_of }
 import ./series { BookNumber }
 
 // Returns the points that are marked ✕ in a book.
 pub fn fords_in(county: County, book: BookNumber) -> List<Point> {
   water = waters(county)
-  county.roads.flat_map(road => way_of(county, road).fords(water, book))
+  county.roads.flat_map(road => way_of(county, road).fords(water, book)).map(at => at.rounded)
 }
 
 // Returns the nearest point, no further than `radius`, where a road meets a river. If there's none,
@@ -19,7 +19,7 @@ pub fn fords_in(county: County, book: BookNumber) -> List<Point> {
 pub fn site_near(county: County, cursor: Point, radius: F64) -> Point? {
   water = waters(county)
   meetings = county.roads.flat_map(road => way_of(county, road).meetings(water))
-  nearest(meetings, cursor, radius)
+  nearest(meetings.map(at => at.rounded), cursor, radius)
     else nearest(water.map(leg => leg.nearest(cursor)), cursor, radius)
 }
 
@@ -30,7 +30,7 @@ fn nearest(points: [Point], to: Point, radius: F64) -> Point? {
 
 // Returns the place that's close enough to a site to have its bridge, so that no new one is needed.
 pub fn place_beside(county: County, site: Point) -> PlaceId? {
-  near = county.places.keys().filter(id => is_within_reach(county.place(id).at, site))
+  near = county.places.keys().filter(id => is_beside(county.place(id).at, site))
   near.min_by(id => squared_distance(county.place(id).at, site))
 }
 
@@ -86,7 +86,8 @@ fn led_in(county: County, road: Road, id: PlaceId, water: [Leg]) -> List<Road> {
     // A ✕ that the new crossing can't reach stays, on the piece that passes nearest. One at another
     // book's crossing may be on any piece.
     kept = way.meetings(water).filter(at => not is_within_reach(site, at)).filter(at => {
-      way.is_ever_carried_over(at) or lines.find_min_by(line => gap_to_line(line, at)) == index
+      way.is_ever_carried_over(at)
+        or lines.find_min_by(line => gap_to_line(line, at.rounded)) == index
     })
 
     allowed = books(county).map(book => count_cuts(way, kept, book))
@@ -112,7 +113,7 @@ fn calls(county: County, road: Road, id: PlaceId, water: [Leg]) -> List<Call> {
   var found: List<Call> = [Call { id: road.from, after: 0 }]
   for after, leg in legs(county.line_of(road)) {
     meetings = water.filter_map(river => meeting_point(leg, river))
-    for at in meetings.sorted_by(at => squared_distance(leg.from, at)) {
+    for at in meetings.sorted_by(at => squared_distance(leg.from, at.rounded)) {
       stop = crossings.first_where(stop => is_within_reach(county.place(stop).at, at)) else continue
       found.push(Call { id: stop, after })
     }
@@ -136,20 +137,20 @@ fn split(county: County, road: Road, stops: [Call]) -> List<Road> {
 data Banks { water: [Leg], site: Point, allowed: List<Int> }
 
 // Counts a way's ✕ marks. Those at another book's crossing count as one, since they go together.
-fn count_cuts(way: Way, meetings: [Point], book: BookNumber) -> Int {
+fn count_cuts(way: Way, meetings: [ExactPoint], book: BookNumber) -> Int {
   cuts = meetings.filter(at => not way.is_carried_over(at, book))
   unbridged = cuts.count(at => not way.is_ever_carried_over(at))
   if unbridged < cuts.size { unbridged + 1 } else { unbridged }
 }
 
 // The same, as if the new crossing were in every book.
-fn Banks.cuts(self, way: Way, meetings: [Point], book: BookNumber) -> Int {
+fn Banks.cuts(self, way: Way, meetings: [ExactPoint], book: BookNumber) -> Int {
   ends_at_site = way.from.at == @site or way.to.at == @site
   count_cuts(way, meetings.filter(at => not (ends_at_site and is_within_reach(@site, at))), book)
 }
 
 // `room` has the most cuts for each book.
-fn Banks.has_room(self, way: Way, meetings: [Point], room: [Int]) -> Bool {
+fn Banks.has_room(self, way: Way, meetings: [ExactPoint], room: [Int]) -> Bool {
   every at, most in room { @cuts(way, meetings, at + 1) <= most }
 }
 
@@ -176,8 +177,9 @@ fn Banks.approach(self, way: Way) -> List<Point> {
   river_bends = @water
     .filter(river => crosses(last_leg, river))
     .flat_map(river => [river.from, river.to].filter(bend => last_leg.gap(bend) <= F64(leeway / 2)))
+  hazards = met.map(at => at.rounded) + river_bends
   var best = List<Point>(), least = yards_along([start, end]) + longest_detour
-  for first in Set.of([start] + (met + river_bends).flat_map(at => around(at, leeway / 2))) {
+  for first in Set.of([start] + hazards.flat_map(at => around(at, leeway / 2))) {
     for second in around(end, leeway) {
       line: List<Point> = [start, first, second, end]
       yards = yards_along(line)

@@ -121,7 +121,7 @@ test "a new bridge opens the roads at its ✕, and closes no journey in any book
         (app.book, app.viewport.scale) = (book, 1)
         app.build_bridge(ford, books)
         cut_only_there = county.roads.filter(road => {
-          way_of(county, road).fords(waters(county), book).all(other => other == ford)
+          way_of(county, road).fords(waters(county), book).all(other => other.rounded == ford)
         })
 
         is_opened =

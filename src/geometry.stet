@@ -125,12 +125,24 @@ pub fn crosses(road: Leg, river: Leg) -> Bool {
     and road.has_on_left(river.from, 1) != road.has_on_left(river.to, 1)
 }
 
-// Returns the point of the grid that's nearest to where a road crosses a river, if it does.
-pub fn meeting_point(road: Leg, river: Leg) -> Point? {
+// A point that needn't be on the grid. It's at `x / scale` and `y / scale`.
+pub type ExactPoint {
+  pub readonly x: Int,
+  pub readonly y: Int,
+  pub readonly scale: Int,
+  pub readonly rounded: Point,
+}
+  // It's within half a step of the rounded point, both east to west and north to south.
+  claim @scale > 0
+    and 2 * (@rounded.x * @scale - @x).abs() <= @scale
+    and 2 * (@rounded.y * @scale - @y).abs() <= @scale
+
+// Returns just where a road crosses a river, if it does.
+pub fn meeting_point(road: Leg, river: Leg) -> ExactPoint? {
   claim (result is not none) == crosses(road, river)
   claim if result is some(at) {
     any meeting: Meeting {
-      meets(road, river, meeting, 0) and is_nearest(at, road, meeting.on_road, meeting.whole)
+      meets(road, river, meeting, 0) and is_part_way(at, road, meeting.on_road, meeting.whole)
     }
   }
 
@@ -139,10 +151,22 @@ pub fn meeting_point(road: Leg, river: Leg) -> Point? {
   // A turn is in proportion to how far that end of the road is from the river.
   before = river.turn(road.from).abs()
   whole = before + river.turn(road.to).abs()
-  at = road.part_way(before, whole)
   proof drawn_legs_meet(road, river)
-  proof nearest_on_fine_map(at, road, before, whole, meeting_of(road, river, 0))
+  at = ExactPoint {
+    x: road.from.x * whole + (road.to.x - road.from.x) * before,
+    y: road.from.y * whole + (road.to.y - road.from.y) * before,
+    scale: whole,
+    rounded: road.part_way(before, whole),
+  }
+
+  proof same_on_fine_map(at, road, before, meeting_of(road, river, 0))
   at
+}
+
+// The point is just `part / whole` of the way along the leg.
+spec fn is_part_way(at: ExactPoint, leg: Leg, part: Int, whole: Int) -> Bool {
+  at.x * whole == between(leg.from.x, leg.to.x, part, whole) * at.scale
+    and at.y * whole == between(leg.from.y, leg.to.y, part, whole) * at.scale
 }
 
 // The point is within half a step of the one that's `part / whole` of the way along the leg, both

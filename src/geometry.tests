@@ -16,8 +16,8 @@ expect yards_along([at(0, 0), at(4, 0), at(4, 8)]) == 3 * 1760
 expect leg(0, 0, 8, 0).gap(at(4, 3)) == 3.0 and leg(0, 0, 8, 0).gap(at(11, 4)) == 5.0
 
 test "a road meets a river only where both of them run" {
-  expect meeting_point(leg(-4, 0, 4, 4), leg(0, -9, 0, 9)) == at(0, 2)
-  expect meeting_point(leg(4, 4, -4, 0), leg(0, 9, 0, -9)) == at(0, 2)
+  expect meeting_point(leg(-4, 0, 4, 4), leg(0, -9, 0, 9))?.rounded == at(0, 2)
+  expect meeting_point(leg(4, 4, -4, 0), leg(0, 9, 0, -9))?.rounded == at(0, 2)
   expect meeting_point(leg(-4, 0, -1, 0), leg(0, -9, 0, 9)) is none
   expect meeting_point(leg(-4, 10, 4, 10), leg(0, -9, 0, 9)) is none
   expect meeting_point(leg(0, -2, 0, 2), leg(0, -9, 0, 9)) is none
@@ -40,7 +40,7 @@ test "no road slips across a river that divides the map" (
 }
 
 test "the meeting point is beside both the road and the river" (road: Leg, river: Leg) {
-  point = meeting_point(road, river) else return
+  point = meeting_point(road, river)?.rounded else return
   expect road.gap(point) < 0.71 and river.gap(point) < 0.71
 }
 

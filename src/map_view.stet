@@ -3,7 +3,7 @@ import unicode
 import extra/tui { Frame, Style }
 import ./app { App }
 import ./county { Road }
-import ./geometry { Leg, Point, legs }
+import ./geometry { ExactPoint, Leg, Point, legs }
 import ./places { Place }
 import ./routes { waters, way_of }
 import ./series { BookNumber }
@@ -34,7 +34,7 @@ pub fn draw(edit frame: Frame, app: App) {
 
   county = app.survey.county
   water = waters(county)
-  var fords = List<Point>()
+  var fords = List<ExactPoint>()
   for road in county.roads {
     way = way_of(county, road)
     fords.extend(way.fords(water, app.book))
@@ -68,7 +68,10 @@ pub fn draw(edit frame: Frame, app: App) {
 
   if app.mode is :drawing_river(_) { sheet.draw_river(app.unfinished_line()) }
 
-  for at in fords { sheet.mark(at, "✕", Style { color: :red, bold: true }) }
+  for at in fords {
+    sheet.mark(at.rounded, "✕", Style { color: :red, bold: true })
+  }
+
   for _, place in county.places {
     sheet.mark(place.at, symbol(place, app.book), place_style(place))
   }

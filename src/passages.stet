@@ -4,7 +4,7 @@ part proofs/passages
 
 import ./clock { Hours, runs_in }
 import ./county { County }
-import ./geometry { Leg, Point, yards_along, yards_between }
+import ./geometry { ExactPoint, Leg, yards_along, yards_between }
 import ./places { Place, PlaceId }
 import ./routes { Way, carries, has_crossing_for, spans, waters, way_of }
 import ./series { BookNumber }
@@ -63,7 +63,7 @@ spec fn hours_at(place: Place, book: Int) -> Hours? {
 spec fn is_carried(
   from: Place,
   to: Place,
-  meetings: [Point],
+  meetings: [ExactPoint],
   book: Int,
   before: Hours?,
   after: Hours?,
@@ -81,7 +81,7 @@ pub spec fn is_along(
   passage: Passage,
   ends: (PlaceId, PlaceId),
   way: Way,
-  meetings: [Point],
+  meetings: [ExactPoint],
   book: Int,
 ) -> Bool {
   (passage.from, passage.to) == ends
@@ -94,7 +94,7 @@ pub spec fn is_along(
 // carry him over one river, and none if it's closed.
 pub fn passages_along(
   way: Way,
-  meetings: [Point],
+  meetings: [ExactPoint],
   book: BookNumber,
   road: Size,
   ends: (PlaceId, PlaceId),
@@ -128,7 +128,7 @@ pub fn passages_along(
 }
 
 // Returns each choice of hours to keep, at a road's two ends, that would get him over its rivers.
-fn hours_at_ends(way: Way, meetings: [Point], book: BookNumber) -> List<(Hours?, Hours?)> {
+fn hours_at_ends(way: Way, meetings: [ExactPoint], book: BookNumber) -> List<(Hours?, Hours?)> {
   claim every choice: (Hours?, Hours?) {
     result.has(choice) == is_carried(way.from, way.to, meetings, book, choice.0, choice.1)
   }
@@ -143,7 +143,7 @@ fn hours_at_ends(way: Way, meetings: [Point], book: BookNumber) -> List<(Hours?,
   }))
 }
 
-fn serves(place: Place, at: Point, book: BookNumber, kept: Hours?) -> Bool {
+fn serves(place: Place, at: ExactPoint, book: BookNumber, kept: Hours?) -> Bool {
   claim result == (has_crossing_for(place, at, book) and kept == hours_at(place, book))
 
   carries(place, at, book) and place.hours_in(book) == kept

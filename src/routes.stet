@@ -3,15 +3,39 @@ part proofs/routes
 
 import graph
 import ./county { County, Road }
-import ./geometry { Leg, Point, legs, meeting_point, squared_distance, yards_along }
+import ./geometry { ExactPoint, Leg, Point, legs, meeting_point, squared_distance, yards_along }
 import ./places { Place, PlaceId }
 import ./series { BookNumber }
 
 // A bridge or a ferry carries its own roads over any water within half a mile of it.
 pub const crossing_reach = 2
 
-pub fn is_within_reach(place: Point, water: Point) -> Bool {
-  squared_distance(place, water) <= crossing_reach * crossing_reach
+// Water that's a little further counts too, if its nearest spot on the grid is within reach.
+pub fn is_within_reach(place: Point, water: ExactPoint) -> Bool {
+  claim result == reaches(place, water)
+
+  // That's never further than 0.64 miles.
+  claim if result { is_within(place, water, 64) } by { rounding_adds_little(place, water) }
+
+  (east, north) = (i128(water.x - place.x * water.scale), i128(water.y - place.y * water.scale))
+  reach = i128(crossing_reach * water.scale)
+  east * east + north * north <= reach * reach or is_beside(place, water.rounded)
+}
+
+pub fn is_beside(place: Point, spot: Point) -> Bool {
+  squared_distance(place, spot) <= crossing_reach * crossing_reach
+}
+
+// The water is no more than half a mile away, or else its nearest spot on the grid is.
+spec fn reaches(place: Point, water: ExactPoint) -> Bool {
+  (east, north) = (water.rounded.x - place.x, water.rounded.y - place.y)
+  is_within(place, water, 50) or east * east + north * north <= 4
+}
+
+// It's no more than this many hundredths of a mile away. A step of the grid is 25 of them.
+spec fn is_within(place: Point, water: ExactPoint, hundredths: Int) -> Bool {
+  (east, north) = (water.x - place.x * water.scale, water.y - place.y * water.scale)
+  25 * 25 * (east * east + north * north) <= hundredths * hundredths * (water.scale * water.scale)
 }
 
 // A road with the places at its ends, which may be somewhere that they're only being tried.
@@ -38,7 +62,7 @@ pub fn waters(county: County) -> List<Leg> {
 }
 
 // Returns each point at which the road crosses a river.
-pub fn Way.meetings(self, water: [Leg]) -> List<Point> {
+pub fn Way.meetings(self, water: [Leg]) -> List<ExactPoint> {
   claim every leg in legs(@line) {
     every river in water {
       if meeting_point(leg, river) is some(at) { result.has(at) }
@@ -54,7 +78,7 @@ pub fn Way.meetings(self, water: [Leg]) -> List<Point> {
   legs(@line).flat_map(leg => meetings_along(leg, water))
 }
 
-fn meetings_along(leg: Leg, water: [Leg]) -> List<Point> {
+fn meetings_along(leg: Leg, water: [Leg]) -> List<ExactPoint> {
   claim every river in water {
     if meeting_point(leg, river) is some(at) { result.has(at) }
   }
@@ -67,27 +91,26 @@ fn meetings_along(leg: Leg, water: [Leg]) -> List<Point> {
 }
 
 // Returns the meetings that have no bridge or ferry in this book.
-pub fn Way.fords(self, water: [Leg], book: BookNumber) -> List<Point> {
+pub fn Way.fords(self, water: [Leg], book: BookNumber) -> List<ExactPoint> {
   @meetings(water).filter(at => not @is_carried_over(at, book))
 }
 
-pub fn Way.is_carried_over(self, at: Point, book: BookNumber) -> Bool {
+pub fn Way.is_carried_over(self, at: ExactPoint, book: BookNumber) -> Bool {
   carries(@from, at, book) or carries(@to, at, book)
 }
 
-pub fn Way.is_ever_carried_over(self, at: Point) -> Bool {
+pub fn Way.is_ever_carried_over(self, at: ExactPoint) -> Bool {
   @from.details.has_crossing() and is_within_reach(@from.at, at)
     or @to.details.has_crossing() and is_within_reach(@to.at, at)
 }
 
-pub fn carries(place: Place, at: Point, book: BookNumber) -> Bool {
+pub fn carries(place: Place, at: ExactPoint, book: BookNumber) -> Bool {
   place.crossing_in(book) is not none and is_within_reach(place.at, at)
 }
 
-// There's a bridge or a ferry in this book, and it's no more than half a mile from the water.
-pub spec fn has_crossing_for(place: Place, at: Point, book: Int) -> Bool {
-  (place.at.x - at.x) * (place.at.x - at.x) + (place.at.y - at.y) * (place.at.y - at.y) <= 4
-    and (spans(place.details.bridge, book) or spans(place.details.ferry, book))
+// There's a bridge or a ferry in this book, and the water is within its reach.
+pub spec fn has_crossing_for(place: Place, at: ExactPoint, book: Int) -> Bool {
+  reaches(place.at, at) and (spans(place.details.bridge, book) or spans(place.details.ferry, book))
 }
 
 pub spec fn spans(books: [series.BookRun], book: Int) -> Bool {

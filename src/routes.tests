@@ -83,6 +83,17 @@ test "a road that meets the river just over half a mile from its bridge stays op
   expect journey(county, 1, "Bridge", "Hall") is not none
 }
 
+test "the half mile is included, though the nearest spot on the grid is further" {
+  var county = County.new()
+  county.add_river(River { name: "Wend", line: [Point { x: 6, y: -2 }, Point { x: -2, y: 4 }] })
+  put(edit county, "Bridge", miles(0, 0), bridge: "all")
+  put(edit county, "Hall", miles(3, 4))
+  put(edit county, "Farm", miles(30, 41))
+  join(edit county, ["Hall", "Bridge", "Farm"])
+  expect journey(county, 1, "Bridge", "Hall") is not none
+  expect journey(county, 1, "Bridge", "Farm") is none
+}
+
 // Returns where a road crosses a river, as x and y over a common denominator, by Cramer's rule.
 fn true_meeting(road: Leg, river: Leg) -> (Int, Int, Int) {
   (a, b, c, d) = (road.from, road.to, river.from, river.to)

@@ -1,5 +1,5 @@
 import ./county { County, Road }
-import ./geometry { Point, squared_distance, yards_along }
+import ./geometry { ExactPoint, Point, squared_distance, yards_along }
 import ./places { Place, PlaceId }
 import ./routes { waters, way_of }
 import ./samples { SketchedJourney, Waterside, give_hours, id_of, join, miles, put, valley }
@@ -94,8 +94,14 @@ data Model { county: read County, book: Int, parts_per_minute: Int }
 
 fn Model.nearest(self, time: Int) -> Int { (time + @parts_per_minute / 2) / @parts_per_minute }
 
-fn Model.can_cross(self, place: Place, at: Point, time: Int) -> Bool {
-  if squared_distance(place.at, at) > 4 { return false }
+fn Model.can_cross(self, place: Place, at: ExactPoint, time: Int) -> Bool {
+  (east, north) = (at.x - place.at.x * at.scale, at.y - place.at.y * at.scale)
+  is_near = east * east + north * north <= 4 * at.scale * at.scale
+    or squared_distance(place.at, at.rounded) <= 4
+  is_near and @is_running(place, time)
+}
+
+fn Model.is_running(self, place: Place, time: Int) -> Bool {
   if series.includes(place.details.bridge, @book) { return true }
   if not series.includes(place.details.ferry, @book) { return false }
 
@@ -125,9 +131,7 @@ fn Model.chances(self, id: PlaceId, now: Int) -> [Int; 2] {
   if place.crossing_in(@book) is none { return [now, now] }
 
   var time = now
-  while not @can_cross(place, place.at, time) {
-    time = (time / @parts_per_minute + 1) * @parts_per_minute
-  }
+  while not @is_running(place, time) { time = (time / @parts_per_minute + 1) * @parts_per_minute }
 
   [now, time]
 }

@@ -130,10 +130,10 @@ proof fn drawn_legs_meet(road: Leg, river: Leg) {
   lines_meet(road, river, 0)
 }
 
-proof fn nearest_on_fine_map(at: Point, road: Leg, part: Int, whole: Int, meeting: Meeting) {
-  require is_nearest(at, road, part, whole)
-  require meeting.on_road == fineness * part, meeting.whole == fineness * whole
-  claim is_nearest(at, road, meeting.on_road, meeting.whole)
+proof fn same_on_fine_map(at: ExactPoint, road: Leg, part: Int, meeting: Meeting) {
+  require is_part_way(at, road, part, at.scale)
+  require meeting.on_road == fineness * part, meeting.whole == fineness * at.scale
+  claim is_part_way(at, road, meeting.on_road, meeting.whole)
 }
 
 // A line that ends somewhere else has a leg that does.

@@ -132,7 +132,7 @@ pub proof fn way_is_a_quarter_mile(
 }
 
 // A bridge is always there, and a ferry that has hours has to be running.
-spec fn can_cross(place: Place, at: Point, book: Int, tick: Int, speed: Speed) -> Bool {
+spec fn can_cross(place: Place, at: ExactPoint, book: Int, tick: Int, speed: Speed) -> Bool {
   has_crossing_for(place, at, book)
     and (spans(place.details.bridge, book) or is_running(place.details.ferry_hours, tick, speed))
 }
@@ -142,7 +142,7 @@ spec fn can_cross(place: Place, at: Point, book: Int, tick: Int, speed: Speed) -
 pub proof fn passages_are_lawful(
   from: Place,
   to: Place,
-  meetings: [Point],
+  meetings: [ExactPoint],
   book: Int,
   ticks: (Int, Int),
   speed: Speed,
