@@ -1434,3 +1434,23 @@ test "but a line that meets the river a mile from the bridge is still stopped" {
   )
   expect desk.shows("That's broken. A river is in the way from The Folly to Kings Bridge")
 }
+
+test "x says that a place's roads went too, and one u brings them all back" {
+  var desk = sample_desk()
+  desk.app.cursor = samples.miles(-2, 1)
+  desk.press("pToll House\rj")
+  joined = copy desk.app.county
+  desk.press("x")
+  expect desk.shows(
+    "Removed Toll House and its roads to Ashby and Wend Ferry. Press u to undo that."
+  )
+  expect desk.app.county.roads.size == joined.roads.size - 2
+  desk.press("u")
+  expect desk.app.county == joined
+}
+
+test "it says nothing of roads if the place had none" {
+  var desk = two_villages()
+  desk.press("x")
+  expect desk.shows("Removed Ashby. Press u to undo that.")
+}
