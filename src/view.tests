@@ -1454,3 +1454,48 @@ test "it says nothing of roads if the place had none" {
   desk.press("x")
   expect desk.shows("Removed Ashby. Press u to undo that.")
 }
+
+type NameSize = Int where 0 <= it <= 50
+
+// P0 may have no road, several to one place, or one back to itself.
+test "whatever goes with a place can be read at 80 by 24, by name or else by number" (
+  sizes: [NameSize; 6],
+  ends: [(samples.Pick, samples.Pick); 8],
+  shrinks_by: samples.Step,
+) {
+  letters = each("a", "館", "👩‍👧", "❤️")
+  names = List.filled_by(6, at => "P{at}{letters.repeat(sizes[at] / shrinks_by.pow(2))}")
+  var county = County.new()
+  for at, name in names { samples.put(edit county, name, samples.miles(9 * at, 0)) }
+  for (from, to) in ends { samples.join(edit county, [names[from], names[to]]) }
+
+  var desk = Desk(county)
+  desk.app.cursor = desk.position(names[0])
+  desk.press("x")
+  lost = county.roads.filter(road => not desk.app.county.roads.has(road))
+  notice = desk.frame().text().lines()[22]
+  expect notice.starts_with("Removed P0") and notice.contains("road") == not lost.is_empty()
+  if lost.is_empty() { return }
+
+  expect notice.contains("Press u to undo that.")
+  if notice.contains("its {lost.size.with_noun("road", "roads")}.") { return }
+
+  (_, some(told)) = notice.cut_text(" to ") else panic("it names where they led")
+  for id, place in desk.app.county.places {
+    expect told.count(place.name()) == if lost.any(road => road.ends_at(id)) { 1 } else { 0 }
+  }
+}
+
+test "the roads' ends are named for as long as they fit" {
+  (name, told) = each(
+    ("a".repeat(19), "its roads to Bray and {"a".repeat(19)}. Press u to undo that."),
+    ("a".repeat(20), "its 2 roads. Press u to undo that."),
+  )
+  var county = County.new()
+  for at, stop in ["Ash", "Bray", name] { samples.put(edit county, stop, samples.miles(9 * at, 0)) }
+  samples.join(edit county, ["Bray", "Ash", name])
+  var desk = Desk(county)
+  desk.app.cursor = desk.position("Ash")
+  desk.press("x")
+  expect desk.shows("Removed Ash and {told}")
+}
