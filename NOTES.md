@@ -49,7 +49,7 @@
 - A claim that's entered for a book that's already published locks its places, unless a published book named them before. Unticking "Published" unlocks nothing, but undo takes back a lock as it does any change, and never moves the place in the same step.
 - An undo or a redo asks first if it would unpublish a book, or unlock a place that a published book names just before that step. Every other one happens at once.
 - The question names the book and those places, or gives their number if the names wouldn't fit at 80 by 24. If several published books name the place, it names the one being unpublished, or else the first. `y` takes that one step. Any other key, even `Y`, only drops the question, though Ctrl-C still quits, Ctrl-Z suspends and Ctrl-L redraws.
-- A locked place can be renamed, but not removed. Nor can a place that a claim names. Removing a place removes its roads. A book can only be removed by undo, which lasts until she quits.
+- A locked place can be renamed, but not removed. Nor can a place that a claim names. Removing a place removes its roads. The notice names the places that they led to, or gives the number of roads if names wouldn't fit at 80 by 24, and then cuts the place's own name short if it has to. A book can only be removed by undo, which lasts until she quits.
 - The shading is for the place's own claims, where the cursor stops in each square. That's its middle, unless the map ends first. The cursor's own square isn't shaded, and the list of claims speaks for it. A place that has no claims gets none. Claims whose routes only pass through it show in the count of broken claims.
 - `f` has three answers: a map that fits, claims that no map can fit, or that no fit was found.
 - Being too short is no ground for "No map can fit", and `f` never blames a lock for it. It still says so if such a claim contradicts another, or if its direction is wrong for places that are locked. The search leaves such a claim out and fits the rest. It then gives that reason, and doesn't suggest other roads or bridges.
