@@ -1,4 +1,8 @@
+import codec
+import json
+import sha256
 import ./samples { miles, put, valley }
+import ./travel_table
 
 // This is the valley with its bridge and ferry as places of their own.
 fn with_crossings() -> County {
@@ -50,4 +54,55 @@ test "a name can't break the picture" {
   put(edit county, "Dog & <Duck>", miles(0, 0))
   expect to_svg(county, 1).contains(">Dog &amp; &lt;Duck&gt;<")
   expect to_svg(County.new(), 1).contains("Book 1")
+}
+
+// Ravenscourt is 20 miles north of Ashby, and some miles east.
+fn titled_map(title: Str, east: Int = 4) -> Text {
+  var county = County.new()
+  put(edit county, "Ashby", miles(0, 0))
+  put(edit county, "Ravenscourt", miles(east, 20))
+  county.set_book(1, series.Book { title })
+  to_svg(county, 1)
+}
+
+// Returns the figure that comes after some markup.
+fn figure_after(svg: Str, before: Str) -> Int {
+  (_, some(rest)) = svg.cut_text(before) else panic("the picture has {before}")
+  rest[..rest.skip(0, ascii_set("0123456789"))].to_int() else panic("a figure follows")
+}
+
+// Returns how many pixels the heading has before the compass, which is 20 wide.
+fn room_for_heading(svg: Str) -> Int {
+  compass = figure_after(svg, `<path transform="translate(`)
+  expect compass + 10 < figure_after(svg, `width="`) - 22
+  compass - 10 - 50
+}
+
+// The widths were measured in DejaVu Serif.
+test "a long title is whole, and ends before the compass" {
+  (title, width) =
+    each(("The Scandalous Midnight Ride of the Reluctant Duke", 874), ("W".repeat(200), 5873))
+  svg = titled_map(title)
+  expect svg.contains(`<text x="50" y="72" font-size="28">Book 1: ` + title + "</text>")
+  expect room_for_heading(svg) >= width
+
+  // The places and their names are all below it.
+  for name in svg.lines().filter(line => line.starts_with("<text x='")) {
+    expect figure_after(name, "y='") > 120
+  }
+}
+
+const sample: [u8] = embed "../sample/county.json"
+
+test "the sample's maps and tables are byte for byte as they were" {
+  county = json.decode_saved<County>(sample)
+  for at, digest in [
+    "9f0ae7cc724059b4e1b70db121c25551b3ce94cbc7eb44bad7ef47d603e52a55",
+    "e8e55618874bb235ed7b67a2959aa80608a75dfa58ca9e995e24bfb8a9be0a7e",
+    "acf98280ef27b77d29a5b4cab88fe3f0e8207397ad8e7bbab2cefa76403e51ed",
+    "f69734e83049206c0a673cd29879765de09d151140f3311174a7b26b99972828",
+  ] {
+    exported = to_svg(county, at + 1) + travel_table.to_csv(county, at + 1)
+    expect codec.hex(sha256.sha256(exported)) == digest
+  }
 }
