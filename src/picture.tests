@@ -106,3 +106,47 @@ test "the sample's maps and tables are byte for byte as they were" {
     expect codec.hex(sha256.sha256(exported)) == digest
   }
 }
+
+// Some letters, and their widths in DejaVu Serif, in 2048ths of its size. A font that has the last
+// makes it a square.
+const measured: [(Str, Int)] = [
+  ("W", 2105),
+  ("i", 655),
+  ("m", 1942),
+  (". ", 1302),
+  (".   ", 1302),
+  ("&", 1823),
+  ("é", 1212),
+  ("e\u{301}", 1212),
+  ("Œ", 2329),
+  ("’", 651),
+  ("—", 2048),
+  ("Ω", 1698),
+  ("Щ", 2337),
+  ("‱", 3551),
+  ("館", 2048),
+]
+
+type Miles = Int where 0 <= it <= 30
+
+test "any title ends before the compass, and the map is as it was if there was room" (
+  picks: List<u8>,
+  east: Miles,
+) {
+  letters = picks.map(pick => measured[pick % measured.size])
+  title = letters.map(((letter, _)) => Text(letter)).join("") + "i"
+  width = (28 * (8507 + letters.sum(((_, size)) => size) + 655)).ceil_div(2048)  // with "Book 1: "
+  (svg, untitled) = (titled_map(title, east), titled_map("", east))
+  heading = ">Book 1: {title.replace("&", "&amp;")}<"
+  expect svg.contains(heading) and room_for_heading(svg) >= width
+
+  if room_for_heading(untitled) >= width {
+    backing = `width="SIZE" height="46"`
+    expect svg == untitled
+      .replace(">Book 1<", heading)
+      .replace(
+        backing.replace("SIZE", "90"),
+        backing.replace("SIZE", "{15 * (8 + title.char_count())}"),
+      )
+  }
+}
