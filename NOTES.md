@@ -55,6 +55,7 @@
 - Being too short is no ground for "No map can fit", and `f` never blames a lock for it. It still says so if such a claim contradicts another, or if its direction is wrong for places that are locked. The search leaves such a claim out and fits the rest. It then gives that reason, and doesn't suggest other roads or bridges.
 - `f` says "No map can fit" of any other journey that would be late with straight lines between its locked places, even if its other stages took no time. It names just the locks that it takes to make it late.
 - The search moves only unlocked places that have no bridge or ferry, adds only straight roads, and never changes a ferry's hours. It adds no road for a stage across country. It gives the same answer each time.
+- A title is on one line, at one size, however long it is. A map that's widened for it keeps its scale and its height, with the county in the middle.
 - An exported map marks each of that book's bridges and ferries, and names no other junction. A place of the kind "crossing" is left off it in a book where it has neither.
 - The travel table leaves out junctions and crossings, unless a claim names them, even if that's only a journey. It's UTF-8 with a byte-order mark, for Excel. An export replaces the last one for that book.
 - A file is refused if two places share a spot or a name, if a road or a claim names a missing place, or if a claim is from a missing book. The message says which in plain words, names both places that clash, and gives just one fault if there are several.

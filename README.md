@@ -31,6 +31,8 @@ The sample has four books and two broken claims. Press `n` twice to go to Dower 
 
 Undo and redo ask first if they would unpublish a book, or unlock a place that a published book names. `y` takes that one step, and any other key drops the question.
 
+An exported map is made wider if its title wouldn't end before the compass. It asks for Georgia, but the title is measured in DejaVu Serif, a wide font, without kerning. That's exact for the usual Latin, Greek and Cyrillic letters, figures and punctuation. A Chinese, Japanese or Korean letter counts as a square, and any other character as that font's widest, which is 1.73 times its size. So such a title may get more room than it needs, and one that's shown in a still wider font may overrun.
+
 ## Claims
     Ashby is north of the Mill
     Ravenscourt is an hour's ride from Ashby
@@ -110,4 +112,4 @@ The proofs are about the checks, the county's own edits, undo and redo, and the 
 | app and its parts, viewport | The state of the interface |
 | view, map_view, claims_view, forms, question, help | The screen and the keys |
 | proofs/ | The lemmas for geometry, routes, passages and timetables |
-| main, storage, damage, picture, travel_table | Starting, saving and exporting |
+| main, storage, damage, picture, lettering, travel_table | Starting, saving and exporting |

@@ -2,6 +2,7 @@
 import markup
 import ./county { County }
 import ./geometry { Bounds, Point, bounds, units_per_mile }
+import ./lettering { text_width }
 import ./places { Place }
 import ./routes { waters, way_of }
 import ./series { BookNumber }
@@ -12,6 +13,10 @@ const least_side = 400
 const margin = 170
 const letter_width = 9
 const line_height = 18
+const heading_size = 28
+
+// The width that the heading can't use: 50 before it, and 80 for the compass and the border.
+const beside_heading = 130
 
 const paper = "#f6eedb"
 const ink = "#3b2c1a"
@@ -48,7 +53,8 @@ pub fn to_svg(county: County, book: BookNumber) -> Text {
   land =
     county.places.values().map(place => place.at) + county.roads.flat_map(road => copy road.bends)
   origin = Point { x: 0, y: 0 }
-  page = Page(bounds(land) else Bounds { south_west: origin, north_east: origin })
+  var page = Page(bounds(land) else Bounds { south_west: origin, north_east: origin })
+  heading = page.make_room_for(heading_text(county, book))
 
   (width, height) = (page.width, page.height)
   picture: Html = """
@@ -56,7 +62,7 @@ pub fn to_svg(county: County, book: BookNumber) -> Text {
     <rect width="{width}" height="{height}" fill="{paper}"/>
     <g fill="none" stroke-linecap="round" stroke-linejoin="round">
     {rivers(county, page)}{roads(county, book, page)}</g>
-    {shown.map(place => symbol(place, book, page))}{labels(county, shown, book, page)}{surround(county, book, page)}</svg>
+    {shown.map(place => symbol(place, book, page))}{labels(county, shown, book, page)}{surround(heading, page)}</svg>
 
     """
   picture.xml()
@@ -203,18 +209,33 @@ fn river_label_point(line: [Point], shown: [Place], page: Page) -> Point? {
   visible.max_by(at => shown.map(place => geometry.squared_distance(place.at, at)).min() else 0)
 }
 
-// The border, which hides the rivers' ends, and the title, the compass and the scale.
-fn surround(county: County, book: BookNumber, page: Page) -> Html {
+fn heading_text(county: County, book: BookNumber) -> Text {
   title = county.book(book).title
-  heading = if title.is_blank() { "Book {book}" } else { "Book {book}: {title}" }
+  if title.is_blank() { "Book {book}" } else { "Book {book}: {title}" }
+}
+
+// `backing` is the width of the blank paper behind it.
+data Heading { text: Text, backing: Int }
+
+// Widens the page if the heading would reach the compass, and then leaves a gap between them.
+fn Page.make_room_for(edit self, text: Str) -> Heading {
+  width = text_width(text, heading_size)
+  if beside_heading + width <= @width { return Heading { text, backing: 15 * text.char_count() } }
+
+  @width = beside_heading + width + 40
+  Heading { text, backing: width + 20 }
+}
+
+// The border, which hides the rivers' ends, and the title, the compass and the scale.
+fn surround(heading: Heading, page: Page) -> Html {
   miles =
     [200, 100, 50, 20, 10, 5, 2].first_where(n => page.pixels(n * units_per_mile) <= 250) else 1
   (width, height) = (page.width, page.height)
   """
     <rect width="{width}" height="{height}" fill="none" stroke="{paper}" stroke-width="44"/>
-    <rect x="40" y="40" width="{15 * heading.char_count()}" height="46" fill="{paper}"/>
+    <rect x="40" y="40" width="{heading.backing}" height="46" fill="{paper}"/>
     <rect x="22" y="22" width="{width - 44}" height="{height - 44}" fill="none" stroke="{ink}" stroke-width="3"/>
-    <text x="50" y="72" font-size="28">{heading}</text>
+    <text x="50" y="72" font-size="{heading_size}">{heading.text}</text>
     <path transform="translate({width - 70},105)" d="M0,-28 L10,22 L0,12 L-10,22 z"/>
     <text x="{width - 70}" y="68" text-anchor="middle">N</text>
     <path transform="translate(50,{height - 60})" d="M0,0 v8 h{page.pixels(miles * units_per_mile)} v-8" fill="none" stroke="{ink}" stroke-width="2"/>
