@@ -1499,3 +1499,33 @@ test "the roads' ends are named for as long as they fit" {
   desk.press("x")
   expect desk.shows("Removed Ash and {told}")
 }
+
+fn sample_told(sentence: Str) -> Desk {
+  var desk = sample_desk()
+  desk.enter_journey(4, sentence)
+  desk
+}
+
+test "a way of travel that's given twice is read once, and by road adds nothing to a time" {
+  plain = "Ravenscourt is 2 hours' ride from Ashby"
+  var desk = sample_told("{plain} {each("on horseback", "by road")}")
+  expect desk.shows("That holds. On the map it's 2 hours 4 minutes")
+  expect desk.app.county == sample_told(plain).app.county
+  expect sample_told("Ravenscourt is an hour's walk from Ashby on foot").shows("That's broken.")
+}
+
+// Expects the sentence to be refused and kept, and returns the reason.
+fn refusal_of(sentence: Str) -> Text {
+  var desk = sample_told(sentence)
+  expect desk.app.form is some(:claim(form)) and form.sentence == sentence
+  expect desk.app.county == sample_desk().app.county
+  reason = copy desk.app.notice
+  expect desk.shows(reason.first_bytes(60))
+  reason
+}
+
+test "she's asked which she means if a claim gives two ways" {
+  other = each("by carriage", "at a gallop")
+  expect refusal_of("Ravenscourt is an hour's ride from Ashby {other}")
+    == "Is that on horseback or {other}? Say which."
+}
