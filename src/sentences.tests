@@ -366,3 +366,66 @@ test "any run of a journey's words is read or refused" (picks: List<u8>, has_sta
   words = picks.map(pick => journey_words[pick % journey_words.size]).join(" ")
   _ = journey_in("{if has_start { "Leave Mill at noon" } else { "" }} {words}") catch _ { return }
 }
+
+// Each way to travel as she's asked about it, and then its other wordings.
+const wordings: [[Str]] = [
+  ["on foot", "walk"],
+  ["by cart", "by wagon"],
+  ["by carriage", "drive", "carriage ride"],
+  ["on horseback", "ride", "by horse"],
+  ["by mail coach", "by coach"],
+  ["at a gallop", "gallop", "hard ride"],
+]
+
+fn outcome_of(typed: Str) -> Text {
+  county = valley()
+  claim_text(county, read_saying(county, typed)) catch e { e.message }
+}
+
+test "any two wordings of one way are that way, and of two ways she's asked which" {
+  (first, second) = (each(wordings), each(wordings))
+  for amount in ["2 hours", "5 miles", "5 miles north"] {
+    for road in ["", "by road"] {
+      for before in first {
+        for after in second {
+          typed = "Hall is {amount} {before} from Mill {road} {after}"
+          expect outcome_of(typed)
+            == if first == second {
+              understood("Hall is {amount} from Mill {first[0]}")
+            } else {
+              "Is that {first[0]} or {second[0]}? Say which."
+            }
+        }
+      }
+    }
+  }
+}
+
+test "and so it is in a journey's stage" {
+  (verb, meant) = each(
+    ("walk", "on foot"),
+    ("ride", "on horseback"),
+    ("gallop", "at a gallop"),
+    ("drive", "by carriage"),
+  )
+  again = each(wordings)[0]
+  for stage in ["{verb} to Hall", "{verb} across country to Hall"] {
+    if stage == "drive across country to Hall" { continue }
+    plain = "Leave Mill at noon, {stage}, arrive by 6 pm"
+    expect outcome_of(plain.replace("Hall", "Hall {again}"))
+      == if again == meant { plain } else { "Is that {meant} or {again}? Say which." }
+    expect outcome_of(plain.replace("Hall", "Hall by road"))
+      == if stage.contains("across") {
+        "Is that across country or by road? Say which."
+      } else {
+        plain
+      }
+  }
+}
+
+test "the crow's flight is another way, and only miles can take it" {
+  expect outcome_of("Hall is 5 miles by road from Mill as the crow flies")
+    == "Is that by road or as the crow flies? Say which."
+  expect outcome_of("Hall is an hour's ride from Mill as the crow flies")
+    == "Is that on horseback or as the crow flies? Say which. Only miles can be as the crow flies."
+}
