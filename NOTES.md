@@ -28,6 +28,7 @@
 - Claims are judged by the figure that's shown, to the nearest minute or hundredth of a mile. A claim can give up to 10,000 miles or a million minutes.
 - A claim is too short if a quarter mile is already more than it allows, by that same figure at the county's present speeds. It's accepted and listed as broken, and she's told why, wherever its places stand.
 - A range, such as "10-5 miles" or "half an hour-45 minutes", is refused. Only whole days or hours can have a remainder, so "1 hour-45 minutes" is one time. A time is kept to the nearest minute.
+- A way of travel that's given twice is read once, in a journey's stage too, and "by road" adds nothing to it. With two different ways she's asked which she means. "As the crow flies" is another way, and so is "by road" for a stage across country.
 - A claim by road that has no open road is broken, even if it says "at least".
 - A journey has one to twelve stages. It may revisit a place, but not go where he already is. It names its start and each stage's end, and not the places that it only passes.
 - Each clock time in a journey is the first such time after the clock time before it, so the same time twice is a day apart. "Dawn" and "dusk" are refused, and she's asked for a clock time.

@@ -75,12 +75,36 @@ table verb_for(travel: Travel) -> (Str, Str?) {
   :coach     => ("go", "by coach")
 }
 
-const vehicles: [(Str, Travel)] = [
+const ways: [(Str, Travel)] = [
+  ("on foot", :foot),
+  ("on horseback", :horseback),
+  ("by horse", :horseback),
+  ("at a gallop", :gallop),
   ("by cart", :cart),
   ("by carriage", :carriage),
   ("by coach", :coach),
   ("by mail coach", :coach),
 ]
+
+fn Words.read_way(edit self) -> Travel? {
+  for (phrase, travel) in ways {
+    if @accept(phrase) { return travel }
+  }
+
+  none
+}
+
+// Skips any words that only say again how a stage goes.
+fn Words.skip_repeats(edit self, travel: Travel, is_across_country: Bool = false) {
+  loop {
+    if @accept("by road") {
+      if is_across_country { fail which_way("across country", "by road") }
+    } else {
+      again = @read_way() else return
+      if again != travel { fail which_way(travel.phrase, again.phrase) }
+    }
+  }
+}
 
 fn Words.read_step(edit self, county: County) -> Step {
   if @accept("wait until") { return :wait_until(@read_time()) }
@@ -93,8 +117,9 @@ fn Words.read_step(edit self, county: County) -> Step {
 
   if @accept("go to") {
     to = @read_place(county, word => word == "by")
-    for (phrase, travel) in vehicles {
-      if @accept(phrase) { return :go(travel, to) }
+    if @read_way() is some(travel) and OffRoad.of(travel) is none {
+      @skip_repeats(travel)
+      return :go(travel, to)
     }
 
     fail Mistake { message: "Say how they go there: by cart, by carriage or by coach." }
@@ -102,13 +127,20 @@ fn Words.read_step(edit self, county: County) -> Step {
 
   for travel in Travel.all {
     verb = verb_for(travel).0
-    if @accept("{verb} to") { return :go(travel, @read_place(county, begins_clause)) }
+    if @accept("{verb} to") {
+      to = @read_place(county, begins_clause)
+      @skip_repeats(travel)
+      return :go(travel, to)
+    }
+
     if @accept("{verb} across country to") {
       off_road = OffRoad.of(travel) else fail Mistake {
         message: "Only someone on foot or on a horse can go across country. Say walk, ride or gallop, or keep to the roads.",
       }
 
-      return :go_across_country(off_road, @read_place(county, begins_clause))
+      to = @read_place(county, begins_clause)
+      @skip_repeats(travel, is_across_country: true)
+      return :go_across_country(off_road, to)
     }
   }
 

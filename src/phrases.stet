@@ -155,7 +155,7 @@ fn Reading.add(edit self, term: Term) {
       @unit = unit
     }
     :bound(bound) => set_once(edit @bound, bound)
-    :measure(measure) => set_once(edit @measure, measure)
+    :measure(measure) => @measure = one_way(@measure else measure, measure)
     :direction(direction) => set_once(edit @direction, direction)
     :plus | :filler => {}
   }
@@ -196,6 +196,23 @@ fn set_once<T: Owned>(edit slot: T?, take value: T) {
   }
 
   slot = value
+}
+
+// Every way to travel goes by road, so saying that adds nothing.
+fn one_way(first: Measure, second: Measure) -> Measure {
+  match (first, second) {
+    (:road, :travel(_)) => second
+    (:travel(_), :road) => first
+    (:straight, :travel(_)) | (:travel(_), :straight) => {
+      question = which_way(first.phrase(), second.phrase()).message
+      fail Mistake { message: "{question} Only miles can be as the crow flies." }
+    }
+    else => if first == second { first } else { fail which_way(first.phrase(), second.phrase()) }
+  }
+}
+
+pub fn which_way(first: Str, second: Str) -> Mistake {
+  Mistake { message: "Is that {first} or {second}? Say which." }
 }
 
 fn unclear_amount() -> Mistake {

@@ -45,6 +45,14 @@ pub type Amount = Int where 1 <= it <= 1_000_000
 
 pub fn Measure.uses_roads(self) -> Bool { self is not :straight }
 
+pub fn Measure.phrase(self) -> Text {
+  match self {
+    :straight => "as the crow flies"
+    :road => "by road"
+    :travel(travel) => travel.phrase
+  }
+}
+
 // How many yards make 600 of this measure's units.
 fn Measure.yards_per_600(self, speeds: Speeds) -> Int {
   yards_per_mile * if self is :travel(travel) { speeds.of(travel) } else { 6 }

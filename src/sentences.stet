@@ -9,7 +9,7 @@ import ./clock { ClockTime, clock_text, moment_text, read_clock_time }
 import ./county { County }
 import ./geometry { Point, yards_between }
 import ./journeys { Flaw, Journey, Stage, Step, flaw_in }
-import ./phrases { Mistake, read_halt, read_relation }
+import ./phrases { Mistake, read_halt, read_relation, which_way }
 import ./places { PlaceId, as_typed, exact_words, key_words, plain_word, plain_words }
 import ./relations { Direction, Distance, Facts, Measure, Relation }
 import ./routes { Route }
@@ -105,7 +105,7 @@ pub fn sentence(county: County, statement: Statement) -> Text {
   })
 
   parts.push(county.place(statement.other).name())
-  if relation.distance is some(distance) { parts.push(measure_text(distance.measure)) }
+  if relation.distance is some(distance) { parts.push(distance.measure.phrase()) }
   parts.join(" ")
 }
 
@@ -120,14 +120,6 @@ table bound_text(bound: relations.Bound) -> Str {
   :about    => "about"
   :at_most  => "within"
   :at_least => "at least"
-}
-
-fn measure_text(measure: Measure) -> Text {
-  match measure {
-    :straight => "as the crow flies"
-    :road => "by road"
-    :travel(travel) => travel.phrase
-  }
 }
 
 fn amount_text(measure: Measure, amount: Int) -> Text {
