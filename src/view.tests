@@ -1529,3 +1529,29 @@ test "she's asked which she means if a claim gives two ways" {
   expect refusal_of("Ravenscourt is an hour's ride from Ashby {other}")
     == "Is that on horseback or {other}? Say which."
 }
+
+fn from_ashby(stage: Str) -> Text { "Leave Ashby at noon, {stage}, arrive by 6 pm" }
+
+test "a refusal points to the word where her sentence went wrong" {
+  (typed, word) = each(
+    ("Ravenscourt is 2 hours' ride from Ashby by way of the Swan", "way"),
+    (from_ashby("ride to the Mill, ride back to Ashby"), "back"),
+    (from_ashby("ride cross-country to the Mill"), "cross-country"),
+    (from_ashby("ride across the fields to the Mill"), "the fields"),
+  )
+  expect refusal_of(typed).starts_with("I don't understand \"{word}\" there.")
+}
+
+test "she's told to walk across country, if she goes across it on foot" {
+  expect refusal_of(from_ashby("Go across country to the Mill on foot"))
+    == "To go on foot, say walk across country to The Mill."
+}
+
+test "she's told to clear the line, if she types a journey after what c put there" {
+  var desk = sample_desk()
+  desk.app.cursor = desk.position("Ashby")
+  desk.press("c{from_ashby("ride to the Mill")}\r")
+  expect desk.shows("A journey begins with \"Leave\". Ctrl-U clears the line.")
+  expect desk.app.form is some(:claim(form))
+    and form.sentence == "Ashby is {from_ashby("ride to the Mill")}"
+}
