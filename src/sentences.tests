@@ -429,3 +429,48 @@ test "the crow's flight is another way, and only miles can take it" {
   expect outcome_of("Hall is an hour's ride from Mill as the crow flies")
     == "Is that on horseback or as the crow flies? Say which. Only miles can be as the crow flies."
 }
+
+// Between them, these have every kind of clause, and phrases of up to four words.
+const good_sentences: [Str] = [
+  "Hall is no more than three quarters of an hour from the Mill at a gallop",
+  "Hall is at least a quarter of a mile to the north of Ashby as the crow flies",
+  "Hall is less than an hour and a half from Ashby by mail coach",
+  "Leave Mill at noon, ride to Ashby, wait half an hour, walk across country to the Mill, arrive by midnight",
+  "Leave Mill at noon, go to Ashby by cart, wait until midnight, drive to Hall, gallop to Mill, arrive by noon",
+]
+
+// A later place can't draw the blame away from the first fault.
+test "whatever a refusal quotes begins with the first word that's wrong, wherever that is" {
+  words = each(good_sentences).words().list()
+  (stray, ending) = (each("zig", "zig-zag", "-"), each("", "by way of the Bridge"))
+  var quoted = 0
+  for at in 0..=words.size {
+    for replaced in 0..=min(1, words.size - at) {
+      typed = "{words[..at].join(" ")} {stray} {words[at + replaced..].join(" ")} {ending}"
+      quote = outcome_of(typed).strip_prefix("I don't understand \"") else continue
+      expect (typed, quote.first_bytes(stray.size + 1)) == (typed, "{stray}\"")
+      quoted += 1
+    }
+  }
+
+  expect quoted >= 10
+}
+
+test "a refusal's advice fits what went wrong" {
+  for (typed, told) in [
+    ("Hall is 5 miles from the Grange by way of Mill", "\"grange\" there. Name a place"),
+    ("Hall is half of a mile from Mill", "\"of\" there."),
+    ("Hall is 5 miles on from Mill by road", "\"on\" there."),
+    ("Hall is 5 miles from Mill as the crow", "\"as\" there."),
+    ("Hall is 5 miles from Mill by way of Hall", "\"way\" there."),
+    ("Hall is north of Mill and east of Ashby", "Make it two claims."),
+    ("Hall is Leave Mill at noon, ride from Ashby", "Ctrl-U clears the line."),
+    ("Leave Mill at noon, ride to Hall, arrive at 6 pm", "\"at\" there. Say when it has to end"),
+    ("Leave Mill at noon, walk over to Hall", "Say walk to a place, or walk across country to it."),
+    ("Leave Mill at noon, ride", "Say ride to a place"),
+    ("Leave Mill at noon, go to Hall on horseback", "say ride to Hall."),
+    ("Leave Mill at noon, go across country to Hall at a gallop", "say gallop across country to"),
+  ] {
+    expect (typed, outcome_of(typed).contains(told)) == (typed, true)
+  }
+}
