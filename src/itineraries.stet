@@ -115,40 +115,50 @@ fn Words.read_step(edit self, county: County) -> Step {
     return :wait(minutes)
   }
 
-  if @accept("go to") {
-    to = @read_place(county, word => word == "by")
-    if @read_way() is some(travel) and OffRoad.of(travel) is none {
-      @skip_repeats(travel)
-      return :go(travel, to)
-    }
-
-    fail Mistake { message: "Say how they go there: by cart, by carriage or by coach." }
+  if @accept("arrive") or @typed.is_empty() {
+    fail not_understood(@typed, "Say when it has to end, as in: arrive by 6 am.")
   }
 
   for travel in Travel.all {
-    verb = verb_for(travel).0
-    if @accept("{verb} to") {
-      to = @read_place(county, begins_clause)
-      @skip_repeats(travel)
-      return :go(travel, to)
-    }
-
-    if @accept("{verb} across country to") {
-      off_road = OffRoad.of(travel) else fail Mistake {
-        message: "Only someone on foot or on a horse can go across country. Say walk, ride or gallop, or keep to the roads.",
-      }
-
-      to = @read_place(county, begins_clause)
-      @skip_repeats(travel, is_across_country: true)
-      return :go_across_country(off_road, to)
-    }
+    if @accept(verb_for(travel).0) { return @read_stage(county, travel) }
   }
 
-  word = @typed.first()
-    else fail Mistake { message: "Say when it has to end, as in: arrive by 6 am." }
-  fail Mistake {
-    message: "I don't understand \"{word}\" there. Go on with walk to, ride to, gallop to, drive to, go to, wait or arrive by.",
+  fail not_understood(@typed, any_step)
+}
+
+const any_step: Str = "Go on with walk to, ride to, gallop to, drive to, go to, wait or arrive by."
+
+// Reads what follows the verb for that way of travel.
+fn Words.read_stage(edit self, county: County, by_verb: Travel) -> Step {
+  verb = verb_for(by_verb).0
+  is_across_country = @accept("across")
+  if is_across_country and not @accept("country") or not @accept("to") {
+    if OffRoad.of(by_verb) is none { fail not_understood(@typed, any_step) }
+    fail not_understood(@typed, "Say {verb} to a place, or {verb} across country to it.")
   }
+
+  needs_vehicle = verb == "go" and not is_across_country
+  to = @read_place(county, word => if needs_vehicle { word == "by" } else { begins_clause(word) })
+  if needs_vehicle { _ = @accept("by road") }
+  way = if verb == "go" { @read_way() } else { by_verb }
+  if verb == "go" and way is some(said) and OffRoad.of(said) is not none {
+    stage = "{verb_for(said).0}{if is_across_country { " across country" } else { "" }}"
+    fail Mistake { message: "To go {said.phrase}, say {stage} to {county.place(to).name()}." }
+  }
+
+  if is_across_country {
+    off_road = OffRoad.of(by_verb) else fail Mistake {
+      message: "Only someone on foot or on a horse can go across country. Say walk, ride or gallop, or keep to the roads.",
+    }
+
+    @skip_repeats(off_road, is_across_country)
+    return :go_across_country(off_road, to)
+  }
+
+  travel = way
+    else fail Mistake { message: "Say how they go there: by cart, by carriage or by coach." }
+  @skip_repeats(travel)
+  :go(travel, to)
 }
 
 pub fn read_journey(county: County, typed: Str) -> Journey {
@@ -164,8 +174,8 @@ pub fn read_journey(county: County, typed: Str) -> Journey {
   var steps = List<Step>()
   while not words.accept("arrive by") { steps.push(words.read_step(county)) }
   arrives_by = words.read_time()
-  if words.typed.first() is some(word) {
-    fail Mistake { message: "I don't understand \"{word}\" there. End with the time to arrive by." }
+  if not words.typed.is_empty() {
+    fail not_understood(words.typed, "End with the time to arrive by.")
   }
 
   if flaw_in(from, steps) is some(flaw) { fail Mistake { message: flaw_text(county, flaw) } }

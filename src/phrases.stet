@@ -35,33 +35,38 @@ const small_numbers: [Str] = [
 
 const tens: [Str] = ["twenty", "thirty", "forty", "fifty", "sixty", "seventy", "eighty", "ninety"]
 
+const wordings: [(Term, [Str])] = [
+  (:number(100), ["a", "an"]),
+  (:fraction(50), ["half", "half a", "half an", "a half"]),
+  (:fraction(25), ["a quarter", "a quarter of a", "a quarter of an"]),
+  (:fraction(75), ["three quarters of a", "three quarters of an"]),
+  (:hundred, ["hundred"]),
+  (:and_a_half, ["and a half"]),
+  (:unit(:mile), ["mile", "miles"]),
+  (:unit(:minute), ["minute", "minutes", "min"]),
+  (:unit(:hour), ["hour", "hours", "h"]),
+  (:unit(:day), ["day", "days"]),
+  (:bound(:about), ["about", "around", "some"]),
+  (:bound(:at_most), ["within", "at most", "under", "less than", "no more than"]),
+  (:bound(:at_least), ["at least", "over", "more than", "no less than"]),
+  (:measure(:straight), ["as the crow flies"]),
+  (:measure(:road), ["by road"]),
+  (:measure(:travel(:foot)), ["walk", "on foot"]),
+  (:measure(:travel(:cart)), ["by cart", "by wagon"]),
+  (:measure(:travel(:carriage)), ["drive", "by carriage", "carriage ride"]),
+  (:measure(:travel(:horseback)), ["ride", "on horseback", "by horse"]),
+  (:measure(:travel(:coach)), ["by coach", "by mail coach"]),
+  (:measure(:travel(:gallop)), ["gallop", "at a gallop", "hard ride"]),
+  (:plus, ["and"]),
+  (:filler, ["to the", "away"]),
+]
+
 fn term_for(phrase: Str) -> Term? {
-  match phrase {
-    "a" | "an" => :number(100)
-    "half" | "half a" | "half an" | "a half" => :fraction(50)
-    "a quarter" | "a quarter of a" | "a quarter of an" => :fraction(25)
-    "three quarters of a" | "three quarters of an" => :fraction(75)
-    "hundred" => :hundred
-    "and a half" => :and_a_half
-    "mile" | "miles" => :unit(:mile)
-    "minute" | "minutes" | "min" => :unit(:minute)
-    "hour" | "hours" | "h" => :unit(:hour)
-    "day" | "days" => :unit(:day)
-    "about" | "around" | "some" => :bound(:about)
-    "within" | "at most" | "under" | "less than" | "no more than" => :bound(:at_most)
-    "at least" | "over" | "more than" | "no less than" => :bound(:at_least)
-    "as the crow flies" => :measure(:straight)
-    "by road" => :measure(:road)
-    "walk" | "on foot" => :measure(:travel(:foot))
-    "by cart" | "by wagon" => :measure(:travel(:cart))
-    "drive" | "by carriage" | "carriage ride" => :measure(:travel(:carriage))
-    "ride" | "on horseback" | "by horse" => :measure(:travel(:horseback))
-    "by coach" | "by mail coach" => :measure(:travel(:coach))
-    "gallop" | "at a gallop" | "hard ride" => :measure(:travel(:gallop))
-    "and" => :plus
-    "to the" | "away" => :filler
-    else => direction_term(phrase) else number_term(phrase)
+  for (term, phrases) in wordings {
+    if phrases.has(phrase) { return term }
   }
+
+  direction_term(phrase) else number_term(phrase)
 }
 
 fn direction_term(phrase: Str) -> Term? {
@@ -87,17 +92,41 @@ fn number_term(word: Str) -> Term? {
   :number(number.units)
 }
 
-// Takes the longest phrase that it knows at each point.
-fn terms(typed: [Text]) -> List<Term> {
-  var words = List<Str>()
-  for word in typed {
-    for part in word.trim_suffix("'s").trim_suffix("'").split('-') { words.push(part) }
+// `typed` is the rest of her sentence, from where it went wrong. If nothing is left, she just gets
+// the advice.
+pub fn not_understood(typed: [Text], advice: Str = "") -> Mistake {
+  if typed.is_empty() { return Mistake { message: advice } }
+
+  quoted = typed.first_items(if typed[0].lower_ascii() is "the" | "a" | "an" { 2 } else { 1 })
+  Mistake { message: "I don't understand \"{quoted.join(" ")}\" there. {advice}".trim() }
+}
+
+// Returns the position of the first word that can't begin a phrase, or go on with one.
+pub fn first_wrong_word(typed: [Text]) -> Size? {
+  claim if result is some(at) { at < typed.size }
+
+  _ = terms(typed, _ => true) catch unknown { return unknown.at }
+  none
+}
+
+// The position of a word that isn't understood.
+data Unknown { at: Size }
+
+// Takes the longest phrase that it knows at each point. `belongs` says which she may have been
+// trying to write, if there's none.
+fn terms(typed: [Text], belongs: fn(Term) -> Bool) -> List<Term> {
+  var words = List<Str>(), positions = List<Size>()
+  for position, word in typed {
+    for part in word.trim_suffix("'s").trim_suffix("'").split('-') {
+      words.push(part)
+      positions.push(position)
+    }
   }
 
   var found = List<Term>(), at = 0, follows_article = false
   while at < words.size {
     (term, length) = longest_term(words[at..])
-      else fail Mistake { message: "I don't understand \"{words[at]}\" there." }
+      else fail Unknown { at: positions[where_it_strays(words, at, belongs)] }
 
     // In "a twenty-minute walk", the "a" isn't a number.
     if follows_article and term is :number(_) | :spelled(_) | :fraction(_) { _ = found.pop() }
@@ -107,6 +136,21 @@ fn terms(typed: [Text]) -> List<Term> {
   }
 
   found
+}
+
+// No term begins at `stuck`. But a phrase may have begun well, there or just before, and gone wrong
+// later, as "as the crow flys" does.
+fn where_it_strays(words: [Str], stuck: Size, belongs: fn(Term) -> Bool) -> Size {
+  phrases = wordings.filter(((term, _)) => belongs(term)).flat_map(((_, ways)) => copy ways)
+  var furthest = stuck
+  for start in max(stuck + 1 - longest_phrase, 0)..=stuck {
+    for end in furthest + 1..=min(start + longest_phrase, words.size) {
+      opening = "{words[start..end].join(" ")} "
+      if phrases.any(phrase => phrase.starts_with(opening)) { furthest = end }
+    }
+  }
+
+  if furthest < words.size { furthest } else { stuck }  // It may just be unfinished.
 }
 
 fn longest_term(words: [Str]) -> (Term, Size)? {
@@ -191,11 +235,12 @@ fn checked(number: Int) -> Int {
 }
 
 fn set_once<T: Owned>(edit slot: T?, take value: T) {
-  if slot is not none {
-    fail Mistake { message: "That says two things at once. Make it two claims." }
-  }
-
+  if slot is not none { fail two_claims() }
   slot = value
+}
+
+pub fn two_claims() -> Mistake {
+  Mistake { message: "That says two things at once. Make it two claims." }
 }
 
 // Every way to travel goes by road, so saying that adds nothing.
@@ -239,8 +284,9 @@ fn Reading.measure_of(self, unit: Unit) -> Measure {
 
 // The words are in lower case.
 pub fn read_relation(words: [Text]) -> Relation {
+  found = terms(words, _ => true) catch unknown { fail not_understood(words[unknown.at..]) }
   var reading = Reading {}
-  for term in terms(words) { reading.add(term) }
+  for term in found { reading.add(term) }
   if reading.number is not none { fail unclear_amount() }
 
   unit = reading.unit else {
@@ -260,15 +306,20 @@ pub fn read_relation(words: [Text]) -> Relation {
   Relation { direction: reading.direction, distance }
 }
 
+fn belongs_in_halt(term: Term) -> Bool {
+  term is not :unit(:mile | :day) | :bound(_) | :measure(_) | :direction(_)
+}
+
 // Reads the length of a halt, in minutes. It can't be in days, since a day's travel is eight hours.
 pub fn read_halt(words: [Text]) -> Amount {
   unclear = Mistake {
     message: "Give a halt in minutes or hours, as in: wait 10 minutes. Or say: wait until 7 am.",
   }
 
+  found = terms(words, belongs_in_halt) catch unknown { fail not_understood(words[unknown.at..]) }
   var reading = Reading {}
-  for term in terms(words) {
-    if term is :unit(:mile | :day) | :bound(_) | :measure(_) | :direction(_) { fail unclear }
+  for term in found {
+    if not belongs_in_halt(term) { fail unclear }
     reading.add(term) catch _ { fail unclear }
   }
 

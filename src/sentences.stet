@@ -9,7 +9,9 @@ import ./clock { ClockTime, clock_text, moment_text, read_clock_time }
 import ./county { County }
 import ./geometry { Point, yards_between }
 import ./journeys { Flaw, Journey, Stage, Step, flaw_in }
-import ./phrases { Mistake, read_halt, read_relation, which_way }
+import ./phrases {
+  Mistake, first_wrong_word, not_understood, read_halt, read_relation, two_claims, which_way,
+}
 import ./places { PlaceId, as_typed, exact_words, key_words, plain_word, plain_words }
 import ./relations { Direction, Distance, Facts, Measure, Relation }
 import ./routes { Route }
@@ -42,6 +44,10 @@ pub fn read_statement(county: County, typed: Str) -> Statement {
   }
 
   start = subject.end + 1
+  if words.get(start) == "leave" {
+    fail Mistake { message: "A journey begins with \"Leave\". Ctrl-U clears the line." }
+  }
+
   var others = List<(Size, Mention)>()
   for at in start..words.size {
     invariant every (link, mention) in others {
@@ -53,9 +59,18 @@ pub fn read_statement(county: County, typed: Str) -> Statement {
     }
   }
 
-  // The longest name wins, so the Isle of Dogs isn't taken for a place called Dogs.
-  (link, other) = others.max_by(((at, mention)) => mention.end - at)
-    else fail Mistake { message: "Name another place on the map, after \"of\" or \"from\"." }
+  // The place that makes sense of the most words wins, and then the longest name, so the Isle of
+  // Dogs isn't taken for a place called Dogs.
+  (link, other) = others.max_by(((at, mention)) => {
+    (wrong_word(exact, start, at, mention) else words.size, mention.end - at)
+  }) else fail Mistake { message: "Name another place on the map, after \"of\" or \"from\"." }
+
+  if wrong_word(exact, start, link, other) is some(at) {
+    if others.any(((later, _)) => later == at) { fail two_claims() }
+
+    fail if at < link { before_the_place(exact[at..]) } else { not_understood(exact[at..]) }
+  }
+
   if other.id == subject.id {
     fail Mistake { message: "A claim needs two different places." }
   }
@@ -64,6 +79,25 @@ pub fn read_statement(county: County, typed: Str) -> Statement {
     subject: subject.id,
     relation: read_relation(exact[start..link] + exact[other.end..]),
     other: other.id,
+  }
+}
+
+// Returns the position of the first word that's wrong, if the one at `link` leads to that place.
+fn wrong_word(words: [Text], start: Size, link: Size, other: Mention) -> Size? {
+  proved require start <= link <= words.size, other.end <= words.size
+
+  if first_wrong_word(words[start..link]) is some(at) { return start + at }
+  other.end + try first_wrong_word(words[other.end..])
+}
+
+// An earlier "of" or "from" would have done if a place had come next, except in "half of a mile".
+fn before_the_place(rest: [Text]) -> Mistake {
+  advice = "Name a place that's on the map."
+  match rest {
+    ["of", "a" | "an", ..] => not_understood(rest)
+    ["of" | "from", "the", ..] => not_understood(rest[2..], advice)
+    ["of" | "from", ..] => not_understood(rest[1..], advice)
+    else => not_understood(rest)
   }
 }
 

@@ -423,6 +423,9 @@ test "and so it is in a journey's stage" {
   }
 }
 
+expect outcome_of("Leave Mill at noon, go to Hall by road by cart by cart, arrive by 6 pm")
+  == "Leave Mill at noon, go to Hall by cart, arrive by 6 pm"
+
 test "the crow's flight is another way, and only miles can take it" {
   expect outcome_of("Hall is 5 miles by road from Mill as the crow flies")
     == "Is that by road or as the crow flies? Say which."
@@ -446,6 +449,9 @@ test "whatever a refusal quotes begins with the first word that's wrong, whereve
   var quoted = 0
   for at in 0..=words.size {
     for replaced in 0..=min(1, words.size - at) {
+      // A dash beside a direction isn't wrong, as in "north - east".
+      if stray == "-" and [at - 1, at + replaced].any(i => words.get(i) == "north") { continue }
+
       typed = "{words[..at].join(" ")} {stray} {words[at + replaced..].join(" ")} {ending}"
       quote = outcome_of(typed).strip_prefix("I don't understand \"") else continue
       expect (typed, quote.first_bytes(stray.size + 1)) == (typed, "{stray}\"")
@@ -467,6 +473,7 @@ test "a refusal's advice fits what went wrong" {
     ("Hall is Leave Mill at noon, ride from Ashby", "Ctrl-U clears the line."),
     ("Leave Mill at noon, ride to Hall, arrive at 6 pm", "\"at\" there. Say when it has to end"),
     ("Leave Mill at noon, walk over to Hall", "Say walk to a place, or walk across country to it."),
+    ("Leave Mill at noon, ride to Hall, wait an hour at the Hall", "\"at\" there."),
     ("Leave Mill at noon, ride", "Say ride to a place"),
     ("Leave Mill at noon, go to Hall on horseback", "say ride to Hall."),
     ("Leave Mill at noon, go across country to Hall at a gallop", "say gallop across country to"),
