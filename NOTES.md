@@ -1,8 +1,7 @@
 # Notes
 
 ## Open questions
-- **May a stage across country cross a river?** The ticket says that it goes straight and needs no road, but rule 1 says that nobody crosses without a bridge or a ferry. Rule 1 is kept. So the journey is broken if the line meets a river, unless the stage begins or ends at a bridge or a ferry there. He doesn't ford it, or turn aside to look for one.
-- **Should he take a bridge or a ferry that the line only passes?** Here he doesn't, as on a road that only passes one. So in the sample's book 1, Ashby to Ravenscourt across country is broken, though the line runs through Wend Ferry. As two stages, by way of the ferry, it holds.
+None.
 
 ## Rules that must always hold
 1. Nobody crosses a river except by a bridge or a ferry that exists in that book.
@@ -36,7 +35,7 @@
 - Each clock time in a journey is the first such time after the clock time before it, so the same time twice is a day apart. "Dawn" and "dusk" are refused, and she's asked for a clock time.
 - A time from "1:00" to "12:59" that has no am or pm and no leading zero is refused, in a journey or a ferry's hours, and she's asked which she means. So is a bare "6". "03:30", "0:30" and "15:30" are on the 24-hour clock.
 - Halts come only between stages, and several can follow one another. A halt is in minutes or hours, and never days, or else until a time. Nobody rests unless she says so. A journey whose halts alone make it late is refused.
-- A stage keeps to the roads unless it says "across country", which only someone on foot or on a horse can do. It then goes in a straight line at the usual speed, even where a road would be sooner. It crosses rivers just as a straight road between its two places would, with any wait for a ferry.
+- A stage keeps to the roads unless it says "across country", which only someone on foot or on a horse can do. It then goes in a straight line at the usual speed, even where a road would be sooner. It crosses rivers just as a straight road between its two places would, with any wait for a ferry. He doesn't ford one, turn aside to look for a crossing, or use one that the line only passes.
 - A stage by road takes the way that arrives soonest in that book, waits included. Every stage's arrival is rounded to the nearest minute, and the next step starts then.
 - A journey is broken if a stage by road has no open road, if a river stops one across country, or if he's late for "arrive by" or any "wait until". If he's late for a halt he goes straight on. She's told the first place that he's late for, and the first stage that can't be travelled, where the timetable ends.
 - A timetable starts on day 1, and day 2 begins at the next midnight, which is shown as "12 am on day 2". While a journey is selected in the list, Page Up and Page Down scroll it and not the list.

@@ -41,7 +41,7 @@ An exported map is made wider if its title wouldn't end before the compass. It a
     Dower House is 3 miles south-west of Ravenscourt
     The Mill is at least 5 miles from the Swan as the crow flies
 
-A plain amount may be off by a quarter either way, while "within" and "at least" are exact. Miles are by road, unless they have a direction or are as the crow flies. People can walk, ride, gallop, or go by cart, carriage or coach, and a day's travel is eight hours.
+A plain amount may be off by a quarter either way, while "within" and "at least" are exact. Miles are by road, unless they have a direction or are as the crow flies. People can walk, ride, gallop, or go by cart, carriage or coach, and a day's travel is eight hours. You can give the same way twice, as in "an hour's ride from Ashby on horseback". If you give two, you're asked which you mean.
 
 Places stand on a grid, at least a quarter mile apart. A claim that allows less than that, such as "two minutes' walk" at the usual speed, is accepted but stays broken, and you're told that it's too short for this map. Some other claims of a few minutes can also fall between the grid's spots, and aren't called too short. For example, "4 minutes' walk north-east" can't hold, since the nearest spot that way takes 7.
 
@@ -53,13 +53,13 @@ A journey is a claim too. If `c` has begun the line with a place's name, Ctrl-U 
 - It has one to twelve stages. Each is "walk", "ride", "gallop" or "drive to" a place, or "go to" it "by cart", "by carriage" or "by coach".
 - A stage keeps to the roads, unless it's "walk", "ride" or "gallop across country to" a place. A carriage, cart or coach can't do that.
 - Between two stages he can "wait" some minutes or hours, or "wait until" a time.
-- Times are like "6 am", "4:30 pm", "16:30", "04:30", "noon" or "midnight". Each means the first such time after the one before it. If one could be am or pm, as "4:30" or "11:30" could, you're asked which.
+- Times are like "6 am", "4:30 pm", "16:30", "04:30", "noon" or "midnight". Each means the first such time after the one before it, so a journey's clock times are at most a day apart. A stage or a halt that takes longer than that can't be on time. If one could be am or pm, as "4:30" or "11:30" could, you're asked which.
 
 A stage by road takes the way that arrives soonest in that book. One across country goes in a straight line at the usual speed, and needs no road. Each ends at the nearest minute. The journey is broken if a stage has no open road, if a river is in the way across country, or if he's late for "arrive by" or any "wait until". It's too short if he'd be late even with quarter-mile stages and no wait for a ferry. In the list, Page Up and Page Down scroll the selected journey's timetable.
 
 Nobody fords a river. A bridge or a ferry carries you over any river within half a mile of it. It may reach as far as 0.64 miles, since it's also enough that the nearest spot on the grid is within half a mile.
 
-To get over a river across country, end a stage at a bridge or a ferry of that book, and begin the next there. A line that only passes one doesn't use it. The list draws the selected journey's straight lines on the map, with a ✕ where a river stops one. They're never in an export.
+To get over a river across country, end a stage at a bridge or a ferry of that book, and begin the next there. A line that only passes one doesn't use it. A crossing stands on one bank, so calling there from the other bank means crossing, with any wait for the ferry, even if he then goes straight back. The list draws the selected journey's straight lines on the map, with a ✕ where a river stops one. They're never in an export.
 
 To give a ferry hours, such as "6 am-8 pm", press `e` on its place. Outside them, a journey that crosses there waits until it opens, or a stage by road goes round if that's sooner. Other claims and the travel table ignore the hours.
 
@@ -96,9 +96,12 @@ The proofs are about the checks, the county's own edits, undo and redo, and the 
 - The entry, the list and `f` give the reason for just those claims that are too short, on generated amounts, speeds and spots.
 - A bridge added at a ✕ opens that road, and closes no journey, on generated maps. It can fail if the road runs between waters that are too close to steer in, or relies on crossings at both its ends at once. The program then says that the road is still cut.
 - Amounts are read as they're written: every number below a thousand in words and figures, and every short run of digits and punctuation. Ranges are refused, including each rising range of times in any two units.
+- Every two wordings of a way of travel are read as one way, or else asked about. A refusal quotes the wrong word, wherever one is put in a claim or a journey.
+- The notice for a removed place tells of its roads at 80 by 24, on generated names and roads.
+- A title ends before the compass, and a map that had room for it is unchanged, on generated titles. The sample's exports are as they were, byte for byte.
 - Names and claims that are pasted with odd spaces or soft hyphens are read as they look.
 - A file that breaks a rule of the saved county is refused with a fault that it really has, on generated files.
-- The keys, the picture, and opening and saving, which are tried with simulated crashes and disk failures.
+- The keys, the picture, and opening and saving, which are tried with simulated crashes and disk failures, and with other programs changing the file between saves and during one. A copy that's kept is whole, replaces nothing, and is named on the screen.
 - test/large.py runs the built program on 225 places, 900 claims and 80 journeys of twelve stages, by road and across country.
 
 ## The code
