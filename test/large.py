@@ -155,6 +155,20 @@ try:
     press("", "980 claims, none broken")
     press("n ", "put down")
     press("\x1b[A" * 3 + "\x1bo", "Wrote")
+
+    # Something else is still writing the file as she gives the book a very long title.
+    theirs = json.dumps(county, indent=1)
+    with open("large/county.json", "w") as file:
+        file.write(theirs[:1000])
+        file.flush()
+        press("B\x1b[200~%s\x1b[201~\r" % ("W" * 2000), "Not saved")
+        file.write(theirs[1000:])
+    press("", "county-kept-1.json")
+    with open("large/county-kept-1.json") as file:
+        assert file.read() == theirs
+    press("o", "Wrote")
+    assert int(ElementTree.parse("large/book-1-map.svg").getroot().get("width")) > 2000 * 28.78 + 130
+
     stages = ", ".join("gallop to Place %03d" % (key + 14 * SIDE * (key % 2)) for key in range(2, 14))
     press("c\x15Leave Place 001 at noon, %s, arrive by 11 am\r" % stages, "late at Place 223")
     press("\t" + "\x1b[6~" * 9, "late for 11 am on day 2")
