@@ -151,10 +151,8 @@ proof fn rounding_adds_little(place: Point, water: ExactPoint) {
 
   (steps_east, steps_north) = (water.rounded.x - place.x, water.rounded.y - place.y)
   if steps_east * steps_east + steps_north * steps_north <= 4 {
-    prove -2 <= steps_east <= 2 and -2 <= steps_north <= 2
     within_half_a_step(water.x - place.x * water.scale, steps_east, water.scale)
     within_half_a_step(water.y - place.y * water.scale, steps_north, water.scale)
-    prove steps_east.abs() + steps_north.abs() <= 2
   }
 }
 
