@@ -152,15 +152,21 @@ pub fn meeting_point(road: Leg, river: Leg) -> ExactPoint? {
   before = river.turn(road.from).abs()
   whole = before + river.turn(road.to).abs()
   proof drawn_legs_meet(road, river)
-  at = ExactPoint {
-    x: road.from.x * whole + (road.to.x - road.from.x) * before,
-    y: road.from.y * whole + (road.to.y - road.from.y) * before,
-    scale: whole,
-    rounded: road.part_way(before, whole),
-  }
-
+  at = road.exactly_part_way(before, whole)
   proof same_on_fine_map(at, road, before, meeting_of(road, river, 0))
   at
+}
+
+fn Leg.exactly_part_way(self, part: Int, whole: Int) -> ExactPoint {
+  require whole > 0
+  claim result.scale == whole and is_part_way(result, self, part, whole)
+
+  ExactPoint {
+    x: @from.x * whole + (@to.x - @from.x) * part,
+    y: @from.y * whole + (@to.y - @from.y) * part,
+    scale: whole,
+    rounded: @part_way(part, whole),
+  }
 }
 
 // The point is just `part / whole` of the way along the leg.
