@@ -96,7 +96,7 @@ The proofs are about the checks, the county's own edits, undo and redo, and the 
 - The entry, the list and `f` give the reason for just those claims that are too short, on generated amounts, speeds and spots.
 - A bridge added at a ✕ opens that road, and closes no journey, on generated maps. It can fail if the road runs between waters that are too close to steer in, or relies on crossings at both its ends at once. The program then says that the road is still cut.
 - Amounts are read as they're written: every number below a thousand in words and figures, and every short run of digits and punctuation. Ranges are refused, including each rising range of times in any two units.
-- Every two wordings of a way of travel are read as one way, or else asked about. A refusal quotes the wrong word, wherever one is put in a claim or a journey.
+- Every two wordings of a way of travel are read as one way, or else asked about. With a stray word at each point of five claims and journeys, whatever is quoted begins with that word.
 - The notice for a removed place tells of its roads at 80 by 24, on generated names and roads.
 - A title ends before the compass, and a map that had room for it is unchanged, on generated titles. The sample's exports are as they were, byte for byte.
 - Names and claims that are pasted with odd spaces or soft hyphens are read as they look.
