@@ -28,7 +28,7 @@ None.
 - A claim is too short if a quarter mile is already more than it allows, by that same figure at the county's present speeds. It's accepted and listed as broken, and she's told why, wherever its places stand.
 - A range, such as "10-5 miles" or "half an hour-45 minutes", is refused. Only whole days or hours can have a remainder, so "1 hour-45 minutes" is one time. A time is kept to the nearest minute.
 - A way of travel that's given twice is read once, in a journey's stage too, and "by road" adds nothing to it. With two different ways she's asked which she means. "As the crow flies" is another way, and so is "by road" for a stage across country.
-- A refusal quotes the first word that can't go on from what came before, with the next if it's "the", "a" or "an". A phrase that's only unfinished, such as "as the crow", is blamed where it stops being understood, which may be its first word.
+- A refusal quotes the first word that can't go on from what came before, with the next if it's "the", "a" or "an". A phrase that's only unfinished, such as "as the crow", is blamed where it stops being understood, which may be its first word. After a whole stage of a journey, a phrase that isn't known, such as "at a canter" or "by 6 pm", is blamed at its first word.
 - "Go to" and "go across country to" are refused for someone on foot or on a horse, and she's told which verb to use.
 - A claim by road that has no open road is broken, even if it says "at least".
 - A journey has one to twelve stages. It may revisit a place, but not go where he already is. It names its start and each stage's end, and not the places that it only passes.
