@@ -541,3 +541,38 @@ test "she's told the name as she quits, in case she typed past it" with scenario
     expect (after_screen else "").contains("kept as county-kept-1.json.")
   })
 }
+
+test "the screen names just the latest kept file, and quitting names each once" with scenarios {
+  scenarios.run(main, autostart: false, () => {
+    write_file(file, sample)
+    program = open_county()
+    write_file(file, "one")
+    press(program, "pToll House\r", "county-kept-1.json")
+    write_file(file, "two")
+    press(program, "\x1b[ApBray\r", "county-kept-2.json")
+    expect not screen(program).contains("county-kept-1.json")
+
+    program.type_text("q")
+    expect program.wait_for_exit(3s) == 0
+    (_, after_screen) = program.terminal_output().cut_text("\x1b[?1049l")
+    printed = (after_screen else "").lines().filter_map(line => line.cut_text("county.json ").1)
+    expect printed == [
+      "was changed elsewhere. That one is kept as county-kept-1.json.",
+      "was changed elsewhere. That one is kept as county-kept-2.json.",
+    ]
+  })
+}
+
+test "in a new county, a key that has nothing to work on says so and saves nothing" with scenarios {
+  scenarios.run(main, autostart: false, () => {
+    program = open_county()
+    press(program, "x", "There's nothing here to remove.")
+    press(program, "r", "A road starts at a place. Go to one first.")
+    press(program, "b", "A bridge or a ferry goes on a river. Go to one first.")
+    press(program, "\t", "There are no claims yet. Press c to enter one.")
+    press(program, "]", "That's the last book. Press A to add one.")
+    program.type_text("q")
+    expect program.wait_for_exit(3s) == 0
+    expect read_file(file) is none and other_files().is_empty()
+  })
+}

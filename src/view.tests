@@ -1555,3 +1555,69 @@ test "she's told to clear the line, if she types a journey after what c put ther
   expect desk.app.form is some(:claim(form))
     and form.sentence == "Ashby is {from_ashby("ride to the Mill")}"
 }
+
+test "by wagon and hard ride are understood in a statement, but not in a stage" {
+  expect sample_told("Ravenscourt is 4 hours from Ashby by wagon")
+    .shows("That holds. On the map it's 4 hours 7 minutes")
+  expect sample_told("Ravenscourt is an hour's hard ride from Ashby")
+    .shows("That holds. On the map it's 1 hour 11 minutes")
+
+  expect refusal_of(from_ashby("go to the Mill by wagon"))
+    == "Say how they go there: by cart, by carriage or by coach."
+  expect refusal_of(from_ashby("ride to the Mill hard ride")).contains("\"hard\"")
+  expect refusal_of(from_ashby("ride to the Mill by wagon")).contains("\"by\"")
+}
+
+test "a stage by coach can say by road before or after that" {
+  stage = each("go to the Mill by road by coach", "go to the Mill by coach by road")
+  expect sample_told(from_ashby(stage))
+    .shows("That holds. It arrives at 12:41 pm, with 5 hours 19 minutes to spare.")
+}
+
+test "she's told to say ride, if a stage goes by horse" {
+  expect refusal_of(from_ashby("Go to the Mill by horse"))
+    == "To go on horseback, say ride to The Mill."
+}
+
+test "go across country is refused, even with no vehicle" {
+  expect refusal_of(from_ashby("go across country to the Mill"))
+    .starts_with("Only someone on foot or on a horse can go across country.")
+}
+
+test "she's told how to go on after a stray word that follows drive, or a whole stage" {
+  (stage, word) = each(("drive back to the Mill", "back"), ("ride to the Mill at a canter", "at"))
+  expect refusal_of(from_ashby(stage))
+    == "I don't understand \"{word}\" there. Go on with walk to, ride to, gallop to, drive to, go to, wait or arrive by."
+}
+
+test "x names the road that it removes, and u mends the claim that needed it" {
+  var desk = sample_desk()
+  desk.app.cursor = desk.position("Ashby")
+  desk.press("{right.repeat(3)}x")
+  expect desk.shows("Removed the road from Ashby to Wend Ferry. Press u to undo that.")
+  expect desk.shows("3 of 9 claims broken")
+  desk.press("u")
+  expect desk.shows("2 of 9 claims broken")
+}
+
+test "a place that has no claims can go anywhere but onto another, and x names its one road" {
+  var desk = two_villages()
+  desk.press("rn n ")
+  expect desk.shows("Ashby: no claims, so it can go anywhere")
+  desk.press("{far_right}{far_right} ")
+  expect desk.shows("Bray is already on that spot.")
+  desk.press("{escape}x")
+  expect desk.shows("Removed Bray and its road to Ashby. Press u to undo that.")
+}
+
+test "no square fits a claim that has no road, and f adds one" {
+  var desk = two_villages()
+  desk.enter_claim("Bray is an hour's ride from Ashby")
+  expect desk.shows("That's broken.")
+  desk.press("n ")
+  expect desk.shows("Bray: no square in view fits (try + or -)")
+  desk.press("{escape}f")
+  desk.wait_for_search()
+  expect desk.shows("This map fits every claim.")
+  expect desk.panel_text().contains("Add a road between Bray and Ashby")
+}
