@@ -152,8 +152,9 @@ fn App.submit_river(edit self, fields: RiverForm) {
 fn App.submit_speeds(edit self, fields: SpeedsForm) {
   var speeds = copy @county.speeds
   for (travel, typed) in fields {
-    speeds.of(travel) = read_speed(typed)
-      else fail Mistake { message: "Give a speed {travel.phrase} from 0.1 to 999.9, such as 7.5." }
+    speeds.of(travel) = read_speed(typed) else fail Mistake {
+      message: "Give a speed {travel.phrase()} from 0.1 to 999.9, such as 7.5.",
+    }
   }
 
   @change((edit county) => county.set_speeds(speeds))

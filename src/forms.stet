@@ -22,7 +22,7 @@ pub fn show(edit app: App) {
       :river(fields) => field("Name", edit fields.name)
       :book(fields) => book_fields(edit fields.book)
       :claim(fields) => claim_fields(edit fields, app.county)
-      :speeds(fields) => for edit row in fields { field(row.0.phrase, edit row.1) }
+      :speeds(fields) => for edit row in fields { field(row.0.phrase(), edit row.1) }
     }
 
     if ui.is_pressed(:escape) { is_canceled = true }

@@ -66,42 +66,32 @@ fn Words.read_time(edit self) -> ClockTime {
   time
 }
 
-table verb_for(travel: Travel) -> (Str, Str?) {
-  :foot      => ("walk", none)
-  :horseback => ("ride", none)
-  :gallop    => ("gallop", none)
-  :carriage  => ("drive", none)
-  :cart      => ("go", "by cart")
-  :coach     => ("go", "by coach")
+type Course = by_road | across_country
+
+// Reads "to" or "across country to". If it's neither, this stops at the word that's wrong.
+fn Words.read_course(edit self) -> Course? {
+  if @accept("to") { return :by_road }
+  if @accept("across") and @accept("country") and @accept("to") { :across_country } else { none }
 }
 
-const ways: [(Str, Travel)] = [
-  ("on foot", :foot),
-  ("on horseback", :horseback),
-  ("by horse", :horseback),
-  ("at a gallop", :gallop),
-  ("by cart", :cart),
-  ("by carriage", :carriage),
-  ("by coach", :coach),
-  ("by mail coach", :coach),
-]
-
-fn Words.read_way(edit self) -> Travel? {
-  for (phrase, travel) in ways {
-    if @accept(phrase) { return travel }
+// Reads a means of travel, as it's worded after a stage's place.
+fn Words.read_travel(edit self) -> Travel? {
+  for travel in Travel.all {
+    if @accept(travel.phrase()) { return travel }
+    if travel.wordings().short_phrase is some(phrase) and @accept(phrase) { return travel }
   }
 
   none
 }
 
 // Skips any words that only say again how a stage goes.
-fn Words.skip_repeats(edit self, travel: Travel, is_across_country: Bool = false) {
+fn Words.skip_repeats(edit self, travel: Travel, course: Course) {
   loop {
     if @accept("by road") {
-      if is_across_country { fail which_way("across country", "by road") }
+      if course is :across_country { fail which_way("across country", "by road") }
     } else {
-      again = @read_way() else return
-      if again != travel { fail which_way(travel.phrase, again.phrase) }
+      again = @read_travel() else return
+      if again != travel { fail which_way(travel.phrase(), again.phrase()) }
     }
   }
 }
@@ -119,8 +109,10 @@ fn Words.read_step(edit self, county: County) -> Step {
     fail not_understood(@typed, "Say when it has to end, as in: arrive by 6 am.")
   }
 
+  if @accept("go") { return @read_stage_after_go(county) }
   for travel in Travel.all {
-    if @accept(verb_for(travel).0) { return @read_stage(county, travel) }
+    verb = travel.wordings().verb else continue
+    if @accept(verb) { return @read_stage_after_verb(county, verb, travel) }
   }
 
   fail not_understood(@typed, any_step)
@@ -128,37 +120,57 @@ fn Words.read_step(edit self, county: County) -> Step {
 
 const any_step: Str = "Go on with walk to, ride to, gallop to, drive to, go to, wait or arrive by."
 
-// Reads what follows the verb for that way of travel.
-fn Words.read_stage(edit self, county: County, by_verb: Travel) -> Step {
-  verb = verb_for(by_verb).0
-  is_across_country = @accept("across")
-  if is_across_country and not @accept("country") or not @accept("to") {
-    if OffRoad.of(by_verb) is none { fail not_understood(@typed, any_step) }
+// Reads the rest of "ride to Ashby" or "ride across country to Ashby".
+fn Words.read_stage_after_verb(edit self, county: County, verb: Str, travel: Travel) -> Step {
+  off_road = OffRoad.of(travel)
+  course = @read_course() else {
+    if off_road is none { fail not_understood(@typed, any_step) }
     fail not_understood(@typed, "Say {verb} to a place, or {verb} across country to it.")
   }
 
-  needs_vehicle = verb == "go" and not is_across_country
-  to = @read_place(county, word => if needs_vehicle { word == "by" } else { begins_clause(word) })
-  if needs_vehicle { _ = @accept("by road") }
-  way = if verb == "go" { @read_way() } else { by_verb }
-  if verb == "go" and way is some(said) and OffRoad.of(said) is not none {
-    stage = "{verb_for(said).0}{if is_across_country { " across country" } else { "" }}"
-    fail Mistake { message: "To go {said.phrase}, say {stage} to {county.place(to).name()}." }
+  to = @read_place(county, begins_clause)
+  stage: Step = match course {
+    :by_road => :go(travel, to)
+    :across_country => :go_across_country(off_road else fail vehicle_off_road(), to)
   }
 
-  if is_across_country {
-    off_road = OffRoad.of(by_verb) else fail Mistake {
-      message: "Only someone on foot or on a horse can go across country. Say walk, ride or gallop, or keep to the roads.",
-    }
+  @skip_repeats(travel, course)
+  stage
+}
 
-    @skip_repeats(off_road, is_across_country)
-    return :go_across_country(off_road, to)
-  }
+// Reads the rest of "go to Ashby by cart", which is only for a vehicle on the roads.
+fn Words.read_stage_after_go(edit self, county: County) -> Step {
+  course = @read_course() else fail not_understood(@typed, any_step)
+  if course is :across_country { fail @mistake_after_go_across_country(county) }
 
-  travel = way
+  to = @read_place(county, word => word == "by")
+  _ = @accept("by road")
+  travel = @read_travel()
     else fail Mistake { message: "Say how they go there: by cart, by carriage or by coach." }
-  @skip_repeats(travel)
+  if OffRoad.of(travel) is not none { fail needs_its_verb(county, travel, :go(travel, to)) }
+
+  @skip_repeats(travel, course)
   :go(travel, to)
+}
+
+// That's always refused, but the words that follow decide what she's told.
+fn Words.mistake_after_go_across_country(edit self, county: County) -> Mistake {
+  to = @read_place(county, begins_clause)
+  if @read_travel() is some(travel) and OffRoad.of(travel) is some(off_road) {
+    needs_its_verb(county, travel, :go_across_country(off_road, to))
+  } else {
+    vehicle_off_road()
+  }
+}
+
+fn needs_its_verb(county: County, travel: Travel, meant: Step) -> Mistake {
+  Mistake { message: "To go {travel.phrase()}, say {step_text(county, meant)}." }
+}
+
+fn vehicle_off_road() -> Mistake {
+  Mistake {
+    message: "Only someone on foot or on a horse can go across country. Say walk, ride or gallop, or keep to the roads.",
+  }
 }
 
 pub fn read_journey(county: County, typed: Str) -> Journey {
@@ -198,19 +210,27 @@ fn flaw_text(county: County, flaw: Flaw) -> Text {
 }
 
 pub fn journey_text(county: County, journey: Journey) -> Text {
-  steps = journey.steps.map(step => match step {
-    :go(travel, to) => {
-      (verb, vehicle) = verb_for(travel)
-      "{verb} to {county.place(to).name()}{if vehicle is some(phrase) { " {phrase}" } else { "" }}"
-    }
-    :go_across_country(travel, to) =>
-      "{verb_for(travel).0} across country to {county.place(to).name()}"
-    :wait(minutes) => "wait {minutes_text(minutes)}"
-    :wait_until(time) => "wait until {clock_text(time)}"
-  })
-
+  steps = journey.steps.map(step => step_text(county, step))
   start = "Leave {county.place(journey.from).name()} at {clock_text(journey.leaves)}"
   "{start}, {steps.join(", ")}, arrive by {clock_text(journey.arrives_by)}"
+}
+
+fn step_text(county: County, step: Step) -> Text {
+  match step {
+    :go(travel, to) => {
+      (wordings, name) = (travel.wordings(), county.place(to).name())
+      match wordings.verb {
+        some(verb) => "{verb} to {name}"
+        none => "go to {name} {wordings.short_phrase else wordings.phrase}"
+      }
+    }
+    :go_across_country(travel, to) => {
+      verb = travel.wordings().verb else panic("each means that needs no road has a verb")
+      "{verb} across country to {county.place(to).name()}"
+    }
+    :wait(minutes) => "wait {minutes_text(minutes)}"
+    :wait_until(time) => "wait until {clock_text(time)}"
+  }
 }
 
 // Gives the time to spare at the end, or else what goes wrong.

@@ -576,3 +576,21 @@ test "in a new county, a key that has nothing to work on says so and saves nothi
     expect read_file(file) is none and other_files().is_empty()
   })
 }
+
+test "each means of travel is saved under the name that it has always had" {
+  (name, phrase) = each(
+    ("foot", "on foot"),
+    ("cart", "by cart"),
+    ("carriage", "by carriage"),
+    ("horseback", "on horseback"),
+    ("coach", "by mail coach"),
+    ("gallop", "at a gallop"),
+  )
+  distance = `"distance":{"bound":"about","amount":60,"measure":{"travel":"NAME"}}`
+  saved =
+    sample_with(`"direction":"north"},"other":2`, distance.replace("NAME", name) + `},"other":2`)
+  county = json.decode_saved<County>(saved)
+  expect json.encode(county) == saved
+  expect sentences.claim_text(county, county.claims[1].says)
+    == "Ashby is about 1 hour from The Mill {phrase}"
+}

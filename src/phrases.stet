@@ -1,5 +1,6 @@
 // Reads the middle of a claim, such as "an hour and a half's ride north".
 import ./relations { Amount, Bound, Direction, Distance, Measure, Relation }
+import ./travel { Travel }
 
 // What's wrong with something that she typed.
 pub data Mistake { message: Text }
@@ -35,7 +36,10 @@ const small_numbers: [Str] = [
 
 const tens: [Str] = ["twenty", "thirty", "forty", "fifty", "sixty", "seventy", "eighty", "ninety"]
 
-const wordings: [(Term, [Str])] = [
+const wordings = other_wordings
+  + Travel.all.map(travel => (Term.measure(:travel(travel)), travel.wordings().in_statement()))
+
+const other_wordings: List<(Term, List<Str>)> = [
   (:number(100), ["a", "an"]),
   (:fraction(50), ["half", "half a", "half an", "a half"]),
   (:fraction(25), ["a quarter", "a quarter of a", "a quarter of an"]),
@@ -51,12 +55,6 @@ const wordings: [(Term, [Str])] = [
   (:bound(:at_least), ["at least", "over", "more than", "no less than"]),
   (:measure(:straight), ["as the crow flies"]),
   (:measure(:road), ["by road"]),
-  (:measure(:travel(:foot)), ["walk", "on foot"]),
-  (:measure(:travel(:cart)), ["by cart", "by wagon"]),
-  (:measure(:travel(:carriage)), ["drive", "by carriage", "carriage ride"]),
-  (:measure(:travel(:horseback)), ["ride", "on horseback", "by horse"]),
-  (:measure(:travel(:coach)), ["by coach", "by mail coach"]),
-  (:measure(:travel(:gallop)), ["gallop", "at a gallop", "hard ride"]),
   (:plus, ["and"]),
   (:filler, ["to the", "away"]),
 ]

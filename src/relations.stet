@@ -49,7 +49,7 @@ pub fn Measure.phrase(self) -> Text {
   match self {
     :straight => "as the crow flies"
     :road => "by road"
-    :travel(travel) => travel.phrase
+    :travel(travel) => travel.phrase()
   }
 }
 

@@ -12,7 +12,7 @@ import ./travel { Travel, speed_text }
 pub fn to_csv(county: County, book: BookNumber) -> Text {
   var writer = csv.Writer.for_people(',')
   times =
-    Travel.all.map(travel => "Time {travel.phrase} ({speed_text(county.speeds.of(travel))} mph)")
+    Travel.all.map(travel => "Time {travel.phrase()} ({speed_text(county.speeds.of(travel))} mph)")
   writer.write_row(
     ["From", "To", "Miles as the crow flies", "Miles by road"] + times + ["By way of"]
   )
