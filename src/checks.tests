@@ -13,7 +13,7 @@ fn add(edit county: County, book: Int, chapter: Chapter, relation: Relation) {
   county.add_claim(Claim { ..stated(book, subject, relation, other), chapter })
 }
 
-test "the same journey holds, has no road, or takes too long, by its book" {
+test "the same statement holds, has no road, or takes too long, by its book" {
   var county = valley()
   for book in 1..=3 { add(edit county, book, :number(1), hours_ride) }
   expect findings(county).map(finding => (finding.holds, finding.route?.yards))

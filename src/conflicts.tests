@@ -24,7 +24,7 @@ test "directions can't go round in a ring, even in different books" {
   ]) == ([0, 2, 3], [])
 }
 
-test "a journey can't take longer than a way round in the same book" {
+test "a route can't take longer than going round by a third place in the same book" {
   said = [(1, "Hall is 30 minutes' ride from Mill"), (1, "Mill is an hour's walk from Ashby")]
   expect conflict_in(said + [(1, "Hall is 3 hours' ride from Ashby")]) == ([0, 1, 2], [])
   expect conflict_in(said + [(2, "Hall is 3 hours' ride from Ashby")]) is none

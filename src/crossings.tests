@@ -27,7 +27,7 @@ fn App.build_bridge(edit self, near: Point, books: Str = "all") {
   expect @form is none
 }
 
-fn journey(county: County, book: Int) -> Size? {
+fn route_yards(county: County, book: Int) -> Size? {
   route_in(county, book, id_of(county, "A"), id_of(county, "B"))?.yards
 }
 
@@ -39,7 +39,7 @@ test "a bridge opens a road that meets the river at a shallow angle" {
   expect fords_in(app.county, 1).is_empty() and app.notice.is_empty()
 
   // It was 42,533 yards.
-  expect journey(app.county, 1) is some(yards) and yards < 42_533 + 440
+  expect route_yards(app.county, 1) is some(yards) and yards < 42_533 + 440
 }
 
 test "a road isn't steered round the tip of a bend to avoid another ✕" {
@@ -52,7 +52,7 @@ test "a road isn't steered round the tip of a bend to avoid another ✕" {
 test "nor round the end of the river" {
   var app = App.new(one_road(at(72, 69), at(-58, -59), [[at(10, 9), at(-60, -62)]]))
   app.build_bridge(at(-25, -27))
-  expect journey(app.county, 1) is some(yards)
+  expect route_yards(app.county, 1) is some(yards)
     and yards < yards_along([at(72, 69), at(-58, -59)]) + 440
 }
 
@@ -96,7 +96,7 @@ test "a bridge at each ✕ opens the road, and adds little to its length" (seed:
       expect fords_in(app.county, 1).size < before
     }
 
-    expect journey(app.county, 1) is some(yards)
+    expect route_yards(app.county, 1) is some(yards)
       and yards <= yards_along([a, b]) + presses * 2 * 1760
   }
 }
@@ -112,7 +112,7 @@ fn shares_a_meeting(county: County) -> Bool {
 }
 
 // A sketch has bends, roads that share a ford, and bridges and ferries that are in only one book.
-test "a new bridge opens the roads at its ✕, and closes no journey in any book" (sketch: Sketch) {
+test "a new bridge opens the roads at its ✕, and closes no route in any book" (sketch: Sketch) {
   county = sketch.county()
   for book in 1..=2 {
     for ford in fords_in(county, book) {
@@ -170,7 +170,7 @@ test "a road that doubles back to its own bridge still crosses there" {
 
   var app = App.new(county)
   app.build_bridge(at(0, -9))
-  expect fords_in(app.county, 1).is_empty() and journey(app.county, 1) is not none
+  expect fords_in(app.county, 1).is_empty() and route_yards(app.county, 1) is not none
 }
 
 test "and so does one that doubles back to a ferry that's in only that book" {
@@ -184,7 +184,7 @@ test "and so does one that doubles back to a ferry that's in only that book" {
   var app = App.new(county)
   (app.book, app.viewport.scale) = (2, 1)
   app.build_bridge(at(1, -6))
-  expect journey(app.county, 2) is not none
+  expect route_yards(app.county, 2) is not none
 }
 
 test "b goes to the ✕ in the cursor's square, though a bridge there is nearer" {
@@ -196,7 +196,7 @@ test "b goes to the ✕ in the cursor's square, though a bridge there is nearer"
   var app = App.new(county)
   app.viewport.scale = 16
   app.build_bridge(miles(0, -2))
-  expect journey(app.county, 1) == 8 * 1760
+  expect route_yards(app.county, 1) == 8 * 1760
 }
 
 test "she's told if the road runs between two rivers with no room to steer it" {
@@ -207,5 +207,5 @@ test "she's told if the road runs between two rivers with no room to steer it" {
   ]
   var app = App.new(one_road(at(0, 0), at(1000, 1), banks))
   app.build_bridge(at(500, 1))
-  expect journey(app.county, 1) is none and app.notice.contains("is still cut")
+  expect route_yards(app.county, 1) is none and app.notice.contains("is still cut")
 }

@@ -151,10 +151,10 @@ pub fn Distance.holds(self, facts: Facts, speeds: Speeds) -> Bool {
       == (facts.road_yards is some(yards) and is_met_by(self, figure_for(@measure, yards, speeds)))
   }
 
-  // No journey holds without a road.
+  // No distance by road holds without a route.
   claim if result and @measure is not :straight { facts.road_yards is not none }
 
-  // A journey that's said to fit in some time never takes half a minute more. That's miles, over
+  // A route that's said to fit in some time never takes half a minute more. That's miles, over
   // miles an hour, times 60.
   claim if result
       and @bound is :at_most

@@ -182,7 +182,7 @@ pub data Route { yards: Size, roads: List<Size>, stops: List<PlaceId> }
 
 // The route goes from one place to the other by open roads, each of which begins where the last one
 // ended, and its length is theirs.
-pub spec fn is_journey(links: [Link?], route: Route, from: PlaceId, to: PlaceId) -> Bool {
+pub spec fn is_route(links: [Link?], route: Route, from: PlaceId, to: PlaceId) -> Bool {
   route.stops.size == route.roads.size + 1
     and route.stops[0] == from
     and route.stops[route.roads.size] == to
@@ -200,11 +200,11 @@ spec fn length_of(links: [Link?], road: Int) -> Int {
   if 0 <= road < links.size and links[road] is some(link) { link.yards } else { 0 }
 }
 
-// What was found is a journey, and no other is shorter. If nothing was found, there's no journey.
+// What was found is a route, and no other is shorter. If nothing was found, there's no route.
 pub spec fn is_shortest(links: [Link?], found: Route?, from: PlaceId, to: PlaceId) -> Bool {
-  (if found is some(route) { is_journey(links, route, from, to) } else { true })
+  (if found is some(route) { is_route(links, route, from, to) } else { true })
     and every other: Route {
-      if is_journey(links, other, from, to) { found is some(route) and route.yards <= other.yards }
+      if is_route(links, other, from, to) { found is some(route) and route.yards <= other.yards }
     }
 }
 
@@ -318,7 +318,7 @@ fn Atlas.route_along(self, paths: graph.ShortestPaths, from: PlaceId, to: PlaceI
   Route { yards, roads, stops }
 }
 
-// An atlas that has already been searched from some places, so that journeys to one share the work.
+// An atlas that has already been searched from some places, so that routes to one share the work.
 pub type Guide { pub readonly atlas: Atlas, paths: Map<PlaceId, graph.ShortestPaths> }
   claim every to, found in @paths { lead_to(@atlas, found, to) }
 

@@ -6,15 +6,15 @@ import ./samples { Sketch, id_of, join, miles, put, route_in, valley }
 import ./travel
 import ./trials
 
-fn journey(county: County, book: Int, from: Str, to: Str) -> (Int, List<Text>)? {
+fn route_between(county: County, book: Int, from: Str, to: Str) -> (Int, List<Text>)? {
   route = try route_in(county, book, id_of(county, from), id_of(county, to))
   (route.yards, route.stops.map(id => county.place(id).details.name))
 }
 
-test "a journey takes the crossing that exists in its book" {
-  expect journey(valley(), 1, "Ashby", "Hall") == (8 * 1760, ["Ashby", "Ferry", "Hall"])
-  expect journey(valley(), 2, "Ashby", "Hall") is none
-  expect journey(valley(), 3, "Ashby", "Hall") == (10 * 1760, ["Ashby", "Bridge", "Hall"])
+test "a route takes the crossing that exists in its book" {
+  expect route_between(valley(), 1, "Ashby", "Hall") == (8 * 1760, ["Ashby", "Ferry", "Hall"])
+  expect route_between(valley(), 2, "Ashby", "Hall") is none
+  expect route_between(valley(), 3, "Ashby", "Hall") == (10 * 1760, ["Ashby", "Bridge", "Hall"])
 }
 
 test "a bridge doesn't carry a road that passes it by, or one that meets the river elsewhere" {
@@ -23,7 +23,7 @@ test "a bridge doesn't carry a road that passes it by, or one that meets the riv
   join(edit county, ["Mill", "Farm"])
   bends: List<Point> = [miles(-1, 4), miles(1, 4)]
   county.add_road(Road { from: id_of(county, "Bridge"), to: id_of(county, "Farm"), bends })
-  expect journey(county, each(1, 2, 3), "Mill", "Farm") is none
+  expect route_between(county, each(1, 2, 3), "Mill", "Farm") is none
 }
 
 // The model's geometry: whether a ray to the west meets the river an odd number of times.
@@ -80,7 +80,7 @@ test "a road that meets the river just over half a mile from its bridge stays op
   put(edit county, "Bridge", Point { x: -2, y: 0 }, bridge: "all")
   put(edit county, "Hall", Point { x: 38, y: 4 })
   join(edit county, ["Bridge", "Hall"])
-  expect journey(county, 1, "Bridge", "Hall") is not none
+  expect route_between(county, 1, "Bridge", "Hall") is not none
 }
 
 test "the half mile is included, though the nearest spot on the grid is further" {
@@ -90,8 +90,8 @@ test "the half mile is included, though the nearest spot on the grid is further"
   put(edit county, "Hall", miles(3, 4))
   put(edit county, "Farm", miles(30, 41))
   join(edit county, ["Hall", "Bridge", "Farm"])
-  expect journey(county, 1, "Bridge", "Hall") is not none
-  expect journey(county, 1, "Bridge", "Farm") is none
+  expect route_between(county, 1, "Bridge", "Hall") is not none
+  expect route_between(county, 1, "Bridge", "Farm") is none
 }
 
 // Returns where a road crosses a river, as x and y over a common denominator, by Cramer's rule.

@@ -180,8 +180,8 @@ fn add_roads(edit county: County, target: Finding, edit rng: random.Rng) {
 }
 
 // Returns the best of some random spots for a place's own claims. Of those that are as good, it
-// prefers one near `home`. A place on the way of a journey has to move, since the journey isn't one
-// of its own claims and only the whole map can say whether that helped.
+// prefers one near `home`. A place that a claim's route only passes has to move, since that claim
+// isn't one of its own and only the whole map can say whether that helped.
 fn best_spot(
   county: County,
   id: PlaceId,

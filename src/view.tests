@@ -409,7 +409,7 @@ test "f shows the chapters that no map can fit" {
   expect desk.shows("No fit was found.")
 }
 
-test "a new speed changes which journeys hold" {
+test "a new speed changes which claims hold" {
   var county = valley()
   say(edit county, 3, "Hall is within an hour's ride of Ashby")
 

@@ -1,4 +1,4 @@
-// Why the paths that the graph library finds are the shortest journeys along the open roads.
+// Why the paths that the graph library finds are the shortest routes along the open roads.
 part of routes
 
 // Each place has one node.
@@ -85,7 +85,7 @@ proof fn road_is_no_shortcut(
   claim costs_at_most(atlas, paths, far, yards + length_of(atlas.links, road))
 }
 
-// So neither is the rest of a journey, from any of its stops.
+// So neither is the rest of a route, from any of its stops.
 proof fn rest_is_no_shortcut(
   atlas: Atlas,
   paths: graph.ShortestPaths,
@@ -94,7 +94,7 @@ proof fn rest_is_no_shortcut(
   to: PlaceId,
   at: Int,
 ) {
-  require lead_to(atlas, paths, to), is_journey(atlas.links, route, from, to)
+  require lead_to(atlas, paths, to), is_route(atlas.links, route, from, to)
   require 0 <= at <= route.roads.size
   decreases route.roads.size - at
   claim costs_at_most(
@@ -122,7 +122,7 @@ proof fn rest_is_no_shortcut(
 proof fn none_is_shorter(atlas: Atlas, paths: graph.ShortestPaths, from: PlaceId, to: PlaceId) {
   require lead_to(atlas, paths, to)
   claim every other: Route {
-    if is_journey(atlas.links, other, from, to) { costs_at_most(atlas, paths, from, other.yards) }
+    if is_route(atlas.links, other, from, to) { costs_at_most(atlas, paths, from, other.yards) }
   } by {
     rest_is_no_shortcut(atlas, paths, other, from, to, 0)
   }
@@ -135,7 +135,7 @@ spec fn are_a_quarter_mile(links: [Link?]) -> Bool {
   }
 }
 
-// So nor is a journey between two places, since one of its roads has to lead somewhere else.
+// So nor is a route between two places, since one of its roads has to lead somewhere else.
 pub proof fn route_is_a_quarter_mile(links: [Link?], found: Route?, from: PlaceId, to: PlaceId) {
   claim if are_a_quarter_mile(links)
       and is_shortest(links, found, from, to)
