@@ -162,10 +162,10 @@ test "a question names one book that speaks for all that the step takes back" (
     if toggles_lock { app.toggle_lock() }
   }
 
-  for way in HistoryStep.all {
-    while app.county_after(way) is not none {
+  for history_step in HistoryStep.all {
+    while app.county_after(history_step) is not none {
       before = copy app.county
-      app.request(way)
+      app.request(history_step)
       :asking(_, loss) = copy app.mode else continue
       app.confirm()
       for at, book in before.books {

@@ -77,7 +77,7 @@ fn among_statements(county: County) -> Conflict? {
   }
 }
 
-// Within one book, the shortest road between two places is no longer than a way round by others.
+// Within one book, the shortest road between two places is no longer than going round by others.
 // Between books it may be, since a bridge may have gone.
 fn along_roads(county: County, nodes: Nodes) -> List<Reason>? {
   for book in 1..=county.books.size {

@@ -117,7 +117,8 @@ test "nor are plain amounts that only just hold, on a map of any size" (
         road_yards: route_in(county, 1, subject, other)?.yards,
       }
 
-      direction = Direction.all.first_where(way => way.holds(facts.subject, facts.other))
+      direction =
+        Direction.all.first_where(candidate => candidate.holds(facts.subject, facts.other))
       for measure in [Measure.straight, :road, :travel(:coach)] {
         reading = measure.reading(facts.yards(measure) else continue, county.speeds)
         said = if is_too_long[at] == is_too_long[other_at] {
@@ -147,7 +148,7 @@ test "nor are claims that are true of a map drawn to the yard" (
   for at, subject in points {
     for other_at, other in points[..at] {
       yards = F64(squared_distance(subject, other)).sqrt().ceil().to_int() else panic("it's small")
-      direction = Direction.all.first_where(way => way.holds(subject, other))
+      direction = Direction.all.first_where(candidate => candidate.holds(subject, other))
       for measure in [Measure.straight, :travel(:foot)] {
         amount = Amount.of(measure.reading(yards, county.speeds)) else continue
         for bound in Bound.all {

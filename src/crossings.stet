@@ -5,20 +5,20 @@ import ./geometry {
   yards_along, yards_per_mile,
 }
 import ./places { PlaceId }
-import ./routes { Way, is_beside, is_open, is_within_reach, waters, way_of }
+import ./routes { Track, is_beside, is_open, is_within_reach, waters, track_of }
 import ./series { BookNumber }
 
 // Returns the points that are marked ✕ in a book.
 pub fn fords_in(county: County, book: BookNumber) -> List<Point> {
   water = waters(county)
-  county.roads.flat_map(road => way_of(county, road).fords(water, book)).map(at => at.rounded)
+  county.roads.flat_map(road => track_of(county, road).fords(water, book)).map(at => at.rounded)
 }
 
 // Returns the nearest point, no further than `radius`, where a road meets a river. If there's none,
 // any point on a river will do.
 pub fn site_near(county: County, cursor: Point, radius: F64) -> Point? {
   water = waters(county)
-  meetings = county.roads.flat_map(road => way_of(county, road).meetings(water))
+  meetings = county.roads.flat_map(road => track_of(county, road).meetings(water))
   nearest(meetings.map(at => at.rounded), cursor, radius)
     else nearest(water.map(leg => leg.nearest(cursor)), cursor, radius)
 }
@@ -60,7 +60,7 @@ pub fn has_cut_road(county: County, id: PlaceId) -> Bool {
   (water, place) = (waters(county), county.place(id))
   served = books(county).filter(book => place.crossing_in(book) is not none)
   county.roads.any(road => {
-    fords = served.flat_map(book => way_of(county, road).fords(water, book))
+    fords = served.flat_map(book => track_of(county, road).fords(water, book))
     fords.any(at => road.ends_at(id) or is_within_reach(place.at, at))
   })
 }
@@ -68,10 +68,10 @@ pub fn has_cut_road(county: County, id: PlaceId) -> Bool {
 fn books(county: County) -> List<BookNumber> { List.filled_by(county.books.size, at => at + 1) }
 
 fn needs_crossing(county: County, road: Road, id: PlaceId, water: [Leg]) -> Bool {
-  (way, place) = (way_of(county, road), county.place(id))
+  (track, place) = (track_of(county, road), county.place(id))
   served = books(county).filter(book => place.crossing_in(book) is not none)
-  way.meetings(water).filter(at => is_within_reach(place.at, at)).any(at => {
-    not way.is_ever_carried_over(at) or served.any(book => not way.is_carried_over(at, book))
+  track.meetings(water).filter(at => is_within_reach(place.at, at)).any(at => {
+    not track.is_ever_carried_over(at) or served.any(book => not track.is_carried_over(at, book))
   })
 }
 
@@ -79,23 +79,23 @@ fn needs_crossing(county: County, road: Road, id: PlaceId, water: [Leg]) -> Bool
 // stand on the grid, so it may now meet the river out of reach, or clip a bend. If so, it's
 // steered.
 fn led_in(county: County, road: Road, id: PlaceId, water: [Leg]) -> List<Road> {
-  (way, site) = (way_of(county, road), county.place(id).at)
+  (track, site) = (track_of(county, road), county.place(id).at)
   var pieces = split(county, road, calls(county, road, id, water))
   lines = pieces.map(piece => county.line_of(piece))
   for index, edit piece in pieces {
     // A ✕ that the new crossing can't reach stays, on the piece that passes nearest. One at another
     // book's crossing may be on any piece.
-    kept = way.meetings(water).filter(at => not is_within_reach(site, at)).filter(at => {
-      way.is_ever_carried_over(at)
+    kept = track.meetings(water).filter(at => not is_within_reach(site, at)).filter(at => {
+      track.is_ever_carried_over(at)
         or lines.find_min_by(line => gap_to_line(line, at.rounded)) == index
     })
 
-    allowed = books(county).map(book => count_cuts(way, kept, book))
+    allowed = books(county).map(book => count_cuts(track, kept, book))
 
     // Each end has its turn, which leaves the piece the right way round.
     banks = Banks { water, site, allowed }
     for _ in 0..2 {
-      added = banks.approach(way_of(county, piece))
+      added = banks.approach(track_of(county, piece))
       if piece.bends.size + added.size <= max_bends { piece.bends.extend(added) }
       piece = piece.reversed()
     }
@@ -136,22 +136,22 @@ fn split(county: County, road: Road, stops: [Call]) -> List<Road> {
 // The rivers, the site of the new crossing, and how many ✕ marks a piece may keep in each book.
 data Banks { water: [Leg], site: Point, allowed: List<Int> }
 
-// Counts a way's ✕ marks. Those at another book's crossing count as one, since they go together.
-fn count_cuts(way: Way, meetings: [ExactPoint], book: BookNumber) -> Int {
-  cuts = meetings.filter(at => not way.is_carried_over(at, book))
-  unbridged = cuts.count(at => not way.is_ever_carried_over(at))
+// Counts a track's ✕ marks. Those at another book's crossing count as one, since they go together.
+fn count_cuts(track: Track, meetings: [ExactPoint], book: BookNumber) -> Int {
+  cuts = meetings.filter(at => not track.is_carried_over(at, book))
+  unbridged = cuts.count(at => not track.is_ever_carried_over(at))
   if unbridged < cuts.size { unbridged + 1 } else { unbridged }
 }
 
 // The same, as if the new crossing were in every book.
-fn Banks.cuts(self, way: Way, meetings: [ExactPoint], book: BookNumber) -> Int {
-  ends_at_site = way.from.at == @site or way.to.at == @site
-  count_cuts(way, meetings.filter(at => not (ends_at_site and is_within_reach(@site, at))), book)
+fn Banks.cuts(self, track: Track, meetings: [ExactPoint], book: BookNumber) -> Int {
+  ends_at_site = track.from.at == @site or track.to.at == @site
+  count_cuts(track, meetings.filter(at => not (ends_at_site and is_within_reach(@site, at))), book)
 }
 
 // `room` has the most cuts for each book.
-fn Banks.has_room(self, way: Way, meetings: [ExactPoint], room: [Int]) -> Bool {
-  every at, most in room { @cuts(way, meetings, at + 1) <= most }
+fn Banks.has_room(self, track: Track, meetings: [ExactPoint], room: [Int]) -> Bool {
+  every at, most in room { @cuts(track, meetings, at + 1) <= most }
 }
 
 // How far from its line a road may be steered, in the map's units.
@@ -160,19 +160,19 @@ const leeway = 4
 // In yards. Any more would be a different road, such as one that goes round the river's end.
 const longest_detour = yards_per_mile
 
-// Returns the shortest bends that rid a way's last leg of its new cuts, if it has any and there
+// Returns the shortest bends that rid a track's last leg of its new cuts, if it has any and there
 // are such bends. The first is near some water that it meets, and the second is near its end. It
 // doesn't try to be rid of an old cut, since going round that would change the road that she drew.
-fn Banks.approach(self, way: Way) -> List<Point> {
-  (start, end) = (way.line[way.line.size - 2], way.to.at)
+fn Banks.approach(self, track: Track) -> List<Point> {
+  (start, end) = (track.line[track.line.size - 2], track.to.at)
   last_leg = Leg { from: start, to: end }
   met = @water.filter_map(river => meeting_point(last_leg, river))
   room = List.filled_by(@allowed.size, at => {
-    on_other_legs = @cuts(way, way.meetings(@water), at + 1) - @cuts(way, met, at + 1)
+    on_other_legs = @cuts(track, track.meetings(@water), at + 1) - @cuts(track, met, at + 1)
     max(@allowed[at] - on_other_legs, 0)
   })
 
-  if @has_room(way, met, room) { return [] }
+  if @has_room(track, met, room) { return [] }
 
   river_bends = @water
     .filter(river => crosses(last_leg, river))
@@ -183,7 +183,7 @@ fn Banks.approach(self, way: Way) -> List<Point> {
     for second in around(end, leeway) {
       line: List<Point> = [start, first, second, end]
       yards = yards_along(line)
-      if yards < least and @has_room(way, Way { ..way, line }.meetings(@water), room) {
+      if yards < least and @has_room(track, Track { ..track, line }.meetings(@water), room) {
         (best, least) = ([first, second], yards)
       }
     }

@@ -104,11 +104,16 @@ test "a bridge at each ✕ opens the road, and adds little to its length" (seed:
 // Whether a road meets a river within reach of crossings at both its ends. No piece of that road
 // would have both, so leading it in could close it in one of their books.
 fn shares_a_meeting(county: County) -> Bool {
-  county.roads.filter(road => road.from != road.to).map(road => way_of(county, road)).any(way => {
-    way.meetings(waters(county)).any(meeting => {
-      [way.from, way.to].all(end => end.details.has_crossing() and is_within_reach(end.at, meeting))
+  county.roads
+    .filter(road => road.from != road.to)
+    .map(road => track_of(county, road))
+    .any(track => {
+      track.meetings(waters(county)).any(meeting => {
+        [track.from, track.to].all(
+          end => end.details.has_crossing() and is_within_reach(end.at, meeting)
+        )
+      })
     })
-  })
 }
 
 // A sketch has bends, roads that share a ford, and bridges and ferries that are in only one book.
@@ -121,7 +126,7 @@ test "a new bridge opens the roads at its ✕, and closes no route in any book" 
         (app.book, app.viewport.scale) = (book, 1)
         app.build_bridge(ford, books)
         cut_only_there = county.roads.filter(road => {
-          way_of(county, road).fords(waters(county), book).all(other => other.rounded == ford)
+          track_of(county, road).fords(waters(county), book).all(other => other.rounded == ford)
         })
 
         is_opened =

@@ -88,10 +88,10 @@ fn Words.read_travel(edit self) -> Travel? {
 fn Words.skip_repeats(edit self, travel: Travel, course: Course) {
   loop {
     if @accept("by road") {
-      if course is :across_country { fail which_way("across country", "by road") }
+      if course is :across_country { fail ask_which("across country", "by road") }
     } else {
       again = @read_travel() else return
-      if again != travel { fail which_way(travel.phrase(), again.phrase()) }
+      if again != travel { fail ask_which(travel.phrase(), again.phrase()) }
     }
   }
 }
@@ -264,8 +264,8 @@ pub fn timetable_lines(county: County, timetable: Timetable) -> List<Text> {
     (now, here) = (moment_text(entry.begins), county.place(entry.task.place()).name())
     match entry.task {
       :stage(stage) => {
-        way = if stage.is_across_country { ", across country" } else { "" }
-        lines.push("{now}: leave {county.place(stage.from).name()}{way}")
+        course = if stage.is_across_country { ", across country" } else { "" }
+        lines.push("{now}: leave {county.place(stage.from).name()}{course}")
         for call in entry.calls(county.speeds) { lines.push(call_text(county, call)) }
         lines.push("{moment_text(entry.ends)}: arrive at {here}")
       }

@@ -5,7 +5,7 @@ import ./app { App }
 import ./county { Road }
 import ./geometry { ExactPoint, Leg, Point, legs }
 import ./places { Place }
-import ./routes { waters, way_of }
+import ./routes { waters, track_of }
 import ./series { BookNumber }
 import ./trials { Fit }
 import ./viewport { Viewport }
@@ -36,11 +36,11 @@ pub fn draw(edit frame: Frame, app: App) {
   water = waters(county)
   var fords = List<ExactPoint>()
   for road in county.roads {
-    way = way_of(county, road)
-    fords.extend(way.fords(water, app.book))
+    track = track_of(county, road)
+    fords.extend(track.fords(water, app.book))
     sheet.draw_road(
-      way.line,
-      if way.is_open(water, app.book) { road_style } else { cut_road_style },
+      track.line,
+      if track.is_open(water, app.book) { road_style } else { cut_road_style },
     )
   }
 
@@ -52,11 +52,11 @@ pub fn draw(edit frame: Frame, app: App) {
 
   if app.selected_finding()?.evidence is some(:timed(timetable)) {
     for stage in timetable.stages().filter(stage => stage.is_across_country) {
-      way = way_of(county, Road { from: stage.from, to: stage.to })
-      fords.extend(way.fords(water, app.book))
+      track = track_of(county, Road { from: stage.from, to: stage.to })
+      fords.extend(track.fords(water, app.book))
       sheet.draw_road(
-        way.line,
-        if way.is_open(water, app.book) { route_style } else { cut_road_style },
+        track.line,
+        if track.is_open(water, app.book) { route_style } else { cut_road_style },
       )
     }
   }

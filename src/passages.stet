@@ -1,12 +1,12 @@
-// The ways along each road in one book, and the soonest way between two places when ferries keep
-// hours, by road or across country.
+// The passages along each road in one book, and the soonest chain of moves between two places when
+// ferries keep hours, by road or across country.
 part proofs/passages
 
 import ./clock { Hours, runs_in }
 import ./county { County }
 import ./geometry { ExactPoint, Leg, yards_along, yards_between }
 import ./places { Place, PlaceId }
-import ./routes { Way, carries, has_crossing_for, spans, waters, way_of }
+import ./routes { Track, carries, has_crossing_for, spans, waters, track_of }
 import ./series { BookNumber }
 import ./travel { Speed }
 
@@ -41,9 +41,9 @@ fn next_running(hours: Hours?, tick: Tick, speed: Speed) -> Tick {
   if wait == 0 { tick } else { (half_minute + wait) * ticks_per_half_minute(speed) }
 }
 
-// A way to take a road in one direction. `road` is its position in the county's list, or none for a
-// straight line across country. He has to keep the hours `before` as he sets out, and `after` as he
-// arrives, since those ferries carry him.
+// A track as it's taken in one direction. `road` is its position in the county's list, or none for
+// a straight line across country. He has to keep the hours `before` as he sets out, and `after` as
+// he arrives, since those ferries carry him.
 pub data Passage {
   road: Size?,
   from: PlaceId,
@@ -80,20 +80,20 @@ spec fn is_carried(
 pub spec fn is_along(
   passage: Passage,
   ends: (PlaceId, PlaceId),
-  way: Way,
+  track: Track,
   meetings: [ExactPoint],
   book: Int,
 ) -> Bool {
   (passage.from, passage.to) == ends
-      and is_carried(way.from, way.to, meetings, book, passage.before, passage.after)
+      and is_carried(track.from, track.to, meetings, book, passage.before, passage.after)
     or (passage.to, passage.from) == ends
-      and is_carried(way.from, way.to, meetings, book, passage.after, passage.before)
+      and is_carried(track.from, track.to, meetings, book, passage.after, passage.before)
 }
 
 // Returns the passages along a road, both ways. It has several if the places at both its ends could
 // carry him over one river, and none if it's closed.
 pub fn passages_along(
-  way: Way,
+  track: Track,
   meetings: [ExactPoint],
   book: BookNumber,
   road: Size,
@@ -102,13 +102,13 @@ pub fn passages_along(
   claim every passage: Passage {
     result.has(passage)
       == (passage.road == road
-        and passage.yards == yards_along(way.line)
-        and is_along(passage, ends, way, meetings, book))
+        and passage.yards == yards_along(track.line)
+        and is_along(passage, ends, track, meetings, book))
   }
 
-  (from, to, yards) = (ends.0, ends.1, yards_along(way.line))
+  (from, to, yards) = (ends.0, ends.1, yards_along(track.line))
   var passages = List<Passage>()
-  choices = hours_at_ends(way, meetings, book)
+  choices = hours_at_ends(track, meetings, book)
   for at, (before, after) in choices {
     invariant every passage: Passage {
       passages.has(passage)
@@ -128,18 +128,18 @@ pub fn passages_along(
 }
 
 // Returns each choice of hours to keep, at a road's two ends, that would get him over its rivers.
-fn hours_at_ends(way: Way, meetings: [ExactPoint], book: BookNumber) -> List<(Hours?, Hours?)> {
+fn hours_at_ends(track: Track, meetings: [ExactPoint], book: BookNumber) -> List<(Hours?, Hours?)> {
   claim every choice: (Hours?, Hours?) {
-    result.has(choice) == is_carried(way.from, way.to, meetings, book, choice.0, choice.1)
+    result.has(choice) == is_carried(track.from, track.to, meetings, book, choice.0, choice.1)
   }
 
-  (first, second) = (way.from.hours_in(book), way.to.hours_in(book))
+  (first, second) = (track.from.hours_in(book), track.to.hours_in(book))
   var choices: List<(Hours?, Hours?)> = [(none, none)]
   if first is not none { choices.push((first, none)) }
   if second is not none { choices.push((none, second)) }
   if first is not none and second is not none { choices.push((first, second)) }
   choices.filter(((before, after)) => meetings.all(at => {
-    serves(way.from, at, book, before) or serves(way.to, at, book, after)
+    serves(track.from, at, book, before) or serves(track.to, at, book, after)
   }))
 }
 
@@ -196,7 +196,7 @@ pub spec fn can_make(network: Network, move: Move, speed: Speed) -> Bool {
 }
 
 // The moves lead from one place to the other, and none begins before he's there.
-pub spec fn is_way(
+pub spec fn is_chain(
   network: Network,
   moves: [Move],
   from: PlaceId,
@@ -220,11 +220,11 @@ fn passages_of(county: County, index: Size, water: [Leg], book: BookNumber) -> L
   claim every passage in result { passage.from == passage.to or passage.yards >= 440 }
 
   road = county.roads[index]
-  way = way_of(county, road)
+  track = track_of(county, road)
 
   // No two places share a spot, so the line has two different ends.
-  prove road.from == road.to or way.from.at != way.to.at
-  passages_along(way, way.meetings(water), book, index, (road.from, road.to))
+  prove road.from == road.to or track.from.at != track.to.at
+  passages_along(track, track.meetings(water), book, index, (road.from, road.to))
 }
 
 pub fn Network.new(county: County, book: BookNumber) -> Network {
@@ -234,12 +234,18 @@ pub fn Network.new(county: County, book: BookNumber) -> Network {
   }
 
   claim every index, road in county.roads {
-    way = way_of(county, road)
+    track = track_of(county, road)
     every passage: Passage {
       if passage.road == index {
         has_passage(result, passage)
-          == (passage.yards == yards_along(way.line)
-            and is_along(passage, (road.from, road.to), way, way.meetings(waters(county)), book))
+          == (passage.yards == yards_along(track.line)
+            and is_along(
+              passage,
+              (road.from, road.to),
+              track,
+              track.meetings(waters(county)),
+              book,
+            ))
       }
     }
   }
@@ -306,12 +312,12 @@ pub fn Network.with_place(self, id: PlaceId, moved: Place, passages: [Passage]) 
   network
 }
 
-pub fn Network.straight_way(self, from: PlaceId, to: PlaceId) -> Way {
+pub fn Network.straight_track(self, from: PlaceId, to: PlaceId) -> Track {
   claim @places.get(from)?.value == result.from and @places.get(to)?.value == result.to
   claim result.line == [result.from.at, result.to.at]
 
   (start, end) = (@places[from], @places[to])
-  Way { from: start.value, to: end.value, line: [start.at, end.at] }
+  Track { from: start.value, to: end.value, line: [start.at, end.at] }
 }
 
 // The move goes straight from one place to the other, and doesn't begin before he's there. Wherever
@@ -324,7 +330,7 @@ pub spec fn is_straight(
   start: Int,
   speed: Speed,
 ) -> Bool {
-  way = network.straight_way(from, to)
+  track = network.straight_track(from, to)
   Passage { before, after, .. } = move.passage
   network.places.has(from)
     and network.places.has(to)
@@ -332,11 +338,18 @@ pub spec fn is_straight(
       road: none,
       from,
       to,
-      yards: yards_between(way.from.at, way.to.at),
+      yards: yards_between(track.from.at, track.to.at),
       before,
       after,
     }
-    and is_carried(way.from, way.to, way.meetings(network.water.value), network.book, before, after)
+    and is_carried(
+      track.from,
+      track.to,
+      track.meetings(network.water.value),
+      network.book,
+      before,
+      after,
+    )
     and start <= move.sets_out
     and is_timely(move, speed)
 }
@@ -352,13 +365,13 @@ pub fn Network.straight(self, from: PlaceId, to: PlaceId, start: Tick, speed: Sp
   }
 
   // If the line meets no river, nothing stops him or holds him up.
-  claim if @straight_way(from, to).meetings(@water.value).size == 0 {
+  claim if @straight_track(from, to).meetings(@water.value).size == 0 {
     result is some(move) and move.arrives == start + 600 * move.passage.yards
   }
 
-  way = @straight_way(from, to)
-  yards = yards_between(way.from.at, way.to.at)
-  moves = hours_at_ends(way, way.meetings(@water.value), @book).map(((before, after)) => {
+  track = @straight_track(from, to)
+  yards = yards_between(track.from.at, track.to.at)
+  moves = hours_at_ends(track, track.meetings(@water.value), @book).map(((before, after)) => {
     Passage { road: none, from, to, yards, before, after }.take_at(start, speed)
   })
 
@@ -368,9 +381,9 @@ pub fn Network.straight(self, from: PlaceId, to: PlaceId, start: Tick, speed: Sp
 // Returns the moves that reach another place soonest, or none if no open roads lead there.
 pub fn Network.soonest(self, from: PlaceId, to: PlaceId, start: Tick, speed: Speed) -> List<Move>? {
   require from != to
-  claim if result is some(moves) { is_way(self, moves, from, to, start, speed) }
+  claim if result is some(moves) { is_chain(self, moves, from, to, start, speed) }
   claim every other: List<Move> {
-    if is_way(self, other, from, to, start, speed) {
+    if is_chain(self, other, from, to, start, speed) {
       result is some(moves) and moves[moves.size - 1].arrives <= other[other.size - 1].arrives
     }
   }
@@ -383,7 +396,7 @@ pub fn Network.soonest(self, from: PlaceId, to: PlaceId, start: Tick, speed: Spe
   while moves[0].passage.from != from {
     invariant moves.size > 0
       and found.times.get(moves[0].passage.from) is some(tick)
-      and is_way(self, moves, moves[0].passage.from, to, tick, speed)
+      and is_chain(self, moves, moves[0].passage.from, to, tick, speed)
     invariant found.times.get(to) == moves[moves.size - 1].arrives
 
     moves.insert(0, found.last_moves[moves[0].passage.from])

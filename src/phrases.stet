@@ -139,7 +139,7 @@ fn terms(typed: [Text], belongs: fn(Term) -> Bool) -> List<Term> {
 // No term begins at `stuck`. But a phrase may have begun well, there or just before, and gone wrong
 // later, as "as the crow flys" does.
 fn where_it_strays(words: [Str], stuck: Size, belongs: fn(Term) -> Bool) -> Size {
-  phrases = wordings.filter(((term, _)) => belongs(term)).flat_map(((_, ways)) => copy ways)
+  phrases = wordings.filter(((term, _)) => belongs(term)).flat_map(((_, worded)) => copy worded)
   var furthest = stuck
   for start in max(stuck + 1 - longest_phrase, 0)..=stuck {
     for end in furthest + 1..=min(start + longest_phrase, words.size) {
@@ -197,7 +197,7 @@ fn Reading.add(edit self, term: Term) {
       @unit = unit
     }
     :bound(bound) => set_once(edit @bound, bound)
-    :measure(measure) => @measure = one_way(@measure else measure, measure)
+    :measure(measure) => @measure = one_measure(@measure else measure, measure)
     :direction(direction) => set_once(edit @direction, direction)
     :plus | :filler => {}
   }
@@ -241,20 +241,20 @@ pub fn two_claims() -> Mistake {
   Mistake { message: "That says two things at once. Make it two claims." }
 }
 
-// Every way to travel goes by road, so saying that adds nothing.
-fn one_way(first: Measure, second: Measure) -> Measure {
+// Every means of travel goes by road, so saying that adds nothing.
+fn one_measure(first: Measure, second: Measure) -> Measure {
   match (first, second) {
     (:road, :travel(_)) => second
     (:travel(_), :road) => first
     (:straight, :travel(_)) | (:travel(_), :straight) => {
-      question = which_way(first.phrase(), second.phrase()).message
+      question = ask_which(first.phrase(), second.phrase()).message
       fail Mistake { message: "{question} Only miles can be as the crow flies." }
     }
-    else => if first == second { first } else { fail which_way(first.phrase(), second.phrase()) }
+    else => if first == second { first } else { fail ask_which(first.phrase(), second.phrase()) }
   }
 }
 
-pub fn which_way(first: Str, second: Str) -> Mistake {
+pub fn ask_which(first: Str, second: Str) -> Mistake {
   Mistake { message: "Is that {first} or {second}? Say which." }
 }
 

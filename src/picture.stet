@@ -4,7 +4,7 @@ import ./county { County }
 import ./geometry { Bounds, Point, bounds, units_per_mile }
 import ./lettering { text_width }
 import ./places { Place }
-import ./routes { waters, way_of }
+import ./routes { waters, track_of }
 import ./series { BookNumber }
 
 // These are in the picture's pixels. The county's longer side takes up `drawing_size`.
@@ -76,8 +76,13 @@ fn rivers(county: County, page: Page) -> List<Html> {
 fn roads(county: County, book: BookNumber, page: Page) -> List<Html> {
   water = waters(county)
   county.roads.map(road => {
-    way = way_of(county, road)
-    line(page.points(way.line), "#96703f", 2, if way.is_open(water, book) { "none" } else { "1 7" })
+    track = track_of(county, road)
+    line(
+      page.points(track.line),
+      "#96703f",
+      2,
+      if track.is_open(water, book) { "none" } else { "1 7" },
+    )
   })
 }
 

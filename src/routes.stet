@@ -38,14 +38,15 @@ spec fn is_within(place: Point, water: ExactPoint, hundredths: Int) -> Bool {
   25 * 25 * (east * east + north * north) <= hundredths * hundredths * (water.scale * water.scale)
 }
 
-// A road with the places at its ends, which may be somewhere that they're only being tried.
-pub data Way { from: read Place, to: read Place, line: List<Point> }
+// The line of one road, or of one stage across country, with the places at its ends. They may be
+// somewhere that they're only being tried.
+pub data Track { from: read Place, to: read Place, line: List<Point> }
 
-pub fn way_of(county: County, road: Road) -> Way {
+pub fn track_of(county: County, road: Road) -> Track {
   claim county.places.get(road.from) == result.from and county.places.get(road.to) == result.to
   claim result.line == [result.from.at] + road.bends + [result.to.at]
 
-  Way { from: county.place(road.from), to: county.place(road.to), line: county.line_of(road) }
+  Track { from: county.place(road.from), to: county.place(road.to), line: county.line_of(road) }
 }
 
 pub fn waters(county: County) -> List<Leg> {
@@ -62,7 +63,7 @@ pub fn waters(county: County) -> List<Leg> {
 }
 
 // Returns each point at which the road crosses a river.
-pub fn Way.meetings(self, water: [Leg]) -> List<ExactPoint> {
+pub fn Track.meetings(self, water: [Leg]) -> List<ExactPoint> {
   claim every leg in legs(@line) {
     every river in water {
       if meeting_point(leg, river) is some(at) { result.has(at) }
@@ -91,15 +92,15 @@ fn meetings_along(leg: Leg, water: [Leg]) -> List<ExactPoint> {
 }
 
 // Returns the meetings that have no bridge or ferry in this book.
-pub fn Way.fords(self, water: [Leg], book: BookNumber) -> List<ExactPoint> {
+pub fn Track.fords(self, water: [Leg], book: BookNumber) -> List<ExactPoint> {
   @meetings(water).filter(at => not @is_carried_over(at, book))
 }
 
-pub fn Way.is_carried_over(self, at: ExactPoint, book: BookNumber) -> Bool {
+pub fn Track.is_carried_over(self, at: ExactPoint, book: BookNumber) -> Bool {
   carries(@from, at, book) or carries(@to, at, book)
 }
 
-pub fn Way.is_ever_carried_over(self, at: ExactPoint) -> Bool {
+pub fn Track.is_ever_carried_over(self, at: ExactPoint) -> Bool {
   @from.details.has_crossing() and is_within_reach(@from.at, at)
     or @to.details.has_crossing() and is_within_reach(@to.at, at)
 }
@@ -119,7 +120,7 @@ pub spec fn spans(books: [series.BookRun], book: Int) -> Bool {
   }
 }
 
-pub fn Way.is_open(self, water: [Leg], book: BookNumber) -> Bool {
+pub fn Track.is_open(self, water: [Leg], book: BookNumber) -> Bool {
   // A road is open just when every river that it meets has a bridge or a ferry there in that book.
   claim result == every leg in legs(@line) {
     every river in water {
@@ -146,7 +147,7 @@ pub fn is_open(county: County, road: Road, water: [Leg], book: BookNumber) -> Bo
     }
   }
 
-  way_of(county, road).is_open(water, book)
+  track_of(county, road).is_open(water, book)
 }
 
 // An open road, as a traveler sees it.
@@ -308,7 +309,7 @@ fn Atlas.route_along(self, paths: graph.ShortestPaths, from: PlaceId, to: PlaceI
     invariant every at, road in roads { joins(@links, road, stops[at], stops[at + 1]) }
     invariant yards == roads.sum(road => length_of(@links, road)) + paths.cost_spec(node)
 
-    (next, edge) = paths.last_step(node) else panic("a place that was reached has a way back")
+    (next, edge) = paths.last_step(node) else panic("a place that was reached has a track back")
     proof step_is_road(self, paths, to, node)
     roads.push(@roads[edge])
     stops.push(@stops[next])

@@ -209,7 +209,7 @@ pub fn Waterside.county(self, time: clock.ClockTime) -> County {
     county.describe_place(id, details)
   }
 
-  // A ring of roads leaves few stages with no way at all.
+  // A ring of roads leaves few stages with no route at all.
   join(edit county, ["P0", "P1", "P2", "P3", "P4", "P5", "P0"])
   county
 }

@@ -80,8 +80,8 @@ pub fn Search.run_round(edit self) {
   }
 
   if @rng.choice(movable_places(county, target)) is some(id) {
-    is_on_the_way = not target.said.names(id)
-    spot = best_spot(county, id, @start.place(id).at, @weights, is_on_the_way, edit @rng)
+    is_only_passed = not target.said.names(id)
+    spot = best_spot(county, id, @start.place(id).at, @weights, is_only_passed, edit @rng)
     county.move_place(id, spot) catch _ { panic("the place is unlocked, and the spot is free") }
   }
 
@@ -125,12 +125,12 @@ pub fn Search.proposal(self) -> County {
 
 // Bridges and ferries stay on their rivers.
 fn movable_places(county: County, target: Finding) -> List<PlaceId> {
-  on_the_way = match target.evidence {
+  passed = match target.evidence {
     :measured(_, _) => target.route?.stops else []
     :timed(timetable) => timetable.moves().map(move => move.passage.to)
   }
 
-  involved = target.said.places() + on_the_way
+  involved = target.said.places() + passed
   involved.filter(
     id => not county.place(id).is_locked and not county.place(id).details.has_crossing()
   )
@@ -255,7 +255,7 @@ fn misfit(evidence: Evidence, speeds: Speeds) -> F64 {
 }
 
 // Lateness counts for less as it grows, so that even a night's wait for a ferry is better than
-// having no road. While he waits, a shorter way gains him no time, so the miles count too.
+// having no road. While he waits, a shorter route gains him no time, so the miles count too.
 fn journey_misfit(timetable: Timetable) -> F64 {
   minutes = timetable.entries.sum(entry => entry.minutes_late())
   yards = timetable.moves().sum(move => move.passage.yards)

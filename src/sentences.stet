@@ -10,7 +10,7 @@ import ./county { County }
 import ./geometry { Point, yards_between }
 import ./journeys { Flaw, Journey, Stage, Step, flaw_in }
 import ./phrases {
-  Mistake, first_wrong_word, not_understood, read_halt, read_relation, two_claims, which_way,
+  Mistake, first_wrong_word, not_understood, read_halt, read_relation, two_claims, ask_which,
 }
 import ./places { PlaceId, as_typed, exact_words, key_words, plain_word, plain_words }
 import ./relations { Direction, Distance, Facts, Measure, Relation }

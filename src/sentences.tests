@@ -367,7 +367,7 @@ test "any run of a journey's words is read or refused" (picks: List<u8>, has_sta
   _ = journey_in("{if has_start { "Leave Mill at noon" } else { "" }} {words}") catch _ { return }
 }
 
-// Each way to travel as she's asked about it, and then its other wordings.
+// Each means of travel as she's asked about it, and then its other wordings.
 const wordings: [[Str]] = [
   ["on foot", "walk"],
   ["by cart", "by wagon"],
@@ -382,7 +382,7 @@ fn outcome_of(typed: Str) -> Text {
   claim_text(county, read_saying(county, typed)) catch e { e.message }
 }
 
-test "any two wordings of one way are that way, and of two ways she's asked which" {
+test "any two wordings of a means of travel in a statement are read as one, or else asked about" {
   (first, second) = (each(wordings), each(wordings))
   for amount in ["2 hours", "5 miles", "5 miles north"] {
     for road in ["", "by road"] {
@@ -426,7 +426,7 @@ test "and so it is in a journey's stage" {
 expect outcome_of("Leave Mill at noon, go to Hall by road by cart by cart, arrive by 6 pm")
   == "Leave Mill at noon, go to Hall by cart, arrive by 6 pm"
 
-test "the crow's flight is another way, and only miles can take it" {
+test "the crow's flight goes with no road or means of travel, and only miles can take it" {
   expect outcome_of("Hall is 5 miles by road from Mill as the crow flies")
     == "Is that by road or as the crow flies? Say which."
   expect outcome_of("Hall is an hour's ride from Mill as the crow flies")

@@ -4,8 +4,8 @@ part proofs/timetables
 import ./geometry { yards_between }
 import ./journeys { Journey, Stage, Task, quarter_miles, time_after }
 import ./passages {
-  Move, Network, Tick, are_quarter_miles, is_straight, is_way, nearest_minute, tick_at,
-  way_is_a_quarter_mile,
+  Move, Network, Tick, are_quarter_miles, is_straight, is_chain, nearest_minute, tick_at,
+  chain_is_a_quarter_mile,
 }
 import ./places { PlaceId }
 import ./relations { Measure, figure_for }
@@ -27,13 +27,13 @@ spec fn can_be_done(network: Network, entry: Entry, speeds: Speeds) -> Bool {
     :stage(stage) => {
       speed = speeds.of(stage.travel)
       minute = 1760 * speed
-      is_way_for(stage, network, entry.moves, entry.begins * minute, speed)
+      is_chain_for(stage, network, entry.moves, entry.begins * minute, speed)
         and entry.ends == (2 * entry.moves[entry.moves.size - 1].arrives + minute) / (2 * minute)
     }
   }
 }
 
-spec fn is_way_for(
+spec fn is_chain_for(
   stage: Stage,
   network: Network,
   moves: [Move],
@@ -43,7 +43,7 @@ spec fn is_way_for(
   if stage.is_across_country {
     moves.size == 1 and is_straight(network, moves[0], stage.from, stage.to, start, speed)
   } else {
-    is_way(network, moves, stage.from, stage.to, start, speed)
+    is_chain(network, moves, stage.from, stage.to, start, speed)
   }
 }
 
@@ -53,18 +53,18 @@ spec fn is_fairly_timed(network: Network, entry: Entry, speeds: Speeds) -> Bool 
   :stage(stage) = entry.task else return true
   if not stage.is_across_country { return true }
 
-  way = network.straight_way(stage.from, stage.to)
-  minutes = figure_for(:travel(stage.travel), yards_between(way.from.at, way.to.at), speeds)
+  track = network.straight_track(stage.from, stage.to)
+  minutes = figure_for(:travel(stage.travel), yards_between(track.from.at, track.to.at), speeds)
   entry.begins + minutes <= entry.ends
-    and if way.meetings(network.water.value).size == 0 {
+    and if track.meetings(network.water.value).size == 0 {
       not is_cut(entry) and entry.ends == entry.begins + minutes
     } else {
       true
     }
 }
 
-// It can be done, unless it's a stage that can't be at all, and no other way of doing it ends
-// sooner.
+// It can be done, unless it's a stage that can't be at all, and no other entry for its task
+// ends sooner.
 spec fn is_soonest(network: Network, entry: Entry, speeds: Speeds) -> Bool {
   (can_be_done(network, entry, speeds) or is_cut(entry)) and every other: Entry {
     if other.task == entry.task
@@ -84,8 +84,8 @@ spec fn follows(entries: [Entry], leaves: Int, tasks: [Task]) -> Bool {
   }
 }
 
-// A way through all the stops that can be travelled, and is late for nothing.
-pub spec fn is_way_through(
+// The entries take him through all the stops, can be travelled, and are late for nothing.
+pub spec fn is_feasible(
   network: Network,
   entries: [Entry],
   leaves: Int,
@@ -103,11 +103,11 @@ pub fn Timetable.new(journey: Journey, network: Network, speeds: Speeds) -> Time
   claim every entry in result.entries { is_soonest(network, entry, speeds) }
   claim every entry in result.entries { is_fairly_timed(network, entry, speeds) }
 
-  // If it holds it's on time, and it's broken only if no way through its stops would be.
+  // If it holds it's on time, and it's broken only if no other timetable would be.
   claim result.holds()
-    == is_way_through(network, result.entries, journey.leaves, journey.tasks(), speeds)
+    == is_feasible(network, result.entries, journey.leaves, journey.tasks(), speeds)
   claim every other: List<Entry> {
-    if is_way_through(network, other, journey.leaves, journey.tasks(), speeds) { result.holds() }
+    if is_feasible(network, other, journey.leaves, journey.tasks(), speeds) { result.holds() }
   } by {
     is_never_behind(
       network,

@@ -1,7 +1,7 @@
 import ./county { County, Road }
 import ./geometry { ExactPoint, Point, squared_distance, yards_along }
 import ./places { Place, PlaceId }
-import ./routes { waters, way_of }
+import ./routes { waters, track_of }
 import ./samples { SketchedJourney, Waterside, give_hours, id_of, join, miles, put, valley }
 import ./sentences { read_journey }
 import ./clock
@@ -118,11 +118,12 @@ fn Model.is_running(self, place: Place, time: Int) -> Bool {
 
 // Whether he could be at one end of the road at one time, and at its other end at another.
 fn Model.is_possible(self, road: Road, from: PlaceId, sets_out: Int, arrives: Int) -> Bool {
-  way = way_of(@county, road)
-  (start, end) = if from == road.from { (way.from, way.to) } else { (way.to, way.from) }
-  sets_out + 600 * yards_along(way.line) <= arrives and way.meetings(waters(@county)).all(at => {
-    @can_cross(start, at, sets_out) or @can_cross(end, at, arrives)
-  })
+  track = track_of(@county, road)
+  (start, end) = if from == road.from { (track.from, track.to) } else { (track.to, track.from) }
+  sets_out + 600 * yards_along(track.line) <= arrives
+    and track.meetings(waters(@county)).all(at => {
+      @can_cross(start, at, sets_out) or @can_cross(end, at, arrives)
+    })
 }
 
 // Returns the times worth leaving a place at: now, and when its ferry next runs.
@@ -158,8 +159,8 @@ fn Model.soonest(self, roads: [Road], visited: [PlaceId], goal: PlaceId, now: In
 
 fn travel_in(step: journeys.Step) -> travel.Travel {
   match step {
-    :go(way, _) => way
-    :go_across_country(way, _) => way
+    :go(means, _) => means
+    :go_across_country(means, _) => means
     else => panic("it's a stage")
   }
 }

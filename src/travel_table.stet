@@ -35,7 +35,7 @@ fn is_destination(county: County, id: PlaceId) -> Bool {
     or county.claims.any(said => said.names(id))
 }
 
-// The route is the way back, from `to`.
+// The route runs backward, from `to`.
 fn row(county: County, from: PlaceId, to: PlaceId, found: Route?) -> List<Text> {
   (start, end) = (county.place(from), county.place(to))
   straight = Measure.straight.reading(yards_between(start.at, end.at), county.speeds)

@@ -12,7 +12,7 @@ import ./journeys { Journey }
 import ./passages { Network, Passage, passages_along }
 import ./places { Place, PlaceId }
 import ./relations { Facts }
-import ./routes { Atlas, Way, waters }
+import ./routes { Atlas, Track, waters }
 import ./series { BookNumber }
 import ./timetables { Timetable }
 import ./travel { Speeds }
@@ -97,14 +97,14 @@ pub fn Trial.each_claim(self, spot: Point, visit: fn(Evidence)) {
 // The same, but it stops when `visit` returns false.
 fn Trial.each_claim_while(self, spot: Point, visit: fn(Evidence) -> Bool) {
   moved = Place { ..@place, at: spot }
-  ways = @links.map(link => Way {
+  tracks = @links.map(link => Track {
     from: moved,
     to: link.neighbor,
     line: [spot] + link.bends + [link.neighbor.at],
   })
 
-  lengths = ways.map(way => yards_along(way.line))
-  meetings = ways.map(way => way.meetings(@water))
+  lengths = tracks.map(track => yards_along(track.line))
+  meetings = tracks.map(track => track.meetings(@water))
 
   for question in @questions {
     evidence: Evidence = match question {
@@ -112,7 +112,7 @@ fn Trial.each_claim_while(self, spot: Point, visit: fn(Evidence) -> Bool) {
         var road_yards: Size? = none
         for at, rest in onward {
           total = lengths[at] + (rest else continue)
-          is_open = meetings[at].all(meeting => ways[at].is_carried_over(meeting, book))
+          is_open = meetings[at].all(meeting => tracks[at].is_carried_over(meeting, book))
           if is_open { road_yards = min(total, road_yards else total) }
         }
 
@@ -123,7 +123,7 @@ fn Trial.each_claim_while(self, spot: Point, visit: fn(Evidence) -> Bool) {
         var own = List<Passage>()
         for at, link in @links {
           own.append(
-            passages_along(ways[at], meetings[at], book, link.road, (@id, link.neighbor_id))
+            passages_along(tracks[at], meetings[at], book, link.road, (@id, link.neighbor_id))
           )
         }
 

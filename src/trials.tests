@@ -73,7 +73,7 @@ test "a stage across country needs no road, and none would get it over a river" 
   expect trial.fit(each(miles(13, 0), miles(-1, 1))) is :breaks
 }
 
-// Two ways may be as quick, so this leaves out which was taken.
+// Two routes may be as quick, so this leaves out which was taken.
 fn times_in(evidence: Evidence) -> List<(Size, Bool)> {
   :timed(timetable) = evidence else panic("it's a journey")
   timetable.entries.map(entry => (entry.ends, entry.moves.is_empty()))

@@ -1506,7 +1506,7 @@ fn sample_told(sentence: Str) -> Desk {
   desk
 }
 
-test "a way of travel that's given twice is read once, and by road adds nothing to a time" {
+test "a means of travel that's given twice is read once, and by road adds nothing to a time" {
   plain = "Ravenscourt is 2 hours' ride from Ashby"
   var desk = sample_told("{plain} {each("on horseback", "by road")}")
   expect desk.shows("That holds. On the map it's 2 hours 4 minutes")
@@ -1524,7 +1524,7 @@ fn refusal_of(sentence: Str) -> Text {
   reason
 }
 
-test "she's asked which she means if a claim gives two ways" {
+test "she's asked which she means if a claim gives two means of travel" {
   other = each("by carriage", "at a gallop")
   expect refusal_of("Ravenscourt is an hour's ride from Ashby {other}")
     == "Is that on horseback or {other}? Say which."

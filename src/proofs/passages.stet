@@ -1,4 +1,4 @@
-// Why the search finds the soonest way.
+// Why the search finds the soonest chain of moves.
 part of passages
 
 spec fn is_reached_by(times: Map<PlaceId, Tick>, id: PlaceId, tick: Int) -> Bool {
@@ -57,7 +57,7 @@ spec fn is_settled(
     }
 }
 
-// By the end of each move of any way, the search has reached its place, or else the goal.
+// By the end of each move of any chain, the search has reached its place, or else the goal.
 proof fn keeps_up(
   network: Network,
   times: Map<PlaceId, Tick>,
@@ -69,7 +69,7 @@ proof fn keeps_up(
   at: Int,
 ) {
   require times.get(from) == start,
-    is_way(network, moves, from, to, start, speed),
+    is_chain(network, moves, from, to, start, speed),
     0 <= at < moves.size
   require every id, tick in times { is_settled(network, times, id, tick, to, speed) }
   decreases at
@@ -92,7 +92,7 @@ proof fn none_is_sooner(
   require times.get(from) == start
   require every id, tick in times { is_settled(network, times, id, tick, to, speed) }
   claim every other: List<Move> {
-    if is_way(network, other, from, to, start, speed) {
+    if is_chain(network, other, from, to, start, speed) {
       is_reached_by(times, to, other[other.size - 1].arrives)
     }
   } by {
@@ -110,8 +110,8 @@ pub spec fn are_quarter_miles(network: Network) -> Bool {
     }
 }
 
-// So any way that has led somewhere else has taken as long as a quarter mile does.
-pub proof fn way_is_a_quarter_mile(
+// So any chain that has led somewhere else has taken as long as a quarter mile does.
+pub proof fn chain_is_a_quarter_mile(
   network: Network,
   moves: [Move],
   from: PlaceId,
@@ -121,13 +121,13 @@ pub proof fn way_is_a_quarter_mile(
   at: Int,
 ) {
   require are_quarter_miles(network),
-    is_way(network, moves, from, to, start, speed),
+    is_chain(network, moves, from, to, start, speed),
     0 <= at < moves.size
   decreases at
   claim start + (if moves[at].passage.to == from { 0 } else { 600 * 440 }) <= moves[at].arrives
 
   if at > 0 {
-    way_is_a_quarter_mile(network, moves, from, to, start, speed, at - 1)
+    chain_is_a_quarter_mile(network, moves, from, to, start, speed, at - 1)
   }
 }
 
@@ -137,8 +137,8 @@ spec fn can_cross(place: Place, at: ExactPoint, book: Int, tick: Int, speed: Spe
     and (spans(place.details.bridge, book) or is_running(place.details.ferry_hours, tick, speed))
 }
 
-// Passages are just the ways to cross every river by a bridge or a ferry that's running while he's
-// at its place. `ticks` are when he's at each end of the road.
+// There's a passage just when he can cross every river by a bridge, or by a ferry that's running
+// while he's at its place. `ticks` are when he's at each end of the road.
 pub proof fn passages_are_lawful(
   from: Place,
   to: Place,

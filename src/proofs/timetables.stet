@@ -1,7 +1,7 @@
 // Why taking each stage as soon as he can is the best that he can do with the whole journey.
 part of timetables
 
-// He ends each task no later than on any other way through.
+// He ends each task no later than in any feasible timetable.
 proof fn is_never_behind(
   network: Network,
   entries: [Entry],
@@ -11,7 +11,7 @@ proof fn is_never_behind(
   speeds: Speeds,
   count: Int,
 ) {
-  require follows(entries, leaves, tasks), is_way_through(network, other, leaves, tasks, speeds)
+  require follows(entries, leaves, tasks), is_feasible(network, other, leaves, tasks, speeds)
   require 0 <= count <= tasks.size, every entry in entries { is_soonest(network, entry, speeds) }
   decreases count
   claim every at in 0..count {
@@ -25,7 +25,8 @@ proof fn is_never_behind(
   }
 }
 
-// And on any way through, he ends each no sooner than if its stages were a quarter mile long.
+// And in any feasible timetable, he ends each no sooner than if its stages were a quarter mile
+// long.
 proof fn takes_quarter_miles(
   network: Network,
   entries: [Entry],
@@ -34,7 +35,7 @@ proof fn takes_quarter_miles(
   speeds: Speeds,
   count: Int,
 ) {
-  require are_quarter_miles(network), is_way_through(network, entries, leaves, tasks, speeds)
+  require are_quarter_miles(network), is_feasible(network, entries, leaves, tasks, speeds)
   require 0 <= count <= tasks.size
   decreases count
   claim every at in 0..count {
@@ -65,13 +66,13 @@ proof fn stage_is_a_quarter_mile(network: Network, entry: Entry, speeds: Speeds)
   }
 
   if entry.task is :stage(stage) and stage.is_across_country {
-    way = network.straight_way(stage.from, stage.to)
-    prove yards_between(way.from.at, way.to.at) >= 440
+    track = network.straight_track(stage.from, stage.to)
+    prove yards_between(track.from.at, track.to.at) >= 440
   }
 
   if entry.task is :stage(stage) and not stage.is_across_country {
     speed = speeds.of(stage.travel)
-    way_is_a_quarter_mile(
+    chain_is_a_quarter_mile(
       network,
       entry.moves,
       stage.from,
