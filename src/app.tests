@@ -92,7 +92,7 @@ test "names and claims are read by how they look" (in_name: [u8; 8], in_claim: [
 
 type EarlyBook = Int where 1 <= it <= 2
 
-type Step =
+type Action =
   | move(Bool, Near)
   | claim(EarlyBook, Bool)
   | edit_claim(EarlyBook, Bool)
@@ -106,14 +106,14 @@ fn place_for(is_mill: Bool) -> Str {
   if is_mill { "Mill" } else { "Hall" }
 }
 
-fn App.perform(edit self, step: Step) {
-  match step {
+fn App.perform(edit self, action: Action) {
+  match action {
     :move(is_mill, north) => {
       @cursor = miles(-9, north)
       @put_down(id_of(@county, place_for(is_mill)))
     }
     :claim(book, is_mill) | :edit_claim(book, is_mill) => @submit_claim(ClaimForm {
-      index: if step is :claim(_, _) or @county.claims.is_empty() { none } else { 0 },
+      index: if action is :claim(_, _) or @county.claims.is_empty() { none } else { 0 },
       sentence: "{place_for(is_mill)} is north of Ashby",
       book: "{book}",
       chapter: "1",
@@ -130,7 +130,7 @@ fn App.perform(edit self, step: Step) {
       @accept(search.proposal())
     }
     :undo(says_yes) | :redo(says_yes) => {
-      @request(if step is :undo(_) { :undo } else { :redo })
+      @request(if action is :undo(_) { :undo } else { :redo })
       if says_yes { @confirm() } else { @cancel() }
     }
   }
@@ -141,11 +141,13 @@ fn published_places(county: County) -> List<PlaceId> {
   published.flat_map(said => said.places())
 }
 
-test "if she never unlocks, no step moves a place that a published book names" (steps: [Step; 24]) {
+test "if she never unlocks, no step moves a place that a published book names" (
+  actions: [Action; 24],
+) {
   var app = App.new(valley())
-  for step in steps {
+  for action in actions {
     before = copy app.county
-    app.perform(step)
+    app.perform(action)
     for id in published_places(before) + published_places(app.county) {
       expect app.county.place(id).at == before.place(id).at
     }
@@ -153,19 +155,19 @@ test "if she never unlocks, no step moves a place that a published book names" (
 }
 
 test "a question names one book that speaks for all that the step takes back" (
-  steps: [(Step, Bool); 12],
+  actions: [(Action, Bool); 12],
 ) {
   var app = App.new(valley())
-  for (step, toggles_lock) in steps {
-    app.perform(step)
+  for (action, toggles_lock) in actions {
+    app.perform(action)
     app.go_to("Ashby")
     if toggles_lock { app.toggle_lock() }
   }
 
-  for history_step in HistoryStep.all {
-    while app.county_after(history_step) is not none {
+  for step in HistoryStep.all {
+    while app.county_after(step) is not none {
       before = copy app.county
-      app.request(history_step)
+      app.request(step)
       :asking(_, loss) = copy app.mode else continue
       app.confirm()
       for at, book in before.books {

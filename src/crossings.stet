@@ -80,7 +80,7 @@ fn needs_crossing(county: County, road: Road, id: PlaceId, water: [Leg]) -> Bool
 // steered.
 fn led_in(county: County, road: Road, id: PlaceId, water: [Leg]) -> List<Road> {
   (track, site) = (track_of(county, road), county.place(id).at)
-  var pieces = split(county, road, calls(county, road, id, water))
+  var pieces = split(county, road, joints(county, road, id, water))
   lines = pieces.map(piece => county.line_of(piece))
   for index, edit piece in pieces {
     // A ✕ that the new crossing can't reach stays, on the piece that passes nearest. One at another
@@ -104,27 +104,27 @@ fn led_in(county: County, road: Road, id: PlaceId, water: [Leg]) -> List<Road> {
   pieces
 }
 
-// A place that a road has to call at, after this many of its bends.
-data Call { id: PlaceId, after: Size }
+// A place where one piece of a road ends or the next begins, after this many of the road's bends.
+data Joint { id: PlaceId, after: Size }
 
 // Besides the new crossing, a road may double back to use the one at either of its ends.
-fn calls(county: County, road: Road, id: PlaceId, water: [Leg]) -> List<Call> {
+fn joints(county: County, road: Road, id: PlaceId, water: [Leg]) -> List<Joint> {
   crossings = [id, road.from, road.to].filter(stop => county.place(stop).details.has_crossing())
-  var found: List<Call> = [Call { id: road.from, after: 0 }]
+  var found: List<Joint> = [Joint { id: road.from, after: 0 }]
   for after, leg in legs(county.line_of(road)) {
     meetings = water.filter_map(river => meeting_point(leg, river))
     for at in meetings.sorted_by(at => squared_distance(leg.from, at.rounded)) {
       stop = crossings.first_where(stop => is_within_reach(county.place(stop).at, at)) else continue
-      found.push(Call { id: stop, after })
+      found.push(Joint { id: stop, after })
     }
   }
 
-  found.dedup_by(call => call.id)
+  found.dedup_by(joint => joint.id)
   if found.last()?.id == road.to { _ = found.pop() }
-  found + [Call { id: road.to, after: road.bends.size }]
+  found + [Joint { id: road.to, after: road.bends.size }]
 }
 
-fn split(county: County, road: Road, stops: [Call]) -> List<Road> {
+fn split(county: County, road: Road, stops: [Joint]) -> List<Road> {
   List.filled_by(stops.size - 1, at => {
     (from, to) = (stops[at], stops[at + 1])
     ends = [county.place(from.id).at, county.place(to.id).at]

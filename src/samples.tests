@@ -115,13 +115,13 @@ pub fn Sketch.county(self, spread: Int = 1) -> County {
   county
 }
 
-pub type Step = Int where 1 <= it <= 5
+pub type Stride = Int where 1 <= it <= 5
 pub type Short = Int where 1 <= it <= 40
 
 // A claim about two of a sketch's places, of about the size of its distances.
 pub data SketchedClaim {
   subject: Pick,
-  to_other: Step,
+  to_other: Stride,
   is_in_sequel: Bool,
   direction: Direction?,
   bound: Bound,
@@ -149,7 +149,7 @@ pub type Pause = Int where 1 <= it <= 600
 // A stage to one of a sketch's other places, and what he does before it. A vehicle keeps to the
 // roads, whatever `leaves_the_road` says.
 pub data SketchedStage {
-  to_next: Step,
+  to_next: Stride,
   travel: travel.Travel,
   leaves_the_road: Bool,
   halt: SketchedHalt,

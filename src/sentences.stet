@@ -50,8 +50,8 @@ pub fn read_statement(county: County, typed: Str) -> Statement {
 
   var others = List<(Size, Mention)>()
   for at in start..words.size {
-    invariant every (link, mention) in others {
-      start <= link < words.size and mention.end <= words.size
+    invariant every (preposition, mention) in others {
+      start <= preposition < words.size and mention.end <= words.size
     }
 
     if words[at] is "of" | "from" {
@@ -61,14 +61,14 @@ pub fn read_statement(county: County, typed: Str) -> Statement {
 
   // The place that makes sense of the most words wins, and then the longest name, so the Isle of
   // Dogs isn't taken for a place called Dogs.
-  (link, other) = others.max_by(((at, mention)) => {
+  (preposition, other) = others.max_by(((at, mention)) => {
     (wrong_word(exact, start, at, mention) else words.size, mention.end - at)
   }) else fail Mistake { message: "Name another place on the map, after \"of\" or \"from\"." }
 
-  if wrong_word(exact, start, link, other) is some(at) {
+  if wrong_word(exact, start, preposition, other) is some(at) {
     if others.any(((later, _)) => later == at) { fail two_claims() }
 
-    fail if at < link { before_the_place(exact[at..]) } else { not_understood(exact[at..]) }
+    fail if at < preposition { before_the_place(exact[at..]) } else { not_understood(exact[at..]) }
   }
 
   if other.id == subject.id {
@@ -77,16 +77,17 @@ pub fn read_statement(county: County, typed: Str) -> Statement {
 
   Statement {
     subject: subject.id,
-    relation: read_relation(exact[start..link] + exact[other.end..]),
+    relation: read_relation(exact[start..preposition] + exact[other.end..]),
     other: other.id,
   }
 }
 
-// Returns the position of the first word that's wrong, if the one at `link` leads to that place.
-fn wrong_word(words: [Text], start: Size, link: Size, other: Mention) -> Size? {
-  proved require start <= link <= words.size, other.end <= words.size
+// Returns the position of the first word that's wrong, if the one at `preposition` leads to that
+// place.
+fn wrong_word(words: [Text], start: Size, preposition: Size, other: Mention) -> Size? {
+  proved require start <= preposition <= words.size, other.end <= words.size
 
-  if first_wrong_word(words[start..link]) is some(at) { return start + at }
+  if first_wrong_word(words[start..preposition]) is some(at) { return start + at }
   other.end + try first_wrong_word(words[other.end..])
 }
 

@@ -19,10 +19,10 @@ import ./travel { Speeds }
 
 // One of the place's roads, with its position in the county's list, and its bends in order from
 // that place.
-data Link { road: Size, neighbor_id: PlaceId, neighbor: Place, bends: List<Point> }
+data Spoke { road: Size, neighbor_id: PlaceId, neighbor: Place, bends: List<Point> }
 
 // One of the place's claims. For a statement, `far_end` is where its other place is, and `onward`
-// has the yards by road from each link's neighbor to there.
+// has the yards by road from each spoke's neighbor to there.
 type Question =
   | statement(Statement, BookNumber, far_end: Point, onward: List<Size?>)
   | journey(Journey, BookNumber)
@@ -30,7 +30,7 @@ type Question =
 pub type Trial {
   id: PlaceId,
   place: Place,
-  links: List<Link>,
+  spokes: List<Spoke>,
   questions: List<Question>,
   // The other places' roads, in each book that has one of its journeys.
   networks: Map<BookNumber, Network>,
@@ -40,12 +40,12 @@ pub type Trial {
 }
 
 pub fn Trial.new(county: County, id: PlaceId) -> Trial {
-  var links = List<Link>()
+  var spokes = List<Spoke>()
   for index, road in county.roads {
     if not road.ends_at(id) or road.from == road.to { continue }
     outward = if road.from == id { copy road } else { road.reversed() }
     neighbor = county.place(outward.to)
-    links.push(Link { road: index, neighbor_id: outward.to, neighbor, bends: outward.bends })
+    spokes.push(Spoke { road: index, neighbor_id: outward.to, neighbor, bends: outward.bends })
   }
 
   var atlases = Map<Int, Atlas>(), networks = Map<BookNumber, Network>()
@@ -59,7 +59,7 @@ pub fn Trial.new(county: County, id: PlaceId) -> Trial {
         if statement.relation.uses_roads() {
           atlas = atlases.get_or_insert_by(book, () => Atlas(county, book).avoiding(id))
           yards = atlas.yards_from(far_id)
-          onward = links.map(link => yards.get(link.neighbor_id))
+          onward = spokes.map(spoke => yards.get(spoke.neighbor_id))
         }
 
         questions.push(:statement(statement, book, county.place(far_id).at, onward))
@@ -75,7 +75,7 @@ pub fn Trial.new(county: County, id: PlaceId) -> Trial {
   Trial {
     id,
     place: county.place(id),
-    links,
+    spokes,
     questions,
     networks,
     water: waters(county),
@@ -97,10 +97,10 @@ pub fn Trial.each_claim(self, spot: Point, visit: fn(Evidence)) {
 // The same, but it stops when `visit` returns false.
 fn Trial.each_claim_while(self, spot: Point, visit: fn(Evidence) -> Bool) {
   moved = Place { ..@place, at: spot }
-  tracks = @links.map(link => Track {
+  tracks = @spokes.map(spoke => Track {
     from: moved,
-    to: link.neighbor,
-    line: [spot] + link.bends + [link.neighbor.at],
+    to: spoke.neighbor,
+    line: [spot] + spoke.bends + [spoke.neighbor.at],
   })
 
   lengths = tracks.map(track => yards_along(track.line))
@@ -121,9 +121,9 @@ fn Trial.each_claim_while(self, spot: Point, visit: fn(Evidence) -> Bool) {
       }
       :journey(journey, book) => {
         var own = List<Passage>()
-        for at, link in @links {
+        for at, spoke in @spokes {
           own.append(
-            passages_along(tracks[at], meetings[at], book, link.road, (@id, link.neighbor_id))
+            passages_along(tracks[at], meetings[at], book, spoke.road, (@id, spoke.neighbor_id))
           )
         }
 

@@ -1461,7 +1461,7 @@ type NameSize = Int where 0 <= it <= 50
 test "whatever goes with a place can be read at 80 by 24, by name or else by number" (
   sizes: [NameSize; 6],
   ends: [(samples.Pick, samples.Pick); 8],
-  shrinks_by: samples.Step,
+  shrinks_by: samples.Stride,
 ) {
   letters = each("a", "館", "👩‍👧", "❤️")
   names = List.filled_by(6, at => "P{at}{letters.repeat(sizes[at] / shrinks_by.pow(2))}")
