@@ -309,7 +309,7 @@ fn Atlas.route_along(self, paths: graph.ShortestPaths, from: PlaceId, to: PlaceI
     invariant every at, road in roads { joins(@links, road, stops[at], stops[at + 1]) }
     invariant yards == roads.sum(road => length_of(@links, road)) + paths.cost_spec(node)
 
-    (next, edge) = paths.last_step(node) else panic("a place that was reached has a track back")
+    (next, edge) = paths.last_step(node) else panic("a place that was reached has a route back")
     proof step_is_road(self, paths, to, node)
     roads.push(@roads[edge])
     stops.push(@stops[next])
