@@ -2,7 +2,7 @@
 import sim
 import extra/tui
 import ./county { County }
-import ./samples
+import ./samples { sample_county, sample_file }
 import ./sentences
 import server/scenarios {
   HostProcess, becomes_true, main_host, read_file, read_file_bytes, remove_file, run_command,
@@ -60,11 +60,9 @@ test "whatever fails during a save, the county that was there survives" with sce
   })
 }
 
-const sample: [u8] = embed "../sample/county.json"
-
 test "leaning on u leaves a published book's place locked in the file" with scenarios {
   scenarios.run(main, autostart: false, () => {
-    write_file(file, sample)
+    write_file(file, sample_file)
     program = open_county()
     press(program, "nn {"\x1b[C".repeat(3)} ]]]B\t \r", "Home by Dawn (published)")
     published = read_file(file)
@@ -75,7 +73,7 @@ test "leaning on u leaves a published book's place locked in the file" with scen
 
 test "a journey and a ferry's hours are the same after she quits and starts again" with scenarios {
   scenarios.run(main, autostart: false, () => {
-    write_file(file, sample)
+    write_file(file, sample_file)
     first = open_county()
     ride = "Leave Little Hexley at 4:24 am, gallop to Ravenscourt, arrive by 6 am"
     press(first, "nNe\t\t\t\t6 am-8 pm\r", "1-2 · 6 am-8 pm")
@@ -94,7 +92,7 @@ test "a journey and a ferry's hours are the same after she quits and starts agai
 test "a stage across country is the same after she starts again, and so are the exports"
     with scenarios {
   scenarios.run(main, autostart: false, () => {
-    write_file(file, sample)
+    write_file(file, sample_file)
     first = open_county()
     press(first, "]]]o", "Wrote book-4")
     before = exports_of_book_4()
@@ -127,7 +125,7 @@ test "a journey that was saved before stages could leave the road is read and sa
 }
 
 test "a county that has no journey or hours is saved just as it was before there were any" {
-  expect storage.to_json(json.decode_saved<County>(sample)).bytes == sample
+  expect storage.to_json(sample_county()).bytes == sample_file
 }
 
 test "a journey in a file has to keep the rules" with scenarios {
@@ -202,7 +200,7 @@ fn expect_refusal(damaged: Str, reason: Str) {
 
 // Returns the sample's file on one line, with one part replaced.
 fn sample_with(part: Str, replacement: Str) -> Text {
-  json.encode(json.decode_saved<County>(sample)).replace(part, replacement)
+  json.encode(sample_county()).replace(part, replacement)
 }
 
 test "a damaged file's message says what to mend" with scenarios {
@@ -361,7 +359,7 @@ fn other_files() -> Map<Text, List<u8>> {
 }
 
 fn sample_with_folly() -> Text {
-  var county = json.decode_saved<County>(sample)
+  var county = sample_county()
   samples.put(edit county, "The Folly", samples.miles(-3, -5))
   storage.to_json(county)
 }
@@ -369,7 +367,7 @@ fn sample_with_folly() -> Text {
 test "a file that replaces the open county is kept, even if it's damaged, and she's told where"
     with scenarios {
   scenarios.run(main, autostart: false, () => {
-    write_file(file, sample)
+    write_file(file, sample_file)
     program = open_county()
     write_file(file, sample_with_folly())
     press(program, "pToll House\r", "Toll House, village")
@@ -392,7 +390,7 @@ test "a file that replaces the open county is kept, even if it's damaged, and sh
 
 test "a file that replaces the open county is left as it is if she changes nothing" with scenarios {
   scenarios.run(main, autostart: false, () => {
-    write_file(file, sample)
+    write_file(file, sample_file)
     program = open_county()
     write_file(file, sample_with_folly())
     program.type_text("nq")
@@ -544,7 +542,7 @@ test "she's told the name as she quits, in case she typed past it" with scenario
 
 test "the screen names just the latest kept file, and quitting names each once" with scenarios {
   scenarios.run(main, autostart: false, () => {
-    write_file(file, sample)
+    write_file(file, sample_file)
     program = open_county()
     write_file(file, "one")
     press(program, "pToll House\r", "county-kept-1.json")

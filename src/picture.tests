@@ -1,7 +1,6 @@
 import codec
-import json
 import sha256
-import ./samples { miles, put, valley }
+import ./samples { miles, put, sample_county, valley }
 import ./travel_table
 
 // This is the valley with its bridge and ferry as places of their own.
@@ -92,10 +91,8 @@ test "a long title is whole, and ends before the compass" {
   }
 }
 
-const sample: [u8] = embed "../sample/county.json"
-
 test "the sample's maps and tables are byte for byte as they were" {
-  county = json.decode_saved<County>(sample)
+  county = sample_county()
   for at, digest in [
     "9f0ae7cc724059b4e1b70db121c25551b3ce94cbc7eb44bad7ef47d603e52a55",
     "e8e55618874bb235ed7b67a2959aa80608a75dfa58ca9e995e24bfb8a9be0a7e",

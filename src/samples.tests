@@ -1,4 +1,5 @@
-// Small counties for the other tests.
+// Counties for the other tests.
+import json
 import ./claims { Claim, Statement }
 import ./county { County, River, Road }
 import ./geometry { Point, map_edge, nearest_point, units_per_mile }
@@ -54,6 +55,11 @@ pub fn say(edit county: County, book: Int, typed: Str) {
 pub fn stated(book: Int, subject: PlaceId, relation: Relation, other: PlaceId) -> Claim {
   Claim { book, chapter: :prologue, says: :statement(Statement { subject, relation, other }) }
 }
+
+// The county that comes with the program.
+pub const sample_file: [u8] = embed "../sample/county.json"
+
+pub fn sample_county() -> County { json.decode_saved<County>(sample_file) }
 
 // Three books. The river runs north between Ashby and the Hall, which are 8 miles apart by the
 // ferry and 10 by the bridge. The ferry runs in book 1 alone, and the bridge stands from book 3.

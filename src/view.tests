@@ -5,7 +5,7 @@ import ./claims
 import ./county { County, Road }
 import ./relations
 import ./routes
-import ./samples { Near, Sketch, SketchedClaim, say, valley }
+import ./samples { Near, Sketch, SketchedClaim, sample_county, say, valley }
 import ./sentences
 import ./series
 import ./travel_table
@@ -498,8 +498,6 @@ test "the edge of the map stops the cursor, at any zoom" {
   expect desk.position("Mill") == Point { x: 2000, y: 2000 }
 }
 
-const sample: [u8] = embed "../sample/county.json"
-
 test "the sample goes as the README says" {
   var desk = sample_desk()
   expect desk.shows("2 of 9 claims broken") and desk.shows("home by")
@@ -513,7 +511,7 @@ test "the sample goes as the README says" {
 }
 
 test "the README's claims are understood" {
-  var county = json.decode_saved<County>(sample)
+  var county = sample_county()
   say(
     edit county,
     4,
@@ -528,7 +526,7 @@ test "the README's claims are understood" {
   )
 }
 
-fn sample_desk() -> Desk { Desk(json.decode_saved<County>(sample)) }
+fn sample_desk() -> Desk { Desk(sample_county()) }
 
 fn Desk.is_locked(self, name: Str) -> Bool {
   @app.county.place(samples.id_of(@app.county, name)).is_locked
@@ -562,7 +560,7 @@ test "y takes that one step, and the steps around it don't ask" {
   expect desk.app.county.places.all((id, place) => place.at == published.place(id).at)
 
   desk.press("u")
-  expect desk.app.county == sample_desk().app.county
+  expect desk.app.county == sample_county()
   desk.press("UU")
   expect desk.app.county == published and desk.app.mode is :browsing
 }
@@ -630,7 +628,7 @@ test "any other key only drops the question, and loses nothing from undo or redo
   desk.press("U")
   expect desk.is_locked("Kings Bridge")
   desk.press("uuyu")
-  expect desk.app.county == sample_desk().app.county
+  expect desk.app.county == sample_county()
 }
 
 test "u asks in the list of claims too" {
@@ -705,17 +703,13 @@ fn parish(quarters: Int) -> County {
   county
 }
 
-fn Desk.enter_claim(edit self, sentence: Str, chapter: Int = 1) {
-  @press("c\x15{sentence}\t\x15{chapter}\r")
-}
-
 test "a claim that allows less than a quarter mile is broken, and called too short" {
   var county = parish(each(1, 4))
   if each(true, false) { county.remove_road(0) }
 
   var desk = Desk(county)
   amount = each("two minutes' walk", "within four minutes' walk", "0.19 miles")
-  desk.enter_claim("The Vicarage is {amount} from the Church")
+  desk.enter_claim(1, "The Vicarage is {amount} from the Church")
   expect desk.shows("1 of 1 claim broken") and desk.shows(too_short)
   expect desk.panel_text().contains(too_short)
   desk.press("\t")
@@ -725,21 +719,21 @@ test "a claim that allows less than a quarter mile is broken, and called too sho
 test "one that allows a quarter mile, once that's rounded, holds" {
   var desk = Desk(parish(1))
   amount = each("4 minutes' walk", "0.2 miles", "at least two minutes' walk", "two minutes' ride")
-  desk.enter_claim("The Vicarage is {amount} from the Church")
+  desk.enter_claim(1, "The Vicarage is {amount} from the Church")
   expect desk.shows("That holds.") and not desk.panel_text().contains("too short")
 }
 
 test "f fits the rest and says what's too short, which depends on the speeds" {
   var desk = Desk(parish(4))
-  desk.enter_claim("The Vicarage is two minutes' walk from the Church", 1)
-  desk.enter_claim("The Vicarage is 4 minutes' walk from the Church", 2)
+  desk.enter_claim(1, "The Vicarage is two minutes' walk from the Church", chapter: 1)
+  desk.enter_claim(1, "The Vicarage is 4 minutes' walk from the Church", chapter: 2)
   expect desk.shows("2 of 2 claims broken") and desk.shows("That's broken.")
   listed = desk.panel_text()
   (first, some(second)) = listed.cut_text("ch. 2") else panic("chapter 2 is listed")
   expect first.contains(too_short) and not second.contains("too short")
 
   desk.press("\tx\t")
-  desk.enter_claim("The Vicarage is south of the Church", 3)
+  desk.enter_claim(1, "The Vicarage is south of the Church", chapter: 3)
   desk.press("f")
   desk.wait_for_search()
   expect desk.shows("1 of 2 claims broken") and desk.shows("✗ Book 1, ch. 1")
@@ -808,7 +802,7 @@ test "a claim is called too short just if a quarter mile is more than it allows"
   }
 
   var desk = Desk(county)
-  desk.enter_claim(sentences.sentence(county, statement))
+  desk.enter_claim(1, sentences.sentence(county, statement))
   expect desk.app.county.claims.size == 1 and desk.shows(too_short) == is_too_short
   expect desk.panel_text().contains(too_short) == is_too_short
   if not is_too_short { return }
@@ -841,14 +835,14 @@ test "hours that begin and end at one time are refused, and stay in the form" {
   var desk = sample_desk()
   desk.set_hours("6 am-6 am")
   expect desk.shows("can't begin and end at one time") and desk.shows("6 am-6 am")
-  expect desk.app.county == sample_desk().app.county
+  expect desk.app.county == sample_county()
 }
 
 const dukes_ride = "Leave Little Hexley at 4:30 am, gallop to Ravenscourt, arrive by 6 am"
 
-// Enters it as chapter 30, which the sample has in no book.
-fn Desk.enter_journey(edit self, book: Int, sentence: Str) {
-  @press("c\x15{sentence}\t\x1530\t\x15{book}\r")
+// Enters a statement or a journey. The sample has a chapter 30 in no book.
+fn Desk.enter_claim(edit self, book: Int, sentence: Str, chapter: Int = 30) {
+  @press("c\x15{sentence}\t\x15{chapter}\t\x15{book}\r")
 }
 
 // Replaces some words in the claim that's selected, and goes back to the map.
@@ -889,7 +883,7 @@ fn Desk.selected_text(edit self) -> Text {
 
 test "a journey is entered, listed, edited, removed and undone like any claim" {
   var desk = sample_desk()
-  desk.enter_journey(4, dukes_ride)
+  desk.enter_claim(4, dukes_ride)
   expect desk.shows("That's broken. It's 6 minutes late at Ravenscourt.")
   expect desk.shows("3 of 10 claims broken")
   expect desk.selected_text().starts_with("✗ Book 4, ch. 30 {dukes_ride} It's 6 minutes late")
@@ -899,14 +893,14 @@ test "a journey is entered, listed, edited, removed and undone like any claim" {
   expect desk.selected_text().contains("It arrives at 6 am, with nothing to spare.")
 
   desk.press("\tx\t")
-  expect desk.app.county == sample_desk().app.county
+  expect desk.app.county == sample_county()
   desk.press("uu")
   expect desk.shows("3 of 10 claims broken")
 }
 
 test "a journey locks its stops, which then can't be removed, and u asks first" {
   var desk = sample_desk()
-  desk.enter_journey(1, by_the_ferry)
+  desk.enter_claim(1, by_the_ferry)
   expect desk.shows("That holds. It arrives at 1:30 pm, with 30 minutes to spare.")
   expect desk.is_locked("Wend Ferry")
 
@@ -923,17 +917,17 @@ const by_the_ferry = "Leave Ashby at noon, ride to Wend Ferry, ride to Ravenscou
 
 test "publishing locks a journey's start and stops, but not the places that it passes" {
   var desk = sample_desk()
-  desk.enter_journey(4, "Leave Wend Ferry at noon, ride to Dower House, arrive by 9 pm")
+  desk.enter_claim(4, "Leave Wend Ferry at noon, ride to Dower House, arrive by 9 pm")
   desk.press("B\t \r")
   expect desk.is_locked("Wend Ferry") and not desk.is_locked("Kings Bridge")
 }
 
 test "she's told which stage has no road, and where he was late before it" {
   var desk = sample_desk()
-  desk.enter_journey(3, by_the_ferry)
+  desk.enter_claim(3, by_the_ferry)
   desk.app.cursor = desk.position("Kings Bridge")
   desk.press("e\t\t\x15\r")
-  desk.enter_journey(3, by_the_ferry)
+  desk.enter_claim(3, by_the_ferry)
   expect desk.shows("That's broken. No road is open from Wend Ferry to Ravenscourt.")
 
   desk.reword("Wend Ferry,", "Wend Ferry, wait until 12:30 pm,")
@@ -949,7 +943,7 @@ test "a place is shaded where its journey would be on time" {
     (1, 1, false, "8 minutes late at Little Hexley"),
   ] {
     var desk = sample_desk()
-    desk.enter_journey(4, there_and_back)
+    desk.enter_claim(4, there_and_back)
     expect desk.shows("24 minutes late at Little Hexley")
     desk.app.cursor = desk.position("Little Hexley")
     desk.press(" ")
@@ -979,10 +973,7 @@ test "each refusal of a journey has its own reason, keeps what she typed, and sa
     (long_halt.replace("3 hours", "a day"), "Give a halt in minutes or hours"),
     ("Leave Ashby at 4 am, {stages}ride to the Mill, arrive by 3 am", "no more than twelve stages"),
   ] {
-    var desk = sample_desk()
-    desk.enter_journey(4, typed)
-    expect desk.shows(reason) and desk.app.county == sample_desk().app.county
-    expect desk.app.form is some(:claim(form)) and form.sentence == typed
+    expect refusal_of(typed).contains(reason)
   }
 }
 
@@ -1003,7 +994,7 @@ fn sample_with_hours() -> Desk {
 
 // Enters a journey, and returns its verdict and then each line of its timetable.
 fn Desk.timetable(edit self, book: Int, sentence: Str) -> List<Text> {
-  @enter_journey(book, sentence)
+  @enter_claim(book, sentence)
   (_, some(rest)) = @selected_text().cut_text(" It") else panic("it has a verdict")
   "It{rest}".split_text(" • ").map(line => Text(line))
 }
@@ -1031,7 +1022,7 @@ test "the duke's ride goes by the bridge in book 4, and by the ferry in book 2" 
 
 test "he waits for the ferry, or goes round if that's sooner, and other claims ignore its hours" {
   var desk = sample_with_hours()
-  expect travel_table.to_csv(desk.app.county, 2) == travel_table.to_csv(sample_desk().app.county, 2)
+  expect travel_table.to_csv(desk.app.county, 2) == travel_table.to_csv(sample_county(), 2)
   expect desk.app.survey.findings == sample_desk().app.survey.findings
   expect desk.timetable(2, dukes_ride)[3..] == [
     "5:21 am: wait at Wend Ferry for the ferry until 6 am",
@@ -1111,10 +1102,8 @@ test "with no ferry he turns back, and the map shows every road that he takes" {
   ]
 
   desk.press("\t")
-  styles = desk.map_styles()
   for (x, y, is_taken) in [(-8, 4, true), (8, 20, true), (16, 4, false), (-20, -4, false)] {
-    (column, row) = desk.app.viewport.cell_of(Point { x, y })
-    expect [column, column + 1].any(at => styles[(at, row)].color == :cyan) == is_taken
+    expect desk.has_color_at(Point { x, y }, :cyan) == is_taken
   }
 }
 
@@ -1125,7 +1114,7 @@ test "the longest journey can be read whole at 80 by 24, and Down still goes to 
   typed = "Leave Larkrise Park at 8:15 pm, {stages}, arrive by 11 pm"
 
   var desk = sample_with_hours()
-  desk.enter_journey(1, typed)
+  desk.enter_claim(1, typed)
   some(:timed(timetable)) =
     desk.app.survey.findings.get(desk.app.selected)?.evidence else panic("it's entered")
   lines = sentences.timetable_lines(desk.app.county, timetable)
@@ -1138,7 +1127,7 @@ test "the longest journey can be read whole at 80 by 24, and Down still goes to 
   expect ui.highlighted_text(desk.frame()).contains("Book 4, ch. 9")
 
   // Another long one starts at its own top, however far the first was scrolled.
-  desk.enter_journey(2, typed)
+  desk.enter_claim(2, typed)
   desk.press("{page_down}{page_down}{up}")
   expect desk.shows("Book 1, ch. 30")
   desk.press("{page_down}{down}")
@@ -1147,7 +1136,7 @@ test "the longest journey can be read whole at 80 by 24, and Down still goes to 
 
 test "f fits a journey with the rest, and leaves the ferry's hours alone" {
   var desk = sample_with_hours()
-  desk.enter_journey(4, there_and_back)
+  desk.enter_claim(4, there_and_back)
   ferry = copy desk.app.county.place(samples.id_of(desk.app.county, "Wend Ferry"))
   desk.press("f")
   desk.wait_for_search()
@@ -1158,14 +1147,14 @@ test "f fits a journey with the rest, and leaves the ferry's hours alone" {
 
 test "f blames the locks if even a straight line is late, but not for a journey that's too short" {
   var desk = sample_desk()
-  desk.enter_journey(4, "Leave Ashby at 5:30 am, gallop to Ravenscourt, arrive by 6 am")
+  desk.enter_claim(4, "Leave Ashby at 5:30 am, gallop to Ravenscourt, arrive by 6 am")
   desk.press("f")
   expect desk.panel_text().starts_with(
     "No map can fit. It can't be done unless you unlock Ashby or Ravenscourt, or change one of these: ✗ Book 4, ch. 30"
   )
 
   desk.press("{escape}\tx\t")
-  desk.enter_journey(4, "Leave Ashby at 9 am, walk to the Mill, arrive by 9:04 am")
+  desk.enter_claim(4, "Leave Ashby at 9 am, walk to the Mill, arrive by 9:04 am")
   expect desk.shows("Broken: {too_short}") and desk.selected_text().contains(too_short)
   desk.press("f")
   desk.wait_for_search()
@@ -1200,10 +1189,7 @@ test "every square is shaded just if a journey would be on time, with its waits 
 test "she's asked whether a journey's time is am or pm, unless it's on the 24-hour clock" {
   ride = "Leave Ashby at 2 pm, ride to Ravenscourt, arrive by"
   for time in ["3:30", "11:30"] {
-    var desk = sample_desk()
-    desk.enter_journey(4, "{ride} {time}")
-    expect desk.shows("Is that {time} am or {time} pm?")
-    expect desk.app.county == sample_desk().app.county
+    expect refusal_of("{ride} {time}").starts_with("Is that {time} am or {time} pm?")
   }
 
   for (time, verdict) in [
@@ -1219,7 +1205,7 @@ test "she's asked whether a journey's time is am or pm, unless it's on the 24-ho
 test "and so she is for a ferry's hours" {
   var desk = sample_desk()
   desk.set_hours("6:00-8:00")
-  expect desk.shows("Is that 6:00 am or 6:00 pm?") and desk.app.county == sample_desk().app.county
+  expect desk.shows("Is that 6:00 am or 6:00 pm?") and desk.app.county == sample_county()
   desk.press("\x1506:00-20:00\r")
   expect desk.shows("ferry in books: 1-2 · 6 am-8 pm")
 }
@@ -1275,27 +1261,23 @@ test "going across country gives a place no road, but locks it like any stop" {
   rows = travel_table.to_csv(desk.app.county, 4)
   expect rows == travel_table.to_csv(before, 4) and rows.contains("The Folly,Ravenscourt,2,no road")
 
-  desk.enter_journey(4, "The Folly is within an hour's walk of Ravenscourt")
+  desk.enter_claim(4, "The Folly is within an hour's walk of Ravenscourt")
   expect desk.shows("That's broken. No road between them is open in that book.")
-  desk.enter_journey(1, to_the_folly)
+  desk.enter_claim(1, to_the_folly)
   expect desk.is_locked("The Folly")
 }
 
 test "a carriage or a cart can't go across country" {
   stage = each("drive across country to the Mill", "go across country to the Mill by cart")
   typed = "Leave Ashby at noon, {stage}, arrive by 2 pm"
-  var desk = sample_desk()
-  desk.enter_journey(4, typed)
-  expect desk.shows("Only someone on foot or on a horse can go across country.")
-  expect desk.app.county == sample_desk().app.county
-  expect desk.app.form is some(:claim(form)) and form.sentence == typed
+  expect refusal_of(typed).starts_with("Only someone on foot or on a horse can go across country.")
 }
 
 const over_the_river = "Leave Ashby at 4 am, ride across country to Ravenscourt, arrive by 9 am"
 
 test "a river stops him across country, unless a stage ends at that book's bridge or ferry" {
   var desk = sample_with_hours()
-  desk.enter_journey(each(1, 4), over_the_river)
+  desk.enter_claim(each(1, 4), over_the_river)
   expect desk.shows(
     "That's broken. A river is in the way from Ashby to Ravenscourt across country."
   )
@@ -1308,9 +1290,9 @@ test "a river stops him across country, unless a stage ends at that book's bridg
     "6:45 am: arrive at Ravenscourt",
   ]
 
-  desk.enter_journey(4, by_ferry)
+  desk.enter_claim(4, by_ferry)
   expect desk.shows("That's broken. A river is in the way from Wend Ferry to Ravenscourt")
-  desk.enter_journey(4, by_ferry.replace("Wend Ferry", "Kings Bridge"))
+  desk.enter_claim(4, by_ferry.replace("Wend Ferry", "Kings Bridge"))
   expect desk.shows("That holds.")
 }
 
@@ -1324,7 +1306,7 @@ test "the list shows a stage across country as a straight line, and only while i
   var desk = sample_desk()
   (in_the_fields, on_the_road, by_saltmarsh) =
     (Point { x: 20, y: -4 }, Point { x: 22, y: 12 }, Point { x: 32, y: -8 })
-  desk.enter_journey(4, night_walk)
+  desk.enter_claim(4, night_walk)
   expect not desk.has_color_at(in_the_fields, :cyan)
   desk.press("\t")
   expect desk.has_color_at(in_the_fields, :cyan) and desk.has_color_at(on_the_road, :cyan)
@@ -1338,7 +1320,7 @@ test "the list shows a stage across country as a straight line, and only while i
 
 test "one that a river stops is drawn as a cut road is" {
   var desk = sample_desk()
-  desk.enter_journey(4, "Leave the Mill at noon, ride across country to Saltmarsh, arrive by 9 pm")
+  desk.enter_claim(4, "Leave the Mill at noon, ride across country to Saltmarsh, arrive by 9 pm")
   crosses = desk.frame().text().count("✕")
   desk.press("\t")
   expect desk.frame().text().count("✕") == crosses + 1
@@ -1347,7 +1329,7 @@ test "one that a river stops is drawn as a cut road is" {
 
 test "a place is shaded where he could get to it across country in time" {
   var desk = sample_with_folly()
-  desk.enter_journey(4, to_the_folly)
+  desk.enter_claim(4, to_the_folly)
   desk.app.cursor = desk.position("The Folly")
   desk.press(" ")
   expect desk.app.mode is :carrying(id) and desk.expect_true_shading(id) > 0
@@ -1361,7 +1343,7 @@ test "a place is shaded where he could get to it across country in time" {
 
 test "f fits a stage across country without a road" {
   var desk = sample_with_folly()
-  desk.enter_journey(4, to_the_folly)
+  desk.enter_claim(4, to_the_folly)
   desk.reword("1 pm", "12:30 pm")
   expect desk.selected_text().contains("It's 10 minutes late at The Folly.")
   desk.press("f")
@@ -1374,7 +1356,7 @@ test "f fits a stage across country without a road" {
 
 test "f blames the locks for a stage across country that's late, and one can be too short" {
   var desk = sample_desk()
-  desk.enter_journey(
+  desk.enter_claim(
     4,
     "Leave Larkrise Park at noon, ride across country to Ashby, arrive by 12:40 pm",
   )
@@ -1408,15 +1390,15 @@ test "a ride to a bridge holds if it meets the river 0.42 miles away, once the b
   expect returning.has("12:36 pm: arrive at Kings Bridge")
     and returning.last() == "1:55 pm: arrive at The Mill"
 
-  desk.enter_journey(2, each(to_the_swan, back))
+  desk.enter_claim(2, each(to_the_swan, back))
   expect desk.shows("That's broken. A river is in the way")
 }
 
 test "and a straight road there is open, in the checks and in the travel table" {
-  var county = json.decode_saved<County>(sample)
+  var county = sample_county()
   samples.join(edit county, ["Mill", "Kings Bridge"])
   var desk = Desk(county)
-  desk.enter_journey(4, "The Mill is within 80 minutes' ride of Kings Bridge")
+  desk.enter_claim(4, "The Mill is within 80 minutes' ride of Kings Bridge")
   expect desk.shows("That holds. On the map it's 1 hour 19 minutes.")
   row = travel_table.to_csv(desk.app.county, 4)
     .lines()
@@ -1428,7 +1410,7 @@ test "but a line that meets the river a mile from the bridge is still stopped" {
   var desk = sample_desk()
   desk.app.cursor = samples.miles(-3, -5)
   desk.press("pThe Folly\r")
-  desk.enter_journey(
+  desk.enter_claim(
     4,
     "Leave the Folly at noon, ride across country to Kings Bridge, arrive by 6 pm",
   )
@@ -1502,7 +1484,7 @@ test "the roads' ends are named for as long as they fit" {
 
 fn sample_told(sentence: Str) -> Desk {
   var desk = sample_desk()
-  desk.enter_journey(4, sentence)
+  desk.enter_claim(4, sentence)
   desk
 }
 
@@ -1514,13 +1496,17 @@ test "a means of travel that's given twice is read once, and by road adds nothin
   expect sample_told("Ravenscourt is an hour's walk from Ashby on foot").shows("That's broken.")
 }
 
-// Expects the sentence to be refused and kept, and returns the reason.
+// Expects the sentence to be kept in its form, with nothing saved, and returns the reason that's
+// shown.
 fn refusal_of(sentence: Str) -> Text {
   var desk = sample_told(sentence)
   expect desk.app.form is some(:claim(form)) and form.sentence == sentence
-  expect desk.app.county == sample_desk().app.county
+  expect desk.app.county == sample_county()
+
+  // A long reason takes two rows of the form.
   reason = copy desk.app.notice
-  expect desk.shows(reason.first_bytes(60))
+  unwrapped = desk.frame().text().replace("│", "").words().list().join(" ")
+  expect desk.shows(reason.first_bytes(60)) and unwrapped.contains(reason)
   reason
 }
 
@@ -1612,7 +1598,7 @@ test "a place that has no claims can go anywhere but onto another, and x names i
 
 test "no square fits a claim that has no road, and f adds one" {
   var desk = two_villages()
-  desk.enter_claim("Bray is an hour's ride from Ashby")
+  desk.enter_claim(1, "Bray is an hour's ride from Ashby")
   expect desk.shows("That's broken.")
   desk.press("n ")
   expect desk.shows("Bray: no square in view fits (try + or -)")
