@@ -16,7 +16,7 @@ import ./series { books_text }
 const long_step = 5
 
 // The pause between bursts of searching.
-const search_pause = 5ms
+pub const search_pause = 5ms
 
 const arrows: [(Key, Int, Int)] = [(:up, 0, 1), (:down, 0, -1), (:left, -1, 0), (:right, 1, 0)]
 

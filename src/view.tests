@@ -9,35 +9,10 @@ import ./samples { Near, Sketch, SketchedClaim, sample_county, say, valley }
 import ./sentences
 import ./series
 import ./travel_table
-
-const up = "\x1b[A"
-const down = "\x1b[B"
-const right = "\x1b[C"
-const left = "\x1b[D"
-const far_right = "\x1b[1;2C"
-const escape = "\x1b"
-
-type Desk { app: App, session: ui.Session }
-
-fn Desk.new(take county: County = County.new(), size: (Int, Int) = (80, 24)) -> Desk {
-  var desk = Desk { app: App.new(county), session: ui.Session.new(size) }
-  _ = desk.frame()
-  desk
-}
-
-fn Desk.frame(edit self) -> tui.Frame {
-  @session.render((edit provider) => with ui.View = edit provider { show(edit @app) })
-}
-
-fn Desk.press(edit self, keys: Str) {
-  @session.send_keys(keys, uses_alt: false)
-  _ = @frame()
-}
-
-fn Desk.shows(edit self, text: Str) -> Bool { @frame().text().contains(text) }
-
-fn Desk.position(self, name: Str) -> Point {
-  @app.county.place(@app.county.place_named(name) else panic("there's no {name}")).at
+import ./screen/desk {
+  Desk, by_the_ferry, down, dukes_ride, escape, far_right, from_ashby, left, page_down, page_up,
+  right, sample_desk, sample_told, sample_with_folly, sample_with_hours, there_and_back,
+  to_the_folly, too_short, two_villages, up,
 }
 
 test "p puts a place of the chosen kind at the cursor" {
@@ -95,13 +70,6 @@ test "u undoes one change at a time, and U redoes it" {
   expect desk.app.county.places.is_empty() and desk.shows("nothing to undo")
   desk.press("U")
   expect desk.shows("● Ashby") and not desk.shows("Magna")
-}
-
-// Ashby is in the middle of the map, and Bray is ten miles to its east. The cursor is on Ashby.
-fn two_villages() -> Desk {
-  var desk = Desk()
-  desk.press("pAshby\r{far_right}{far_right}pBray\rn")
-  desk
 }
 
 test "a road runs from place to place by its bends" {
@@ -275,19 +243,6 @@ test "a place's claims hold on the shaded squares, and on no others" {
   expect not desk.shows("░")
 }
 
-// The style of each cell of the map, by its column and row.
-fn Desk.map_styles(edit self) -> Map<(Int, Int), Style> {
-  var styles = Map<(Int, Int), Style>()
-  for row, runs in @frame().runs()[1..1 + @app.viewport.rows] {
-    cells = runs.flat_map(run => List.filled(tui.display_width(run.text), run.style))
-    for column in 0..@app.viewport.columns {
-      styles[(column, row)] = cells.get(column) else Style {}
-    }
-  }
-
-  styles
-}
-
 // Whether the place could be put down there, with all its claims holding.
 fn fits_at(county: County, id: PlaceId, spot: Point) -> Bool {
   var moved = copy county
@@ -363,13 +318,6 @@ test "the squares that the edge of the map cuts through are shaded too" {
   expect desk.expect_true_shading(mill) > 20
   desk.press(" ")
   expect desk.shows("none broken") and desk.app.mode is :browsing
-}
-
-fn Desk.wait_for_search(edit self) {
-  while @app.mode is :searching(_) {
-    @session.advance(search_pause)
-    _ = @frame()
-  }
 }
 
 test "f proposes a map that fits, which she can take, leave or undo" {
@@ -526,12 +474,6 @@ test "the README's claims are understood" {
   )
 }
 
-fn sample_desk() -> Desk { Desk(sample_county()) }
-
-fn Desk.is_locked(self, name: Str) -> Bool {
-  @app.county.place(samples.id_of(@app.county, name)).is_locked
-}
-
 // Dower House has been moved three miles east, book 4 is published, and the map shows book 1.
 fn after_publishing() -> Desk {
   var desk = sample_desk()
@@ -686,14 +628,6 @@ test "the names are given for as long as they fit" {
   expect asked_about(names).shows("unlock 20 places.")
 }
 
-const too_short = "too short for this map, where places are at least a quarter mile apart."
-
-// The words in the panel beside the map, as one line.
-fn Desk.panel_text(edit self) -> Text {
-  rows = @frame().text().lines().filter_map(line => line.split_text("│").list().reversed().get(1))
-  rows.join(" ").words().list().join(" ")
-}
-
 // The Vicarage is some quarter miles north of the Church, by a straight road.
 fn parish(quarters: Int) -> County {
   var county = County.new()
@@ -815,12 +749,6 @@ test "a claim is called too short just if a quarter mile is more than it allows"
   expect desk.shows("No map can fit.") == is_misplaced
 }
 
-// Opens Wend Ferry's form, and types over its hours.
-fn Desk.set_hours(edit self, hours: Str) {
-  @app.cursor = @position("Wend Ferry")
-  @press("e\t\t\t\t\x15{hours}\r")
-}
-
 test "a ferry's hours are entered, shown, kept through an edit, and cleared" {
   var desk = sample_desk()
   desk.set_hours("22:00-6am")
@@ -836,49 +764,6 @@ test "hours that begin and end at one time are refused, and stay in the form" {
   desk.set_hours("6 am-6 am")
   expect desk.shows("can't begin and end at one time") and desk.shows("6 am-6 am")
   expect desk.app.county == sample_county()
-}
-
-const dukes_ride = "Leave Little Hexley at 4:30 am, gallop to Ravenscourt, arrive by 6 am"
-
-// Enters a statement or a journey. The sample has a chapter 30 in no book.
-fn Desk.enter_claim(edit self, book: Int, sentence: Str, chapter: Int = 30) {
-  @press("c\x15{sentence}\t\x15{chapter}\t\x15{book}\r")
-}
-
-// Replaces some words in the claim that's selected, and goes back to the map.
-fn Desk.reword(edit self, words: Str, replacement: Str) {
-  @press("\te")
-  some(:claim(form)) = @app.form else panic("the claim's form is open")
-  @press("\x15{form.sentence.replace(words, replacement)}\r\t")
-}
-
-// The rows of the list that are highlighted, without their scrollbars.
-fn Desk.selected_rows(edit self) -> List<Text> {
-  @frame().runs().filter_map(row => {
-    first = try row.find_where(run => run.text.contains("│"))
-    text = row[first..].filter(run => run.style.reverse).map(run => run.text).join("")
-    if text.is_empty() { none } else { Text(text.replace("┃", "").trim()) }
-  })
-}
-
-// The selected journey's entry in the list as one line, which is read a page at a time.
-fn Desk.selected_text(edit self) -> Text {
-  @press("\t")
-  var rows = @selected_rows()
-  loop {
-    before = @selected_rows()
-    @press(page_down)
-    page = @selected_rows()
-    if page == before { break }
-
-    // A page has to begin with the end of the one before, so that no row is skipped.
-    var overlap = 1
-    while before.last_items(overlap) != page[..overlap] { overlap += 1 }
-    rows.extend(page[overlap..])
-  }
-
-  @press("\t")
-  rows.join(" ")
 }
 
 test "a journey is entered, listed, edited, removed and undone like any claim" {
@@ -913,8 +798,6 @@ test "a journey locks its stops, which then can't be removed, and u asks first" 
   expect desk.shows("Some claims are about Wend Ferry.")
 }
 
-const by_the_ferry = "Leave Ashby at noon, ride to Wend Ferry, ride to Ravenscourt, arrive by 2 pm"
-
 test "publishing locks a journey's start and stops, but not the places that it passes" {
   var desk = sample_desk()
   desk.enter_claim(4, "Leave Wend Ferry at noon, ride to Dower House, arrive by 9 pm")
@@ -934,8 +817,6 @@ test "she's told which stage has no road, and where he was late before it" {
   expect desk.selected_text()
     .contains("to Ravenscourt. Before that, it's 15 minutes late at Wend Ferry.")
 }
-
-const there_and_back = "Leave Little Hexley at 4:45 am, gallop to Ashby, wait 30 minutes, ride to Little Hexley, arrive by 6 am"
 
 test "a place is shaded where its journey would be on time" {
   for (east, south, is_shaded, told) in [
@@ -981,22 +862,6 @@ test "a claim about a place whose name begins with Leave isn't taken for a journ
   var desk = two_villages()
   desk.press("{up}pLeave Ashby\rcnorth of Ashby\t1\r")
   expect desk.shows("That holds.")
-}
-
-const page_up = "\x1b[5~"
-const page_down = "\x1b[6~"
-
-fn sample_with_hours() -> Desk {
-  var desk = sample_desk()
-  desk.set_hours("6 am-8 pm")
-  desk
-}
-
-// Enters a journey, and returns its verdict and then each line of its timetable.
-fn Desk.timetable(edit self, book: Int, sentence: Str) -> List<Text> {
-  @enter_claim(book, sentence)
-  (_, some(rest)) = @selected_text().cut_text(" It") else panic("it has a verdict")
-  "It{rest}".split_text(" • ").map(line => Text(line))
 }
 
 test "the duke's ride goes by the bridge in book 4, and by the ferry in book 2" {
@@ -1243,16 +1108,6 @@ test "one journey can have both kinds of stage" {
     and desk.selected_text().contains("It's 11 minutes late at The Swan.")
 }
 
-// The Folly is two miles due north of Ravenscourt, and has no road.
-fn sample_with_folly() -> Desk {
-  var desk = sample_desk()
-  desk.app.cursor = samples.miles(7, 3)
-  desk.press("pThe Folly\r")
-  desk
-}
-
-const to_the_folly = "Leave Ravenscourt at noon, walk across country to the Folly, arrive by 1 pm"
-
 test "going across country gives a place no road, but locks it like any stop" {
   var desk = sample_with_folly()
   before = copy desk.app.county
@@ -1294,12 +1149,6 @@ test "a river stops him across country, unless a stage ends at that book's bridg
   expect desk.shows("That's broken. A river is in the way from Wend Ferry to Ravenscourt")
   desk.enter_claim(4, by_ferry.replace("Wend Ferry", "Kings Bridge"))
   expect desk.shows("That holds.")
-}
-
-fn Desk.has_color_at(edit self, spot: Point, color: tui.Color) -> Bool {
-  styles = @map_styles()
-  (column, row) = @app.viewport.cell_of(spot)
-  [column, column + 1].any(at => styles[(at, row)].color == color)
 }
 
 test "the list shows a stage across country as a straight line, and only while it's selected" {
@@ -1482,12 +1331,6 @@ test "the roads' ends are named for as long as they fit" {
   expect desk.shows("Removed Ash and {told}")
 }
 
-fn sample_told(sentence: Str) -> Desk {
-  var desk = sample_desk()
-  desk.enter_claim(4, sentence)
-  desk
-}
-
 test "a means of travel that's given twice is read once, and by road adds nothing to a time" {
   plain = "Ravenscourt is 2 hours' ride from Ashby"
   var desk = sample_told("{plain} {each("on horseback", "by road")}")
@@ -1515,8 +1358,6 @@ test "she's asked which she means if a claim gives two means of travel" {
   expect refusal_of("Ravenscourt is an hour's ride from Ashby {other}")
     == "Is that on horseback or {other}? Say which."
 }
-
-fn from_ashby(stage: Str) -> Text { "Leave Ashby at noon, {stage}, arrive by 6 pm" }
 
 test "a refusal points to the word where her sentence went wrong" {
   (typed, word) = each(
