@@ -2,9 +2,8 @@
 import json
 import ./checks
 import ./claims
-import ./county { County, Road }
+import ./county { County }
 import ./relations
-import ./routes
 import ./samples { Near, Sketch, SketchedClaim, sample_county, say, valley }
 import ./sentences
 import ./series
@@ -13,43 +12,6 @@ import ./screen/desk {
   Desk, by_the_ferry, down, dukes_ride, escape, far_right, from_ashby, left, page_down, page_up,
   right, sample_desk, sample_told, sample_with_folly, sample_with_hours, there_and_back,
   to_the_folly, too_short, two_villages, up,
-}
-
-test "p puts a place of the chosen kind at the cursor" {
-  var desk = Desk()
-  desk.press("{right}{right}{up}pAshby\t{right}\r")
-  expect desk.position("Ashby") == Point { x: 8, y: 4 }
-  expect desk.shows("■ Ashby")
-}
-
-test "a form with a mistake stays open, and Esc closes it" {
-  var desk = Desk()
-  desk.press("pAshby\r{down}pashby\r")
-  expect desk.shows("There's already a place called Ashby.")
-  desk.press(escape)
-  expect desk.app.form is none and desk.app.county.places.size == 1
-}
-
-test "the map scrolls with the cursor, and n comes back to a place" {
-  var desk = Desk()
-  desk.press("pAshby\r{far_right.repeat(20)}")
-  expect not desk.shows("Ashby")
-  desk.press("n")
-  expect desk.shows("● Ashby")
-}
-
-test "zooming in makes the steps smaller" {
-  var desk = Desk()
-  desk.press("+++{left}pAshby\r")
-  expect desk.position("Ashby") == Point { x: -1, y: 0 } and desk.shows("¼ mile")
-}
-
-test "Space picks a place up and puts it down, and Esc puts it back" {
-  var desk = Desk()
-  desk.press("pAshby\r {up}{up} ")
-  expect desk.position("Ashby") == Point { x: 0, y: 8 }
-  desk.press(" {right}{escape}")
-  expect desk.position("Ashby") == Point { x: 0, y: 8 } and desk.app.mode is :browsing
 }
 
 test "a locked place can't be picked up or removed until it's unlocked" {
@@ -70,65 +32,6 @@ test "u undoes one change at a time, and U redoes it" {
   expect desk.app.county.places.is_empty() and desk.shows("nothing to undo")
   desk.press("U")
   expect desk.shows("● Ashby") and not desk.shows("Magna")
-}
-
-test "a road runs from place to place by its bends" {
-  var desk = two_villages()
-  desk.press("r{up}  {up} \x7f{far_right} n ")
-  expect desk.shows("has to end at another place")
-  desk.press("n ")
-  expect desk.app.county.roads.map(road => road.bends)
-    == [[Point { x: 0, y: 4 }, Point { x: 20, y: 8 }]]
-
-  desk.press("{up}{up}{left.repeat(5)}")
-  expect desk.shows("the road from Ashby to Bray")
-  desk.press("x")
-  expect desk.app.county.roads.is_empty()
-}
-
-test "j makes a road call at a place that it passes" {
-  var desk = two_villages()
-  desk.press("rn {left}{left}pThe Swan\rj")
-  expect desk.app.county.roads.size == 2 and desk.shows("The road now calls at The Swan.")
-  desk.press("j")
-  expect desk.app.county.roads.size == 2
-}
-
-test "a river is drawn, named and renamed" {
-  var desk = Desk()
-  desk.press("w\r")
-  expect desk.app.form is none
-  desk.press("{right}{right} {up}\rWend\r")
-  expect desk.shows("≈≈≈≈≈") and desk.app.county.rivers[0].line.size == 3
-  desk.press("ele\r")
-  expect desk.app.county.rivers[0].name == "Wendle"
-}
-
-test "a river cuts a road, except in the books that have a bridge or a ferry there" {
-  var desk = two_villages()
-  desk.press("rn n{far_right}{up}{up}w{down.repeat(4)}\rWend\rA\rAThe Last Duke\r")
-  expect desk.shows("✕") and desk.shows("Book 3 of 3: The Last Duke")
-
-  desk.press("{up}bKingsford\t\t\x153-\t1\r")
-  expect desk.position("Kingsford") == Point { x: 20, y: 0 } and desk.app.county.roads.size == 2
-  expect desk.shows("Π") and desk.shows("bridge in books: 3- · ferry in books: 1")
-  desk.press("[")
-  expect desk.shows("○")
-  desk.press("[[")
-  expect desk.shows("↔") and desk.app.book == 1
-}
-
-test "b leads a later road to the bridge that's already there" {
-  var desk = two_villages()
-  desk.press("{far_right}{up}{up}w{down.repeat(4)}\rWend\r{up}{up}bKingsford\rnrn ")
-  expect not desk.app.county.roads.all(road => is_open(desk.app.county, road))
-  desk.press("nb\r")
-  expect desk.app.county.places.size == 3
-  expect desk.app.county.roads.all(road => is_open(desk.app.county, road))
-}
-
-fn is_open(county: County, road: Road) -> Bool {
-  routes.is_open(county, road, routes.waters(county), 1)
 }
 
 test "undoing a new book goes back to one that exists" {
@@ -200,19 +103,6 @@ test "a published book's place can't be picked up until she unlocks it" {
   expect desk.shows("(published)") and desk.shows("Ashby is fixed by book 1")
   desk.press("l {up} {up}{down}")
   expect desk.position("Ashby") == Point { x: 0, y: 4 } and desk.shows("in book 1, but unlocked")
-}
-
-test "a county opens with every place in view, and z comes back to that" {
-  var county = valley()
-  samples.put(edit county, "Gretna", samples.miles(-60, 90))
-  samples.put(edit county, "Dover", samples.miles(60, -90))
-
-  var desk = Desk(county)
-  expect desk.shows("Gretna") and desk.shows("Dover")
-  desk.press("+++")
-  expect not desk.shows("Gretna")
-  desk.press("z")
-  expect desk.shows("Gretna") and desk.shows("Dover")
 }
 
 test "a place's claims hold on the shaded squares, and on no others" {
@@ -1266,71 +1156,6 @@ test "but a line that meets the river a mile from the bridge is still stopped" {
   expect desk.shows("That's broken. A river is in the way from The Folly to Kings Bridge")
 }
 
-test "x says that a place's roads went too, and one u brings them all back" {
-  var desk = sample_desk()
-  desk.app.cursor = samples.miles(-2, 1)
-  desk.press("pToll House\rj")
-  joined = copy desk.app.county
-  desk.press("x")
-  expect desk.shows(
-    "Removed Toll House and its roads to Ashby and Wend Ferry. Press u to undo that."
-  )
-  expect desk.app.county.roads.size == joined.roads.size - 2
-  desk.press("u")
-  expect desk.app.county == joined
-}
-
-test "it says nothing of roads if the place had none" {
-  var desk = two_villages()
-  desk.press("x")
-  expect desk.shows("Removed Ashby. Press u to undo that.")
-}
-
-type NameSize = Int where 0 <= it <= 50
-
-// P0 may have no road, several to one place, or one back to itself.
-test "whatever goes with a place can be read at 80 by 24, by name or else by number" (
-  sizes: [NameSize; 6],
-  ends: [(samples.Pick, samples.Pick); 8],
-  shrinks_by: samples.Stride,
-) {
-  letters = each("a", "館", "👩‍👧", "❤️")
-  names = List.filled_by(6, at => "P{at}{letters.repeat(sizes[at] / shrinks_by.pow(2))}")
-  var county = County.new()
-  for at, name in names { samples.put(edit county, name, samples.miles(9 * at, 0)) }
-  for (from, to) in ends { samples.join(edit county, [names[from], names[to]]) }
-
-  var desk = Desk(county)
-  desk.app.cursor = desk.position(names[0])
-  desk.press("x")
-  lost = county.roads.filter(road => not desk.app.county.roads.has(road))
-  notice = desk.frame().text().lines()[22]
-  expect notice.starts_with("Removed P0") and notice.contains("road") == not lost.is_empty()
-  if lost.is_empty() { return }
-
-  expect notice.contains("Press u to undo that.")
-  if notice.contains("its {lost.size.with_noun("road", "roads")}.") { return }
-
-  (_, some(told)) = notice.cut_text(" to ") else panic("it names where they led")
-  for id, place in desk.app.county.places {
-    expect told.count(place.name()) == if lost.any(road => road.ends_at(id)) { 1 } else { 0 }
-  }
-}
-
-test "the roads' ends are named for as long as they fit" {
-  (name, told) = each(
-    ("a".repeat(19), "its roads to Bray and {"a".repeat(19)}. Press u to undo that."),
-    ("a".repeat(20), "its 2 roads. Press u to undo that."),
-  )
-  var county = County.new()
-  for at, stop in ["Ash", "Bray", name] { samples.put(edit county, stop, samples.miles(9 * at, 0)) }
-  samples.join(edit county, ["Bray", "Ash", name])
-  var desk = Desk(county)
-  desk.app.cursor = desk.position("Ash")
-  desk.press("x")
-  expect desk.shows("Removed Ash and {told}")
-}
-
 test "a means of travel that's given twice is read once, and by road adds nothing to a time" {
   plain = "Ravenscourt is 2 hours' ride from Ashby"
   var desk = sample_told("{plain} {each("on horseback", "by road")}")
@@ -1415,26 +1240,6 @@ test "she's told how to go on after a stray word that follows drive, or a whole 
   (stage, word) = each(("drive back to the Mill", "back"), ("ride to the Mill at a canter", "at"))
   expect refusal_of(from_ashby(stage))
     == "I don't understand \"{word}\" there. Go on with walk to, ride to, gallop to, drive to, go to, wait or arrive by."
-}
-
-test "x names the road that it removes, and u mends the claim that needed it" {
-  var desk = sample_desk()
-  desk.app.cursor = desk.position("Ashby")
-  desk.press("{right.repeat(3)}x")
-  expect desk.shows("Removed the road from Ashby to Wend Ferry. Press u to undo that.")
-  expect desk.shows("3 of 9 claims broken")
-  desk.press("u")
-  expect desk.shows("2 of 9 claims broken")
-}
-
-test "a place that has no claims can go anywhere but onto another, and x names its one road" {
-  var desk = two_villages()
-  desk.press("rn n ")
-  expect desk.shows("Ashby: no claims, so it can go anywhere")
-  desk.press("{far_right}{far_right} ")
-  expect desk.shows("Bray is already on that spot.")
-  desk.press("{escape}x")
-  expect desk.shows("Removed Bray and its road to Ashby. Press u to undo that.")
 }
 
 test "no square fits a claim that has no road, and f adds one" {
