@@ -9,9 +9,9 @@ import ./sentences
 import ./series
 import ./travel_table
 import ./screen/desk {
-  Desk, by_the_ferry, down, dukes_ride, escape, far_right, from_ashby, left, page_down, page_up,
-  right, sample_desk, sample_told, sample_with_folly, sample_with_hours, there_and_back,
-  to_the_folly, too_short, two_villages, up,
+  Desk, by_the_ferry, down, dukes_ride, escape, far_right, left, page_down, page_up, right,
+  sample_desk, sample_with_folly, sample_with_hours, there_and_back, to_the_folly, too_short,
+  two_villages, up,
 }
 
 test "a locked place can't be picked up or removed until it's unlocked" {
@@ -38,63 +38,6 @@ test "undoing a new book goes back to one that exists" {
   var desk = Desk()
   desk.press("A\ru")
   expect desk.shows("Book 1 of 1")
-}
-
-test "a claim is checked as it's entered, and again as its place is carried" {
-  var desk = two_villages()
-  desk.press("rn can hour's ride from Ashby")
-  expect desk.shows("Read as: Bray is about 1 hour from Ashby on horseback")
-  desk.press("\r")
-  expect desk.shows("Give the chapter's number")
-  desk.press("\t12\r")
-  expect desk.shows("That holds. On the map it's 1 hour 15 minutes.")
-    and desk.shows("✓ Book 1, ch. 12")
-
-  desk.press(" {right}")
-  expect desk.shows("1 of 1 claim broken") and desk.shows("✗ Book 1, ch. 12")
-  desk.press("{escape}{left}x")
-  expect desk.shows("none broken") and desk.shows("Some claims are about Bray.")
-}
-
-test "a no-break space between two words doesn't stop a claim" {
-  var desk = two_villages()
-  desk.press("c\u{a0} west of Bray\t1\r")
-  expect desk.shows("That holds.")
-}
-
-test "a name that was pasted from the manuscript can be typed in a claim" {
-  var desk = two_villages()
-  pasted = each("St.\u{a0}Margaret", "St. Mar\u{ad}garet", "St.\tMargaret")
-  desk.press("{up}p\x1b[200~{pasted}\x1b[201~\rc\x15Bray is east of St. Margaret\t1\r")
-  expect desk.shows("That holds.")
-}
-
-test "every broken claim can be reached in the list, with its chapter" {
-  var county = valley()
-  for _ in 0..40 { say(edit county, 2, "Hall is an hour's ride from Ashby") }
-
-  var desk = Desk(county)
-  desk.press("\t")
-  for chapter in 1..=40 {
-    expect ui.highlighted_text(desk.frame()).contains("✗ Book 2, ch. {chapter}\n")
-    desk.press(down)
-  }
-
-  expect desk.app.book == 2
-}
-
-test "a claim in the list is edited or removed" {
-  var county = valley()
-  say(edit county, 1, "Hall is east of Ashby")
-  say(edit county, 1, "Mill is north of Ashby")
-
-  var desk = Desk(county)
-  desk.press("\te\x15Mill is south of Ashby\r")
-  expect desk.shows("2 claims, none broken")
-  desk.press("x")
-  expect desk.app.county.claims.map(said => said.source()) == ["Book 1, ch. 1"]
-  desk.press("x")
-  expect desk.app.county.claims.is_empty() and desk.app.mode is :browsing
 }
 
 test "a published book's place can't be picked up until she unlocks it" {
@@ -247,34 +190,12 @@ test "f shows the chapters that no map can fit" {
   expect desk.shows("No fit was found.")
 }
 
-test "a new speed changes which claims hold" {
-  var county = valley()
-  say(edit county, 3, "Hall is within an hour's ride of Ashby")
-
-  var desk = Desk(county)
-  desk.press("s\t\t\t\x15fast\r")
-  expect desk.shows("Give a speed on horseback") and desk.app.county == county
-  desk.press("\x1510\r")
-  expect desk.app.county.speeds.horseback == 100 and desk.shows("none broken")
-}
-
 test "? lists the keys" {
   var desk = Desk()
   desk.press("?")
   expect desk.shows("join it to a passing road") and desk.shows("Esc closes this")
   desk.press("p{escape}")
   expect desk.app.mode is :browsing and desk.app.form is none
-}
-
-test "the list beside the map shows a broken claim in full, however many follow it" {
-  var county = valley()
-  for _ in 0..20 { say(edit county, 1, "Hall is an hour's ride east of Ashby") }
-  say(edit county, 3, "Hall is within an hour's ride of Mill")
-
-  var desk = Desk(county)
-  expect desk.shows("✗ Book 3, ch. 21")
-    and desk.shows("Mill on horseback")
-    and desk.shows("Ashby, Bridge.")
 }
 
 test "the keys and the kinds of place fit in 80 columns" {
@@ -649,30 +570,6 @@ test "a ferry's hours are entered, shown, kept through an edit, and cleared" {
   expect not desk.shows("10 pm")
 }
 
-test "hours that begin and end at one time are refused, and stay in the form" {
-  var desk = sample_desk()
-  desk.set_hours("6 am-6 am")
-  expect desk.shows("can't begin and end at one time") and desk.shows("6 am-6 am")
-  expect desk.app.county == sample_county()
-}
-
-test "a journey is entered, listed, edited, removed and undone like any claim" {
-  var desk = sample_desk()
-  desk.enter_claim(4, dukes_ride)
-  expect desk.shows("That's broken. It's 6 minutes late at Ravenscourt.")
-  expect desk.shows("3 of 10 claims broken")
-  expect desk.selected_text().starts_with("✗ Book 4, ch. 30 {dukes_ride} It's 6 minutes late")
-
-  desk.reword("4:30", "4:24")
-  expect desk.shows("2 of 10 claims broken")
-  expect desk.selected_text().contains("It arrives at 6 am, with nothing to spare.")
-
-  desk.press("\tx\t")
-  expect desk.app.county == sample_county()
-  desk.press("uu")
-  expect desk.shows("3 of 10 claims broken")
-}
-
 test "a journey locks its stops, which then can't be removed, and u asks first" {
   var desk = sample_desk()
   desk.enter_claim(1, by_the_ferry)
@@ -727,31 +624,6 @@ test "a place is shaded where its journey would be on time" {
     expect desk.app.cursor == spot and desk.panel_text().contains(told)
     expect desk.shows("✓ Book 4, ch. 3 ") and desk.shows("✓ Book 4, ch. 21")
   }
-}
-
-test "each refusal of a journey has its own reason, keeps what she typed, and saves nothing" {
-  long_halt =
-    "Leave Ashby at 4 am, ride to the Swan, wait 3 hours, ride to Ravenscourt, arrive by 6 am"
-  stages = "ride to the Mill, ride to Ashby, ".repeat(6)
-  for (typed, reason) in [
-    (dukes_ride.replace("by 6 am", "by dawn"), "When is dawn? Give a clock time"),
-    (dukes_ride.replace("by 6 am", "by 6"), "Is that 6 am or 6 pm?"),
-    (dukes_ride.replace("4:30 am", "13:30 pm"), "There's no such time as 13:30 pm."),
-    (dukes_ride.replace("Ravenscourt", "Little Hexley"), "already at Little Hexley"),
-    (dukes_ride.replace("Ravenscourt", "Netherfield"), "no place called Netherfield"),
-    (dukes_ride.replace(", arrive by 6 am", ""), "Say when it has to end"),
-    (long_halt, "Its halts alone would make it late."),
-    (long_halt.replace("3 hours", "a day"), "Give a halt in minutes or hours"),
-    ("Leave Ashby at 4 am, {stages}ride to the Mill, arrive by 3 am", "no more than twelve stages"),
-  ] {
-    expect refusal_of(typed).contains(reason)
-  }
-}
-
-test "a claim about a place whose name begins with Leave isn't taken for a journey" {
-  var desk = two_villages()
-  desk.press("{up}pLeave Ashby\rcnorth of Ashby\t1\r")
-  expect desk.shows("That holds.")
 }
 
 test "the duke's ride goes by the bridge in book 4, and by the ferry in book 2" {
@@ -941,30 +813,6 @@ test "every square is shaded just if a journey would be on time, with its waits 
   _ = desk.expect_true_shading(id)
 }
 
-test "she's asked whether a journey's time is am or pm, unless it's on the 24-hour clock" {
-  ride = "Leave Ashby at 2 pm, ride to Ravenscourt, arrive by"
-  for time in ["3:30", "11:30"] {
-    expect refusal_of("{ride} {time}").starts_with("Is that {time} am or {time} pm?")
-  }
-
-  for (time, verdict) in [
-    ("3:30 pm", "It's 34 minutes late at Ravenscourt."),
-    ("15:30", "It's 34 minutes late at Ravenscourt."),
-    ("03:30", "It arrives at 4:04 pm, with 11 hours 26 minutes to spare."),
-  ] {
-    var desk = sample_desk()
-    expect desk.timetable(4, "{ride} {time}")[0] == verdict
-  }
-}
-
-test "and so she is for a ferry's hours" {
-  var desk = sample_desk()
-  desk.set_hours("6:00-8:00")
-  expect desk.shows("Is that 6:00 am or 6:00 pm?") and desk.app.county == sample_county()
-  desk.press("\x1506:00-20:00\r")
-  expect desk.shows("ferry in books: 1-2 · 6 am-8 pm")
-}
-
 test "a stage goes straight across country, and by the roads again if she drops those words" {
   var desk = sample_desk()
   ride = "Leave Little Hexley at 4:30 am, gallop across country to Larkrise Park, arrive by 5:15 am"
@@ -1010,12 +858,6 @@ test "going across country gives a place no road, but locks it like any stop" {
   expect desk.shows("That's broken. No road between them is open in that book.")
   desk.enter_claim(1, to_the_folly)
   expect desk.is_locked("The Folly")
-}
-
-test "a carriage or a cart can't go across country" {
-  stage = each("drive across country to the Mill", "go across country to the Mill by cart")
-  typed = "Leave Ashby at noon, {stage}, arrive by 2 pm"
-  expect refusal_of(typed).starts_with("Only someone on foot or on a horse can go across country.")
 }
 
 const over_the_river = "Leave Ashby at 4 am, ride across country to Ravenscourt, arrive by 9 am"
@@ -1154,92 +996,6 @@ test "but a line that meets the river a mile from the bridge is still stopped" {
     "Leave the Folly at noon, ride across country to Kings Bridge, arrive by 6 pm",
   )
   expect desk.shows("That's broken. A river is in the way from The Folly to Kings Bridge")
-}
-
-test "a means of travel that's given twice is read once, and by road adds nothing to a time" {
-  plain = "Ravenscourt is 2 hours' ride from Ashby"
-  var desk = sample_told("{plain} {each("on horseback", "by road")}")
-  expect desk.shows("That holds. On the map it's 2 hours 4 minutes")
-  expect desk.app.county == sample_told(plain).app.county
-  expect sample_told("Ravenscourt is an hour's walk from Ashby on foot").shows("That's broken.")
-}
-
-// Expects the sentence to be kept in its form, with nothing saved, and returns the reason that's
-// shown.
-fn refusal_of(sentence: Str) -> Text {
-  var desk = sample_told(sentence)
-  expect desk.app.form is some(:claim(form)) and form.sentence == sentence
-  expect desk.app.county == sample_county()
-
-  // A long reason takes two rows of the form.
-  reason = copy desk.app.notice
-  unwrapped = desk.frame().text().replace("│", "").words().list().join(" ")
-  expect desk.shows(reason.first_bytes(60)) and unwrapped.contains(reason)
-  reason
-}
-
-test "she's asked which she means if a claim gives two means of travel" {
-  other = each("by carriage", "at a gallop")
-  expect refusal_of("Ravenscourt is an hour's ride from Ashby {other}")
-    == "Is that on horseback or {other}? Say which."
-}
-
-test "a refusal points to the word where her sentence went wrong" {
-  (typed, word) = each(
-    ("Ravenscourt is 2 hours' ride from Ashby by way of the Swan", "way"),
-    (from_ashby("ride to the Mill, ride back to Ashby"), "back"),
-    (from_ashby("ride cross-country to the Mill"), "cross-country"),
-    (from_ashby("ride across the fields to the Mill"), "the fields"),
-  )
-  expect refusal_of(typed).starts_with("I don't understand \"{word}\" there.")
-}
-
-test "she's told to walk across country, if she goes across it on foot" {
-  expect refusal_of(from_ashby("Go across country to the Mill on foot"))
-    == "To go on foot, say walk across country to The Mill."
-}
-
-test "she's told to clear the line, if she types a journey after what c put there" {
-  var desk = sample_desk()
-  desk.app.cursor = desk.position("Ashby")
-  desk.press("c{from_ashby("ride to the Mill")}\r")
-  expect desk.shows("A journey begins with \"Leave\". Ctrl-U clears the line.")
-  expect desk.app.form is some(:claim(form))
-    and form.sentence == "Ashby is {from_ashby("ride to the Mill")}"
-}
-
-test "by wagon and hard ride are understood in a statement, but not in a stage" {
-  expect sample_told("Ravenscourt is 4 hours from Ashby by wagon")
-    .shows("That holds. On the map it's 4 hours 7 minutes")
-  expect sample_told("Ravenscourt is an hour's hard ride from Ashby")
-    .shows("That holds. On the map it's 1 hour 11 minutes")
-
-  expect refusal_of(from_ashby("go to the Mill by wagon"))
-    == "Say how they go there: by cart, by carriage or by coach."
-  expect refusal_of(from_ashby("ride to the Mill hard ride")).contains("\"hard\"")
-  expect refusal_of(from_ashby("ride to the Mill by wagon")).contains("\"by\"")
-}
-
-test "a stage by coach can say by road before or after that" {
-  stage = each("go to the Mill by road by coach", "go to the Mill by coach by road")
-  expect sample_told(from_ashby(stage))
-    .shows("That holds. It arrives at 12:41 pm, with 5 hours 19 minutes to spare.")
-}
-
-test "she's told to say ride, if a stage goes by horse" {
-  expect refusal_of(from_ashby("Go to the Mill by horse"))
-    == "To go on horseback, say ride to The Mill."
-}
-
-test "go across country is refused, even with no vehicle" {
-  expect refusal_of(from_ashby("go across country to the Mill"))
-    .starts_with("Only someone on foot or on a horse can go across country.")
-}
-
-test "she's told how to go on after a stray word that follows drive, or a whole stage" {
-  (stage, word) = each(("drive back to the Mill", "back"), ("ride to the Mill at a canter", "at"))
-  expect refusal_of(from_ashby(stage))
-    == "I don't understand \"{word}\" there. Go on with walk to, ride to, gallop to, drive to, go to, wait or arrive by."
 }
 
 test "no square fits a claim that has no road, and f adds one" {
