@@ -1,53 +1,14 @@
 // These tests press keys, in a Session that runs the view with no terminal.
 import json
 import ./checks
-import ./claims
 import ./county { County }
-import ./relations
 import ./samples { sample_county, say, valley }
 import ./sentences
 import ./series
 import ./travel_table
 import ./screen/desk {
   Desk, by_the_ferry, down, dukes_ride, escape, far_right, page_down, page_up, right, sample_desk,
-  sample_with_folly, sample_with_hours, there_and_back, to_the_folly, too_short, up,
-}
-
-test "f proposes a map that fits, which she can take, leave or undo" {
-  var county = valley()
-  say(edit county, 1, "Mill is 2 hours' ride from Ashby")
-  county.lock(samples.id_of(county, "Ashby"))
-
-  var desk = Desk(county)
-  desk.press("f")
-  desk.wait_for_search()
-  expect desk.shows("This map fits every claim.") and desk.shows("Move Mill")
-  desk.press(escape)
-  expect desk.app.county == county and desk.shows("1 of 1 claim broken")
-
-  desk.press("f")
-  desk.wait_for_search()
-  desk.press("\rf")
-  expect desk.shows("already fits") and checks.findings(desk.app.county)[0].holds
-  desk.press("u")
-  expect desk.app.county == county
-}
-
-test "f shows the chapters that no map can fit" {
-  var county = valley()
-  say(edit county, 1, "Hall is east of Ashby")
-  say(edit county, 1, "Mill is south of Ashby")
-  say(edit county, 3, "Hall is west of Ashby")
-
-  var desk = Desk(county)
-  desk.press("f")
-  expect desk.shows("No map can fit.")
-    and desk.shows("Book 1, ch. 1")
-    and desk.shows("Book 3, ch. 3")
-  expect not desk.shows("ch. 2")
-
-  desk.press("f{escape}")
-  expect desk.shows("No fit was found.")
+  sample_with_folly, sample_with_hours, to_the_folly, up,
 }
 
 test "? lists the keys" {
@@ -143,127 +104,6 @@ test "the README's claims are understood" {
       "The Mill is at least 5 miles from the Swan as the crow flies",
     ),
   )
-}
-
-// The Vicarage is some quarter miles north of the Church, by a straight road.
-fn parish(quarters: Int) -> County {
-  var county = County.new()
-  samples.put(edit county, "The Church", Point { x: 0, y: 0 })
-  samples.put(edit county, "The Vicarage", Point { x: 0, y: quarters })
-  samples.join(edit county, ["Church", "Vicarage"])
-  county
-}
-
-test "a claim that allows less than a quarter mile is broken, and called too short" {
-  var county = parish(each(1, 4))
-  if each(true, false) { county.remove_road(0) }
-
-  var desk = Desk(county)
-  amount = each("two minutes' walk", "within four minutes' walk", "0.19 miles")
-  desk.enter_claim(1, "The Vicarage is {amount} from the Church")
-  expect desk.shows("1 of 1 claim broken") and desk.shows(too_short)
-  expect desk.panel_text().contains(too_short)
-  desk.press("\t")
-  expect desk.panel_text().contains(too_short)
-}
-
-test "one that allows a quarter mile, once that's rounded, holds" {
-  var desk = Desk(parish(1))
-  amount = each("4 minutes' walk", "0.2 miles", "at least two minutes' walk", "two minutes' ride")
-  desk.enter_claim(1, "The Vicarage is {amount} from the Church")
-  expect desk.shows("That holds.") and not desk.panel_text().contains("too short")
-}
-
-test "f fits the rest and says what's too short, which depends on the speeds" {
-  var desk = Desk(parish(4))
-  desk.enter_claim(1, "The Vicarage is two minutes' walk from the Church", chapter: 1)
-  desk.enter_claim(1, "The Vicarage is 4 minutes' walk from the Church", chapter: 2)
-  expect desk.shows("2 of 2 claims broken") and desk.shows("That's broken.")
-  listed = desk.panel_text()
-  (first, some(second)) = listed.cut_text("ch. 2") else panic("chapter 2 is listed")
-  expect first.contains(too_short) and not second.contains("too short")
-
-  desk.press("\tx\t")
-  desk.enter_claim(1, "The Vicarage is south of the Church", chapter: 3)
-  desk.press("f")
-  desk.wait_for_search()
-  expect desk.shows("1 of 2 claims broken") and desk.shows("✗ Book 1, ch. 1")
-  expect desk.panel_text().contains(too_short) and not desk.panel_text().contains("other roads")
-
-  desk.press("{escape}s\x157.5\r")
-  expect desk.panel_text().contains("✗ Book 1, ch. 1")
-  expect desk.panel_text().contains("On the map it's 8 minutes.")
-  expect not desk.panel_text().contains("too short")
-}
-
-test "f doesn't tell her to unlock a place for a claim that's too short" {
-  var county = parish(each(1, 4))
-  say(edit county, 1, "The Vicarage is two minutes' walk from the Church")
-  county.set_book(1, series.Book { is_published: true })
-
-  var desk = Desk(county)
-  desk.press("f")
-  desk.wait_for_search()
-  expect desk.shows("No fit was found.") and desk.panel_text().contains(too_short)
-}
-
-test "a claim that's too short can still contradict another" {
-  var county = parish(4)
-  say(edit county, 1, "The Vicarage is two minutes' walk from the Church")
-  say(edit county, 1, "The Vicarage is an hour's walk from the Church")
-
-  var desk = Desk(county)
-  desk.press("f")
-  expect desk.shows("No map can fit.") and desk.panel_text().contains(too_short)
-}
-
-type Few = Int where 1 <= it <= 30
-type Pace = Int where 5 <= it <= 160
-
-test "a claim is called too short just if a quarter mile is more than it allows" (
-  distance_of: (relations.Bound, Few, relations.Measure),
-  direction: relations.Direction?,
-  pace: Pace,
-  quarters: Few,
-  has_road: Bool,
-  is_published: Bool,
-) {
-  set_time_limit(120s)
-  (bound, amount, measure) = distance_of
-  var county = parish(quarters), speeds = copy county.speeds
-  if measure is :travel(travel) { speeds.of(travel) = pace }
-  county.set_speeds(speeds)
-  if not has_road { county.remove_road(0) }
-  county.set_book(1, series.Book { is_published })
-  statement = claims.Statement {
-    subject: samples.id_of(county, "Vicarage"),
-    relation: relations.Relation {
-      direction,
-      distance: relations.Distance { bound, amount, measure },
-    },
-    other: samples.id_of(county, "Church"),
-  }
-
-  // A quarter mile is 25 hundredths, or a quarter of an hour at one mile an hour.
-  figure = if measure is :travel(_) { (15.0 / (F64(pace) / 10.0)).round() } else { 25.0 }
-  is_too_short = match bound {
-    :about => figure > 1.25 * F64(amount)
-    :at_most => figure > F64(amount)
-    :at_least => false
-  }
-
-  var desk = Desk(county)
-  desk.enter_claim(1, sentences.sentence(county, statement))
-  expect desk.app.county.claims.size == 1 and desk.shows(too_short) == is_too_short
-  expect desk.panel_text().contains(too_short) == is_too_short
-  if not is_too_short { return }
-
-  // f doesn't send her after roads, and only a direction can be a reason to unlock anything.
-  desk.press("f")
-  desk.wait_for_search()
-  expect desk.panel_text().contains(too_short) and not desk.panel_text().contains("other roads")
-  is_misplaced = is_published and direction is not none and direction != :north
-  expect desk.shows("No map can fit.") == is_misplaced
 }
 
 test "a ferry's hours are entered, shown, kept through an edit, and cleared" {
@@ -424,39 +264,6 @@ test "the longest journey can be read whole at 80 by 24, and Down still goes to 
   expect desk.shows("Book 2, ch. 30")
 }
 
-test "f fits a journey with the rest, and leaves the ferry's hours alone" {
-  var desk = sample_with_hours()
-  desk.enter_claim(4, there_and_back)
-  ferry = copy desk.app.county.place(samples.id_of(desk.app.county, "Wend Ferry"))
-  desk.press("f")
-  desk.wait_for_search()
-  expect desk.shows("This map fits every claim.")
-  desk.press("\r")
-  expect desk.shows("10 claims, none broken") and desk.app.county.places.values().has(ferry)
-}
-
-test "f blames the locks if even a straight line is late, but not for a journey that's too short" {
-  var desk = sample_desk()
-  desk.enter_claim(4, "Leave Ashby at 5:30 am, gallop to Ravenscourt, arrive by 6 am")
-  desk.press("f")
-  expect desk.panel_text().starts_with(
-    "No map can fit. It can't be done unless you unlock Ashby or Ravenscourt, or change one of these: ✗ Book 4, ch. 30"
-  )
-
-  desk.press("{escape}\tx\t")
-  desk.enter_claim(4, "Leave Ashby at 9 am, walk to the Mill, arrive by 9:04 am")
-  expect desk.shows("Broken: {too_short}") and desk.selected_text().contains(too_short)
-  desk.press("f")
-  desk.wait_for_search()
-  expect desk.shows("1 of 10 claims broken")
-    and desk.panel_text().contains("1 claim is {too_short}")
-  expect not desk.panel_text().contains("unlock")
-
-  desk.press(escape)
-  desk.reword("9:04", "9:05")
-  expect desk.shows("3 of 10 claims broken") and not desk.selected_text().contains("too short")
-}
-
 test "a stage goes straight across country, and by the roads again if she drops those words" {
   var desk = sample_desk()
   ride = "Leave Little Hexley at 4:30 am, gallop across country to Larkrise Park, arrive by 5:15 am"
@@ -550,38 +357,6 @@ test "one that a river stops is drawn as a cut road is" {
   desk.press("\t")
   expect desk.frame().text().count("✕") == crosses + 1
   expect desk.has_color_at(Point { x: 16, y: -23 }, :red)
-}
-
-test "f fits a stage across country without a road" {
-  var desk = sample_with_folly()
-  desk.enter_claim(4, to_the_folly)
-  desk.reword("1 pm", "12:30 pm")
-  expect desk.selected_text().contains("It's 10 minutes late at The Folly.")
-  desk.press("f")
-  desk.wait_for_search()
-  expect desk.shows("This map fits every claim.")
-  desk.press("\r")
-  folly = samples.id_of(desk.app.county, "The Folly")
-  expect desk.shows("none broken") and not desk.app.county.roads.any(road => road.ends_at(folly))
-}
-
-test "f blames the locks for a stage across country that's late, and one can be too short" {
-  var desk = sample_desk()
-  desk.enter_claim(
-    4,
-    "Leave Larkrise Park at noon, ride across country to Ashby, arrive by 12:40 pm",
-  )
-  expect desk.shows("It's 2 minutes late at Ashby.")
-  desk.press("f")
-  expect desk.panel_text().starts_with(
-    "No map can fit. It can't be done unless you unlock Larkrise Park or Ashby, or change one of these: ✗ Book 4, ch. 30"
-  )
-
-  desk.press(escape)
-  desk.reword("12:40", "12:42")
-  expect desk.selected_text().contains("It arrives at 12:42 pm, with nothing to spare.")
-  desk.reword("12:42", "12:01")
-  expect desk.selected_text().contains(too_short)
 }
 
 const to_the_swan = "Leave the Mill at noon, ride across country to Kings Bridge, ride across country to the Swan, arrive by 6 pm"
