@@ -1,10 +1,10 @@
-// These tests press keys, in a Session that runs the view with no terminal.
+// Tests of the screen as a whole. Those of each subject are in screen/.
 import json
 import ./checks
 import ./county { County }
-import ./samples { sample_county, say, valley }
+import ./samples { say, valley }
 import ./series
-import ./screen/desk { Desk, escape, far_right, right, sample_desk, up }
+import ./screen/desk { Desk, escape, far_right, up }
 
 test "? lists the keys" {
   var desk = Desk()
@@ -71,32 +71,4 @@ test "the edge of the map stops the cursor, at any zoom" {
   desk.app.cursor = desk.position("Mill")
   desk.press(" {"-".repeat(9)}{far_right.repeat(9)}{up.repeat(20)}{"+".repeat(each(0, 9))} z")
   expect desk.position("Mill") == Point { x: 2000, y: 2000 }
-}
-
-test "the sample goes as the README says" {
-  var desk = sample_desk()
-  expect desk.shows("2 of 9 claims broken") and desk.shows("home by")
-  desk.press("nn ")
-  expect desk.shows("Dower House: ░░ fits its claims")
-  desk.press("{right.repeat(3)} ")
-  expect desk.shows("1 of 9 claims broken")
-  desk.press("f")
-  desk.wait_for_search()
-  expect desk.shows("This map fits every claim.") and desk.shows("Move Little Hexley")
-}
-
-test "the README's claims are understood" {
-  var county = sample_county()
-  say(
-    edit county,
-    4,
-    each(
-      "Ashby is north of the Mill",
-      "Ravenscourt is an hour's ride from Ashby",
-      "The Swan is within 20 minutes' walk of Kings Bridge",
-      "Saltmarsh is half a day from Ashby by carriage",
-      "Dower House is 3 miles south-west of Ravenscourt",
-      "The Mill is at least 5 miles from the Swan as the crow flies",
-    ),
-  )
 }
