@@ -1,37 +1,35 @@
 import ./samples { id_of, miles, put, valley }
 
-fn understood(typed: Str) -> Text {
+// Returns the claim as it's shown to her, or else why it's refused.
+fn outcome_of(typed: Str) -> Text {
   var county = valley()
   for at, name in ["Mill Lane", "Isle of Dogs", "Dogs", "St. Mary’s"] {
     put(edit county, name, miles(9, at))
   }
 
-  sentence(county, read_statement(county, typed))
+  claim_text(county, read_saying(county, typed)) catch mistake { mistake.message }
 }
 
-expect understood("The hall is an hour’s ride from ASHBY.")
+// Statements.
+
+expect outcome_of("The hall is an hour’s ride from ASHBY.")
   == "Hall is about 1 hour from Ashby on horseback"
 
-expect understood("Hall is 2.5 hours from the Mill, by carriage")
+expect outcome_of("Hall is 2.5 hours from the Mill, by carriage")
   == "Hall is about 2 hours 30 minutes from Mill by carriage"
 
-expect understood("Mill Lane is a quarter of a mile north of the Mill")
+expect outcome_of("Mill Lane is a quarter of a mile north of the Mill")
   == "Mill Lane is about 0.25 miles north of Mill as the crow flies"
 
-expect understood("st mary's is west of the Isle of Dogs") == "St. Mary’s is west of Isle of Dogs"
+expect outcome_of("st mary's is west of the Isle of Dogs") == "St. Mary’s is west of Isle of Dogs"
 
-expect understood("Mill is within a mile of Mill Lane")
+expect outcome_of("Mill is within a mile of Mill Lane")
   == "Mill is within 1 mile of Mill Lane by road"
 
 test "a claim needs two places that are on the map" {
-  typed = each(
-    "",
-    "Hall is",
-    "Bath is north of Hall",
-    "Hall is north of Bath",
-    "Hall is north of the hall",
-  )
-  expect understood(typed) fails Mistake { .. }
+  expect outcome_of(each("", "Bath is north of Hall")).starts_with("Begin with a place on the map")
+  expect outcome_of(each("Hall is", "Hall is north of Bath")).starts_with("Name another place")
+  expect outcome_of("Hall is north of the hall") == "A claim needs two different places."
 }
 
 test "a saved name that has a no-break space is found, unless another looks just like it" {
@@ -79,10 +77,10 @@ expect explained(3, "Hall is an hour's ride from Mill")
 expect explained(2, "Hall is 5 miles from Mill") == "No road between them is open in that book."
 expect explained(2, "Hall is 5 miles south of Mill") == "On the map it's 10 miles, north-east."
 
-fn journey_in(typed: Str) -> Text { journey_text(valley(), read_journey(valley(), typed)) }
+// Journeys.
 
 test "a journey is read with every kind of stage and halt" {
-  expect journey_in("""
+  expect outcome_of("""
     leave the mill at 16:30, WALK to Ashby, wait for half an hour, ride to Hall, wait until
     midnight, wait an hour and a half, gallop to Ashby drive to Mill, go to Hall by cart, go to
     Mill by carriage, go to Ashby by coach, arrive by 6 a.m.
@@ -95,7 +93,7 @@ test "a journey is read with every kind of stage and halt" {
 }
 
 test "each stage is across country only if it says so" {
-  expect journey_in("""
+  expect outcome_of("""
     leave the mill at noon, Walk Across Country to Ashby, ride to Hall, ride across country to the
     Mill gallop across country to Ashby, walk to Mill, arrive by 9 pm
     """)
@@ -114,10 +112,8 @@ test "each time in a journey is the first such time after the one before" {
     == [31 * 60, 55 * 60, 79 * 60 - 1]
 }
 
-fn refusal_of(middle: Str, end: Str = "arrive by 6 am") -> Text {
-  county = valley()
-  _ = read_journey(county, "Leave Mill at 4 am, {middle}, {end}") catch e { return e.message }
-  "accepted"
+fn from_the_mill(steps: Str, end: Str = "arrive by 6 am") -> Text {
+  "Leave Mill at 4 am, {steps}, {end}"
 }
 
 test "a journey that's refused is told what's wrong" {
@@ -139,22 +135,24 @@ test "a journey that's refused is told what's wrong" {
     ("ride to Hall, wait 0 minutes, ride to Mill", "from one minute"),
     ("ride to Hall, wait until dusk, ride to Mill", "When is dusk?"),
   ] {
-    expect refusal_of(middle).contains(reason)
+    expect outcome_of(from_the_mill(middle)).contains(reason)
   }
 
   for halt in ["", "10", "half a day", "2 miles", "10-20 minutes", "at least an hour"] {
-    expect refusal_of("ride to Hall, wait {halt}, ride to Mill").contains("in minutes or hours")
+    expect outcome_of(from_the_mill("ride to Hall, wait {halt}, ride to Mill"))
+      .contains("in minutes or hours")
   }
 
-  expect refusal_of("ride to Hall", "arrive by 6 am on Monday").contains("understand \"on\"")
-  expect refusal_of("ride to Hall", "arrive by").contains("A time is missing")
-  expect journey_in("Leave Mill, ride to Hall, arrive by noon") fails Mistake {
-    message: "Say when it starts, as in: Leave Ashby at 4:30 am.",
-  }
+  expect outcome_of(from_the_mill("ride to Hall", "arrive by 6 am on Monday"))
+    .contains("understand \"on\"")
+  expect outcome_of(from_the_mill("ride to Hall", "arrive by")).contains("A time is missing")
+  expect outcome_of("Leave Mill, ride to Hall, arrive by noon")
+    == "Say when it starts, as in: Leave Ashby at 4:30 am."
 }
 
 test "twelve stages are allowed, and halts that leave no time at all" {
-  expect refusal_of("ride to Hall, ride to Mill, ".repeat(6)) == "accepted"
+  longest = from_the_mill(List.filled(6, Text("ride to Hall, ride to Mill")).join(", "))
+  expect outcome_of(longest) == longest
   for (halts, is_late) in [
     ("wait 2 hours", false),
     ("wait 1 hour, wait 61 minutes", true),
@@ -162,8 +160,9 @@ test "twelve stages are allowed, and halts that leave no time at all" {
     ("wait 61 minutes, wait until 5 am", true),
     ("wait until 5 am, wait 61 minutes", true),
   ] {
-    refusal = refusal_of("ride to Hall, {halts}, ride to Mill")
-    expect if is_late { refusal.contains("halts alone") } else { refusal == "accepted" }
+    typed = from_the_mill("ride to Hall, {halts}, ride to Mill")
+    outcome = outcome_of(typed)
+    expect if is_late { outcome.contains("halts alone") } else { outcome == typed }
   }
 }
 
@@ -209,10 +208,14 @@ const journey_words: [Str] = [
 
 test "any run of a journey's words is read or refused" (picks: List<u8>, has_start: Bool) {
   words = picks.map(pick => journey_words[pick % journey_words.size]).join(" ")
-  _ = journey_in("{if has_start { "Leave Mill at noon" } else { "" }} {words}") catch _ { return }
+  start = if has_start { "Leave Mill at noon" } else { "" }
+  _ = read_journey(valley(), "{start} {words}") catch _ { return }
 }
 
-// Each means of travel as she's asked about it, and then its other wordings.
+// Means of travel.
+
+// Each one as she's asked about it, and then its other wordings. This is written out apart from
+// the program's table, so that it can check that.
 const wordings: [[Str]] = [
   ["on foot", "walk"],
   ["by cart", "by wagon"],
@@ -222,21 +225,18 @@ const wordings: [[Str]] = [
   ["at a gallop", "gallop", "hard ride"],
 ]
 
-fn outcome_of(typed: Str) -> Text {
-  county = valley()
-  claim_text(county, read_saying(county, typed)) catch e { e.message }
-}
-
 test "any two wordings of a means of travel in a statement are read as one, or else asked about" {
   (first, second) = (each(wordings), each(wordings))
   for amount in ["2 hours", "5 miles", "5 miles north"] {
+    said_once = outcome_of("Hall is {amount} from Mill {first[0]}")
+    expect said_once.starts_with("Hall is about")
     for road in ["", "by road"] {
       for before in first {
         for after in second {
           typed = "Hall is {amount} {before} from Mill {road} {after}"
           expect outcome_of(typed)
             == if first == second {
-              understood("Hall is {amount} from Mill {first[0]}")
+              said_once
             } else {
               "Is that {first[0]} or {second[0]}? Say which."
             }
@@ -277,6 +277,8 @@ test "the crow's flight goes with no road or means of travel, and only miles can
   expect outcome_of("Hall is an hour's ride from Mill as the crow flies")
     == "Is that on horseback or as the crow flies? Say which. Only miles can be as the crow flies."
 }
+
+// What a refusal quotes and advises.
 
 // Between them, these have every kind of clause, and phrases of up to four words.
 const good_sentences: [Str] = [
