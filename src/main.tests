@@ -33,6 +33,80 @@ fn saved_names() -> List<Text> {
   json.decode<County>(read_file(file) else "\{}").places.values().map(place => place.details.name)
 }
 
+// Returns what each file in the folder holds, apart from county.json.
+fn other_files() -> Map<Text, List<u8>> {
+  paths = main_host().edit_disk(disk => disk.files.keys())
+  Map.of_pairs(paths.filter_map(path => {
+    name = try path.cut_text("shire/").1
+    if name == "county.json" { none } else { (Text(name), try read_file_bytes(path)) }
+  }))
+}
+
+// Returns the sample's file on one line, with one part replaced.
+fn sample_with(part: Str, replacement: Str) -> Text {
+  json.encode(sample_county()).replace(part, replacement)
+}
+
+// Starting and quitting.
+
+test "it says so if there's no terminal" with scenarios {
+  scenarios.run(main, autostart: false, () => {
+    result = run_command("shire")
+    expect result.exit_code == 1 and result.stderr.contains("can't use the terminal")
+  })
+}
+
+test "a second window on the same county is refused" with scenarios {
+  scenarios.run(main, autostart: false, () => {
+    first = open_county()
+    second = start_command("shire", has_terminal: true)
+    second.type_text("pBray\r")
+    press(first, "pAshby\r", "● Ashby")
+    expect second.wait_for_exit(1s) == 1 and screen(second).contains("open in another window")
+
+    first.type_text("q")
+    expect first.wait_for_exit(1s) == 0 and saved_names() == ["Ashby"]
+  })
+}
+
+test "in a new county, a key that has nothing to work on says so and saves nothing" with scenarios {
+  scenarios.run(main, autostart: false, () => {
+    program = open_county()
+    press(program, "x", "There's nothing here to remove.")
+    press(program, "r", "A road starts at a place. Go to one first.")
+    press(program, "b", "A bridge or a ferry goes on a river. Go to one first.")
+    press(program, "\t", "There are no claims yet. Press c to enter one.")
+    press(program, "]", "That's the last book. Press A to add one.")
+    program.type_text("q")
+    expect program.wait_for_exit(3s) == 0
+    expect read_file(file) is none and other_files().is_empty()
+  })
+}
+
+test "Ctrl-C still quits while a question is asked" with scenarios {
+  scenarios.run(main, autostart: false, () => {
+    program = open_county()
+    press(program, "B\t \ru", "unpublish book 1")
+    program.type_text("\x03")
+    expect program.wait_for_exit(1s) == 130
+    expect json.decode<County>(read_file(file) else "\{}").book(1).is_published
+  })
+}
+
+test "after SIGTERM, the terminal is put back and the county is saved" with scenarios {
+  scenarios.run(main, autostart: false, () => {
+    program = open_county()
+    press(program, "pAshby\r", "● Ashby")
+    program.signal(:term)
+    _ = program.wait_for_exit(time_to_stop)
+
+    // This is how a program leaves the full screen.
+    expect program.terminal_output().contains("\x1b[?1049l") and saved_names() == ["Ashby"]
+  })
+}
+
+// Saving.
+
 test "a change is saved at once, so it outlasts a kill" with scenarios {
   scenarios.run(main, autostart: false, () => {
     first = open_county()
@@ -44,30 +118,6 @@ test "a change is saved at once, so it outlasts a kill" with scenarios {
     expect screen(second).contains("● Ashby")
     second.type_text("\x03")
     expect second.wait_for_exit(1s) == 130
-  })
-}
-
-test "whatever fails during a save, the county that was there survives" with scenarios {
-  scenarios.run(main, autostart: false, () => {
-    program = open_county()
-    press(program, "pAshby\r", "● Ashby")
-    simulate(() => {
-      program.type_text("\x1b[ApBray\rq")
-      wait(2s)
-    })
-
-    expect saved_names() == ["Ashby"] or saved_names() == ["Ashby", "Bray"]
-  })
-}
-
-test "leaning on u leaves a published book's place locked in the file" with scenarios {
-  scenarios.run(main, autostart: false, () => {
-    write_file(file, sample_file)
-    program = open_county()
-    press(program, "nn {"\x1b[C".repeat(3)} ]]]B\t \r", "Home by Dawn (published)")
-    published = read_file(file)
-    program.type_text("[[[{"u".repeat(10)}\x1bq")
-    expect program.wait_for_exit(3s) == 0 and read_file(file) == published
   })
 }
 
@@ -114,6 +164,69 @@ fn exports_of_book_4() -> List<Text> {
   ["map.svg", "travel.csv"].map(name => read_file("shire/book-4-{name}") else panic("it's written"))
 }
 
+test "leaning on u leaves a published book's place locked in the file" with scenarios {
+  scenarios.run(main, autostart: false, () => {
+    write_file(file, sample_file)
+    program = open_county()
+    press(program, "nn {"\x1b[C".repeat(3)} ]]]B\t \r", "Home by Dawn (published)")
+    published = read_file(file)
+    program.type_text("[[[{"u".repeat(10)}\x1bq")
+    expect program.wait_for_exit(3s) == 0 and read_file(file) == published
+  })
+}
+
+test "whatever fails during a save, the county that was there survives" with scenarios {
+  scenarios.run(main, autostart: false, () => {
+    program = open_county()
+    press(program, "pAshby\r", "● Ashby")
+    simulate(() => {
+      program.type_text("\x1b[ApBray\rq")
+      wait(2s)
+    })
+
+    expect saved_names() == ["Ashby"] or saved_names() == ["Ashby", "Bray"]
+  })
+}
+
+test "whatever fails as it starts, the county that was there survives" with scenarios {
+  scenarios.run(main, autostart: false, () => {
+    write_file(file, `{"places": [[1, {"details": {"name": "Ashby"}, "at": {"x": 0, "y": 0}}]]}`)
+    simulate(() => {
+      program = start_command("shire", has_terminal: true)
+      program.type_text("\x1b[ApBray\rq")
+      wait(2s)
+    })
+
+    expect saved_names() == ["Ashby"] or saved_names() == ["Ashby", "Bray"]
+  })
+}
+
+test "a save that fails is shown, and tried again" with scenarios {
+  scenarios.run(main, autostart: false, () => {
+    program = open_county()
+    main_host().edit_disk(disk => disk.free_bytes = 0)
+    press(program, "pAshby\r", "Not saved")
+    main_host().edit_disk(disk => disk.free_bytes = 1 << 20)
+    expect becomes_true(3s, () => not screen(program).contains("Not saved"))
+    expect saved_names() == ["Ashby"]
+  })
+}
+
+test "a county that still can't be saved at the end is printed" with scenarios {
+  scenarios.run(main, autostart: false, () => {
+    program = open_county()
+    main_host().edit_disk(disk => disk.free_bytes = 0)
+    program.type_text("pAshby\rq")
+    expect program.wait_for_exit(3s) == 1 and program.terminal_output().contains(`"name": "Ashby"`)
+  })
+}
+
+// Files from older versions.
+
+test "a county that has no journey or hours is saved just as it was before there were any" {
+  expect storage.to_json(sample_county()).bytes == sample_file
+}
+
 test "a journey that was saved before stages could leave the road is read and saved as it was" {
   journey = `{"from":1,"leaves":210,"steps":[{"go":["foot",2]},{"wait_until":690},{"go":["cart",1]}],"arrives_by":720}`
   saved =
@@ -124,8 +237,70 @@ test "a journey that was saved before stages could leave the road is read and sa
     == "Leave Ashby at 3:30 am, walk to The Mill, wait until 11:30 am, go to Ashby by cart, arrive by noon"
 }
 
-test "a county that has no journey or hours is saved just as it was before there were any" {
-  expect storage.to_json(sample_county()).bytes == sample_file
+test "each means of travel is saved under the name that it has always had" {
+  (name, phrase) = each(
+    ("foot", "on foot"),
+    ("cart", "by cart"),
+    ("carriage", "by carriage"),
+    ("horseback", "on horseback"),
+    ("coach", "by mail coach"),
+    ("gallop", "at a gallop"),
+  )
+  distance = `"distance":{"bound":"about","amount":60,"measure":{"travel":"NAME"}}`
+  saved =
+    sample_with(`"direction":"north"},"other":2`, distance.replace("NAME", name) + `},"other":2`)
+  county = json.decode_saved<County>(saved)
+  expect json.encode(county) == saved
+  expect sentences.claim_text(county, county.claims[1].says)
+    == "Ashby is about 1 hour from The Mill {phrase}"
+}
+
+// Damaged files.
+
+fn refusal(reason: Str) -> Text {
+  "county: county.json is damaged, and was left as it is: {reason}\n"
+}
+
+// Expects the file to be refused for that reason, and left as it is.
+fn expect_refusal(damaged: Str, reason: Str) {
+  write_file(file, damaged)
+  result = run_command("shire")
+  expect result.stderr == refusal(reason)
+  expect result.exit_code == 1 and read_file(file) == damaged
+}
+
+test "a damaged file is left alone" with scenarios {
+  scenarios.run(main, autostart: false, () => {
+    mill = `{"details": {"name": "Mill"}, "at": {"x": 0, "y": 0}}`
+    two_mills = "\{\"places\": [[1, {mill}], [2, {mill}]]}"
+    damaged = each("shopping list", "", `{"from_a_later_version": 1}`, two_mills)
+    write_file(file, damaged)
+    result = run_command("shire")
+    expect result.exit_code == 1 and result.stderr.contains("county.json is damaged")
+    expect read_file(file) == damaged
+  })
+}
+
+test "a damaged file's message says what to mend" with scenarios {
+  scenarios.run(main, autostart: false, () => {
+    expect_refusal(
+      sample_with(`"x":12,"y":-12`, `"x":28,"y":-24`),
+      "Saltmarsh and Dower House are on one spot",
+    )
+    expect_refusal(sample_with("Dower House", "Swan"), "The Swan and Swan have the same name")
+    expect_refusal(
+      sample_with(`"book":2,"chapter":{"number":14}`, `"book":9,"chapter":{"number":14}`),
+      "a claim is from a book that isn't there (Book 9, ch. 14)",
+    )
+    expect_refusal(
+      sample_with(`"from":7,"to":8`, `"from":7,"to":88`),
+      "a road leads to a place that isn't there (place 88)",
+    )
+    expect_refusal(
+      sample_with(`"subject":8`, `"subject":88`),
+      "a claim names a place that isn't there (place 88, in Book 4, ch. 9)",
+    )
+  })
 }
 
 test "a journey in a file has to keep the rules" with scenarios {
@@ -148,80 +323,6 @@ test "a journey in a file has to keep the rules" with scenarios {
       result = run_command("shire")
       expect result.exit_code == 1 and result.stderr.contains(reason)
     }
-  })
-}
-
-test "Ctrl-C still quits while a question is asked" with scenarios {
-  scenarios.run(main, autostart: false, () => {
-    program = open_county()
-    press(program, "B\t \ru", "unpublish book 1")
-    program.type_text("\x03")
-    expect program.wait_for_exit(1s) == 130
-    expect json.decode<County>(read_file(file) else "\{}").book(1).is_published
-  })
-}
-
-test "a second window on the same county is refused" with scenarios {
-  scenarios.run(main, autostart: false, () => {
-    first = open_county()
-    second = start_command("shire", has_terminal: true)
-    second.type_text("pBray\r")
-    press(first, "pAshby\r", "● Ashby")
-    expect second.wait_for_exit(1s) == 1 and screen(second).contains("open in another window")
-
-    first.type_text("q")
-    expect first.wait_for_exit(1s) == 0 and saved_names() == ["Ashby"]
-  })
-}
-
-test "a damaged file is left alone" with scenarios {
-  scenarios.run(main, autostart: false, () => {
-    mill = `{"details": {"name": "Mill"}, "at": {"x": 0, "y": 0}}`
-    two_mills = "\{\"places\": [[1, {mill}], [2, {mill}]]}"
-    damaged = each("shopping list", "", `{"from_a_later_version": 1}`, two_mills)
-    write_file(file, damaged)
-    result = run_command("shire")
-    expect result.exit_code == 1 and result.stderr.contains("county.json is damaged")
-    expect read_file(file) == damaged
-  })
-}
-
-fn refusal(reason: Str) -> Text {
-  "county: county.json is damaged, and was left as it is: {reason}\n"
-}
-
-// Expects the file to be refused for that reason, and left as it is.
-fn expect_refusal(damaged: Str, reason: Str) {
-  write_file(file, damaged)
-  result = run_command("shire")
-  expect result.stderr == refusal(reason)
-  expect result.exit_code == 1 and read_file(file) == damaged
-}
-
-// Returns the sample's file on one line, with one part replaced.
-fn sample_with(part: Str, replacement: Str) -> Text {
-  json.encode(sample_county()).replace(part, replacement)
-}
-
-test "a damaged file's message says what to mend" with scenarios {
-  scenarios.run(main, autostart: false, () => {
-    expect_refusal(
-      sample_with(`"x":12,"y":-12`, `"x":28,"y":-24`),
-      "Saltmarsh and Dower House are on one spot",
-    )
-    expect_refusal(sample_with("Dower House", "Swan"), "The Swan and Swan have the same name")
-    expect_refusal(
-      sample_with(`"book":2,"chapter":{"number":14}`, `"book":9,"chapter":{"number":14}`),
-      "a claim is from a book that isn't there (Book 9, ch. 14)",
-    )
-    expect_refusal(
-      sample_with(`"from":7,"to":8`, `"from":7,"to":88`),
-      "a road leads to a place that isn't there (place 88)",
-    )
-    expect_refusal(
-      sample_with(`"subject":8`, `"subject":88`),
-      "a claim names a place that isn't there (place 88, in Book 4, ch. 9)",
-    )
   })
 }
 
@@ -284,79 +385,7 @@ test "any file that breaks the county's rules is refused for a fault that it has
   })
 }
 
-test "whatever fails as it starts, the county that was there survives" with scenarios {
-  scenarios.run(main, autostart: false, () => {
-    write_file(file, `{"places": [[1, {"details": {"name": "Ashby"}, "at": {"x": 0, "y": 0}}]]}`)
-    simulate(() => {
-      program = start_command("shire", has_terminal: true)
-      program.type_text("\x1b[ApBray\rq")
-      wait(2s)
-    })
-
-    expect saved_names() == ["Ashby"] or saved_names() == ["Ashby", "Bray"]
-  })
-}
-
-test "a save that fails is shown, and tried again" with scenarios {
-  scenarios.run(main, autostart: false, () => {
-    program = open_county()
-    main_host().edit_disk(disk => disk.free_bytes = 0)
-    press(program, "pAshby\r", "Not saved")
-    main_host().edit_disk(disk => disk.free_bytes = 1 << 20)
-    expect becomes_true(3s, () => not screen(program).contains("Not saved"))
-    expect saved_names() == ["Ashby"]
-  })
-}
-
-test "a county that still can't be saved at the end is printed" with scenarios {
-  scenarios.run(main, autostart: false, () => {
-    program = open_county()
-    main_host().edit_disk(disk => disk.free_bytes = 0)
-    program.type_text("pAshby\rq")
-    expect program.wait_for_exit(3s) == 1 and program.terminal_output().contains(`"name": "Ashby"`)
-  })
-}
-
-test "it says so if there's no terminal" with scenarios {
-  scenarios.run(main, autostart: false, () => {
-    result = run_command("shire")
-    expect result.exit_code == 1 and result.stderr.contains("can't use the terminal")
-  })
-}
-
-test "o exports the book that's shown, or says why it couldn't" with scenarios {
-  scenarios.run(main, autostart: false, () => {
-    program = open_county()
-    press(program, "pAshby\r\x1b[ApBray\rA\ro", "Wrote book-2-map.svg and book-2-travel.csv")
-    expect read_file("shire/book-2-map.svg") is some(map) and map.contains(">Bray<")
-    expect read_file("shire/book-2-travel.csv") is some(rows)
-      and rows.contains("Ashby,Bray,1,no road")
-
-    main_host().edit_disk(disk => disk.free_bytes = 0)
-    press(program, "[o", "Not exported")
-  })
-}
-
-test "after SIGTERM, the terminal is put back and the county is saved" with scenarios {
-  scenarios.run(main, autostart: false, () => {
-    program = open_county()
-    press(program, "pAshby\r", "● Ashby")
-    program.signal(:term)
-    _ = program.wait_for_exit(time_to_stop)
-
-    // This is how a program leaves the full screen.
-    expect program.terminal_output().contains("\x1b[?1049l") and saved_names() == ["Ashby"]
-  })
-}
-
-// Returns what each file in the folder holds, apart from county.json.
-fn other_files() -> Map<Text, List<u8>> {
-  paths = main_host().edit_disk(disk => disk.files.keys())
-  Map.of_pairs(paths.filter_map(path => {
-    name = try path.cut_text("shire/").1
-    if name == "county.json" { none } else { (Text(name), try read_file_bytes(path)) }
-  }))
-}
+// Files that are changed elsewhere.
 
 fn sample_with_folly() -> Text {
   var county = sample_county()
@@ -407,6 +436,72 @@ test "nothing is kept of a file that has gone, or was written again as it was" w
     if each(true, false) { remove_file(file) } else { write_file(file, original) }
     press(program, "pToll House\r", "Toll House, village")
     expect saved_names().size == 11 and other_files().is_empty()
+  })
+}
+
+test "a file is kept just once while the save is tried again, and an older copy stays"
+    with scenarios {
+  scenarios.run(main, autostart: false, () => {
+    write_file("shire/county-kept-1.json", "older")
+    program = open_county()
+    write_file(file, "theirs")
+    main_host().edit_disk(disk => disk.free_bytes = 100)  // There's room for just the copy.
+    press(program, "pAshby\r", "Not saved")
+    wait(3s)
+    expect screen(program).contains("kept as county-kept-2.json.") and read_file(file) == "theirs"
+
+    main_host().edit_disk(disk => disk.free_bytes = 1 << 20)
+    wait(2s)
+    expect saved_names() == ["Ashby"] and other_files().size == 2
+    expect read_file("shire/county-kept-1.json") == "older"
+    expect read_file("shire/county-kept-2.json") == "theirs"
+  })
+}
+
+test "a file that can't be copied is left alone, and her county is printed at the end"
+    with scenarios {
+  scenarios.run(main, autostart: false, () => {
+    program = open_county()
+    write_file(file, "theirs")
+    denied: Text = each(file, "shire/county-kept-1.json")
+    main_host().edit_disk(disk => disk.denied = [denied])
+    press(program, "pAshby\r", "Not saved")
+    program.type_text("q")
+    expect program.wait_for_exit(3s) == 1 and program.terminal_output().contains(`"name": "Ashby"`)
+    main_host().edit_disk(disk => disk.denied = [])
+    expect read_file(file) == "theirs" and other_files().is_empty()
+  })
+}
+
+test "she's told the name as she quits, in case she typed past it" with scenarios {
+  scenarios.run(main, autostart: false, () => {
+    program = open_county()
+    write_file(file, "theirs")
+    program.type_text("pAshby\rq")
+    expect program.wait_for_exit(3s) == 0
+    (_, after_screen) = program.terminal_output().cut_text("\x1b[?1049l")
+    expect (after_screen else "").contains("kept as county-kept-1.json.")
+  })
+}
+
+test "the screen names just the latest kept file, and quitting names each once" with scenarios {
+  scenarios.run(main, autostart: false, () => {
+    write_file(file, sample_file)
+    program = open_county()
+    write_file(file, "one")
+    press(program, "pToll House\r", "county-kept-1.json")
+    write_file(file, "two")
+    press(program, "\x1b[ApBray\r", "county-kept-2.json")
+    expect not screen(program).contains("county-kept-1.json")
+
+    program.type_text("q")
+    expect program.wait_for_exit(3s) == 0
+    (_, after_screen) = program.terminal_output().cut_text("\x1b[?1049l")
+    printed = (after_screen else "").lines().filter_map(line => line.cut_text("county.json ").1)
+    expect printed == [
+      "was changed elsewhere. That one is kept as county-kept-1.json.",
+      "was changed elsewhere. That one is kept as county-kept-2.json.",
+    ]
   })
 }
 
@@ -495,100 +590,17 @@ test "a file that arrives during a save survives too, unless that's in its last 
   expect lost <= 5
 }
 
-test "a file that can't be copied is left alone, and her county is printed at the end"
-    with scenarios {
+// Exporting.
+
+test "o exports the book that's shown, or says why it couldn't" with scenarios {
   scenarios.run(main, autostart: false, () => {
     program = open_county()
-    write_file(file, "theirs")
-    denied: Text = each(file, "shire/county-kept-1.json")
-    main_host().edit_disk(disk => disk.denied = [denied])
-    press(program, "pAshby\r", "Not saved")
-    program.type_text("q")
-    expect program.wait_for_exit(3s) == 1 and program.terminal_output().contains(`"name": "Ashby"`)
-    main_host().edit_disk(disk => disk.denied = [])
-    expect read_file(file) == "theirs" and other_files().is_empty()
+    press(program, "pAshby\r\x1b[ApBray\rA\ro", "Wrote book-2-map.svg and book-2-travel.csv")
+    expect read_file("shire/book-2-map.svg") is some(map) and map.contains(">Bray<")
+    expect read_file("shire/book-2-travel.csv") is some(rows)
+      and rows.contains("Ashby,Bray,1,no road")
+
+    main_host().edit_disk(disk => disk.free_bytes = 0)
+    press(program, "[o", "Not exported")
   })
-}
-
-test "a file is kept just once while the save is tried again, and an older copy stays"
-    with scenarios {
-  scenarios.run(main, autostart: false, () => {
-    write_file("shire/county-kept-1.json", "older")
-    program = open_county()
-    write_file(file, "theirs")
-    main_host().edit_disk(disk => disk.free_bytes = 100)  // There's room for just the copy.
-    press(program, "pAshby\r", "Not saved")
-    wait(3s)
-    expect screen(program).contains("kept as county-kept-2.json.") and read_file(file) == "theirs"
-
-    main_host().edit_disk(disk => disk.free_bytes = 1 << 20)
-    wait(2s)
-    expect saved_names() == ["Ashby"] and other_files().size == 2
-    expect read_file("shire/county-kept-1.json") == "older"
-    expect read_file("shire/county-kept-2.json") == "theirs"
-  })
-}
-
-test "she's told the name as she quits, in case she typed past it" with scenarios {
-  scenarios.run(main, autostart: false, () => {
-    program = open_county()
-    write_file(file, "theirs")
-    program.type_text("pAshby\rq")
-    expect program.wait_for_exit(3s) == 0
-    (_, after_screen) = program.terminal_output().cut_text("\x1b[?1049l")
-    expect (after_screen else "").contains("kept as county-kept-1.json.")
-  })
-}
-
-test "the screen names just the latest kept file, and quitting names each once" with scenarios {
-  scenarios.run(main, autostart: false, () => {
-    write_file(file, sample_file)
-    program = open_county()
-    write_file(file, "one")
-    press(program, "pToll House\r", "county-kept-1.json")
-    write_file(file, "two")
-    press(program, "\x1b[ApBray\r", "county-kept-2.json")
-    expect not screen(program).contains("county-kept-1.json")
-
-    program.type_text("q")
-    expect program.wait_for_exit(3s) == 0
-    (_, after_screen) = program.terminal_output().cut_text("\x1b[?1049l")
-    printed = (after_screen else "").lines().filter_map(line => line.cut_text("county.json ").1)
-    expect printed == [
-      "was changed elsewhere. That one is kept as county-kept-1.json.",
-      "was changed elsewhere. That one is kept as county-kept-2.json.",
-    ]
-  })
-}
-
-test "in a new county, a key that has nothing to work on says so and saves nothing" with scenarios {
-  scenarios.run(main, autostart: false, () => {
-    program = open_county()
-    press(program, "x", "There's nothing here to remove.")
-    press(program, "r", "A road starts at a place. Go to one first.")
-    press(program, "b", "A bridge or a ferry goes on a river. Go to one first.")
-    press(program, "\t", "There are no claims yet. Press c to enter one.")
-    press(program, "]", "That's the last book. Press A to add one.")
-    program.type_text("q")
-    expect program.wait_for_exit(3s) == 0
-    expect read_file(file) is none and other_files().is_empty()
-  })
-}
-
-test "each means of travel is saved under the name that it has always had" {
-  (name, phrase) = each(
-    ("foot", "on foot"),
-    ("cart", "by cart"),
-    ("carriage", "by carriage"),
-    ("horseback", "on horseback"),
-    ("coach", "by mail coach"),
-    ("gallop", "at a gallop"),
-  )
-  distance = `"distance":{"bound":"about","amount":60,"measure":{"travel":"NAME"}}`
-  saved =
-    sample_with(`"direction":"north"},"other":2`, distance.replace("NAME", name) + `},"other":2`)
-  county = json.decode_saved<County>(saved)
-  expect json.encode(county) == saved
-  expect sentences.claim_text(county, county.claims[1].says)
-    == "Ashby is about 1 hour from The Mill {phrase}"
 }
