@@ -100,7 +100,7 @@ test "claims that are true of some map are never called a conflict" (
 type Spread = Int where 0 <= it <= 7
 
 // Each of these claims is at the very edge of its tolerance, where a slip in rounding would show.
-test "nor are plain amounts that only just hold, on a map of any size" (
+test "plain amounts that only just hold are never called a conflict, on a map of any size" (
   sketch: Sketch,
   spread: Spread,
   locks: [Bool; 6],
@@ -138,7 +138,7 @@ test "nor are plain amounts that only just hold, on a map of any size" (
 }
 
 // Here a point's coordinates are yards, and straight roads join all the places.
-test "nor are claims that are true of a map drawn to the yard" (
+test "claims that are true of a map drawn to the yard are never called a conflict" (
   spots: [(Near, Near); 5],
   spread: Spread,
 ) {

@@ -74,7 +74,7 @@ fn file_with(first: Str, second: Str, x: Int) -> Text {
   `{"places": [` + one + ", " + two + "]}"
 }
 
-test "nor is one in which two places share a name or a spot" {
+test "a file in which two places share a name or a spot isn't read" {
   expect json.decode_saved<County>(file_with("Mill", "Ashby", 1)).places.size == 2
 
   file = each(file_with("Mill", "the mill.", 1), file_with("Mill", "Ashby", 0))

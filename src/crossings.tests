@@ -49,7 +49,7 @@ test "a road isn't steered round the tip of a bend to avoid another ✕" {
   expect fords_in(app.county, 1).size == 1 and app.notice.contains("is still cut")
 }
 
-test "nor round the end of the river" {
+test "a road isn't steered round the end of the river" {
   var app = App.new(one_road(at(72, 69), at(-58, -59), [[at(10, 9), at(-60, -62)]]))
   app.build_bridge(at(-25, -27))
   expect route_yards(app.county, 1) is some(yards)
@@ -66,7 +66,7 @@ test "a road is steered on both sides of its bridge, and keeps its other ✕" {
   expect fords_in(app.county, 1).map(ford => ford.x) == [-7]
 }
 
-test "and keeps a ✕ on each side" {
+test "a road that's steered keeps a ✕ on each side of its bridge" {
   river: List<Point> = [at(1, 4), at(4, 9), at(8, -1), at(-3, 6), at(-11, -6), at(-3, 11)]
   var app = App.new(one_road(at(-11, 8), at(7, 2), [river]))
   app.viewport.scale = 1
@@ -178,7 +178,7 @@ test "a road that doubles back to its own bridge still crosses there" {
   expect fords_in(app.county, 1).is_empty() and route_yards(app.county, 1) is not none
 }
 
-test "and so does one that doubles back to a ferry that's in only that book" {
+test "a road that doubles back to a ferry of only that book still crosses there" {
   var county = County.new()
   _ = county.add_book(series.Book {})
   county.add_river(River { name: "Wend", line: [at(0, -200), at(1, 0), at(2, -4), at(0, 200)] })

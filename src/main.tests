@@ -49,7 +49,7 @@ fn sample_with(part: Str, replacement: Str) -> Text {
 
 // Starting and quitting.
 
-test "it says so if there's no terminal" with scenarios {
+test "the program says so if there's no terminal" with scenarios {
   scenarios.run(main, autostart: false, () => {
     result = run_command("shire")
     expect result.exit_code == 1 and result.stderr.contains("can't use the terminal")
@@ -188,7 +188,7 @@ test "whatever fails during a save, the county that was there survives" with sce
   })
 }
 
-test "whatever fails as it starts, the county that was there survives" with scenarios {
+test "whatever fails as the program starts, the county that was there survives" with scenarios {
   scenarios.run(main, autostart: false, () => {
     write_file(file, `{"places": [[1, {"details": {"name": "Ashby"}, "at": {"x": 0, "y": 0}}]]}`)
     simulate(() => {
@@ -473,7 +473,7 @@ test "a file that can't be copied is left alone, and her county is printed at th
   })
 }
 
-test "she's told the name as she quits, in case she typed past it" with scenarios {
+test "she's told a kept file's name as she quits, in case she typed past it" with scenarios {
   scenarios.run(main, autostart: false, () => {
     program = open_county()
     write_file(file, "theirs")

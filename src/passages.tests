@@ -15,7 +15,7 @@ test "a straight line needs no road" {
   expect straight_ride(county, each(1, 2, 3), "Ashby", "Farm", 9) == "9:38 am"
 }
 
-test "it crosses a river only by that book's bridge or ferry, at one of its ends" {
+test "a straight line crosses a river only by that book's bridge or ferry, at one of its ends" {
   county = valley()
   expect straight_ride(county, each(1, 2, 3), each("Ashby", "Mill"), "Hall", 9) is none
   expect straight_ride(county, 1, "Ferry", "Hall", 9) == "9:30 am"
@@ -24,7 +24,7 @@ test "it crosses a river only by that book's bridge or ferry, at one of its ends
   expect straight_ride(county, each(1, 2), "Hall", "Bridge", 9) is none
 }
 
-test "a bridge doesn't carry it over another river further on" {
+test "a bridge doesn't carry a straight line over another river further on" {
   var county = valley()
   county.add_river(River { name: "Brook", line: [miles(2, -50), miles(2, 50)] })
   expect straight_ride(county, 3, "Bridge", "Hall", 9) is none

@@ -16,7 +16,7 @@ fn moved_names(before: County, after: County) -> List<Text> {
   })
 }
 
-test "it moves only what it has to, and never what's locked" {
+test "the search moves only what it has to, and never what's locked" {
   var county = valley()
   county.lock(id_of(county, "Ashby"))
   say(edit county, 1, "Mill is 2 hours' ride west of Ashby")
@@ -27,7 +27,7 @@ test "it moves only what it has to, and never what's locked" {
   expect moved_names(county, proposal) == ["Mill"] and proposal.roads == county.roads
 }
 
-test "it lays out places that were put down anyhow, and joins them by road" {
+test "the search lays out places that were put down anyhow, and joins them by road" {
   var county = County.new()
   for at, name in ["A", "B", "C", "D", "E"] { put(edit county, name, miles(at, 0)) }
   for sentence in [
@@ -45,7 +45,7 @@ test "it lays out places that were put down anyhow, and joins them by road" {
   expect broken_count(findings(searched(county))) == 0
 }
 
-test "between locked places, it finds a road by way of the bridge" {
+test "between locked places, the search finds a road by way of the bridge" {
   var county = valley()
   put(edit county, "Farm", miles(6, 8))
   say(edit county, 3, "Farm is within 2 hours' ride of Ashby")
@@ -56,7 +56,7 @@ test "between locked places, it finds a road by way of the bridge" {
     == county.roads + [Road { from: id_of(county, "Farm"), to: id_of(county, "Bridge") }]
 }
 
-test "it doesn't invent a bridge" {
+test "the search doesn't invent a bridge" {
   var county = valley()
   say(edit county, 2, "Hall is an hour's ride from Ashby")
   for name in ["Hall", "Ashby"] { county.lock(id_of(county, name)) }
@@ -72,7 +72,7 @@ test "a proposal never has more broken claims" (sketch: Sketch, claims: [Sketche
   expect broken_count(findings(search.proposal())) <= broken_count(findings(county))
 }
 
-test "it mends the rest and then stops, however many claims are too short" {
+test "the search mends the rest and then stops, however many claims are too short" {
   var county = valley()
   county.lock(id_of(county, "Ashby"))
   for _ in 0..20 { say(edit county, 1, "Mill is 2 minutes' walk from Hall") }
@@ -84,7 +84,7 @@ test "it mends the rest and then stops, however many claims are too short" {
   expect moved_names(county, proposal) == ["Mill"] and proposal.roads == county.roads
 }
 
-test "it moves a journey's start so that he catches the last ferry" {
+test "the search moves a journey's start so that he catches the last ferry" {
   var county = valley()
   give_hours(edit county, "Ferry", "6 am-8 pm")
   for name in ["Ashby", "Hall"] { county.lock(id_of(county, name)) }
@@ -95,7 +95,7 @@ test "it moves a journey's start so that he catches the last ferry" {
   expect broken_count(findings(proposal)) == 0 and moved_names(county, proposal) == ["Mill"]
 }
 
-test "it joins a journey's locked stops by road, and by way of the bridge" {
+test "the search joins a journey's locked stops by road, and by way of the bridge" {
   var county = valley()
   put(edit county, "Farm", miles(6, 8))
   put(edit county, "Inn", miles(-6, 8))
@@ -108,7 +108,7 @@ test "it joins a journey's locked stops by road, and by way of the bridge" {
   expect broken_count(findings(searched(county))) == 0
 }
 
-test "it lays out twelve stages between places that have no roads" {
+test "the search lays out twelve stages between places that have no roads" {
   var county = County.new(), stages = ""
   for at in 0..=12 {
     put(edit county, "P{at}", miles(at * 7 % 13 * 5, at * at % 13 * 5))
@@ -121,7 +121,7 @@ test "it lays out twelve stages between places that have no roads" {
   expect broken_count(findings(searched(county))) == 0
 }
 
-test "it brings a place over the river for a stage across country, and adds no road" {
+test "the search brings a place over the river for a stage across country, and adds no road" {
   var county = valley()
   put(edit county, "Farm", miles(6, 8))
   county.lock(id_of(county, "Ashby"))
@@ -135,7 +135,7 @@ test "it brings a place over the river for a stage across country, and adds no r
   expect searched(county) == county
 }
 
-test "in a journey of both kinds, it adds a road just for the stage that keeps to them" {
+test "the search adds a road for a journey's stage by road, and not for its stage across country" {
   var county = valley()
   put(edit county, "Farm", miles(6, 8))
   put(edit county, "Inn", miles(9, 8))
@@ -149,7 +149,7 @@ test "in a journey of both kinds, it adds a road just for the stage that keeps t
     == county.roads + [Road { from: id_of(county, "Farm"), to: id_of(county, "Inn") }]
 }
 
-test "no round adds a road for a journey that's all across country" (
+test "no round of the search adds a road for a journey that's all across country" (
   waterside: Waterside,
   sketched: SketchedJourney,
   allowed: samples.Short,

@@ -51,7 +51,7 @@ test "a claim reads back as it's shown, so editing one doesn't change it" (relat
   expect read_statement(county, sentence(county, statement)) == statement
 }
 
-test "and so does one about a place of any name" (name: places.Name) {
+test "a statement about a place of any name reads back as it's shown" (name: places.Name) {
   var county = County.new()
   put(edit county, "Larkrise", miles(0, 0))
   put(edit county, name, miles(1, 0)) catch _ { return }  // It's Larkrise again.
@@ -246,7 +246,7 @@ test "any two wordings of a means of travel in a statement are read as one, or e
   }
 }
 
-test "and so it is in a journey's stage" {
+test "a stage's means of travel can be given again, and a different one is asked about" {
   (verb, meant) = each(
     ("walk", "on foot"),
     ("ride", "on horseback"),

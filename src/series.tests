@@ -7,7 +7,7 @@ expect first_books("1-2, 4, 6-") == [1, 2, 4, 6, 7]
 expect first_books(" ALL ") == [1, 2, 3, 4, 5, 6, 7]
 expect first_books(" ") == []
 
-test "anything else is refused" {
+test "books that aren't a number, a rising range or a list of those are refused" {
   expect read_books(each("0", "3-2", "-2", "1 2", "one")) is none
 }
 

@@ -76,7 +76,10 @@ const wordings: [(Size, Str)] = [
 
 type Slow = Int where 5 <= it <= 150
 
-test "so does every other figure in it, at any speeds" (sketch: Sketch, speeds: [Slow; 6]) {
+test "every figure in the travel table holds as a claim, at any speeds" (
+  sketch: Sketch,
+  speeds: [Slow; 6],
+) {
   set_time_limit(120s)
   var original = sketch.county(4)
   [foot, cart, carriage, horseback, coach, gallop] = speeds

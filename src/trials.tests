@@ -79,7 +79,7 @@ fn times_in(evidence: Evidence) -> List<(Size, Bool)> {
   timetable.entries.map(entry => (entry.ends, entry.moves.is_empty()))
 }
 
-test "and a journey's times are the same too, even if it's a ferry that's carried" (
+test "a trial times a journey just as the checks do, even if it's a ferry that's carried" (
   waterside: Waterside,
   sketched: SketchedJourney,
   x: Near,

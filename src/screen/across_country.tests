@@ -20,7 +20,7 @@ test "a stage goes straight across country, and by the roads again if she drops 
 
 const night_walk = "Leave Dower House at 9 pm, walk across country to Ravenscourt, wait 10 minutes, ride to The Swan, arrive by midnight"
 
-test "one journey can have both kinds of stage" {
+test "one journey can have stages both by road and across country" {
   var desk = sample_desk()
   expect desk.timetable(4, night_walk) == [
     "It arrives at 11:41 pm, with 19 minutes to spare.",
@@ -90,7 +90,7 @@ test "a river stops him across country, unless a stage ends at that book's bridg
   expect desk.shows("That holds.")
 }
 
-test "one that a river stops is drawn as a cut road is" {
+test "a stage across country that a river stops is drawn as a cut road is" {
   var desk = sample_desk()
   desk.enter_claim(4, "Leave the Mill at noon, ride across country to Saltmarsh, arrive by 9 pm")
   crosses = desk.frame().text().count("✕")
@@ -120,7 +120,7 @@ test "a ride to a bridge holds if it meets the river 0.42 miles away, once the b
   expect desk.shows("That's broken. A river is in the way")
 }
 
-test "and a straight road there is open, in the checks and in the travel table" {
+test "a road that meets the river 0.42 miles from its bridge is open, in the checks and the table" {
   var county = sample_county()
   samples.join(edit county, ["Mill", "Kings Bridge"])
   var desk = Desk(county)
@@ -132,7 +132,7 @@ test "and a straight road there is open, in the checks and in the travel table" 
   expect row is some(found) and found.contains(",1h 19m,")
 }
 
-test "but a line that meets the river a mile from the bridge is still stopped" {
+test "a ride to a bridge is stopped if it meets the river a mile away" {
   var desk = sample_desk()
   desk.app.cursor = samples.miles(-3, -5)
   desk.press("pThe Folly\r")

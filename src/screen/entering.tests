@@ -49,7 +49,7 @@ test "a means of travel that's given twice is read once, and by road adds nothin
   expect sample_told("Ravenscourt is an hour's walk from Ashby on foot").shows("That's broken.")
 }
 
-test "a stage by coach can say by road before or after that" {
+test "a stage can say by road before or after its vehicle" {
   stage = each("go to the Mill by road by coach", "go to the Mill by coach by road")
   expect sample_told(from_ashby(stage))
     .shows("That holds. It arrives at 12:41 pm, with 5 hours 19 minutes to spare.")

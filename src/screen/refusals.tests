@@ -115,7 +115,7 @@ test "she's asked whether a journey's time is am or pm, unless it's on the 24-ho
   }
 }
 
-test "and so she is for a ferry's hours" {
+test "she's asked whether a ferry's hours are am or pm, unless they're on the 24-hour clock" {
   var desk = sample_desk()
   desk.set_hours("6:00-8:00")
   expect desk.shows("Is that 6:00 am or 6:00 pm?") and desk.app.county == sample_county()

@@ -13,7 +13,7 @@ test "x names the road that it removes, and u mends the claim that needed it" {
   expect desk.shows("2 of 9 claims broken")
 }
 
-test "it says nothing of roads if the place had none" {
+test "x says nothing of roads if the place had none" {
   var desk = two_villages()
   desk.press("x")
   expect desk.shows("Removed Ashby. Press u to undo that.")
@@ -43,7 +43,7 @@ test "x says that a place's roads went too, and one u brings them all back" {
   expect desk.app.county == joined
 }
 
-test "the roads' ends are named for as long as they fit" {
+test "the ends of a removed place's roads are named for as long as they fit" {
   (name, told) = each(
     ("a".repeat(19), "its roads to Bray and {"a".repeat(19)}. Press u to undo that."),
     ("a".repeat(20), "its 2 roads. Press u to undo that."),
@@ -60,7 +60,7 @@ test "the roads' ends are named for as long as they fit" {
 type NameSize = Int where 0 <= it <= 50
 
 // P0 may have no road, several to one place, or one back to itself.
-test "whatever goes with a place can be read at 80 by 24, by name or else by number" (
+test "whatever goes with a removed place can be read at 80 by 24, by name or else by number" (
   sizes: [NameSize; 6],
   ends: [(samples.Pick, samples.Pick); 8],
   shrinks_by: samples.Stride,

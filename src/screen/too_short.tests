@@ -30,7 +30,7 @@ test "a claim that allows less than a quarter mile is broken, and called too sho
   expect desk.panel_text().contains(too_short)
 }
 
-test "one that allows a quarter mile, once that's rounded, holds" {
+test "a claim that allows a quarter mile, once that's rounded, holds" {
   var desk = Desk(parish(1))
   amount = each("4 minutes' walk", "0.2 miles", "at least two minutes' walk", "two minutes' ride")
   desk.enter_claim(1, "The Vicarage is {amount} from the Church")

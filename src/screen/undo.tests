@@ -42,7 +42,7 @@ test "u asks before it unpublishes a book, and pressing it again doesn't answer"
   expect desk.app.county == published and desk.app.mode is :browsing
 }
 
-test "y takes that one step, and the steps around it don't ask" {
+test "y takes the one step of undo that was asked about, and the steps around it don't ask" {
   var desk = after_publishing()
   published = copy desk.app.county
   desk.press("uy")
@@ -88,7 +88,7 @@ test "U asks before it unlocks a published book's place again" {
   expect not desk.is_locked("Ashby")
 }
 
-test "any other key only drops the question, and loses nothing from undo or redo" {
+test "any key but y only drops the question, and loses nothing from undo or redo" {
   var desk = after_publishing()
   desk.app.cursor = desk.position("Kings Bridge")
   desk.press("lu")
@@ -122,13 +122,13 @@ test "any other key only drops the question, and loses nothing from undo or redo
   expect desk.app.county == sample_county()
 }
 
-test "u asks in the list of claims too" {
+test "u asks before it unpublishes a book, even from the list of claims" {
   var desk = after_publishing()
   desk.press("\tu")
   expect desk.shows("unpublish book 4") and desk.app.county.book(4).is_published
 }
 
-test "a step asks before it unpublishes a book, even if it unlocks nothing" {
+test "undo and redo ask before they unpublish a book, even if that unlocks nothing" {
   var desk = Desk()
   desk.press("A\t \ru")
   expect desk.shows("Really undo?") and desk.shows("This would unpublish book 2.")
@@ -157,7 +157,7 @@ fn asked_about(names: [Text]) -> Desk {
   desk
 }
 
-test "the question can be read whole, with every name or else their number" (
+test "undo's question can be read whole, with every name or else their number" (
   count: PlaceCount,
   length: NameLength,
 ) {
@@ -171,7 +171,7 @@ test "the question can be read whole, with every name or else their number" (
     or desk.shows("unpublish book 1 and unlock {count} places.")
 }
 
-test "the names are given for as long as they fit" {
+test "undo's question names the places for as long as they fit" {
   names = List.filled_by(20, at => "{"a".repeat(60)}{at}")
   expect asked_about(names[..19]).shows("{names[18]}.")
   expect asked_about(names).shows("unlock 20 places.")
