@@ -13,7 +13,7 @@ import ./county {
 }
 import ./crossings
 import ./geometry { Point, gap_to_line, squared_distance }
-import ./phrases { Mistake }
+import ./mistakes { Mistake }
 import ./places { Details, Kind, Name, Place, PlaceId }
 import ./search { Search }
 import ./sentences { claim_text, on_the_map, read_saying, too_short }

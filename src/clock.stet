@@ -1,5 +1,5 @@
 // Times on the clock, and the hours that a ferry keeps.
-import ./phrases { Mistake }
+import ./mistakes { Mistake, ask_which }
 import ./places { as_typed }
 
 pub const minutes_per_day = 1440
@@ -54,7 +54,7 @@ pub fn read_clock_time(typed: Str) -> ClockTime {
   (hour_digits, minute_digits) = figures.cut(':')
   hour = hour_digits.parse_digits(10) else fail not_a_time(typed)
   if half is none and minute_digits is none and 1 <= hour <= 12 {
-    fail Mistake { message: "Is that {hour} am or {hour} pm? Say which." }
+    fail ask_which("{hour} am", "{hour} pm")
   }
 
   digits = minute_digits else if half is none { "" } else { "00" }
@@ -69,7 +69,7 @@ pub fn read_clock_time(typed: Str) -> ClockTime {
   }
 
   if half is none and hour <= 12 and not hour_digits.starts_with("0") {
-    fail Mistake { message: "Is that {figures} am or {figures} pm? Say which." }
+    fail ask_which("{figures} am", "{figures} pm")
   }
 
   hours = if half is some(start) { start + Int(hour) % 12 } else { Int(hour) }

@@ -1,9 +1,7 @@
 // Reads the middle of a claim, such as "an hour and a half's ride north".
+import ./mistakes { Mistake, ask_which }
 import ./relations { Amount, Bound, Direction, Distance, Measure, Relation }
 import ./travel { Travel }
-
-// What's wrong with something that she typed.
-pub data Mistake { message: Text }
 
 // `size` is in the units of an Amount. A day's travel is eight hours on the road.
 table Unit | size: Int {
@@ -252,10 +250,6 @@ fn one_measure(first: Measure, second: Measure) -> Measure {
     }
     else => if first == second { first } else { fail ask_which(first.phrase(), second.phrase()) }
   }
-}
-
-pub fn ask_which(first: Str, second: Str) -> Mistake {
-  Mistake { message: "Is that {first} or {second}? Say which." }
 }
 
 fn unclear_amount() -> Mistake {

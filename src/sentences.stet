@@ -9,9 +9,8 @@ import ./clock { ClockTime, clock_text, moment_text, read_clock_time }
 import ./county { County }
 import ./geometry { Point, yards_between }
 import ./journeys { Flaw, Journey, Stage, Step, flaw_in }
-import ./phrases {
-  Mistake, first_wrong_word, not_understood, read_halt, read_relation, two_claims, ask_which,
-}
+import ./mistakes { Mistake, ask_which }
+import ./phrases { first_wrong_word, not_understood, read_halt, read_relation, two_claims }
 import ./places { PlaceId, as_typed, exact_words, key_words, plain_word, plain_words }
 import ./relations { Direction, Distance, Facts, Measure, Relation }
 import ./routes { Route }
