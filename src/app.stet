@@ -1,5 +1,5 @@
-// The state of the interface, and what the novelist can do to it. This knows nothing about keys or
-// the screen.
+// The state of the interface, and what the novelist can do to it. view.stet reads the keys and
+// draws the screen.
 part drafts, drawing, fitting, history, reviewing
 
 import unicode
@@ -14,6 +14,7 @@ import ./county {
 import ./crossings
 import ./geometry { Point, gap_to_line, squared_distance }
 import ./mistakes { Mistake }
+import ./notices
 import ./places { Details, Kind, Name, Place, PlaceId }
 import ./search { Search }
 import ./sentences { claim_text, on_the_map, read_saying, too_short }
@@ -267,34 +268,14 @@ pub fn App.toggle_lock(edit self) {
 
 pub fn App.remove_here(edit self) {
   feature = @feature_here() else return @notice.add("There's nothing here to remove.")
-  _ = @attempt(@removal_notice(feature), (edit county) => match feature {
+  done = match feature {
+    :place(id) => notices.place_removed(@county, id)
+    :road(_) | :river(_) => notices.removed(@feature_name(feature))
+  }
+
+  _ = @attempt(done, (edit county) => match feature {
     :place(id) => county.remove_place(id)
     :road(index) => county.remove_road(index)
     :river(index) => county.remove_river(index)
   })
-}
-
-// A notice has one row, which is this wide on the smallest screen.
-const notice_columns = 80
-
-fn App.removal_notice(self, feature: Feature) -> Text {
-  name = @feature_name(feature)
-  :place(id) = feature else return removed(name)
-  roads = @county.roads.filter(road => road.ends_at(id))
-  if roads.is_empty() { return removed(name) }
-
-  ends = Set.of(roads.map(road => if road.from == id { road.to } else { road.from })).keys()
-  others = listed(ends.map(end => @county.place(end).details.name))
-  named = removed("{name} and its {if roads.size == 1 { "road" } else { "roads" }} to {others}")
-  if unicode.display_width(named) <= notice_columns { return named }
-
-  counted = " and its {roads.size.with_noun("road", "roads")}"
-  removed(unicode.truncate(name, notice_columns - removed(counted).size) + counted)
-}
-
-fn removed(what: Str) -> Text { "Removed {what}. Press u to undo that." }
-
-fn listed(names: [Text]) -> Text {
-  last = names.size - 1
-  if last == 0 { names[0] } else { "{names[..last].join(", ")} and {names[last]}" }
 }

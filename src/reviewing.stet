@@ -37,10 +37,7 @@ pub fn App.is_reviewing_journey(self) -> Bool {
 
 pub fn App.remove_selected(edit self) {
   index = @selected_finding()?.index else return
-  _ = @attempt(
-    "Removed the claim. Press u to undo that.",
-    (edit county) => county.remove_claim(index),
-  )
+  _ = @attempt(notices.removed("the claim"), (edit county) => county.remove_claim(index))
   @refresh()
   if @county.claims.is_empty() { @mode = :browsing } else { @start_reviewing() }
 }
