@@ -13,6 +13,7 @@ import ./county {
 }
 import ./crossings
 import ./geometry { Point, gap_to_line, squared_distance }
+import ./kept_files { KeptFiles }
 import ./mistakes { Mistake }
 import ./notices
 import ./places { Details, Kind, Name, Place, PlaceId }
@@ -60,10 +61,7 @@ pub type App {
   pub wants_export: Bool = false,
   // Why the latest changes aren't on the disk yet.
   pub save_error: Text? = none,
-  // The copies that saves have made of files that others wrote, and how many of them came before
-  // her last key.
-  pub kept_files: List<Text> = [],
-  pub kept_files_seen: Size = 0,
+  pub kept_files: KeptFiles = KeptFiles.new(),
 }
   // A step of undo or redo may take back a lock, but that step doesn't also move the place.
   claim leads_to(@past, @county) and leads_to(@undone, @county)
@@ -142,6 +140,11 @@ fn App.attempt(edit self, done: Str, make: fn(edit County) fails Refusal) -> Boo
 
   @notice = done
   true
+}
+
+pub fn App.dismiss_notices(edit self) {
+  @notice.clear()
+  @kept_files.mark_seen()
 }
 
 pub fn App.refresh(edit self) {

@@ -110,7 +110,7 @@ fn run(folder: Path) -> ui.Ending {
 
 // She may have typed on before she saw a name, or the last save may have kept a file.
 fn list_kept_files(app: App) {
-  for name in app.kept_files { io.print_error(view.kept_file_notice(name)) }
+  for notice in app.kept_files.all_notices() { io.print_error(notice) }
 }
 
 fn main() -> u8 {

@@ -5,6 +5,7 @@ import io
 import json
 import ./county { County }
 import ./damage { find_damage }
+import ./kept_files { KeptFiles }
 import ./picture
 import ./series { BookNumber }
 import ./travel_table
@@ -36,7 +37,7 @@ pub fn load(folder: Path) -> Saved {
 
 // If something else has changed the file, it's copied first. The copy's name is added to `kept`,
 // even if the save then fails.
-pub fn save(folder: Path, county: County, edit saved: Saved, edit kept: List<Text>) {
+pub fn save(folder: Path, county: County, edit saved: Saved, edit kept: KeptFiles) {
   claim before Snapshot.replace_if_unchanged(replaced, path, written) {
     replaced.bytes is none
       or replaced.bytes is some(bytes) and (bytes == written or bytes == (old saved).bytes?.value)
@@ -50,7 +51,7 @@ pub fn save(folder: Path, county: County, edit saved: Saved, edit kept: List<Tex
 
   // A save that failed at its very end has left this county's own bytes there.
   if found.bytes is some(theirs) and theirs != saved.bytes?.value and theirs != bytes {
-    kept.push(keep_copy(folder, file))
+    kept.add(keep_copy(folder, file))
     saved.bytes = Frozen.of(theirs)
   }
 

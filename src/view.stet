@@ -24,8 +24,7 @@ const arrows: [(Key, Int, Int)] = [(:up, 0, 1), (:down, 0, -1), (:left, -1, 0), 
 pub fn show(edit app: App) {
   // A notice lasts until the next key.
   ui.intercept_keys(_ => {
-    app.notice.clear()
-    app.kept_files_seen = app.kept_files.size
+    app.dismiss_notices()
     false
   })
 
@@ -76,13 +75,9 @@ fn book_heading(app: App) -> Text {
   heading
 }
 
-pub fn kept_file_notice(name: Str) -> Text {
-  "county.json was changed elsewhere. That one is kept as {name}."
-}
-
 fn status_line(app: App) {
-  for name in app.kept_files[app.kept_files_seen..] {
-    ui.label(kept_file_notice(name), style: Style { color: :yellow, bold: true })
+  for notice in app.kept_files.unseen_notices() {
+    ui.label(notice, style: Style { color: :yellow, bold: true })
   }
 
   if app.save_error is some(reason) {
