@@ -3,10 +3,9 @@ import ./claims { Claim, Statement }
 import ./county { County }
 import ./passages { Network }
 import ./relations { Facts, Relation, too_short_never_holds }
-import ./routes {
-  Atlas, Guide, Route, is_open, is_shortest, open_links, route_is_a_quarter_mile, waters,
-}
+import ./routes { Atlas, Guide, Route, is_shortest, open_links, route_is_a_quarter_mile }
 import ./timetables { Timetable }
+import ./tracks { is_open, waters }
 import ./travel { Speeds }
 
 // All that a claim's verdict rests on.

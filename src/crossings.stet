@@ -5,8 +5,8 @@ import ./geometry {
   yards_along, yards_per_mile,
 }
 import ./places { PlaceId }
-import ./routes { Track, is_beside, is_open, is_within_reach, waters, track_of }
 import ./series { BookNumber }
+import ./tracks { Track, is_beside, is_open, is_within_reach, waters, track_of }
 
 // Returns the points that are marked ✕ in a book.
 pub fn fords_in(county: County, book: BookNumber) -> List<Point> {

@@ -5,8 +5,8 @@ import ./app { App }
 import ./county { Road }
 import ./geometry { ExactPoint, Leg, Point, legs }
 import ./places { Place }
-import ./routes { waters, track_of }
 import ./series { BookNumber }
+import ./tracks { waters, track_of }
 import ./trials { Fit }
 import ./viewport { Viewport }
 

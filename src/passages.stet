@@ -6,8 +6,8 @@ import ./clock { Hours, runs_in }
 import ./county { County }
 import ./geometry { ExactPoint, Leg, yards_along, yards_between }
 import ./places { Place, PlaceId }
-import ./routes { Track, carries, has_crossing_for, spans, waters, track_of }
 import ./series { BookNumber }
+import ./tracks { Track, carries, has_crossing_for, spans, waters, track_of }
 import ./travel { Speed }
 
 // Time within a stage is counted in ticks, so that it's exact. A yard takes the same number at any

@@ -4,8 +4,8 @@ import ./county { County }
 import ./geometry { Bounds, Point, bounds, units_per_mile }
 import ./lettering { text_width }
 import ./places { Place }
-import ./routes { waters, track_of }
 import ./series { BookNumber }
+import ./tracks { waters, track_of }
 
 // These are in the picture's pixels. The county's longer side takes up `drawing_size`.
 const drawing_size = 900

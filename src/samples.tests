@@ -46,6 +46,12 @@ pub fn route_in(county: County, book: Int, from: PlaceId, to: PlaceId) -> Route?
   Guide(Atlas(county, book), [to]).route(from, to)
 }
 
+// Returns the shortest route's yards, and the names of its stops.
+pub fn route_between(county: County, book: Int, from: Str, to: Str) -> (Int, List<Text>)? {
+  route = try route_in(county, book, id_of(county, from), id_of(county, to))
+  (route.yards, route.stops.map(id => county.place(id).details.name))
+}
+
 // Adds a claim in a chapter of its own, so that the first is in chapter 1.
 pub fn say(edit county: County, book: Int, typed: Str) {
   says = read_saying(county, typed)

@@ -1,12 +1,12 @@
 import ./county { County, Road }
 import ./geometry { ExactPoint, Point, squared_distance, yards_along }
 import ./places { Place, PlaceId }
-import ./routes { waters, track_of }
 import ./samples { SketchedJourney, Waterside, give_hours, id_of, join, miles, put, valley }
 import ./sentences { read_journey }
 import ./clock
 import ./series
 import ./journeys
+import ./tracks { waters, track_of }
 import ./travel
 
 // Returns the time of day at which a stage ends, if it has a road.

@@ -12,9 +12,10 @@ import ./journeys { Journey }
 import ./passages { Network, Passage, passages_along }
 import ./places { Place, PlaceId }
 import ./relations { Facts }
-import ./routes { Atlas, Track, waters }
+import ./routes { Atlas }
 import ./series { BookNumber }
 import ./timetables { Timetable }
+import ./tracks { Track, waters }
 import ./travel { Speeds }
 
 // One of the place's roads, with its position in the county's list, and its bends in order from

@@ -1,8 +1,8 @@
 // Moving about the map, and drawing places, roads, rivers and bridges on it.
 import /src/county { County, Road }
 import /src/geometry { Point }
-import /src/routes
 import /src/samples { valley }
+import /src/tracks
 import ./desk { Desk, down, escape, far_right, left, right, two_villages, up }
 
 test "p puts a place of the chosen kind at the cursor" {
@@ -102,7 +102,7 @@ test "a river cuts a road, except in the books that have a bridge or a ferry the
 }
 
 fn is_open(county: County, road: Road) -> Bool {
-  routes.is_open(county, road, routes.waters(county), 1)
+  tracks.is_open(county, road, tracks.waters(county), 1)
 }
 
 test "b leads a later road to the bridge that's already there" {
