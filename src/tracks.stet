@@ -9,13 +9,18 @@ import ./series { BookNumber }
 // A bridge or a ferry carries its own roads over any water within half a mile of it.
 pub const crossing_reach = 2
 
-// Water that's a little further counts too, if its nearest spot on the grid is within reach.
+// Water that's a little further counts too, if its nearest spot on the grid is within reach. That's
+// where its ✕ is drawn, and `b` gives the bridge to a place that's beside the ✕, so such a place
+// has to reach it. Reach was also once measured only to that spot, and a road that was open in a
+// county of that time has to stay open.
 pub fn is_within_reach(place: Point, water: ExactPoint) -> Bool {
   claim result == reaches(place, water)
 
   // That's never further than 0.64 miles.
   claim if result { is_within(place, water, 64) } by { rounding_adds_little(place, water) }
 
+  // These are multiplied by the scale, so that they're exact. That can be tens of millions, and the
+  // water can be thousands of steps away, so their squares wouldn't fit in an Int.
   (east, north) = (i128(water.x - place.x * water.scale), i128(water.y - place.y * water.scale))
   reach = i128(crossing_reach * water.scale)
   east * east + north * north <= reach * reach or is_beside(place, water.rounded)
