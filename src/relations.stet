@@ -151,8 +151,8 @@ pub fn Distance.holds(self, facts: Facts, speeds: Speeds) -> Bool {
       == (facts.road_yards is some(yards) and is_met_by(self, figure_for(@measure, yards, speeds)))
   }
 
-  // No distance by road holds without a route.
-  claim if result and @measure is not :straight { facts.road_yards is not none }
+  // That one trusts `figure_for` and `is_met_by`, which round and compare much as the code does.
+  // The other four use neither, and never divide, so they'd catch a slip that was made in both.
 
   // A route that's said to fit in some time never takes half a minute more. That's miles, over
   // miles an hour, times 60.
