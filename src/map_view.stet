@@ -2,18 +2,17 @@
 import unicode
 import extra/tui { Frame, Style }
 import ./app { App }
-import ./county { Road }
 import ./geometry { ExactPoint, Leg, Point, legs }
 import ./places { Place }
 import ./series { BookNumber }
-import ./tracks { waters, track_of }
+import ./tracks { Track, track_of, waters }
 import ./trials { Fit }
 import ./viewport { Viewport }
 
 data Cell { text: Text = " ", style: Style = Style {}, is_taken: Bool = false, dots: u8 = 0 }
 
 const road_style = Style { color: :yellow }
-const cut_road_style = Style { color: :red, dim: true }
+const cut_style = Style { color: :red, dim: true }
 const route_style = Style { color: :cyan, bold: true }
 const shade_color: tui.Color = :numbered(65)
 const river_style = Style { color: :blue, bold: true }
@@ -36,34 +35,25 @@ pub fn draw(edit frame: Frame, app: App) {
   water = waters(county)
   var fords = List<ExactPoint>()
   for road in county.roads {
-    track = track_of(county, road)
-    fords.extend(track.fords(water, app.book))
-    sheet.draw_road(
-      track.line,
-      if track.is_open(water, app.book) { road_style } else { cut_road_style },
-    )
+    fords.extend(sheet.draw_track(track_of(county, road), water, app.book, road_style))
   }
 
   if app.selected_finding() is some(finding) {
     for index in finding.roads() {
-      sheet.draw_road(county.line_of(county.roads[index]), route_style)
+      sheet.draw_line(county.line_of(county.roads[index]), route_style)
     }
   }
 
   if app.selected_finding()?.evidence is some(:timed(timetable)) {
     for stage in timetable.stages().filter(stage => stage.is_across_country) {
-      track = track_of(county, Road { from: stage.from, to: stage.to })
-      fords.extend(track.fords(water, app.book))
-      sheet.draw_road(
-        track.line,
-        if track.is_open(water, app.book) { route_style } else { cut_road_style },
-      )
+      track = Track.straight(county.place(stage.from), county.place(stage.to))
+      fords.extend(sheet.draw_track(track, water, app.book, route_style))
     }
   }
 
   for river in county.rivers { sheet.draw_river(river.line) }
   if app.mode is :drawing_road(_, _) {
-    sheet.draw_road(app.unfinished_line(), Style { bold: true })
+    sheet.draw_line(app.unfinished_line(), Style { bold: true })
   }
 
   if app.mode is :drawing_river(_) { sheet.draw_river(app.unfinished_line()) }
@@ -117,7 +107,19 @@ fn Sheet.write(edit self, column: Int, row: Int, text: Str, style: Style) {
   cell = Cell { text, style: Style { ..style, background: cell.style.background }, is_taken: true }
 }
 
-fn Sheet.draw_road(edit self, line: [Point], style: Style) {
+// Returns the points where a river cuts it, whose ✕ marks have to be drawn after the rivers.
+fn Sheet.draw_track(
+  edit self,
+  track: Track,
+  water: [Leg],
+  book: BookNumber,
+  open_style: Style,
+) -> List<ExactPoint> {
+  @draw_line(track.line, if track.is_open(water, book) { open_style } else { cut_style })
+  track.fords(water, book)
+}
+
+fn Sheet.draw_line(edit self, line: [Point], style: Style) {
   for (x, y) in legs(line).flat_map(leg => @dots_along(leg)) {
     edit cell = @cells[@index(x.floor_div(2), y.floor_div(4)) else continue]
     cell.dots |= dot_bits[y.floor_mod(4)][x.floor_mod(2)]

@@ -316,8 +316,7 @@ pub fn Network.straight_track(self, from: PlaceId, to: PlaceId) -> Track {
   claim @places.get(from)?.value == result.from and @places.get(to)?.value == result.to
   claim result.line == [result.from.at, result.to.at]
 
-  (start, end) = (@places[from], @places[to])
-  Track { from: start.value, to: end.value, line: [start.at, end.at] }
+  Track.straight(@places[from].value, @places[to].value)
 }
 
 // The move goes straight from one place to the other, and doesn't begin before he's there. Wherever

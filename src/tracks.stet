@@ -53,6 +53,10 @@ pub fn track_of(county: County, road: Road) -> Track {
   Track { from: county.place(road.from), to: county.place(road.to), line: county.line_of(road) }
 }
 
+pub fn Track.straight(from: Place, to: Place) -> Track {
+  Track { from, to, line: [from.at, to.at] }
+}
+
 pub fn waters(county: County) -> List<Leg> {
   // It has every leg of every river, and nothing else.
   claim every river in county.rivers {
