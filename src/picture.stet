@@ -13,10 +13,25 @@ const least_side = 400
 const margin = 170
 const letter_width = 9
 const line_height = 18
-const heading_size = 28
 
-// The width that the heading can't use: 50 before it, and 80 for the compass and the border.
-const beside_heading = 130
+const heading_size = 28
+const heading_left = 50
+
+// The blank paper behind the heading begins this far before it.
+const backing_padding = 10
+
+// Roughly the width of one of the heading's letters.
+const backing_per_letter = 15
+
+// The middle of the compass is this far from the right edge.
+const compass_inset = 70
+const compass_half_width = 10
+
+// The width that the heading can't use.
+const beside_heading = heading_left + compass_half_width + compass_inset
+
+// What a page that's widened leaves between its heading and the compass.
+const gap_after_heading = 40
 
 const paper = "#f6eedb"
 const ink = "#3b2c1a"
@@ -77,12 +92,8 @@ fn roads(county: County, book: BookNumber, page: Page) -> List<Html> {
   water = waters(county)
   county.roads.map(road => {
     track = track_of(county, road)
-    line(
-      page.points(track.line),
-      "#96703f",
-      2,
-      if track.is_open(water, book) { "none" } else { "1 7" },
-    )
+    dashes = if track.is_open(water, book) { "none" } else { "1 7" }
+    line(page.points(track.line), "#96703f", 2, dashes)
   })
 }
 
@@ -222,13 +233,18 @@ fn heading_text(county: County, book: BookNumber) -> Text {
 // `backing` is the width of the blank paper behind it.
 data Heading { text: Text, backing: Int }
 
-// Widens the page if the heading would reach the compass, and then leaves a gap between them.
+// Widens the page if the heading would reach the compass.
 fn Page.make_room_for(edit self, text: Str) -> Heading {
   width = text_width(text, heading_size)
-  if beside_heading + width <= @width { return Heading { text, backing: 15 * text.char_count() } }
 
-  @width = beside_heading + width + 40
-  Heading { text, backing: width + 20 }
+  // The measured width would suit this backing too. But a map that has room has to be exported byte
+  // for byte as it was before headings were measured, so it keeps the rough figure.
+  if beside_heading + width <= @width {
+    return Heading { text, backing: backing_per_letter * text.char_count() }
+  }
+
+  @width = beside_heading + width + gap_after_heading
+  Heading { text, backing: width + 2 * backing_padding }
 }
 
 // The border, which hides the rivers' ends, and the title, the compass and the scale.
@@ -238,11 +254,11 @@ fn surround(heading: Heading, page: Page) -> Html {
   (width, height) = (page.width, page.height)
   """
     <rect width="{width}" height="{height}" fill="none" stroke="{paper}" stroke-width="44"/>
-    <rect x="40" y="40" width="{heading.backing}" height="46" fill="{paper}"/>
+    <rect x="{heading_left - backing_padding}" y="40" width="{heading.backing}" height="46" fill="{paper}"/>
     <rect x="22" y="22" width="{width - 44}" height="{height - 44}" fill="none" stroke="{ink}" stroke-width="3"/>
-    <text x="50" y="72" font-size="{heading_size}">{heading.text}</text>
-    <path transform="translate({width - 70},105)" d="M0,-28 L10,22 L0,12 L-10,22 z"/>
-    <text x="{width - 70}" y="68" text-anchor="middle">N</text>
+    <text x="{heading_left}" y="72" font-size="{heading_size}">{heading.text}</text>
+    <path transform="translate({width - compass_inset},105)" d="M0,-28 L{compass_half_width},22 L0,12 L{-compass_half_width},22 z"/>
+    <text x="{width - compass_inset}" y="68" text-anchor="middle">N</text>
     <path transform="translate(50,{height - 60})" d="M0,0 v8 h{page.pixels(miles * units_per_mile)} v-8" fill="none" stroke="{ink}" stroke-width="2"/>
     <text x="58" y="{height - 62}">{miles.with_noun("mile", "miles")}</text>
 
