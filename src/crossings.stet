@@ -6,7 +6,7 @@ import ./geometry {
 }
 import ./places { PlaceId }
 import ./series { BookNumber }
-import ./tracks { Track, is_beside, is_open, is_within_reach, waters, track_of }
+import ./tracks { Track, is_beside, is_open, is_within_reach, track_of, waters }
 
 // Returns the points that are marked ✕ in a book.
 pub fn fords_in(county: County, book: BookNumber) -> List<Point> {

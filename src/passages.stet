@@ -7,7 +7,7 @@ import ./county { County }
 import ./geometry { ExactPoint, Leg, yards_along, yards_between }
 import ./places { Place, PlaceId }
 import ./series { BookNumber }
-import ./tracks { Track, carries, has_crossing_for, spans, waters, track_of }
+import ./tracks { Track, carries, has_crossing_for, spans, track_of, waters }
 import ./travel { Speed }
 
 // Time within a stage is counted in ticks, so that it's exact. A yard takes the same number at any

@@ -5,7 +5,7 @@ import ./geometry { Bounds, Point, bounds, units_per_mile }
 import ./lettering { text_width }
 import ./places { Place }
 import ./series { BookNumber }
-import ./tracks { waters, track_of }
+import ./tracks { track_of, waters }
 
 // These are in the picture's pixels. The county's longer side takes up `drawing_size`.
 const drawing_size = 900

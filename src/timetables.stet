@@ -4,8 +4,8 @@ part proofs/timetables
 import ./geometry { yards_between }
 import ./journeys { Journey, Stage, Task, quarter_miles, time_after }
 import ./passages {
-  Move, Network, Tick, are_quarter_miles, is_straight, is_chain, nearest_minute, tick_at,
-  chain_is_a_quarter_mile,
+  Move, Network, Tick, are_quarter_miles, chain_is_a_quarter_mile, is_chain, is_straight,
+  nearest_minute, tick_at,
 }
 import ./places { PlaceId }
 import ./relations { Measure, figure_for }

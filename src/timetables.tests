@@ -6,7 +6,7 @@ import ./sentences { read_journey }
 import ./clock
 import ./series
 import ./journeys
-import ./tracks { waters, track_of }
+import ./tracks { track_of, waters }
 import ./travel
 
 // Returns the time of day at which a stage ends, if it has a road.
