@@ -374,6 +374,11 @@ pub fn Network.straight(self, from: PlaceId, to: PlaceId, start: Tick, speed: Sp
     Passage { road: none, from, to, yards, before, after }.take_at(start, speed)
   })
 
+  // With no river to cross, he can choose to keep no ferry's hours.
+  prove if track.meetings(@water.value).size == 0 {
+    any move in moves { move.arrives == start + 600 * yards }
+  }
+
   moves.min_by(move => move.arrives)
 }
 
